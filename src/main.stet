@@ -1,0 +1,44 @@
+// searchwords --events HOST:PORT --reports PORT [--data DIR]
+//
+// Collects a help site's searches over UDP, and tells its writer which words readers use. README.md
+// describes the events and the reports.
+import cli
+import net
+import system
+import tasks
+import server/listener
+import server/saved_state
+import ./intake { Dropped, Losses }
+import ./state { database }
+import ./talk
+
+data Options is cli.Cli {
+  events: net.Address,  // where the help site sends events, over UDP
+  reports: net.Port,    // the TCP port for reports, on this machine only
+  data: cli.File?,      // the folder that holds the events (data by default)
+}
+
+fn serve(options: Options) {
+  socket = net.listen_udp(options.events.host, options.events.port)
+  has_listened = listener.serve(
+    "127.0.0.1",
+    options.reports,
+    talk.options,
+    port => Console.line("reports on 127.0.0.1:{port}"),
+    connection => talk.handle_connection(edit connection),
+    talk.send_goodbye,
+    background: () => intake.collect(socket),
+  )
+  if not has_listened { tasks.quit(1) }
+}
+
+// The exit code is 2 for a bad option, 3 if the data is in use, 4 if it's damaged, and 1 for any
+// other failure.
+fn main() {
+  system.private_file_modes()  // so that this machine's other users can't read the searches
+  options = cli.read<Options>("searchwords")
+  data: Path = options.data?.path() else "data"
+  with saved_state.Store = database.open_in(data), Dropped = Losses {} {
+    database.upkeep().run(() => serve(options))
+  }
+}
