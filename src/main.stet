@@ -1,4 +1,4 @@
-// searchwords --events HOST:PORT --reports PORT [--data DIR]
+// searchwords --events HOST:PORT --reports PORT [OPTIONS]
 //
 // Collects a help site's searches over UDP, and tells its writer which words readers use. README.md
 // describes the events and the reports.
@@ -8,14 +8,18 @@ import system
 import tasks
 import server/listener
 import server/saved_state
+import ./expiry
 import ./intake { Dropped, Losses }
 import ./state { database }
 import ./talk
 
+type Days = Int where 1 <= it <= 36_500
+
 data Options is cli.Cli {
-  events: net.Address,  // where the help site sends events, over UDP
-  reports: net.Port,    // the TCP port for reports, on this machine only
-  data: cli.File?,      // the folder that holds the events (data by default)
+  events: net.Address,   // where the help site sends events, over UDP
+  reports: net.Port,     // the TCP port for reports, on this machine only
+  data: cli.File?,       // the folder that holds the events (data by default)
+  keep_days: Days = 90,  // how long a visit is kept
 }
 
 fn serve(options: Options) {
@@ -27,7 +31,12 @@ fn serve(options: Options) {
     port => Console.line("reports on 127.0.0.1:{port}"),
     connection => talk.handle_connection(edit connection),
     talk.send_goodbye,
-    background: () => intake.collect(socket),
+    background: () => {
+      _ = tasks.all(
+        () => intake.collect(socket),
+        () => expiry.forget_old_visits(24h * options.keep_days),
+      )
+    },
   )
   if not has_listened { tasks.quit(1) }
 }

@@ -1,6 +1,7 @@
 // These tests run the real main on a simulated network, disk and clock.
 import server/scenarios {
-  checkpoint, close, power_loss, send_sigterm, set_disk_fault, start, udp_connect_to, write_bytes,
+  checkpoint, close, power_loss, send_sigterm, set_disk_fault, start, udp_connect_to, wait,
+  write_bytes,
 }
 
 with scenarios
@@ -26,9 +27,14 @@ fn lone_event(visit: Str) -> Text { `{"visit":"` + visit + `","seq":1,"ms":0,"ty
 test "a malformed line is counted, and the rest of its datagram is kept" {
   with_server(() => {
     send("{lone_event("a")}\n{lone_event("")}\r\n\n{lone_event("b")}\n{lone_event("a")}")
-    expect ask("status").starts_with(
-      "events kept: 2 of 2000000\nmalformed since start: 1\nunsaved since start: 0\nlatest problem: \"visit\""
-    )
+    expect ask("status") == """
+      events kept: 2 of 2000000
+      visits kept: 2
+      malformed since start: 1
+      unsaved since start: 0
+      latest problem: "visit": must have 1 to 64 bytes
+
+      """
   })
 }
 
@@ -70,6 +76,17 @@ test "events that a full disk loses are counted, and the server carries on" {
 
     set_disk_fault(:ok)
     send(lone_event("b"))
+    expect ask("status").starts_with("events kept: 1 ")
+  })
+}
+
+test "a visit is forgotten after 90 days" {
+  with_server(() => {
+    send(lone_event("old"))
+    wait(24h * 89)
+    send(lone_event("new"))
+    expect ask("status").starts_with("events kept: 2 ")
+    wait(26h)
     expect ask("status").starts_with("events kept: 1 ")
   })
 }

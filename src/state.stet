@@ -6,12 +6,24 @@ import ./events { Action, Event, Milliseconds, Sequence, VisitId }
 
 pub const max_events = 2_000_000
 
-data Entry { received: Moment, ms: Milliseconds, action: Action }
+data Entry { ms: Milliseconds, action: Action }
+data Visit { last_heard: Moment }
+data VisitIndexes { last_heard: store.Index<Moment> }
 
-pub type State { entries: store.Table<(VisitId, Sequence), Entry> = store.Table() }
+VisitIndexes is store.Indexes<VisitId, Visit> {
+  fn add_keys(edit self, _id: VisitId, visit: Visit) { @last_heard.add(visit.last_heard) }
+}
+
+pub type State {
+  visits: store.Table<VisitId, Visit, store.InMemory, VisitIndexes> = store.Table(),
+  entries: store.Table<(VisitId, Sequence), Entry> = store.Table(),
+}
+
 pub State is store.Tables
 
 pub const database = saved_state.Database<State>.new()
+
+pub fn State.new() -> State { State {} }
 
 pub State is saved_state.Stored {
   fn rules(before: State, after: State, edit tx: saved_state.Tx) {
@@ -23,16 +35,48 @@ pub State is saved_state.Stored {
 
 pub fn State.event_count(self) -> Size { @entries.size() }
 
+pub fn State.visit_count(self) -> Size { @visits.size() }
+
 pub type Receipt = saved | duplicate | no_room
 
 pub fn State.record(edit self, event: Event, now: Moment, capacity: Int = max_events) -> Receipt {
+  // An event that comes twice changes nothing.
+  claim (result is :duplicate) == (old @entries).has((event.visit, event.sequence))
+  claim if result is not :saved { identical(self, old self) }
+  claim if result is :saved { @entries.has((event.visit, event.sequence)) }
+
   if @entries.has((event.visit, event.sequence)) { return :duplicate }
   if @entries.size() >= capacity { return :no_room }
-  @entries.insert((event.visit, event.sequence), Entry {
-    received: now,
-    ms: event.ms,
-    action: event.action,
-  })
-
+  @entries.insert((event.visit, event.sequence), Entry { ms: event.ms, action: event.action })
+  @visits.put(event.visit, Visit { last_heard: now })
   :saved
+}
+
+// The visits that have sent nothing new after `moment`, each of them once.
+pub fn State.visits_quiet_since(self, moment: Moment) -> List<VisitId> {
+  @visits.all_by(it => it.last_heard).through(moment).keys()
+}
+
+// A visit's events in the order that they happened, whatever order they arrived in.
+pub fn State.events_of(self, visit: VisitId) -> List<Event> {
+  var found = List<Event>()
+  for row in @entries.all().under(visit) {
+    Entry { ms, action } = row.value()
+    found.push(Event { visit, sequence: row.key().1, ms, action })
+  }
+
+  found
+}
+
+// Removes whole visits that have been quiet since `moment`, until at least `batch_size` events have
+// gone. Returns true if none of those visits is left.
+pub fn State.forget_quiet_since(edit self, moment: Moment, batch_size: Size) -> Bool {
+  size_before = @entries.size()
+  for visit in @visits.all_by(it => it.last_heard).through(moment).limit(batch_size).keys() {
+    for key in @entries.all().under(visit).keys() { @entries.remove(key) }
+    @visits.remove(visit)
+    if size_before - @entries.size() >= batch_size { return false }
+  }
+
+  true
 }

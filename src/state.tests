@@ -11,3 +11,29 @@ test "an event is saved once, and only if there's room" {
   expect state.record(event("a", 2), now, capacity: 2) == :no_room
   expect state.event_count() == 2
 }
+
+test "a visit's events come back in order, without another visit's" {
+  var state = State()
+  for each_event in [event("a", 10), event("ab", 1), event("a", 2), event("a", 9)] {
+    _ = state.record(each_event, Moment.epoch())
+  }
+
+  expect state.events_of("a") == [event("a", 2), event("a", 9), event("a", 10)]
+}
+
+test "a visit is forgotten whole, by the time of its latest new event" {
+  var state = State()
+  start = Moment.epoch()
+  for visit in ["a", "b", "c"] {
+    for sequence in 1..=3 { _ = state.record(event(visit, sequence), start) }
+  }
+
+  _ = state.record(event("a", 4), start + 1h)
+  _ = state.record(event("b", 3), start + 1h)
+  expect state.visits_quiet_since(start) == ["b", "c"]
+
+  expect not state.forget_quiet_since(start, 2)
+  expect state.event_count() == 7
+  expect state.forget_quiet_since(start, 10)
+  expect state.visit_count() == 1 and state.event_count() == 4
+}

@@ -20,7 +20,9 @@ fn respond(command: Str) -> Text {
 
 fn status() -> Text {
   losses = Dropped.totals()
-  var text = "events kept: {database.state().event_count()} of {max_events}\n"
+  kept = database.state()
+  var text = "events kept: {kept.event_count()} of {max_events}\n"
+  text += "visits kept: {kept.visit_count()}\n"
   text += "malformed since start: {losses.malformed}\n"
   text += "unsaved since start: {losses.unsaved}\n"
   if losses.latest_reason is some(reason) { text += "latest problem: {reason}\n" }
