@@ -1,0 +1,104 @@
+// What the analysis knows about single words. The lists and the endings are English.
+
+// These say nothing about what a reader wants.
+const fillers: Set<Text> = word_set("""
+  a about an and are at be by can cannot cant do does doesnt dont for from how i if in into is it me
+  my not of on or our that the this to we what when where which why with wont you your
+  """)
+
+// A finished question doesn't end with one of these.
+const dangling: Set<Text> = word_set("a an and from i into my of or our the to with your")
+
+// These turn up in questions on any subject.
+const general_stems: Set<Text> = Set.of(
+  """
+    custom docs documentation error example find get guide help integration issue list manage mode new
+    option page problem see settings show support tutorial use view work
+    """.words()
+    .map(word => stem(word))
+)
+
+// What a reader may be trying to do. Two verbs in one row may mean the same, and two in different
+// rows don't.
+pub table Task | verbs: Str {
+  start        | "activate add configure connect create enable generate install invite make set setup start"
+  end          | "archive cancel clear close deactivate delete disable disconnect erase remove revoke stop uninstall"
+  change       | "change configure edit modify rename replace reset rotate set switch update"
+  bring_in     | "add import upload"
+  take_out     | "download export save"
+  bring_back   | "recover reset restore undo"
+  upgrade      | "increase raise update upgrade"
+  downgrade    | "decrease downgrade lower reduce"
+}
+
+const tasks_by_stem: Map<Text, List<Task>> = index_tasks()
+
+fn word_set(text: Str) -> Set<Text> { Set.of(text.words().map(word => Text(word))) }
+
+fn index_tasks() -> Map<Text, List<Task>> {
+  var index = Map<Text, List<Task>>()
+  for task in Task.all {
+    for verb in task.verbs.words() { index.get_or_insert(stem(verb), []).push(task) }
+  }
+
+  index
+}
+
+pub fn is_filler(word: Str) -> Bool { fillers.has(word) }
+
+pub fn is_dangling(word: Str) -> Bool { dangling.has(word) }
+
+// Drops a word's ending, so that "invoice", "invoices" and "invoicing" compare as equal.
+pub fn stem(word: Str) -> Text {
+  var rest = word
+  if not rest.ends_with("ss") and not rest.ends_with("us") { rest = without(rest, "s") }
+  rest = without(without(without(rest, "ing"), "ed"), "e")
+  if rest.size > 3 and rest.strip_suffix("y") is some(start) { "{start}i" } else { rest }
+}
+
+fn without(word: Str, ending: Str) -> Str {
+  if word.strip_suffix(ending) is some(start) and start.size >= 3 { start } else { word }
+}
+
+// A word that isn't a filler.
+pub data Keyword { text: Text, stem: Text }
+
+pub fn Keyword.new(word: Str) -> Keyword { Keyword { text: word, stem: stem(word) } }
+
+pub fn Keyword.tasks(self) -> List<Task> { tasks_by_stem.get(@stem) else [] }
+
+// Whether this says what a question is about, as "invoice" does, and "delete" and "error" don't.
+pub fn Keyword.is_topic(self) -> Bool {
+  not tasks_by_stem.has(@stem) and not general_stems.has(@stem)
+}
+
+// Whether these are one word, apart from an ending or a typo.
+pub fn Keyword.is_like(self, other: Keyword) -> Bool {
+  @stem == other.stem or differ_by_typo(@text, other.text)
+}
+
+// Whether two texts are equal but for a slip of the fingers. One letter is all that tells "sso"
+// from "ssl", and a long word's first letters are all that tell "encrypt" from "decrypt".
+pub fn differ_by_typo(first: Str, second: Str) -> Bool {
+  a = first.char_list()
+  b = second.char_list()
+  longest = max(a.size, b.size)
+  allowed = if longest >= 8 and a.first() == b.first() { 2 } else if longest >= 4 { 1 } else { 0 }
+  is_within_edits(a, b, allowed) and a.filter(c => c.is_digit()) == b.filter(c => c.is_digit())
+}
+
+// An edit adds, drops or changes a character, or swaps two neighbors.
+fn is_within_edits(first: [Char], second: [Char], edits: Int) -> Bool {
+  if (first.size - second.size).abs() > edits { return false }
+  var common = 0
+  while common < min(first.size, second.size) and first[common] == second[common] { common += 1 }
+  a = first[common..]
+  b = second[common..]
+  if a.is_empty() or b.is_empty() { return true }
+
+  is_swapped = a.size > 1 and b.size > 1 and a[0] == b[1] and a[1] == b[0]
+  is_within_edits(a[1..], b[1..], edits - 1)
+    or is_within_edits(a[1..], b, edits - 1)
+    or is_within_edits(a, b[1..], edits - 1)
+    or (is_swapped and is_within_edits(a[2..], b[2..], edits - 1))
+}

@@ -1,0 +1,63 @@
+test "the forms of a word share a stem" {
+  (a, b) = each(
+    ("invoice", "invoices"),
+    ("invoice", "invoicing"),
+    ("delete", "deleted"),
+    ("policy", "policies"),
+    ("key", "keys"),
+    ("address", "addresses"),
+    ("status", "statuses"),
+  )
+  expect stem(a) == stem(b)
+}
+
+test "a slip of the fingers is a typo" {
+  (a, b) = each(
+    ("pasword", "password"),
+    ("tokne", "token"),
+    ("subscirpton", "subscription"),
+    ("cafe", "café"),
+  )
+  expect differ_by_typo(a, b) and differ_by_typo(b, a)
+}
+
+test "a different word that looks similar isn't" {
+  (a, b) = each(
+    ("sso", "ssl"),
+    ("import", "export"),
+    ("install", "uninstall"),
+    ("encryption", "decryption"),
+    ("oauth1", "oauth2"),
+    ("", "a"),
+  )
+  expect not differ_by_typo(a, b) and not differ_by_typo(b, a)
+}
+
+// The textbook table for the distance between two texts.
+fn distance(a: [Char], b: [Char]) -> Int {
+  var rows = List.filled_by(a.size + 1, i => List.filled_by(b.size + 1, j => i + j))
+  for i in 1..=a.size {
+    for j in 1..=b.size {
+      changed = rows[i - 1][j - 1] + (if a[i - 1] == b[j - 1] { 0 } else { 1 })
+      rows[i][j] = min(changed, min(rows[i - 1][j], rows[i][j - 1]) + 1)
+      if i > 1 and j > 1 and a[i - 1] == b[j - 2] and a[i - 2] == b[j - 1] {
+        rows[i][j] = min(rows[i][j], rows[i - 2][j - 2] + 1)
+      }
+    }
+  }
+
+  rows[a.size][b.size]
+}
+
+type Letter = u8 where 'a' <= it <= 'c'
+
+test "the search for edits agrees with the textbook table" (
+  first: List<Letter>,
+  second: List<Letter>,
+) {
+  a = first.map(letter => Char(letter))
+  b = second.map(letter => Char(letter))
+  for edits in 0..=2 {
+    expect is_within_edits(a, b, edits) == (distance(a, b) <= edits)
+  }
+}
