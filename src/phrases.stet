@@ -1,0 +1,126 @@
+// What a reader typed, and how it relates to what they typed next.
+import unicode
+import ./words { Keyword }
+
+const max_swapped_words = 3
+const min_mistyped_prefix = 4
+
+// In lower case, with one space between words and no punctuation.
+pub type Phrase { pub readonly text: Text }
+
+pub fn Phrase.new(typed: Str) -> Phrase {
+  folded = unicode.name_key(typed).replace("'", "").replace("’", "")
+  parts = unicode.split_where(folded, c => is_separator(c)).filter(part => not part.is_empty())
+  Phrase { text: parts.join(" ") }
+}
+
+// The signs in "c++" and "c#" are part of the word.
+fn is_separator(c: Char) -> Bool {
+  if c is '+' | '#' { return false }
+  c == ' ' or unicode.is_punctuation_or_symbol(c) or not unicode.is_printable(c)
+}
+
+pub fn Phrase.keywords(self) -> List<Keyword> {
+  var found = List<Keyword>()
+  for word in @text.words() {
+    if not words.is_filler(word) { found.push_unique(Keyword(word)) }
+  }
+
+  found
+}
+
+// ## Typing
+
+pub fn Phrase.is_prefix_of(self, other: Phrase) -> Bool {
+  claim result == (@text.size < other.text.size and other.text.bytes[..@text.size] == @text.bytes)
+
+  @text.size < other.text.size and other.text.starts_with(@text)
+}
+
+// As "pasw" is of "password reset".
+pub fn Phrase.is_mistyped_prefix_of(self, other: Phrase) -> Bool {
+  if @text.char_count() < min_mistyped_prefix { return false }
+  for size in @text.size..min(@text.size + 2, other.text.size) {
+    if are_respellings(@text, other.text.first_bytes(size)) { return true }
+  }
+
+  false
+}
+
+// Whether this plainly stops short of a question, as "h", "how do i" and "export to" do.
+pub fn Phrase.trails_off(self) -> Bool {
+  last = @text.words().last() else return true
+  @text.size == 1 or words.is_dangling(last) or @text.words().all(word => words.is_filler(word))
+}
+
+// A reader may click as soon as the page shows up. If they typed "add mem" and chose "Adding
+// members", they meant "add members".
+pub fn Phrase.completed_from(self, title: Phrase) -> Phrase {
+  last = @text.words().last() else return self
+  stem = words.stem(last)
+  if words.is_filler(last) or title.text.words().any(word => words.stem(word) == stem) {
+    return self
+  }
+
+  whole = title.text.words().first_where(word => word.starts_with(last)) else return self
+  Phrase { text: @text + whole.trim_prefix(last) }
+}
+
+// ## One phrase after another
+
+pub type Relation = respelling | rewording | new_subject
+
+pub fn relation(first: Phrase, second: Phrase) -> Relation {
+  if are_respellings(first.text, second.text) { return :respelling }
+  if share_subject(first.keywords(), second.keywords()) { :rewording } else { :new_subject }
+}
+
+fn are_respellings(first: Str, second: Str) -> Bool {
+  a = first.words().list()
+  b = second.words().list()
+  if a.size != b.size { return a.join("") == b.join("") }
+  for at, word in a {
+    if word != b[at] and not words.differ_by_typo(word, b[at]) { return false }
+  }
+
+  true
+}
+
+// At least half of the shorter phrase has to recur, and the verbs mustn't be at odds.
+fn share_subject(first: [Keyword], second: [Keyword]) -> Bool {
+  recurring = first.count(word => second.any(other => word.is_like(other)))
+  recurring > 0
+    and 2 * recurring >= min(first.size, second.size)
+    and not tasks_differ(first, second)
+}
+
+fn tasks_differ(first: [Keyword], second: [Keyword]) -> Bool {
+  a = first.flat_map(word => word.tasks())
+  b = second.flat_map(word => word.tasks())
+  not a.is_empty() and not b.is_empty() and not a.any(task => b.has(task))
+}
+
+// The words that a rewording replaced, those that took their place, and those that it left alone.
+pub data Swap { dropped: List<Keyword>, added: List<Keyword>, kept: List<Keyword> }
+
+pub fn swap_between(first: Phrase, second: Phrase) -> Swap? {
+  // Neither a spelling fix nor a change of subject yields words for a synonym.
+  claim if result is not none { relation(first, second) is :rewording }
+
+  if relation(first, second) is not :rewording { return none }
+  a = first.keywords()
+  b = second.keywords()
+  dropped = a.filter(word => not b.any(other => word.is_like(other)))
+  added = b.filter(word => not a.any(other => word.is_like(other)))
+
+  // Looking alike isn't enough here, or "drop role" and "edit rule" would have a word in common.
+  kept = a.filter(word => b.any(other => word.stem == other.stem))
+  if kept.is_empty() or are_respellings(spell(dropped), spell(added)) { return none }
+  if not (1 <= dropped.size <= max_swapped_words and 1 <= added.size <= max_swapped_words) {
+    return none
+  }
+
+  Swap { dropped, added, kept }
+}
+
+pub fn spell(keywords: [Keyword]) -> Text { keywords.map(word => word.text).join(" ") }

@@ -1,0 +1,63 @@
+fn relate(first: Str, second: Str) -> Relation { relation(Phrase(first), Phrase(second)) }
+
+fn swapped(first: Str, second: Str) -> Text? {
+  found = try swap_between(Phrase(first), Phrase(second))
+  "{spell(found.dropped)} = {spell(found.added)}"
+}
+
+test "case, spacing, punctuation and control characters don't make a new phrase" {
+  expect Phrase("  Can’t   LOG-IN?\n").text == "cant log in"
+  expect Phrase("C++ / C#\u{1b}\u{a0}SDK").text == "c++ c# sdk"
+  expect Phrase("Cafe\u{301}") == Phrase("CAFÉ")
+  expect Phrase("?!").text == ""
+}
+
+test "spelling fixes" {
+  expect relate("pasword reset", "password reset") == :respelling
+  expect relate("web hook", "webhook") == :respelling
+}
+
+test "rewordings" {
+  expect relate("remove user", "how do I delete users") == :rewording
+  expect relate("pasword", "reset password") == :rewording
+  expect relate("download bill", "download invoice") == :rewording
+}
+
+test "changes of subject" {
+  expect relate("dark mode", "pricing") == :new_subject
+  expect relate("how do I pay", "how do I deploy") == :new_subject
+  expect relate("import contacts", "export contacts") == :new_subject
+  expect relate("billing data in csv", "data retention policy") == :new_subject
+  expect relate("sso", "ssl") == :new_subject
+}
+
+test "a swap has just the words that were replaced" {
+  expect swapped("remove a user", "delete users") == "remove = delete"
+  expect swapped("enable 2fa", "enable two-factor") == "2fa = two factor"
+  expect swapped("okta sso", "sso") is none
+  expect swapped("web hook retries", "webhook retry") is none
+  expect swapped("drop role", "edit rule") is none
+}
+
+test "phrases that are still being typed" {
+  expect Phrase("reset pa").is_prefix_of(Phrase("Reset password"))
+  expect Phrase("pasw").is_mistyped_prefix_of(Phrase("password reset"))
+  expect not Phrase("bill").is_mistyped_prefix_of(Phrase("build logs"))
+  expect Phrase(each("", "h", "how do I", "export to")).trails_off()
+  expect not Phrase("single sign on").trails_off()
+}
+
+test "a half-typed word is completed from the title that was chosen" {
+  title = Phrase("Adding members in bulk")
+  expect Phrase("add mem").completed_from(title).text == "add members"
+  expect Phrase("add member").completed_from(title).text == "add member"
+  expect Phrase("add people").completed_from(title).text == "add people"
+}
+
+test "any two texts can be compared, and are safe to print" (first: Text, second: Text) {
+  a = Phrase(first)
+  b = Phrase(second)
+  _ = (swap_between(a, b), a.is_mistyped_prefix_of(b), a.trails_off())
+  expect a.completed_from(b).text.starts_with(a.text)
+  expect not a.text.char_list().any(c => c.is_unsafe_to_print())
+}
