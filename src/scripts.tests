@@ -1,0 +1,32 @@
+// A short way for tests to write down a visit.
+import ./events { Action, Event, Page, Typed }
+
+// A page's path comes from its title.
+pub fn page(title: Str) -> Page {
+  Page { path: "/{title.lower_ascii().replace(" ", "-")}", title }
+}
+
+// A script is steps with commas between them, a second apart. ">Title" is a click, "<" is a quick
+// return, "?" is an event that was lost, "..." is ten minutes' silence, and the rest are searches.
+pub fn visit(script: Str) -> List<Event> {
+  var found = List<Event>(), sequence = 0, ms = 0
+  for step in script.split_text(", ") {
+    ms += if step == "..." { 600_000 } else { 1_000 }
+    if step == "..." { continue }
+    sequence += 1
+    if step != "?" {
+      found.push(Event { visit: "v", sequence, ms, action: action(step) })
+    }
+  }
+
+  found
+}
+
+fn action(step: Str) -> Action {
+  if step == "<" { return :quick_return }
+  if step.strip_prefix(">") is some(title) {
+    :click(page(title))
+  } else {
+    :search(Typed { text: step })
+  }
+}

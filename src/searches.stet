@@ -1,0 +1,69 @@
+// Joins each search to the clicks and quick returns that followed it.
+import ./events { Event, Page }
+import ./phrases { Phrase }
+
+// A reader who searches after a longer silence than this has come back with a new need.
+const max_pause_ms = 5 * 60 * 1000
+
+pub data Search {
+  phrase: Phrase,
+  follows_pause: Bool = false,
+  stayed_on: List<Page> = [],
+  returned_from: List<Page> = [],
+  is_cut_off: Bool = false,  // An event after it was lost, so nobody knows how it ended.
+}
+
+// The page that satisfied the reader.
+pub fn Search.answer(self) -> Page? {
+  if @is_cut_off { none } else { @stayed_on.last() }
+}
+
+// `visit` has one visit's events, in order.
+pub fn searches_in(visit: [Event]) -> List<Search> {
+  // No search is dropped or made up, whatever else was lost.
+  claim result.size == visit.count(event => event.action is :search(_))
+
+  var found = List<Search>()
+  for at, event in visit {
+    invariant found.size == visit[..at].count(earlier => earlier.action is :search(_))
+
+    previous = visit.get(at - 1)
+    if previous is some(before) and not found.is_empty() {
+      found[found.size - 1].follow(before, event)
+    }
+
+    if event.action is :search(typed) {
+      follows_pause = previous is some(before) and event.ms - before.ms > max_pause_ms
+      found.push(Search { phrase: Phrase(typed.text), follows_pause })
+    }
+  }
+
+  for edit search in found {
+    if search.answer() is some(page) {
+      search.phrase = search.phrase.completed_from(Phrase(page.title))
+    }
+  }
+
+  found
+}
+
+// Notes what `event`, the next one that arrived after `previous`, says about this search.
+fn Search.follow(edit self, previous: Event, event: Event) {
+  // The lost event may have been another search, which the later clicks belong to.
+  if @is_cut_off { return }
+
+  if event.sequence != previous.sequence + 1 {
+    @is_cut_off = true
+    if previous.action is :click(_) { _ = @stayed_on.pop() }  // It may have been a return, too.
+    return
+  }
+
+  match event.action {
+    :click(page) => @stayed_on.push(page)
+    :quick_return => if previous.action is :click(page) {
+      _ = @stayed_on.pop()
+      @returned_from.push(page)
+    }
+    :search(_) => {}
+  }
+}
