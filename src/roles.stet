@@ -1,0 +1,57 @@
+// Decides what part each of a visit's searches played. Only a `failed` one counts against the
+// manual.
+import ./phrases { Phrase }
+import ./searches { Search }
+
+pub type Role =
+  | answered
+  | half_typed
+  | unknown   // An event after it was lost.
+  | repeated  // The same phrase was answered elsewhere in the visit.
+  | misspelled
+  | failed
+
+// `aim` is the phrase that the reader was heading for. That's the search's own, unless it's
+// half-typed or misspelled, and none if they never got there.
+pub data Step { search: Search, role: Role, aim: Phrase? }
+
+pub fn assign(visit: [Search]) -> List<Step> {
+  claim result.map(step => step.search) == visit
+
+  // A search that's the start of any other in its visit never counts as failed.
+  claim every step in result {
+    if step.role is :failed { not is_prefix_within(step.search.phrase, visit) }
+  }
+
+  // A role depends on what came next, so this works from the end.
+  var steps = visit.map(search => Step { search, role: :unknown, aim: none })
+  var next: Phrase? = none
+  for at, search in reverse visit {
+    if search.is_cut_off { next = none }
+    role = role_of(search, visit, next)
+    if role is not :half_typed and role is not :misspelled { next = search.phrase }
+    steps[at].role = role
+    steps[at].aim = next
+    if search.follows_pause { next = none }
+  }
+
+  steps
+}
+
+fn role_of(search: Search, visit: [Search], next: Phrase?) -> Role {
+  phrase = search.phrase
+  if search.answer() is not none { return :answered }
+  if is_prefix_within(phrase, visit) or phrase.trails_off() { return :half_typed }
+  if search.is_cut_off { return :unknown }
+  if visit.any(other => other.phrase == phrase and other.answer() is not none) { return :repeated }
+
+  aim = next else return :failed
+  if aim == phrase { return :failed }
+  if phrases.relation(phrase, aim) is :respelling { return :misspelled }
+  if phrase.is_mistyped_prefix_of(aim) { :half_typed } else { :failed }
+}
+
+// Earlier searches count too, since a reader who erases a phrase passes through its prefixes.
+pub fn is_prefix_within(phrase: Phrase, visit: [Search]) -> Bool {
+  visit.any(other => phrase.is_prefix_of(other.phrase))
+}

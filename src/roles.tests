@@ -1,0 +1,34 @@
+import ./scripts
+import ./searches
+
+fn roles(script: Str) -> Text {
+  assign(searches.searches_in(scripts.visit(script))).map(step => step.role.name).join(" ")
+}
+
+test "typing and erasing aren't failures" {
+  expect roles("ta, tax, >Tax") == "half_typed answered"
+  expect roles("bi, bill, bil, , va, vat")
+    == "half_typed failed half_typed half_typed half_typed failed"
+  expect roles("how do i") == "half_typed"
+}
+
+test "nor is a prefix with a quick return, a pause or a typo" {
+  expect roles("inv, >Invites, <, invoice") == "half_typed failed"
+  expect roles("inv, ..., invoice") == "half_typed failed"
+  expect roles("pasw, pas, password, >Passwords") == "half_typed half_typed answered"
+}
+
+test "a typo that the reader fixed isn't a failure, and a phrase that they reworded is" {
+  expect roles("pasword, pasword, password") == "misspelled misspelled failed"
+  expect roles("remove user, delete user, >Users") == "failed answered"
+  expect roles("role, ..., rule") == "failed failed"
+}
+
+test "a phrase that was answered doesn't also fail when the results are shown again" {
+  expect roles("tax, tax, >Tax, tax") == "repeated answered repeated"
+  expect roles("tax, tax") == "failed failed"
+}
+
+test "a search whose click may have been lost isn't a failure" {
+  expect roles("tax, ?, vat") == "unknown failed"
+}
