@@ -1,0 +1,43 @@
+// Divides a visit into quests. A quest is a run of searches for one need.
+import ./events { Page }
+import ./phrases { Phrase }
+import ./roles { Step }
+import ./searches { Search }
+
+pub data Quest { steps: List<Step> } where steps.size > 0
+
+pub fn Quest.last_search(self) -> read Search { @steps[@steps.size - 1].search }
+
+pub fn Quest.answer(self) -> Page? { @last_search().answer() }
+
+pub fn divide(steps: [Step]) -> List<Quest> {
+  // Each search belongs to exactly one quest: laid end to end, the quests are the visit.
+  claim result.flat_map(quest => quest.steps) == steps
+
+  var quests = List<Quest>(), start = 0
+  for end in 1..steps.size + 1 {
+    invariant 0 <= start < end
+    invariant quests.flat_map(quest => quest.steps) == steps[..start]
+    invariant if end > steps.size { start == steps.size }
+
+    if end == steps.size or not continues(steps[start..end], steps[end]) {
+      quests.push(Quest { steps: steps[start..end] })
+      start = end
+    }
+  }
+
+  quests
+}
+
+fn continues(quest: [Step], next: Step) -> Bool {
+  latest = quest[quest.size - 1].search
+  if latest.answer() is not none or latest.is_cut_off or next.search.follows_pause { return false }
+
+  // The subject is the latest phrase that the reader finished. Erasing it doesn't change it.
+  finished = quest.last_where(step => step.role is not :half_typed) else return true
+  subject = finished.aim else return true
+  if next.role is :half_typed and next.search.phrase.is_prefix_of(subject) { return true }
+
+  aim = next.aim else return true
+  phrases.relation(subject, aim) is not :new_subject
+}

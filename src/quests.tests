@@ -1,0 +1,26 @@
+import ./scripts
+
+fn quests(script: Str) -> Text {
+  found = divide(roles.assign(searches.searches_in(scripts.visit(script))))
+  found.map(quest => quest.steps.map(step => step.search.phrase.text).join(", ")).join(" | ")
+}
+
+test "spelling fixes and rewordings stay in one quest" {
+  expect quests("remov usre, remove user, >Roles, <, delete user, >Users")
+    == "remov usre, remove user, delete user"
+}
+
+test "a change of subject begins a quest" {
+  expect quests("dark mode, dark theme, pricing") == "dark mode, dark theme | pricing"
+}
+
+test "so does an answer, a long pause or a lost event" {
+  expect quests("tax rate, {each(">Tax", "...", "?")}, tax id") == "tax rate | tax id"
+}
+
+test "keystrokes go with the phrase that they type or erase" {
+  expect quests("bi, bill, bil, b, v, va, vat") == "bi, bill, bil, b | v, va, vat"
+  expect quests("remove user, , d, del, delete user") == "remove user, , d, del, delete user"
+}
+
+test "a visit with no searches has no quests" { expect quests(">Tax, <") == "" }
