@@ -1,5 +1,6 @@
 // A short way for tests to write down a visit.
 import ./events { Action, Event, Page, Typed }
+import ./study { Report, Study }
 
 // A page's path comes from its title.
 pub fn page(title: Str) -> Page {
@@ -29,4 +30,19 @@ fn action(step: Str) -> Action {
   } else {
     :search(Typed { text: step })
   }
+}
+
+pub fn times(count: Size, script: Str) -> List<Text> { List.filled(count, Text(script)) }
+
+// Studies one visit for each script. Three visits are enough for a phrase to be shown.
+pub fn study_of(scripts: [Text]) -> Study {
+  Study(scripts.size, 3, number => visit(scripts[number]))
+}
+
+// A report's rows, with a bar between the cells that aren't empty.
+pub fn rows(report: Report, scripts: [Text]) -> List<Text> {
+  text = study_of(scripts).render(report)
+  text.lines()[2..].map(
+    line => line.split_text("  ").map(cell => cell.trim()).filter(cell => cell != "").join(" | ")
+  )
 }

@@ -1,0 +1,64 @@
+// Takes visits through the whole analysis, and lays out the reports.
+import unicode
+import ./events { Event }
+import ./quests { Quest }
+import ./roles { Role }
+import ./searches
+import ./spellings { Spellings }
+import ./tally { VisitNumber }
+
+pub table Report | heading: Str {
+  summary        | "Searches"
+  spellings      | "Spelling fixes"
+}
+
+pub type Study {
+  visit_count: Size,
+  quest_count: Int = 0,
+  searches_by_role: Map<Role, Int> = Map(),
+  spellings: Spellings,
+}
+
+// `events_of` returns a visit's events, in order. Only one visit's are held at a time.
+pub fn Study.new(
+  visit_count: Size,
+  min_visits: Size,
+  events_of: fn(VisitNumber) -> List<Event>,
+) -> Study {
+  var study = Study { visit_count, spellings: Spellings(min_visits) }
+  for visit in 0..visit_count {
+    steps = roles.assign(searches.searches_in(events_of(visit)))
+    for quest in quests.divide(steps) { study.add(quest, visit) }
+  }
+
+  study
+}
+
+fn Study.add(edit self, quest: Quest, visit: VisitNumber) {
+  @quest_count += 1
+  for step in quest.steps { @searches_by_role.increment(step.role) }
+  @spellings.add(quest, visit)
+}
+
+pub fn Study.render(self, report: Report) -> Text {
+  body = match report {
+    :summary => @summary()
+    :spellings => lay_out(spellings.columns, @spellings.rows())
+  }
+
+  "# {report.heading}\n{body}"
+}
+
+fn Study.summary(self) -> Text {
+  total = @searches_by_role.values().sum().with_noun("search", "searches")
+  quest_total = @quest_count.with_noun("quest", "quests")
+  visit_total = @visit_count.with_noun("visit", "visits")
+  parts = Role.all.map(role => "{@searches_by_role.get(role) else 0} {role.name.replace("_", "-")}")
+  "{total} in {quest_total}, from {visit_total}\n{parts.join(", ")}\n"
+}
+
+fn lay_out(columns: List<Text>, take rows: List<List<Text>>) -> Text {
+  if rows.is_empty() { return "Nothing yet.\n" }
+  rows.insert(0, columns)
+  unicode.format_table(rows, [:right])
+}

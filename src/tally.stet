@@ -1,0 +1,50 @@
+// Counts the separate visits behind each finding. Every phrase in a report comes out of a Tally,
+// and a Tally gives out only the keys that enough visits share.
+
+// Visits are numbered in the order that they're studied.
+pub type VisitNumber = Size
+
+pub type Tally<K: Key + Copy + Owned> {
+  pub readonly min_visits: Size,
+  visits: Map<K, List<VisitNumber>> = Map(),
+}
+  claim every _, numbers in @visits { are_separate(numbers) }
+
+spec fn are_separate(numbers: [VisitNumber]) -> Bool {
+  every i in 0..numbers.size {
+    every j in 0..i { numbers[j] < numbers[i] }
+  }
+}
+
+pub data Finding<K: Key + Copy + Owned> { key: K, visits: List<VisitNumber> }
+
+pub fn Tally.new<K>(min_visits: Size) -> Tally<K> { Tally<K> { min_visits } }
+
+pub fn Tally.add(edit self, key: K, visit: VisitNumber) {
+  edit numbers = @visits.get_or_insert(key, [])
+  if numbers.last() is some(latest) {
+    if visit == latest { return }
+    if visit < latest { panic("visits are studied in order") }
+  }
+
+  numbers.push(visit)
+}
+
+pub fn Tally.count(self, key: K) -> Size { @visits.get(key)?.size else 0 }
+
+// The findings that may be shown, with the commonest first.
+pub fn Tally.common(self) -> List<Finding<K>> {
+  claim every finding in result {
+    finding.visits.size >= @min_visits
+      and are_separate(finding.visits)
+      and @visits.get(finding.key) == finding.visits
+  }
+
+  var found = List<Finding<K>>()
+  for key, visits in @visits {
+    if visits.size >= @min_visits { found.push(Finding<K> { key, visits }) }
+  }
+
+  found.sort_by(finding => -finding.visits.size)
+  found
+}
