@@ -14,22 +14,26 @@ import ./state { database }
 import ./talk
 
 type Days = Int where 1 <= it <= 36_500
+type VisitCount = Int where 1 <= it <= state.max_events
 
 data Options is cli.Cli {
-  events: net.Address,   // where the help site sends events, over UDP
-  reports: net.Port,     // the TCP port for reports, on this machine only
-  data: cli.File?,       // the folder that holds the events (data by default)
-  keep_days: Days = 90,  // how long a visit is kept
+  events: net.Address,         // where the help site sends events, over UDP
+  reports: net.Port,           // the TCP port for reports, on this machine only
+  data: cli.File?,             // the folder that holds the events (data by default)
+  keep_days: Days = 90,        // how long a visit is kept
+  min_visits: VisitCount = 5,  // how many visits must use a phrase before a report shows it
+  quiet: Duration = 30m,       // how long a visit must be silent before it counts
 }
 
 fn serve(options: Options) {
+  settings = talk.Settings { min_visits: options.min_visits, quiet: options.quiet }
   socket = net.listen_udp(options.events.host, options.events.port)
   has_listened = listener.serve(
     "127.0.0.1",
     options.reports,
     talk.options,
     port => Console.line("reports on 127.0.0.1:{port}"),
-    connection => talk.handle_connection(edit connection),
+    connection => talk.handle_connection(edit connection, settings),
     talk.send_goodbye,
     background: () => {
       _ = tasks.all(

@@ -1,8 +1,11 @@
 // These tests run the real main on a simulated network, disk and clock.
+import json
+import tasks
 import server/scenarios {
   checkpoint, close, power_loss, send_sigterm, set_disk_fault, start, udp_connect_to, wait,
   write_bytes,
 }
+import ./scripts
 
 with scenarios
 
@@ -16,9 +19,9 @@ fn send(datagram: Str, sender: Str = "site") {
   expect write_bytes(sender, datagram, 100ms).bytes().is_empty()
 }
 
-fn ask(command: Str) -> Text {
-  reply = write_bytes("writer", "{command}\n", 10s)
-  close("writer")
+fn ask(command: Str, client: Str = "writer") -> Text {
+  reply = write_bytes(client, "{command}\n", 10s)
+  close(client)
   reply.bytes().utf8_lossy()
 }
 
@@ -88,5 +91,86 @@ test "a visit is forgotten after 90 days" {
     expect ask("status").starts_with("events kept: 2 ")
     wait(26h)
     expect ask("status").starts_with("events kept: 1 ")
+  })
+}
+
+// ## Reports
+
+// The lines that the site sends for a visit.
+fn lines_of(visit: Str, script: Str) -> List<Text> {
+  scripts.visit(script).map(event => {
+    action = json.encode(event.action).trim_prefix(`{`)
+    `{"visit":"` + "{visit}\",\"seq\":{event.sequence},\"ms\":{event.ms},{action}"
+  })
+}
+
+fn send_visit(visit: Str, script: Str) { send(lines_of(visit, script).join("\n")) }
+
+const typo = "pas, pasword, password, >Sign in, <, >Passwords"
+const no_spellings = "# Spelling fixes\nNothing yet.\n"
+const five_spellings = "# Spelling fixes\nvisits  typed    meant\n     5  pasword  password\n"
+
+test "a phrase is reported once five visits have used it and gone quiet" {
+  with_server(() => {
+    for visit in ["a", "b", "c", "d", "d"] { send_visit(visit, "{typo}, {typo}") }
+    wait(31m)
+    expect ask("spellings") == no_spellings
+
+    send_visit("e", typo)
+    wait(29m)
+    expect not ask("all").contains("pas")
+    wait(2m)
+    expect ask("spellings") == five_spellings
+    expect ask("summary") == """
+      # Searches
+      27 searches in 9 quests, from 5 visits
+      9 answered, 9 half-typed, 0 unknown, 0 repeated, 9 misspelled, 0 failed
+
+      """
+  })
+}
+
+test "an event that comes hours late takes its place in its visit" {
+  with_server(() => {
+    lines = lines_of("a", "tax, >Tax, vat")
+    send("{lines[0]}\n{lines[2]}")
+    wait(2h)
+    expect ask("summary").contains("0 answered, 0 half-typed, 1 unknown")
+    send(lines[1])
+    wait(31m)
+    expect ask("summary").contains("from 1 visit\n1 answered, 0 half-typed, 0 unknown")
+  })
+}
+
+test "senders that race and repeat each other, while reports are read, count each visit once" {
+  with_server(() => {
+    lines = ["a", "b", "c", "d", "e"].flat_map(visit => lines_of(visit, typo))
+    _ = simulate(
+      only: [],
+      () => tasks.all(
+        () => {
+          for part in lines.chunks(16) { send(part.join("\n"), "first") }
+        },
+        () => {
+          for part in lines.reversed().chunks(11) { send(part.join("\n"), "second") }
+        },
+        () => { expect ask("spellings") == no_spellings },
+      ),
+    )
+    scenarios.move_clock(31m)
+    expect tasks
+      .map(["ann", "bo"], client => ask("spellings", client))
+      .all(text => text == five_spellings)
+  })
+}
+
+test "whatever fails during a save, sending everything again counts each visit once" {
+  with_server(() => {
+    datagram = ["a", "b", "c", "d", "e"].flat_map(visit => lines_of(visit, typo)).join("\n")
+    simulate(() => send(datagram))
+    send(datagram, "again")
+    wait(10s)  // Nothing acknowledges a datagram, and a slow disk may still be saving it.
+    scenarios.move_clock(31m)
+    expect ask("spellings") == five_spellings
   })
 }

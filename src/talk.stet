@@ -1,21 +1,44 @@
 // The writer's side. As in whois, a client sends one line, and reads until the connection closes.
+import cores
 import net
 import server/listener
 import ./intake { Dropped }
 import ./state { database, max_events }
+import ./study { Report, Study }
 
 const max_line_size = 256
 
-pub const options: listener.Options = listener.Options { shutdown_timeout: 4s }
+// Each report holds its own tallies in memory, so only a few may run at once.
+pub const options: listener.Options = listener.Options { max_connections: 4, shutdown_timeout: 4s }
 
-pub fn handle_connection(edit connection: listener.Connection) {
+pub data Settings { min_visits: Size, quiet: Duration }
+
+pub fn handle_connection(edit connection: listener.Connection, settings: Settings) {
   connection.mark_idle()  // A shutdown doesn't wait for a client that hasn't asked yet.
   line = connection.read_line(max_line_size).utf8_lossy()
-  connection.send(respond(line.trim().lower_ascii()))
+  connection.send(respond(line.trim().lower_ascii(), settings))
 }
 
-fn respond(command: Str) -> Text {
-  if command == "status" { status() } else { "error: the only command is status\n" }
+fn respond(command: Str, settings: Settings) -> Text {
+  if command == "status" { return status() }
+  if command == "all" { return render(Report.all, settings) }
+  if Report.from_name(command) is some(report) { return render([report], settings) }
+  "error: the commands are {Report.all.map(report => report.name).join(", ")}, all and status\n"
+}
+
+// A visit that's still going on is left out, since its latest search may be half-typed or about to
+// get a click.
+fn render(reports: [Report], settings: Settings) -> Text {
+  kept = database.state()
+  cutoff = Clock.now() - settings.quiet
+  text = cores.compute(() => {
+    // Sorting keeps the order of arrival from deciding the order of tied rows.
+    visits = kept.visits_quiet_since(cutoff).sorted()
+    findings = Study(visits.size, settings.min_visits, number => kept.events_of(visits[number]))
+    reports.map(report => findings.render(report)).join("\n")
+  })
+
+  text else "error: the server is busy\n"
 }
 
 fn status() -> Text {
