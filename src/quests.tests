@@ -1,7 +1,7 @@
 import ./scripts
 
 fn quests(script: Str) -> Text {
-  found = divide(roles.assign(searches.searches_in(scripts.visit(script))))
+  found = divide(roles.assign(searches.searches_in(scripts.visit(script)), Set()))
   found.map(quest => quest.steps.map(step => step.search.phrase.text).join(", ")).join(" | ")
 }
 

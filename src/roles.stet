@@ -15,12 +15,16 @@ pub type Role =
 // half-typed or misspelled, and none if they never got there.
 pub data Step { search: Search, role: Role, aim: Phrase? }
 
-pub fn assign(visit: [Search]) -> List<Step> {
+// `fragments` has the phrases that other visits show to be half-typed.
+pub fn assign(visit: [Search], fragments: Set<Text>) -> List<Step> {
   claim result.map(step => step.search) == visit
 
-  // A search that's the start of any other in its visit never counts as failed.
+  // A search that's the start of any other in its visit never counts as failed, and nor does a
+  // fragment.
   claim every step in result {
-    if step.role is :failed { not is_prefix_within(step.search.phrase, visit) }
+    if step.role is :failed {
+      not is_prefix_within(step.search.phrase, visit) and not fragments.has(step.search.phrase.text)
+    }
   }
 
   // A role depends on what came next, so this works from the end.
@@ -28,7 +32,7 @@ pub fn assign(visit: [Search]) -> List<Step> {
   var next: Phrase? = none
   for at, search in reverse visit {
     if search.is_cut_off { next = none }
-    role = role_of(search, visit, next)
+    role = role_of(search, visit, fragments, next)
     if role is not :half_typed and role is not :misspelled { next = search.phrase }
     steps[at].role = role
     steps[at].aim = next
@@ -38,10 +42,13 @@ pub fn assign(visit: [Search]) -> List<Step> {
   steps
 }
 
-fn role_of(search: Search, visit: [Search], next: Phrase?) -> Role {
+fn role_of(search: Search, visit: [Search], fragments: Set<Text>, next: Phrase?) -> Role {
   phrase = search.phrase
   if search.answer() is not none { return :answered }
-  if is_prefix_within(phrase, visit) or phrase.trails_off() { return :half_typed }
+  if is_prefix_within(phrase, visit) or fragments.has(phrase.text) or phrase.trails_off() {
+    return :half_typed
+  }
+
   if search.is_cut_off { return :unknown }
   if visit.any(other => other.phrase == phrase and other.answer() is not none) { return :repeated }
 

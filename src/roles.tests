@@ -2,7 +2,7 @@ import ./scripts
 import ./searches
 
 fn roles(script: Str) -> Text {
-  assign(searches.searches_in(scripts.visit(script))).map(step => step.role.name).join(" ")
+  assign(searches.searches_in(scripts.visit(script)), Set()).map(step => step.role.name).join(" ")
 }
 
 test "typing and erasing aren't failures" {

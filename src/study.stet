@@ -1,6 +1,7 @@
 // Takes visits through the whole analysis, and lays out the reports.
 import unicode
 import ./events { Event }
+import ./fragments { Lexicon }
 import ./quests { Quest }
 import ./roles { Role }
 import ./searches
@@ -25,9 +26,13 @@ pub fn Study.new(
   min_visits: Size,
   events_of: fn(VisitNumber) -> List<Event>,
 ) -> Study {
+  var lexicon = Lexicon()
+  for visit in 0..visit_count { lexicon.add(searches.searches_in(events_of(visit))) }
+  half_typed = lexicon.fragments()
+
   var study = Study { visit_count, spellings: Spellings(min_visits) }
   for visit in 0..visit_count {
-    steps = roles.assign(searches.searches_in(events_of(visit)))
+    steps = roles.assign(searches.searches_in(events_of(visit)), half_typed)
     for quest in quests.divide(steps) { study.add(quest, visit) }
   }
 

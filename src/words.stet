@@ -48,10 +48,14 @@ pub fn is_filler(word: Str) -> Bool { fillers.has(word) }
 
 pub fn is_dangling(word: Str) -> Bool { dangling.has(word) }
 
+pub fn is_plural(word: Str) -> Bool {
+  word.ends_with("s") and not word.ends_with("ss") and not word.ends_with("us")
+}
+
 // Drops a word's ending, so that "invoice", "invoices" and "invoicing" compare as equal.
 pub fn stem(word: Str) -> Text {
   var rest = word
-  if not rest.ends_with("ss") and not rest.ends_with("us") { rest = without(rest, "s") }
+  if is_plural(rest) { rest = without(rest, "s") }
   rest = without(without(without(rest, "ing"), "ed"), "e")
   if rest.size > 3 and rest.strip_suffix("y") is some(start) { "{start}i" } else { rest }
 }

@@ -1,0 +1,62 @@
+// Recognizes a phrase that its reader abandoned in the middle of a word. Their own visit can't show
+// that "invo" was half-typed, but the manual's titles and other readers' searches can.
+import ./phrases { Phrase }
+import ./roles
+import ./searches { Search }
+import ./words
+
+// A longer search is evidence only if it's at least a quarter as common as the shorter one.
+// Otherwise one reader's "dark modee" would hide everyone else's "dark mode".
+const max_rarity = 4
+
+data Usage { visits: Int = 0, is_in_title: Bool = false }
+
+pub type Lexicon { usages: Map<Text, Usage> = Map(), titles: Set<Text> = Set() }
+
+pub fn Lexicon.new() -> Lexicon { Lexicon {} }
+
+pub fn Lexicon.add(edit self, visit: [Search]) {
+  var finished = Set<Text>()
+  for search in visit {
+    if not roles.is_prefix_within(search.phrase, visit) { finished.add(search.phrase.text) }
+    for page in search.stayed_on + search.returned_from { @add_title(page.title) }
+  }
+
+  for text in finished { @usages.get_or_insert(text, Usage {}).visits += 1 }
+}
+
+fn Lexicon.add_title(edit self, title: Str) {
+  if not @titles.add(title) { return }
+  text = Phrase(title).text
+  @usages.get_or_insert(text, Usage {}).is_in_title = true
+  for word in text.words() { @usages.get_or_insert(word, Usage {}).is_in_title = true }
+}
+
+// The phrases whose last word is known to go on, and isn't known to end there.
+pub fn Lexicon.fragments(self) -> Set<Text> {
+  // In sorted order, the texts that begin with a phrase come straight after it.
+  entries = @usages.entry_list().sorted_by(entry => entry.key[..])
+  var found = Set<Text>()
+  for at, entry in entries {
+    if entry.value.is_in_title { continue }
+    var goes_on = false, ends = false
+    for longer in entries[at + 1..] {
+      rest = longer.key.strip_prefix(entry.key) else break
+      if not longer.value.is_in_title and longer.value.visits * max_rarity < entry.value.visits {
+        continue
+      }
+
+      if is_word_end(entry.key, rest) { ends = true } else { goes_on = true }
+    }
+
+    if goes_on and not ends { found.add(entry.key) }
+  }
+
+  found
+}
+
+// A singular isn't a half-typed plural.
+fn is_word_end(start: Str, rest: Str) -> Bool {
+  (ending, _) = rest.cut(' ')
+  ending == "" or (ending == "s" and words.is_plural("{start}s"))
+}

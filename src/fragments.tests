@@ -1,0 +1,28 @@
+import ./scripts { times }
+
+fn fragments_of(visits: [Text]) -> List<Text> {
+  var lexicon = Lexicon()
+  for script in visits { lexicon.add(searches.searches_in(scripts.visit(script))) }
+  lexicon.fragments().keys()
+}
+
+test "a title or another reader's search gives away a fragment" {
+  expect fragments_of(times(9, "invo") + times(1, "tax, >Your invoices")) == ["invo"]
+  expect fragments_of(times(4, "reset passw") + times(1, "reset password")) == ["reset passw"]
+  expect fragments_of(["acces", "access"]) == ["acces"]
+}
+
+test "a word that's known to stand alone isn't a fragment of a longer one" {
+  expect fragments_of(["java", "javascript", "sdk, >Java client"]) == []
+  expect fragments_of(["log", "login", "logs"]) == []
+  expect fragments_of(["dark mode", "schema, >Data model"]) == []
+}
+
+test "one reader's slip doesn't hide a common question" {
+  expect fragments_of(times(5, "dark mode") + times(1, "dark modee")) == []
+}
+
+test "an abandoned fragment isn't counted as failed" {
+  summary = scripts.study_of(times(3, "in, invo") + times(1, "tax, >Invoices")).render(:summary)
+  expect summary.contains("6 half-typed") and summary.contains(" 0 failed")
+}
