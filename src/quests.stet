@@ -10,6 +10,10 @@ pub fn Quest.last_search(self) -> read Search { @steps[@steps.size - 1].search }
 
 pub fn Quest.answer(self) -> Page? { @last_search().answer() }
 
+pub fn Quest.failed_phrases(self) -> List<Phrase> {
+  @steps.filter_map(step => if step.role is :failed { step.search.phrase } else { none })
+}
+
 pub fn divide(steps: [Step]) -> List<Quest> {
   // Each search belongs to exactly one quest: laid end to end, the quests are the visit.
   claim result.flat_map(quest => quest.steps) == steps

@@ -1,5 +1,6 @@
 // Takes visits through the whole analysis, and lays out the reports.
 import unicode
+import ./detours { Detours }
 import ./events { Event }
 import ./fragments { Lexicon }
 import ./quests { Quest }
@@ -10,6 +11,7 @@ import ./tally { VisitNumber }
 
 pub table Report | heading: Str {
   summary        | "Searches"
+  detours        | "Failed phrases, and the pages that answered them"
   spellings      | "Spelling fixes"
 }
 
@@ -17,6 +19,7 @@ pub type Study {
   visit_count: Size,
   quest_count: Int = 0,
   searches_by_role: Map<Role, Int> = Map(),
+  detours: Detours,
   spellings: Spellings,
 }
 
@@ -30,7 +33,7 @@ pub fn Study.new(
   for visit in 0..visit_count { lexicon.add(searches.searches_in(events_of(visit))) }
   half_typed = lexicon.fragments()
 
-  var study = Study { visit_count, spellings: Spellings(min_visits) }
+  var study = Study { visit_count, detours: Detours(min_visits), spellings: Spellings(min_visits) }
   for visit in 0..visit_count {
     steps = roles.assign(searches.searches_in(events_of(visit)), half_typed)
     for quest in quests.divide(steps) { study.add(quest, visit) }
@@ -42,12 +45,14 @@ pub fn Study.new(
 fn Study.add(edit self, quest: Quest, visit: VisitNumber) {
   @quest_count += 1
   for step in quest.steps { @searches_by_role.increment(step.role) }
+  @detours.add(quest, visit)
   @spellings.add(quest, visit)
 }
 
 pub fn Study.render(self, report: Report) -> Text {
   body = match report {
     :summary => @summary()
+    :detours => lay_out(detours.columns, @detours.rows())
     :spellings => lay_out(spellings.columns, @spellings.rows())
   }
 
@@ -65,5 +70,10 @@ fn Study.summary(self) -> Text {
 fn lay_out(columns: List<Text>, take rows: List<List<Text>>) -> Text {
   if rows.is_empty() { return "Nothing yet.\n" }
   rows.insert(0, columns)
-  unicode.format_table(rows, [:right])
+  unicode.format_table(rows.map(row => row.map(cell => printable(cell))), [:right])
+}
+
+// Titles and paths are kept as the site sent them, and the writer reads them in a terminal.
+fn printable(text: Str) -> Text {
+  unicode.split_where(text, c => c.is_space() or c.is_unsafe_to_print()).join(" ")
 }

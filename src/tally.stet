@@ -1,6 +1,8 @@
 // Counts the separate visits behind each finding. Every phrase in a report comes out of a Tally,
 // and a Tally gives out only the keys that enough visits share.
 
+const max_examples = 3
+
 // Visits are numbered in the order that they're studied.
 pub type VisitNumber = Size
 
@@ -47,4 +49,21 @@ pub fn Tally.common(self) -> List<Finding<K>> {
 
   found.sort_by(finding => -finding.visits.size)
   found
+}
+
+// Describes the commonest few findings in each group, as in "tax (12), vat (5)".
+pub fn Tally.examples<K, G: Key + Copy + Owned>(
+  self,
+  group_of: fn(K) -> G,
+  label_of: fn(K) -> Text,
+) -> Map<G, Text> {
+  var groups = Map<G, List<Text>>()
+  for finding in @common() {
+    edit labels = groups.get_or_insert(group_of(finding.key), [])
+    if labels.size < max_examples {
+      labels.push("{label_of(finding.key)} ({finding.visits.size})")
+    }
+  }
+
+  Map.of_pairs(groups.map((group, labels) => (group, labels.join(", "))))
 }
