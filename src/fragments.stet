@@ -37,7 +37,7 @@ pub fn Lexicon.fragments(self) -> Set<Text> {
   // In sorted order, the texts that begin with a phrase come straight after it.
   entries = @usages.entry_list().sorted_by(entry => entry.key[..])
   var found = Set<Text>()
-  for at, entry in entries {
+  for at, entry in reverse entries {
     if entry.value.is_in_title { continue }
     var goes_on = false, ends = false
     for longer in entries[at + 1..] {
@@ -46,7 +46,13 @@ pub fn Lexicon.fragments(self) -> Set<Text> {
         continue
       }
 
-      if is_word_end(entry.key, rest) { ends = true } else { goes_on = true }
+      // "subs" says nothing for "sub" if it's a fragment itself.
+      is_false_plural = rest == "s" and found.has(longer.key)
+      if is_word_end(entry.key, rest) and not is_false_plural {
+        ends = true
+      } else {
+        goes_on = true
+      }
     }
 
     if goes_on and not ends { found.add(entry.key) }

@@ -10,6 +10,7 @@ test "a title or another reader's search gives away a fragment" {
   expect fragments_of(times(9, "invo") + times(1, "tax, >Your invoices")) == ["invo"]
   expect fragments_of(times(4, "reset passw") + times(1, "reset password")) == ["reset passw"]
   expect fragments_of(["acces", "access"]) == ["acces"]
+  expect fragments_of(["sub", "subs", "subscription"]) == ["subs", "sub"]
 }
 
 test "a word that's known to stand alone isn't a fragment of a longer one" {
