@@ -101,7 +101,12 @@ fn tasks_differ(first: [Keyword], second: [Keyword]) -> Bool {
 }
 
 // The words that a rewording replaced, those that took their place, and those that it left alone.
-pub data Swap { dropped: List<Keyword>, added: List<Keyword>, kept: List<Keyword> }
+// Only `swap_between` makes one.
+pub type Swap {
+  pub readonly dropped: List<Keyword>,
+  pub readonly added: List<Keyword>,
+  pub readonly kept: List<Keyword>,
+}
 
 pub fn swap_between(first: Phrase, second: Phrase) -> Swap? {
   // Neither a spelling fix nor a change of subject yields words for a synonym.

@@ -7,10 +7,12 @@ import ./quests { Quest }
 import ./roles { Role }
 import ./searches
 import ./spellings { Spellings }
+import ./synonyms { Synonyms }
 import ./tally { VisitNumber }
 
 pub table Report | heading: Str {
   summary        | "Searches"
+  synonyms       | "Suggested synonyms"
   detours        | "Failed phrases, and the pages that answered them"
   spellings      | "Spelling fixes"
 }
@@ -20,6 +22,7 @@ pub type Study {
   quest_count: Int = 0,
   searches_by_role: Map<Role, Int> = Map(),
   detours: Detours,
+  synonyms: Synonyms,
   spellings: Spellings,
 }
 
@@ -33,7 +36,13 @@ pub fn Study.new(
   for visit in 0..visit_count { lexicon.add(searches.searches_in(events_of(visit))) }
   half_typed = lexicon.fragments()
 
-  var study = Study { visit_count, detours: Detours(min_visits), spellings: Spellings(min_visits) }
+  var study = Study {
+    visit_count,
+    detours: Detours(min_visits),
+    synonyms: Synonyms(min_visits),
+    spellings: Spellings(min_visits),
+  }
+
   for visit in 0..visit_count {
     steps = roles.assign(searches.searches_in(events_of(visit)), half_typed)
     for quest in quests.divide(steps) { study.add(quest, visit) }
@@ -46,6 +55,7 @@ fn Study.add(edit self, quest: Quest, visit: VisitNumber) {
   @quest_count += 1
   for step in quest.steps { @searches_by_role.increment(step.role) }
   @detours.add(quest, visit)
+  @synonyms.add(quest, visit)
   @spellings.add(quest, visit)
 }
 
@@ -53,6 +63,7 @@ pub fn Study.render(self, report: Report) -> Text {
   body = match report {
     :summary => @summary()
     :detours => lay_out(detours.columns, @detours.rows())
+    :synonyms => lay_out(synonyms.columns, @synonyms.rows())
     :spellings => lay_out(spellings.columns, @spellings.rows())
   }
 
