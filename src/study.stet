@@ -9,9 +9,11 @@ import ./searches
 import ./spellings { Spellings }
 import ./synonyms { Synonyms }
 import ./tally { VisitNumber }
+import ./titles { Titles }
 
 pub table Report | heading: Str {
   summary        | "Searches"
+  titles         | "Titles that attract the wrong readers"
   synonyms       | "Suggested synonyms"
   detours        | "Failed phrases, and the pages that answered them"
   spellings      | "Spelling fixes"
@@ -23,6 +25,7 @@ pub type Study {
   searches_by_role: Map<Role, Int> = Map(),
   detours: Detours,
   synonyms: Synonyms,
+  titles: Titles,
   spellings: Spellings,
 }
 
@@ -40,6 +43,7 @@ pub fn Study.new(
     visit_count,
     detours: Detours(min_visits),
     synonyms: Synonyms(min_visits),
+    titles: Titles(min_visits),
     spellings: Spellings(min_visits),
   }
 
@@ -56,6 +60,7 @@ fn Study.add(edit self, quest: Quest, visit: VisitNumber) {
   for step in quest.steps { @searches_by_role.increment(step.role) }
   @detours.add(quest, visit)
   @synonyms.add(quest, visit)
+  @titles.add(quest, visit)
   @spellings.add(quest, visit)
 }
 
@@ -64,6 +69,7 @@ pub fn Study.render(self, report: Report) -> Text {
     :summary => @summary()
     :detours => lay_out(detours.columns, @detours.rows())
     :synonyms => lay_out(synonyms.columns, @synonyms.rows())
+    :titles => lay_out(titles.columns, @titles.rows())
     :spellings => lay_out(spellings.columns, @spellings.rows())
   }
 
