@@ -10,11 +10,13 @@ import ./spellings { Spellings }
 import ./synonyms { Synonyms }
 import ./tally { VisitNumber }
 import ./titles { Titles }
+import ./unanswered { Unanswered }
 
 pub table Report | heading: Str {
   summary        | "Searches"
-  titles         | "Titles that attract the wrong readers"
   synonyms       | "Suggested synonyms"
+  titles         | "Titles that attract the wrong readers"
+  unanswered     | "Questions with no answer"
   detours        | "Failed phrases, and the pages that answered them"
   spellings      | "Spelling fixes"
 }
@@ -26,6 +28,7 @@ pub type Study {
   detours: Detours,
   synonyms: Synonyms,
   titles: Titles,
+  unanswered: Unanswered,
   spellings: Spellings,
 }
 
@@ -44,23 +47,26 @@ pub fn Study.new(
     detours: Detours(min_visits),
     synonyms: Synonyms(min_visits),
     titles: Titles(min_visits),
+    unanswered: Unanswered(min_visits),
     spellings: Spellings(min_visits),
   }
 
   for visit in 0..visit_count {
     steps = roles.assign(searches.searches_in(events_of(visit)), half_typed)
-    for quest in quests.divide(steps) { study.add(quest, visit) }
+    found = quests.divide(steps)
+    for at, quest in found { study.add(quest, found.get(at + 1), visit) }
   }
 
   study
 }
 
-fn Study.add(edit self, quest: Quest, visit: VisitNumber) {
+fn Study.add(edit self, quest: Quest, next: Quest?, visit: VisitNumber) {
   @quest_count += 1
   for step in quest.steps { @searches_by_role.increment(step.role) }
   @detours.add(quest, visit)
   @synonyms.add(quest, visit)
   @titles.add(quest, visit)
+  @unanswered.add(quest, next, visit)
   @spellings.add(quest, visit)
 }
 
@@ -70,6 +76,7 @@ pub fn Study.render(self, report: Report) -> Text {
     :detours => lay_out(detours.columns, @detours.rows())
     :synonyms => lay_out(synonyms.columns, @synonyms.rows())
     :titles => lay_out(titles.columns, @titles.rows())
+    :unanswered => lay_out(unanswered.columns, @unanswered.rows())
     :spellings => lay_out(spellings.columns, @spellings.rows())
   }
 
