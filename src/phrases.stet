@@ -88,7 +88,7 @@ fn are_respellings(first: Str, second: Str) -> Bool {
 
 // At least half of the shorter phrase has to recur, and the verbs mustn't be at odds.
 fn share_subject(first: [Keyword], second: [Keyword]) -> Bool {
-  recurring = first.count(word => second.any(other => word.is_like(other)))
+  recurring = first.count(word => word.is_among(second))
   recurring > 0
     and 2 * recurring >= min(first.size, second.size)
     and not tasks_differ(first, second)
@@ -103,9 +103,9 @@ fn tasks_differ(first: [Keyword], second: [Keyword]) -> Bool {
 // The words that a rewording replaced, those that took their place, and those that it left alone.
 // Only `swap_between` makes one.
 pub type Swap {
-  pub readonly dropped: List<Keyword>,
-  pub readonly added: List<Keyword>,
-  pub readonly kept: List<Keyword>,
+  pub readonly dropped: Phrase,
+  pub readonly added: Phrase,
+  pub readonly kept: Phrase,
 }
 
 pub fn swap_between(first: Phrase, second: Phrase) -> Swap? {
@@ -115,17 +115,19 @@ pub fn swap_between(first: Phrase, second: Phrase) -> Swap? {
   if relation(first, second) is not :rewording { return none }
   a = first.keywords()
   b = second.keywords()
-  dropped = a.filter(word => not b.any(other => word.is_like(other)))
-  added = b.filter(word => not a.any(other => word.is_like(other)))
+  dropped = a.filter(word => not word.is_among(b))
+  added = b.filter(word => not word.is_among(a))
 
   // Looking alike isn't enough here, or "drop role" and "edit rule" would have a word in common.
   kept = a.filter(word => b.any(other => word.stem == other.stem))
-  if kept.is_empty() or are_respellings(spell(dropped), spell(added)) { return none }
+  if kept.is_empty() or are_respellings(join(dropped).text, join(added).text) { return none }
   if not (1 <= dropped.size <= max_swapped_words and 1 <= added.size <= max_swapped_words) {
     return none
   }
 
-  Swap { dropped, added, kept }
+  Swap { dropped: join(dropped), added: join(added), kept: join(kept) }
 }
 
-pub fn spell(keywords: [Keyword]) -> Text { keywords.map(word => word.text).join(" ") }
+fn join(keywords: [Keyword]) -> Phrase {
+  Phrase { text: keywords.map(word => word.text).join(" ") }
+}

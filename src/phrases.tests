@@ -2,7 +2,7 @@ fn relate(first: Str, second: Str) -> Relation { relation(Phrase(first), Phrase(
 
 fn swapped(first: Str, second: Str) -> Text? {
   found = try swap_between(Phrase(first), Phrase(second))
-  "{spell(found.dropped)} = {spell(found.added)}"
+  "{found.dropped.text} = {found.added.text}"
 }
 
 test "case, spacing, punctuation and control characters don't make a new phrase" {

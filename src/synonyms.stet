@@ -17,14 +17,17 @@ data Candidate { failed: Phrase, swap: Swap, path: Text }
 // The stems that a swap dropped, and those that it added.
 type StemPair = (List<Text>, List<Text>)
 
+// The stems that readers kept, in each phrase where they swapped a pair.
+type Contexts = Map<StemPair, List<List<Text>>>
+
 // The pages whose titles have a word.
 type Owner = one_page(Text) | several_pages
 
 pub type Synonyms {
   candidates: Tally<Candidate>,
   users: Tally<Phrase>,
-  contexts: Map<StemPair, Set<List<Text>>> = Map(),  // the stems that were kept around each swap
-  title_stems: Map<Text, Owner> = Map(),             // from the pages that have satisfied somebody
+  swaps: Set<Swap> = Set(),               // however rare
+  title_stems: Map<Text, Owner> = Map(),  // from the pages that have satisfied somebody
 }
 
 pub fn Synonyms.new(min_visits: Size) -> Synonyms {
@@ -42,7 +45,7 @@ pub fn Synonyms.add(edit self, quest: Quest, visit: VisitNumber) {
   // A quest can drift a word at a time, so each phrase is compared directly with the last.
   for failed in quest.failed_phrases() {
     swap = phrases.swap_between(failed, quest.last_search().phrase) else continue
-    @contexts.get_or_insert(stem_pair(swap), Set()).add(stems(swap.kept))
+    @swaps.add(swap)
     @candidates.add(Candidate { failed, swap, path: page.path }, visit)
   }
 }
@@ -54,15 +57,15 @@ fn Synonyms.add_title(edit self, page: Page) {
   }
 }
 
-fn stems(keywords: [Keyword]) -> List<Text> { keywords.map(word => word.stem) }
+fn stems(phrase: Phrase) -> List<Text> { phrase.keywords().map(word => word.stem) }
 
 fn stem_pair(swap: Swap) -> StemPair { (stems(swap.dropped), stems(swap.added)) }
 
-fn Synonyms.is_convincing(self, finding: Finding<Candidate>) -> Bool {
+fn Synonyms.is_convincing(self, finding: Finding<Candidate>, contexts: Contexts) -> Bool {
   Candidate { failed, swap, path } = finding.key
   if finding.visits.size * min_agreement < @users.count(failed) { return false }
-  if swap.dropped.any(word => @is_another_pages_subject(word, path)) { return false }
-  changes_only_verbs(swap) or @recurs_in_another_context(swap)
+  if swap.dropped.keywords().any(word => @is_another_pages_subject(word, path)) { return false }
+  changes_only_verbs(swap) or recurs_in_another_context(swap, contexts)
 }
 
 fn Synonyms.is_another_pages_subject(self, word: Keyword, path: Str) -> Bool {
@@ -71,23 +74,35 @@ fn Synonyms.is_another_pages_subject(self, word: Keyword, path: Str) -> Bool {
 
 // The subject is named, and is the same, as in "remove user" and "delete user".
 fn changes_only_verbs(swap: Swap) -> Bool {
-  swap.kept.any(word => word.is_topic())
-    and (swap.dropped + swap.added).all(word => not word.tasks().is_empty())
+  changed = swap.dropped.keywords() + swap.added.keywords()
+  swap.kept.keywords().any(word => word.is_topic())
+    and changed.all(word => not word.tasks().is_empty())
 }
 
 // As when "add teammate" became "add member", and "teammate roles" became "member roles".
-fn Synonyms.recurs_in_another_context(self, swap: Swap) -> Bool {
-  contexts = @contexts.get(stem_pair(swap)) else panic("a candidate is added with its context")
-  contexts.any(context => not swap.kept.any(word => context.has(word.stem)))
+fn recurs_in_another_context(swap: Swap, contexts: Contexts) -> Bool {
+  kept = stems(swap.kept)
+  contexts[stem_pair(swap)].any(context => not kept.any(stem => context.has(stem)))
+}
+
+fn Synonyms.contexts_of(self, candidates: [Finding<Candidate>]) -> Contexts {
+  var contexts = Map.of(candidates, finding => (stem_pair(finding.key.swap), List<List<Text>>()))
+  for swap in @swaps {
+    if edit contexts.get(stem_pair(swap)) is some(known) { known.push(stems(swap.kept)) }
+  }
+
+  contexts
 }
 
 pub const columns: List<Text> = ["visits", "readers say", "what works", "as in", "answered by"]
 
 pub fn Synonyms.rows(self) -> List<List<Text>> {
-  @candidates.common().filter(finding => @is_convincing(finding)).map(finding => [
+  candidates = @candidates.common()
+  contexts = @contexts_of(candidates)
+  candidates.filter(finding => @is_convincing(finding, contexts)).map(finding => [
     "{finding.visits.size}",
-    phrases.spell(finding.key.swap.dropped),
-    phrases.spell(finding.key.swap.added),
+    finding.key.swap.dropped.text,
+    finding.key.swap.added.text,
     finding.key.failed.text,
     finding.key.path,
   ])
