@@ -89,7 +89,9 @@ pub fn differ_by_typo(first: Str, second: Str) -> Bool {
   b = second.char_list()
   longest = max(a.size, b.size)
   allowed = if longest >= 8 and a.first() == b.first() { 2 } else if longest >= 4 { 1 } else { 0 }
-  is_within_edits(a, b, allowed) and a.filter(c => c.is_digit()) == b.filter(c => c.is_digit())
+  is_jumbled = longest == 3 and a.sorted() == b.sorted()
+  is_within_edits(a, b, if is_jumbled { 1 } else { allowed })
+    and a.filter(c => c.is_digit()) == b.filter(c => c.is_digit())
 }
 
 // An edit adds, drops or changes a character, or swaps two neighbors.

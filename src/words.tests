@@ -15,6 +15,7 @@ test "a slip of the fingers is a typo" {
   (a, b) = each(
     ("pasword", "password"),
     ("tokne", "token"),
+    ("kye", "key"),
     ("subscirpton", "subscription"),
     ("cafe", "café"),
   )
