@@ -23,6 +23,14 @@ pub data Finding<K: Key + Copy + Owned> { key: K, visits: List<VisitNumber> }
 pub fn Tally.new<K>(min_visits: Size) -> Tally<K> { Tally<K> { min_visits } }
 
 pub fn Tally.add(edit self, key: K, visit: VisitNumber) {
+  // This visit is all that's added, and only to this key.
+  spec earlier = (old @visits).get(key) else []
+  claim @visits.get(key) is some(now)
+    and now == if earlier.has(visit) { earlier } else { earlier + [visit] }
+  claim every other: K {
+    if other != key { @visits.get(other) == (old @visits).get(other) }
+  }
+
   edit numbers = @visits.get_or_insert(key, [])
   if numbers.last() is some(latest) {
     if visit == latest { return }

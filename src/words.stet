@@ -96,7 +96,9 @@ pub fn differ_by_typo(first: Str, second: Str) -> Bool {
 
 // An edit adds, drops or changes a character, or swaps two neighbors.
 fn is_within_edits(first: [Char], second: [Char], edits: Int) -> Bool {
-  if (first.size - second.size).abs() > edits { return false }
+  require edits <= 2  // Each edit multiplies the work.
+
+  if edits < 0 or (first.size - second.size).abs() > edits { return false }
   var common = 0
   while common < min(first.size, second.size) and first[common] == second[common] { common += 1 }
   a = first[common..]
