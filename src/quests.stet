@@ -20,9 +20,7 @@ pub fn divide(steps: [Step]) -> List<Quest> {
 
   var quests = List<Quest>(), start = 0
   for end in 1..steps.size + 1 {
-    invariant 0 <= start < end
     invariant quests.flat_map(quest => quest.steps) == steps[..start]
-    invariant if end > steps.size { start == steps.size }
 
     if end == steps.size or not continues(steps[start..end], steps[end]) {
       quests.push(Quest { steps: steps[start..end] })

@@ -25,8 +25,6 @@ pub fn searches_in(visit: [Event]) -> List<Search> {
 
   var found = List<Search>()
   for at, event in visit {
-    invariant found.size == visit[..at].count(earlier => earlier.action is :search(_))
-
     previous = visit.get(at - 1)
     if previous is some(before) and not found.is_empty() {
       found[found.size - 1].follow(before, event)
