@@ -98,7 +98,7 @@ pub fn differ_by_typo(first: Str, second: Str) -> Bool {
 fn is_within_edits(first: [Char], second: [Char], edits: Int) -> Bool {
   require edits <= 2  // Each edit multiplies the work.
 
-  if edits < 0 or (first.size - second.size).abs() > edits { return false }
+  if (first.size - second.size).abs() > edits { return false }
   var common = 0
   while common < min(first.size, second.size) and first[common] == second[common] { common += 1 }
   a = first[common..]
@@ -106,6 +106,8 @@ fn is_within_edits(first: [Char], second: [Char], edits: Int) -> Bool {
   if a.is_empty() or b.is_empty() { return true }
 
   is_swapped = a.size > 1 and b.size > 1 and a[0] == b[1] and a[1] == b[0]
+
+  // allow(may-not-terminate): each call spends one of at most two edits.
   is_within_edits(a[1..], b[1..], edits - 1)
     or is_within_edits(a[1..], b, edits - 1)
     or is_within_edits(a, b[1..], edits - 1)
