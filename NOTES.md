@@ -38,7 +38,7 @@
 - It's also half-typed if its last word goes on in a title, or in a search that's at least a quarter
   as common, and ends there in none. The start of a word that nobody finishes can't be recognized.
 - A half-typed word that led to an answer is completed from that page's title, and counted in that
-  form.
+  form. If the title doesn't complete it, the answer counts, but the phrase isn't quoted.
 - A spelling fix changes only the spaces, or makes one edit in each word, or two in a word of eight
   letters or more that keeps its first. In a three-letter word, only swapped neighbors count. A
   change of digits never does.

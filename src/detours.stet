@@ -17,7 +17,7 @@ pub fn Detours.add(edit self, quest: Quest, visit: VisitNumber) {
   for failed in quest.failed_phrases() {
     detour = Detour { failed, path: page.path }
     @detours.add(detour, visit)
-    @rescues.add(Rescue { detour, worked: quest.last_search().phrase }, visit)
+    if quest.winning_phrase() is some(worked) { @rescues.add(Rescue { detour, worked }, visit) }
   }
 }
 

@@ -10,6 +10,12 @@ pub fn Quest.last_search(self) -> read Search { @steps[@steps.size - 1].search }
 
 pub fn Quest.answer(self) -> Page? { @last_search().answer() }
 
+// The phrase that found the answer, unless the reader clicked before they had finished it.
+pub fn Quest.winning_phrase(self) -> Phrase? {
+  last = @steps[@steps.size - 1]
+  if last.role is :answered and not last.is_partial { last.search.phrase } else { none }
+}
+
 pub fn Quest.failed_phrases(self) -> List<Phrase> {
   @steps.filter_map(step => if step.role is :failed { step.search.phrase } else { none })
 }

@@ -12,8 +12,9 @@ pub type Role =
   | failed
 
 // `aim` is the phrase that the reader was heading for. That's the search's own, unless it's
-// half-typed or misspelled, and none if they never got there.
-pub data Step { search: Search, role: Role, aim: Phrase? }
+// half-typed or misspelled, and none if they never got there. `is_partial` marks a half-typed
+// phrase even if it was answered, so that no report quotes it.
+pub data Step { search: Search, role: Role, aim: Phrase?, is_partial: Bool = false }
 
 // `fragments` has the phrases that other visits show to be half-typed.
 pub fn assign(visit: [Search], fragments: Set<Text>) -> List<Step> {
@@ -32,23 +33,24 @@ pub fn assign(visit: [Search], fragments: Set<Text>) -> List<Step> {
   var next: Phrase? = none
   for at, search in reverse visit {
     if search.is_cut_off { next = none }
-    role = role_of(search, visit, fragments, next)
-    if role is not :half_typed and role is not :misspelled { next = search.phrase }
+    phrase = search.phrase
+    is_partial =
+      is_prefix_within(phrase, visit) or fragments.has(phrase.text) or phrase.trails_off()
+    role = role_of(search, visit, is_partial, next)
+    if role is not :half_typed and role is not :misspelled { next = phrase }
     steps[at].role = role
     steps[at].aim = next
+    steps[at].is_partial = is_partial or role is :half_typed
     if search.follows_pause { next = none }
   }
 
   steps
 }
 
-fn role_of(search: Search, visit: [Search], fragments: Set<Text>, next: Phrase?) -> Role {
+fn role_of(search: Search, visit: [Search], is_partial: Bool, next: Phrase?) -> Role {
   phrase = search.phrase
   if search.answer() is not none { return :answered }
-  if is_prefix_within(phrase, visit) or fragments.has(phrase.text) or phrase.trails_off() {
-    return :half_typed
-  }
-
+  if is_partial { return :half_typed }
   if search.is_cut_off { return :unknown }
   if visit.any(other => other.phrase == phrase and other.answer() is not none) { return :repeated }
 

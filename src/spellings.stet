@@ -10,7 +10,7 @@ pub type Spellings { fixes: Tally<Fix> }
 pub fn Spellings.new(min_visits: Size) -> Spellings { Spellings { fixes: Tally(min_visits) } }
 
 pub fn Spellings.add(edit self, quest: Quest, visit: VisitNumber) {
-  if quest.answer() is none { return }  // Nothing says which spelling was the right one.
+  if quest.winning_phrase() is none { return }  // Nothing says which spelling was the right one.
   for step in quest.steps {
     if step.role is :misspelled and step.aim is some(meant) {
       @fixes.add(Fix { typed: step.search.phrase, meant }, visit)

@@ -64,3 +64,12 @@ test "the summary counts each search once" (visits: Visits) {
   summary = scripts.study_of(visits.map(moves => script(moves))).render(:summary)
   expect summary.starts_with("# Searches\n{sent.with_noun("search", "searches")} in ")
 }
+
+test "a prefix isn't quoted even if it found an answer" {
+  visit = each(
+    "z, zeb, zebr, zebra, zeb, >Two, >One, <",
+    "feed horse, feed zeb, >One, horse care, zeb, >Two, feed zebra",
+    "feed zbe, feed zeb, >One, feed zebra",
+  )
+  expect not all_reports(scripts.times(3, visit)).replace("zebra", "").contains("z")
+}

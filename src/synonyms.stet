@@ -41,10 +41,11 @@ pub fn Synonyms.add(edit self, quest: Quest, visit: VisitNumber) {
 
   page = quest.answer() else return
   @add_title(page)
+  worked = quest.winning_phrase() else return
 
   // A quest can drift a word at a time, so each phrase is compared directly with the last.
   for failed in quest.failed_phrases() {
-    swap = phrases.swap_between(failed, quest.last_search().phrase) else continue
+    swap = phrases.swap_between(failed, worked) else continue
     @swaps.add(swap)
     @candidates.add(Candidate { failed, swap, path: page.path }, visit)
   }

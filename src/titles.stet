@@ -33,9 +33,7 @@ pub fn Titles.add(edit self, quest: Quest, visit: VisitNumber) {
       if stayed_on.has(page) { continue }  // It was the right page after all.
       @clicks.add(page, visit)
       @returns.add(page, visit)
-      if step.role is not :half_typed {
-        @lures.add(Lure { page, phrase: step.search.phrase }, visit)
-      }
+      if not step.is_partial { @lures.add(Lure { page, phrase: step.search.phrase }, visit) }
 
       if quest.answer() is some(wanted) {
         @destinations.add(Destination { page, wanted_path: wanted.path }, visit)
