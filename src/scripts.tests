@@ -39,9 +39,11 @@ pub fn study_of(scripts: [Text]) -> Study {
   Study(scripts.size, 3, number => visit(scripts[number]))
 }
 
+pub fn rows(report: Report, scripts: [Text]) -> List<Text> { rows_of(study_of(scripts), report) }
+
 // A report's rows, with a bar between the cells that aren't empty.
-pub fn rows(report: Report, scripts: [Text]) -> List<Text> {
-  text = study_of(scripts).render(report)
+pub fn rows_of(findings: Study, report: Report) -> List<Text> {
+  text = findings.render(report)
   text.lines()[2..].map(
     line => line.split_text("  ").map(cell => cell.trim()).filter(cell => cell != "").join(" | ")
   )

@@ -73,3 +73,94 @@ test "a prefix isn't quoted even if it found an answer" {
   )
   expect not all_reports(scripts.times(3, visit)).replace("zebra", "").contains("z")
 }
+
+// ## Editing a word in place
+
+// The summary, and then every report's rows, at the default minimum of five visits.
+fn reported(visits: [Text]) -> List<Text> {
+  study = Study(visits.size, 5, number => scripts.visit(visits[number]))
+  Report.all.flat_map(report => if report is :summary {
+    study.summary().lines().map(line => Text(line))
+  } else {
+    scripts.rows_of(study, report).map(row => "{report.name}: {row}")
+  })
+}
+
+fn five(script: Str) -> List<Text> { scripts.times(5, script) }
+
+const click = ">Managing members"
+
+const remove_to_delete: Text =
+  "remove user, remov user, remo user, rem user, re user, r user, user, "
+    + "d user, de user, del user, dele user, delet user, delete user, {click}"
+
+test "backspacing over a word and typing another is one rewording" {
+  expect reported(five(remove_to_delete)) == [
+    "65 searches in 5 quests, from 5 visits",
+    "5 answered, 55 half-typed, 0 unknown, 0 repeated, 0 misspelled, 5 failed",
+    "synonyms: 5 | remove | delete | remove user | /managing-members",
+    "detours: 5 | remove user | /managing-members | delete user (5)",
+  ]
+}
+
+test "a word that's being edited isn't known to end there" {
+  expect reported(five(remove_to_delete) + five("remov")) == [
+    "70 searches in 10 quests, from 10 visits",
+    "5 answered, 60 half-typed, 0 unknown, 0 repeated, 0 misspelled, 5 failed",
+    "synonyms: 5 | remove | delete | remove user | /managing-members",
+    "detours: 5 | remove user | /managing-members | delete user (5)",
+  ]
+}
+
+test "a word that's typed in front, with no space yet, is half-typed" {
+  expect reported(five("user, duser, deuser, deluser, deleuser, deletuser, delete user, {click}"))
+    == [
+      "35 searches in 5 quests, from 5 visits",
+      "5 answered, 25 half-typed, 0 unknown, 0 repeated, 0 misspelled, 5 failed",
+      "detours: 5 | user | /managing-members | delete user (5)",
+    ]
+}
+
+test "so is a middle word that's being replaced" {
+  script = "export invoices csv, export inv csv, export csv, export con csv, export contacts csv"
+  expect reported(five(script)) == [
+    "25 searches in 5 quests, from 5 visits",
+    "0 answered, 15 half-typed, 0 unknown, 0 repeated, 0 misspelled, 10 failed",
+    "unanswered: 5 | csv | export invoices csv (5)",
+    "unanswered: export contacts csv (5)",
+  ]
+}
+
+test "an answer counts, but isn't quoted, if a word was cut short" {
+  expect reported(five("delete user, del user, {click}")) == [
+    "10 searches in 5 quests, from 5 visits",
+    "5 answered, 0 half-typed, 0 unknown, 0 repeated, 0 misspelled, 5 failed",
+    "detours: 5 | delete user | /managing-members",
+  ]
+}
+
+test "it's quoted if a whole word was dropped" {
+  expect reported(five("add new user, add user, {click}")) == [
+    "10 searches in 5 quests, from 5 visits",
+    "5 answered, 0 half-typed, 0 unknown, 0 repeated, 0 misspelled, 5 failed",
+    "detours: 5 | add new user | /managing-members | add user (5)",
+  ]
+}
+
+test "a typo inside a word, or a missing space alone, is a spelling fix" {
+  typed = each("delte user", "deleteuser")
+  expect reported(five("{typed}, delete user, {click}")) == [
+    "10 searches in 5 quests, from 5 visits",
+    "5 answered, 0 half-typed, 0 unknown, 0 repeated, 5 misspelled, 0 failed",
+    "spellings: 5 | {typed} | delete user",
+  ]
+}
+
+test "dropping the first word makes a new search" {
+  expect reported(five("slack alerts, alerts")) == [
+    "10 searches in 5 quests, from 5 visits",
+    "0 answered, 0 half-typed, 0 unknown, 0 repeated, 0 misspelled, 10 failed",
+    "unanswered: 5 | alerts | slack alerts (5)",
+    "unanswered: alerts (5)",
+  ]
+}
