@@ -164,3 +164,92 @@ test "dropping the first word makes a new search" {
     "unanswered: alerts (5)",
   ]
 }
+
+// Some begin alike, and some have letters of several bytes. None is the start of another.
+table Word | text: Str {
+  remove   | "remove"
+  revoke   | "revoke"
+  delete   | "delete"
+  user     | "user"
+  admin    | "admin"
+  invoices | "invoices"
+  resume   | "résumé"
+}
+
+type Words = List<Word> where it.size <= 2
+
+// A reader searches for a phrase, and replaces one of its words, wherever it is.
+data Revision {
+  before: Words,
+  dropped: Word,
+  added: Word,
+  after: Words,
+  erases_space: Bool,    // The cursor is at the start of the next word.
+  erases_at_once: Bool,  // The word goes in one keystroke.
+  ending: Ending,
+}
+
+type Ending = gives_up | stays | comes_back | stays_on_longer_word
+
+fn Revision.phrase(self, middle: Str) -> Text {
+  front = @before.map(word => "{word.text} ").join("")
+  "{front}{middle}{@after.map(word => word.text).join(" ")}"
+}
+
+fn Revision.first(self) -> Text { @phrase("{@dropped.text} ") }
+
+fn Revision.second(self) -> Text { @phrase("{@added.text} ") }
+
+// What's in the box after each key, as `text` is typed.
+fn starts(text: Str) -> List<Text> {
+  var typed = "", found = List<Text>()
+  for c in text.chars {
+    typed.push_char(c)
+    found.push(typed)
+  }
+
+  found
+}
+
+fn Revision.in_place(self) -> List<Text> {
+  erasing = if @erases_at_once { List<Text>() } else { starts(@dropped.text).reversed() }
+  space = if @erases_space { "" } else { " " }
+  middles = erasing + [""] + starts(@added.text)
+  var boxes = [@first()] + middles.map(middle => @phrase(middle + space)) + [@second()]
+  boxes.dedup()
+  boxes
+}
+
+fn Revision.afresh(self) -> List<Text> { [@first(), ""] + starts(@second().trim()) }
+
+fn Revision.clicks(self) -> Text {
+  match @ending {
+    :gives_up => ""
+    :stays => ", >Help"
+    :comes_back => ", >Help, <"
+    :stays_on_longer_word => ", >{(@after.last() else @added).text}ship"
+  }
+}
+
+fn Revision.findings(self, searches: [Text]) -> List<Text> {
+  script = searches.map(text => text.trim()).join(", ") + @clicks()
+
+  // Other readers give up in the middle of the word, and one bears the swap out.
+  abandoned = @before.map(word => "{word.text} ").join("") + starts(@dropped.text)[2]
+  elsewhere = "{@dropped.text} quota, {@added.text} quota, >Help"
+  reported(five(script) + five(abandoned) + [elsewhere])[2..]
+}
+
+test "the keystrokes of an edit change no finding, wherever in the phrase it's made" (
+  revision: Revision,
+) {
+  if revision.dropped == revision.added { return }
+
+  // A missing space alone is a spelling fix, even if the space was the next key.
+  lacks_space = revision.phrase(revision.added.text)
+  in_place = revision.findings(revision.in_place())
+    .filter(row => not row.starts_with("spellings: 5 | {lacks_space} | "))
+  expect in_place == revision.findings([revision.first(), revision.second()])
+  expect in_place.filter(row => row.starts_with("synonyms"))
+    == revision.findings(revision.afresh()).filter(row => row.starts_with("synonyms"))
+}
