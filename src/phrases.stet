@@ -37,6 +37,25 @@ pub fn Phrase.is_prefix_of(self, other: Phrase) -> Bool {
   @text.size < other.text.size and other.text.starts_with(@text)
 }
 
+pub fn Phrase.is_suffix_of(self, other: Phrase) -> Bool {
+  @text.size < other.text.size and other.text.ends_with(@text)
+}
+
+pub type Omission = whole_words | part_of_word
+
+// What this leaves out, if it's the start of `other` followed by its last word or words, and more
+// than a space is missing. "del user" and "deluser" leave part of a word out of "delete user".
+pub fn Phrase.omission_from(self, other: Phrase) -> Omission? {
+  if @text.size >= other.text.size { return none }
+
+  // The last words are the fewest that hold all that comes after the two phrases part.
+  differing = @text[@text.common_prefix(other.text).size..].trim_start()
+  space = try (try other.text.strip_suffix(differing)).find_last(' ')
+  start = (try @text.strip_suffix(other.text[space + 1..])).trim_end()
+  if not (0 < start.size < space) { return none }
+  if other.text[start.size] == ' ' { :whole_words } else { :part_of_word }
+}
+
 // As "pasw" is of "password reset".
 pub fn Phrase.is_mistyped_prefix_of(self, other: Phrase) -> Bool {
   if @text.char_count() < min_mistyped_prefix { return false }

@@ -47,6 +47,48 @@ test "phrases that are still being typed" {
   expect not Phrase("single sign on").trails_off()
 }
 
+fn omission(typed: Str, whole: Str) -> Omission? { Phrase(typed).omission_from(Phrase(whole)) }
+
+test omission {
+  "del user", "delete user"           => :part_of_word
+  "deluser", "delete user"            => :part_of_word
+  "rés café", "résumé café"           => :part_of_word
+  "export csv", "export contacts csv" => :whole_words
+  "adduser", "add new user"           => :whole_words
+  "deleteuser", "delete user"         => none
+  "delte user", "delete user"         => none
+  "del ser", "delete user"            => none
+  "user", "delete user"               => none
+}
+
+// Tries every start of `whole` with every run of its last words.
+fn is_start_and_last_words(typed: Str, whole: Str) -> Bool {
+  for space, byte in whole.bytes {
+    if byte != ' ' { continue }
+    for size in 1..space {
+      (start, last_words) = (whole[..size], whole[space + 1..])
+      if typed == "{start}{last_words}" or typed == "{start} {last_words}" { return true }
+    }
+  }
+
+  false
+}
+
+test "an omission is found in just the phrases that have one, among all the short ones" {
+  var texts: List<Text> = [""]
+  for _ in 0..6 {
+    texts = texts.flat_map(text => [text + "a", text + "b", text + " "][..])
+  }
+
+  all = Set.of(texts.map(text => Phrase(text))).keys()
+  for whole in all {
+    for typed in all {
+      expect (typed.omission_from(whole) is not none)
+        == is_start_and_last_words(typed.text, whole.text)
+    }
+  }
+}
+
 test "a half-typed word is completed from the title that was chosen" {
   title = Phrase("Adding members in bulk")
   expect Phrase("add mem").completed_from(title).text == "add members"
@@ -57,7 +99,7 @@ test "a half-typed word is completed from the title that was chosen" {
 test "any two texts can be compared, and are safe to print" (first: Text, second: Text) {
   a = Phrase(first)
   b = Phrase(second)
-  _ = (swap_between(a, b), a.is_mistyped_prefix_of(b), a.trails_off())
+  _ = (swap_between(a, b), a.is_mistyped_prefix_of(b), a.omission_from(b), a.trails_off())
   expect a.completed_from(b).text.starts_with(a.text)
   expect not a.text.char_list().any(c => c.is_unsafe_to_print())
 }

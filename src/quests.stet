@@ -44,8 +44,13 @@ fn continues(quest: [Step], next: Step) -> Bool {
   // The subject is the latest phrase that the reader finished. Erasing it doesn't change it.
   finished = quest.last_where(step => step.role is not :half_typed) else return true
   subject = finished.aim else return true
-  if next.role is :half_typed and next.search.phrase.is_prefix_of(subject) { return true }
+  if next.role is :half_typed and is_remnant(next.search.phrase, subject) { return true }
 
   aim = next.aim else return true
   phrases.relation(subject, aim) is not :new_subject
+}
+
+// Whether erasing some of `whole` can leave this.
+fn is_remnant(phrase: Phrase, whole: Phrase) -> Bool {
+  phrase.is_prefix_of(whole) or phrase.omission_from(whole) is not none
 }

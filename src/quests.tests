@@ -23,4 +23,9 @@ test "keystrokes go with the phrase that they type or erase" {
   expect quests("remove user, , d, del, delete user") == "remove user, , d, del, delete user"
 }
 
+test "and so do those in the middle of a phrase" {
+  expect quests("import csv, imp csv, i csv, csv, e csv, export csv")
+    == "import csv, imp csv, i csv | csv, e csv, export csv"
+}
+
 test "a visit with no searches has no quests" { expect quests(">Tax, <") == "" }

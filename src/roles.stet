@@ -1,5 +1,6 @@
 // Decides what part each of a visit's searches played. Only a `failed` one counts against the
 // manual.
+import ./edits
 import ./phrases { Phrase }
 import ./searches { Search }
 
@@ -28,14 +29,21 @@ pub fn assign(visit: [Search], fragments: Set<Text>) -> List<Step> {
     }
   }
 
+  // Nor does one that the reader was in the middle of editing.
+  claim every at, step in result {
+    if step.role is :failed { not edits.is_mid_edit(visit, at) }
+  }
+
   // A role depends on what came next, so this works from the end.
   var steps = visit.map(search => Step { search, role: :unknown, aim: none })
   var next: Phrase? = none
   for at, search in reverse visit {
     if search.is_cut_off { next = none }
     phrase = search.phrase
-    is_partial =
-      is_prefix_within(phrase, visit) or fragments.has(phrase.text) or phrase.trails_off()
+    is_partial = is_prefix_within(phrase, visit)
+      or fragments.has(phrase.text)
+      or phrase.trails_off()
+      or edits.is_mid_edit(visit, at)
     role = role_of(search, visit, is_partial, next)
     if role is not :half_typed and role is not :misspelled { next = phrase }
     steps[at].role = role

@@ -32,3 +32,23 @@ test "a phrase that was answered doesn't also fail when the results are shown ag
 test "a search whose click may have been lost isn't a failure" {
   expect roles("tax, ?, vat") == "unknown failed"
 }
+
+test "a phrase is half-typed beside one that fills in its middle, anywhere in the visit" {
+  expect roles("del user, ..., tax, ?, delete user") == "half_typed unknown failed"
+  expect roles("delete user, >Help, del user") == "answered half_typed"
+}
+
+test "what's left between erasing a first word and typing another is half-typed" {
+  expect roles("kick user, user, ban user") == "failed half_typed failed"
+  expect roles("kick user, user, >Roles, <, ban user") == "failed half_typed failed"
+  expect roles("kick user, user, >Help, ban user") == "failed answered failed"
+  expect roles("kick user, user, ban member") == "failed failed failed"
+}
+
+test "unless a silence or a lost event comes on either side" {
+  silence = each("...", "..., >Roles, <")
+  expect roles("kick user, {silence}, user, ban user") == "failed failed failed"
+  expect roles("kick user, user, {silence}, ban user") == "failed failed failed"
+  expect roles("kick user, ?, user, ban user") == "unknown failed failed"
+  expect roles("kick user, user, ?, ban user") == "failed unknown failed"
+}

@@ -8,6 +8,7 @@ const max_pause_ms = 5 * 60 * 1000
 pub data Search {
   phrase: Phrase,
   follows_pause: Bool = false,
+  has_pause: Bool = false,  // A long silence came after it or one of its clicks.
   stayed_on: List<Page> = [],
   returned_from: List<Page> = [],
   is_cut_off: Bool = false,  // An event after it was lost, so nobody knows how it ended.
@@ -17,6 +18,11 @@ pub data Search {
 pub fn Search.answer(self) -> Page? {
   if @is_cut_off { none } else { @stayed_on.last() }
 }
+
+// Whether the next search may not have come straight after this one.
+pub fn Search.is_interrupted(self) -> Bool { @is_cut_off or @has_pause }
+
+fn is_pause(before: Event, after: Event) -> Bool { after.ms - before.ms > max_pause_ms }
 
 // `visit` has one visit's events, in order.
 pub fn searches_in(visit: [Event]) -> List<Search> {
@@ -31,7 +37,7 @@ pub fn searches_in(visit: [Event]) -> List<Search> {
     }
 
     if event.action is :search(typed) {
-      follows_pause = previous is some(before) and event.ms - before.ms > max_pause_ms
+      follows_pause = previous is some(before) and is_pause(before, event)
       found.push(Search { phrase: Phrase(typed.text), follows_pause })
     }
   }
@@ -55,6 +61,8 @@ fn Search.follow(edit self, previous: Event, event: Event) {
     if previous.action is :click(_) { _ = @stayed_on.pop() }  // It may have been a return, too.
     return
   }
+
+  if is_pause(previous, event) { @has_pause = true }
 
   match event.action {
     :click(page) => @stayed_on.push(page)

@@ -1,0 +1,34 @@
+// Recognizes the searches that a reader passes through as they edit a phrase before its last word.
+import ./phrases { Phrase }
+import ./searches { Search }
+
+// Whether a visit shows that its reader hadn't finished the search at `at`. One that was answered
+// may well have been meant, as "add user" is after "add new user", unless a word is cut short.
+pub fn is_mid_edit(visit: [Search], at: Size) -> Bool {
+  search = visit[at]
+  if search.answer() is not none { return visit.any(other => cuts_word_short(search, other)) }
+
+  visit.any(other => abridges(search.phrase, other)) or is_between_words(visit, at)
+}
+
+fn abridges(phrase: Phrase, other: Search) -> Bool {
+  phrase.omission_from(other.phrase) is not none
+}
+
+fn cuts_word_short(search: Search, other: Search) -> Bool {
+  search.phrase.omission_from(other.phrase) == :part_of_word
+}
+
+// As "user" is between "r user" and "d user".
+fn is_between_words(visit: [Search], at: Size) -> Bool {
+  (before, after) = neighbors(visit, at) else return false
+  phrase = visit[at].phrase
+  phrase.is_suffix_of(before.phrase) and phrase.is_suffix_of(after.phrase)
+}
+
+// The searches on either side, unless a lost event or a long silence comes between.
+fn neighbors(visit: [Search], at: Size) -> (read Search, read Search)? {
+  before = try visit.get(at - 1)
+  after = try visit.get(at + 1)
+  if before.is_interrupted() or visit[at].is_interrupted() { none } else { (before, after) }
+}
