@@ -1,5 +1,6 @@
 // Recognizes a phrase that its reader abandoned in the middle of a word. Their own visit can't show
 // that "invo" was half-typed, but the manual's titles and other readers' searches can.
+import ./edits
 import ./phrases { Phrase }
 import ./roles
 import ./searches { Search }
@@ -9,20 +10,31 @@ import ./words
 // Otherwise one reader's "dark modee" would hide everyone else's "dark mode".
 const max_rarity = 4
 
-data Usage { visits: Int = 0, is_in_title: Bool = false }
+data Usage {
+  visits: Int = 0,
+  passing_visits: Int = 0,  // These only passed through it, in the middle of an edit.
+  is_in_title: Bool = false,
+}
 
 pub type Lexicon { usages: Map<Text, Usage> = Map(), titles: Set<Text> = Set() }
 
 pub fn Lexicon.new() -> Lexicon { Lexicon {} }
 
 pub fn Lexicon.add(edit self, visit: [Search]) {
-  var finished = Set<Text>()
-  for search in visit {
-    if not roles.is_prefix_within(search.phrase, visit) { finished.add(search.phrase.text) }
+  var finished = Set<Text>(), passing = Set<Text>()
+  for at, search in visit {
+    if not roles.is_prefix_within(search.phrase, visit) {
+      edit texts = if edits.is_mid_edit(visit, at) { passing } else { finished }
+      texts.add(search.phrase.text)
+    }
+
     for page in search.stayed_on + search.returned_from { @add_title(page.title) }
   }
 
   for text in finished { @usages.get_or_insert(text, Usage {}).visits += 1 }
+  for text in passing {
+    if not finished.has(text) { @usages.get_or_insert(text, Usage {}).passing_visits += 1 }
+  }
 }
 
 fn Lexicon.add_title(edit self, title: Str) {
@@ -38,18 +50,20 @@ pub fn Lexicon.fragments(self) -> Set<Text> {
   entries = @usages.entry_list().sorted_by(entry => entry.key[..])
   var found = Set<Text>()
   for at, entry in reverse entries {
-    if entry.value.is_in_title { continue }
+    if entry.value.is_in_title or entry.value.visits == 0 { continue }
     var goes_on = false, ends = false
     for longer in entries[at + 1..] {
       rest = longer.key.strip_prefix(entry.key) else break
-      if not longer.value.is_in_title and longer.value.visits * max_rarity < entry.value.visits {
+      Usage { visits, passing_visits, is_in_title } = longer.value
+      if not is_in_title and (visits + passing_visits) * max_rarity < entry.value.visits {
         continue
       }
 
       // "subs" says nothing for "sub" if it's a fragment itself.
       is_false_plural = rest == "s" and found.has(longer.key)
       if is_word_end(entry.key, rest) and not is_false_plural {
-        ends = true
+        // In the middle of an edit, "remov user" doesn't show that "remov" is a word.
+        if is_in_title or visits * max_rarity >= entry.value.visits { ends = true }
       } else {
         goes_on = true
       }

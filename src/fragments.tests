@@ -23,6 +23,16 @@ test "one reader's slip doesn't hide a common question" {
   expect fragments_of(times(5, "dark mode") + times(1, "dark modee")) == []
 }
 
+test "a search in the middle of an edit doesn't show that a word ends" {
+  editor = each("remove user, remov user", "remove user, remov user, >Help")
+  expect fragments_of([editor, "remov"]) == ["remov"]
+  expect fragments_of(times(9, "kick user, user, ban user") + ["user", "username"]) == ["user"]
+}
+
+test "it still shows that one goes on" {
+  expect fragments_of(["export invoices csv, export csv", "export cs"]) == ["export cs"]
+}
+
 test "an abandoned fragment isn't counted as failed" {
   summary = scripts.study_of(times(3, "in, invo") + times(1, "tax, >Invoices")).render(:summary)
   expect summary.contains("6 half-typed") and summary.contains(" 0 failed")
