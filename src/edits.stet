@@ -8,7 +8,9 @@ pub fn is_mid_edit(visit: [Search], at: Size) -> Bool {
   search = visit[at]
   if search.answer() is not none { return visit.any(other => cuts_word_short(search, other)) }
 
-  visit.any(other => abridges(search.phrase, other)) or is_between_words(visit, at)
+  visit.any(other => abridges(search.phrase, other))
+    or is_between_words(visit, at)
+    or begins_erasing(visit, at)
 }
 
 fn abridges(phrase: Phrase, other: Search) -> Bool {
@@ -24,6 +26,16 @@ fn is_between_words(visit: [Search], at: Size) -> Bool {
   (before, after) = neighbors(visit, at) else return false
   phrase = visit[at].phrase
   phrase.is_suffix_of(before.phrase) and phrase.is_suffix_of(after.phrase)
+}
+
+// As "removeuser" does between "remove user" and "removuser". A missing space is otherwise a
+// spelling fix, but this reader took it out on their way to the word before it.
+fn begins_erasing(visit: [Search], at: Size) -> Bool {
+  (before, after) = neighbors(visit, at) else return false
+  phrase = visit[at].phrase
+  after.phrase.text.size < phrase.text.size
+    and abridges(after.phrase, before)
+    and phrase.lacks_space_of(before.phrase)
 }
 
 // The searches on either side, unless a lost event or a long silence comes between.

@@ -41,6 +41,12 @@ pub fn Phrase.is_suffix_of(self, other: Phrase) -> Bool {
   @text.size < other.text.size and other.text.ends_with(@text)
 }
 
+// As "deleteuser" lacks the one in "delete user", and nothing else.
+pub fn Phrase.lacks_space_of(self, other: Phrase) -> Bool {
+  common = @text.common_prefix(other.text).size
+  other.text[common..].strip_prefix(" ") == @text[common..]
+}
+
 pub type Omission = whole_words | part_of_word
 
 // What this leaves out, if it's the start of `other` followed by its last word or words, and more

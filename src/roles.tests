@@ -52,3 +52,9 @@ test "unless a silence or a lost event comes on either side" {
   expect roles("kick user, ?, user, ban user") == "unknown failed failed"
   expect roles("kick user, user, ?, ban user") == "failed unknown failed"
 }
+
+test "a space that's erased on the way to the word before it is no spelling fix" {
+  expect roles("kick user, kickuser, kicuser, ban user") == "failed half_typed half_typed failed"
+  expect roles("web hook, webhook, hook") == "misspelled failed failed"
+  expect roles("web hook, webhook, >Help, we hook") == "misspelled answered half_typed"
+}
