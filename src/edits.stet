@@ -14,18 +14,19 @@ pub fn is_mid_edit(visit: [Search], at: Size) -> Bool {
 }
 
 fn abridges(phrase: Phrase, other: Search) -> Bool {
-  phrase.omission_from(other.phrase) is not none
+  other.any_form(whole => phrase.omission_from(whole) is not none)
 }
 
 fn cuts_word_short(search: Search, other: Search) -> Bool {
-  search.phrase.omission_from(other.phrase) == :part_of_word
+  search.any_form(phrase => other.any_form(whole => phrase.omission_from(whole) == :part_of_word))
 }
 
 // As "user" is between "r user" and "d user".
 fn is_between_words(visit: [Search], at: Size) -> Bool {
   (before, after) = neighbors(visit, at) else return false
   phrase = visit[at].phrase
-  phrase.is_suffix_of(before.phrase) and phrase.is_suffix_of(after.phrase)
+  before.any_form(whole => phrase.is_suffix_of(whole))
+    and after.any_form(whole => phrase.is_suffix_of(whole))
 }
 
 // As "removeuser" does between "remove user" and "removuser". A missing space is otherwise a
@@ -35,7 +36,7 @@ fn begins_erasing(visit: [Search], at: Size) -> Bool {
   phrase = visit[at].phrase
   after.phrase.text.size < phrase.text.size
     and abridges(after.phrase, before)
-    and phrase.lacks_space_of(before.phrase)
+    and before.any_form(whole => phrase.lacks_space_of(whole))
 }
 
 // The searches on either side, unless a lost event or a long silence comes between.

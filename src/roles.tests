@@ -58,3 +58,8 @@ test "a space that's erased on the way to the word before it is no spelling fix"
   expect roles("web hook, webhook, hook") == "misspelled failed failed"
   expect roles("web hook, webhook, >Help, we hook") == "misspelled answered half_typed"
 }
+
+test "a title that completes the last word doesn't hide an edit before it" {
+  expect roles("del admin, delete admin, >Administrators") == "half_typed answered"
+  expect roles("kick admin, admin, ban admin, >Administrators") == "failed half_typed answered"
+}

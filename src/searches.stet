@@ -7,6 +7,7 @@ const max_pause_ms = 5 * 60 * 1000
 
 pub data Search {
   phrase: Phrase,
+  as_typed: Phrase? = none,  // Only if its answer's title completed the phrase.
   follows_pause: Bool = false,
   has_pause: Bool = false,  // A long silence came after it or one of its clicks.
   stayed_on: List<Page> = [],
@@ -17,6 +18,11 @@ pub data Search {
 // The page that satisfied the reader.
 pub fn Search.answer(self) -> Page? {
   if @is_cut_off { none } else { @stayed_on.last() }
+}
+
+// Whether this holds of the phrase, either as it was typed or as it was completed.
+pub fn Search.any_form(self, holds: fn(Phrase) -> Bool) -> Bool {
+  holds(@phrase) or (@as_typed is some(typed) and holds(typed))
 }
 
 // Whether the next search may not have come straight after this one.
@@ -44,7 +50,8 @@ pub fn searches_in(visit: [Event]) -> List<Search> {
 
   for edit search in found {
     if search.answer() is some(page) {
-      search.phrase = search.phrase.completed_from(Phrase(page.title))
+      completed = search.phrase.completed_from(Phrase(page.title))
+      if completed != search.phrase { search.as_typed = replace(edit search.phrase, completed) }
     }
   }
 

@@ -139,6 +139,11 @@ test "an answer counts, but isn't quoted, if a word was cut short" {
   ]
 }
 
+test "even if the title completes its last word" {
+  script = each("delete mem, del mem", "delete members, del mem")
+  expect not reported(five("{script}, {click}")).any(row => row.contains("del members"))
+}
+
 test "it's quoted if a whole word was dropped" {
   expect reported(five("add new user, add user, {click}")) == [
     "10 searches in 5 quests, from 5 visits",
