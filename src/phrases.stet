@@ -52,9 +52,10 @@ pub type Omission = whole_words | part_of_word
 // What this leaves out, if it's the start of `other` followed by its last word or words, and more
 // than a space is missing. "del user" and "deluser" leave part of a word out of "delete user".
 pub fn Phrase.omission_from(self, other: Phrase) -> Omission? {
-  if @text.size >= other.text.size { return none }
+  // Every pair of a visit's searches is compared, and this rules out most of them cheaply.
+  if @text.bytes.last() != other.text.bytes.last() or @text.size >= other.text.size { return none }
 
-  // The last words are the fewest that hold all that comes after the two phrases part.
+  // Take the fewest last words that cover everything after the phrases' common start.
   differing = @text[@text.common_prefix(other.text).size..].trim_start()
   space = try (try other.text.strip_suffix(differing)).find_last(' ')
   start = (try @text.strip_suffix(other.text[space + 1..])).trim_end()
