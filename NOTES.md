@@ -1,25 +1,24 @@
 # Notes
 
 ## Open questions
-- **How is a rewording told from a change of subject?** Searches and clicks can't always say: "bill"
-  and then "invoice" looks just like "bill" and then "webhooks". SPEC.md says "never", so a doubtful
-  case makes no synonym. It's left for the writer to judge, under "went on to" in `unanswered`, or in
-  `detours`. Is that too strict?
-- **How many visits are enough?** Five, unless the operator chooses another number.
-- **Who may send events and read reports?** SPEC.md names no sign-in, so there is none. Events belong
-  on a private network, and reports are served only to the server's own machine.
-- **Is the manual in English?** The word lists and endings in src/words.stet assume so.
-- **Should the site say when a visit ends?** It doesn't now, so a visit whose last events are lost
-  looks as if the reader stopped there.
+- **Is a missing space always a spelling fix?** Not when the reader erases it and then the word
+  before it, as in "remove user", "removeuser", "removuser". That would break rules 1 and 7, so it's
+  half-typed. On the way back, "deleteuser" and then "delete user" is listed as a spelling fix, even
+  if the space was just the next key. Should that be half-typed too?
+- **Should more edits count as half-typed?** These aren't recognized, and can count as failed or
+  misspelled: erasing a first word from its front ("emove user", "move user"), a typo in an
+  unfinished word ("delw user"), giving up at "del user" with no "delete user" in the visit, and
+  "user" sent twice between "r user" and "d user". Each looks like some finished search.
 
 ## Rules that must always hold
-1. A half-typed prefix never counts as a failed search.
+1. A half-typed word never counts as a failed search, wherever in the phrase the reader is typing.
 2. Each search belongs to exactly one quest.
-3. A change of subject never creates a synonym.
+3. A change of subject never creates a synonym. README.md gives the one that can't be recognized.
 4. A phrase appears in a report only after enough separate visits have used it.
 5. A spelling fix is never taken for a rewording.
 6. A datagram that comes twice or out of order changes no report, and a gap in a visit is never
    filled by a guess.
+7. Editing a word in place gives the same synonyms as typing the new phrase afresh.
 
 ## Other rules
 
@@ -37,8 +36,17 @@
   "sso okta"), is a mistyped start of the next one, or trails off, as "how do i" does.
 - It's also half-typed if its last word goes on in a title, or in a search that's at least a quarter
   as common, and ends there in none. The start of a word that nobody finishes can't be recognized.
-- A half-typed word that led to an answer is completed from that page's title, and counted in that
-  form. If the title doesn't complete it, the answer counts, but the phrase isn't quoted.
+- It's also half-typed if it's the start of another search in its visit, followed by that one's last
+  word or words, and more than a space is missing: "del user" or "deluser" beside "delete user", and
+  "export csv" beside "export invoices csv". If such a search is answered, the answer counts, and
+  the phrase is quoted unless one of its words is cut short.
+- It's also half-typed if the searches just before and after it are longer and end with it, as with
+  "user" between "r user" and "d user". So is one that only takes a space out of the search before,
+  if the next erases more of it. No gap or silence of over five minutes may come between the three.
+- When other visits are judged, a search in the middle of an edit can show that a word goes on, but
+  not that one ends.
+- A half-typed last word that led to an answer is completed from that page's title, and counted in
+  that form. If the title doesn't complete it, the answer counts, but the phrase isn't quoted.
 - A spelling fix changes only the spaces, or makes one edit in each word, or two in a word of eight
   letters or more that keeps its first. In a three-letter word, only swapped neighbors count. A
   change of digits never does.

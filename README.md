@@ -82,12 +82,22 @@ report took 3 seconds. With every text unique and at its longest, that was 9 GB 
 report that runs out of memory loses its connection, and the server carries on. slow/full_store.py
 runs both loads.
 
+## Limits
+
+- Readers who go from "slack" to "teams" in two different phrases can't be told from readers who
+  reword, so that can be suggested as a synonym.
+- A doubtful rewording, such as "bill" and then "invoice", makes no synonym. It's left for the writer
+  to judge, under "went on to" in `unanswered`, or in `detours`.
+- The analysis assumes that the manual is in English.
+- No event ends a visit, so one whose last events are lost looks as if the reader stopped there.
+
 ## What's proved, and what's tested
 
 Proved:
 - Dividing a visit into quests puts each of its searches in exactly one.
 - A search that's the start of a longer one in the same visit is never marked as failed. Nor is one
-  that titles or other visits have shown to be half-typed. Finding those is only tested.
+  that titles or other visits have shown to be half-typed, or one that's judged to be in the middle
+  of an edit. Finding those is only tested.
 - Two phrases that are judged to be a change of subject or a spelling fix yield no words for a
   synonym. The judgment itself is a heuristic, and is only tested.
 - The tallies behind the reports count a visit once, and give out a finding only when enough
@@ -96,5 +106,6 @@ Proved:
 
 Checked on every write: a saved event is never rewritten.
 
-The rest is only tested, including what each report selects, lost and reordered datagrams, expiry,
-and recovery from crashes and a full disk.
+The rest is only tested, including what each report selects, that editing a word in place gives the
+same synonyms as typing afresh, lost and reordered datagrams, expiry, and recovery from crashes and
+a full disk.
