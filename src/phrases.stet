@@ -102,9 +102,10 @@ pub fn relation(first: Phrase, second: Phrase) -> Relation {
 }
 
 fn are_respellings(first: Str, second: Str) -> Bool {
+  if first.replace(" ", "") == second.replace(" ", "") { return true }
   a = first.words().list()
   b = second.words().list()
-  if a.size != b.size { return a.join("") == b.join("") }
+  if a.size != b.size { return false }
   for at, word in a {
     if word != b[at] and not words.differ_by_typo(word, b[at]) { return false }
   }

@@ -7,3 +7,106 @@ test "a typo that enough readers fixed is listed" {
 }
 
 test "a fix that led nowhere isn't" { expect rows(:spellings, times(3, "colour, color")) == [] }
+
+// ## Generated spelling fixes
+
+// From three letters to twelve, with verbs, a filler, a digit and letters of several bytes.
+table Word     | text: Str {
+  add          | "add"
+  key          | "key"
+  from         | "from"
+  user         | "user"
+  delete       | "delete"
+  oauth2       | "oauth2"
+  resume       | "résumé"
+  password     | "password"
+  subscription | "subscription"
+}
+
+type Place = Int where 0 <= it <= 12
+type Letter = u8 where 'a' <= it <= 'z'
+type Slip = extra(Place, Letter) | wrong(Place, Letter) | missing(Place) | swapped(Place)
+type Slips = List<Slip> where it.size <= 2
+type Attempts = List<(Word, Slips)> where 1 <= it.size <= 3
+
+// Makes as many of the slips as NOTES.md lets one spelling fix mend.
+fn misspell(word: Str, slips: Slips) -> Text {
+  letters = word.char_list()
+  if slips is [first, second] and letters.size >= 8 {
+    middle = letters.size / 2
+    return "{letters[0]}" + first.made_in(letters[1..middle]) + second.made_in(letters[middle..])
+  }
+
+  slip = slips.first() else return word
+  if letters.size == 3 and slip is :wrong(_, _) | :missing(_) { return word }
+  digits = letters.count(letter => letter.is_digit())
+  slip.made_in(letters[..letters.size - digits]) + word.last_bytes(digits)
+}
+
+fn Slip.made_in(self, letters: [Char]) -> Text {
+  var typed = copy letters
+  match self {
+    :extra(at, letter) => typed.insert(at % (letters.size + 1), Char(letter))
+    :wrong(at, letter) => typed[at % letters.size] = Char(letter)
+    :missing(at) => _ = typed.remove(at % letters.size)
+    :swapped(at) => typed.swap(at % (letters.size - 1), at % (letters.size - 1) + 1)
+  }
+
+  typed.map(letter => "{letter}").join("")
+}
+
+// Three readers make the fix and one makes it among other words, which is enough for a synonym.
+fn expect_spelling_fix(typed: Str, meant: Str) {
+  if typed == meant { return }
+  study = scripts.study_of(
+    times(3, "{typed} quota, {meant} quota, >Help") + ["{typed} billing, {meant} billing, >Help"]
+  )
+  expect scripts.rows_of(study, :synonyms) == []
+  expect scripts.rows_of(study, :detours) == []
+  expect scripts.rows_of(study, :unanswered) == []
+
+  // If either phrase only lacks the last letters of a word, it's half-typed, and isn't quoted.
+  (first, second) = (Phrase("{typed} quota"), Phrase("{meant} quota"))
+  is_cut_short = first.omission_from(second) is not none or second.omission_from(first) is not none
+  fix = "3 | {typed} quota | {meant} quota"
+  expect scripts.rows_of(study, :spellings) == if is_cut_short { List<Text>() } else { [fix] }
+}
+
+test "fixing slips in any of a phrase's words is no rewording" (attempts: Attempts) {
+  expect_spelling_fix(
+    attempts.map(((word, slips)) => misspell(word.text, slips)).join(" "),
+    attempts.map(((word, _)) => word.text).join(" "),
+  )
+}
+
+test "nor is fixing any one slip" {
+  word = each(Word.all).text
+  for at in 0..word.size {
+    for slip in [Slip.extra(at, 'e'), :wrong(at, 'x'), :missing(at), :swapped(at)] {
+      expect_spelling_fix(misspell(word, [slip]), word)
+    }
+  }
+}
+
+test "nor is adding, dropping or moving spaces" {
+  meant = each("add user", "webhook", "api key id")
+  letters = meant.replace(" ", "")
+  for first in 1..=letters.size {
+    for second in first..=letters.size {
+      parts = [letters[..first], letters[first..second], letters[second..]]
+      expect_spelling_fix(parts.filter(part => part != "").join(" "), meant)
+    }
+  }
+}
+
+test "even if both phrases have as many words" { expect_spelling_fix("ad duser", "add user") }
+
+test "a slip that's fixed in the course of a rewording is no part of its synonym" (
+  word: Word,
+  slips: Slips,
+) {
+  if word is :add | :delete | :from { return }  // These would change what the phrase asks.
+  typed = "remove {misspell(word.text, slips)} quota"
+  expect rows(:synonyms, times(3, "{typed}, erase {word.text} quota, >Help"))
+    == ["3 | remove | erase | {typed} | /help"]
+}
