@@ -1,6 +1,6 @@
 // What a reader typed, and how it relates to what they typed next.
 import unicode
-import ./words { Keyword }
+import ./words { Keyword, Task }
 
 const max_swapped_words = 3
 const min_mistyped_prefix = 4
@@ -121,10 +121,16 @@ fn share_subject(first: [Keyword], second: [Keyword]) -> Bool {
     and not tasks_differ(first, second)
 }
 
+// A verb that's in both is left out, or "cancel" would reconcile "cancel import" and "cancel
+// export".
 fn tasks_differ(first: [Keyword], second: [Keyword]) -> Bool {
-  a = first.flat_map(word => word.tasks())
-  b = second.flat_map(word => word.tasks())
+  a = tasks_only_in(first, second)
+  b = tasks_only_in(second, first)
   not a.is_empty() and not b.is_empty() and not a.any(task => b.has(task))
+}
+
+fn tasks_only_in(keywords: [Keyword], others: [Keyword]) -> List<Task> {
+  keywords.flat_map(word => if word.shares_stem(others) { List<Task>() } else { word.tasks() })
 }
 
 // The words that a rewording replaced, those that took their place, and those that it left alone.
@@ -146,7 +152,7 @@ pub fn swap_between(first: Phrase, second: Phrase) -> Swap? {
   added = b.filter(word => not word.is_among(a))
 
   // Looking alike isn't enough here, or "drop role" and "edit rule" would have a word in common.
-  kept = a.filter(word => b.any(other => word.stem == other.stem))
+  kept = a.filter(word => word.shares_stem(b))
   if kept.is_empty() or are_respellings(join(dropped).text, join(added).text) { return none }
   if not (1 <= dropped.size <= max_swapped_words and 1 <= added.size <= max_swapped_words) {
     return none

@@ -25,6 +25,7 @@ test "a change of subject makes no synonym, however many readers make it" {
     "dark mode, offline mode, >Offline",
     "delete account, delete webhook, >Webhooks",
     "import contacts, export contacts, >Exports",
+    "cancel csv import, cancel csv export, >Exports",
     "api rate limit, api key, >Keys",
     "user roles, delete user, >Users",
     "remove user, user webhook, delete webhook, >Webhooks",
@@ -54,4 +55,97 @@ test "nor a spelling fix, a prefix or a rewording that didn't help" {
     "remove user, delete user, >Users, <",
   )
   expect rows(:synonyms, times(20, script)) == []
+}
+
+// ## Generated changes of subject
+
+// Words with the same meaning are true synonyms. Any two subjects may share some of their words.
+table Word | text: Str  | meaning: Str {
+  remove   | "remove"   | "removing"
+  delete   | "delete"   | "removing"
+  create   | "create"   | "creating"
+  bring_in | "import"   | "importing"
+  take_out | "export"   | "exporting"
+  download | "download" | "exporting"
+  member   | "member"   | "people"
+  teammate | "teammate" | "people"
+  invoice  | "invoice"  | "invoices"
+  bill     | "bill"     | "invoices"
+  token    | "token"    | "tokens"
+  history  | "history"  | "history"
+}
+
+const verbs: List<Word> = [:remove, :delete, :create, :bring_in, :take_out, :download]
+
+// Each step replaces one word of the phrase before it, so a reader drifts from subject to subject.
+type Place = Int where 0 <= it <= 2
+data Change { at: Place, word: Word }
+
+data Drift { start: List<Word>, changes: List<Change> }
+  where 2 <= start.size <= 3 and 1 <= changes.size <= 4
+
+type Drifts = List<Drift> where it.size <= 8
+
+fn Drift.phrases(self) -> List<List<Word>> {
+  var found: List<List<Word>> = [@start], phrase = copy @start
+  for change in @changes {
+    phrase[change.at % phrase.size] = change.word
+    found.push(phrase)
+  }
+
+  found
+}
+
+fn text_of(phrase: [Word]) -> Text { phrase.map(word => word.text).join(" ") }
+
+fn Drift.script(self) -> Text {
+  @phrases().map(phrase => text_of(phrase)).join(", ") + ", >Help"
+}
+
+fn words_in(cell: Str) -> List<Word> {
+  cell.words()
+    .map(text => Word.all.first_where(word => word.text == text) else panic("no such word"))
+}
+
+// What readers say, and what works.
+fn suggestions(visits: [Text]) -> List<(List<Word>, List<Word>)> {
+  rows(:synonyms, visits).map(row => {
+    cells = row.split_text(" | ").list()
+    (words_in(cells[1]), words_in(cells[2]))
+  })
+}
+
+fn thrice(drifts: Drifts) -> List<Text> { drifts.flat_map(drift => times(3, drift.script())) }
+
+fn share_a_meaning(first: [Word], second: [Word]) -> Bool {
+  first.any(a => second.any(b => a.meaning == b.meaning))
+}
+
+test "if each subject has a page, no drift among subjects makes a synonym of one" (drifts: Drifts) {
+  pages = Word.all.filter(word => not verbs.has(word)).map(word => "faq, >{word.text}")
+  for (dropped, added) in suggestions(thrice(drifts) + pages) {
+    expect dropped.all(word => verbs.has(word))
+    if added.all(word => verbs.has(word)) { expect share_a_meaning(dropped, added) }
+  }
+}
+
+// README.md gives the exception: readers who make the same change among wholly different words.
+test "nor if none has, so long as every phrase has a word in common" (drifts: Drifts) {
+  visits = thrice(drifts).map(script => script.replace(", ", " quota, "))
+  for (dropped, added) in suggestions(visits) {
+    expect (dropped + added).all(word => verbs.has(word)) and share_a_meaning(dropped, added)
+  }
+}
+
+test "amid all that drifting, a true synonym is still suggested" (drifts: Drifts) {
+  (dropped, added) = each((Word.remove, Word.delete), (:download, :take_out), (:bill, :invoice))
+  visits = times(3, "{dropped.text} quota, {added.text} quota, >Help")
+    + ["{dropped.text} policy, {added.text} policy, >Help"]
+  expect suggestions(thrice(drifts) + visits).has(([dropped], [added]))
+}
+
+test "a swap never reaches across the end of a quest" (drift: Drift) {
+  ending = each("...", "?", ">Leaving", "dark mode")
+  script = drift.phrases().map(phrase => text_of(phrase)).join(", {ending}, ")
+  expect rows(:synonyms, times(3, "{script}, >Help")) == []
 }

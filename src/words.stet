@@ -76,10 +76,14 @@ pub fn Keyword.is_topic(self) -> Bool {
   not tasks_by_stem.has(@stem) and not general_stems.has(@stem)
 }
 
+pub fn Keyword.shares_stem(self, others: [Keyword]) -> Bool {
+  others.any(other => @stem == other.stem)
+}
+
 // Whether this is one of `others`, apart from an ending or a typo. Typos cost far more to look for,
 // so they come last.
 pub fn Keyword.is_among(self, others: [Keyword]) -> Bool {
-  others.any(other => @stem == other.stem) or others.any(other => differ_by_typo(@text, other.text))
+  @shares_stem(others) or others.any(other => differ_by_typo(@text, other.text))
 }
 
 // Whether two texts are equal but for a slip of the fingers. One letter is all that tells "sso"
