@@ -39,7 +39,7 @@ pub fn divide(steps: [Step]) -> List<Quest> {
 
 fn continues(quest: [Step], next: Step) -> Bool {
   latest = quest[quest.size - 1].search
-  if latest.answer() is not none or latest.is_cut_off or next.search.follows_pause { return false }
+  if latest.answer() is not none or latest.is_interrupted() { return false }
 
   // The subject is the latest phrase that the reader finished. Erasing it doesn't change it.
   finished = quest.last_where(step => step.role is not :half_typed) else return true

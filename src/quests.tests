@@ -15,7 +15,8 @@ test "a change of subject begins a quest" {
 }
 
 test "so does an answer, a long pause or a lost event" {
-  expect quests("tax rate, {each(">Tax", "...", "?")}, tax id") == "tax rate | tax id"
+  expect quests("tax rate, {each(">Tax", "...", "?", "..., >Tax, <", ">Tax, ..., <")}, tax id")
+    == "tax rate | tax id"
 }
 
 test "keystrokes go with the phrase that they type or erase" {

@@ -38,7 +38,7 @@ pub fn assign(visit: [Search], fragments: Set<Text>) -> List<Step> {
   var steps = visit.map(search => Step { search, role: :unknown, aim: none })
   var next: Phrase? = none
   for at, search in reverse visit {
-    if search.is_cut_off { next = none }
+    if search.is_interrupted() { next = none }
     phrase = search.phrase
     is_partial = is_prefix_within(phrase, visit)
       or fragments.has(phrase.text)
@@ -49,7 +49,6 @@ pub fn assign(visit: [Search], fragments: Set<Text>) -> List<Step> {
     steps[at].role = role
     steps[at].aim = next
     steps[at].is_partial = is_partial or role is :half_typed
-    if search.follows_pause { next = none }
   }
 
   steps

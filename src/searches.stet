@@ -8,8 +8,7 @@ const max_pause_ms = 5 * 60 * 1000
 pub data Search {
   phrase: Phrase,
   as_typed: Phrase? = none,  // Only if its answer's title completed the phrase.
-  follows_pause: Bool = false,
-  has_pause: Bool = false,  // A long silence came after it or one of its clicks.
+  has_pause: Bool = false,   // A long silence came after it or one of its clicks.
   stayed_on: List<Page> = [],
   returned_from: List<Page> = [],
   is_cut_off: Bool = false,  // An event after it was lost, so nobody knows how it ended.
@@ -37,15 +36,8 @@ pub fn searches_in(visit: [Event]) -> List<Search> {
 
   var found = List<Search>()
   for at, event in visit {
-    previous = visit.get(at - 1)
-    if previous is some(before) and not found.is_empty() {
-      found[found.size - 1].follow(before, event)
-    }
-
-    if event.action is :search(typed) {
-      follows_pause = previous is some(before) and is_pause(before, event)
-      found.push(Search { phrase: Phrase(typed.text), follows_pause })
-    }
+    if not found.is_empty() { found[found.size - 1].follow(visit[at - 1], event) }
+    if event.action is :search(typed) { found.push(Search { phrase: Phrase(typed.text) }) }
   }
 
   for edit search in found {

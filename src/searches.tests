@@ -23,7 +23,15 @@ test "the searches after a lost event still count" {
 }
 
 test "a long silence is noted" {
-  expect read("tax, vat, ..., vat id").map(search => search.follows_pause) == [false, false, true]
+  silence = each("...", "..., >A, <", ">A, ..., <", ">A, <, ...")
+  expect read("tax, vat, {silence}, vat id").map(search => search.has_pause) == [false, true, false]
+}
+
+test "a long silence is one of over five minutes" {
+  var events = scripts.visit("tax, vat")
+  silence_ms = each(300_000, 300_001)
+  events[1].ms = events[0].ms + silence_ms
+  expect searches_in(events)[0].has_pause == (silence_ms == 300_001)
 }
 
 test "only a page that satisfied completes a half-typed word" {

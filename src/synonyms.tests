@@ -145,7 +145,7 @@ test "amid all that drifting, a true synonym is still suggested" (drifts: Drifts
 }
 
 test "a swap never reaches across the end of a quest" (drift: Drift) {
-  ending = each("...", "?", ">Leaving", "dark mode")
+  ending = each("...", "?", ">Leaving", "dark mode", "..., >Roles, <", ">Roles, ..., <")
   script = drift.phrases().map(phrase => text_of(phrase)).join(", {ending}, ")
   expect rows(:synonyms, times(3, "{script}, >Help")) == []
 }
