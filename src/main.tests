@@ -1,17 +1,19 @@
 // These tests run the real main on a simulated network, disk and clock.
 import json
+import random
 import tasks
 import server/scenarios {
   checkpoint, close, power_loss, send_sigterm, set_disk_fault, start, udp_connect_to, wait,
   write_bytes,
 }
 import ./scripts
+import ./traffic { Habits }
 
 with scenarios
 
-fn with_server(scenario: fn()) {
-  scenarios.run(main, settings: ["--events", "127.0.0.1:8091", "--reports", "8090"], scenario)
-}
+const addresses: List<Text> = ["--events", "127.0.0.1:8091", "--reports", "8090"]
+
+fn with_server(scenario: fn()) { scenarios.run(main, settings: addresses, scenario) }
 
 // Sends one datagram, which never gets a reply.
 fn send(datagram: Str, sender: Str = "site") {
@@ -172,5 +174,32 @@ test "whatever fails during a save, sending everything again counts each visit o
     wait(10s)  // Nothing acknowledges a datagram, and a slow disk may still be saving it.
     scenarios.move_clock(31m)
     expect ask("spellings") == five_spellings
+  })
+}
+
+// Sends each line up to three times, in any order, in datagrams of any size.
+fn send_jumbled(lines: [Text], edit rng: random.Rng) {
+  var jumbled = List<Text>()
+  for line in lines { jumbled.append(List.filled(rng.between(1, 3), line)) }
+  rng.shuffle(edit jumbled)
+  for part in jumbled.chunks(rng.between(5, 100)) { send(part.join("\n")) }
+}
+
+test "shuffled and repeated events give the reports of the same visits in order" (
+  habits: Habits,
+  seed: u64,
+) {
+  visits = traffic.visits(habits)
+  var lines = List<Text>(), rng = random.new(seed)
+  for number, script in visits { lines.append(lines_of(number.zero_pad(2), script)) }
+
+  scenarios.run(main, settings: addresses + ["--min-visits", "3"], () => {
+    send_jumbled(lines, edit rng)
+    scenarios.move_clock(31m)
+    expect ask("all") == scripts.all_reports(visits)
+
+    // A late repeat doesn't start its visit up again.
+    send_jumbled(lines, edit rng)
+    expect ask("all") == scripts.all_reports(visits)
   })
 }

@@ -39,6 +39,11 @@ pub fn study_of(scripts: [Text]) -> Study {
   Study(scripts.size, 3, number => visit(scripts[number]))
 }
 
+pub fn all_reports(scripts: [Text]) -> Text {
+  findings = study_of(scripts)
+  Report.all.map(report => findings.render(report)).join("\n")
+}
+
 pub fn rows(report: Report, scripts: [Text]) -> List<Text> { rows_of(study_of(scripts), report) }
 
 // A report's rows, with a bar between the cells that aren't empty.

@@ -1,5 +1,5 @@
 // The rules in NOTES.md, tried on generated visits from the events through to the printed reports.
-import ./scripts
+import ./scripts { all_reports }
 
 // No word is shared between two subjects, and no word of a phrase is in a title or a heading.
 table Move     | step: Str                  | subject: Str {
@@ -24,11 +24,6 @@ fn script(moves: Moves) -> Text { moves.map(move => move.step).join(", ") }
 
 fn thrice(visits: Visits) -> List<Text> {
   visits.flat_map(moves => scripts.times(3, script(moves)))
-}
-
-fn all_reports(visits: [Text]) -> Text {
-  findings = scripts.study_of(visits)
-  Report.all.map(report => findings.render(report)).join("\n")
 }
 
 test "no report has a phrase that fewer than three visits used" (

@@ -1,0 +1,38 @@
+// Generated visits that fill every report, and in which subjects share words.
+import ./scripts
+
+pub table Move  | steps: Str {
+  rewords_verb  | "remove user, delete user, >Users"
+  rewords_noun  | "add teammate, add member, >Members"
+  rewords_again | "teammate roles, member roles, >Roles"
+  fixes_typo    | "pasword reset, password reset, >Passwords"
+  is_misled     | "api key, >Concepts, <, api token, >Tokens"
+  goes_back     | "api key, >Concepts, <, >Concepts"
+  gives_up      | "dark mode, dark theme"
+  types         | "r, re, ref, refund, refu"
+  edits         | "export invoices, exp invoices, invoices, down invoices, download invoices"
+  remove_user   | "remove user"
+  delete_user   | "delete user"
+  remove_token  | "remove token"
+  typo          | "delte user"
+  dark_mode     | "dark mode"
+  trails_off    | "how do i"
+  fragment      | "passw"
+  click_users   | ">Users"
+  click_help    | ">Help"
+  quick_return  | "<"
+  lost          | "?"
+  pause         | "..."
+}
+
+// Something that several readers do alike.
+pub data Habit { readers: Int, moves: List<Move> } where 1 <= readers <= 4 and 1 <= moves.size <= 5
+
+pub type Habits = List<Habit> where it.size <= 10
+
+// A script for each visit that the server hears of.
+pub fn visits(habits: Habits) -> List<Text> {
+  habits
+    .flat_map(habit => scripts.times(habit.readers, habit.moves.map(move => move.steps).join(", ")))
+    .filter(script => not scripts.visit(script).is_empty())
+}
