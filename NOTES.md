@@ -27,7 +27,7 @@
 - A malformed line is dropped, and the rest of its datagram is kept. A full store drops new events.
 - A visit that starts up again leaves the reports until it's quiet again. It's still one visit.
 - After a gap in a visit's numbers, clicks are ignored until the next search. The quest that the gap
-  interrupted is neither answered nor unanswered.
+  interrupted is neither answered nor unanswered, and its quick returns count against no title.
 - Old visits are removed hourly, each one whole. Four clients may read reports at once.
 
 ### Searches and quests

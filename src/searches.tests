@@ -38,3 +38,36 @@ test "only a page that satisfied completes a half-typed word" {
   expect read("invo, >Invoices")[0].phrase.text == "invoices"
   expect read("invo, >Invoices, <")[0].phrase.text == "invo"
 }
+
+table Act      | step: Str {
+  search       | "tax"
+  click_a      | ">A"
+  click_b      | ">B"
+  quick_return | "<"
+  pause        | "..."
+}
+
+test "a search is just as it was, unless an event was lost before the next one that arrived" (
+  acts: List<Act>,
+  lost: Set<u8>,
+) {
+  whole = scripts.visit(acts.first_items(30).map(act => act.step).join(", ") + ", vat")
+  last = whole[whole.size - 1]
+  arrived = whole.filter(event => event == last or not lost.has(u8(event.sequence)))
+  (truth, found) = (searches_in(whole), searches_in(arrived))
+
+  starts = whole.filter(event => event.action is :search(_))
+  arrived_starts = starts.filter(event => arrived.has(event))
+  for at, search in found {
+    start = arrived_starts[at]
+    end = arrived_starts.get(at + 1) else start
+    original = truth[starts.find(start) else panic("it was sent")]
+    if whole[start.sequence..end.sequence].all(event => arrived.has(event)) {
+      expect search == original
+    } else {
+      expect search.is_cut_off and search.answer() is none
+      expect original.stayed_on.starts_with(search.stayed_on)
+      expect original.returned_from.starts_with(search.returned_from)
+    }
+  }
+}

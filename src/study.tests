@@ -69,6 +69,70 @@ test "a prefix isn't quoted even if it found an answer" {
   expect not all_reports(scripts.times(3, visit)).replace("zebra", "").contains("z")
 }
 
+// ## Lost events
+
+// No search here is the start of another, since a lost one can't show that another was half-typed.
+table Act      | step: Str      | is_search: Bool {
+  remove_user  | "remove user"  | true
+  delete_user  | "delete user"  | true
+  typo         | "delte user"   | true
+  delete_token | "delete token" | true
+  revoke_token | "revoke token" | true
+  dark_mode    | "dark mode"    | true
+  click_one    | ">One"         | false
+  click_two    | ">Two"         | false
+  quick_return | "<"            | false
+  comes_back   | ">One, <"      | false
+}
+
+data Attempt { act: Act, is_lost: Bool }
+type Attempts = List<Attempt> where it.size <= 12
+
+// The visit as it happened, and as it arrived. Its last event arrives, since nothing else would
+// show a gap there. It makes each search once, so that none is answered elsewhere.
+fn whole_and_lossy(attempts: Attempts) -> (Text, Text) {
+  var whole = List<Text>(), lossy = List<Text>()
+  for Attempt { act, is_lost } in attempts {
+    if act.is_search and whole.has(act.step) { continue }
+    whole.push(act.step)
+    lossy.push(if is_lost { "?" } else { act.step })
+  }
+
+  ((whole + ["pricing"]).join(", "), (lossy + ["pricing"]).join(", "))
+}
+
+// Each row of each report, and each start of one, since a gap may leave a row's last cells empty.
+fn findings_of(script: Str) -> List<Text> {
+  study = scripts.study_of(scripts.times(3, script))
+  var found = List<Text>()
+  for report in Report.all.filter(report => report is not :summary) {
+    for row in scripts.rows_of(study, report) {
+      var cells = row.split_text(" | ").list()
+      if report is :titles { cells.truncate(3) }  // The examples come from the whole quest.
+      if report is :unanswered and cells[0] == "3" { cells.remove_range(0, 2) }  // So do clusters.
+      for size in 1..=cells.size { found.push("{report.name}: {cells[..size].join(" | ")}") }
+    }
+  }
+
+  found
+}
+
+test "whatever was lost, the reports say nothing that the whole visit wouldn't" (
+  attempts: Attempts,
+) {
+  (whole, lossy) = whole_and_lossy(attempts)
+  true_findings = findings_of(whole)
+  for finding in findings_of(lossy) { expect true_findings.has(finding) }
+}
+
+test "a gap takes nothing from the quests that follow it" (attempts: Attempts, later: Attempts) {
+  (_, lossy) = whole_and_lossy(attempts)
+  (after, _) = whole_and_lossy(later)
+  before = lossy.replace("user", "group").replace("token", "key").replace("dark", "light")
+  findings = findings_of("{before}, ?, {after}")
+  for finding in findings_of(after) { expect findings.has(finding) }
+}
+
 // ## Editing a word in place
 
 // The summary, and then every report's rows, at the default minimum of five visits.

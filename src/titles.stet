@@ -28,6 +28,9 @@ pub fn Titles.add(edit self, quest: Quest, visit: VisitNumber) {
   stayed_on = quest.steps.flat_map(step => step.search.stayed_on)
   for page in stayed_on { @clicks.add(page, visit) }
 
+  // After a gap, nobody knows whether the reader settled on a page that they had come back from.
+  if quest.last_search().is_cut_off { return }
+
   for step in quest.steps {
     for page in step.search.returned_from {
       if stayed_on.has(page) { continue }  // It was the right page after all.

@@ -15,6 +15,10 @@ test "nor is a page that the reader went back to and stayed on" {
   expect rows(:titles, times(3, "tax, >Tax, <, >Tax")) == []
 }
 
+test "or may have stayed on, since an event was lost" {
+  expect rows(:titles, times(3, "tax, >Tax, <, {each("?", ">Tax, ?")}, vat")) == []
+}
+
 test "one reader's returns count once" {
   expect rows(:titles, times(2, "tax, >Tax, <, >Tax, <, vat, >Tax, <")) == []
 }
