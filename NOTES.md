@@ -9,6 +9,11 @@
   misspelled: erasing a first word from its front ("emove user", "move user"), a typo in an
   unfinished word ("delw user"), giving up at "del user" with no "delete user" in the visit, and
   "user" sent twice between "r user" and "d user". Each looks like some finished search.
+- **Is it a spelling fix if it takes two tries, or is never finished?** Only a typo of the next
+  finished phrase is. So in "dolote user", "delote user", "delete user", the first one fails, and
+  can yield a synonym. Following the chain would lose one that rule 7 asks for, where "remove"
+  becomes "revove" and then "revoke". "pasw" also fails if the reader stops at "passw", or erases
+  back to "pas" and then stops at "passwo".
 
 ## Rules that must always hold
 1. A half-typed word never counts as a failed search, wherever in the phrase the reader is typing.
@@ -33,7 +38,8 @@
 ### Searches and quests
 - Case, spacing and punctuation are ignored, apart from `+` and `#`.
 - A search with no answer is half-typed if it's the start of any other in its visit (even "sso" and
-  "sso okta"), is a mistyped start of the next one, or trails off, as "how do i" does.
+  "sso okta"), is a mistyped start of the next one or of the next finished one, or trails off, as
+  "how do i" does. One that differs from the whole of that search by a typo isn't a start of it.
 - It's also half-typed if its last word goes on in a title, or in a search that's at least a quarter
   as common, and ends there in none. The start of a word that nobody finishes can't be recognized.
 - It's also half-typed if it's the start of another search in its visit, followed by that one's last

@@ -36,35 +36,46 @@ pub fn assign(visit: [Search], fragments: Set<Text>) -> List<Step> {
 
   // A role depends on what came next, so this works from the end.
   var steps = visit.map(search => Step { search, role: :unknown, aim: none })
-  var next: Phrase? = none
   for at, search in reverse visit {
-    if search.is_interrupted() { next = none }
     phrase = search.phrase
+    next = if search.is_interrupted() { none } else { steps.get(at + 1) }
     is_partial = is_prefix_within(phrase, visit)
       or fragments.has(phrase.text)
       or phrase.trails_off()
       or edits.is_mid_edit(visit, at)
     role = role_of(search, visit, is_partial, next)
-    if role is not :half_typed and role is not :misspelled { next = phrase }
-    steps[at].role = role
-    steps[at].aim = next
-    steps[at].is_partial = is_partial or role is :half_typed
+    aim = if role is :half_typed | :misspelled { next?.aim } else { phrase }
+    steps[at] = Step { search, role, aim, is_partial: is_partial or role is :half_typed }
   }
 
   steps
 }
 
-fn role_of(search: Search, visit: [Search], is_partial: Bool, next: Phrase?) -> Role {
+fn role_of(search: Search, visit: [Search], is_partial: Bool, next: Step?) -> Role {
   phrase = search.phrase
   if search.answer() is not none { return :answered }
   if is_partial { return :half_typed }
   if search.is_cut_off { return :unknown }
   if visit.any(other => other.phrase == phrase and other.answer() is not none) { return :repeated }
 
-  aim = next else return :failed
-  if aim == phrase { return :failed }
-  if phrases.relation(phrase, aim) is :respelling { return :misspelled }
-  if phrase.is_mistyped_prefix_of(aim) { :half_typed } else { :failed }
+  following = next else return :failed
+  if following.aim is some(aim) and aim != phrase {
+    if phrases.relation(phrase, aim) is :respelling { return :misspelled }
+    if phrase.is_mistyped_prefix_of(aim) { return :half_typed }
+  }
+
+  // The reader may never have finished that one either, as with "pasw" and then "passwo".
+  if following.role is :half_typed | :misspelled
+      and is_false_start(phrase, following.search.phrase) {
+    return :half_typed
+  }
+
+  :failed
+}
+
+// "user roles" isn't a mistyped start of "duser roles", which is the first key of an edit.
+fn is_false_start(phrase: Phrase, next: Phrase) -> Bool {
+  phrase.is_mistyped_prefix_of(next) and phrases.relation(phrase, next) is not :respelling
 }
 
 // Earlier searches count too, since a reader who erases a phrase passes through its prefixes.

@@ -18,6 +18,17 @@ test "nor is a prefix with a quick return, a pause or a typo" {
   expect roles("pasw, pas, password, >Passwords") == "half_typed half_typed answered"
 }
 
+test "nor is a mistyped start of a search that's half-typed or misspelled itself" {
+  expect roles("pasw, passwo, ..., password") == "half_typed half_typed failed"
+  expect roles("pasw, password, tax, password reset") == "half_typed half_typed failed failed"
+  expect roles("dlte, delte user, delete user") == "half_typed misspelled failed"
+  expect roles("pasw, {each("...", "tax")}, passwo, ..., password").starts_with("failed ")
+}
+
+test "the first key of an edit doesn't make the phrase before it a mistyped start" {
+  expect roles("user roles, duser roles, delete user roles") == "failed half_typed failed"
+}
+
 test "a typo that the reader fixed isn't a failure, and a phrase that they reworded is" {
   expect roles("pasword, pasword, password") == "misspelled misspelled failed"
   expect roles("remove user, delete user, >Users") == "failed answered"
