@@ -15,23 +15,44 @@ pub type Role =
 // `aim` is the phrase that the reader was heading for. That's the search's own, unless it's
 // half-typed or misspelled, and none if they never got there. `is_partial` marks a half-typed
 // phrase even if it was answered, so that no report quotes it.
-pub data Step { search: Search, role: Role, aim: Phrase?, is_partial: Bool = false }
+pub type Step {
+  pub readonly search: Search,
+  pub readonly role: Role,
+  pub readonly aim: Phrase?,
+  pub readonly is_partial: Bool = false,
+}
+  claim if @role is :failed | :misspelled { not @is_partial }
+  claim if @role is :half_typed { @is_partial }
 
 // `fragments` has the phrases that other visits show to be half-typed.
 pub fn assign(visit: [Search], fragments: Set<Text>) -> List<Step> {
   claim result.map(step => step.search) == visit
-
-  // A search that's the start of any other in its visit never counts as failed, and nor does a
-  // fragment.
   claim every step in result {
-    if step.role is :failed {
-      not is_prefix_within(step.search.phrase, visit) and not fragments.has(step.search.phrase.text)
-    }
+    (step.role is :answered) == (step.search.answer() is not none)
   }
 
-  // Nor does one that the reader was in the middle of editing.
+  // Every unfinished search is partial, so it never counts as failed or misspelled.
   claim every at, step in result {
-    if step.role is :failed { not edits.is_mid_edit(visit, at) }
+    step.is_partial == (is_unfinished(visit, at, fragments) or step.role is :half_typed)
+  }
+
+  // A search fails just when it's finished, is known to have had no answer in its visit, and isn't
+  // a typo or a mistyped start of what came next.
+  claim every at, step in result {
+    (step.role is :failed)
+      == (not is_unfinished(visit, at, fragments)
+        and has_no_answer(visit, at)
+        and not is_slip(result, at))
+  }
+
+  // A finished search is its own aim. Any other has the next one's, unless a gap or a silence comes
+  // between.
+  claim every at, step in result {
+    if step.role is :half_typed | :misspelled {
+      step.aim == step_after(result, at)?.aim
+    } else {
+      step.aim == step.search.phrase
+    }
   }
 
   // A role depends on what came next, so this works from the end.
@@ -81,4 +102,45 @@ fn is_false_start(phrase: Phrase, next: Phrase) -> Bool {
 // Earlier searches count too, since a reader who erases a phrase passes through its prefixes.
 pub fn is_prefix_within(phrase: Phrase, visit: [Search]) -> Bool {
   visit.any(other => phrase.is_prefix_of(other.phrase))
+}
+
+// ## The terms of the claims
+
+spec fn is_unfinished(visit: [Search], at: Size, fragments: Set<Text>) -> Bool {
+  require at < visit.size
+
+  text = visit[at].phrase.text
+  visit.any(other => other.phrase.text != text and text.bytes.is_prefix_of(other.phrase.text.bytes))
+    or fragments.has(text)
+    or visit[at].phrase.trails_off()
+    or edits.is_mid_edit(visit, at)
+}
+
+spec fn has_no_answer(visit: [Search], at: Size) -> Bool {
+  require at < visit.size
+
+  not visit[at].is_cut_off
+    and visit.all(other => other.phrase != visit[at].phrase or other.answer() is none)
+}
+
+spec fn step_after(steps: [Step], at: Size) -> Step? {
+  require at < steps.size
+
+  if steps[at].search.is_cut_off or steps[at].search.has_pause { none } else { steps.get(at + 1) }
+}
+
+spec fn is_slip(steps: [Step], at: Size) -> Bool {
+  require at < steps.size
+
+  phrase = steps[at].search.phrase
+  next = step_after(steps, at) else return false
+  if next.aim is some(aim) and aim != phrase {
+    if phrases.relation(phrase, aim) is :respelling or phrase.is_mistyped_prefix_of(aim) {
+      return true
+    }
+  }
+
+  next.role is :half_typed | :misspelled
+    and phrase.is_mistyped_prefix_of(next.search.phrase)
+    and phrases.relation(phrase, next.search.phrase) is not :respelling
 }
