@@ -97,6 +97,11 @@ pub fn Phrase.completed_from(self, title: Phrase) -> Phrase {
 pub type Relation = respelling | rewording | new_subject
 
 pub fn relation(first: Phrase, second: Phrase) -> Relation {
+  claim (result is :respelling) == is_spelling_fix(first, second)
+  claim (result is :rewording)
+    == (not is_spelling_fix(first, second)
+      and has_same_subject(first.keywords(), second.keywords()))
+
   if are_respellings(first.text, second.text) { return :respelling }
   if share_subject(first.keywords(), second.keywords()) { :rewording } else { :new_subject }
 }
@@ -115,6 +120,8 @@ fn are_respellings(first: Str, second: Str) -> Bool {
 
 // At least half of the shorter phrase has to recur, and the verbs mustn't be at odds.
 fn share_subject(first: [Keyword], second: [Keyword]) -> Bool {
+  claim result == has_same_subject(first, second)
+
   recurring = first.count(word => word.is_among(second))
   recurring > 0
     and 2 * recurring >= min(first.size, second.size)
@@ -124,12 +131,16 @@ fn share_subject(first: [Keyword], second: [Keyword]) -> Bool {
 // A verb that's in both is left out, or "cancel" would reconcile "cancel import" and "cancel
 // export".
 fn tasks_differ(first: [Keyword], second: [Keyword]) -> Bool {
+  claim result == are_at_odds(first, second)
+
   a = tasks_only_in(first, second)
   b = tasks_only_in(second, first)
   not a.is_empty() and not b.is_empty() and not a.any(task => b.has(task))
 }
 
 fn tasks_only_in(keywords: [Keyword], others: [Keyword]) -> List<Task> {
+  claim every task: Task { result.has(task) == alone_asks(keywords, others, task) }
+
   keywords.flat_map(word => if word.shares_stem(others) { List<Task>() } else { word.tasks() })
 }
 
@@ -143,7 +154,22 @@ pub type Swap {
 
 pub fn swap_between(first: Phrase, second: Phrase) -> Swap? {
   // Neither a spelling fix nor a change of subject yields words for a synonym.
-  claim if result is not none { relation(first, second) is :rewording }
+  claim if result is not none {
+    not is_spelling_fix(first, second) and has_same_subject(first.keywords(), second.keywords())
+  }
+
+  // Nor do phrases with no word in common, however alike their words look.
+  claim if result is not none {
+    any a in first.keywords() {
+      any b in second.keywords() { a.stem == b.stem }
+    }
+  }
+
+  // Each side has just the words that aren't in the other phrase, even with a typo or an ending.
+  claim if result is some(swap) {
+    swap.dropped == join(first.keywords().filter(word => not word.is_among(second.keywords())))
+      and swap.added == join(second.keywords().filter(word => not word.is_among(first.keywords())))
+  }
 
   if relation(first, second) is not :rewording { return none }
   a = first.keywords()
@@ -163,4 +189,33 @@ pub fn swap_between(first: Phrase, second: Phrase) -> Swap? {
 
 fn join(keywords: [Keyword]) -> Phrase {
   Phrase { text: keywords.map(word => word.text).join(" ") }
+}
+
+// ## The terms of the claims, from NOTES.md
+
+pub spec fn is_spelling_fix(first: Phrase, second: Phrase) -> Bool {
+  (a, b) = (first.text.words().list(), second.text.words().list())
+  first.text.replace(" ", "") == second.text.replace(" ", "")
+    or (a.size == b.size
+      and every at in 0..a.size { a[at] == b[at] or words.differ_by_typo(a[at], b[at]) })
+}
+
+pub spec fn has_same_subject(first: [Keyword], second: [Keyword]) -> Bool {
+  kept = first.count(word => word.is_among(second))
+  kept > 0 and 2 * kept >= min(first.size, second.size) and not are_at_odds(first, second)
+}
+
+// Each phrase has a verb of its own, and no two of those can mean the same.
+spec fn are_at_odds(first: [Keyword], second: [Keyword]) -> Bool {
+  (any task: Task { alone_asks(first, second, task) })
+    and (any task: Task { alone_asks(second, first, task) })
+    and every task: Task {
+      not (alone_asks(first, second, task) and alone_asks(second, first, task))
+    }
+}
+
+spec fn alone_asks(keywords: [Keyword], others: [Keyword], task: Task) -> Bool {
+  any word in keywords {
+    word.tasks().has(task) and every other in others { word.stem != other.stem }
+  }
 }

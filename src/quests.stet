@@ -4,7 +4,24 @@ import ./phrases { Phrase }
 import ./roles { Step }
 import ./searches { Search }
 
-pub data Quest { steps: List<Step> } where steps.size > 0
+pub type Quest { pub readonly steps: List<Step> } where steps.size > 0
+  // A quest never goes on past an answer, a gap or a long silence.
+  claim every at in 0..@steps.size - 1 { may_go_on(@steps[at].search) }
+  // Nor past a change of subject, from one finished search to the next.
+  claim every at in 0..@steps.size { keeps_subject(@steps[..at], @steps[at]) }
+
+spec fn may_go_on(search: Search) -> Bool {
+  search.stayed_on.is_empty() and not search.is_cut_off and not search.has_pause
+}
+
+spec fn keeps_subject(earlier: [Step], next: Step) -> Bool {
+  latest = earlier.last_where(step => step.role is not :half_typed) else return true
+  if next.role is not :half_typed and latest.aim is some(subject) and next.aim is some(aim) {
+    phrases.relation(subject, aim) is not :new_subject
+  } else {
+    true
+  }
+}
 
 pub fn Quest.last_search(self) -> read Search { @steps[@steps.size - 1].search }
 
@@ -12,12 +29,27 @@ pub fn Quest.answer(self) -> Page? { @last_search().answer() }
 
 // The phrase that found the answer, unless the reader clicked before they had finished it.
 pub fn Quest.winning_phrase(self) -> Phrase? {
+  claim if result is some(phrase) { @last_search().phrase == phrase and @may_quote(phrase) }
+
   last = @steps[@steps.size - 1]
   if last.role is :answered and not last.is_partial { last.search.phrase } else { none }
 }
 
 pub fn Quest.failed_phrases(self) -> List<Phrase> {
+  claim every phrase: Phrase { result.has(phrase) == @failed_with(phrase) }
+
   @steps.filter_map(step => if step.role is :failed { step.search.phrase } else { none })
+}
+
+// Whether the reader made this search, and had finished typing it.
+pub spec fn Quest.may_quote(self, phrase: Phrase) -> Bool {
+  any step in @steps { step.search.phrase == phrase and not step.is_partial }
+}
+
+pub spec fn Quest.failed_with(self, phrase: Phrase) -> Bool {
+  claim if result { @may_quote(phrase) }
+
+  any step in @steps { step.search.phrase == phrase and step.role is :failed }
 }
 
 pub fn divide(steps: [Step]) -> List<Quest> {
@@ -27,6 +59,8 @@ pub fn divide(steps: [Step]) -> List<Quest> {
   var quests = List<Quest>(), start = 0
   for end in 1..steps.size + 1 {
     invariant quests.flat_map(quest => quest.steps) == steps[..start]
+    invariant every at in start..end - 1 { may_go_on(steps[at].search) }
+    invariant every at in start..min(end, steps.size) { keeps_subject(steps[start..at], steps[at]) }
 
     if end == steps.size or not continues(steps[start..end], steps[end]) {
       quests.push(Quest { steps: steps[start..end] })

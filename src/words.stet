@@ -83,6 +83,8 @@ pub fn Keyword.shares_stem(self, others: [Keyword]) -> Bool {
 // Whether this is one of `others`, apart from an ending or a typo. Typos cost far more to look for,
 // so they come last.
 pub fn Keyword.is_among(self, others: [Keyword]) -> Bool {
+  claim result == any other in others { @stem == other.stem or differ_by_typo(@text, other.text) }
+
   @shares_stem(others) or others.any(other => differ_by_typo(@text, other.text))
 }
 
