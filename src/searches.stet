@@ -32,10 +32,29 @@ fn is_pause(before: Event, after: Event) -> Bool { after.ms - before.ms > max_pa
 // `visit` has one visit's events, in order.
 pub fn searches_in(visit: [Event]) -> List<Search> {
   // No search is dropped or made up, whatever else was lost.
-  claim result.size == visit.count(event => event.action is :search(_))
+  claim result.size == search_count(visit)
+  claim every at, event in visit {
+    if event.action is :search(typed) {
+      result[search_count(visit[..at])].typed() == Phrase(typed.text)
+    }
+  }
+
+  // A gap cuts off the search before it, and a long silence interrupts it.
+  claim every at in 1..visit.size { is_break_noted(result, visit, at) }
 
   var found = List<Search>()
   for at, event in visit {
+    invariant found.size == search_count(visit[..at])
+    invariant every earlier in 1..at { is_break_noted(found, visit, earlier) }
+    invariant every earlier in 0..at {
+      if visit[earlier].action is :search(typed) {
+        found.get(search_count(visit[..earlier])) is some(search)
+          and search.phrase == Phrase(typed.text)
+      }
+    }
+
+    invariant every search in found { search.as_typed is none }
+
     if not found.is_empty() { found[found.size - 1].follow(visit[at - 1], event) }
     if event.action is :search(typed) { found.push(Search { phrase: Phrase(typed.text) }) }
   }
@@ -50,8 +69,27 @@ pub fn searches_in(visit: [Event]) -> List<Search> {
   found
 }
 
+spec fn search_count(events: [Event]) -> Int { events.count(event => event.action is :search(_)) }
+
+spec fn Search.typed(self) -> Phrase { @as_typed else @phrase }
+
+spec fn is_break_noted(found: [Search], visit: [Event], at: Int) -> Bool {
+  require 1 <= at < visit.size
+
+  earlier = search_count(visit[..at])
+  if earlier == 0 { return true }
+  latest = found.get(earlier - 1) else return false
+  if visit[at].sequence != visit[at - 1].sequence + 1 { return latest.is_cut_off }
+  visit[at].ms - visit[at - 1].ms <= 300_000 or latest.is_cut_off or latest.has_pause
+}
+
 // Notes what `event`, the next one that arrived after `previous`, says about this search.
 fn Search.follow(edit self, previous: Event, event: Event) {
+  // No click or return after a gap is put down to this search.
+  claim if (old @is_cut_off) or event.sequence != previous.sequence + 1 {
+    @is_cut_off and @stayed_on.is_prefix_of(old @stayed_on) and @returned_from == old @returned_from
+  }
+
   // The lost event may have been another search, which the later clicks belong to.
   if @is_cut_off { return }
 

@@ -43,7 +43,17 @@ pub fn State.record(edit self, event: Event, now: Moment, capacity: Int = max_ev
   // An event that comes twice changes nothing.
   claim (result is :duplicate) == (old @entries).has((event.visit, event.sequence))
   claim if result is not :saved { identical(self, old self) }
-  claim if result is :saved { @entries.has((event.visit, event.sequence)) }
+
+  // A new one takes its own place, whenever it comes, and leaves every other as it was.
+  claim if result is :saved {
+    @entries.get((event.visit, event.sequence)) == Entry { ms: event.ms, action: event.action }
+  }
+
+  claim every other: (VisitId, Sequence) {
+    other == (event.visit, event.sequence) or @entries.get(other) == (old @entries).get(other)
+  }
+
+  claim if result is :no_room { @entries.size() >= capacity }
 
   if @entries.has((event.visit, event.sequence)) { return :duplicate }
   if @entries.size() >= capacity { return :no_room }
