@@ -2,6 +2,7 @@
 import unicode
 import ./detours { Detours }
 import ./events { Event }
+import ./evidence { Evidence }
 import ./fragments { Lexicon }
 import ./quests { Quest }
 import ./roles { Role }
@@ -22,7 +23,8 @@ pub table Report | heading: Str {
 }
 
 pub type Study {
-  visit_count: Size,
+  evidence: ProofOnly<Evidence>,
+  visit_count: Size = 0,
   quest_count: Int = 0,
   searches_by_role: Map<Role, Int> = Map(),
   detours: Detours,
@@ -31,6 +33,13 @@ pub type Study {
   unanswered: Unanswered,
   spellings: Spellings,
 }
+  claim @evidence.visits.size == @visit_count
+  claim @spellings.rests_on(@evidence)
+
+// Every row of every report, and every example in one, says what enough separate visits did.
+pub proof fn rows_are_borne_out(study: Study) {
+  claim every row in study.spellings.rows() { row.is_borne_out(study.evidence) }
+}
 
 // `events_of` returns a visit's events, in order. Only one visit's are held at a time.
 pub fn Study.new(
@@ -38,12 +47,18 @@ pub fn Study.new(
   min_visits: Size,
   events_of: fn(VisitNumber) -> List<Event>,
 ) -> Study {
+  // The evidence is these visits, each of them once.
+  claim result.evidence.min_visits == min_visits and result.evidence.visits.size == visit_count
+  claim any fragments: Set<Text> {
+    every visit, found in result.evidence.visits { found == quests_in(events_of(visit), fragments) }
+  }
+
   var lexicon = Lexicon()
   for visit in 0..visit_count { lexicon.add(searches.searches_in(events_of(visit))) }
   half_typed = lexicon.fragments()
 
   var study = Study {
-    visit_count,
+    evidence: proof_only(Evidence { visits: [], min_visits }),
     detours: Detours(min_visits),
     synonyms: Synonyms(min_visits),
     titles: Titles(min_visits),
@@ -52,22 +67,38 @@ pub fn Study.new(
   }
 
   for visit in 0..visit_count {
-    steps = roles.assign(searches.searches_in(events_of(visit)), half_typed)
-    found = quests.divide(steps)
-    for at, quest in found { study.add(quest, found.get(at + 1), visit) }
+    invariant study.evidence.min_visits == min_visits and study.evidence.visits.size == visit
+    invariant every earlier, found in study.evidence.visits {
+      found == quests_in(events_of(earlier), half_typed)
+    }
+
+    study.add_visit(quests_in(events_of(visit), half_typed))
   }
 
   study
 }
 
-fn Study.add(edit self, quest: Quest, next: Quest?, visit: VisitNumber) {
-  @quest_count += 1
-  for step in quest.steps { @searches_by_role.increment(step.role) }
-  @detours.add(quest, visit)
-  @synonyms.add(quest, visit)
-  @titles.add(quest, visit)
-  @unanswered.add(quest, next, visit)
-  @spellings.add(quest, visit)
+fn quests_in(visit: [Event], fragments: Set<Text>) -> List<Quest> {
+  quests.divide(roles.assign(searches.searches_in(visit), fragments))
+}
+
+fn Study.add_visit(edit self, found: List<Quest>) {
+  claim @evidence == Evidence { ..old @evidence, visits: (old @evidence).visits + [found] }
+
+  visit = @visit_count
+  @visit_count += 1
+  @evidence = proof_only(Evidence { ..@evidence, visits: @evidence.visits + [found] })
+  for at, quest in found {
+    invariant @spellings.rests_on(@evidence)
+
+    @quest_count += 1
+    for step in quest.steps { @searches_by_role.increment(step.role) }
+    @detours.add(quest, visit)
+    @synonyms.add(quest, visit)
+    @titles.add(quest, visit)
+    @unanswered.add(quest, found.get(at + 1), visit)
+    @spellings.add(quest, visit)
+  }
 }
 
 pub fn Study.render(self, report: Report) -> Text {
@@ -77,7 +108,7 @@ pub fn Study.render(self, report: Report) -> Text {
     :synonyms => lay_out(synonyms.columns, @synonyms.rows())
     :titles => lay_out(titles.columns, @titles.rows())
     :unanswered => lay_out(unanswered.columns, @unanswered.rows())
-    :spellings => lay_out(spellings.columns, @spellings.rows())
+    :spellings => lay_out(spellings.columns, @spellings.rows().map(row => row.cells()))
   }
 
   "# {report.heading}\n{body}"

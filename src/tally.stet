@@ -12,13 +12,21 @@ pub type Tally<K: Key + Copy + Owned> {
 }
   claim every _, numbers in @visits { are_separate(numbers) }
 
-spec fn are_separate(numbers: [VisitNumber]) -> Bool {
+pub spec fn are_separate(numbers: [VisitNumber]) -> Bool {
   every i in 0..numbers.size {
     every j in 0..i { numbers[j] < numbers[i] }
   }
 }
 
-pub data Finding<K: Key + Copy + Owned> { key: K, visits: List<VisitNumber> }
+// Only a Tally makes one.
+pub type Finding<K: Key + Copy + Owned> {
+  pub readonly key: K,
+  pub readonly visits: List<VisitNumber>,
+}
+
+pub spec fn Tally.has(self, key: K, visit: VisitNumber) -> Bool {
+  @visits.get(key) is some(numbers) and numbers.has(visit)
+}
 
 pub fn Tally.new<K>(min_visits: Size) -> Tally<K> { Tally<K> { min_visits } }
 
