@@ -34,10 +34,12 @@ pub type Study {
   spellings: Spellings,
 }
   claim @evidence.visits.size == @visit_count
+  claim @synonyms.rests_on(@evidence)
   claim @spellings.rests_on(@evidence)
 
 // Every row of every report, and every example in one, says what enough separate visits did.
 pub proof fn rows_are_borne_out(study: Study) {
+  claim every row in study.synonyms.rows() { row.is_borne_out(study.evidence) }
   claim every row in study.spellings.rows() { row.is_borne_out(study.evidence) }
 }
 
@@ -89,8 +91,10 @@ fn Study.add_visit(edit self, found: List<Quest>) {
   @visit_count += 1
   @evidence = proof_only(Evidence { ..@evidence, visits: @evidence.visits + [found] })
   for at, quest in found {
+    invariant @synonyms.rests_on(@evidence)
     invariant @spellings.rests_on(@evidence)
 
+    prove @evidence.has(quest, visit)
     @quest_count += 1
     for step in quest.steps { @searches_by_role.increment(step.role) }
     @detours.add(quest, visit)
@@ -105,7 +109,7 @@ pub fn Study.render(self, report: Report) -> Text {
   body = match report {
     :summary => @summary()
     :detours => lay_out(detours.columns, @detours.rows())
-    :synonyms => lay_out(synonyms.columns, @synonyms.rows())
+    :synonyms => lay_out(synonyms.columns, @synonyms.rows().map(row => row.cells()))
     :titles => lay_out(titles.columns, @titles.rows())
     :unanswered => lay_out(unanswered.columns, @unanswered.rows())
     :spellings => lay_out(spellings.columns, @spellings.rows().map(row => row.cells()))

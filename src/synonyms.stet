@@ -2,6 +2,7 @@
 // "reset password" and then "reset token" looks just like a rewording, so a swap is only suggested
 // if the other visits bear it out.
 import ./events { Page }
+import ./evidence { Evidence }
 import ./phrases { Phrase, Swap }
 import ./quests { Quest }
 import ./tally { Finding, Tally, VisitNumber }
@@ -13,6 +14,20 @@ const min_agreement = 3
 
 // The phrase that worked is left out, so that "delete user" and "delete a user" count together.
 data Candidate { failed: Phrase, swap: Swap, path: Text }
+
+// Within this one quest, the reader went from the failed phrase to one on the same subject that
+// found the page. That was no spelling fix, and the swap is what they changed.
+spec fn Candidate.is_shown_by(self, quest: Quest) -> Bool {
+  opaque
+
+  worked = quest.winning_phrase() else return false
+  quest.failed_with(@failed)
+    and quest.may_quote(worked)
+    and quest.answer()?.path == @path
+    and phrases.has_same_subject(@failed.keywords(), worked.keywords())
+    and not phrases.is_spelling_fix(@failed, worked)
+    and phrases.swap_between(@failed, worked) == @swap
+}
 
 // The stems that a swap dropped, and those that it added.
 type StemPair = (List<Text>, List<Text>)
@@ -30,12 +45,22 @@ pub type Synonyms {
   title_stems: Map<Text, Owner> = Map(),  // from the pages that have satisfied somebody
 }
 
+pub spec fn Synonyms.rests_on(self, evidence: Evidence) -> Bool {
+  evidence.backs(@candidates, Candidate.is_shown_by)
+}
+
 pub fn Synonyms.new(min_visits: Size) -> Synonyms {
   Synonyms { candidates: Tally(min_visits), users: Tally(min_visits) }
 }
 
 pub fn Synonyms.add(edit self, quest: Quest, visit: VisitNumber) {
+  claim every evidence: Evidence {
+    if (old self).rests_on(evidence) and evidence.has(quest, visit) { @rests_on(evidence) }
+  }
+
   for step in quest.steps {
+    invariant identical(@candidates, old @candidates)
+
     if step.role is :failed | :answered { @users.add(step.search.phrase, visit) }
   }
 
@@ -45,8 +70,13 @@ pub fn Synonyms.add(edit self, quest: Quest, visit: VisitNumber) {
 
   // A quest can drift a word at a time, so each phrase is compared directly with the last.
   for failed in quest.failed_phrases() {
+    invariant every evidence: Evidence {
+      if (old self).rests_on(evidence) and evidence.has(quest, visit) { @rests_on(evidence) }
+    }
+
     swap = phrases.swap_between(failed, worked) else continue
     @swaps.add(swap)
+    prove Candidate { failed, swap, path: page.path }.is_shown_by(quest)
     @candidates.add(Candidate { failed, swap, path: page.path }, visit)
   }
 }
@@ -95,16 +125,29 @@ fn Synonyms.contexts_of(self, candidates: [Finding<Candidate>]) -> Contexts {
   contexts
 }
 
-pub const columns: List<Text> = ["visits", "readers say", "what works", "as in", "answered by"]
+pub type Row { suggestion: Finding<Candidate> }
 
-pub fn Synonyms.rows(self) -> List<List<Text>> {
+pub spec fn Row.is_borne_out(self, evidence: Evidence) -> Bool {
+  evidence.bears_out(@suggestion, Candidate.is_shown_by)
+}
+
+pub fn Synonyms.rows(self) -> List<Row> {
+  claim every evidence: Evidence {
+    if @rests_on(evidence) {
+      every row in result { row.is_borne_out(evidence) }
+    }
+  }
+
   candidates = @candidates.common()
   contexts = @contexts_of(candidates)
-  candidates.filter(finding => @is_convincing(finding, contexts)).map(finding => [
-    "{finding.visits.size}",
-    finding.key.swap.dropped.text,
-    finding.key.swap.added.text,
-    finding.key.failed.text,
-    finding.key.path,
-  ])
+  candidates
+    .filter(finding => @is_convincing(finding, contexts))
+    .map(suggestion => Row { suggestion })
+}
+
+pub const columns: List<Text> = ["visits", "readers say", "what works", "as in", "answered by"]
+
+pub fn Row.cells(self) -> List<Text> {
+  Candidate { failed, swap, path } = @suggestion.key
+  ["{@suggestion.visits.size}", swap.dropped.text, swap.added.text, failed.text, path]
 }
