@@ -50,13 +50,15 @@ pub fn Tally.add(edit self, key: K, visit: VisitNumber) {
 
 pub fn Tally.count(self, key: K) -> Size { @visits.get(key)?.size else 0 }
 
+spec fn Tally.may_show(self, finding: Finding<K>) -> Bool {
+  finding.visits.size >= @min_visits
+    and are_separate(finding.visits)
+    and @visits.get(finding.key) == finding.visits
+}
+
 // The findings that may be shown, with the commonest first.
 pub fn Tally.common(self) -> List<Finding<K>> {
-  claim every finding in result {
-    finding.visits.size >= @min_visits
-      and are_separate(finding.visits)
-      and @visits.get(finding.key) == finding.visits
-  }
+  claim every finding in result { @may_show(finding) }
 
   var found = List<Finding<K>>()
   for key, visits in @visits {
@@ -67,19 +69,25 @@ pub fn Tally.common(self) -> List<Finding<K>> {
   found
 }
 
-// Describes the commonest few findings in each group, as in "tax (12), vat (5)".
+// The commonest few findings in each group.
 pub fn Tally.examples<K, G: Key + Copy + Owned>(
   self,
   group_of: fn(K) -> G,
-  label_of: fn(K) -> Text,
-) -> Map<G, Text> {
-  var groups = Map<G, List<Text>>()
-  for finding in @common() {
-    edit labels = groups.get_or_insert(group_of(finding.key), [])
-    if labels.size < max_examples {
-      labels.push("{label_of(finding.key)} ({finding.visits.size})")
-    }
+) -> Map<G, List<Finding<K>>> {
+  claim every group, findings in result {
+    every finding in findings { @may_show(finding) and group_of(finding.key) == group }
   }
 
-  Map.of_pairs(groups.map((group, labels) => (group, labels.join(", "))))
+  var groups = Map<G, List<Finding<K>>>()
+  for finding in @common() {
+    edit findings = groups.get_or_insert(group_of(finding.key), [])
+    if findings.size < max_examples { findings.push(finding) }
+  }
+
+  groups
+}
+
+// As in "tax (12), vat (5)".
+pub fn describe<K: Key + Copy + Owned>(findings: [Finding<K>], label_of: fn(K) -> Text) -> Text {
+  findings.map(finding => "{label_of(finding.key)} ({finding.visits.size})").join(", ")
 }

@@ -49,16 +49,15 @@ pub const columns: List<Text> = ["came back", "title", "page", "searched for", "
 
 // A title misleads if more than half of the visits that clicked it came straight back.
 pub fn Titles.rows(self) -> List<List<Text>> {
-  searched_for = @lures.examples(lure => lure.page, lure => lure.phrase.text)
-  wanted =
-    @destinations.examples(destination => destination.page, destination => destination.wanted_path)
+  searched_for = @lures.examples(lure => lure.page)
+  wanted = @destinations.examples(destination => destination.page)
   misleading =
     @returns.common().filter(finding => 2 * finding.visits.size > @clicks.count(finding.key))
   misleading.map(finding => [
     "{finding.visits.size} of {@clicks.count(finding.key)}",
     finding.key.title,
     finding.key.path,
-    searched_for.get(finding.key) else "",
-    wanted.get(finding.key) else "",
+    tally.describe(searched_for.get(finding.key) else [], lure => lure.phrase.text),
+    tally.describe(wanted.get(finding.key) else [], destination => destination.wanted_path),
   ])
 }

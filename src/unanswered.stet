@@ -69,7 +69,7 @@ pub const columns: List<Text> = ["visits", "topic", "question", "went on to"]
 pub fn Unanswered.rows(self) -> List<List<Text>> {
   questions =
     @given_up.common().filter(finding => finding.visits.size > @resolved.count(finding.key))
-  went_on_to = @leads.examples(lead => lead.question, lead => lead.path)
+  went_on_to = @leads.examples(lead => lead.question)
   var rows = List<List<Text>>()
   for group in cluster(questions) {
     for at, question in group.questions {
@@ -77,7 +77,7 @@ pub fn Unanswered.rows(self) -> List<List<Text>> {
         if at == 0 { "{group.visits.size}" } else { "" },
         if at == 0 { group.topic } else { "" },
         "{question.key.text} ({question.visits.size})",
-        went_on_to.get(question.key) else "",
+        tally.describe(went_on_to.get(question.key) else [], lead => lead.path),
       ])
     }
   }
