@@ -36,12 +36,14 @@ pub type Study {
   claim @evidence.visits.size == @visit_count
   claim @synonyms.rests_on(@evidence)
   claim @detours.rests_on(@evidence)
+  claim @titles.rests_on(@evidence)
   claim @spellings.rests_on(@evidence)
 
 // Every row of every report, and every example in one, says what enough separate visits did.
 pub proof fn rows_are_borne_out(study: Study) {
   claim every row in study.synonyms.rows() { row.is_borne_out(study.evidence) }
   claim every row in study.detours.rows() { row.is_borne_out(study.evidence) }
+  claim every row in study.titles.rows() { row.is_borne_out(study.evidence) }
   claim every row in study.spellings.rows() { row.is_borne_out(study.evidence) }
 }
 
@@ -95,6 +97,7 @@ fn Study.add_visit(edit self, found: List<Quest>) {
   for at, quest in found {
     invariant @synonyms.rests_on(@evidence)
     invariant @detours.rests_on(@evidence)
+    invariant @titles.rests_on(@evidence)
     invariant @spellings.rests_on(@evidence)
 
     prove @evidence.has(quest, visit)
@@ -113,7 +116,7 @@ pub fn Study.render(self, report: Report) -> Text {
     :summary => @summary()
     :detours => lay_out(detours.columns, @detours.rows().map(row => row.cells()))
     :synonyms => lay_out(synonyms.columns, @synonyms.rows().map(row => row.cells()))
-    :titles => lay_out(titles.columns, @titles.rows())
+    :titles => lay_out(titles.columns, @titles.rows().map(row => row.cells()))
     :unanswered => lay_out(unanswered.columns, @unanswered.rows())
     :spellings => lay_out(spellings.columns, @spellings.rows().map(row => row.cells()))
   }
