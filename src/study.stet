@@ -34,16 +34,26 @@ pub type Study {
   spellings: Spellings,
 }
   claim @evidence.visits.size == @visit_count
+  // The summary counts each search once, in the role that it was given.
+  claim every role: Role {
+    (@searches_by_role.get(role) else 0) == @evidence.visits.sum(found => count_in(found, role))
+  }
   claim @synonyms.rests_on(@evidence)
   claim @detours.rests_on(@evidence)
   claim @titles.rests_on(@evidence)
+  claim @unanswered.rests_on(@evidence)
   claim @spellings.rests_on(@evidence)
+
+spec fn count_in(found: [Quest], role: Role) -> Int {
+  found.sum(quest => quest.steps.count(step => step.role == role))
+}
 
 // Every row of every report, and every example in one, says what enough separate visits did.
 pub proof fn rows_are_borne_out(study: Study) {
   claim every row in study.synonyms.rows() { row.is_borne_out(study.evidence) }
   claim every row in study.detours.rows() { row.is_borne_out(study.evidence) }
   claim every row in study.titles.rows() { row.is_borne_out(study.evidence) }
+  claim every row in study.unanswered.rows() { row.is_borne_out(study.evidence) }
   claim every row in study.spellings.rows() { row.is_borne_out(study.evidence) }
 }
 
@@ -95,14 +105,20 @@ fn Study.add_visit(edit self, found: List<Quest>) {
   @visit_count += 1
   @evidence = proof_only(Evidence { ..@evidence, visits: @evidence.visits + [found] })
   for at, quest in found {
+    invariant every role: Role {
+      (@searches_by_role.get(role) else 0)
+        == ((old @searches_by_role).get(role) else 0) + count_in(found[..at], role)
+    }
+
     invariant @synonyms.rests_on(@evidence)
     invariant @detours.rests_on(@evidence)
     invariant @titles.rests_on(@evidence)
+    invariant @unanswered.rests_on(@evidence)
     invariant @spellings.rests_on(@evidence)
 
     prove @evidence.has(quest, visit)
     @quest_count += 1
-    for step in quest.steps { @searches_by_role.increment(step.role) }
+    count_roles(edit @searches_by_role, quest)
     @detours.add(quest, visit)
     @synonyms.add(quest, visit)
     @titles.add(quest, visit)
@@ -111,13 +127,22 @@ fn Study.add_visit(edit self, found: List<Quest>) {
   }
 }
 
+fn count_roles(edit counts: Map<Role, Int>, quest: Quest) {
+  claim every role: Role {
+    (counts.get(role) else 0)
+      == ((old counts).get(role) else 0) + quest.steps.count(step => step.role == role)
+  }
+
+  for step in quest.steps { counts.get_or_insert(step.role, 0) += 1 }
+}
+
 pub fn Study.render(self, report: Report) -> Text {
   body = match report {
     :summary => @summary()
     :detours => lay_out(detours.columns, @detours.rows().map(row => row.cells()))
     :synonyms => lay_out(synonyms.columns, @synonyms.rows().map(row => row.cells()))
     :titles => lay_out(titles.columns, @titles.rows().map(row => row.cells()))
-    :unanswered => lay_out(unanswered.columns, @unanswered.rows())
+    :unanswered => lay_out(unanswered.columns, @unanswered.rows().map(row => row.cells()))
     :spellings => lay_out(spellings.columns, @spellings.rows().map(row => row.cells()))
   }
 

@@ -1,4 +1,5 @@
 // Gathers the questions that readers gave up on into clusters, each a page that may need writing.
+import ./evidence { Evidence }
 import ./phrases { Phrase }
 import ./quests { Quest }
 import ./tally { Finding, Tally, VisitNumber }
@@ -8,13 +9,28 @@ import ./words { Keyword }
 // of subject, since no word recurs, so this leaves it to the writer to see the connection.
 data Lead { question: Phrase, path: Text }
 
+// The question failed in a quest that's known to have ended with no answer.
+spec fn was_given_up(question: Phrase, quest: Quest) -> Bool {
+  quest.failed_with(question) and quest.answer() is none and not quest.last_search().is_cut_off
+}
+
+spec fn Lead.is_shown_by(self, quest: Quest) -> Bool { was_given_up(@question, quest) }
+
 pub type Unanswered { given_up: Tally<Phrase>, resolved: Tally<Phrase>, leads: Tally<Lead> }
+
+pub spec fn Unanswered.rests_on(self, evidence: Evidence) -> Bool {
+  evidence.backs(@given_up, was_given_up) and evidence.backs(@leads, Lead.is_shown_by)
+}
 
 pub fn Unanswered.new(min_visits: Size) -> Unanswered {
   Unanswered { given_up: Tally(min_visits), resolved: Tally(min_visits), leads: Tally(min_visits) }
 }
 
 pub fn Unanswered.add(edit self, quest: Quest, next: Quest?, visit: VisitNumber) {
+  claim every evidence: Evidence {
+    if (old self).rests_on(evidence) and evidence.has(quest, visit) { @rests_on(evidence) }
+  }
+
   if quest.last_search().is_cut_off { return }
   if quest.answer() is not none {
     @resolved.add(quest.last_search().phrase, visit)
@@ -34,9 +50,22 @@ data Cluster {
   visits: Set<VisitNumber> = Set(),
 }
 
+spec fn has_word(question: Phrase, text: Str) -> Bool {
+  any word in question.keywords() { word.text == text }
+}
+
+// It has only these questions, and is named by a word of its first.
+spec fn Cluster.is_drawn_from(self, questions: [Finding<Phrase>]) -> Bool {
+  @questions.size > 0
+    and has_word(@questions[0].key, @topic)
+    and every question in @questions { questions.has(question) }
+}
+
 // Each question goes under whichever of its topics is asked about most. Clusters don't merge, so
 // one question with two topics can't chain unrelated ones together.
 fn cluster(questions: [Finding<Phrase>]) -> List<Cluster> {
+  claim every group in result { group.is_drawn_from(questions) }
+
   var demand = Map<Text, Int>()
   for question in questions {
     for word in topics(question.key) { demand.get_or_insert(word.stem, 0) += question.visits.size }
@@ -44,6 +73,8 @@ fn cluster(questions: [Finding<Phrase>]) -> List<Cluster> {
 
   var clusters = Map<Text, Cluster>()
   for question in questions {
+    invariant every _, group in clusters { group.is_drawn_from(questions) }
+
     topic = topics(question.key).min_by(word => (-demand[word.stem], word.stem[..]))
       else panic("a phrase with no keywords trails off, so it never fails")
     edit group = clusters.get_or_insert(topic.stem, Cluster { topic: topic.text })
@@ -55,6 +86,8 @@ fn cluster(questions: [Finding<Phrase>]) -> List<Cluster> {
 }
 
 fn topics(question: Phrase) -> List<Keyword> {
+  claim every word in result { question.keywords().has(word) }
+
   keywords = question.keywords()
   if keywords.any(word => word.is_topic()) {
     keywords.filter(word => word.is_topic())
@@ -63,24 +96,65 @@ fn topics(question: Phrase) -> List<Keyword> {
   }
 }
 
-pub const columns: List<Text> = ["visits", "topic", "question", "went on to"]
+data Heading { topic: Text, visits: Size }
+
+// The first question of a cluster has its heading.
+pub type Row { heading: Heading?, question: Finding<Phrase>, leads: List<Finding<Lead>> }
+
+pub spec fn Row.is_borne_out(self, evidence: Evidence) -> Bool {
+  evidence.bears_out(@question, was_given_up)
+    and (@heading is none or @heading is some(heading) and has_word(@question.key, heading.topic))
+    and every lead in @leads {
+      lead.key.question == @question.key and evidence.bears_out(lead, Lead.is_shown_by)
+    }
+}
 
 // A question has no answer if more visits gave up on it than got anywhere.
-pub fn Unanswered.rows(self) -> List<List<Text>> {
+pub fn Unanswered.rows(self) -> List<Row> {
+  claim every evidence: Evidence {
+    if @rests_on(evidence) {
+      every row in result { row.is_borne_out(evidence) }
+    }
+  }
+
   questions =
     @given_up.common().filter(finding => finding.visits.size > @resolved.count(finding.key))
-  went_on_to = @leads.examples(lead => lead.question)
-  var rows = List<List<Text>>()
+  leads = @leads.examples(lead => lead.question)
+  var rows = List<Row>()
   for group in cluster(questions) {
+    invariant every evidence: Evidence {
+      if @rests_on(evidence) {
+        every row in rows { row.is_borne_out(evidence) }
+      }
+    }
+
     for at, question in group.questions {
-      rows.push([
-        if at == 0 { "{group.visits.size}" } else { "" },
-        if at == 0 { group.topic } else { "" },
-        "{question.key.text} ({question.visits.size})",
-        tally.describe(went_on_to.get(question.key) else [], lead => lead.path),
-      ])
+      invariant every evidence: Evidence {
+        if @rests_on(evidence) {
+          every row in rows { row.is_borne_out(evidence) }
+        }
+      }
+
+      heading = if at == 0 {
+        Heading { topic: group.topic, visits: group.visits.size }
+      } else {
+        none
+      }
+
+      rows.push(Row { heading, question, leads: leads.get(question.key) else [] })
     }
   }
 
   rows
+}
+
+pub const columns: List<Text> = ["visits", "topic", "question", "went on to"]
+
+pub fn Row.cells(self) -> List<Text> {
+  [
+    @heading.map(heading => "{heading.visits}") else "",
+    @heading?.topic else "",
+    tally.describe([@question], question => question.text),
+    tally.describe(@leads, lead => lead.path),
+  ]
 }
