@@ -203,3 +203,32 @@ test "shuffled and repeated events give the reports of the same visits in order"
     expect ask("all") == scripts.all_reports(visits)
   })
 }
+
+// Four visits aren't enough, however often they repeat a phrase, and wherever it turns up.
+test "no reply gives away what too few readers typed" {
+  broken = each(
+    "secret",
+    `{"visit":"z","seq":1,"ms":0,"type":"search","text":"a "secret" b"}`,
+    `{"visit":"z","seq":1,"ms":0,"type":"search","text":"a","secret":b"}`,
+    `{"visit":"z","seq":1,"ms":0,"type":"search","text":"a","secret":1,"secret":2,"text":"b"}`,
+    `{"visit":"z","seq":1,"ms":0,"type":"search","text":{"secret":"a"}}`,
+    `{"visit":"z","seq":1,"ms":0,"type":"search","text":"` + "secret ".repeat(40) + `"}`,
+  )
+  common = "remove user, >Roles, <, delete user, >Users, dark mode"
+  rare = "secret user, >Roles, <, remove user, delete secret user, >Users, dark secret, secret plan"
+    + ", secret plna, ..., secert key, secret key, >Users, remove secret, delete secret, >Users"
+  with_server(() => {
+    for visit in ["a", "b", "c", "d", "e"] { send_visit(visit, common) }
+    for visit in ["f", "g", "h", "i"] { send_visit(visit, "{rare}, {rare}") }
+    send(broken)
+    scenarios.move_clock(31m)
+
+    expect ask("status").contains("malformed since start: 1\n")
+    expect ask("all").contains("dark mode (5)")
+    for command in ["status", "all", "nonsense"] { expect not ask(command).contains("sec") }
+
+    send_visit("j", rare)
+    scenarios.move_clock(31m)
+    expect ask("all").contains("secret")
+  })
+}

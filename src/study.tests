@@ -1,5 +1,6 @@
 // The rules in NOTES.md, tried on generated visits from the events through to the printed reports.
 import ./scripts { all_reports }
+import ./traffic { Habits }
 
 // No word is shared between two subjects, and no word of a phrase is in a title or a heading.
 table Move     | step: Str                  | subject: Str {
@@ -37,6 +38,51 @@ test "no report has a phrase that fewer than three visits used" (
   users = visits.first_items(2).map(moves => "{rare.step}, {script(moves)}, {rare.step}")
   phrase = if rare is :keystrokes { "zebra" } else { rare.step }
   expect not all_reports(thrice(others) + users).contains(phrase)
+}
+
+// Each cell of the printed reports, and each example in one, without its count.
+fn printed(study: Study) -> List<Text> {
+  Report.all
+    .flat_map(report => scripts.rows_of(study, report))
+    .flat_map(
+      row => row.replace(", ", " | ").split_text(" | ").map(cell => Text(cell.cut_text(" (").0))
+    )
+}
+
+type Minimum = Int where 1 <= it <= 6
+
+test "nor, in busier traffic and at any minimum, one that's rare or half-typed" (
+  habits: Habits,
+  minimum: Minimum,
+) {
+  visits = traffic.visits(habits)
+  shown = printed(Study(visits.size, minimum, number => scripts.visit(visits[number])))
+  for phrase in traffic.Move.all.flat_map(move => move.steps.split_text(", ").list()) {
+    users = visits.count(script => script.split_text(", ").has(phrase))
+
+    // A lone word may be a cluster's topic, or a side of a synonym.
+    if users < minimum and phrase.contains(" ") { expect not shown.has(phrase) }
+  }
+
+  for partial in ["r", "re", "ref", "refu", "how do i", "exp invoices", "down invoices"] {
+    expect not shown.has(partial)
+  }
+}
+
+test "every report shows a finding from just the minimum of visits on" (minimum: Minimum) {
+  script = "remove usre, remove user, >Roles, <, delete user, >Users, dark mode, pricing, >Pricing"
+  too_few = Study(minimum - 1, minimum, _ => scripts.visit(script))
+  expect Report.all[1..].all(report => too_few.render(report).ends_with("\nNothing yet.\n"))
+
+  enough = Study(minimum, minimum, _ => scripts.visit(script))
+  n = minimum
+  expect Report.all[1..].flat_map(report => scripts.rows_of(enough, report)) == [
+    "{n} | remove | delete | remove user | /users",
+    "{n} of {n} | Roles | /roles | remove user ({n}) | /users ({n})",
+    "{n} | dark | dark mode ({n}) | /pricing ({n})",
+    "{n} | remove user | /users | delete user ({n})",
+    "{n} | remove usre | remove user",
+  ]
 }
 
 test "no report has a half-typed prefix" (visits: Visits) {
