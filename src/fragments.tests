@@ -8,6 +8,7 @@ fn fragments_of(visits: [Text]) -> List<Text> {
 
 test "a title or another reader's search gives away a fragment" {
   expect fragments_of(times(9, "invo") + times(1, "tax, >Your invoices")) == ["invo"]
+  expect fragments_of(times(9, "invo") + times(1, "tax, >Your invoices, <")) == ["invo"]
   expect fragments_of(times(4, "reset passw") + times(1, "reset password")) == ["reset passw"]
   expect fragments_of(["acces", "access"]) == ["acces"]
   expect fragments_of(["sub", "subs", "subscription"]) == ["subs", "sub"]
@@ -21,6 +22,11 @@ test "a word that's known to stand alone isn't a fragment of a longer one" {
 
 test "one reader's slip doesn't hide a common question" {
   expect fragments_of(times(5, "dark mode") + times(1, "dark modee")) == []
+}
+
+test "a start that its own reader went on with isn't taken for a search of its own" {
+  expect fragments_of(times(9, "invo, invoice")) == []
+  expect fragments_of(times(9, "invo, invoke") + ["invo", "tax, >Invoices"]) == ["invo"]
 }
 
 test "a search in the middle of an edit doesn't show that a word ends" {

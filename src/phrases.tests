@@ -39,11 +39,19 @@ test "a swap has just the words that were replaced" {
   expect swapped("drop role", "edit rule") is none
 }
 
+test "each side of a swap has up to three words" {
+  expect swapped("enable mfa", "enable two factor auth") == "mfa = two factor auth"
+  expect swapped("enable two factor auth", "enable mfa") == "two factor auth = mfa"
+  expect swapped("enable mfa", "enable two factor auth codes") is none
+  expect swapped("enable two factor auth codes", "enable mfa") is none
+}
+
 test "phrases that are still being typed" {
   expect Phrase("reset pa").is_prefix_of(Phrase("Reset password"))
   expect Phrase("pasw").is_mistyped_prefix_of(Phrase("password reset"))
   expect not Phrase("bill").is_mistyped_prefix_of(Phrase("build logs"))
-  expect Phrase(each("", "h", "how do I", "export to")).trails_off()
+  expect not Phrase("log").is_mistyped_prefix_of(Phrase("long queries"))
+  expect Phrase(each("", "h", "how do I", "what is", "export to")).trails_off()
   expect not Phrase("single sign on").trails_off()
 }
 

@@ -42,7 +42,22 @@ test "nor does a word that's the subject of another page" {
   expect rows(:synonyms, visits + times(1, "sign in, >Passwords")) == []
 }
 
-test "nor a swap that few of a phrase's users make" {
+test "even if the answer's title has it too, though that alone is no bar" {
+  visits = times(3, "reset password, reset token, >Password tokens")
+    + times(1, "password expiry, token expiry, >Password tokens")
+  expect rows(:synonyms, visits + times(1, "sign in, >Passwords")) == []
+  expect rows(:synonyms, visits) == ["3 | password | token | reset password | /password-tokens"]
+}
+
+test "a verb isn't the subject of a page" {
+  expect rows(:synonyms, times(3, removal) + times(1, "hooks, >Remove a webhook")).size == 1
+}
+
+test "a change of verbs that keeps no subject has to turn up in a second phrase too" {
+  expect rows(:synonyms, times(20, "remove settings, delete settings, >Help")) == []
+}
+
+test "no synonym comes from a swap that few of a phrase's users make" {
   expect rows(:synonyms, times(3, removal) + times(6, "remove user")).size == 1
   expect rows(:synonyms, times(3, removal) + times(7, each("remove user", "remove user, >Leaving")))
     == []

@@ -12,3 +12,11 @@ test "the commonest key comes first" {
   for visit, key in ["tax", "vat", "vat"] { tally.add(key, visit) }
   expect tally.common().map(finding => finding.key) == ["vat", "tax"]
 }
+
+test "each group's examples are its three commonest keys" {
+  var tally = Tally<Text>.new(1)
+  for visit, key in ["tax", "tip", "toll", "tab", "tab", "vat"] { tally.add(key, visit) }
+  examples = tally.examples(key => key.bytes[0])
+  expect describe(examples['t'], key => key) == "tab (2), tax (1), tip (1)"
+  expect describe(examples['v'], key => key) == "vat (1)"
+}

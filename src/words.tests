@@ -28,6 +28,7 @@ test "a different word that looks similar isn't" {
     ("import", "export"),
     ("install", "uninstall"),
     ("encryption", "decryption"),
+    ("profile", "provide"),
     ("oauth1", "oauth2"),
     ("", "a"),
   )
