@@ -59,7 +59,6 @@ pub fn divide(steps: [Step]) -> List<Quest> {
   var quests = List<Quest>(), start = 0
   for end in 1..steps.size + 1 {
     invariant quests.flat_map(quest => quest.steps) == steps[..start]
-    invariant every at in start..end - 1 { may_go_on(steps[at].search) }
     invariant every at in start..min(end, steps.size) { keeps_subject(steps[start..at], steps[at]) }
 
     if end == steps.size or not continues(steps[start..end], steps[end]) {

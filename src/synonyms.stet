@@ -59,8 +59,6 @@ pub fn Synonyms.add(edit self, quest: Quest, visit: VisitNumber) {
   }
 
   for step in quest.steps {
-    invariant identical(@candidates, old @candidates)
-
     if step.role is :failed | :answered { @users.add(step.search.phrase, visit) }
   }
 

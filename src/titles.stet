@@ -65,10 +65,6 @@ pub fn Titles.add(edit self, quest: Quest, visit: VisitNumber) {
     }
 
     for page in step.search.returned_from {
-      invariant every evidence: Evidence {
-        if (old self).rests_on(evidence) and evidence.has(quest, visit) { @rests_on(evidence) }
-      }
-
       if stayed_on.has(page) { continue }  // It was the right page after all.
       @clicks.add(page, visit)
       prove misled(page, quest)

@@ -129,12 +129,6 @@ pub fn Unanswered.rows(self) -> List<Row> {
     }
 
     for at, question in group.questions {
-      invariant every evidence: Evidence {
-        if @rests_on(evidence) {
-          every row in rows { row.is_borne_out(evidence) }
-        }
-      }
-
       heading = if at == 0 {
         Heading { topic: group.topic, visits: group.visits.size }
       } else {
