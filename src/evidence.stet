@@ -1,5 +1,4 @@
-// The terms in which each report claims that it says only what enough visits did. Nothing here
-// runs.
+// The terms in which each report claims that it says only what enough visits did.
 import ./quests { Quest }
 import ./tally { Finding, Tally, VisitNumber }
 

@@ -107,7 +107,7 @@ pub fn relation(first: Phrase, second: Phrase) -> Relation {
 }
 
 fn are_respellings(first: Str, second: Str) -> Bool {
-  if first.replace(" ", "") == second.replace(" ", "") { return true }
+  if are_same_without_spaces(first, second) { return true }
   a = first.words().list()
   b = second.words().list()
   if a.size != b.size { return false }
@@ -116,6 +116,27 @@ fn are_respellings(first: Str, second: Str) -> Bool {
   }
 
   true
+}
+
+// Most phrases differ early, so this stops there, and copies nothing.
+fn are_same_without_spaces(first: [u8], second: [u8]) -> Bool {
+  claim result == (without_spaces(first) == without_spaces(second))
+
+  var a = first, b = second
+  loop {
+    invariant (without_spaces(a) == without_spaces(b))
+      == (without_spaces(first) == without_spaces(second))
+
+    if a.first() == ' ' {
+      a = a[1..]
+    } else if b.first() == ' ' {
+      b = b[1..]
+    } else if a.first() == b.first() and not a.is_empty() {
+      (a, b) = (a[1..], b[1..])
+    } else {
+      return a.is_empty() and b.is_empty()
+    }
+  }
 }
 
 // At least half of the shorter phrase has to recur, and the verbs mustn't be at odds.
@@ -128,8 +149,7 @@ fn share_subject(first: [Keyword], second: [Keyword]) -> Bool {
     and not tasks_differ(first, second)
 }
 
-// A verb that's in both is left out, or "cancel" would reconcile "cancel import" and "cancel
-// export".
+// A verb that's in both doesn't count, so "cancel import" is at odds with "cancel export".
 fn tasks_differ(first: [Keyword], second: [Keyword]) -> Bool {
   claim result == are_at_odds(first, second)
 
@@ -141,7 +161,7 @@ fn tasks_differ(first: [Keyword], second: [Keyword]) -> Bool {
 fn tasks_only_in(keywords: [Keyword], others: [Keyword]) -> List<Task> {
   claim every task: Task { result.has(task) == alone_asks(keywords, others, task) }
 
-  keywords.flat_map(word => if word.shares_stem(others) { List<Task>() } else { word.tasks() })
+  keywords.flat_map(word => word.tasks().filter(_ => not word.shares_stem(others)))
 }
 
 // The words that a rewording replaced, those that took their place, and those that it left alone.
@@ -193,9 +213,11 @@ fn join(keywords: [Keyword]) -> Phrase {
 
 // ## The terms of the claims, from NOTES.md
 
+spec fn without_spaces(text: [u8]) -> [u8] { text.filter(byte => byte != ' ') }
+
 pub spec fn is_spelling_fix(first: Phrase, second: Phrase) -> Bool {
   (a, b) = (first.text.words().list(), second.text.words().list())
-  first.text.replace(" ", "") == second.text.replace(" ", "")
+  without_spaces(first.text.bytes) == without_spaces(second.text.bytes)
     or (a.size == b.size
       and every at in 0..a.size { a[at] == b[at] or words.differ_by_typo(a[at], b[at]) })
 }

@@ -59,20 +59,26 @@ pub fn assign(visit: [Search], fragments: Set<Text>) -> List<Step> {
   var steps = visit.map(search => Step { search, role: :unknown, aim: none })
   for at, search in reverse visit {
     phrase = search.phrase
-    next = if search.is_interrupted() { none } else { steps.get(at + 1) }
+    next = next_step(steps, at)
     is_partial = is_prefix_within(phrase, visit)
       or fragments.has(phrase.text)
       or phrase.trails_off()
       or edits.is_mid_edit(visit, at)
     role = role_of(search, visit, is_partial, next)
     aim = if role is :half_typed | :misspelled { next?.aim } else { phrase }
-    steps[at] = Step { search, role, aim, is_partial: is_partial or role is :half_typed }
+    steps[at].role = role
+    steps[at].aim = aim
+    steps[at].is_partial = is_partial or role is :half_typed
   }
 
   steps
 }
 
-fn role_of(search: Search, visit: [Search], is_partial: Bool, next: Step?) -> Role {
+fn next_step(steps: [Step], at: Size) -> read Step? {
+  if steps[at].search.is_interrupted() { none } else { steps.get(at + 1) }
+}
+
+fn role_of(search: Search, visit: [Search], is_partial: Bool, next: read Step?) -> Role {
   phrase = search.phrase
   if search.answer() is not none { return :answered }
   if is_partial { return :half_typed }

@@ -98,12 +98,14 @@ fn topics(question: Phrase) -> List<Keyword> {
 
 data Heading { topic: Text, visits: Size }
 
+fn Cluster.heading(self) -> Heading { Heading { topic: @topic, visits: @visits.size } }
+
 // The first question of a cluster has its heading.
 pub type Row { heading: Heading?, question: Finding<Phrase>, leads: List<Finding<Lead>> }
 
 pub spec fn Row.is_borne_out(self, evidence: Evidence) -> Bool {
   evidence.bears_out(@question, was_given_up)
-    and (@heading is none or @heading is some(heading) and has_word(@question.key, heading.topic))
+    and (if @heading is some(heading) { has_word(@question.key, heading.topic) } else { true })
     and every lead in @leads {
       lead.key.question == @question.key and evidence.bears_out(lead, Lead.is_shown_by)
     }
@@ -129,12 +131,7 @@ pub fn Unanswered.rows(self) -> List<Row> {
     }
 
     for at, question in group.questions {
-      heading = if at == 0 {
-        Heading { topic: group.topic, visits: group.visits.size }
-      } else {
-        none
-      }
-
+      heading = if at == 0 { group.heading() } else { none }
       rows.push(Row { heading, question, leads: leads.get(question.key) else [] })
     }
   }
