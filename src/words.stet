@@ -91,13 +91,21 @@ pub fn Keyword.is_among(self, others: [Keyword]) -> Bool {
 // Whether two texts are equal but for a slip of the fingers. One letter is all that tells "sso"
 // from "ssl", and a long word's first letters are all that tell "encrypt" from "decrypt".
 pub fn differ_by_typo(first: Str, second: Str) -> Bool {
-  a = first.char_list()
-  b = second.char_list()
+  a = letters(first)
+  b = letters(second)
   longest = max(a.size, b.size)
   allowed = if longest >= 8 and a.first() == b.first() { 2 } else if longest >= 4 { 1 } else { 0 }
   is_jumbled = longest == 3 and a.sorted() == b.sorted()
   is_within_edits(a, b, if is_jumbled { 1 } else { allowed })
     and a.filter(c => c.is_digit()) == b.filter(c => c.is_digit())
+}
+
+// `char_list` grows its list as it goes, which took a fifth of a report's time on long phrases.
+fn letters(word: Str) -> List<Char> {
+  var found = List<Char>()
+  found.reserve(word.size)
+  for c in word.chars { found.push(c) }
+  found
 }
 
 // An edit adds, drops or changes a character, or swaps two neighbors.
