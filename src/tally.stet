@@ -59,6 +59,11 @@ spec fn Tally.may_show(self, finding: Finding<K>) -> Bool {
 // The findings that may be shown, with the commonest first.
 pub fn Tally.common(self) -> List<Finding<K>> {
   claim every finding in result { @may_show(finding) }
+  claim every key, visits in @visits {
+    if visits.size >= @min_visits {
+      any finding in result { finding.key == key }
+    }
+  }
 
   var found = List<Finding<K>>()
   for key, visits in @visits {
