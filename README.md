@@ -93,19 +93,43 @@ runs both loads.
 
 ## What's proved, and what's tested
 
+The numbers are those of the rules in NOTES.md. The proofs run from a visit's events, in order, to
+the rows of the reports. src/evidence.stet and `rows_are_borne_out` in src/study.stet tie them
+together.
+
 Proved:
-- Dividing a visit into quests puts each of its searches in exactly one.
-- A search that's the start of a longer one in the same visit is never marked as failed. Nor is one
-  that titles or other visits have shown to be half-typed, or one that's judged to be in the middle
-  of an edit. Finding those is only tested.
-- Two phrases that are judged to be a change of subject or a spelling fix yield no words for a
-  synonym. The judgment itself is a heuristic, and is only tested.
-- The tallies behind the reports count a visit once, and give out a finding only when enough
-  separate visits share it. That the reports take every phrase from a tally is only tested.
-- Recording an event that's already saved changes nothing.
+- **Half-typed searches (1).** A search doesn't fail if it's the start of a longer one in its visit,
+  or if it's judged to trail off, to be a fragment, to be in the middle of an edit, or to be a typo
+  or a mistyped start of the next finished search. Nor does a mistyped start of the very next one.
+  Any other search does fail, if it's known that its phrase had no answer in that visit.
+- **The reports (1 and 4).** Each row and each example counts at least the minimum of separate
+  visits. Every one of those made the searches that it quotes, and none of those searches was judged
+  half-typed. What's shown as a failed phrase or an unanswered question failed in each of them. A
+  synonym's words and a cluster's topic come from such searches.
+- **Quests (2).** Each search is in exactly one, and the summary counts it once, in its own role. No
+  quest goes on past an answer, a gap, a silence of over five minutes, or a judged change of subject
+  between one finished search and the next.
+- **Synonyms (3 and 5).** Each visit behind a suggestion went from the failed phrase to the page
+  within one quest, by a search that made just that swap. The two phrases share a stem, keep at
+  least half of the shorter one, and have no changed verbs at odds. They don't differ only by spaces,
+  or only by typos, and no swapped word is a typo of one in the other phrase.
+- **Repeats and gaps (6).** Recording an event that's already saved changes nothing, and a new one
+  disturbs no other. A search that's followed by a gap has no answer and doesn't fail. Its quest
+  gives no synonym, detour, unanswered question or misleading title.
 
 Checked on every write: a saved event is never rewritten.
 
-The rest is only tested, including what each report selects, that editing a word in place gives the
-same synonyms as typing afresh, lost and reordered datagrams, expiry, and recovery from crashes and
-a full disk.
+The proofs stop here, and these are only tested:
+- The judgments about text: how it's normalized and completed from a title, what's a typo, a stem, a
+  filler or a verb, which phrases are fragments, and which trail off, are mistyped starts or are in
+  the middle of an edit. So it isn't proved that two phrases on different subjects are judged so.
+- That a finding which should be reported is, and the further conditions on each report, such as
+  that other visits bear a synonym out. Empty reports would satisfy the proofs.
+- That a listed spelling fix pairs the right two phrases, the pages under "went on to", the totals
+  of clicks and of a cluster's visits, and laying the rows out as text.
+- Reading each visit from the store once and in order, and so that shuffled and repeated datagrams
+  give the same reports (6). That no reply to `status` quotes a reader.
+- That editing a word in place gives the same synonyms as typing afresh (7).
+- Expiry, and recovery from crashes and a full disk.
+
+Rules 1 to 7 are each tried on generated visits too, through to the printed reports.
