@@ -99,9 +99,10 @@ together.
 
 Proved:
 - **Half-typed searches (1).** A search doesn't fail if it's the start of a longer one in its visit,
-  or if it's judged to trail off, to be a fragment, to be in the middle of an edit, or to be a typo
-  or a mistyped start of the next finished search. Nor does a mistyped start of the very next one.
-  Any other search does fail, if it's known that its phrase had no answer in that visit.
+  or if it's judged to trail off, to be a fragment, or to be in the middle of an edit. Unless a long
+  silence comes between, nor does a typo or a mistyped start of the next finished search, or a
+  mistyped start of the very next that isn't a typo of all of it. Any other search does fail, if
+  no gap follows it and its phrase had no answer in that visit.
 - **The reports (1 and 4).** Each row and each example counts at least the minimum of separate
   visits. Every one of those made the searches that it quotes, and none of those searches was judged
   half-typed. What's shown as a failed phrase or an unanswered question failed in each of them. A
@@ -111,8 +112,8 @@ Proved:
   between one finished search and the next.
 - **Synonyms (3 and 5).** Each visit behind a suggestion went from the failed phrase to the page
   within one quest, by a search that made just that swap. The two phrases share a stem, keep at
-  least half of the shorter one, and have no changed verbs at odds. They don't differ only by spaces,
-  or only by typos, and no swapped word is a typo of one in the other phrase.
+  least half of the shorter one, and have no changed verbs at odds. They don't differ only by
+  spaces, or only by typos, and no swapped word is a typo of one in the other phrase.
 - **Repeats and gaps (6).** Recording an event that's already saved changes nothing, and a new one
   disturbs no other. A search that's followed by a gap has no answer and doesn't fail. Its quest
   gives no synonym, detour, unanswered question or misleading title.
