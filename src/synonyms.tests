@@ -36,6 +36,11 @@ test "a change of subject makes no synonym, however many readers make it" {
   expect rows(:synonyms, times(20, script)) == []
 }
 
+test "nor does undoing what the first phrase asked for, in other words" {
+  script = each("add user, revoke user invite", "upload csv, cancel csv import")
+  expect rows(:synonyms, times(20, "{script}, >Help")) == []
+}
+
 test "nor does a word that's the subject of another page" {
   visits = times(3, "reset password, reset token, >Tokens")
     + times(1, "password expiry, token expiry, >Tokens")
