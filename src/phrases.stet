@@ -227,13 +227,19 @@ pub spec fn has_same_subject(first: [Keyword], second: [Keyword]) -> Bool {
   kept > 0 and 2 * kept >= min(first.size, second.size) and not are_at_odds(first, second)
 }
 
-// Each phrase has a verb of its own, and no two of those can mean the same.
+// Each phrase has a verb of its own, and one of those can't mean any of the other's.
 spec fn are_at_odds(first: [Keyword], second: [Keyword]) -> Bool {
   (any task: Task { alone_asks(first, second, task) })
     and (any task: Task { alone_asks(second, first, task) })
-    and every task: Task {
-      not (alone_asks(first, second, task) and alone_asks(second, first, task))
-    }
+    and (asks_for_more(first, second) or asks_for_more(second, first))
+}
+
+spec fn asks_for_more(keywords: [Keyword], others: [Keyword]) -> Bool {
+  any word in keywords {
+    not word.tasks().is_empty()
+      and (every other in others { word.stem != other.stem })
+      and every task in word.tasks() { not alone_asks(others, keywords, task) }
+  }
 }
 
 spec fn alone_asks(keywords: [Keyword], others: [Keyword], task: Task) -> Bool {

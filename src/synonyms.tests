@@ -137,15 +137,15 @@ fn suggestions(visits: [Text]) -> List<(List<Word>, List<Word>)> {
 
 fn thrice(drifts: Drifts) -> List<Text> { drifts.flat_map(drift => times(3, drift.script())) }
 
-fn share_a_meaning(first: [Word], second: [Word]) -> Bool {
-  first.any(a => second.any(b => a.meaning == b.meaning))
+fn mean_the_same(first: [Word], second: [Word]) -> Bool {
+  Set.of(first.map(word => word.meaning)) == Set.of(second.map(word => word.meaning))
 }
 
 test "if each subject has a page, no drift among subjects makes a synonym of one" (drifts: Drifts) {
   pages = Word.all.filter(word => not verbs.has(word)).map(word => "faq, >{word.text}")
   for (dropped, added) in suggestions(thrice(drifts) + pages) {
     expect dropped.all(word => verbs.has(word))
-    if added.all(word => verbs.has(word)) { expect share_a_meaning(dropped, added) }
+    if added.all(word => verbs.has(word)) { expect mean_the_same(dropped, added) }
   }
 }
 
@@ -153,8 +153,23 @@ test "if each subject has a page, no drift among subjects makes a synonym of one
 test "nor if none has, so long as every phrase has a word in common" (drifts: Drifts) {
   visits = thrice(drifts).map(script => script.replace(", ", " quota, "))
   for (dropped, added) in suggestions(visits) {
-    expect (dropped + added).all(word => verbs.has(word)) and share_a_meaning(dropped, added)
+    expect (dropped + added).all(word => verbs.has(word)) and mean_the_same(dropped, added)
   }
+}
+
+type Verbs = List<Word> where 1 <= it.size <= 3
+
+test "however many verbs change, they make a synonym just if they mean the same" (
+  first: Verbs,
+  second: Verbs,
+) {
+  dropped = first.filter(word => verbs.has(word))
+  added = second.filter(word => verbs.has(word) and not dropped.has(word))
+  if dropped.is_empty() or added.is_empty() { return }
+
+  subject = "team storage quota"
+  found = suggestions(times(3, "{text_of(dropped)} {subject}, {text_of(added)} {subject}, >Help"))
+  expect found.size == if mean_the_same(dropped, added) { 1 } else { 0 }
 }
 
 test "amid all that drifting, a true synonym is still suggested" (drifts: Drifts) {
