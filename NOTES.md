@@ -57,8 +57,8 @@
   letters or more that keeps its first. In a three-letter word, only swapped neighbors count. A
   change of digits never does.
 - A rewording keeps at least half of the shorter phrase's words, not counting fillers, and the verbs
-  that it changes aren't at odds, as "import" and "export" are, even after "cancel". Anything else
-  is a change of subject.
+  that it changes aren't at odds, as "import" and "export" are, even after "cancel". Each needs a
+  match, so "add" is at odds with "revoke invite". Anything else is a change of subject.
 - A quest ends at an answer, a change of subject, a gap, or a silence of over five minutes.
 - A search's answer is the last page that the reader stayed on. A phrase that's answered anywhere in
   a visit doesn't fail in it.

@@ -155,7 +155,17 @@ fn tasks_differ(first: [Keyword], second: [Keyword]) -> Bool {
 
   a = tasks_only_in(first, second)
   b = tasks_only_in(second, first)
-  not a.is_empty() and not b.is_empty() and not a.any(task => b.has(task))
+  not a.is_empty()
+    and not b.is_empty()
+    and (has_unmatched_verb(first, second, b) or has_unmatched_verb(second, first, a))
+}
+
+// Each verb needs its own match, so "invite" doesn't make "revoke invite" agree with "add".
+fn has_unmatched_verb(keywords: [Keyword], others: [Keyword], their_tasks: [Task]) -> Bool {
+  keywords.any(word => {
+    tasks = word.tasks()
+    not tasks.is_empty() and not word.shares_stem(others) and not tasks.any(t => their_tasks.has(t))
+  })
 }
 
 fn tasks_only_in(keywords: [Keyword], others: [Keyword]) -> List<Task> {
