@@ -19,6 +19,15 @@ test "another name for a thing has to turn up in a second phrase, which isn't sh
     == ["3 | teammate | member | add teammate | /members"]
 }
 
+test "the same phrase with a slip in it isn't a second one" {
+  slipped = each(
+    "dark mdoe, offline mdoe",
+    "dark mo de, offline mo de",
+    "dark mdoe setup, offline mode setup",
+  )
+  expect rows(:synonyms, times(20, "dark mode, offline mode, >Help") + ["{slipped}, >Help"]) == []
+}
+
 test "a change of subject makes no synonym, however many readers make it" {
   script = each(
     "dark mode, pricing, >Pricing",
