@@ -110,3 +110,34 @@ test "a slip that's fixed in the course of a rewording is no part of its synonym
   expect rows(:synonyms, times(3, "{typed}, erase {word.text} quota, >Help"))
     == ["3 | remove | erase | {typed} | /help"]
 }
+
+// Readers go from one subject to another beside the same word, and one of them mistypes that word.
+fn expect_no_second_phrase(typed: Str, meant: Str) {
+  common = times(3, "slack {meant}, github {meant}, >Help")
+  for rare in ["slack {typed}, github {typed}", "slack {typed} quota, github {meant} quota"] {
+    expect rows(:synonyms, common + ["{rare}, >Help"]) == []
+  }
+
+  expect rows(:synonyms, common + ["slack quota, github quota, >Help"]).size == 1
+}
+
+test "no slips make a word pass for a different one that bears a synonym out" (
+  word: Word,
+  slips: Slips,
+) {
+  if word is not :from {
+    expect_no_second_phrase(misspell(word.text, slips), word.text)
+  }
+}
+
+test "nor does any one slip, even in a short word, or a space, or stopping short" {
+  word = each("key", "mode", "alerts", "webhook")
+  for at in 1..word.size {
+    for slip in [Slip.extra(at, 'e'), :extra(0, 'e'), :wrong(at, 'x'), :missing(at), :swapped(at)] {
+      expect_no_second_phrase(slip.made_in(word.char_list()), word)
+    }
+
+    expect_no_second_phrase("{word[..at]} {word[at..]}", word)
+    expect_no_second_phrase(word[..at], word)
+  }
+}
