@@ -70,7 +70,8 @@
 - A word isn't given a synonym if it names a subject in the title of another page that has satisfied
   a reader.
 - Unless a swap changes only known verbs and keeps a named subject, some reader must also have made
-  it among wholly different words.
+  it among wholly different words. A word isn't different if it's a slip away from the other, or is
+  part of it.
 - A title misleads if over half of the visits that clicked it came straight back, and didn't settle
   on it in that quest. A new title starts afresh.
 - A question has no answer if more visits gave up on it than reached one. It's clustered under

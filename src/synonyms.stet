@@ -32,8 +32,22 @@ spec fn Candidate.is_shown_by(self, quest: Quest) -> Bool {
 // The stems that a swap dropped, and those that it added.
 type StemPair = (List<Text>, List<Text>)
 
-// The stems that readers kept, in each phrase where they swapped a pair.
-type Contexts = Map<StemPair, List<List<Text>>>
+// A swap, and the phrase that it was made in.
+data Sighting { failed: Phrase, dropped: Phrase, added: Phrase }
+
+fn Sighting.new(failed: Phrase, swap: Swap) -> Sighting {
+  Sighting { failed, dropped: swap.dropped, added: swap.added }
+}
+
+fn Sighting.pair(self) -> StemPair { (stems(@dropped), stems(@added)) }
+
+fn Sighting.context(self) -> List<Keyword> {
+  dropped = @dropped.keywords()
+  @failed.keywords().filter(word => not dropped.has(word))
+}
+
+// The other words of each phrase where readers swapped a pair.
+type Contexts = Map<StemPair, List<List<Keyword>>>
 
 // The pages whose titles have a word.
 type Owner = one_page(Text) | several_pages
@@ -41,7 +55,7 @@ type Owner = one_page(Text) | several_pages
 pub type Synonyms {
   candidates: Tally<Candidate>,
   users: Tally<Phrase>,
-  swaps: Set<Swap> = Set(),               // however rare
+  sightings: Set<Sighting> = Set(),       // however rare
   title_stems: Map<Text, Owner> = Map(),  // from the pages that have satisfied somebody
 }
 
@@ -73,7 +87,7 @@ pub fn Synonyms.add(edit self, quest: Quest, visit: VisitNumber) {
     }
 
     swap = phrases.swap_between(failed, worked) else continue
-    @swaps.add(swap)
+    @sightings.add(Sighting(failed, swap))
     prove Candidate { failed, swap, path: page.path }.is_shown_by(quest)
     @candidates.add(Candidate { failed, swap, path: page.path }, visit)
   }
@@ -88,13 +102,11 @@ fn Synonyms.add_title(edit self, page: Page) {
 
 fn stems(phrase: Phrase) -> List<Text> { phrase.keywords().map(word => word.stem) }
 
-fn stem_pair(swap: Swap) -> StemPair { (stems(swap.dropped), stems(swap.added)) }
-
 fn Synonyms.is_convincing(self, finding: Finding<Candidate>, contexts: Contexts) -> Bool {
   Candidate { failed, swap, path } = finding.key
   if finding.visits.size * min_agreement < @users.count(failed) { return false }
   if swap.dropped.keywords().any(word => @is_another_pages_subject(word, path)) { return false }
-  changes_only_verbs(swap) or recurs_in_another_context(swap, contexts)
+  changes_only_verbs(swap) or recurs_in_another_context(Sighting(failed, swap), contexts)
 }
 
 fn Synonyms.is_another_pages_subject(self, word: Keyword, path: Str) -> Bool {
@@ -108,16 +120,18 @@ fn changes_only_verbs(swap: Swap) -> Bool {
     and changed.all(word => not word.tasks().is_empty())
 }
 
-// As when "add teammate" became "add member", and "teammate roles" became "member roles".
-fn recurs_in_another_context(swap: Swap, contexts: Contexts) -> Bool {
-  kept = stems(swap.kept)
-  contexts[stem_pair(swap)].any(context => not kept.any(stem => context.has(stem)))
+// As when "add teammate" became "add member", and "teammate roles" became "member roles". One
+// reader is enough for that, so their typo mustn't pass for a different word.
+fn recurs_in_another_context(sighting: Sighting, contexts: Contexts) -> Bool {
+  own = sighting.context()
+  contexts[sighting.pair()].any(context => not own.any(a => context.any(b => a.resembles(b))))
 }
 
 fn Synonyms.contexts_of(self, candidates: [Finding<Candidate>]) -> Contexts {
-  var contexts = Map.of(candidates, finding => (stem_pair(finding.key.swap), List<List<Text>>()))
-  for swap in @swaps {
-    if edit contexts.get(stem_pair(swap)) is some(known) { known.push(stems(swap.kept)) }
+  pairs = candidates.map(finding => Sighting(finding.key.failed, finding.key.swap).pair())
+  var contexts = Map.of(pairs, pair => (pair, List<List<Keyword>>()))
+  for sighting in @sightings {
+    if edit contexts.get(sighting.pair()) is some(known) { known.push(sighting.context()) }
   }
 
   contexts

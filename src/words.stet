@@ -88,6 +88,16 @@ pub fn Keyword.is_among(self, others: [Keyword]) -> Bool {
   @shares_stem(others) or others.any(other => differ_by_typo(@text, other.text))
 }
 
+// Whether these could be one word that was mistyped, split or cut short. This errs the other way
+// from `is_among`, so "sso" resembles "ssl".
+pub fn Keyword.resembles(self, other: Keyword) -> Bool {
+  @stem.contains(other.stem)
+    or other.stem.contains(@stem)
+    or is_within_edits(letters(@text), letters(other.text), 1)
+    or is_within_edits(letters(@stem), letters(other.stem), 1)
+    or differ_by_typo(@text, other.text)
+}
+
 // Whether two texts are equal but for a slip of the fingers. One letter is all that tells "sso"
 // from "ssl", and a long word's first letters are all that tell "encrypt" from "decrypt".
 pub fn differ_by_typo(first: Str, second: Str) -> Bool {
