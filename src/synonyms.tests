@@ -56,6 +56,12 @@ test "nor does a word that's the subject of another page" {
   expect rows(:synonyms, visits + times(1, "sign in, >Passwords")) == []
 }
 
+test "even if that page's reader went on to read another" {
+  visits = times(3, "reset password, reset token, >Tokens")
+    + times(1, "password expiry, token expiry, >Tokens")
+  expect rows(:synonyms, visits + times(1, "sign in, >Passwords, >Help")) == []
+}
+
 test "even if the answer's title has it too, though that alone is no bar" {
   visits = times(3, "reset password, reset token, >Password tokens")
     + times(1, "password expiry, token expiry, >Password tokens")
