@@ -164,6 +164,23 @@ test "if each subject has a page, no drift among subjects makes a synonym of one
   }
 }
 
+table Click    | step: Str {
+  passwords    | ">Passwords"
+  help         | ">Help"
+  quick_return | "<"
+  search       | "faq"
+}
+
+test "a title's subject is protected just if some click on it had no return" (clicks: List<Click>) {
+  steps = clicks.first_items(12).map(click => click.step).join(", ")
+  reader = "faq, {steps}, {each("faq", ">Help, ?, faq")}"
+  has_satisfied = reader.count(">Passwords") > reader.count(">Passwords, <")
+
+  visits = times(3, "reset password, reset token, >Tokens")
+    + ["password expiry, token expiry, >Tokens", reader]
+  expect rows(:synonyms, visits).is_empty() == has_satisfied
+}
+
 // README.md gives the exception: readers who make the same change among wholly different words.
 test "nor if none has, so long as every phrase has a word in common" (drifts: Drifts) {
   visits = thrice(drifts).map(script => script.replace(", ", " quota, "))
