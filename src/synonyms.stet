@@ -76,8 +76,9 @@ pub fn Synonyms.add(edit self, quest: Quest, visit: VisitNumber) {
     if step.role is :failed | :answered { @users.add(step.search.phrase, visit) }
   }
 
+  for read_page in quest.last_search().stayed_on { @add_title(read_page) }
+
   page = quest.answer() else return
-  @add_title(page)
   worked = quest.winning_phrase() else return
 
   // A quest can drift a word at a time, so each phrase is compared directly with the last.
