@@ -31,6 +31,10 @@ test "a quest whose answer may have been lost doesn't count" {
   expect rows(:unanswered, times(3, "tax rate, vat rate, ?, api, >Api")) == []
 }
 
+test "nor does one whose rewording may have been lost as it was being typed" {
+  expect rows(:unanswered, times(3, "remove user, d, del, delete, ?, >Users")) == []
+}
+
 test "only the finished phrase is a question" {
   expect rows(:unanswered, times(3, "r, ref, refund, refu") + times(3, "refu"))
     == ["3 | refund | refund (3)"]
