@@ -117,7 +117,6 @@ test "a prefix isn't quoted even if it found an answer" {
 
 // ## Lost events
 
-// No search here is the start of another, since a lost one can't show that another was half-typed.
 table Act      | step: Str      | is_search: Bool {
   remove_user  | "remove user"  | true
   delete_user  | "delete user"  | true
@@ -169,6 +168,28 @@ test "whatever was lost, the reports say nothing that the whole visit wouldn't" 
   (whole, lossy) = whole_and_lossy(attempts)
   true_findings = findings_of(whole)
   for finding in findings_of(lossy) { expect true_findings.has(finding) }
+}
+
+type KeyCount = Int where 0 <= it <= 12
+
+test "nor if the site searches at each key, and any run of a search's keys is lost" (
+  attempts: Attempts,
+  first_lost: KeyCount,
+  lost_count: KeyCount,
+) {
+  var whole = List<Text>(), lossy = List<Text>()
+  for Attempt { act, is_lost } in attempts {
+    if act.is_search and whole.has(act.step) { continue }
+    steps = if act.is_search { starts(act.step) } else { [Text(act.step)] }
+    from = first_lost % steps.size
+    for at, step in steps {
+      whole.push(step)
+      lossy.push(if is_lost and from <= at <= from + lost_count { "?" } else { step })
+    }
+  }
+
+  true_findings = findings_of((whole + ["pricing"]).join(", "))
+  for finding in findings_of((lossy + ["pricing"]).join(", ")) { expect true_findings.has(finding) }
 }
 
 test "a gap takes nothing from the quests that follow it" (attempts: Attempts, later: Attempts) {
