@@ -125,8 +125,9 @@ spec fn is_unfinished(visit: [Search], at: Size, fragments: Set<Text>) -> Bool {
 spec fn has_no_answer(visit: [Search], at: Size) -> Bool {
   require at < visit.size
 
-  not visit[at].is_cut_off
-    and visit.all(other => other.phrase != visit[at].phrase or other.answer() is none)
+  every other in visit {
+    if other.phrase == visit[at].phrase { not other.is_cut_off and other.answer() is none }
+  }
 }
 
 spec fn step_after(steps: [Step], at: Size) -> Step? {

@@ -44,6 +44,11 @@ test "a search whose click may have been lost isn't a failure" {
   expect roles("tax, ?, vat") == "unknown failed"
 }
 
+test "nor is the same phrase when it's sent again, after a space or on the way back" {
+  expect roles("tax, tax , ?, vat") == "unknown unknown failed"
+  expect roles("tax, ?, tax") == "unknown unknown"
+}
+
 test "a phrase is half-typed beside one that fills in its middle, anywhere in the visit" {
   expect roles("del user, ..., tax, ?, delete user") == "half_typed unknown failed"
   expect roles("delete user, >Help, del user") == "answered half_typed"
