@@ -59,9 +59,10 @@
 - A rewording keeps at least half of the shorter phrase's words, not counting fillers, and the verbs
   that it changes aren't at odds, as "import" and "export" are, even after "cancel". Each needs a
   match, so "add" is at odds with "revoke invite". Anything else is a change of subject.
-- A quest ends at an answer, a change of subject, a gap, or a silence of over five minutes.
+- A quest ends at an answer, a change of subject, a gap, or a silence of over five minutes. The
+  search just before a gap may be unfinished, so it never changes the subject.
 - A search's answer is the last page that the reader stayed on. A phrase that's answered anywhere in
-  a visit doesn't fail in it.
+  a visit doesn't fail in it, and nor does one that a gap follows anywhere.
 
 ### Reports
 - The minimum of visits applies to each row and each example, and not just to its phrase.

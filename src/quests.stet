@@ -16,7 +16,8 @@ spec fn may_go_on(search: Search) -> Bool {
 
 spec fn keeps_subject(earlier: [Step], next: Step) -> Bool {
   latest = earlier.last_where(step => step.role is not :half_typed) else return true
-  if next.role is not :half_typed and latest.aim is some(subject) and next.aim is some(aim) {
+  if next.role is :half_typed | :unknown { return true }
+  if latest.aim is some(subject) and next.aim is some(aim) {
     phrases.relation(subject, aim) is not :new_subject
   } else {
     true
@@ -61,7 +62,7 @@ pub fn divide(steps: [Step]) -> List<Quest> {
     invariant quests.flat_map(quest => quest.steps) == steps[..start]
     invariant every at in start..min(end, steps.size) { keeps_subject(steps[start..at], steps[at]) }
 
-    if end == steps.size or not continues(steps[start..end], steps[end]) {
+    if end == steps.size or not continues(steps[start..end], steps[end..]) {
       quests.push(Quest { steps: steps[start..end] })
       start = end
     }
@@ -70,7 +71,8 @@ pub fn divide(steps: [Step]) -> List<Quest> {
   quests
 }
 
-fn continues(quest: [Step], next: Step) -> Bool {
+fn continues(quest: [Step], rest: [Step]) -> Bool {
+  next = rest[0]
   latest = quest[quest.size - 1].search
   if latest.answer() is not none or latest.is_interrupted() { return false }
 
@@ -80,7 +82,21 @@ fn continues(quest: [Step], next: Step) -> Bool {
   if next.role is :half_typed and is_remnant(next.search.phrase, subject) { return true }
 
   aim = next.aim else return true
-  phrases.relation(subject, aim) is not :new_subject
+  phrases.relation(subject, aim) is not :new_subject or runs_into_gap(rest)
+}
+
+// The keys that were lost may have made a rewording of what looks like a new subject.
+fn runs_into_gap(steps: [Step]) -> Bool {
+  claim if result { steps.size > 0 and steps[0].role is :half_typed | :unknown }
+
+  for at, step in steps {
+    invariant at == 0 or steps[0].role is :half_typed | :unknown
+
+    if step.role is not :half_typed | :unknown { return false }
+    if step.search.is_cut_off { return true }
+  }
+
+  false
 }
 
 // Whether erasing some of `whole` can leave this.

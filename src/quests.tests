@@ -19,6 +19,12 @@ test "so does an answer, a long pause or a lost event" {
     == "tax rate | tax id"
 }
 
+test "a search that a gap cut off isn't known to change the subject" {
+  expect quests("dark mode, p, pri, ?, tax") == "dark mode, p, pri | tax"
+  expect quests("dark mode, pricing, tax, ?, vat") == "dark mode | pricing, tax | vat"
+  expect quests("tax id, ?, dark mode, tax id, tax rate") == "tax id | dark mode | tax id, tax rate"
+}
+
 test "keystrokes go with the phrase that they type or erase" {
   expect quests("bi, bill, bil, b, v, va, vat") == "bi, bill, bil, b | v, va, vat"
   expect quests("remove user, , d, del, delete user") == "remove user, , d, del, delete user"

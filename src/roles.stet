@@ -7,7 +7,7 @@ import ./searches { Search }
 pub type Role =
   | answered
   | half_typed
-  | unknown   // An event after it was lost.
+  | unknown   // An event was lost after it, or after the same phrase elsewhere in the visit.
   | repeated  // The same phrase was answered elsewhere in the visit.
   | misspelled
   | failed
@@ -84,6 +84,7 @@ fn role_of(search: Search, visit: [Search], is_partial: Bool, next: read Step?) 
   if is_partial { return :half_typed }
   if search.is_cut_off { return :unknown }
   if visit.any(other => other.phrase == phrase and other.answer() is not none) { return :repeated }
+  if visit.any(other => other.phrase == phrase and other.is_cut_off) { return :unknown }
 
   following = next else return :failed
   if following.aim is some(aim) and aim != phrase {

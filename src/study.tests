@@ -195,7 +195,11 @@ test "nor if the site searches at each key, and any run of a search's keys is lo
 test "a gap takes nothing from the quests that follow it" (attempts: Attempts, later: Attempts) {
   (_, lossy) = whole_and_lossy(attempts)
   (after, _) = whole_and_lossy(later)
-  before = lossy.replace("user", "group").replace("token", "key").replace("dark", "light")
+  before = lossy
+    .replace("user", "group")
+    .replace("token", "key")
+    .replace("dark", "light")
+    .replace("pricing", "plans")
   findings = findings_of("{before}, ?, {after}")
   for finding in findings_of(after) { expect findings.has(finding) }
 }
