@@ -27,6 +27,11 @@ test "a question that's answered as often as not needs no new page" {
   expect rows(:unanswered, times(3, "tax rate") + times(3, answered)) == []
 }
 
+test "even if the answer's title goes on from its last word" {
+  visits = times(3, "pay") + times(9, "pay, >Payments") + ["cards, >Pay by card"]
+  expect rows(:unanswered, visits) == []
+}
+
 test "a quest whose answer may have been lost doesn't count" {
   expect rows(:unanswered, times(3, "tax rate, vat rate, ?, api, >Api")) == []
 }
