@@ -388,3 +388,33 @@ test "the keystrokes of an edit change no finding, wherever in the phrase it's m
   expect in_place.filter(row => row.starts_with("synonyms"))
     == revision.findings(revision.afresh()).filter(row => row.starts_with("synonyms"))
 }
+
+// ## Weighing a phrase's failures against its answers
+
+type Readers = Int where 0 <= it <= 8
+
+// Any title may satisfy, including one that goes on from the last word.
+fn satisfied(count: Readers, phrase: Str) -> List<Text> {
+  title = each("Help", "Teams", "Teammates", "Remove teamwork")
+  scripts.times(count, "{phrase}, >{title}") + ["faq, >{phrase} now"]
+}
+
+test "a question has no answer just if more visits gave up than found one, whatever its title" (
+  gave_up: Readers,
+  found_one: Readers,
+) {
+  phrase = each("team", "remove team")
+  visits = scripts.times(gave_up, phrase) + satisfied(found_one, phrase)
+  expect scripts.rows(:unanswered, visits).size
+    == if gave_up >= 3 and gave_up > found_one { 1 } else { 0 }
+}
+
+test "and a swap is suggested just if a third of all the phrase's users made it" (
+  swapped: Readers,
+  found_one: Readers,
+) {
+  visits =
+    scripts.times(swapped, "remove team, delete team, >Help") + satisfied(found_one, "remove team")
+  expect scripts.rows(:synonyms, visits).size
+    == if swapped >= 3 and 3 * swapped >= swapped + found_one { 1 } else { 0 }
+}
