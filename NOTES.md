@@ -52,7 +52,8 @@
 - When other visits are judged, a search in the middle of an edit can show that a word goes on, but
   not that one ends.
 - A half-typed last word that led to an answer is completed from that page's title, and counted in
-  that form. If the title doesn't complete it, the answer counts, but the phrase isn't quoted.
+  that form. If the title doesn't complete it, the answer counts, but the phrase isn't quoted. The
+  answer also counts for the phrase as it was typed, when that's weighed against its failures.
 - A spelling fix changes only the spaces, or makes one edit in each word, or two in a word of eight
   letters or more that keeps its first. In a three-letter word, only swapped neighbors count. A
   change of digits never does.

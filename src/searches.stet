@@ -19,6 +19,12 @@ pub fn Search.answer(self) -> Page? {
   if @is_cut_off { none } else { @stayed_on.last() }
 }
 
+// The phrase, and what was typed if that's different. A title may complete a word that was whole,
+// as "Payments" does "pay".
+pub fn Search.forms(self) -> List<Phrase> {
+  if @as_typed is some(typed) { [@phrase, typed] } else { [@phrase] }
+}
+
 // Whether this holds of the phrase, either as it was typed or as it was completed.
 pub fn Search.any_form(self, holds: fn(Phrase) -> Bool) -> Bool {
   holds(@phrase) or (@as_typed is some(typed) and holds(typed))

@@ -73,7 +73,8 @@ pub fn Synonyms.add(edit self, quest: Quest, visit: VisitNumber) {
   }
 
   for step in quest.steps {
-    if step.role is :failed | :answered { @users.add(step.search.phrase, visit) }
+    if step.role is not :failed | :answered { continue }
+    for phrase in step.search.forms() { @users.add(phrase, visit) }
   }
 
   for read_page in quest.last_search().stayed_on { @add_title(read_page) }

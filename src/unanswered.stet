@@ -33,7 +33,7 @@ pub fn Unanswered.add(edit self, quest: Quest, next: Quest?, visit: VisitNumber)
 
   if quest.last_search().is_cut_off { return }
   if quest.answer() is not none {
-    @resolved.add(quest.last_search().phrase, visit)
+    for question in quest.last_search().forms() { @resolved.add(question, visit) }
     for question in quest.failed_phrases() { @resolved.add(question, visit) }
     return
   }
