@@ -16,6 +16,11 @@ test "the phrase that worked is shown only if enough visits used it too" {
   expect rows(:detours, visits) == ["3 | kick user | /users"]
 }
 
+test "a word that lacks only its last e is completed too" {
+  expect rows(:detours, times(3, "download bill, download invoic, >Invoices"))
+    == ["3 | download bill | /invoices | download invoices (3)"]
+}
+
 test "a page's name can't add a line to a report, or steer a terminal" {
   expect rows(:detours, times(3, "kick user, delete user, >a\nb\u{1b}c"))
     == ["3 | kick user | /a b c | delete user (3)"]
