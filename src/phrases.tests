@@ -104,6 +104,28 @@ test "a half-typed word is completed from the title that was chosen" {
   expect Phrase("add people").completed_from(title).text == "add people"
 }
 
+test "wherever the reader stopped in the title's word, a whole word comes of it" {
+  word = each("invoice", "delete", "template", "license", "member", "key", "webhook")
+  title = each(word, "{word}s")
+  for size in 3..=title.size {
+    completed = Phrase("team {title[..size]}").completed_from(Phrase("About {title}"))
+    expect completed.text == "team {if size == word.size { word } else { title }}"
+  }
+}
+
+test "a word that's whole is left as it is" {
+  (word, title) = each(
+    ("tax", "Taxes"),
+    ("address", "Addresses"),
+    ("batch", "Batches"),
+    ("status", "Statuses"),
+    ("policy", "Policies"),
+    ("import", "Importing"),
+    ("users", "User"),
+  )
+  expect Phrase(word).completed_from(Phrase(title)).text == word
+}
+
 test "any two texts can be compared, and are safe to print" (first: Text, second: Text) {
   a = Phrase(first)
   b = Phrase(second)
