@@ -83,8 +83,7 @@ pub fn Phrase.trails_off(self) -> Bool {
 // members", they meant "add members".
 pub fn Phrase.completed_from(self, title: Phrase) -> Phrase {
   last = @text.words().last() else return self
-  stem = words.stem(last)
-  if words.is_filler(last) or title.text.words().any(word => words.stem(word) == stem) {
+  if words.is_filler(last) or title.text.words().any(word => words.is_form_of(last, word)) {
     return self
   }
 

@@ -52,6 +52,15 @@ pub fn is_plural(word: Str) -> Bool {
   word.ends_with("s") and not word.ends_with("ss") and not word.ends_with("us")
 }
 
+// Whether this is `word` with another ending or none. "tax" is a form of "taxes", but "invoic" is
+// only the stem of "invoices".
+pub fn is_form_of(typed: Str, word: Str) -> Bool {
+  takes_es = ["ss", "us", "x", "sh", "ch"].any(ending => typed.ends_with(ending))
+  rest = word.strip_prefix(typed)
+  lacks_e = rest == "e" or (rest == "es" and not takes_es)
+  stem(typed) == stem(word) and not lacks_e
+}
+
 // Drops a word's ending, so that "invoice", "invoices" and "invoicing" compare as equal.
 pub fn stem(word: Str) -> Text {
   var rest = word
