@@ -233,6 +233,23 @@ test "backspacing over a word and typing another is one rewording" {
   ]
 }
 
+test "so is erasing it from its front, or erasing the space after it too" {
+  erasing = each(
+    "emove user, move user, ove user, ve user, e user, user",
+    "remov user, remo user, rem user, re user, r user,  user, user",
+  )
+  script = "remove user, {erasing}, d user, de user, del user, dele user, delet user, delete user"
+  expect reported(five("{script}, {click}"))[2..] == [
+    "synonyms: 5 | remove | delete | remove user | /managing-members",
+    "detours: 5 | remove user | /managing-members | delete user (5)",
+  ]
+}
+
+test "what's left between erasing a wrong letter and typing the right one is no typo" {
+  expect reported(five("passwird, passwrd, password, {click}"))[2..]
+    == ["spellings: 5 | passwird | password"]
+}
+
 test "a word that's being edited isn't known to end there" {
   expect reported(five(remove_to_delete) + five("remov")) == [
     "70 searches in 10 quests, from 10 visits",
