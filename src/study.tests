@@ -406,6 +406,46 @@ test "the keystrokes of an edit change no finding, wherever in the phrase it's m
     == revision.findings(revision.afresh()).filter(row => row.starts_with("synonyms"))
 }
 
+// A reader who changes only the letters that differ, so that an edit may be inside a word.
+table Change  | front: Str | dropped: Str | added: Str | back: Str {
+  first_word  | ""         | "remove"     | "delete"   | " user"
+  middle_word | "export "  | "invoices"   | "résumé"   | " csv"
+  last_word   | "delete "  | "bill"       | "invoice"  | ""
+  two_words   | ""         | "turn off"   | "disable"  | " alerts"
+  word_start  | ""         | "im"         | "ex"       | "port contacts"
+  word_middle | "de"       | "le"         | "activa"   | "te user"
+  only_erases | ""         | "un"         | ""         | "install app"
+  only_types  | ""         | ""           | "dis"      | "connect app"
+  typo        | "passw"    | "i"          | "o"        | "rd reset"
+  two_typos   | "subs"     | "kl"         | "cr"       | "iption"
+}
+
+// `is_backspace` has a choice for each key, and the other is Delete. So the cursor may start
+// anywhere in what's erased.
+fn Change.keystrokes(self, is_backspace: [Bool]) -> List<Text> {
+  var left = @dropped.char_list(), middles: List<Text> = [@dropped]
+  keys = is_backspace[..left.size]
+  var cursor = keys.count(key => key)
+  for key in keys {
+    if key { cursor -= 1 }
+    _ = left.remove(cursor)
+    middles.push(left.map(letter => "{letter}").join(""))
+  }
+
+  (middles + starts(@added)).map(middle => "{@front}{middle}{@back}")
+}
+
+test "nor with either key for erasing, inside a word, or if every search is sent twice" (
+  is_backspace: [Bool; 8],
+) {
+  change = each(Change.all)
+  copies = each(1, 2)
+  boxes = change.keystrokes(is_backspace)
+  (first, second) = (boxes[0], boxes[boxes.size - 1])
+  keyed = boxes.flat_map(text => List.filled(copies, text)).join(", ")
+  expect reported(five("{keyed}, >Help"))[2..] == reported(five("{first}, {second}, >Help"))[2..]
+}
+
 // ## Weighing a phrase's failures against its answers
 
 type Readers = Int where 0 <= it <= 8
