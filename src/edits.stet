@@ -8,9 +8,12 @@ pub fn is_mid_edit(visit: [Search], at: Size) -> Bool {
   search = visit[at]
   if search.answer() is not none { return visit.any(other => cuts_word_short(search, other)) }
 
-  visit.any(other => abridges(search.phrase, other))
-    or is_between_words(visit, at)
-    or begins_erasing(visit, at)
+  if visit.any(other => abridges(search.phrase, other)) { return true }
+
+  (before, after) = neighbors(visit, at) else return false
+  is_between_words(before, search.phrase, after)
+    or begins_erasing(before, search.phrase, after)
+    or before.any_form(from => after.any_form(to => is_between_keys(from, search.phrase, to)))
 }
 
 fn abridges(phrase: Phrase, other: Search) -> Bool {
@@ -22,26 +25,39 @@ fn cuts_word_short(search: Search, other: Search) -> Bool {
 }
 
 // As "user" is between "r user" and "d user".
-fn is_between_words(visit: [Search], at: Size) -> Bool {
-  (before, after) = neighbors(visit, at) else return false
-  phrase = visit[at].phrase
+fn is_between_words(before: Search, phrase: Phrase, after: Search) -> Bool {
   before.any_form(whole => phrase.is_suffix_of(whole))
     and after.any_form(whole => phrase.is_suffix_of(whole))
 }
 
 // As "removeuser" does between "remove user" and "removuser". A missing space is otherwise a
 // spelling fix, but this reader took it out on their way to the word before it.
-fn begins_erasing(visit: [Search], at: Size) -> Bool {
-  (before, after) = neighbors(visit, at) else return false
-  phrase = visit[at].phrase
+fn begins_erasing(before: Search, phrase: Phrase, after: Search) -> Bool {
   after.phrase.text.size < phrase.text.size
     and abridges(after.phrase, before)
     and before.any_form(whole => phrase.lacks_space_of(whole))
 }
 
-// The searches on either side, unless a lost event or a long silence comes between.
+// One key led to the phrase and the next led on from it, both in the same place. If the first typed
+// and the second erased, the reader may have finished it and thought again.
+fn is_between_keys(before: Phrase, phrase: Phrase, after: Phrase) -> Bool {
+  if phrase.lacks_space_of(after) { return false }  // That's a spelling fix.
+
+  both_keys = before.edit_to(after)
+  if phrase.lacks_key_of(before) {
+    (after.lacks_key_of(phrase) and both_keys.typed == "")
+      or (phrase.lacks_key_of(after) and both_keys.is_one_key())
+  } else {
+    before.lacks_key_of(phrase) and phrase.lacks_key_of(after) and both_keys.erased == ""
+  }
+}
+
+// The nearest different searches on either side, unless a lost event or a long silence comes
+// between.
 fn neighbors(visit: [Search], at: Size) -> (read Search, read Search)? {
-  before = try visit.get(at - 1)
-  after = try visit.get(at + 1)
-  if before.is_interrupted() or visit[at].is_interrupted() { none } else { (before, after) }
+  phrase = visit[at].phrase
+  first = try visit[..at].find_last_where(other => other.phrase != phrase)
+  last = at + (try visit[at..].find_where(other => other.phrase != phrase))
+  if visit[first..last].any(other => other.is_interrupted()) { return none }
+  (visit[first], visit[last])
 }

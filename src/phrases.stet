@@ -47,6 +47,26 @@ pub fn Phrase.lacks_space_of(self, other: Phrase) -> Bool {
   other.text[common..].strip_prefix(" ") == @text[common..]
 }
 
+// What was erased and what was typed, if `other` came of editing this in one place.
+pub data Edit { erased: Str, typed: Str }
+
+pub fn Phrase.edit_to(self, other: Phrase) -> Edit {
+  start = @text.common_prefix(other.text).size
+  (a, b) = (@text[start..], other.text[start..])
+  end = a.common_suffix(b).size
+  Edit { erased: a[..a.size - end], typed: b[..b.size - end] }
+}
+
+// A space doesn't count, since one may be tidied away along with the letter beside it.
+pub fn Edit.is_one_key(self) -> Bool {
+  @erased.trim().char_count() <= 1 and @typed.trim().char_count() <= 1
+}
+
+pub fn Phrase.lacks_key_of(self, other: Phrase) -> Bool {
+  change = @edit_to(other)
+  change.erased == "" and change.typed != "" and change.is_one_key()
+}
+
 pub type Omission = whole_words | part_of_word
 
 // What this leaves out, if it's the start of `other` followed by its last word or words, and more

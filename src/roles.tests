@@ -75,6 +75,13 @@ test "a space that's erased on the way to the word before it is no spelling fix"
   expect roles("web hook, webhook, >Help, we hook") == "misspelled answered half_typed"
 }
 
+test "a search between two keys is half-typed only if both were in the same place" {
+  expect roles("import csv, mport csv, port csv") == "failed half_typed failed"
+  expect roles("paswor, pasword, password") == "half_typed misspelled failed"
+  expect roles("ddelte user, delte user, delete user") == "failed misspelled failed"
+  expect roles("passwird, passwrd, {each("...", "?")}, password").count("half_typed") == 0
+}
+
 test "a title that completes the last word doesn't hide an edit before it" {
   expect roles("del admin, delete admin, >Administrators") == "half_typed answered"
   expect roles("kick admin, admin, ban admin, >Administrators") == "failed half_typed answered"
