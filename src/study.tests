@@ -250,6 +250,15 @@ test "what's left between erasing a wrong letter and typing the right one is no 
     == ["spellings: 5 | passwird | password"]
 }
 
+test "a wrong key that's erased before its word is finished is no failure" {
+  typing =
+    each("d, dw, d, de", "delete, delete u, delete uw, delete u", "del user, delw user, del user")
+  expect reported(five("remove user, {typing}, delete user, {click}"))[2..] == [
+    "synonyms: 5 | remove | delete | remove user | /managing-members",
+    "detours: 5 | remove user | /managing-members | delete user (5)",
+  ]
+}
+
 test "a word that's being edited isn't known to end there" {
   expect reported(five(remove_to_delete) + five("remov")) == [
     "70 searches in 10 quests, from 10 visits",
