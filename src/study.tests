@@ -455,6 +455,32 @@ test "nor with either key for erasing, inside a word, or if every search is sent
   expect reported(five("{keyed}, >Help"))[2..] == reported(five("{first}, {second}, >Help"))[2..]
 }
 
+// What's in the box as `text` is typed with a wrong key at `at`. The reader sees it `late` keys on,
+// and erases back to it.
+fn fumbled(text: Str, at: Size, late: Size) -> List<Text> {
+  right = starts(text)
+  wrong = starts("{text[..at]}q{text[at + 1..]}")[at..=at + late]
+  right[..at] + wrong + wrong[..late].reversed() + [Text(text[..at])] + right[at..]
+}
+
+test "nor does a wrong key that's erased again, wherever it falls before the last" {
+  (first, front, text, back) = each(
+    ("remove user", "", "delete user", ""),
+    ("remove api key", "", "erase api key", ""),
+    ("remove user", "", "delete", " user"),
+    ("bulk remove user", "bulk ", "revoke", " user"),
+  )
+  expected = reported(five("{first}, {front}{text}{back}, >Help"))[2..]
+  for at in 0..text.size - 1 {
+    // If all of a word is erased, what was there may have been meant.
+    latest = if at == 0 or text[at - 1] == ' ' { 0 } else { min(3, text.size - 2 - at) }
+    for late in 0..=latest {
+      keyed = fumbled(text, at, late).map(middle => "{front}{middle}{back}").join(", ")
+      expect reported(five("{first}, {front}{back}, {keyed}, >Help"))[2..] == expected
+    }
+  }
+}
+
 // ## Weighing a phrase's failures against its answers
 
 type Readers = Int where 0 <= it <= 8
