@@ -6,8 +6,8 @@
   half-typed. On the way back, "deleteuser" and then "delete user" is listed as a spelling fix, even
   if the space was just the next key. Should that be half-typed too?
 - **Should more edits count as half-typed?** These aren't recognized, and can count as failed or
-  misspelled: a typo in an unfinished word ("delw user"), and giving up at "del user" with no
-  "delete user" in the visit. Each looks like some finished search.
+  misspelled: giving up at "del user" with no "delete user" in the visit. It looks like a finished
+  search.
 - **Is it a spelling fix if it takes two tries, or is never finished?** Only a typo of the next
   finished phrase is. So in "dolote user", "delote user", "delete user", the first one fails, and
   can yield a synonym. Following the chain would lose one that rule 7 asks for, where "remove"
@@ -50,6 +50,9 @@
   if the next erases more of it. So is one that's between two keys in the same place, as "emove
   user" is between "remove user" and "move user", unless the first key typed and the second erased.
   A repeat of the search is skipped, but no gap or long silence may come between the three.
+- It's also half-typed if it's one slip from the start of a longer search in its visit, and the
+  reader erased just back to the slip, as in "dw", "d", "delete". If that erases all of a word, the
+  word must be a single key.
 - When other visits are judged, a search in the middle of an edit can show that a word goes on, but
   not that one ends.
 - A half-typed last word that led to an answer is completed from that page's title, and counted in

@@ -1,4 +1,4 @@
-// Recognizes the searches that a reader passes through as they edit a phrase before its last word.
+// Recognizes the searches that a reader passes through as they edit a phrase, or mend a slip.
 import ./phrases { Phrase }
 import ./searches { Search }
 
@@ -8,7 +8,7 @@ pub fn is_mid_edit(visit: [Search], at: Size) -> Bool {
   search = visit[at]
   if search.answer() is not none { return visit.any(other => cuts_word_short(search, other)) }
 
-  if visit.any(other => abridges(search.phrase, other)) { return true }
+  if visit.any(other => abridges(search.phrase, other)) or is_erased_slip(visit, at) { return true }
 
   (before, after) = neighbors(visit, at) else return false
   is_between_words(before, search.phrase, after)
@@ -22,6 +22,21 @@ fn abridges(phrase: Phrase, other: Search) -> Bool {
 
 fn cuts_word_short(search: Search, other: Search) -> Bool {
   search.any_form(phrase => other.any_form(whole => phrase.omission_from(whole) == :part_of_word))
+}
+
+fn is_erased_slip(visit: [Search], at: Size) -> Bool {
+  var end = at
+  while visit.get(end + 1) is some(next) and not visit[end].is_interrupted() {
+    if next.phrase != visit[end].phrase and not next.phrase.lacks_key_of(visit[end].phrase) {
+      break
+    }
+
+    end += 1
+  }
+
+  (phrase, erased_to) = (visit[at].phrase, visit[end].phrase)
+  erased_to != phrase
+    and visit.any(other => other.any_form(whole => phrase.is_slip_toward(whole, erased_to)))
 }
 
 // As "user" is between "r user" and "d user".

@@ -93,6 +93,24 @@ pub fn Phrase.is_mistyped_prefix_of(self, other: Phrase) -> Bool {
   false
 }
 
+// Whether the reader made a slip on their way to `whole`, and erased just back to it, which left
+// `erased_to`. So "dw" and "d" come before "delete", and "delw user" and "del user" before "delete
+// user". If all of a word went, it may have been meant, unless it was a single key.
+pub fn Phrase.is_slip_toward(self, whole: Phrase, erased_to: Phrase) -> Bool {
+  if @text.size >= whole.text.size or erased_to.edit_to(whole).erased != "" { return false }
+  right = @text.common_prefix(whole.text)
+  if not erased_to.text.starts_with(right.trim_end()) { return false }
+  begins_word = right == "" or right.ends_with(" ")
+  if begins_word and not erased_to.lacks_key_of(self) { return false }
+
+  // In an edit in place, the last words were there already.
+  (typed, meant) = (@text[right.size..], whole.text[right.size..])
+  ending = typed.common_suffix(meant)
+  kept = ending.size - ending.bytes.find_or_end(' ')
+  words.is_slipped_start(typed[..typed.size - kept], meant[..meant.size - kept])
+    and not are_respellings(@text, whole.text)
+}
+
 // Whether this plainly stops short of a question, as "h", "how do i" and "export to" do.
 pub fn Phrase.trails_off(self) -> Bool {
   last = @text.words().last() else return true

@@ -82,6 +82,18 @@ test "a search between two keys is half-typed only if both were in the same plac
   expect roles("passwird, passwrd, {each("...", "?")}, password").count("half_typed") == 0
 }
 
+test "a search that's erased by keys was a slip only if the reader kept what was right" {
+  expect roles("log, lo, long queries").starts_with("half_typed ")
+  expect roles("log, lo, l, long queries").starts_with("failed ")
+  expect roles("log, ..., lo, long queries").starts_with("failed ")
+  expect roles("ban user, ba user, b user, user, cancel user").starts_with("failed ")
+  expect roles("remove id, remov id, remo id, rem id, re id, resolve id").starts_with("failed ")
+}
+
+test "and a typo in a finished phrase is still one if it's mended by keys" {
+  expect roles("invoie, invoi, invoic, invoice") == "misspelled half_typed half_typed failed"
+}
+
 test "a title that completes the last word doesn't hide an edit before it" {
   expect roles("del admin, delete admin, >Administrators") == "half_typed answered"
   expect roles("kick admin, admin, ban admin, >Administrators") == "failed half_typed answered"

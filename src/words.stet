@@ -119,6 +119,12 @@ pub fn differ_by_typo(first: Str, second: Str) -> Bool {
     and a.filter(c => c.is_digit()) == b.filter(c => c.is_digit())
 }
 
+// Whether `typed` is a start of `whole` but for one slip, however short it is.
+pub fn is_slipped_start(typed: Str, whole: Str) -> Bool {
+  (a, b) = (letters(typed), letters(whole))
+  any size in max(a.size - 1, 0)..=a.size + 1 { is_within_edits(a, b.first_items(size), 1) }
+}
+
 // `char_list` grows its list as it goes, which took a fifth of a report's time on long phrases.
 fn letters(word: Str) -> List<Char> {
   var found = List<Char>()
