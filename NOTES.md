@@ -5,14 +5,26 @@
   before it, as in "remove user", "removeuser", "removuser". That would break rules 1 and 7, so it's
   half-typed. On the way back, "deleteuser" and then "delete user" is listed as a spelling fix, even
   if the space was just the next key. Should that be half-typed too?
-- **Should more edits count as half-typed?** These aren't recognized, and can count as failed or
-  misspelled: giving up at "del user" with no "delete user" in the visit. It looks like a finished
-  search.
+- **Should more searches count as half-typed?** These can fail, since each looks like some finished
+  search: giving up at "del user" with no "delete user" in the visit, "download invo" if nobody
+  finishes that phrase (though a title has "invoices"), "kic" if it's erased for "delete user", and
+  "rpi" if all of it is erased for "api". One that fails can also split a quest, and lose a synonym.
+  "pric" is quoted as it is if it led to "Pricing", since it looks like "bill" beside "Billing".
+- **Should fewer?** A whole word that's the start of a longer one can be hidden. "tax" never fails
+  if a title has "Taxes" and nothing shows that "tax" ends there. Nor does "add tag" if the reader
+  erases only the "g" to type "add task", where typing afresh could give a synonym. Rule 1 wins over
+  rule 7 there.
+- **Is a wrong letter in a three-letter word a typo?** Not today, so that "sso" isn't "ssl". So "api
+  ket" and then "api key" fails, and can yield a synonym. So can a moved space together with another
+  change, as in "web hok" and "webhook", or "log in sso" and "sso login".
 - **Is it a spelling fix if it takes two tries, or is never finished?** Only a typo of the next
   finished phrase is. So in "dolote user", "delote user", "delete user", the first one fails, and
   can yield a synonym. Following the chain would lose one that rule 7 asks for, where "remove"
   becomes "revove" and then "revoke". "pasw" also fails if the reader stops at "passw", or erases
   back to "pas" and then stops at "passwo".
+- **Should a half-typed search with a click have its own quest?** Today it joins the next finished
+  search, on any subject. So if readers come back from a page that "sso" found, look up "pricing",
+  and later type "sso azure", that page's title is listed with /pricing under "wanted".
 
 ## Rules that must always hold
 1. A half-typed word never counts as a failed search, wherever in the phrase the reader is typing.
@@ -39,8 +51,9 @@
 - A search with no answer is half-typed if it's the start of any other in its visit (even "sso" and
   "sso okta"), is a mistyped start of the next one or of the next finished one, or trails off, as
   "how do i" does. One that differs from the whole of that search by a typo isn't a start of it.
-- It's also half-typed if its last word goes on in a title, or in a search that's at least a quarter
-  as common, and ends there in none. The start of a word that nobody finishes can't be recognized.
+- It's also half-typed if all of it is the start of a title, of a title's word, or of a search that's
+  at least a quarter as common, and its last word goes on there and ends in none. The start of a
+  word that nobody finishes can't be recognized.
 - It's also half-typed if it's the start of another search in its visit, followed by that one's last
   word or words, and more than a space is missing: "del user" or "deluser" beside "delete user", and
   "export csv" beside "export invoices csv". If such a search is answered, the answer counts, and

@@ -66,8 +66,9 @@ A datagram has one or more JSON objects, one on each line. The server never repl
 - `visit` is a random id of up to 64 bytes, new for each visit.
 - `seq` numbers the visit's events, from 1 to at most 1,000, with no gaps. So events may arrive in
   any order, and it's safe to send them twice.
-- `ms` is the time in milliseconds, from any starting point.
-- `text` may have 256 bytes, and `path` and `title` 512. It's fine to send a search at each keystroke.
+- `ms` is the time in whole milliseconds, from any earlier starting point.
+- `text` may have up to 256 bytes, and `path` and `title` from 1 to 512. It's fine to send a search
+  at each keystroke.
 - `return` says that the reader quickly left the page that they had just clicked. The site decides
   what's quick. A click with no return counts as satisfying the reader.
 
@@ -75,20 +76,23 @@ A datagram has one or more JSON objects, one on each line. The server never repl
 
 Connect, send one line, and read until the connection closes. The line is `all`, or one of `summary`,
 `synonyms`, `titles`, `unanswered`, `detours` and `spellings`. `status` says how many events are
-kept, how many were dropped, and why. NOTES.md has the rules behind each report.
+kept, how many the server dropped, and why. NOTES.md has the rules behind each report.
 
 The server keeps up to two million events. With that many ordinary ones, it used about 200 MB, and a
-report took 3 seconds. With every text unique and at its longest, that was 9 GB and 105 seconds. A
-report that runs out of memory loses its connection, and the server carries on. slow/full_store.py
-runs both loads.
+report took 3 seconds. With every text unique and at its longest, that was 9 GB and 105 seconds.
+slow/full_store.py runs both loads. Long phrases with no words in common can take twice as long. A
+report that runs out of memory loses its connection, and the server carries on.
 
 ## Limits
 
 - Readers who go from "slack" to "teams" in two different phrases can't be told from readers who
-  reword, so that can be suggested as a synonym.
+  reword, so that can be suggested as a synonym. So can opposite verbs that src/words.stet doesn't
+  list, such as "lock" and "unlock", or "stopping" and "starting".
 - A doubtful rewording, such as "bill" and then "invoice", makes no synonym. It's left for the writer
   to judge, under "went on to" in `unanswered`, or in `detours`.
 - The analysis assumes that the manual is in English.
+- A burst of several megabytes can overflow the system's buffer for the socket. `status` can't count
+  the datagrams that are lost there, so a site that sends a backlog should pace it.
 - No event ends a visit, so one whose last events are lost looks as if the reader stopped there.
 
 ## What's proved, and what's tested
@@ -101,19 +105,20 @@ Proved:
 - **Half-typed searches (1).** A search doesn't fail if it's the start of a longer one in its visit,
   or if it's judged to trail off, to be a fragment, or to be in the middle of an edit. Unless a long
   silence comes between, nor does a typo or a mistyped start of the next finished search, or a
-  mistyped start of the very next that isn't a typo of all of it. Any other search does fail, if
-  no gap follows it and its phrase had no answer in that visit.
+  mistyped start of the very next that isn't a typo of all of it. Any other search does fail,
+  unless its phrase is answered, or followed by a gap, somewhere in that visit.
 - **The reports (1 and 4).** Each row and each example counts at least the minimum of separate
   visits. Every one of those made the searches that it quotes, and none of those searches was judged
   half-typed. What's shown as a failed phrase or an unanswered question failed in each of them. A
   synonym's words and a cluster's topic come from such searches.
 - **Quests (2).** Each search is in exactly one, and the summary counts it once, in its own role. No
   quest goes on past an answer, a gap, a silence of over five minutes, or a judged change of subject
-  between one finished search and the next.
+  between one finished search and the next. A phrase that a gap follows isn't known to be finished.
 - **Synonyms (3 and 5).** Each visit behind a suggestion went from the failed phrase to the page
   within one quest, by a search that made just that swap. The two phrases share a stem, keep at
-  least half of the shorter one, and have no changed verbs at odds. They don't differ only by
-  spaces, or only by typos, and no swapped word is a typo of one in the other phrase.
+  least half of the shorter one, and if both have verbs of their own, each of those can mean one of
+  the other's. They don't differ only by spaces, or only by typos, and no swapped word is a typo of
+  one in the other phrase.
 - **Repeats and gaps (6).** Recording an event that's already saved changes nothing, and a new one
   disturbs no other. A search that's followed by a gap has no answer and doesn't fail. Its quest
   gives no synonym, detour, unanswered question or misleading title.
@@ -130,6 +135,8 @@ The proofs stop here, and these are only tested:
   of clicks and of a cluster's visits, and laying the rows out as text.
 - Reading each visit from the store once and in order, and so that shuffled and repeated datagrams
   give the same reports (6). That no reply to `status` quotes a reader.
+- That the unfinished search before a gap doesn't end the quest before it, and leave that one
+  looking unanswered (6).
 - That editing a word in place gives the same synonyms as typing afresh (7).
 - Expiry, and recovery from crashes and a full disk.
 
