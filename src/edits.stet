@@ -24,19 +24,24 @@ fn cuts_word_short(search: Search, other: Search) -> Bool {
   search.any_form(phrase => other.any_form(whole => phrase.omission_from(whole) == :part_of_word))
 }
 
+// As "dw" is before "d" and "delete".
 fn is_erased_slip(visit: [Search], at: Size) -> Bool {
+  (phrase, erased_to) = (visit[at].phrase, end_of_erasing(visit, at).phrase)
+  erased_to != phrase
+    and visit.any(other => other.any_form(whole => phrase.is_slip_toward(whole, erased_to)))
+}
+
+// Where the reader stopped erasing the search at `at`, key by key. That's itself if they never
+// began.
+fn end_of_erasing(visit: [Search], at: Size) -> read Search {
   var end = at
   while visit.get(end + 1) is some(next) and not visit[end].is_interrupted() {
-    if next.phrase != visit[end].phrase and not next.phrase.lacks_key_of(visit[end].phrase) {
-      break
-    }
-
+    latest = visit[end].phrase
+    if next.phrase != latest and not next.phrase.lacks_key_of(latest) { break }
     end += 1
   }
 
-  (phrase, erased_to) = (visit[at].phrase, visit[end].phrase)
-  erased_to != phrase
-    and visit.any(other => other.any_form(whole => phrase.is_slip_toward(whole, erased_to)))
+  visit[end]
 }
 
 // As "user" is between "r user" and "d user".
@@ -61,7 +66,7 @@ fn is_between_keys(before: Phrase, phrase: Phrase, after: Phrase) -> Bool {
   both_keys = before.edit_to(after)
   if phrase.lacks_key_of(before) {
     (after.lacks_key_of(phrase) and both_keys.typed == "")
-      or (phrase.lacks_key_of(after) and both_keys.is_one_key())
+      or (phrase.lacks_key_of(after) and both_keys.is_within_a_key())
   } else {
     before.lacks_key_of(phrase) and phrase.lacks_key_of(after) and both_keys.erased == ""
   }

@@ -57,14 +57,16 @@ pub fn Phrase.edit_to(self, other: Phrase) -> Edit {
   Edit { erased: a[..a.size - end], typed: b[..b.size - end] }
 }
 
-// A space doesn't count, since one may be tidied away along with the letter beside it.
-pub fn Edit.is_one_key(self) -> Bool {
+// Whether at most one key was erased, and at most one typed. A space doesn't count, since one may
+// be tidied away along with the letter beside it.
+pub fn Edit.is_within_a_key(self) -> Bool {
   @erased.trim().char_count() <= 1 and @typed.trim().char_count() <= 1
 }
 
+// As "emove user" lacks one key of "remove user".
 pub fn Phrase.lacks_key_of(self, other: Phrase) -> Bool {
   change = @edit_to(other)
-  change.erased == "" and change.typed != "" and change.is_one_key()
+  change.erased == "" and change.typed != "" and change.is_within_a_key()
 }
 
 pub type Omission = whole_words | part_of_word
