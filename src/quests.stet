@@ -89,9 +89,7 @@ fn continues(quest: [Step], rest: [Step]) -> Bool {
 fn runs_into_gap(steps: [Step]) -> Bool {
   claim if result { steps.size > 0 and steps[0].role is :half_typed | :unknown }
 
-  for at, step in steps {
-    invariant at == 0 or steps[0].role is :half_typed | :unknown
-
+  for step in steps {
     if step.role is not :half_typed | :unknown { return false }
     if step.search.is_cut_off { return true }
   }
