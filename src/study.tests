@@ -510,3 +510,25 @@ test "and a swap is suggested just if a third of all the phrase's users made it"
   expect scripts.rows(:synonyms, visits).size
     == if swapped >= 3 and 3 * swapped >= swapped + found_one { 1 } else { 0 }
 }
+
+// ## Opposites
+
+test "going on to the opposite is a change of subject" {
+  (first, second, thing, other) = each(
+    ("subscribe", "unsubscribe", "newsletter", "alerts"),
+    ("unlock", "lock", "account", "project"),
+    ("stopping", "starting", "sync", "trial"),
+  )
+  visits = five("{first} {thing}, {second} {thing}, >Email")
+    + ["{first} {other}, {second} {other}, >Email"]
+  expect reported(visits) == [
+    "12 searches in 12 quests, from 6 visits",
+    "6 answered, 0 half-typed, 0 unknown, 0 repeated, 0 misspelled, 6 failed",
+    "unanswered: 5 | {thing} | {first} {thing} (5) | /email (5)",
+  ]
+}
+
+test "a word that merely begins like an opposite can still be a synonym" {
+  expect reported(five("remove user, deactivate user, >Members"))
+    .has("synonyms: 5 | remove | deactivate | remove user | /members")
+}
