@@ -216,3 +216,63 @@ test "a swap never reaches across the end of a quest" (drift: Drift) {
   script = drift.phrases().map(phrase => text_of(phrase)).join(", {ending}, ")
   expect rows(:synonyms, times(3, "{script}, >Help")) == []
 }
+
+// ## Generated opposites
+
+// Three readers make the change and one makes it among other words, which is enough for a synonym.
+fn changing(dropped: Str, added: Str) -> List<Text> {
+  times(3, "{dropped} team quota, {added} team quota, >Help")
+    + ["policy {dropped}, policy {added}, >Help"]
+}
+
+fn expect_change_of_subject(first: Str, second: Str) {
+  for visits in [changing(first, second), changing(second, first)] {
+    study = scripts.study_of(visits)
+    expect study.render(:summary).contains("8 searches in 8 quests")
+    expect scripts.rows_of(study, :synonyms) == []
+  }
+}
+
+type Letter = u8 where 'a' <= it <= 'z'
+type Letters = List<Letter> where it.size <= 8
+
+test "no word is on the subject of itself with un, de or dis in front" (middle: Letters) {
+  // A long word that begins as its prefix does is within two edits of its opposite.
+  word = each("b", "d", "u") + middle.map(letter => "{Char(letter)}").join("") + "ock"
+  expect_change_of_subject(word, each("un", "de", "dis") + word)
+}
+
+test "whatever ending either has" {
+  forms = each(
+    ["lock", "locks", "locked", "locking"],
+    ["like", "likes", "liked", "liking"],
+    ["pin", "pins", "pinned", "pinning"],
+    ["install", "installs", "installed", "installing"],
+  )
+  front = each("un", "de", "dis")
+  for plain in forms {
+    for other in forms { expect_change_of_subject(plain, front + other) }
+  }
+}
+
+// The known verbs that can double their last letter, and some that mean something else.
+table Verb | plain: Str | doubled: Str {
+  stop     | "stop"     | "stopp"
+  cancel   | "cancel"   | "cancell"
+  set      | "set"      | "sett"
+  reset    | "reset"    | "resett"
+  edit     | "edit"     | "editt"
+  start    | "start"    | "start"
+  upload   | "upload"   | "upload"
+  lower    | "lower"    | "lower"
+}
+
+test "two verbs make a synonym with an ending just if they do without one" {
+  (first, second) = (each(Verb.all), each(Verb.all))
+  ending = each("ing", "ed")
+  expected = rows(:synonyms, times(3, "{first.plain} quota, quota {second.plain}, >Help")).size
+  for added in ["{second.doubled}{ending}", Text(second.plain)] {
+    script = "{first.doubled}{ending} quota, quota {added}, >Help"
+    expect rows(:synonyms, times(3, script)).size == expected
+  }
+}
