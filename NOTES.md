@@ -29,7 +29,7 @@
 ## Rules that must always hold
 1. A half-typed word never counts as a failed search, wherever in the phrase the reader is typing.
 2. Each search belongs to exactly one quest.
-3. A change of subject never creates a synonym. README.md gives the one that can't be recognized.
+3. A change of subject never creates a synonym. README.md gives those that can't be recognized.
 4. A phrase appears in a report only after enough separate visits have used it.
 5. A spelling fix is never taken for a rewording.
 6. A datagram that comes twice or out of order changes no report, and a gap in a visit is never
@@ -77,6 +77,10 @@
 - A rewording keeps at least half of the shorter phrase's words, not counting fillers, and the verbs
   that it changes aren't at odds, as "import" and "export" are, even after "cancel". Each needs a
   match, so "add" is at odds with "revoke invite". Anything else is a change of subject.
+- A known verb is still that verb if "ing" or "ed" doubles its last letter. So "setting" is "set",
+  but "settings" is no verb.
+- A changed word that gains or loses "un", "de" or "dis" at its front changes the subject, whatever
+  its ending, as "locked" and "unlock" do. That's never a typo, even "duplicate" and "deduplicate".
 - A quest ends at an answer, a change of subject, a gap, or a silence of over five minutes. The
   search just before a gap may be unfinished, so it never changes the subject.
 - A search's answer is the last page that the reader stayed on. A phrase that's answered anywhere in

@@ -86,8 +86,8 @@ report that runs out of memory loses its connection, and the server carries on.
 ## Limits
 
 - Readers who go from "slack" to "teams" in two different phrases can't be told from readers who
-  reword, so that can be suggested as a synonym. So can opposite verbs that src/words.stet doesn't
-  list, such as "lock" and "unlock", or "stopping" and "starting".
+  reword, so that can be suggested as a synonym. So can opposites such as "mute" and "resume",
+  unless src/words.stet lists both, or one is the other with "un", "de" or "dis" in front.
 - A doubtful rewording, such as "bill" and then "invoice", makes no synonym. It's left for the writer
   to judge, under "went on to" in `unanswered`, or in `detours`.
 - The analysis assumes that the manual is in English.

@@ -178,7 +178,8 @@ fn are_same_without_spaces(first: [u8], second: [u8]) -> Bool {
   }
 }
 
-// At least half of the shorter phrase has to recur, and the verbs mustn't be at odds.
+// At least half of the shorter phrase has to recur, the verbs mustn't be at odds, and no word may
+// turn into its opposite.
 fn share_subject(first: [Keyword], second: [Keyword]) -> Bool {
   claim result == has_same_subject(first, second)
 
@@ -186,6 +187,14 @@ fn share_subject(first: [Keyword], second: [Keyword]) -> Bool {
   recurring > 0
     and 2 * recurring >= min(first.size, second.size)
     and not tasks_differ(first, second)
+    and not reverses_word(first, second)
+}
+
+fn reverses_word(first: [Keyword], second: [Keyword]) -> Bool {
+  first.any(
+    a => not second.has(a)
+      and second.any(b => words.are_opposites(a.text, b.text) and not first.has(b))
+  )
 }
 
 // A verb that's in both doesn't count, so "cancel import" is at odds with "cancel export".
@@ -230,7 +239,7 @@ pub fn swap_between(first: Phrase, second: Phrase) -> Swap? {
   // Nor do phrases with no word in common, however alike their words look.
   claim if result is not none {
     any a in first.keywords() {
-      any b in second.keywords() { a.stem == b.stem }
+      any b in second.keywords() { a.has_stem_of(b) }
     }
   }
 
@@ -273,7 +282,14 @@ pub spec fn is_spelling_fix(first: Phrase, second: Phrase) -> Bool {
 
 pub spec fn has_same_subject(first: [Keyword], second: [Keyword]) -> Bool {
   kept = first.count(word => word.is_among(second))
-  kept > 0 and 2 * kept >= min(first.size, second.size) and not are_at_odds(first, second)
+  kept > 0
+    and 2 * kept >= min(first.size, second.size)
+    and not are_at_odds(first, second)
+    and every a in first {
+      every b in second {
+        second.has(a) or first.has(b) or not words.are_opposites(a.text, b.text)
+      }
+    }
 }
 
 // Each phrase has a verb of its own, and one of those can't mean any of the other's.
@@ -286,13 +302,13 @@ spec fn are_at_odds(first: [Keyword], second: [Keyword]) -> Bool {
 spec fn asks_for_more(keywords: [Keyword], others: [Keyword]) -> Bool {
   any word in keywords {
     not word.tasks().is_empty()
-      and (every other in others { word.stem != other.stem })
+      and (every other in others { not word.has_stem_of(other) })
       and every task in word.tasks() { not alone_asks(others, keywords, task) }
   }
 }
 
 spec fn alone_asks(keywords: [Keyword], others: [Keyword], task: Task) -> Bool {
   any word in keywords {
-    word.tasks().has(task) and every other in others { word.stem != other.stem }
+    word.tasks().has(task) and every other in others { not word.has_stem_of(other) }
   }
 }

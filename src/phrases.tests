@@ -31,6 +31,20 @@ test "changes of subject" {
   expect relate("sso", "ssl") == :new_subject
 }
 
+test "a word's opposite changes the subject only if it takes that word's place" {
+  expect relate("duplicate contacts", "deduplicate contacts") == :new_subject
+  expect relate("unblock blocked user", "block user") == :new_subject
+  expect relate("locked account", "unlock locked account") == :rewording
+  expect relate("un subscribe", "unsubscribe") == :respelling
+}
+
+test "a verb that doubles a letter is the same word, and \"settings\" is no verb" {
+  expect swapped("cancelled team bill", "cancel team invoice") == "bill = invoice"
+  expect relate("setting alerts", "clearing alerts") == :new_subject
+  expect relate("alert settings", "clear alerts") == :rewording
+  expect swapped("remove setting", "delete settings") == "remove = delete"
+}
+
 test "a swap has just the words that were replaced" {
   expect swapped("remove a user", "delete users") == "remove = delete"
   expect swapped("enable 2fa", "enable two-factor") == "2fa = two factor"

@@ -33,12 +33,27 @@ pub table Task | verbs: Str {
 
 const tasks_by_stem: Map<Text, List<Task>> = index_tasks()
 
+// The stem of "stop" for "stopping", and so on. These are whole words, as "settings" is no verb.
+const doubled_verbs: Map<Text, Text> = index_doubled_verbs()
+
+// Any of these at its front turns a word into its opposite.
+const negations: List<Text> = ["un", "de", "dis"]
+
 fn word_set(text: Str) -> Set<Text> { Set.of(text.words().map(word => Text(word))) }
 
 fn index_tasks() -> Map<Text, List<Task>> {
   var index = Map<Text, List<Task>>()
   for task in Task.all {
     for verb in task.verbs.words() { index.get_or_insert(stem(verb), []).push(task) }
+  }
+
+  index
+}
+
+fn index_doubled_verbs() -> Map<Text, Text> {
+  var index = Map<Text, Text>()
+  for verb, _ in tasks_by_stem {
+    for ending in ["ing", "ed"] { index["{verb}{verb.last_bytes(1)}{ending}"] = verb }
   }
 
   index
@@ -73,26 +88,52 @@ fn without(word: Str, ending: Str) -> Str {
   if word.strip_suffix(ending) is some(start) and start.size >= 3 { start } else { word }
 }
 
-// A word that isn't a filler.
-pub data Keyword { text: Text, stem: Text }
+// Whether one is the other with "un", "de" or "dis" in front, whatever their endings.
+pub fn are_opposites(first: Str, second: Str) -> Bool {
+  negates(first, second) or negates(second, first)
+}
 
-pub fn Keyword.new(word: Str) -> Keyword { Keyword { text: word, stem: stem(word) } }
+fn negates(word: Str, other: Str) -> Bool {
+  negations.any(front => word.strip_prefix(front) is some(rest) and root(rest) == root(other))
+}
 
-pub fn Keyword.tasks(self) -> List<Task> { tasks_by_stem.get(@stem) else [] }
+// The stem with no letter doubled at its end, so that "pinned" is the opposite of "unpin".
+fn root(word: Str) -> List<Char> {
+  var found = letters(stem(word))
+  if found.size > 1 and found[found.size - 2] == found[found.size - 1] { _ = found.pop() }
+  found
+}
+
+// A word that isn't a filler. `verb` is the stem of the known verb that it's a form of.
+pub data Keyword { text: Text, stem: Text, verb: Text? }
+
+pub fn Keyword.new(word: Str) -> Keyword {
+  own = stem(word)
+  verb: Text? = if tasks_by_stem.has(own) { own } else { doubled_verbs.get(word) }
+  Keyword { text: word, stem: own, verb }
+}
+
+pub fn Keyword.tasks(self) -> List<Task> {
+  verb = @verb else return []
+  tasks_by_stem.get(verb) else []
+}
 
 // Whether this says what a question is about, as "invoice" does, and "delete" and "error" don't.
-pub fn Keyword.is_topic(self) -> Bool {
-  not tasks_by_stem.has(@stem) and not general_stems.has(@stem)
+pub fn Keyword.is_topic(self) -> Bool { @verb is none and not general_stems.has(@stem) }
+
+// "setting" has the stem of "settings", and as a verb, that of "set".
+pub fn Keyword.has_stem_of(self, other: Keyword) -> Bool {
+  @stem == other.stem or (@verb is not none and @verb == other.verb)
 }
 
 pub fn Keyword.shares_stem(self, others: [Keyword]) -> Bool {
-  others.any(other => @stem == other.stem)
+  others.any(other => @has_stem_of(other))
 }
 
 // Whether this is one of `others`, apart from an ending or a typo. Typos cost far more to look for,
 // so they come last.
 pub fn Keyword.is_among(self, others: [Keyword]) -> Bool {
-  claim result == any other in others { @stem == other.stem or differ_by_typo(@text, other.text) }
+  claim result == any other in others { @has_stem_of(other) or differ_by_typo(@text, other.text) }
 
   @shares_stem(others) or others.any(other => differ_by_typo(@text, other.text))
 }
@@ -117,6 +158,7 @@ pub fn differ_by_typo(first: Str, second: Str) -> Bool {
   is_jumbled = longest == 3 and a.sorted() == b.sorted()
   is_within_edits(a, b, if is_jumbled { 1 } else { allowed })
     and a.filter(c => c.is_digit()) == b.filter(c => c.is_digit())
+    and not are_opposites(first, second)
 }
 
 // Whether `typed` is a start of `whole` but for one slip, however short it is.
