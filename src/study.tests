@@ -532,3 +532,26 @@ test "a word that merely begins like an opposite can still be a synonym" {
   expect reported(five("remove user, deactivate user, >Members"))
     .has("synonyms: 5 | remove | deactivate | remove user | /members")
 }
+
+// ## Small slips
+
+fn types(text: Str) -> Text { starts(text).join(", ") }
+
+test "a wrong letter in a three-letter word is a spelling fix" {
+  visits = five("{types("api ket")}, api ke, api key, >Keys") + ["rotate ket, rotate key, >Keys"]
+  expect reported(visits) == [
+    "47 searches in 6 quests, from 6 visits",
+    "6 answered, 35 half-typed, 0 unknown, 0 repeated, 6 misspelled, 0 failed",
+    "spellings: 5 | api ket | api key",
+  ]
+}
+
+test "so is a missing letter" {
+  expect reported(five("api ky, api key, >Keys"))[2..] == ["spellings: 5 | api ky | api key"]
+}
+
+test "but such words aren't the same in phrases that differ in more, nor if a digit changed" {
+  expect reported(five("sso error, ssl setup, >SSL"))[0]
+    == "10 searches in 10 quests, from 5 visits"
+  expect reported(five("ec2 setup, ec3 setup, >Cloud"))[1].ends_with(" 0 misspelled, 5 failed")
+}
