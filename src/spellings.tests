@@ -88,6 +88,25 @@ test "nor is fixing any one slip" {
   }
 }
 
+test "nor is a wrong or missing letter in a three-letter word, if nothing else differs" (
+  at: Place,
+  letter: Letter,
+) {
+  (front, word) = (each("", "team "), each("key", "add", "sso", "clé"))
+  typed = each(Slip.wrong(at, letter), :missing(at)).made_in(word.char_list())
+  expect_spelling_fix("{front}{typed}", "{front}{word}")
+  expect_spelling_fix("{front}{word}", "{front}{typed}")
+}
+
+test "the search before such a slip is followed to the answer, as before any other" (
+  at: Place,
+  letter: Letter,
+) {
+  typed = Slip.wrong(at, letter).made_in("key".char_list())
+  expect rows(:synonyms, times(3, "remove key, delete {typed}, delete key, >Help"))
+    == ["3 | remove | delete | remove key | /help"]
+}
+
 test "nor is adding, dropping or moving spaces" {
   meant = each("add user", "webhook", "api key id")
   letters = meant.replace(" ", "")
