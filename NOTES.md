@@ -14,9 +14,8 @@
   if a title has "Taxes" and nothing shows that "tax" ends there. Nor does "add tag" if the reader
   erases only the "g" to type "add task", where typing afresh could give a synonym. Rule 1 wins over
   rule 7 there.
-- **Is a wrong letter in a three-letter word a typo?** Not today, so that "sso" isn't "ssl". So "api
-  ket" and then "api key" fails, and can yield a synonym. So can a moved space together with another
-  change, as in "web hok" and "webhook", or "log in sso" and "sso login".
+- **Is a moved space together with another change a spelling fix?** Not today, so "web hok" and
+  "webhook", or "log in sso" and "sso login", can yield a synonym.
 - **Is it a spelling fix if it takes two tries, or is never finished?** Only a typo of the next
   finished phrase is. So in "dolote user", "delote user", "delete user", the first one fails, and
   can yield a synonym. Following the chain would lose one that rule 7 asks for, where "remove"
@@ -74,6 +73,9 @@
 - A spelling fix changes only the spaces, or makes one edit in each word, or two in a word of eight
   letters or more that keeps its first. In a three-letter word, only swapped neighbors count. A
   change of digits never does.
+- A small slip is a spelling fix too, if it's the whole difference between two searches: one wrong
+  or missing letter in a three-letter word, in either of them. It counts for nothing else, and a
+  search that's half-typed by the rules above stays so.
 - A rewording keeps at least half of the shorter phrase's words, not counting fillers, and the verbs
   that it changes aren't at odds, as "import" and "export" are, even after "cancel". Each needs a
   match, so "add" is at odds with "revoke invite". Anything else is a change of subject.

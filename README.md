@@ -88,6 +88,8 @@ report that runs out of memory loses its connection, and the server carries on.
 - Readers who go from "slack" to "teams" in two different phrases can't be told from readers who
   reword, so that can be suggested as a synonym. So can opposites such as "mute" and "resume",
   unless src/words.stet lists both, or one is the other with "un", "de" or "dis" in front.
+- One letter in a three-letter word looks like a slip, so "sso setup" and then "ssl setup" is taken
+  for a spelling fix.
 - A doubtful rewording, such as "bill" and then "invoice", makes no synonym. It's left for the writer
   to judge, under "went on to" in `unanswered`, or in `detours`.
 - The analysis assumes that the manual is in English.

@@ -141,8 +141,25 @@ pub fn relation(first: Phrase, second: Phrase) -> Relation {
     == (not is_spelling_fix(first, second)
       and has_same_subject(first.keywords(), second.keywords()))
 
-  if are_respellings(first.text, second.text) { return :respelling }
+  if first.is_plain_typo_of(second) or differ_by_small_slip(first, second) { return :respelling }
   if share_subject(first.keywords(), second.keywords()) { :rewording } else { :new_subject }
+}
+
+// Whether only the spaces differ, or each word is at most a typo of the other's.
+pub fn Phrase.is_plain_typo_of(self, other: Phrase) -> Bool { are_respellings(@text, other.text) }
+
+// A small slip is a spelling fix only if it's all that tells two whole searches apart. So it has no
+// say in which searches are half-typed, or in which words recur.
+fn differ_by_small_slip(first: Phrase, second: Phrase) -> Bool {
+  (a, b) = (first.text.words().list(), second.text.words().list())
+  if a.size != b.size { return false }
+  for at, word in a {
+    if word != b[at] {
+      return words.differ_by_letter_in_three(word, b[at]) and a[at + 1..] == b[at + 1..]
+    }
+  }
+
+  false
 }
 
 fn are_respellings(first: Str, second: Str) -> Bool {
@@ -278,6 +295,10 @@ pub spec fn is_spelling_fix(first: Phrase, second: Phrase) -> Bool {
   without_spaces(first.text.bytes) == without_spaces(second.text.bytes)
     or (a.size == b.size
       and every at in 0..a.size { a[at] == b[at] or words.differ_by_typo(a[at], b[at]) })
+    or (a.size == b.size and any at in 0..a.size {
+      words.differ_by_letter_in_three(a[at], b[at])
+        and every other in 0..a.size { other == at or a[other] == b[other] }
+    })
 }
 
 pub spec fn has_same_subject(first: [Keyword], second: [Keyword]) -> Bool {

@@ -15,12 +15,15 @@ test "case, spacing, punctuation and control characters don't make a new phrase"
 test "spelling fixes" {
   expect relate("pasword reset", "password reset") == :respelling
   expect relate("web hook", "webhook") == :respelling
+  expect relate("sso", "ssl") == :respelling
 }
 
 test "rewordings" {
   expect relate("remove user", "how do I delete users") == :rewording
   expect relate("pasword", "reset password") == :rewording
   expect relate("download bill", "download invoice") == :rewording
+  expect relate(each("apo ket team setup", "api ket team setpu"), "api key team setup")
+    == :rewording
 }
 
 test "changes of subject" {
@@ -28,7 +31,9 @@ test "changes of subject" {
   expect relate("how do I pay", "how do I deploy") == :new_subject
   expect relate("import contacts", "export contacts") == :new_subject
   expect relate("billing data in csv", "data retention policy") == :new_subject
-  expect relate("sso", "ssl") == :new_subject
+  expect relate("sso error", "ssl setup") == :new_subject
+  expect relate("ec2", "ec3") == :new_subject
+  expect relate("ui", "ux") == :new_subject
 }
 
 test "a word's opposite changes the subject only if it takes that word's place" {

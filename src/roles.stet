@@ -13,12 +13,14 @@ pub type Role =
   | failed
 
 // `aim` is the phrase that the reader was heading for. That's the search's own, unless it's
-// half-typed or misspelled, and none if they never got there. `is_partial` marks a half-typed
-// phrase even if it was answered, so that no report quotes it.
+// half-typed or misspelled, and none if they never got there. `draft` is the aim before any small
+// slip in it was fixed, which is what the keys led to: "ket rotation" on the way to "key rotation".
+// `is_partial` marks a half-typed phrase even if it was answered, so that no report quotes it.
 pub type Step {
   pub readonly search: Search,
   pub readonly role: Role,
   pub readonly aim: Phrase?,
+  pub readonly draft: Phrase? = none,
   pub readonly is_partial: Bool = false,
 }
   claim if @role is :failed | :misspelled { not @is_partial }
@@ -55,6 +57,16 @@ pub fn assign(visit: [Search], fragments: Set<Text>) -> List<Step> {
     }
   }
 
+  // So with the draft, except that a search with a small slip is its own.
+  claim every at, step in result {
+    later = step_after(result, at)?.draft
+    if step.role is :half_typed or (step.role is :misspelled and has_typo(step.search, later)) {
+      step.draft == later
+    } else {
+      step.draft == step.search.phrase
+    }
+  }
+
   // A role depends on what came next, so this works from the end.
   var steps = visit.map(search => Step { search, role: :unknown, aim: none })
   for at, search in reverse visit {
@@ -66,8 +78,11 @@ pub fn assign(visit: [Search], fragments: Set<Text>) -> List<Step> {
       or edits.is_mid_edit(visit, at)
     role = role_of(search, visit, is_partial, next)
     aim = if role is :half_typed | :misspelled { next?.aim } else { phrase }
+    is_passing = role is :half_typed or (role is :misspelled and has_typo(search, next?.draft))
+    draft = if is_passing { next?.draft } else { phrase }
     steps[at].role = role
     steps[at].aim = aim
+    steps[at].draft = draft
     steps[at].is_partial = is_partial or role is :half_typed
   }
 
@@ -87,9 +102,9 @@ fn role_of(search: Search, visit: [Search], is_partial: Bool, next: read Step?) 
   if visit.any(other => other.phrase == phrase and other.is_cut_off) { return :unknown }
 
   following = next else return :failed
-  if following.aim is some(aim) and aim != phrase {
-    if phrases.relation(phrase, aim) is :respelling { return :misspelled }
-    if phrase.is_mistyped_prefix_of(aim) { return :half_typed }
+  if following.draft is some(draft) and draft != phrase {
+    if phrase.is_plain_typo_of(draft) { return :misspelled }
+    if phrase.is_mistyped_prefix_of(draft) { return :half_typed }
   }
 
   // The reader may never have finished that one either, as with "pasw" and then "passwo".
@@ -98,12 +113,22 @@ fn role_of(search: Search, visit: [Search], is_partial: Bool, next: read Step?) 
     return :half_typed
   }
 
+  // A search that may be half-typed is never taken for a small slip, so this comes last.
+  if following.aim is some(aim) and aim != phrase {
+    if phrases.relation(phrase, aim) is :respelling { return :misspelled }
+    if phrase.is_mistyped_prefix_of(aim) { return :half_typed }
+  }
+
   :failed
+}
+
+fn has_typo(search: Search, draft: Phrase?) -> Bool {
+  draft is some(meant) and search.phrase.is_plain_typo_of(meant)
 }
 
 // "user roles" isn't a mistyped start of "duser roles", which is the first key of an edit.
 fn is_false_start(phrase: Phrase, next: Phrase) -> Bool {
-  phrase.is_mistyped_prefix_of(next) and phrases.relation(phrase, next) is not :respelling
+  phrase.is_mistyped_prefix_of(next) and not phrase.is_plain_typo_of(next)
 }
 
 // Earlier searches count too, since a reader who erases a phrase passes through its prefixes.
@@ -148,7 +173,11 @@ spec fn is_slip(steps: [Step], at: Size) -> Bool {
     }
   }
 
+  if next.draft is some(draft) and draft != phrase {
+    if phrase.is_plain_typo_of(draft) or phrase.is_mistyped_prefix_of(draft) { return true }
+  }
+
   next.role is :half_typed | :misspelled
     and phrase.is_mistyped_prefix_of(next.search.phrase)
-    and phrases.relation(phrase, next.search.phrase) is not :respelling
+    and not phrase.is_plain_typo_of(next.search.phrase)
 }

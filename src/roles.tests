@@ -94,6 +94,18 @@ test "and a typo in a finished phrase is still one if it's mended by keys" {
   expect roles("invoie, invoi, invoic, invoice") == "misspelled half_typed half_typed failed"
 }
 
+test "a small slip makes nothing misspelled that's half-typed" {
+  expect roles("api ky, api k, api ke, api key") == "half_typed half_typed half_typed failed"
+  expect roles("api ke, api key") == "half_typed failed"
+  expect roles("sso set, ssl setup") == "failed failed"
+}
+
+test "and what led up to it is still a typo or a mistyped start of it" {
+  expect roles("rotete ket, rotate ket, rotate key") == "misspelled misspelled failed"
+  expect roles("ket rotai, ket rot, ket rotation, key rotation")
+    == "half_typed half_typed misspelled failed"
+}
+
 test "a title that completes the last word doesn't hide an edit before it" {
   expect roles("del admin, delete admin, >Administrators") == "half_typed answered"
   expect roles("kick admin, admin, ban admin, >Administrators") == "failed half_typed answered"

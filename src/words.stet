@@ -157,8 +157,19 @@ pub fn differ_by_typo(first: Str, second: Str) -> Bool {
   allowed = if longest >= 8 and a.first() == b.first() { 2 } else if longest >= 4 { 1 } else { 0 }
   is_jumbled = longest == 3 and a.sorted() == b.sorted()
   is_within_edits(a, b, if is_jumbled { 1 } else { allowed })
-    and a.filter(c => c.is_digit()) == b.filter(c => c.is_digit())
+    and have_same_digits(a, b)
     and not are_opposites(first, second)
+}
+
+// Whether one letter is wrong or missing in a word of three, as in "ket" or "ky". It takes the rest
+// of the phrase to say that this is a slip.
+pub fn differ_by_letter_in_three(first: Str, second: Str) -> Bool {
+  (a, b) = (letters(first), letters(second))
+  max(a.size, b.size) == 3 and is_within_edits(a, b, 1) and have_same_digits(a, b)
+}
+
+fn have_same_digits(first: [Char], second: [Char]) -> Bool {
+  first.filter(c => c.is_digit()) == second.filter(c => c.is_digit())
 }
 
 // Whether `typed` is a start of `whole` but for one slip, however short it is.
