@@ -555,3 +555,17 @@ test "but such words aren't the same in phrases that differ in more, nor if a di
     == "10 searches in 10 quests, from 5 visits"
   expect reported(five("ec2 setup, ec3 setup, >Cloud"))[1].ends_with(" 0 misspelled, 5 failed")
 }
+
+test "a stray space and a typo are a spelling fix" {
+  visits = five("web hok url, webhook url, >Webhooks") + ["test web hok, test webhook, >Webhooks"]
+  expect reported(visits) == [
+    "12 searches in 6 quests, from 6 visits",
+    "6 answered, 0 half-typed, 0 unknown, 0 repeated, 6 misspelled, 0 failed",
+    "spellings: 5 | web hok url | webhook url",
+  ]
+}
+
+test "words that were only joined make no synonym, though they moved" {
+  visits = five("log in sso, sso login, >SSO") + ["log in error, error login, >SSO"]
+  expect reported(visits)[2..] == ["detours: 5 | log in sso | /sso | sso login (5)"]
+}
