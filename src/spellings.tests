@@ -120,6 +120,45 @@ test "nor is adding, dropping or moving spaces" {
 
 test "even if both phrases have as many words" { expect_spelling_fix("ad duser", "add user") }
 
+// The same letters, with spaces at up to two places.
+fn respace(text: Str, cuts: [Place; 2]) -> Text {
+  letters = text.replace(" ", "").char_list()
+  var typed = ""
+  for at, letter in letters {
+    if cuts.has(at) { typed.push(' ') }
+    typed.push_char(letter)
+  }
+
+  typed.trim()
+}
+
+test "nor is that together with any one slip" (slip: Slip, cuts: [Place; 2]) {
+  (front, word, back) = each(("", "webhook", ""), ("team ", "member", ""), ("", "résumé", " list"))
+  meant = "{front}{word}{back}"
+  typed = respace(front + slip.made_in(word.char_list()) + back, cuts)
+
+  // A letter that stands alone is a word that was dropped, as in "delete a user".
+  if slip is :extra(_, letter) and typed.words().has("{Char(letter)}") { return }
+  expect_spelling_fix(typed, meant)
+}
+
+test "words that are joined or split are no part of a synonym, wherever they stand" (
+  cuts: [Place; 2],
+) {
+  meant = each("log in", "add on", "out of the box", "web hook", "at will")
+  typed = respace(meant, cuts)
+  subject = "team storage quota limits"
+  for (first, second) in [(typed[..], meant), (meant, typed[..])] {
+    moved = [
+      "{first} {subject}, {subject} {second}",
+      "{first} tax rate plan, tax rate plan {second}",
+    ]
+    expect rows(:synonyms, moved.flat_map(script => times(3, "{script}, >Help"))) == []
+    expect rows(:synonyms, times(3, "remove {first} {subject}, erase {subject} {second}, >Help"))
+      == ["3 | remove | erase | remove {first} {subject} | /help"]
+  }
+}
+
 test "a slip that's fixed in the course of a rewording is no part of its synonym" (
   word: Word,
   slips: Slips,
