@@ -14,8 +14,6 @@
   if a title has "Taxes" and nothing shows that "tax" ends there. Nor does "add tag" if the reader
   erases only the "g" to type "add task", where typing afresh could give a synonym. Rule 1 wins over
   rule 7 there.
-- **Is a moved space together with another change a spelling fix?** Not today, so "web hok" and
-  "webhook", or "log in sso" and "sso login", can yield a synonym.
 - **Is it a spelling fix if it takes two tries, or is never finished?** Only a typo of the next
   finished phrase is. So in "dolote user", "delote user", "delete user", the first one fails, and
   can yield a synonym. Following the chain would lose one that rule 7 asks for, where "remove"
@@ -74,8 +72,9 @@
   letters or more that keeps its first. In a three-letter word, only swapped neighbors count. A
   change of digits never does.
 - A small slip is a spelling fix too, if it's the whole difference between two searches: one wrong
-  or missing letter in a three-letter word, in either of them. It counts for nothing else, and a
-  search that's half-typed by the rules above stays so.
+  or missing letter in a three-letter word, in either of them, or spaces and a typo of one edit, as
+  in "web hok" for "webhook". Adding or dropping a word, even "a", is no typo. A small slip counts
+  for nothing else, and a search that's half-typed by the rules above stays so.
 - A rewording keeps at least half of the shorter phrase's words, not counting fillers, and the verbs
   that it changes aren't at odds, as "import" and "export" are, even after "cancel". Each needs a
   match, so "add" is at odds with "revoke invite". Anything else is a change of subject.
@@ -92,6 +91,8 @@
 - The minimum of visits applies to each row and each example, and not just to its phrase.
 - A synonym replaces up to three words of a failed phrase with up to three of the one that worked. At
   least a third of the phrase's users must have made that swap and reached the same page.
+- Words that were joined or split are no part of a synonym, wherever they stand, even with another
+  ending, as in "add on" and "addons". They don't count as words that a rewording kept.
 - A word isn't given a synonym if it names a subject in the title of another page that has satisfied
   a reader.
 - Unless a swap changes only known verbs and keeps a named subject, some reader must also have made

@@ -151,6 +151,11 @@ pub fn Phrase.is_plain_typo_of(self, other: Phrase) -> Bool { are_respellings(@t
 // A small slip is a spelling fix only if it's all that tells two whole searches apart. So it has no
 // say in which searches are half-typed, or in which words recur.
 fn differ_by_small_slip(first: Phrase, second: Phrase) -> Bool {
+  differ_in_short_word(first, second) or differ_by_spaces_and_typo(first, second)
+}
+
+// As "api ket" and "api key" do.
+fn differ_in_short_word(first: Phrase, second: Phrase) -> Bool {
   (a, b) = (first.text.words().list(), second.text.words().list())
   if a.size != b.size { return false }
   for at, word in a {
@@ -160,6 +165,36 @@ fn differ_by_small_slip(first: Phrase, second: Phrase) -> Bool {
   }
 
   false
+}
+
+// As "web hok url" and "webhook url" do. The edit has to be a typo in the words around it, which
+// rules out "delete a user" and "delete user", and "plan a" and "plan b".
+fn differ_by_spaces_and_typo(first: Phrase, second: Phrase) -> Bool {
+  (a, b) = (first.text.replace(" ", ""), second.text.replace(" ", ""))
+  if not words.is_within_an_edit(a, b) { return false }
+
+  (a_words, b_words) = (first.text.words().list(), second.text.words().list())
+  start = last_common_break(a_words, b_words, a.common_prefix(b).size)
+  ending = a[start..].common_suffix(b[start..])
+  kept = last_common_break(a_words.reversed(), b_words.reversed(), ending.size)
+  words.differ_by_typo(a[start..a.size - kept], b[start..b.size - kept])
+}
+
+// The most bytes, up to `limit`, that make whole words at the start of both lists.
+fn last_common_break(first: [Str], second: [Str], limit: Size) -> Size {
+  var a = 0, b = 0, i = 0, j = 0, found = 0
+  while max(a, b) <= limit {
+    if a == b { found = a }
+    if a <= b {
+      a += (first.get(i) else break).size
+      i += 1
+    } else {
+      b += (second.get(j) else break).size
+      j += 1
+    }
+  }
+
+  found
 }
 
 fn are_respellings(first: Str, second: Str) -> Bool {
@@ -260,26 +295,73 @@ pub fn swap_between(first: Phrase, second: Phrase) -> Swap? {
     }
   }
 
-  // Each side has just the words that aren't in the other phrase, even with a typo or an ending.
+  // Each side has just the words that aren't in the other phrase, even with a typo or an ending, or
+  // joined or split.
   claim if result is some(swap) {
-    swap.dropped == join(first.keywords().filter(word => not word.is_among(second.keywords())))
-      and swap.added == join(second.keywords().filter(word => not word.is_among(first.keywords())))
+    respaced = respaced_words(first, second)
+    swap.dropped == join(first.keywords().filter(word => is_new(word, second.keywords(), respaced)))
+      and swap.added
+        == join(second.keywords().filter(word => is_new(word, first.keywords(), respaced)))
   }
 
   if relation(first, second) is not :rewording { return none }
   a = first.keywords()
   b = second.keywords()
-  dropped = a.filter(word => not word.is_among(b))
-  added = b.filter(word => not word.is_among(a))
+  respaced = respaced_words(first, second)
+  dropped = a.filter(word => not word.is_among(b) and not respaced.has(word.text))
+  added = b.filter(word => not word.is_among(a) and not respaced.has(word.text))
 
   // Looking alike isn't enough here, or "drop role" and "edit rule" would have a word in common.
   kept = a.filter(word => word.shares_stem(b))
-  if kept.is_empty() or are_respellings(join(dropped).text, join(added).text) { return none }
+  if kept.is_empty() { return none }
   if not (1 <= dropped.size <= max_swapped_words and 1 <= added.size <= max_swapped_words) {
     return none
   }
 
-  Swap { dropped: join(dropped), added: join(added), kept: join(kept) }
+  (from, to) = (join(dropped), join(added))
+  if from.is_plain_typo_of(to) or differ_by_spaces_and_typo(from, to) { return none }
+  Swap { dropped: from, added: to, kept: join(kept) }
+}
+
+// The words of either phrase that were joined or split, wherever they stand: "log", "in" and
+// "login" for "log in sso" and "sso login".
+fn respaced_words(first: Phrase, second: Phrase) -> Set<Text> {
+  (a, b) = (first.text.words().list(), second.text.words().list())
+  var found = Set<Text>()
+  for i, word in a {
+    for j, other in b {
+      if not one_begins_other(word, other) { continue }
+      (a_count, b_count) = matching_runs(a[i..], b[j..]) else continue
+      for part in a[i..i + a_count] + b[j..j + b_count] { found.add(part) }
+    }
+  }
+
+  found
+}
+
+// How many first words of each list spell the same. Failing that, an ending or a typo may differ,
+// as in "add on" and "addons".
+fn matching_runs(first: [Str], second: [Str]) -> (Size, Size)? {
+  var a = Text(first[0]), b = Text(second[0]), i = 1, j = 1
+  var nearest: (Size, Size)? = none
+  while one_begins_other(a, b) {
+    if a.size < b.size {
+      a.add(first.get(i) else break)
+      i += 1
+    } else {
+      b.add(second.get(j) else break)
+      j += 1
+    }
+
+    if a == b { return (i, j) }
+    if nearest is none and Keyword(a).is_among([Keyword(b)]) { nearest = (i, j) }
+  }
+
+  nearest
+}
+
+fn one_begins_other(first: Str, second: Str) -> Bool {
+  first.size != second.size and (first.starts_with(second) or second.starts_with(first))
 }
 
 fn join(keywords: [Keyword]) -> Phrase {
@@ -293,12 +375,17 @@ spec fn without_spaces(text: [u8]) -> [u8] { text.filter(byte => byte != ' ') }
 pub spec fn is_spelling_fix(first: Phrase, second: Phrase) -> Bool {
   (a, b) = (first.text.words().list(), second.text.words().list())
   without_spaces(first.text.bytes) == without_spaces(second.text.bytes)
+    or differ_by_spaces_and_typo(first, second)
     or (a.size == b.size
       and every at in 0..a.size { a[at] == b[at] or words.differ_by_typo(a[at], b[at]) })
     or (a.size == b.size and any at in 0..a.size {
       words.differ_by_letter_in_three(a[at], b[at])
         and every other in 0..a.size { other == at or a[other] == b[other] }
     })
+}
+
+spec fn is_new(word: Keyword, others: [Keyword], respaced: Set<Text>) -> Bool {
+  not word.is_among(others) and not respaced.has(word.text)
 }
 
 pub spec fn has_same_subject(first: [Keyword], second: [Keyword]) -> Bool {

@@ -50,6 +50,30 @@ test "a verb that doubles a letter is the same word, and \"settings\" is no verb
   expect swapped("remove setting", "delete settings") == "remove = delete"
 }
 
+test "with spaces, only what's a typo in its own words is a spelling fix" {
+  (first, second) = each(
+    ("delete a user", "delete user"),
+    ("plan a set up", "plan b setup"),
+    ("sso set up", "ssl setup"),
+    ("set up gui", "setup ui"),
+    ("oauth 1 flow", "oauth2 flow"),
+    ("web hook import", "webhook export"),
+    ("time zone", "timeline"),
+    ("web hok urll", "webhook url"),
+  )
+  expect relate(first, second) != :respelling and relate(second, first) != :respelling
+}
+
+test "joined words make no swap with an ending or a typo either" {
+  expect swapped("add on pricing", "pricing for addons") is none
+  expect swapped(each("web hok url", "wbe hook url"), "url webhook") is none
+}
+
+test "but a word that merely begins another does" {
+  expect swapped("delete repo", "delete repository") == "repo = repository"
+  expect swapped("team roles", "teammate roles") == "team = teammate"
+}
+
 test "a swap has just the words that were replaced" {
   expect swapped("remove a user", "delete users") == "remove = delete"
   expect swapped("enable 2fa", "enable two-factor") == "2fa = two factor"

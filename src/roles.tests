@@ -97,6 +97,7 @@ test "and a typo in a finished phrase is still one if it's mended by keys" {
 test "a small slip makes nothing misspelled that's half-typed" {
   expect roles("api ky, api k, api ke, api key") == "half_typed half_typed half_typed failed"
   expect roles("api ke, api key") == "half_typed failed"
+  expect roles("webhoo, web hook") == "half_typed failed"
   expect roles("sso set, ssl setup") == "failed failed"
 }
 

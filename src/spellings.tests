@@ -154,6 +154,7 @@ test "words that are joined or split are no part of a synonym, wherever they sta
       "{first} tax rate plan, tax rate plan {second}",
     ]
     expect rows(:synonyms, moved.flat_map(script => times(3, "{script}, >Help"))) == []
+    if meant == "add on" { continue }  // "add" is at odds with "remove", which changes the subject.
     expect rows(:synonyms, times(3, "remove {first} {subject}, erase {subject} {second}, >Help"))
       == ["3 | remove | erase | remove {first} {subject} | /help"]
   }

@@ -168,6 +168,10 @@ pub fn differ_by_letter_in_three(first: Str, second: Str) -> Bool {
   max(a.size, b.size) == 3 and is_within_edits(a, b, 1) and have_same_digits(a, b)
 }
 
+pub fn is_within_an_edit(first: Str, second: Str) -> Bool {
+  is_within_edits(letters(first), letters(second), 1)
+}
+
 fn have_same_digits(first: [Char], second: [Char]) -> Bool {
   first.filter(c => c.is_digit()) == second.filter(c => c.is_digit())
 }
