@@ -218,6 +218,8 @@ fn reported(visits: [Text]) -> List<Text> {
 
 fn five(script: Str) -> List<Text> { scripts.times(5, script) }
 
+fn types(text: Str) -> Text { starts(text).join(", ") }
+
 const click = ">Managing members"
 
 const remove_to_delete: Text =
@@ -275,6 +277,17 @@ test "a word that's typed in front, with no space yet, is half-typed" {
       "5 answered, 25 half-typed, 0 unknown, 0 repeated, 0 misspelled, 5 failed",
       "detours: 5 | user | /managing-members | delete user (5)",
     ]
+}
+
+test "even if only the space is missing, unless it was left out on the way from left to right" {
+  in_front = "duser, deuser, deluser, deleuser, deletuser, deleteuser"
+  expect reported(five("{types("user")}, {in_front}, delete user, >Members")) == [
+    "55 searches in 5 quests, from 5 visits",
+    "5 answered, 45 half-typed, 0 unknown, 0 repeated, 0 misspelled, 5 failed",
+    "detours: 5 | user | /members | delete user (5)",
+  ]
+  expect reported(five("{types("deleteuser")}, delete user, >Members"))[2..]
+    == ["spellings: 5 | deleteuser | delete user"]
 }
 
 test "so is a middle word that's being replaced" {
@@ -534,8 +547,6 @@ test "a word that merely begins like an opposite can still be a synonym" {
 }
 
 // ## Small slips
-
-fn types(text: Str) -> Text { starts(text).join(", ") }
 
 test "a wrong letter in a three-letter word is a spelling fix" {
   visits = five("{types("api ket")}, api ke, api key, >Keys") + ["rotate ket, rotate key, >Keys"]
