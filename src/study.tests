@@ -419,13 +419,31 @@ test "the keystrokes of an edit change no finding, wherever in the phrase it's m
 ) {
   if revision.dropped == revision.added { return }
 
-  // A missing space alone is a spelling fix, even if the space was the next key.
-  lacks_space = revision.phrase(revision.added.text)
   in_place = revision.findings(revision.in_place())
-    .filter(row => not row.starts_with("spellings: 5 | {lacks_space} | "))
   expect in_place == revision.findings([revision.first(), revision.second()])
   expect in_place.filter(row => row.starts_with("synonyms"))
     == revision.findings(revision.afresh()).filter(row => row.starts_with("synonyms"))
+}
+
+type Stride = Int where 1 <= it <= 3
+
+// What a site sends if it searches at every few keys, and at the last.
+fn sampled(boxes: [Text], stride: Stride) -> Text {
+  boxes.reversed().chunks(stride).map(chunk => chunk[0]).reversed().join(", ")
+}
+
+test "a missing space is a typo just if the phrase was typed from left to right" (
+  before: Words,
+  added: Word,
+  after: Word,
+  stride: Stride,
+) {
+  front = before.map(word => "{word.text} ").join("")
+  (joined, meant) = ("{front}{added.text}{after.text}", "{front}{added.text} {after.text}")
+  in_front = starts(added.text).map(start => "{front}{start}{after.text}")
+  expect reported(five("{sampled(in_front, stride)}, {meant}, >Help"))[2..] == []
+  expect reported(five("{sampled(starts(joined), stride)}, {meant}, >Help"))[2..]
+    == ["spellings: 5 | {joined} | {meant}"]
 }
 
 // A reader who changes only the letters that differ, so that an edit may be inside a word.
