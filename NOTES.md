@@ -1,10 +1,6 @@
 # Notes
 
 ## Open questions
-- **Is a missing space always a spelling fix?** Not when the reader erases it and then the word
-  before it, as in "remove user", "removeuser", "removuser". That would break rules 1 and 7, so it's
-  half-typed. On the way back, "deleteuser" and then "delete user" is listed as a spelling fix, even
-  if the space was just the next key. Should that be half-typed too?
 - **Should more searches count as half-typed?** These can fail, since each looks like some finished
   search: giving up at "del user" with no "delete user" in the visit, "download invo" if nobody
   finishes that phrase (though a title has "invoices"), "kic" if it's erased for "delete user", and
@@ -60,6 +56,9 @@
   if the next erases more of it. So is one that's between two keys in the same place, as "emove
   user" is between "remove user" and "move user", unless the first key typed and the second erased.
   A repeat of the search is skipped, but no gap or long silence may come between the three.
+- It's also half-typed if it lacks only one space of a later search, and the search just before it,
+  with no gap or long silence between, had a start of the word before that space: "deleteuser"
+  after "deletuser". After "deleteuse" or "user", it's a spelling fix.
 - It's also half-typed if it's one slip from the start of a longer search in its visit, and the
   reader erased just back to the slip, as in "dw", "d", "delete". If that erases all of a word, the
   word must be a single key.

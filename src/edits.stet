@@ -9,6 +9,7 @@ pub fn is_mid_edit(visit: [Search], at: Size) -> Bool {
   if search.answer() is not none { return visit.any(other => cuts_word_short(search, other)) }
 
   if visit.any(other => abridges(search.phrase, other)) or is_erased_slip(visit, at) { return true }
+  if awaits_space(visit, at) { return true }
 
   (before, after) = neighbors(visit, at) else return false
   is_between_words(before, search.phrase, after)
@@ -44,6 +45,17 @@ fn end_of_erasing(visit: [Search], at: Size) -> read Search {
   visit[end]
 }
 
+// As "deleteuser" does after "deletuser". Its word was typed in front, so the space comes last.
+fn awaits_space(visit: [Search], at: Size) -> Bool {
+  phrase = visit[at].phrase
+  before = visit[previous(visit, at) else return false]
+  visit[at..].any(
+    later => later.any_form(
+      whole => before.any_form(step => step.is_step_toward_space(phrase, whole))
+    )
+  )
+}
+
 // As "user" is between "r user" and "d user".
 fn is_between_words(before: Search, phrase: Phrase, after: Search) -> Bool {
   before.any_form(whole => phrase.is_suffix_of(whole))
@@ -76,8 +88,14 @@ fn is_between_keys(before: Phrase, phrase: Phrase, after: Phrase) -> Bool {
 // between.
 fn neighbors(visit: [Search], at: Size) -> (read Search, read Search)? {
   phrase = visit[at].phrase
-  first = try visit[..at].find_last_where(other => other.phrase != phrase)
+  first = try previous(visit, at)
   last = at + (try visit[at..].find_where(other => other.phrase != phrase))
-  if visit[first..last].any(other => other.is_interrupted()) { return none }
+  if visit[at..last].any(other => other.is_interrupted()) { return none }
   (visit[first], visit[last])
+}
+
+// Where the first of those is.
+fn previous(visit: [Search], at: Size) -> Size? {
+  first = try visit[..at].find_last_where(other => other.phrase != visit[at].phrase)
+  if visit[first..at].any(other => other.is_interrupted()) { none } else { first }
 }

@@ -47,6 +47,16 @@ pub fn Phrase.lacks_space_of(self, other: Phrase) -> Bool {
   other.text[common..].strip_prefix(" ") == @text[common..]
 }
 
+// Whether `other` lacks only the space after a word of `whole`, and this has just a start of that
+// word. So "deletuser" comes before "deleteuser" on the way to "delete user".
+pub fn Phrase.is_step_toward_space(self, other: Phrase, whole: Phrase) -> Bool {
+  if not other.lacks_space_of(whole) { return false }
+  front = other.text.common_prefix(whole.text)
+  typed = (@text.strip_suffix(other.text[front.size..]) else return false).trim_end()
+  rest = front.strip_prefix(typed) else return false
+  typed != "" and rest != "" and not rest.has(' ')
+}
+
 // What was erased and what was typed, if `other` came of editing this in one place.
 pub data Edit { erased: Str, typed: Str }
 

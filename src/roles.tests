@@ -75,6 +75,14 @@ test "a space that's erased on the way to the word before it is no spelling fix"
   expect roles("web hook, webhook, >Help, we hook") == "misspelled answered half_typed"
 }
 
+test "a missing space is half-typed only straight after a step in typing the word before it" {
+  expect roles("deluser, deleteuser, deleteuser, ..., delete user")
+    == "half_typed half_typed half_typed failed"
+  step = each("user", "delete user", "deletuser, ...", "deletuser, ?")
+  expect roles("{step}, deleteuser, delete user").ends_with(" misspelled failed")
+  expect roles("bu delete user, bulk deleteuser, bulk delete user").ends_with(" misspelled failed")
+}
+
 test "a search between two keys is half-typed only if both were in the same place" {
   expect roles("import csv, mport csv, port csv") == "failed half_typed failed"
   expect roles("paswor, pasword, password") == "half_typed misspelled failed"
