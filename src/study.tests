@@ -598,3 +598,31 @@ test "words that were only joined make no synonym, though they moved" {
   visits = five("log in sso, sso login, >SSO") + ["log in error, error login, >SSO"]
   expect reported(visits)[2..] == ["detours: 5 | log in sso | /sso | sso login (5)"]
 }
+
+// ## Clicking before the search is finished
+
+// Nine visits show that the phrase goes on. Five come back from a click at its start, and move on.
+fn after_early_click(whole: Str, start: Str, title: Str, next: Str, page: Str) -> List<Text> {
+  reported(
+    scripts.times(9, "{types(whole)}, >{whole}")
+      + five("{types(start)}, >{title}, <, {types(next)}, >{page}")
+  )
+}
+
+test "a title isn't said to have hidden the answer to the reader's next subject" {
+  expect after_early_click("webhooks", "webh", "Web basics", "pricing", "Pricing") == [
+    "127 searches in 19 quests, from 14 visits",
+    "14 answered, 113 half-typed, 0 unknown, 0 repeated, 0 misspelled, 0 failed",
+    "titles: 5 of 5 | Web basics | /web-basics",
+  ]
+}
+
+test "it is if they went on to a rewording of what they had begun" {
+  expect after_early_click("webhooks", "webh", "Web basics", "create webhook", "Webhooks") == [
+    "162 searches in 14 quests, from 14 visits",
+    "14 answered, 148 half-typed, 0 unknown, 0 repeated, 0 misspelled, 0 failed",
+    "titles: 5 of 5 | Web basics | /web-basics | /webhooks (5)",
+  ]
+  expect after_early_click("api key", "api k", "Key concepts", "api token", "Tokens")[2..]
+    == ["titles: 5 of 5 | Key concepts | /key-concepts | /tokens (5)"]
+}
