@@ -27,3 +27,35 @@ test "rare and half-typed searches count against a title, but aren't shown" {
   visits = times(3, "ta, >Tags, <, tax") + times(1, "tag for ann, >Tags, <")
   expect rows(:titles, visits) == ["4 of 4 | Tags | /tags"]
 }
+
+// No word of one subject begins as a word of another does, and a subject's first word is in each of
+// its phrases.
+table Need  | text: Str         | subject: Str {
+  webhooks  | "webhooks"        | "webhooks"
+  retries   | "webhook retries" | "webhooks"
+  api_key   | "api key"         | "api"
+  api_token | "api token"       | "api"
+  pricing   | "pricing"         | "pricing"
+  cafe      | "éclair menu"     | "éclair"
+}
+
+type Keys = Int where 1 <= it <= 15
+
+fn typing(text: Str, keys: Int) -> Text {
+  letters = text.char_list()
+  List
+    .filled_by(min(keys, letters.size), last => letters[..=last].map(c => "{c}").join(""))
+    .join(", ")
+}
+
+test "wherever a reader clicks and comes back, they wanted the next page just if it's on that subject" (
+  first: Need,
+  keys: Keys,
+  second: Need,
+) {
+  // The search after the silence shows that the first one was half-typed.
+  script =
+    "{typing(first.text, keys)}, >Lure, <, {typing(second.text, 99)}, >Goal, ..., {first.text}x"
+  wanted = if first.subject == second.subject { " | /goal (3)" } else { "" }
+  expect rows(:titles, times(3, script)) == ["3 of 3 | Lure | /lure{wanted}"]
+}
