@@ -15,9 +15,6 @@
   can yield a synonym. Following the chain would lose one that rule 7 asks for, where "remove"
   becomes "revove" and then "revoke". "pasw" also fails if the reader stops at "passw", or erases
   back to "pas" and then stops at "passwo".
-- **Should a half-typed search with a click have its own quest?** Today it joins the next finished
-  search, on any subject. So if readers come back from a page that "sso" found, look up "pricing",
-  and later type "sso azure", that page's title is listed with /pricing under "wanted".
 
 ## Rules that must always hold
 1. A half-typed word never counts as a failed search, wherever in the phrase the reader is typing.
@@ -83,6 +80,10 @@
   its ending, as "locked" and "unlock" do. That's never a typo, even "duplicate" and "deduplicate".
 - A quest ends at an answer, a change of subject, a gap, or a silence of over five minutes. The
   search just before a gap may be unfinished, so it never changes the subject.
+- A quest also ends after a half-typed search with a click, unless that's on the way to the next
+  finished search, or that one would be a spelling fix or a rewording of it. So it ends if there is
+  no such search, unless a gap hides it. The unfinished word matches any word that it begins. That's
+  the last word, or one that another search shows to be cut short, as in "del user".
 - A search's answer is the last page that the reader stayed on. A phrase that's answered anywhere in
   a visit doesn't fail in it, and nor does one that a gap follows anywhere.
 

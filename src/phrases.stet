@@ -207,6 +207,22 @@ fn last_common_break(first: [Str], second: [Str], limit: Size) -> Size {
   found
 }
 
+// Whether this half-typed phrase is on the way to `next`, or `next` would be a spelling fix or a
+// rewording of it. Its unfinished word ends at `cursor`, and matches any word that it begins.
+pub fn Phrase.may_lead_to(self, next: Phrase, cursor: Size) -> Bool {
+  is_on_the_way = next.text.replace(" ", "").starts_with(@text.replace(" ", ""))
+    or @is_mistyped_prefix_of(next)
+    or @omission_from(next) is not none
+  if is_on_the_way or relation(self, next) is not :new_subject { return true }
+
+  (front, back) = (@text[..cursor], @text[cursor..])
+  begun = front.words().last() else return false
+  next.text.words().any(
+    word => word.strip_prefix(begun) is some(rest)
+      and relation(Phrase("{front}{rest} {back}"), next) is not :new_subject
+  )
+}
+
 fn are_respellings(first: Str, second: Str) -> Bool {
   if are_same_without_spaces(first, second) { return true }
   a = first.words().list()

@@ -175,6 +175,7 @@ test "any two texts can be compared, and are safe to print" (first: Text, second
   _ = (swap_between(a, b), a.is_mistyped_prefix_of(b), a.omission_from(b), a.trails_off())
   _ = (a.lacks_key_of(b), a.is_slip_toward(b, Phrase(first.common_prefix(second))))
   _ = a.is_step_toward_space(Phrase(second.replace(" ", "")), b)
+  _ = (a.may_lead_to(b, a.text.size), a.may_lead_to(b, a.text.common_prefix(b.text).size))
   expect a.completed_from(b).text.starts_with(a.text)
   expect not a.text.char_list().any(c => c.is_unsafe_to_print())
 }

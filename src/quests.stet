@@ -62,7 +62,7 @@ pub fn divide(steps: [Step]) -> List<Quest> {
     invariant quests.flat_map(quest => quest.steps) == steps[..start]
     invariant every at in start..min(end, steps.size) { keeps_subject(steps[start..at], steps[at]) }
 
-    if end == steps.size or not continues(steps[start..end], steps[end..]) {
+    if end == steps.size or not continues(steps[start..end], steps[end..], steps) {
       quests.push(Quest { steps: steps[start..end] })
       start = end
     }
@@ -71,10 +71,14 @@ pub fn divide(steps: [Step]) -> List<Quest> {
   quests
 }
 
-fn continues(quest: [Step], rest: [Step]) -> Bool {
-  next = rest[0]
-  latest = quest[quest.size - 1].search
-  if latest.answer() is not none or latest.is_interrupted() { return false }
+fn continues(quest: [Step], rest: [Step], visit: [Step]) -> Bool {
+  (latest, next) = (quest[quest.size - 1], rest[0])
+  if latest.search.answer() is not none or latest.search.is_interrupted() { return false }
+
+  // A click shows that a search had a subject, even if it was half-typed.
+  if latest.role is :half_typed and not latest.search.returned_from.is_empty() {
+    if not leads_on(latest, rest, visit) and not runs_into_gap(rest) { return false }
+  }
 
   // The subject is the latest phrase that the reader finished. Erasing it doesn't change it.
   finished = quest.last_where(step => step.role is not :half_typed) else return true
@@ -83,6 +87,23 @@ fn continues(quest: [Step], rest: [Step]) -> Bool {
 
   aim = next.aim else return true
   phrases.relation(subject, aim) is not :new_subject or runs_into_gap(rest)
+}
+
+// Whether a half-typed search leads to the next finished one, or to what that's a typo of.
+fn leads_on(step: Step, rest: [Step], visit: [Step]) -> Bool {
+  aim = step.aim else return false
+  finished = rest.first_where(later => later.role is not :half_typed) else return false
+  phrase = step.search.phrase
+  cursor = end_of_unfinished_word(phrase, visit)
+  phrase.may_lead_to(aim, cursor)
+    or finished.search.any_form(typed => typed != aim and phrase.may_lead_to(typed, cursor))
+}
+
+// That's the last word, unless another search shows one to be cut short, as in "del user".
+fn end_of_unfinished_word(phrase: Phrase, visit: [Step]) -> Size {
+  whole = visit.first_where(other => phrase.omission_from(other.search.phrase) == :part_of_word)
+    else return phrase.text.size
+  phrase.text.common_prefix(whole.search.phrase.text).size
 }
 
 // The keys that were lost may have made a rewording of what looks like a new subject.

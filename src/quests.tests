@@ -35,4 +35,37 @@ test "and so do those in the middle of a phrase" {
     == "import csv, imp csv, i csv | csv, e csv, export csv"
 }
 
+// The search after the silence makes the first one half-typed.
+fn goes_on(clicked: Str, next: Str, whole: Str) -> Bool {
+  not quests("{clicked}, >Lure, <, {next}, ..., {whole}").starts_with("{clicked} | ")
+}
+
+test goes_on {
+  "webh", "webho, webhooks", "webhooks"              => true
+  "web ho", "webhooks", "web hooks"                  => true
+  "pasw", "password reset", "password"               => true
+  "wbe", "wbehooks, webhooks", "webhooks"            => true
+  "pasword res", "password reset", "pasword rest"    => true
+  "how do i", "how do i pay", "faq"                  => true
+  "deluser", "delete user", "faq"                    => true
+  "exp csv", "export pdf", "export csv"              => true
+  "expcsv", "export pdf", "export csv"               => true
+  "how do i", "pricing", "faq"                       => false
+  "webh", "webho, w, p, pricing", "webhooks"         => false
+  "webh", "webho", "webhooks"                        => false
+  "car ren", "carrier rates", "car rental"           => false
+  "del admin", "administration", "delete admin"      => false
+  "import con", "export contacts", "import contacts" => false
+}
+
+test "a click on a half-typed search ends no quest if what came next was lost" {
+  expect quests("webh, >Lure, <, p, ?, webhooks") == "webh, p | webhooks"
+}
+
+test "the quest before such a click ends where it would have anyway" {
+  expect quests("dark mode, dark th, >Lure, <, tax, ..., dark theme")
+    == "dark mode | dark th | tax | dark theme"
+  expect quests("dark mode, dark mo, >Lure, <, tax") == "dark mode, dark mo | tax"
+}
+
 test "a visit with no searches has no quests" { expect quests(">Tax, <") == "" }
