@@ -180,31 +180,29 @@ fn differ_in_short_word(first: Phrase, second: Phrase) -> Bool {
 // As "web hok url" and "webhook url" do. The edit has to be a typo in the words around it, which
 // rules out "delete a user" and "delete user", and "plan a" and "plan b".
 fn differ_by_spaces_and_typo(first: Phrase, second: Phrase) -> Bool {
-  (a, b) = (first.text.replace(" ", ""), second.text.replace(" ", ""))
-  if not words.is_within_an_edit(a, b) { return false }
-
-  (a_words, b_words) = (first.text.words().list(), second.text.words().list())
-  start = last_common_break(a_words, b_words, a.common_prefix(b).size)
-  ending = a[start..].common_suffix(b[start..])
-  kept = last_common_break(a_words.reversed(), b_words.reversed(), ending.size)
-  words.differ_by_typo(a[start..a.size - kept], b[start..b.size - kept])
+  (a, b) = without_common_words(words.letters(first.text), words.letters(second.text))
+  (a_middle, b_middle) = without_common_words(a.reversed(), b.reversed())
+  words.differ_by_one_typo(a_middle.filter(c => c != ' '), b_middle.filter(c => c != ' '))
 }
 
-// The most bytes, up to `limit`, that make whole words at the start of both lists.
-fn last_common_break(first: [Str], second: [Str], limit: Size) -> Size {
-  var a = 0, b = 0, i = 0, j = 0, found = 0
-  while max(a, b) <= limit {
-    if a == b { found = a }
-    if a <= b {
-      a += (first.get(i) else break).size
+// What's left of each after the whole words that both begin with, however those are spaced.
+fn without_common_words(first: [Char], second: [Char]) -> (List<Char>, List<Char>) {
+  var i = 0, j = 0, a_start = 0, b_start = 0
+  loop {
+    decreases first.size + second.size - i - j
+
+    (a, b) = (first.get(i), second.get(j))
+    if (a else ' ') == ' ' and (b else ' ') == ' ' { (a_start, b_start) = (i, j) }
+    if a == ' ' {
       i += 1
-    } else {
-      b += (second.get(j) else break).size
+    } else if b == ' ' {
       j += 1
+    } else if a == b and a is not none {
+      (i, j) = (i + 1, j + 1)
+    } else {
+      return (first[a_start..], second[b_start..])
     }
   }
-
-  found
 }
 
 // Whether this half-typed phrase is on the way to `next`, or `next` would be a spelling fix or a
@@ -368,9 +366,13 @@ fn respaced_words(first: Phrase, second: Phrase) -> Set<Text> {
 // How many first words of each list spell the same. Failing that, an ending or a typo may differ,
 // as in "add on" and "addons".
 fn matching_runs(first: [Str], second: [Str]) -> (Size, Size)? {
+  claim if result is some((i, j)) { i <= first.size and j <= second.size }
+
   var a = Text(first[0]), b = Text(second[0]), i = 1, j = 1
   var nearest: (Size, Size)? = none
   while one_begins_other(a, b) {
+    decreases first.size + second.size - i - j
+
     if a.size < b.size {
       a.add(first.get(i) else break)
       i += 1

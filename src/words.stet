@@ -151,14 +151,20 @@ pub fn Keyword.resembles(self, other: Keyword) -> Bool {
 // Whether two texts are equal but for a slip of the fingers. One letter is all that tells "sso"
 // from "ssl", and a long word's first letters are all that tell "encrypt" from "decrypt".
 pub fn differ_by_typo(first: Str, second: Str) -> Bool {
-  a = letters(first)
-  b = letters(second)
+  is_typo_within(letters(first), letters(second), 2) and not are_opposites(first, second)
+}
+
+// The same, but with only one edit, however long the texts are.
+pub fn differ_by_one_typo(first: [Char], second: [Char]) -> Bool {
+  is_typo_within(first, second, 1)
+}
+
+fn is_typo_within(a: [Char], b: [Char], most_edits: Int) -> Bool {
   longest = max(a.size, b.size)
   allowed = if longest >= 8 and a.first() == b.first() { 2 } else if longest >= 4 { 1 } else { 0 }
   is_jumbled = longest == 3 and a.sorted() == b.sorted()
-  is_within_edits(a, b, if is_jumbled { 1 } else { allowed })
+  is_within_edits(a, b, if is_jumbled { 1 } else { min(allowed, most_edits) })
     and have_same_digits(a, b)
-    and not are_opposites(first, second)
 }
 
 // Whether one letter is wrong or missing in a word of three, as in "ket" or "ky". It takes the rest
@@ -166,10 +172,6 @@ pub fn differ_by_typo(first: Str, second: Str) -> Bool {
 pub fn differ_by_letter_in_three(first: Str, second: Str) -> Bool {
   (a, b) = (letters(first), letters(second))
   max(a.size, b.size) == 3 and is_within_edits(a, b, 1) and have_same_digits(a, b)
-}
-
-pub fn is_within_an_edit(first: Str, second: Str) -> Bool {
-  is_within_edits(letters(first), letters(second), 1)
 }
 
 fn have_same_digits(first: [Char], second: [Char]) -> Bool {
@@ -183,7 +185,7 @@ pub fn is_slipped_start(typed: Str, whole: Str) -> Bool {
 }
 
 // `char_list` grows its list as it goes, which took a fifth of a report's time on long phrases.
-fn letters(word: Str) -> List<Char> {
+pub fn letters(word: Str) -> List<Char> {
   var found = List<Char>()
   found.reserve(word.size)
   for c in word.chars { found.push(c) }
