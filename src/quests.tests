@@ -25,6 +25,10 @@ test "a search that a gap cut off isn't known to change the subject" {
   expect quests("tax id, ?, dark mode, tax id, tax rate") == "tax id | dark mode | tax id, tax rate"
 }
 
+test "a gap after a long silence doesn't carry a quest past a change of subject" {
+  expect quests("dark mode, tax, ..., tax, ?, vat") == "dark mode | tax | tax | vat"
+}
+
 test "keystrokes go with the phrase that they type or erase" {
   expect quests("bi, bill, bil, b, v, va, vat") == "bi, bill, bil, b | v, va, vat"
   expect quests("remove user, , d, del, delete user") == "remove user, , d, del, delete user"

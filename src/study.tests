@@ -204,6 +204,14 @@ test "a gap takes nothing from the quests that follow it" (attempts: Attempts, l
   for finding in findings_of(after) { expect findings.has(finding) }
 }
 
+test "a gap earlier in the visit doesn't join two subjects" {
+  expect reported(five("tax id, ?, dark mode, tax id, tax rate, >Tax")) == [
+    "20 searches in 15 quests, from 5 visits",
+    "5 answered, 0 half-typed, 10 unknown, 0 repeated, 0 misspelled, 5 failed",
+    "unanswered: 5 | dark | dark mode (5) | /tax (5)",
+  ]
+}
+
 // ## Editing a word in place
 
 // The summary, and then every report's rows, at the default minimum of five visits.
