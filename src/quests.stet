@@ -7,8 +7,12 @@ import ./searches { Search }
 pub type Quest { pub readonly steps: List<Step> } where steps.size > 0
   // A quest never goes on past an answer, a gap or a long silence.
   claim every at in 0..@steps.size - 1 { may_go_on(@steps[at].search) }
-  // Nor past a change of subject, from one finished search to the next.
-  claim every at in 0..@steps.size { keeps_subject(@steps[..at], @steps[at]) }
+  // Nor past a change of subject, from one finished search to the next, unless a gap ends the quest
+  // before any search is known to be finished.
+  claim every at in 0..@steps.size {
+    keeps_subject(@steps[..at], @steps[at])
+      or (@steps[@steps.size - 1].search.is_cut_off and may_be_unfinished(@steps[at..]))
+  }
 
 spec fn may_go_on(search: Search) -> Bool {
   search.stayed_on.is_empty() and not search.is_cut_off and not search.has_pause
@@ -16,12 +20,23 @@ spec fn may_go_on(search: Search) -> Bool {
 
 spec fn keeps_subject(earlier: [Step], next: Step) -> Bool {
   latest = earlier.last_where(step => step.role is not :half_typed) else return true
-  if next.role is :half_typed | :unknown { return true }
+  if next.role is :half_typed { return true }
   if latest.aim is some(subject) and next.aim is some(aim) {
     phrases.relation(subject, aim) is not :new_subject
   } else {
     true
   }
+}
+
+spec fn may_be_unfinished(steps: [Step]) -> Bool {
+  every step in steps { step.role is :half_typed | :unknown }
+}
+
+// The quest that takes in the first of these goes on to a gap, with no search known to be finished.
+spec fn reaches_gap(steps: [Step]) -> Bool {
+  first = steps.first() else return false
+  first.role is :half_typed | :unknown
+    and (first.search.is_cut_off or (may_go_on(first.search) and reaches_gap(steps[1..])))
 }
 
 pub fn Quest.last_search(self) -> read Search { @steps[@steps.size - 1].search }
@@ -60,7 +75,10 @@ pub fn divide(steps: [Step]) -> List<Quest> {
   var quests = List<Quest>(), start = 0
   for end in 1..steps.size + 1 {
     invariant quests.flat_map(quest => quest.steps) == steps[..start]
-    invariant every at in start..min(end, steps.size) { keeps_subject(steps[start..at], steps[at]) }
+    invariant every at in start..min(end, steps.size) {
+      keeps_subject(steps[start..at], steps[at])
+        or (reaches_gap(steps[end - 1..]) and may_be_unfinished(steps[at..end]))
+    }
 
     if end == steps.size or not continues(steps[start..end], steps[end..], steps) {
       quests.push(Quest { steps: steps[start..end] })
@@ -108,9 +126,11 @@ fn end_of_unfinished_word(phrase: Phrase, visit: [Step]) -> Size {
 
 // The keys that were lost may have made a rewording of what looks like a new subject.
 fn runs_into_gap(steps: [Step]) -> Bool {
-  claim if result { steps.size > 0 and steps[0].role is :half_typed | :unknown }
+  claim result == reaches_gap(steps)
 
-  for step in steps {
+  for at, step in steps {
+    invariant reaches_gap(steps) == reaches_gap(steps[at..])
+
     if step.role is not :half_typed | :unknown { return false }
     if step.search.is_cut_off { return true }
   }
