@@ -79,7 +79,8 @@
 - A changed word that gains or loses "un", "de" or "dis" at its front changes the subject, whatever
   its ending, as "locked" and "unlock" do. That's never a typo, even "duplicate" and "deduplicate".
 - A quest ends at an answer, a change of subject, a gap, or a silence of over five minutes. The
-  search just before a gap may be unfinished, so it never changes the subject.
+  search just before a gap may be unfinished, so it never changes the subject. A gap that doesn't
+  end the quest is no such excuse.
 - A quest also ends after a half-typed search with a click, unless that's on the way to the next
   finished search, or that one would be a spelling fix or a rewording of it. So it ends if there is
   no such search, unless a gap hides it. The unfinished word matches any word that it begins. That's

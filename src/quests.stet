@@ -133,6 +133,7 @@ fn runs_into_gap(steps: [Step]) -> Bool {
 
     if step.role is not :half_typed | :unknown { return false }
     if step.search.is_cut_off { return true }
+    if step.search.answer() is not none or step.search.has_pause { return false }
   }
 
   false
