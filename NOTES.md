@@ -1,20 +1,11 @@
 # Notes
 
 ## Open questions
-- **Should more searches count as half-typed?** These can fail, since each looks like some finished
-  search: giving up at "del user" with no "delete user" in the visit, "download invo" if nobody
-  finishes that phrase (though a title has "invoices"), "kic" if it's erased for "delete user", and
-  "rpi" if all of it is erased for "api". One that fails can also split a quest, and lose a synonym.
-  "pric" is quoted as it is if it led to "Pricing", since it looks like "bill" beside "Billing".
-- **Should fewer?** A whole word that's the start of a longer one can be hidden. "tax" never fails
-  if a title has "Taxes" and nothing shows that "tax" ends there. Nor does "add tag" if the reader
-  erases only the "g" to type "add task", where typing afresh could give a synonym. Rule 1 wins over
-  rule 7 there.
-- **Is it a spelling fix if it takes two tries, or is never finished?** Only a typo of the next
-  finished phrase is. So in "dolote user", "delote user", "delete user", the first one fails, and
-  can yield a synonym. Following the chain would lose one that rule 7 asks for, where "remove"
-  becomes "revove" and then "revoke". "pasw" also fails if the reader stops at "passw", or erases
-  back to "pas" and then stops at "passwo".
+- **Should a gap after a half-typed search with a click end its quest at the click?** Today it
+  doesn't, if no search is finished before the gap. The lost events may have led back to that page,
+  so rule 6 wins, and the return counts against no title.
+- **Is a one-letter word that's typed in front half-typed?** "add auser", between "add user" and
+  "add a user", is listed as a typo, since no search had a start of "a".
 
 ## Rules that must always hold
 1. A half-typed word never counts as a failed search, wherever in the phrase the reader is typing.
@@ -79,8 +70,8 @@
 - A changed word that gains or loses "un", "de" or "dis" at its front changes the subject, whatever
   its ending, as "locked" and "unlock" do. That's never a typo, even "duplicate" and "deduplicate".
 - A quest ends at an answer, a change of subject, a gap, or a silence of over five minutes. The
-  search just before a gap may be unfinished, so it never changes the subject. A gap that doesn't
-  end the quest is no such excuse.
+  search just before a gap may be unfinished, so it never changes the subject. Nor do the searches
+  that lead straight to it, if none is known to be finished.
 - A quest also ends after a half-typed search with a click, unless that's on the way to the next
   finished search, or that one would be a spelling fix or a rewording of it. So it ends if there is
   no such search, unless a gap hides it. The unfinished word matches any word that it begins. That's

@@ -90,6 +90,16 @@ report that runs out of memory loses its connection, and the server carries on.
   unless src/words.stet lists both, or one is the other with "un", "de" or "dis" in front.
 - One letter in a three-letter word looks like a slip, so "sso setup" and then "ssl setup" is taken
   for a spelling fix.
+- Some half-typed searches look finished, and can fail: giving up at "del user" with no "delete
+  user" in the visit, "download invo" if nobody finishes that phrase, "kic" if it's erased for
+  another word, and "pasw" if the reader stops at "passw". One that fails can split a quest, and lose
+  a synonym. "pric" is quoted as it is if it led to "Pricing", as "bill" is beside "Billing".
+- Some finished searches look half-typed, and are hidden. "tax" never fails if a title has "Taxes"
+  and nothing shows that "tax" ends there. Nor does "add tag" if the reader erases only the "g" to
+  type "add task", where typing afresh could give a synonym.
+- A typo that takes two tries can yield a synonym. In "dolote user", "delote user", "delete user",
+  the first one fails. So can a typo at the start of words that are also joined and moved, as in
+  "lgo in sso" and then "sso login".
 - A doubtful rewording, such as "bill" and then "invoice", makes no synonym. It's left for the writer
   to judge, under "went on to" in `unanswered`, or in `detours`.
 - The analysis assumes that the manual is in English.
@@ -106,21 +116,25 @@ together.
 Proved:
 - **Half-typed searches (1).** A search doesn't fail if it's the start of a longer one in its visit,
   or if it's judged to trail off, to be a fragment, or to be in the middle of an edit. Unless a long
-  silence comes between, nor does a typo or a mistyped start of the next finished search, or a
-  mistyped start of the very next that isn't a typo of all of it. Any other search does fail,
-  unless its phrase is answered, or followed by a gap, somewhere in that visit.
+  silence comes between, nor does a typo or a mistyped start of the next finished search, before or
+  after a small slip in that one was fixed, or a mistyped start of the very next that isn't a typo
+  of all of it. Any other search does fail, unless its phrase is answered, or followed by a gap,
+  somewhere in that visit.
 - **The reports (1 and 4).** Each row and each example counts at least the minimum of separate
   visits. Every one of those made the searches that it quotes, and none of those searches was judged
   half-typed. What's shown as a failed phrase or an unanswered question failed in each of them. A
   synonym's words and a cluster's topic come from such searches.
 - **Quests (2).** Each search is in exactly one, and the summary counts it once, in its own role. No
   quest goes on past an answer, a gap, a silence of over five minutes, or a judged change of subject
-  between one finished search and the next. A phrase that a gap follows isn't known to be finished.
+  between one finished search and the next, except that it may pass a change of subject if a gap
+  ends it before any search is known to be finished.
 - **Synonyms (3 and 5).** Each visit behind a suggestion went from the failed phrase to the page
   within one quest, by a search that made just that swap. The two phrases share a stem, keep at
   least half of the shorter one, and if both have verbs of their own, each of those can mean one of
-  the other's. They don't differ only by spaces, or only by typos, and no swapped word is a typo of
-  one in the other phrase.
+  the other's. No changed word is judged the opposite of another. The phrases don't differ only by
+  spaces, only by typos, only by a letter in a three-letter word, or by what's judged to be spaces
+  and one typo. No swapped word is a typo of one in the other phrase, or was found to be joined or
+  split.
 - **Repeats and gaps (6).** Recording an event that's already saved changes nothing, and a new one
   disturbs no other. A search that's followed by a gap has no answer and doesn't fail. Its quest
   gives no synonym, detour, unanswered question or misleading title.
@@ -129,8 +143,11 @@ Checked on every write: a saved event is never rewritten.
 
 The proofs stop here, and these are only tested:
 - The judgments about text: how it's normalized and completed from a title, what's a typo, a stem, a
-  filler or a verb, which phrases are fragments, and which trail off, are mistyped starts or are in
-  the middle of an edit. So it isn't proved that two phrases on different subjects are judged so.
+  filler, a verb or an opposite, which words were joined or split, which phrases differ by spaces
+  and one typo, which are fragments, and which trail off, are mistyped starts or are in the middle
+  of an edit. So it isn't proved that two phrases on different subjects are judged so.
+- That a half-typed search with a click ends its quest unless it leads to the next finished one, and
+  so that a title's "wanted" page is on its readers' subject.
 - That a finding which should be reported is, and the further conditions on each report, such as
   that other visits bear a synonym out. Empty reports would satisfy the proofs.
 - That a listed spelling fix pairs the right two phrases, the pages under "went on to", the totals
