@@ -151,7 +151,25 @@ pub fn Keyword.resembles(self, other: Keyword) -> Bool {
 // Whether two texts are equal but for a slip of the fingers. One letter is all that tells "sso"
 // from "ssl", and a long word's first letters are all that tell "encrypt" from "decrypt".
 pub fn differ_by_typo(first: Str, second: Str) -> Bool {
-  is_typo_within(letters(first), letters(second), 2) and not are_opposites(first, second)
+  may_be_within_two_edits(first, second)
+    and is_typo_within(letters(first), letters(second), 2)
+    and not are_opposites(first, second)
+}
+
+// Every word of a phrase is compared with every word of the next, and this rules out most pairs
+// cheaply. An edit brings in at most one letter, and takes out at most one.
+fn may_be_within_two_edits(first: Str, second: Str) -> Bool {
+  (letter_bits(first) ^ letter_bits(second)).count_ones() <= 4
+}
+
+// A bit for each of the letters from a to z that the word has.
+fn letter_bits(word: Str) -> u32 {
+  var bits: u32 = 0
+  for byte in word.bytes {
+    if byte is 'a'..='z' { bits |= u32(1) << (byte - 'a') }
+  }
+
+  bits
 }
 
 // The same, but with only one edit, however long the texts are.

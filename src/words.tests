@@ -63,3 +63,18 @@ test "the search for edits agrees with the textbook table" (
     expect is_within_edits(a, b, edits) == (distance(a, b) <= edits)
   }
 }
+
+test "the cheap check lets any two edits through" (word: Text, edits: [(Size, Bool, Text); 2]) {
+  var edited = word.char_list()
+  for (place, drops, added) in edits {
+    at = place % (edited.size + 1)
+    if drops and at < edited.size { _ = edited.remove(at) }
+    if added.chars.first() is some(c) { edited.insert(at, c) }
+  }
+
+  expect may_be_within_two_edits(word, edited.map(c => "{c}").join(""))
+}
+
+test "even if each brings in a new letter for one that's gone" {
+  expect differ_by_typo("keyboard", "kxybozrd")
+}
