@@ -215,10 +215,18 @@ pub fn Phrase.may_lead_to(self, next: Phrase, cursor: Size) -> Bool {
 
   (front, back) = (@text[..cursor], @text[cursor..])
   begun = front.words().last() else return false
-  next.text.words().any(
-    word => word.strip_prefix(begun) is some(rest)
-      and relation(Phrase("{front}{rest} {back}"), next) is not :new_subject
-  )
+
+  // Long phrases are slow to compare, and one new noun does as well as another. So this tries one
+  // word of each kind, from the last, which is the one that a spelling fix would have.
+  var kinds = Set<(Bool, Text?)>()
+  for word in reverse next.text.words().list() {
+    rest = word.strip_prefix(begun) else continue
+    adds_nothing = words.is_filler(word) or @text.words().has(word)
+    if not kinds.add((adds_nothing, Keyword(word).verb)) { continue }
+    if relation(Phrase("{front}{rest} {back}"), next) is not :new_subject { return true }
+  }
+
+  false
 }
 
 fn are_respellings(first: Str, second: Str) -> Bool {

@@ -169,6 +169,32 @@ test "a word that's whole is left as it is" {
   expect Phrase(word).completed_from(Phrase(title)).text == word
 }
 
+table Term | text: Str {
+  account  | "account"
+  alerts   | "alerts"
+  add      | "add"
+  archive  | "archive"
+  about    | "about"
+  delete   | "delete"
+  team     | "team"
+  quota    | "quota"
+}
+
+type Terms = List<Term> where 1 <= it.size <= 5
+
+test "an unfinished word leads to a rewording if any word that it begins would" (
+  first: Terms,
+  second: Terms,
+) {
+  front = first.map(term => term.text).join(" ")
+  (typed, next) = (Phrase("{front} a"), Phrase(second.map(term => term.text).join(" ")))
+  for term in second {
+    if term.text.starts_with("a") and relate("{front} {term.text}", next.text) is not :new_subject {
+      expect typed.may_lead_to(next, typed.text.size)
+    }
+  }
+}
+
 test "any two texts can be compared, and are safe to print" (first: Text, second: Text) {
   a = Phrase(first)
   b = Phrase(second)
