@@ -128,9 +128,7 @@ fn end_of_unfinished_word(phrase: Phrase, visit: [Step]) -> Size {
 fn runs_into_gap(steps: [Step]) -> Bool {
   claim result == reaches_gap(steps)
 
-  for at, step in steps {
-    invariant reaches_gap(steps) == reaches_gap(steps[at..])
-
+  for step in steps {
     if step.role is not :half_typed | :unknown { return false }
     if step.search.is_cut_off { return true }
     if step.search.answer() is not none or step.search.has_pause { return false }
