@@ -56,8 +56,8 @@
   that form. If the title doesn't complete it, the answer counts, but the phrase isn't quoted. The
   answer also counts for the phrase as it was typed, when that's weighed against its failures.
 - A spelling fix changes only the spaces, or makes one edit in each word, or two in a word of eight
-  letters or more that keeps its first. In a three-letter word, only swapped neighbors count. A
-  change of digits never does.
+  letters or more that keeps its first. In a three-letter word, only swapped neighbors count as
+  such a typo. A change of digits never does.
 - A small slip is a spelling fix too, if it's the whole difference between two searches: one wrong
   or missing letter in a three-letter word, in either of them, or spaces and a typo of one edit, as
   in "web hok" for "webhook". Adding or dropping a word, even "a", is no typo. A small slip counts

@@ -80,26 +80,26 @@ kept, how many the server dropped, and why. NOTES.md has the rules behind each r
 
 The server keeps up to two million events. With that many ordinary ones, it used about 200 MB, and a
 report took 3 seconds. With every text unique and at its longest, that was 9 GB and 105 seconds.
-slow/full_store.py runs both loads. Long phrases with no words in common can take twice as long. A
+slow/full_store.py runs both loads. Long phrases of very short words can take five times as long. A
 report that runs out of memory loses its connection, and the server carries on.
 
 ## Limits
 
 - Readers who go from "slack" to "teams" in two different phrases can't be told from readers who
-  reword, so that can be suggested as a synonym. So can opposites such as "mute" and "resume",
+  reword, so that can be suggested as a synonym. So can opposites such as "pause" and "resume",
   unless src/words.stet lists both, or one is the other with "un", "de" or "dis" in front.
 - One letter in a three-letter word looks like a slip, so "sso setup" and then "ssl setup" is taken
   for a spelling fix.
 - Some half-typed searches look finished, and can fail: giving up at "del user" with no "delete
   user" in the visit, "download invo" if nobody finishes that phrase, "kic" if it's erased for
-  another word, and "pasw" if the reader stops at "passw". One that fails can split a quest, and lose
-  a synonym. "pric" is quoted as it is if it led to "Pricing", as "bill" is beside "Billing".
+  another word, and "pasw" if the reader stops at "passw". One that fails can split a quest, and
+  lose a synonym. "pric" is quoted as it is if it led to "Pricing", as "bill" is beside "Billing".
 - Some finished searches look half-typed, and are hidden. "tax" never fails if a title has "Taxes"
   and nothing shows that "tax" ends there. Nor does "add tag" if the reader erases only the "g" to
   type "add task", where typing afresh could give a synonym.
 - A typo that takes two tries can yield a synonym. In "dolote user", "delote user", "delete user",
-  the first one fails. So can a typo at the start of words that are also joined and moved, as in
-  "lgo in sso" and then "sso login".
+  the first one fails. A typo at the start of words that are also joined and moved can yield one
+  too, as in "lgo in sso" and then "sso login".
 - A doubtful rewording, such as "bill" and then "invoice", makes no synonym. It's left for the writer
   to judge, under "went on to" in `unanswered`, or in `detours`.
 - The analysis assumes that the manual is in English.
