@@ -180,6 +180,7 @@ fn differ_in_short_word(first: Phrase, second: Phrase) -> Bool {
 // As "web hok url" and "webhook url" do. The edit has to be a typo in the words around it, which
 // rules out "delete a user" and "delete user", and "plan a" and "plan b".
 fn differ_by_spaces_and_typo(first: Phrase, second: Phrase) -> Bool {
+  if not words.may_be_within_two_edits(first.text, second.text) { return false }
   (a, b) = without_common_words(words.letters(first.text), words.letters(second.text))
   (a_middle, b_middle) = without_common_words(a.reversed(), b.reversed())
   words.differ_by_one_typo(a_middle.filter(c => c != ' '), b_middle.filter(c => c != ' '))

@@ -158,7 +158,7 @@ pub fn differ_by_typo(first: Str, second: Str) -> Bool {
 
 // Every word of a phrase is compared with every word of the next, and this rules out most pairs
 // cheaply. An edit brings in at most one letter, and takes out at most one.
-fn may_be_within_two_edits(first: Str, second: Str) -> Bool {
+pub fn may_be_within_two_edits(first: Str, second: Str) -> Bool {
   (letter_bits(first) ^ letter_bits(second)).count_ones() <= 4
 }
 
