@@ -1,11 +1,11 @@
 # Notes
 
 ## Open questions
-- **Should a gap after a half-typed search with a click end its quest at the click?** Today it
-  doesn't, if no search is finished before the gap. The lost events may have led back to that page,
-  so rule 6 wins, and the return counts against no title.
-- **Is a one-letter word that's typed in front half-typed?** "add auser", between "add user" and
-  "add a user", is listed as a typo, since no search had a start of "a".
+- **Should a `reject` also stop a synonym between two searches that aren't neighbors?** Today it
+  does. After `reject slack integration = teams integration`, readers who search "chat integration"
+  between the two are still in one quest, but rule 3 wins, and they don't suggest slack = teams.
+- **Should a typo stay in `spellings` if a `reject` takes its quest's answer away?** Today it
+  doesn't, since that report has only answered quests. The search still counts as misspelled.
 
 ## Rules that must always hold
 1. A half-typed word never counts as a failed search, wherever in the phrase the reader is typing.
@@ -16,6 +16,9 @@
 6. A datagram that comes twice or out of order changes no report, and a gap in a visit is never
    filled by a guess.
 7. Editing a word in place gives the same synonyms as typing the new phrase afresh.
+8. The export has exactly the pairs that stand accepted, and nothing readers send changes it.
+9. A verdict answered `ok` is never lost.
+10. Forgetting every verdict leaves the reports as if none had been given.
 
 ## Other rules
 
@@ -64,7 +67,8 @@
   for nothing else, and a search that's half-typed by the rules above stays so.
 - A rewording keeps at least half of the shorter phrase's words, not counting fillers, and the verbs
   that it changes aren't at odds, as "import" and "export" are, even after "cancel". Each needs a
-  match, so "add" is at odds with "revoke invite". Anything else is a change of subject.
+  match, so "add" is at odds with "revoke invite". Anything else is a change of subject, unless
+  a verdict says otherwise.
 - A known verb is still that verb if "ing" or "ed" doubles its last letter. So "setting" is "set",
   but "settings" is no verb.
 - A changed word that gains or loses "un", "de" or "dis" at its front changes the subject, whatever
@@ -94,3 +98,30 @@
   on it in that quest. A new title starts afresh.
 - A question has no answer if more visits gave up on it than reached one. It's clustered under
   whichever of its topic words is asked about most.
+
+### Doubtful pairs
+- A failed phrase leads to the page that answered its quest. If none did, it leads to the page that
+  answered the very next quest, unless a gap or long silence ended its own.
+- A phrase and page get a row if the minimum of visits went that way, and at least a third of the
+  phrase's users, counted as for synonyms.
+- "What works" is the finished phrase that found the page in the most of those visits, and the
+  alphabetically first on a tie. It needs the minimum too, or there's no row.
+- A row is left out if its phrases are spelling fixes, opposites or have verbs at odds, or if its
+  failed phrase has a suggested synonym, even a hidden one. The next best phrase doesn't stand in.
+- Rows go by most visits, and then alphabetically, a column at a time. Here and in the lists of
+  verdicts, that's the order of Unicode, so "é" comes after "z".
+
+### Verdicts
+- A pair has a direction. A new verdict on exactly that pair replaces the old, and `forget` needs
+  exactly that pair, endings and all. Verdicts don't expire, and don't need room in the event store.
+- A verdict covers two phrases if replacing its left side by its right, as whole words in one place,
+  turns the first into the second, whatever the words' endings. Fillers count as words, a typo is
+  no ending, and a phrase that a title completed counts in that form. Verdicts don't chain.
+- Any verdict hides the rows of `synonyms` and `doubtful` whose "readers say" and "what works" it
+  covers. Verdicts apply at once, to old visits too.
+- Where a quest compares one finished search with the next, `accept` makes those it covers a
+  rewording, and `reject` a change of subject. If both cover them, `reject` wins. Neither has a say
+  in whether a half-typed search with a click leads on.
+- No verdict changes a search's role, undoes a spelling fix, or carries a quest past an answer, a gap
+  or a long silence.
+- With 10,000 verdicts, an ordinary report takes at most twice as long.

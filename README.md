@@ -106,6 +106,11 @@ report that runs out of memory loses its connection, and the server carries on.
 - A burst of several megabytes can overflow the system's buffer for the socket. `status` can't count
   the datagrams that are lost there, so a site that sends a backlog should pace it.
 - No event ends a visit, so one whose last events are lost looks as if the reader stopped there.
+- **Should a gap after a half-typed search with a click end its quest at the click?** Today it
+  doesn't, if no search is finished before the gap. The lost events may have led back to that page,
+  so rule 6 wins, and the return counts against no title.
+- **Is a one-letter word that's typed in front half-typed?** "add auser", between "add user" and
+  "add a user", is listed as a typo, since no search had a start of "a".
 
 ## What's proved, and what's tested
 
