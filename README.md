@@ -25,6 +25,12 @@ visits  readers say  what works  as in         answered by
     14  remove       deactivate  remove user   /team/members
      9  teammate     members     add teammate  /team/members
 
+# Pairs for you to judge
+visits  readers say  what works  answered by
+    11  api key      api token   /api/tokens
+     8  receipt      invoice     /invoices
+     6  dark theme   pricing     /pricing
+
 # Titles that attract the wrong readers
 came back  title         page       searched for  wanted
  11 of 14  Key concepts  /concepts  api key (11)  /api/tokens (11)
@@ -75,8 +81,8 @@ A datagram has one or more JSON objects, one on each line. The server never repl
 ## Reading reports
 
 Connect, send one line, and read until the connection closes. The line is `all`, or one of `summary`,
-`synonyms`, `titles`, `unanswered`, `detours` and `spellings`. `status` says how many events are
-kept, how many the server dropped, and why. NOTES.md has the rules behind each report.
+`synonyms`, `doubtful`, `titles`, `unanswered`, `detours` and `spellings`. `status` says how many
+events are kept, how many the server dropped, and why. NOTES.md has the rules behind each report.
 
 The server keeps up to two million events. With that many ordinary ones, it used about 200 MB, and a
 report took 3 seconds. With every text unique and at its longest, that was 9 GB and 105 seconds.
@@ -94,6 +100,7 @@ report that runs out of memory loses its connection, and the server carries on.
   user" in the visit, "download invo" if nobody finishes that phrase, "kic" if it's erased for
   another word, and "pasw" if the reader stops at "passw". One that fails can split a quest, and
   lose a synonym. "pric" is quoted as it is if it led to "Pricing", as "bill" is beside "Billing".
+  So is "zeb" beside "feed zebra", if it led to an answer and no search or title begins with it.
 - Some finished searches look half-typed, and are hidden. "tax" never fails if a title has "Taxes"
   and nothing shows that "tax" ends there. Nor does "add tag" if the reader erases only the "g" to
   type "add task", where typing afresh could give a synonym.
@@ -101,7 +108,7 @@ report that runs out of memory loses its connection, and the server carries on.
   the first one fails. A typo at the start of words that are also joined and moved can yield one
   too, as in "lgo in sso" and then "sso login".
 - A doubtful rewording, such as "bill" and then "invoice", makes no synonym. It's left for the writer
-  to judge, under "went on to" in `unanswered`, or in `detours`.
+  to judge, in `doubtful`. That also lists changes of subject that many readers make alike.
 - The analysis assumes that the manual is in English.
 - A burst of several megabytes can overflow the system's buffer for the socket. `status` can't count
   the datagrams that are lost there, so a site that sends a backlog should pace it.

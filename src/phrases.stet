@@ -155,6 +155,14 @@ pub fn relation(first: Phrase, second: Phrase) -> Relation {
   if share_subject(first.keywords(), second.keywords()) { :rewording } else { :new_subject }
 }
 
+// Whether nothing rules out that two phrases mean the same, though they may have no word in common.
+pub fn may_be_synonyms(first: Phrase, second: Phrase) -> Bool {
+  claim if result { not is_spelling_fix(first, second) }
+
+  (a, b) = (first.keywords(), second.keywords())
+  relation(first, second) is not :respelling and not tasks_differ(a, b) and not reverses_word(a, b)
+}
+
 // Whether only the spaces differ, or each word is at most a typo of the other's.
 pub fn Phrase.is_plain_typo_of(self, other: Phrase) -> Bool { are_respellings(@text, other.text) }
 

@@ -2,8 +2,9 @@
 import ./events { Action, Event, Page, Typed }
 import ./study { Report, Study }
 
-// A page's path comes from its title.
+// A page's path comes from its title, unless it's given, as in "Your invoices at /invoices".
 pub fn page(title: Str) -> Page {
+  if title.cut_text(" at /") is (name, some(path)) { return Page { path: "/{path}", title: name } }
   Page { path: "/{title.lower_ascii().replace(" ", "-")}", title }
 }
 
@@ -34,6 +35,21 @@ fn action(step: Str) -> Action {
 
 pub fn times(count: Size, script: Str) -> List<Text> { List.filled(count, Text(script)) }
 
+pub fn five(script: Str) -> List<Text> { times(5, script) }
+
+pub fn types(text: Str) -> Text { starts(text).join(", ") }
+
+// What's in the box after each key, as `text` is typed.
+pub fn starts(text: Str) -> List<Text> {
+  var typed = "", found = List<Text>()
+  for c in text.chars {
+    typed.push_char(c)
+    found.push(typed)
+  }
+
+  found
+}
+
 // Studies one visit for each script. Three visits are enough for a phrase to be shown.
 pub fn study_of(scripts: [Text]) -> Study {
   Study(scripts.size, 3, number => visit(scripts[number]))
@@ -42,6 +58,16 @@ pub fn study_of(scripts: [Text]) -> Study {
 pub fn all_reports(scripts: [Text]) -> Text {
   findings = study_of(scripts)
   Report.all.map(report => findings.render(report)).join("\n")
+}
+
+// The summary, and then every report's rows, at the default minimum of five visits.
+pub fn reported(scripts: [Text]) -> List<Text> {
+  findings = Study(scripts.size, 5, number => visit(scripts[number]))
+  Report.all.flat_map(report => if report is :summary {
+    findings.render(report).lines()[1..].map(line => Text(line))
+  } else {
+    rows_of(findings, report).map(row => "{report.name}: {row}")
+  })
 }
 
 pub fn rows(report: Report, scripts: [Text]) -> List<Text> { rows_of(study_of(scripts), report) }

@@ -1,6 +1,7 @@
 // Takes visits through the whole analysis, and lays out the reports.
 import unicode
 import ./detours { Detours }
+import ./doubtful { Doubtful }
 import ./events { Event }
 import ./evidence { Evidence }
 import ./fragments { Lexicon }
@@ -16,6 +17,7 @@ import ./unanswered { Unanswered }
 pub table Report | heading: Str {
   summary        | "Searches"
   synonyms       | "Suggested synonyms"
+  doubtful       | "Pairs for you to judge"
   titles         | "Titles that attract the wrong readers"
   unanswered     | "Questions with no answer"
   detours        | "Failed phrases, and the pages that answered them"
@@ -29,6 +31,7 @@ pub type Study {
   searches_by_role: Map<Role, Int> = Map(),
   detours: Detours,
   synonyms: Synonyms,
+  doubtful: Doubtful,
   titles: Titles,
   unanswered: Unanswered,
   spellings: Spellings,
@@ -39,6 +42,7 @@ pub type Study {
     (@searches_by_role.get(role) else 0) == @evidence.visits.sum(found => count_in(found, role))
   }
   claim @synonyms.rests_on(@evidence)
+  claim @doubtful.rests_on(@evidence)
   claim @detours.rests_on(@evidence)
   claim @titles.rests_on(@evidence)
   claim @unanswered.rests_on(@evidence)
@@ -51,6 +55,7 @@ spec fn count_in(found: [Quest], role: Role) -> Int {
 // Every row of every report, and every example in one, says what enough separate visits did.
 pub proof fn rows_are_borne_out(study: Study) {
   claim every row in study.synonyms.rows() { row.is_borne_out(study.evidence) }
+  claim every row in study.doubtful.rows(study.synonyms) { row.is_borne_out(study.evidence) }
   claim every row in study.detours.rows() { row.is_borne_out(study.evidence) }
   claim every row in study.titles.rows() { row.is_borne_out(study.evidence) }
   claim every row in study.unanswered.rows() { row.is_borne_out(study.evidence) }
@@ -77,6 +82,7 @@ pub fn Study.new(
     evidence: proof_only(Evidence { visits: [], min_visits }),
     detours: Detours(min_visits),
     synonyms: Synonyms(min_visits),
+    doubtful: Doubtful(min_visits),
     titles: Titles(min_visits),
     unanswered: Unanswered(min_visits),
     spellings: Spellings(min_visits),
@@ -111,6 +117,7 @@ fn Study.add_visit(edit self, found: List<Quest>) {
     }
 
     invariant @synonyms.rests_on(@evidence)
+    invariant @doubtful.rests_on(@evidence)
     invariant @detours.rests_on(@evidence)
     invariant @titles.rests_on(@evidence)
     invariant @unanswered.rests_on(@evidence)
@@ -121,6 +128,7 @@ fn Study.add_visit(edit self, found: List<Quest>) {
     count_roles(edit @searches_by_role, quest)
     @detours.add(quest, visit)
     @synonyms.add(quest, visit)
+    @doubtful.add(quest, found.get(at + 1), visit)
     @titles.add(quest, visit)
     @unanswered.add(quest, found.get(at + 1), visit)
     @spellings.add(quest, visit)
@@ -141,6 +149,7 @@ pub fn Study.render(self, report: Report) -> Text {
     :summary => @summary()
     :detours => lay_out(detours.columns, @detours.rows().map(row => row.cells()))
     :synonyms => lay_out(synonyms.columns, @synonyms.rows().map(row => row.cells()))
+    :doubtful => lay_out(doubtful.columns, @doubtful.rows(@synonyms).map(row => row.cells()))
     :titles => lay_out(titles.columns, @titles.rows().map(row => row.cells()))
     :unanswered => lay_out(unanswered.columns, @unanswered.rows().map(row => row.cells()))
     :spellings => lay_out(spellings.columns, @spellings.rows().map(row => row.cells()))

@@ -1,5 +1,5 @@
 // The rules in NOTES.md, tried on generated visits from the events through to the printed reports.
-import ./scripts { all_reports }
+import ./scripts { all_reports, five, reported, starts, types }
 import ./traffic { Habits }
 
 // No word is shared between two subjects, and no word of a phrase is in a title or a heading.
@@ -78,6 +78,7 @@ test "every report shows a finding from just the minimum of visits on" (minimum:
   n = minimum
   expect Report.all[1..].flat_map(report => scripts.rows_of(enough, report)) == [
     "{n} | remove | delete | remove user | /users",
+    "{n} | dark mode | pricing | /pricing",
     "{n} of {n} | Roles | /roles | remove user ({n}) | /users ({n})",
     "{n} | dark | dark mode ({n}) | /pricing ({n})",
     "{n} | remove user | /users | delete user ({n})",
@@ -109,10 +110,17 @@ test "the summary counts each search once" (visits: Visits) {
 test "a prefix isn't quoted even if it found an answer" {
   visit = each(
     "z, zeb, zebr, zebra, zeb, >Two, >One, <",
-    "feed horse, feed zeb, >One, horse care, zeb, >Two, feed zebra",
+    "feed horse, feed zeb, >One, horse care, zeb, >Two, zebra, feed zebra",
     "feed zbe, feed zeb, >One, feed zebra",
   )
   expect not all_reports(scripts.times(3, visit)).replace("zebra", "").contains("z")
+}
+
+// "zeb" is the start of no search and no title, so it looks finished.
+test "one that can't be recognized is quoted only for the writer to judge" {
+  rows = reported(five("feed horse, feed zeb, >One, horse care, zeb, >Two, feed zebra"))
+  expect rows.filter(row => row.replace("zebra", "").contains("z"))
+    == ["doubtful: 5 | horse care | zeb | /two"]
 }
 
 // ## Lost events
@@ -208,25 +216,12 @@ test "a gap earlier in the visit doesn't join two subjects" {
   expect reported(five("tax id, ?, dark mode, tax id, tax rate, >Tax")) == [
     "20 searches in 15 quests, from 5 visits",
     "5 answered, 0 half-typed, 10 unknown, 0 repeated, 0 misspelled, 5 failed",
+    "doubtful: 5 | dark mode | tax rate | /tax",
     "unanswered: 5 | dark | dark mode (5) | /tax (5)",
   ]
 }
 
 // ## Editing a word in place
-
-// The summary, and then every report's rows, at the default minimum of five visits.
-fn reported(visits: [Text]) -> List<Text> {
-  study = Study(visits.size, 5, number => scripts.visit(visits[number]))
-  Report.all.flat_map(report => if report is :summary {
-    study.summary().lines().map(line => Text(line))
-  } else {
-    scripts.rows_of(study, report).map(row => "{report.name}: {row}")
-  })
-}
-
-fn five(script: Str) -> List<Text> { scripts.times(5, script) }
-
-fn types(text: Str) -> Text { starts(text).join(", ") }
 
 const click = ">Managing members"
 
@@ -283,6 +278,7 @@ test "a word that's typed in front, with no space yet, is half-typed" {
     == [
       "35 searches in 5 quests, from 5 visits",
       "5 answered, 25 half-typed, 0 unknown, 0 repeated, 0 misspelled, 5 failed",
+      "doubtful: 5 | user | delete user | /managing-members",
       "detours: 5 | user | /managing-members | delete user (5)",
     ]
 }
@@ -292,6 +288,7 @@ test "even if only the space is missing, unless it was left out on the way from 
   expect reported(five("{types("user")}, {in_front}, delete user, >Members")) == [
     "55 searches in 5 quests, from 5 visits",
     "5 answered, 45 half-typed, 0 unknown, 0 repeated, 0 misspelled, 5 failed",
+    "doubtful: 5 | user | delete user | /members",
     "detours: 5 | user | /members | delete user (5)",
   ]
   expect reported(five("{types("deleteuser")}, delete user, >Members"))[2..]
@@ -325,6 +322,7 @@ test "it's quoted if a whole word was dropped" {
   expect reported(five("add new user, add user, {click}")) == [
     "10 searches in 5 quests, from 5 visits",
     "5 answered, 0 half-typed, 0 unknown, 0 repeated, 0 misspelled, 5 failed",
+    "doubtful: 5 | add new user | add user | /managing-members",
     "detours: 5 | add new user | /managing-members | add user (5)",
   ]
 }
@@ -381,17 +379,6 @@ fn Revision.phrase(self, middle: Str) -> Text {
 fn Revision.first(self) -> Text { @phrase("{@dropped.text} ") }
 
 fn Revision.second(self) -> Text { @phrase("{@added.text} ") }
-
-// What's in the box after each key, as `text` is typed.
-fn starts(text: Str) -> List<Text> {
-  var typed = "", found = List<Text>()
-  for c in text.chars {
-    typed.push_char(c)
-    found.push(typed)
-  }
-
-  found
-}
 
 fn Revision.in_place(self) -> List<Text> {
   erasing = if @erases_at_once { List<Text>() } else { starts(@dropped.text).reversed() }
@@ -604,7 +591,10 @@ test "a stray space and a typo are a spelling fix" {
 
 test "words that were only joined make no synonym, though they moved" {
   visits = five("log in sso, sso login, >SSO") + ["log in error, error login, >SSO"]
-  expect reported(visits)[2..] == ["detours: 5 | log in sso | /sso | sso login (5)"]
+  expect reported(visits)[2..] == [
+    "doubtful: 5 | log in sso | sso login | /sso",
+    "detours: 5 | log in sso | /sso | sso login (5)",
+  ]
 }
 
 // ## Clicking before the search is finished

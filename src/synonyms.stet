@@ -104,9 +104,14 @@ fn Synonyms.add_title(edit self, page: Page) {
 
 fn stems(phrase: Phrase) -> List<Text> { phrase.keywords().map(word => word.stem) }
 
+// Whether this many visits are a large enough share of those that used the phrase.
+pub fn Synonyms.users_agree(self, phrase: Phrase, visits: Size) -> Bool {
+  visits * min_agreement >= @users.count(phrase)
+}
+
 fn Synonyms.is_convincing(self, finding: Finding<Candidate>, contexts: Contexts) -> Bool {
   Candidate { failed, swap, path } = finding.key
-  if finding.visits.size * min_agreement < @users.count(failed) { return false }
+  if not @users_agree(failed, finding.visits.size) { return false }
   if swap.dropped.keywords().any(word => @is_another_pages_subject(word, path)) { return false }
   changes_only_verbs(swap) or recurs_in_another_context(Sighting(failed, swap), contexts)
 }
@@ -157,6 +162,11 @@ pub fn Synonyms.rows(self) -> List<Row> {
   candidates
     .filter(finding => @is_convincing(finding, contexts))
     .map(suggestion => Row { suggestion })
+}
+
+// The phrases that have a suggested synonym.
+pub fn Synonyms.failed_phrases(self) -> Set<Phrase> {
+  Set.of(@rows().map(row => row.suggestion.key.failed))
 }
 
 pub const columns: List<Text> = ["visits", "readers say", "what works", "as in", "answered by"]

@@ -25,6 +25,14 @@ pub table Move  | steps: Str {
   pause         | "..."
 }
 
+// Two doubtful pairs, a synonym and a pair of opposites.
+pub fn trial_month() -> List<Text> {
+  scripts.times(6, "bill, invoice, >Your invoices at /invoices")
+    + scripts.five("api key, api token, >API tokens at /tokens")
+    + scripts.five("remove user, deactivate user, >Members")
+    + scripts.five("subscribe newsletter, unsubscribe newsletter, >Email")
+}
+
 // Something that several readers do alike.
 pub data Habit { readers: Int, moves: List<Move> } where 1 <= readers <= 4 and 1 <= moves.size <= 5
 

@@ -7,6 +7,12 @@ visits  readers say  what works  as in         answered by
     14  remove       deactivate  remove user   /team/members
      9  teammate     members     add teammate  /team/members
 
+# Pairs for you to judge
+visits  readers say  what works  answered by
+    11  api key      api token   /api/tokens
+     8  receipt      invoice     /invoices
+     6  dark theme   pricing     /pricing
+
 # Titles that attract the wrong readers
 came back  title         page       searched for  wanted
  11 of 14  Key concepts  /concepts  api key (11)  /api/tokens (11)
