@@ -26,15 +26,19 @@ spec fn ending(quest: Quest, next: Quest?) -> Quest? {
   if quest.last_search().is_cut_off or quest.last_search().has_pause { none } else { next }
 }
 
-pub type Doubtful { routes: Tally<Route>, pairings: Tally<Pairing> }
+pub type Doubtful {
+  common_phrases: Set<Text>,  // No other can get a row, and tallying them all can take gigabytes.
+  routes: Tally<Route>,
+  pairings: Tally<Pairing>,
+}
 
 pub spec fn Doubtful.rests_on(self, evidence: Evidence) -> Bool {
   evidence.backs_with_next(@routes, Route.is_shown_by)
     and evidence.backs_with_next(@pairings, Pairing.is_shown_by)
 }
 
-pub fn Doubtful.new(min_visits: Size) -> Doubtful {
-  Doubtful { routes: Tally(min_visits), pairings: Tally(min_visits) }
+pub fn Doubtful.new(min_visits: Size, take common_phrases: Set<Text>) -> Doubtful {
+  Doubtful { common_phrases, routes: Tally(min_visits), pairings: Tally(min_visits) }
 }
 
 pub fn Doubtful.add(edit self, quest: Quest, next: Quest?, visit: VisitNumber) {
@@ -48,6 +52,7 @@ pub fn Doubtful.add(edit self, quest: Quest, next: Quest?, visit: VisitNumber) {
   last = if goes_on { next else return } else { quest }
   page = last.answer() else return
   for failed in quest.failed_phrases() {
+    if not @common_phrases.has(failed.text) { continue }
     route = Route { failed, path: page.path }
     @routes.add(route, visit)
     if last.winning_phrase() is some(worked) { @pairings.add(Pairing { route, worked }, visit) }

@@ -44,6 +44,11 @@ fn Lexicon.add_title(edit self, title: Str) {
   for word in text.words() { @usages.get_or_insert(word, Usage {}).is_in_title = true }
 }
 
+// The phrases that at least this many visits may have finished. No other can fail in that many.
+pub fn Lexicon.common_phrases(self, min_visits: Size) -> Set<Text> {
+  Set.of(@usages.filter_map((text, usage) => if usage.visits >= min_visits { text } else { none }))
+}
+
 // The phrases whose last word is known to go on, and isn't known to end there.
 pub fn Lexicon.fragments(self) -> Set<Text> {
   // In sorted order, the texts that begin with a phrase come straight after it.

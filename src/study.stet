@@ -82,7 +82,7 @@ pub fn Study.new(
     evidence: proof_only(Evidence { visits: [], min_visits }),
     detours: Detours(min_visits),
     synonyms: Synonyms(min_visits),
-    doubtful: Doubtful(min_visits),
+    doubtful: Doubtful(min_visits, lexicon.common_phrases(min_visits)),
     titles: Titles(min_visits),
     unanswered: Unanswered(min_visits),
     spellings: Spellings(min_visits),
