@@ -56,7 +56,7 @@ visits  typed   meant
 |-|-|-|
 | `--events HOST:PORT` | Where events arrive. Senders aren't checked, so use a private network | required |
 | `--reports PORT` | The TCP port for reports, on 127.0.0.1 only | required |
-| `--data DIR` | Where events are saved | `data` |
+| `--data DIR` | Where events and verdicts are saved | `data` |
 | `--min-visits N` | How many separate visits must use a phrase before it's shown | 5 |
 | `--quiet TIME` | How long a visit must be silent before it counts | `30m` |
 | `--keep-days N` | How long a visit is kept | 90 |
@@ -88,6 +88,24 @@ The server keeps up to two million events. With that many ordinary ones, it used
 report took 3 seconds. With every text unique and at its longest, that was 9 GB and 105 seconds.
 slow/full_store.py runs both loads. Long phrases of very short words can take five times as long. A
 report that runs out of memory loses its connection, and the server carries on.
+
+## Judging pairs
+
+The reports port takes these too, for any pair, listed or not:
+
+| Line | Meaning |
+|-|-|
+| `accept bill = invoice` | Readers who say the left mean the right |
+| `reject slack = teams` | These are different subjects |
+| `ignore edit = update` | Just stop showing it |
+| `forget bill = invoice` | Withdraw that verdict |
+
+Each side is tidied as a search is, and a line may have 1,024 bytes. The reply is `ok`, once it's
+saved. It starts with `error:`, and nothing changes, if there isn't exactly one `=`, a side is empty,
+the sides are equal, there's nothing to forget, or it would make more than 10,000 verdicts. If the
+disk fails, the error says that the line may not have been saved, so send it again.
+
+`verdicts` lists each as the line that would give it, sorted by left side and then right.
 
 ## Limits
 

@@ -19,7 +19,7 @@ type VisitCount = Int where 1 <= it <= state.max_events
 data Options is cli.Cli {
   events: net.Address,         // where the help site sends events, over UDP
   reports: net.Port,           // the TCP port for reports, on this machine only
-  data: cli.File?,             // the folder that holds the events (data by default)
+  data: cli.File?,             // the folder that holds the events and verdicts (data by default)
   keep_days: Days = 90,        // how long a visit is kept
   min_visits: VisitCount = 5,  // how many visits must use a phrase before a report shows it
   quiet: Duration = 30m,       // how long a visit must be silent before it counts

@@ -3,7 +3,7 @@ import json
 import random
 import tasks
 import server/scenarios {
-  checkpoint, close, power_loss, send_sigterm, set_disk_fault, start, udp_connect_to, wait,
+  checkpoint, close, kill, power_loss, send_sigterm, set_disk_fault, start, udp_connect_to, wait,
   write_bytes,
 }
 import ./scripts
@@ -46,7 +46,7 @@ test "a malformed line is counted, and the rest of its datagram is kept" {
 test "a line that isn't a command gets an error" {
   with_server(() => {
     expect ask("hello").starts_with("error: ")
-    expect ask("x".repeat(300)) == "error: that line is too long\n"
+    expect ask("x".repeat(1_025)) == "error: that line is too long\n"
   })
 }
 
@@ -230,5 +230,127 @@ test "no reply gives away what too few readers typed" {
     send_visit("j", rare)
     scenarios.move_clock(31m)
     expect ask("all").contains("secret")
+  })
+}
+
+// ## Verdicts
+
+fn give(lines: [Str]) {
+  for line in lines { expect ask(line) == "ok\n" }
+}
+
+fn give_samples() {
+  give([
+    "accept bill = statement",
+    "accept bill = invoice",
+    "accept bill = invoice",
+    "accept #channel = room",
+    "accept 2FA = Two-Factor",
+    "accept slack = teams",
+    "reject slack = teams",
+    "ignore edit = update",
+  ])
+}
+
+const sample_verdicts = """
+  accept #channel = room
+  accept 2fa = two factor
+  accept bill = invoice
+  accept bill = statement
+  ignore edit = update
+  reject slack = teams
+
+  """
+
+test "each pair's latest verdict is listed" {
+  with_server(() => {
+    expect ask("verdicts") == ""
+    give_samples()
+    expect ask("verdicts") == sample_verdicts
+  })
+}
+
+test "a line that's refused changes no verdict, and nor does one on the events port" {
+  with_server(() => {
+    give_samples()
+    for line in [
+      "accept bill",
+      "accept a = b = c",
+      "accept ?! = invoice",
+      "reject Bill = bill!",
+      "forget invoice = bill",
+    ] {
+      expect ask(line).starts_with("error: ")
+    }
+
+    send("accept cat = dog")
+    expect ask("status").contains("malformed since start: 1\n")
+    expect ask("verdicts") == sample_verdicts
+  })
+}
+
+test "a line may have 1,024 bytes" {
+  with_server(() => {
+    longest = "ACCEPT A = ".pad_end(1_024, 'B')
+    expect ask("{longest}B") == "error: that line is too long\n"
+    expect ask("{longest}\r") == "ok\n"
+    expect ask("verdicts") == "{longest.lower_ascii()}\n"
+  })
+}
+
+test "verdicts outlast a kill, a power failure and every visit" {
+  with_server(() => {
+    send(lone_event("a"))
+    give_samples()
+    give(["forget bill = statement"])
+    if each(true, false) { kill() } else { power_loss() }
+    start([])
+    remaining = sample_verdicts.replace("accept bill = statement\n", "")
+    expect ask("verdicts") == remaining
+
+    wait(24h * 91)
+    expect ask("status").starts_with("events kept: 0 ")
+    expect ask("verdicts") == remaining
+  })
+}
+
+test "a verdict that a full disk loses isn't answered ok" {
+  with_server(() => {
+    set_disk_fault(:full)
+    expect ask("accept bill = invoice").starts_with("error: ")
+    set_disk_fault(:ok)
+    give(["reject slack = teams"])
+    expect ask("verdicts") == "reject slack = teams\n"
+  })
+}
+
+test "whatever fails, a verdict that's answered ok is never lost" {
+  with_server(() => {
+    give(["accept cat = dog"])
+    lines = ["accept bill = invoice", "reject slack = teams", "forget cat = dog"]
+    replies = simulate(() => tasks.map(lines, line => ask(line, client: line)))
+    power_loss()
+    start([])
+
+    listed = ask("verdicts").lines().map(line => Text(line))
+    if replies[0] == "ok\n" { expect listed.has(lines[0]) }
+    if replies[1] == "ok\n" { expect listed.has(lines[1]) }
+    if replies[2] == "ok\n" { expect not listed.has("accept cat = dog") }
+  })
+}
+
+test "of writers who race to forget a verdict while events arrive, just one does" {
+  with_server(() => {
+    give(["accept bill = invoice", "accept cat = dog"])
+    (replies, _) = simulate(
+      only: [],
+      () => tasks.all(
+        () => tasks.map(["ann", "bo", "cy"], client => ask("forget cat = dog", client)),
+        () => send_visit("a", typo),
+      ),
+    )
+    expect replies.sorted()
+      == ["error: that pair has no verdict\n", "error: that pair has no verdict\n", "ok\n"]
+    expect ask("verdicts") == "accept bill = invoice\n"
   })
 }

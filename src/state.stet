@@ -1,13 +1,15 @@
-// The saved events. Reports are worked out from these when they're asked for, so an event that
-// comes late just takes its place in its visit.
+// The saved events and verdicts. Reports are worked out from these when they're asked for, so an
+// event that comes late just takes its place in its visit, and a verdict applies to old visits too.
 import server/saved_state
 import server/store
 import ./events { Action, Event, Milliseconds, Sequence, VisitId }
+import ./verdicts { Pair, Refusal, Request, Ruling, Verdict, max_verdicts }
 
 pub const max_events = 2_000_000
 
 data Entry { ms: Milliseconds, action: Action }
 data Visit { last_heard: Moment }
+data Decision { ruling: Ruling }
 data VisitIndexes { last_heard: store.Index<Moment> }
 
 VisitIndexes is store.Indexes<VisitId, Visit> {
@@ -17,6 +19,7 @@ VisitIndexes is store.Indexes<VisitId, Visit> {
 pub type State {
   visits: store.Table<VisitId, Visit, store.InMemory, VisitIndexes> = store.Table(),
   entries: store.Table<(VisitId, Sequence), Entry> = store.Table(),
+  decisions: store.Table<Pair, Decision> = store.Table(),
 }
 
 pub State is store.Tables
@@ -89,4 +92,22 @@ pub fn State.forget_quiet_since(edit self, moment: Moment, batch_size: Size) -> 
   }
 
   true
+}
+
+pub fn State.judge(edit self, request: Request) {
+  match request {
+    :give(Verdict { ruling, pair }) => {
+      if not @decisions.has(pair) and @decisions.size() >= max_verdicts { fail Refusal.too_many }
+      @decisions.put(pair, Decision { ruling })
+    }
+    :forget(pair) => {
+      if not @decisions.has(pair) { fail Refusal.nothing_to_forget }
+      @decisions.remove(pair)
+    }
+  }
+}
+
+// Sorted by left side, and then by right.
+pub fn State.verdicts(self) -> List<Verdict> {
+  @decisions.all().to_list().map(((pair, decision)) => Verdict { ruling: decision.ruling, pair })
 }

@@ -37,3 +37,23 @@ test "a visit is forgotten whole, by the time of its latest new event" {
   expect state.forget_quiet_since(start, 10)
   expect state.visit_count() == 1 and state.event_count() == 4
 }
+
+fn State.obey(edit self, line: Str) { @judge(verdicts.parse(line) else panic("not a verdict")) }
+
+test "verdicts are sorted by left side and then right, and a pair has a direction" {
+  var state = State()
+  lines = ["reject a = b", "accept a = b c", "ignore a = c", "accept a 1 = a", "accept b = a"]
+  for line in lines.reversed() { state.obey(line) }
+  expect verdicts.listing(state.verdicts()) == "{lines.join("\n")}\n"
+}
+
+test "with 10,000 verdicts, a new pair is refused, but an old one can be changed or forgotten" {
+  var state = State()
+  for number in 0..10_000 { state.obey("accept bill = invoice {number}") }
+  expect state.obey("accept cat = dog") fails :too_many
+
+  state.obey("reject bill = invoice 1")
+  state.obey("forget bill = invoice 2")
+  state.obey("accept cat = dog")
+  expect state.verdicts().size == 10_000
+}

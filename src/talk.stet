@@ -1,12 +1,15 @@
 // The writer's side. As in whois, a client sends one line, and reads until the connection closes.
 import cores
+import error
 import net
 import server/listener
+import server/rules
 import ./intake { Dropped }
 import ./state { database, max_events }
 import ./study { Report, Study }
+import ./verdicts { Refusal, Request }
 
-const max_line_size = 256
+const max_line_size = 1_024
 
 // Each report holds its own tallies in memory, so only a few may run at once.
 pub const options: listener.Options = listener.Options { max_connections: 4, shutdown_timeout: 4s }
@@ -23,8 +26,33 @@ fn respond(command: Str, settings: Settings) -> Text {
   if command == "status" { return status() }
   if command == "all" { return render(Report.all, settings) }
   if Report.from_name(command) is some(report) { return render([report], settings) }
-  "error: the commands are {Report.all.map(report => report.name).join(", ")}, all and status\n"
+  if command == "verdicts" { return verdicts.listing(database.state().verdicts()) }
+
+  request = verdicts.parse(command) catch refusal { return refuse(refusal) }
+  if request is some(change) { return judge(change) }
+
+  reports = Report.all.map(report => report.name).join(", ")
+  "error: the commands are {reports}, all, status, accept, reject, ignore, forget and verdicts\n"
 }
+
+fn judge(request: Request) -> Text {
+  database.change(rules.no_caller(), (state, tx) => {
+    tx.allow_when_full()  // Verdicts are few, so readers' events mustn't crowd them out.
+    state.judge(request)
+  }) catch e {
+    match e {
+      Refusal(refusal) => return refuse(refusal)
+      error.Error(cause) => {
+        Log.line("can't save a verdict: {cause}")
+        return "error: that may not have been saved, and the log says why\n"
+      }
+    }
+  }
+
+  "ok\n"
+}
+
+fn refuse(refusal: Refusal) -> Text { "error: {refusal.message}\n" }
 
 // A visit that's still going on is left out, since its latest search may be half-typed or about to
 // get a click.
