@@ -9,7 +9,7 @@ const min_mistyped_prefix = 4
 pub type Phrase { pub readonly text: Text }
 
 pub fn Phrase.new(typed: Str) -> Phrase {
-  folded = unicode.name_key(typed).replace("'", "").replace("’", "")
+  folded = unicode.name_key(typed.replace("'", "").replace("’", ""))
   parts = unicode.split_where(folded, c => is_separator(c)).filter(part => not part.is_empty())
   Phrase { text: parts.join(" ") }
 }

@@ -26,3 +26,7 @@ test "a listed verdict is the line that would give it" (ruling: Ruling, left: Te
   [line] = listing([given]).lines() else panic("one line")
   expect parse(line) == :give(given)
 }
+
+test "even if an apostrophe stood between a letter and its accent" {
+  expect parse("accept cafe{each("'", "’")}\u{301} = bar") == :give(verdict(:accept, "café", "bar"))
+}
