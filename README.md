@@ -105,7 +105,14 @@ saved. It starts with `error:`, and nothing changes, if there isn't exactly one 
 the sides are equal, there's nothing to forget, or it would make more than 10,000 verdicts. If the
 disk fails, the error says that the line may not have been saved, so send it again.
 
-`verdicts` lists each as the line that would give it, sorted by left side and then right.
+`verdicts` lists each as the line that would give it, sorted by left side and then right. `export`
+gives the accepted pairs for a search engine, in the same order, with a line for each left side:
+
+    \#channel => #channel, room
+    bill => bill, invoice, statement
+
+A line that starts with `#` gets a backslash, or the engine would skip it. Neither reply has a
+heading or is in `all`, and either may be empty.
 
 ## Limits
 

@@ -262,10 +262,18 @@ const sample_verdicts = """
 
   """
 
-test "each pair's latest verdict is listed" {
+const sample_export = """
+  \\#channel => #channel, room
+  2fa => 2fa, two factor
+  bill => bill, invoice, statement
+
+  """
+
+test "each pair's latest verdict is listed, and exported if it's accepted" {
   with_server(() => {
-    expect ask("verdicts") == ""
+    expect ask("verdicts") == "" and ask("export") == ""
     give_samples()
+    expect ask("export") == sample_export
     expect ask("verdicts") == sample_verdicts
   })
 }
@@ -285,7 +293,7 @@ test "a line that's refused changes no verdict, and nor does one on the events p
 
     send("accept cat = dog")
     expect ask("status").contains("malformed since start: 1\n")
-    expect ask("verdicts") == sample_verdicts
+    expect ask("verdicts") == sample_verdicts and ask("export") == sample_export
   })
 }
 
@@ -306,11 +314,12 @@ test "verdicts outlast a kill, a power failure and every visit" {
     if each(true, false) { kill() } else { power_loss() }
     start([])
     remaining = sample_verdicts.replace("accept bill = statement\n", "")
-    expect ask("verdicts") == remaining
+    exported = sample_export.replace(", statement", "")
+    expect ask("verdicts") == remaining and ask("export") == exported
 
     wait(24h * 91)
     expect ask("status").starts_with("events kept: 0 ")
-    expect ask("verdicts") == remaining
+    expect ask("verdicts") == remaining and ask("export") == exported
   })
 }
 

@@ -57,3 +57,47 @@ test "with 10,000 verdicts, a new pair is refused, but an old one can be changed
   state.obey("accept cat = dog")
   expect state.verdicts().size == 10_000
 }
+
+// One is the start of another, and one sorts before the rest only without its backslash.
+table Side | text: Str {
+  hash     | "#room"
+  digit    | "2fa"
+  short    | "bill"
+  long     | "bill 2"
+}
+
+type Word = accept | reject | ignore | forget
+
+type Happening = line(Word, Side, Side) | search(Side) | expiry
+
+test "the export has just the pairs that stand accepted, whatever readers send" (
+  history: List<Happening>,
+) {
+  var state = State(), standing = Set<(Side, Side)>()
+  for number, happening in history {
+    match happening {
+      :line(word, left, right) => {
+        state.obey("{word.name} {left.text} = {right.text}") catch _ { continue }
+        if word is :accept {
+          standing.add((left, right))
+        } else {
+          standing.retain(pair => pair != (left, right))
+        }
+      }
+      :search(side) => {
+        action = events.Action.search(events.Typed { text: "accept {side.text} = cat" })
+        _ = state.record(Event { ..event("{number}", 1), action }, Moment.epoch())
+      }
+      :expiry => _ = state.forget_quiet_since(Moment.epoch(), 100)
+    }
+  }
+
+  var expected = ""
+  for left in Side.all {
+    rights = Side.all.filter(right => standing.has((left, right))).map(right => ", {right.text}")
+    if rights.is_empty() { continue }
+    expected += "{if left is :hash { `\` } else { "" }}{left.text} => {left.text}{rights.join("")}\n"
+  }
+
+  expect verdicts.export(state.verdicts()) == expected
+}

@@ -27,12 +27,14 @@ fn respond(command: Str, settings: Settings) -> Text {
   if command == "all" { return render(Report.all, settings) }
   if Report.from_name(command) is some(report) { return render([report], settings) }
   if command == "verdicts" { return verdicts.listing(database.state().verdicts()) }
+  if command == "export" { return verdicts.export(database.state().verdicts()) }
 
   request = verdicts.parse(command) catch refusal { return refuse(refusal) }
   if request is some(change) { return judge(change) }
 
   reports = Report.all.map(report => report.name).join(", ")
-  "error: the commands are {reports}, all, status, accept, reject, ignore, forget and verdicts\n"
+  others = "all, status, accept, reject, ignore, forget, verdicts and export"
+  "error: the commands are {reports}, {others}\n"
 }
 
 fn judge(request: Request) -> Text {

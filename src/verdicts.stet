@@ -45,3 +45,24 @@ fn parse_pair(text: Str) -> Pair {
 pub fn listing(verdicts: [Verdict]) -> Text {
   verdicts.map(it => "{it.ruling.name} {it.pair.left} = {it.pair.right}\n").join("")
 }
+
+// The accepted pairs as a search engine reads them, as in "bill => bill, invoice, statement".
+// `verdicts` is sorted.
+pub fn export(verdicts: [Verdict]) -> Text {
+  var text = ""
+  for left, rights in accepted(verdicts) {
+    if left.starts_with("#") { text += `\` }  // Or the engine would take the line for a comment.
+    text += "{left} => {left}, {rights.join(", ")}\n"
+  }
+
+  text
+}
+
+fn accepted(verdicts: [Verdict]) -> Map<Text, List<Text>> {
+  var found = Map<Text, List<Text>>()
+  for Verdict { ruling, pair } in verdicts {
+    if ruling is :accept { found.get_or_insert(pair.left, []).push(pair.right) }
+  }
+
+  found
+}
