@@ -105,6 +105,9 @@ saved. It starts with `error:`, and nothing changes, if there isn't exactly one 
 the sides are equal, there's nothing to forget, or it would make more than 10,000 verdicts. If the
 disk fails, the error says that the line may not have been saved, so send it again.
 
+A verdict covers longer phrases too, whatever the words' endings, so "key = token" covers "api keys"
+and then "api token". Any verdict hides the rows of `synonyms` and `doubtful` that it covers.
+
 `verdicts` lists each as the line that would give it, sorted by left side and then right. `export`
 gives the accepted pairs for a search engine, in the same order, with a line for each left side:
 

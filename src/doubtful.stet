@@ -3,6 +3,7 @@
 import ./evidence { Evidence }
 import ./phrases { Phrase }
 import ./quests { Quest }
+import ./rulings { Rulings }
 import ./synonyms { Synonyms }
 import ./tally { Finding, Tally, VisitNumber }
 
@@ -68,7 +69,7 @@ pub spec fn Row.is_borne_out(self, evidence: Evidence) -> Bool {
     and not phrases.is_spelling_fix(@route.key.failed, @pairing.key.worked)
 }
 
-pub fn Doubtful.rows(self, synonyms: Synonyms) -> List<Row> {
+pub fn Doubtful.rows(self, synonyms: Synonyms, rulings: Rulings) -> List<Row> {
   claim every evidence: Evidence {
     if @rests_on(evidence) {
       every row in result { row.is_borne_out(evidence) }
@@ -84,7 +85,10 @@ pub fn Doubtful.rows(self, synonyms: Synonyms) -> List<Row> {
     rivals = pairings.get(route.key) else continue
     pairing = rivals.min_by(rival => (-rival.visits.size, rival.key.worked.text[..]))
       else panic("no group is empty")
-    if phrases.may_be_synonyms(failed, pairing.key.worked) { rows.push(Row { route, pairing }) }
+    worked = pairing.key.worked
+    if phrases.may_be_synonyms(failed, worked) and not rulings.hide(failed, worked) {
+      rows.push(Row { route, pairing })
+    }
   }
 
   rows.sorted_by(row => (-row.route.visits.size, row.cells()))

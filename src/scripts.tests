@@ -1,6 +1,7 @@
 // A short way for tests to write down a visit.
 import ./events { Action, Event, Page, Typed }
 import ./study { Report, Study }
+import ./verdicts { Verdict }
 
 // A page's path comes from its title, unless it's given, as in "Your invoices at /invoices".
 pub fn page(title: Str) -> Page {
@@ -60,9 +61,17 @@ pub fn all_reports(scripts: [Text]) -> Text {
   Report.all.map(report => findings.render(report)).join("\n")
 }
 
+// The verdicts that these lines give.
+pub fn given(lines: [Text]) -> List<Verdict> {
+  lines.map(line => {
+    some(:give(verdict)) = verdicts.parse(line) else panic("that line gives no verdict")
+    verdict
+  })
+}
+
 // The summary, and then every report's rows, at the default minimum of five visits.
-pub fn reported(scripts: [Text]) -> List<Text> {
-  findings = Study(scripts.size, 5, number => visit(scripts[number]))
+pub fn reported(scripts: [Text], verdict_lines: [Text] = []) -> List<Text> {
+  findings = Study(scripts.size, 5, number => visit(scripts[number]), given(verdict_lines))
   Report.all.flat_map(report => if report is :summary {
     findings.render(report).lines()[1..].map(line => Text(line))
   } else {

@@ -7,12 +7,14 @@ import ./evidence { Evidence }
 import ./fragments { Lexicon }
 import ./quests { Quest }
 import ./roles { Role }
+import ./rulings { Rulings }
 import ./searches
 import ./spellings { Spellings }
 import ./synonyms { Synonyms }
 import ./tally { VisitNumber }
 import ./titles { Titles }
 import ./unanswered { Unanswered }
+import ./verdicts { Verdict }
 
 pub table Report | heading: Str {
   summary        | "Searches"
@@ -26,6 +28,7 @@ pub table Report | heading: Str {
 
 pub type Study {
   evidence: ProofOnly<Evidence>,
+  rulings: Rulings,
   visit_count: Size = 0,
   quest_count: Int = 0,
   searches_by_role: Map<Role, Int> = Map(),
@@ -54,8 +57,11 @@ spec fn count_in(found: [Quest], role: Role) -> Int {
 
 // Every row of every report, and every example in one, says what enough separate visits did.
 pub proof fn rows_are_borne_out(study: Study) {
-  claim every row in study.synonyms.rows() { row.is_borne_out(study.evidence) }
-  claim every row in study.doubtful.rows(study.synonyms) { row.is_borne_out(study.evidence) }
+  claim every row in study.synonyms.rows(study.rulings) { row.is_borne_out(study.evidence) }
+  claim every row in study.doubtful.rows(study.synonyms, study.rulings) {
+    row.is_borne_out(study.evidence)
+  }
+
   claim every row in study.detours.rows() { row.is_borne_out(study.evidence) }
   claim every row in study.titles.rows() { row.is_borne_out(study.evidence) }
   claim every row in study.unanswered.rows() { row.is_borne_out(study.evidence) }
@@ -67,6 +73,7 @@ pub fn Study.new(
   visit_count: Size,
   min_visits: Size,
   events_of: fn(VisitNumber) -> List<Event>,
+  verdicts: [Verdict] = [],
 ) -> Study {
   // The evidence is these visits, each of them once.
   claim result.evidence.min_visits == min_visits and result.evidence.visits.size == visit_count
@@ -80,6 +87,7 @@ pub fn Study.new(
 
   var study = Study {
     evidence: proof_only(Evidence { visits: [], min_visits }),
+    rulings: Rulings(verdicts),
     detours: Detours(min_visits),
     synonyms: Synonyms(min_visits),
     doubtful: Doubtful(min_visits, lexicon.common_phrases(min_visits)),
@@ -148,8 +156,9 @@ pub fn Study.render(self, report: Report) -> Text {
   body = match report {
     :summary => @summary()
     :detours => lay_out(detours.columns, @detours.rows().map(row => row.cells()))
-    :synonyms => lay_out(synonyms.columns, @synonyms.rows().map(row => row.cells()))
-    :doubtful => lay_out(doubtful.columns, @doubtful.rows(@synonyms).map(row => row.cells()))
+    :synonyms => lay_out(synonyms.columns, @synonyms.rows(@rulings).map(row => row.cells()))
+    :doubtful =>
+      lay_out(doubtful.columns, @doubtful.rows(@synonyms, @rulings).map(row => row.cells()))
     :titles => lay_out(titles.columns, @titles.rows().map(row => row.cells()))
     :unanswered => lay_out(unanswered.columns, @unanswered.rows().map(row => row.cells()))
     :spellings => lay_out(spellings.columns, @spellings.rows().map(row => row.cells()))

@@ -5,6 +5,7 @@ import ./events { Page }
 import ./evidence { Evidence }
 import ./phrases { Phrase, Swap }
 import ./quests { Quest }
+import ./rulings { Rulings }
 import ./tally { Finding, Tally, VisitNumber }
 import ./words { Keyword }
 
@@ -144,29 +145,33 @@ fn Synonyms.contexts_of(self, candidates: [Finding<Candidate>]) -> Contexts {
   contexts
 }
 
+fn Synonyms.suggestions(self) -> List<Finding<Candidate>> {
+  candidates = @candidates.common()
+  contexts = @contexts_of(candidates)
+  candidates.filter(finding => @is_convincing(finding, contexts))
+}
+
 pub type Row { suggestion: Finding<Candidate> }
 
 pub spec fn Row.is_borne_out(self, evidence: Evidence) -> Bool {
   evidence.bears_out(@suggestion, Candidate.is_shown_by)
 }
 
-pub fn Synonyms.rows(self) -> List<Row> {
+pub fn Synonyms.rows(self, rulings: Rulings) -> List<Row> {
   claim every evidence: Evidence {
     if @rests_on(evidence) {
       every row in result { row.is_borne_out(evidence) }
     }
   }
 
-  candidates = @candidates.common()
-  contexts = @contexts_of(candidates)
-  candidates
-    .filter(finding => @is_convincing(finding, contexts))
+  @suggestions()
+    .filter(finding => not rulings.hide(finding.key.swap.dropped, finding.key.swap.added))
     .map(suggestion => Row { suggestion })
 }
 
-// The phrases that have a suggested synonym.
+// The phrases that have a suggested synonym, even one that a verdict hides.
 pub fn Synonyms.failed_phrases(self) -> Set<Phrase> {
-  Set.of(@rows().map(row => row.suggestion.key.failed))
+  Set.of(@suggestions().map(finding => finding.key.failed))
 }
 
 pub const columns: List<Text> = ["visits", "readers say", "what works", "as in", "answered by"]

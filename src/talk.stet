@@ -64,7 +64,12 @@ fn render(reports: [Report], settings: Settings) -> Text {
   text = cores.compute(() => {
     // Sorting keeps the order of arrival from deciding the order of tied rows.
     visits = kept.visits_quiet_since(cutoff).sorted()
-    findings = Study(visits.size, settings.min_visits, number => kept.events_of(visits[number]))
+    findings = Study(
+      visits.size,
+      settings.min_visits,
+      number => kept.events_of(visits[number]),
+      kept.verdicts(),
+    )
     reports.map(report => findings.render(report)).join("\n")
   })
 

@@ -84,6 +84,13 @@ pub fn stem(word: Str) -> Text {
   if rest.size > 3 and rest.strip_suffix("y") is some(start) { "{start}i" } else { rest }
 }
 
+// The same for any two words of which one has the stem of the other, so it can be a key. "set",
+// "setting" and "settings" are one family.
+pub fn family(word: Str) -> Text {
+  own = stem(word)
+  doubled_verbs.get("{own}ing") else own
+}
+
 fn without(word: Str, ending: Str) -> Str {
   if word.strip_suffix(ending) is some(start) and start.size >= 3 { start } else { word }
 }

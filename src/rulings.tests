@@ -1,0 +1,82 @@
+import ./scripts { five, reported, times }
+import ./traffic
+
+fn is_covered(pair: Str, first: Str, second: Str) -> Bool {
+  Rulings(scripts.given(["ignore {pair}"])).hide(Phrase(first), Phrase(second))
+}
+
+test is_covered {
+  "key = token", "key", "token"                             => true
+  "key = token", "api keys", "api token"                    => true
+  "keys = token", "rotating key now", "rotate tokens now"   => true
+  "api key = api token", "new api key", "new api token"     => true
+  "turn off = disable", "turn off alerts", "disable alerts" => true
+  "user = a user", "add a user", "add a a user"             => true
+  "key = token", "key key", "key token"                     => true
+  "stop = pause", "stopping sync", "pause sync"             => true
+  "key = token", "token", "key"                             => false
+  "key = token", "monkey", "montoken"                       => false
+  "key = token", "key key", "token token"                   => false
+  "key = token", "api key", "token api"                     => false
+  "key = token", "api key", "the api token"                 => false
+  "key = token", "api key", "api tokne"                     => false
+  "api key = api token", "key", "token"                     => false
+  "set = choose", "settings page", "choose page"            => false
+}
+
+test "verdicts don't chain, or apply in two places at once" {
+  rulings = Rulings(scripts.given(["accept bill = invoice", "accept invoice = receipt"]))
+  expect not rulings.hide(Phrase("bill"), Phrase("receipt"))
+  expect not rulings.hide(Phrase("bill invoice"), Phrase("invoice receipt"))
+}
+
+// "setting" is a form of both "set" and "settings", which aren't forms of each other.
+type Word = key | keys | set | setting | settings | the
+type Words = List<Word> where it.size <= 2
+type Side = List<Word> where 1 <= it.size <= 2
+
+fn spelled(list: [Word]) -> Text { list.map(word => word.name).join(" ") }
+
+test "the index finds just what trying every verdict would" (
+  given: List<(Ruling, Side, Side)>,
+  before: Words,
+  dropped: Words,
+  added: Words,
+  after: Words,
+) {
+  all = given.map(((ruling, left, right)) => Verdict {
+    ruling,
+    pair: Pair { left: spelled(left), right: spelled(right) },
+  })
+
+  first = Phrase(spelled(before + dropped + after))
+  second = Phrase(spelled(before + added + after))
+  expect Rulings(all).covering(first, second)
+    == Set.of(all.filter(it => covers(it.pair, first, second)).map(it => it.ruling))
+}
+
+// ## Hiding rows
+
+test "any verdict hides the rows that it covers, and a hidden synonym makes no doubtful pair" {
+  ruling = each(Ruling.all).name
+  lines = ["{ruling} key = token", "{ruling} remove = deactivate"]
+  expect reported(traffic.trial_month(), lines)
+      .filter(row => row.starts_with("synonyms") or row.starts_with("doubtful"))
+    == ["doubtful: 6 | bill | invoice | /invoices"]
+}
+
+test "ignoring a pair changes nothing else" {
+  visits = traffic.trial_month()
+  expect reported(visits, ["ignore bill = invoice"])
+    == reported(visits).filter(row => not row.starts_with("doubtful: 6 | bill"))
+}
+
+test "a synonym is hidden by its own words, and not by the phrase that it's in" {
+  visits = traffic.trial_month()
+  expect reported(visits, ["ignore remove user = deactivate user"]) == reported(visits)
+}
+
+test "the next best phrase doesn't stand in for a hidden one" {
+  visits = times(6, "bill, invoice, >Invoices") + five("bill, statement, >Invoices")
+  expect not reported(visits, ["ignore bill = invoice"]).any(row => row.starts_with("doubtful"))
+}
