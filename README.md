@@ -107,6 +107,8 @@ disk fails, the error says that the line may not have been saved, so send it aga
 
 A verdict covers longer phrases too, whatever the words' endings, so "key = token" covers "api keys"
 and then "api token". Any verdict hides the rows of `synonyms` and `doubtful` that it covers.
+`accept` also keeps two such searches in one quest, and `reject` parts them. Every report follows at
+once, for old visits too.
 
 `verdicts` lists each as the line that would give it, sorted by left side and then right. `export`
 gives the accepted pairs for a search engine, in the same order, with a line for each left side:

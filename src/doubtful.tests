@@ -118,7 +118,7 @@ fn model(visits: [Text]) -> List<Text> {
   searched = visits.map(script => searches.searches_in(scripts.visit(script)))
   for visit in searched { lexicon.add(visit) }
   steps = searched.map(visit => roles.assign(visit, lexicon.fragments()))
-  went = steps.map(visit => ways(quests.divide(visit)))
+  went = steps.map(visit => ways(quests.divide(visit, Rulings([]))))
   suggested = scripts.rows(:synonyms, visits).map(row => Text(row.split_text(" | ").list()[3]))
 
   var rows = List<(Int, Text)>()

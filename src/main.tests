@@ -297,6 +297,39 @@ test "a line that's refused changes no verdict, and nor does one on the events p
   })
 }
 
+test "verdicts apply at once to old visits, and forgetting them all leaves no trace" {
+  with_server(() => {
+    for number, script in traffic.trial_month() { send_visit(number.zero_pad(2), script) }
+    scenarios.move_clock(31m)
+    before = ask("all")
+    expect before.contains("42 searches in 32 quests")
+
+    give(["accept invoice = bill"])
+    expect ask("all") == before
+
+    give(["Accept  Bills = Invoice!"])
+    expect ask("summary").contains(" 26 quests")
+    expect not ask("doubtful").contains("bill") and not ask("unanswered").contains("bill")
+    detours = ask("detours")
+    expect detours.contains("6  bill           /invoices    invoice (6)\n")
+
+    give(["accept key = token", "ignore remove = deactivate"])
+    expect ask("synonyms") == "# Suggested synonyms\nNothing yet.\n"
+    expect ask("doubtful") == "# Pairs for you to judge\nNothing yet.\n"
+    expect ask("summary").contains(" 26 quests")
+    expect ask("detours") == detours
+      and detours.contains("api key")
+      and detours.contains("remove user")
+
+    expect ask("forget bill = invoice").starts_with("error: ")
+    for pair in ["invoice = bill", "bills = invoice", "key = token", "remove = deactivate"] {
+      give(["forget {pair}"])
+    }
+
+    expect ask("all") == before
+  })
+}
+
 test "a line may have 1,024 bytes" {
   with_server(() => {
     longest = "ACCEPT A = ".pad_end(1_024, 'B')

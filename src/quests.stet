@@ -2,27 +2,31 @@
 import ./events { Page }
 import ./phrases { Phrase }
 import ./roles { Step }
+import ./rulings { Rulings }
 import ./searches { Search }
 
 pub type Quest { pub readonly steps: List<Step> } where steps.size > 0
   // A quest never goes on past an answer, a gap or a long silence.
   claim every at in 0..@steps.size - 1 { may_go_on(@steps[at].search) }
-  // Nor past a change of subject, from one finished search to the next, unless a gap ends the quest
-  // before any search is known to be finished.
-  claim every at in 0..@steps.size {
-    keeps_subject(@steps[..at], @steps[at])
+
+// Nor past a change of subject, from one finished search to the next, unless a gap ends the quest
+// before any search is known to be finished. That depends on the verdicts, so `divide` claims it.
+spec fn Quest.has_one_subject(self, rulings: Rulings) -> Bool {
+  every at in 0..@steps.size {
+    keeps_subject(@steps[..at], @steps[at], rulings)
       or (@steps[@steps.size - 1].search.is_cut_off and may_be_unfinished(@steps[at..]))
   }
+}
 
 spec fn may_go_on(search: Search) -> Bool {
   search.stayed_on.is_empty() and not search.is_cut_off and not search.has_pause
 }
 
-spec fn keeps_subject(earlier: [Step], next: Step) -> Bool {
+spec fn keeps_subject(earlier: [Step], next: Step, rulings: Rulings) -> Bool {
   latest = earlier.last_where(step => step.role is not :half_typed) else return true
   if next.role is :half_typed { return true }
   if latest.aim is some(subject) and next.aim is some(aim) {
-    phrases.relation(subject, aim) is not :new_subject
+    not rulings.changes_subject(subject, aim)
   } else {
     true
   }
@@ -68,19 +72,21 @@ pub spec fn Quest.failed_with(self, phrase: Phrase) -> Bool {
   any step in @steps { step.search.phrase == phrase and step.role is :failed }
 }
 
-pub fn divide(steps: [Step]) -> List<Quest> {
+pub fn divide(steps: [Step], rulings: Rulings) -> List<Quest> {
   // Each search belongs to exactly one quest: laid end to end, the quests are the visit.
   claim result.flat_map(quest => quest.steps) == steps
+  claim every quest in result { quest.has_one_subject(rulings) }
 
   var quests = List<Quest>(), start = 0
   for end in 1..steps.size + 1 {
     invariant quests.flat_map(quest => quest.steps) == steps[..start]
+    invariant every quest in quests { quest.has_one_subject(rulings) }
     invariant every at in start..min(end, steps.size) {
-      keeps_subject(steps[start..at], steps[at])
+      keeps_subject(steps[start..at], steps[at], rulings)
         or (reaches_gap(steps[end - 1..]) and may_be_unfinished(steps[at..end]))
     }
 
-    if end == steps.size or not continues(steps[start..end], steps[end..], steps) {
+    if end == steps.size or not continues(steps[start..end], steps[end..], steps, rulings) {
       quests.push(Quest { steps: steps[start..end] })
       start = end
     }
@@ -89,7 +95,7 @@ pub fn divide(steps: [Step]) -> List<Quest> {
   quests
 }
 
-fn continues(quest: [Step], rest: [Step], visit: [Step]) -> Bool {
+fn continues(quest: [Step], rest: [Step], visit: [Step], rulings: Rulings) -> Bool {
   (latest, next) = (quest[quest.size - 1], rest[0])
   if latest.search.answer() is not none or latest.search.is_interrupted() { return false }
 
@@ -104,7 +110,7 @@ fn continues(quest: [Step], rest: [Step], visit: [Step]) -> Bool {
   if next.role is :half_typed and is_remnant(next.search.phrase, subject) { return true }
 
   aim = next.aim else return true
-  phrases.relation(subject, aim) is not :new_subject or runs_into_gap(rest)
+  rulings.relation(subject, aim) is not :new_subject or runs_into_gap(rest)
 }
 
 // Whether a half-typed search leads to the next finished one, or to what that's a typo of.

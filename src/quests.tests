@@ -1,7 +1,8 @@
 import ./scripts
 
-fn quests(script: Str) -> Text {
-  found = divide(roles.assign(searches.searches_in(scripts.visit(script)), Set()))
+fn quests(script: Str, verdict_lines: [Text] = []) -> Text {
+  steps = roles.assign(searches.searches_in(scripts.visit(script)), Set())
+  found = divide(steps, Rulings(scripts.given(verdict_lines)))
   found.map(quest => quest.steps.map(step => step.search.phrase.text).join(", ")).join(" | ")
 }
 
@@ -73,3 +74,30 @@ test "the quest before such a click ends where it would have anyway" {
 }
 
 test "a visit with no searches has no quests" { expect quests(">Tax, <") == "" }
+
+// ## Verdicts
+
+test "an accepted pair is a rewording, in its own direction and between neighbors" {
+  lines: List<Text> = ["accept bill = invoice"]
+  expect quests("bill, bil, i, inv, invoce, invoices", lines)
+    == "bill, bil, i, inv, invoce, invoices"
+  expect quests("invoice, bill", lines) == "invoice | bill"
+  expect quests("bill, tax, invoice", lines) == "bill | tax | invoice"
+}
+
+test "but it carries no quest past an answer, a long pause or a lost event" {
+  expect quests("bill, {each(">Bill", "...", "?")}, invoice", ["accept bill = invoice"])
+    == "bill | invoice"
+}
+
+test "a rejected pair is a change of subject, even if it's accepted too" {
+  lines: List<Text> = ["reject slack = teams", "accept slack app = teams app"]
+  expect quests("slack app, sl, te, teams app", lines) == "slack app, sl | te, teams app"
+  expect quests("teams app, slack app", lines) == "teams app, slack app"
+  expect quests("slack app, teams app, ?, tax", lines) == "slack app, teams app | tax"
+}
+
+test "no verdict parts a typo from its fix, or a search from its repeat" {
+  lines: List<Text> = ["reject invoce = invoice", "reject invoice = invoices"]
+  expect quests("invoce, invoice, invoice", lines) == "invoce, invoice, invoice"
+}

@@ -1,5 +1,5 @@
 // Finds the verdicts that cover two phrases, without going through them all.
-import ./phrases { Phrase }
+import ./phrases { Phrase, Relation }
 import ./verdicts { Pair, Ruling, Verdict }
 import ./words { Keyword }
 
@@ -25,6 +25,25 @@ pub fn Rulings.new(verdicts: [Verdict]) -> Rulings {
 // Whether a report leaves out the row in which readers say `first`, and `second` works.
 pub fn Rulings.hide(self, first: Phrase, second: Phrase) -> Bool {
   not @covering(first, second).is_empty()
+}
+
+// How one finished search relates to the next, once the writer has had her say.
+pub fn Rulings.relation(self, first: Phrase, second: Phrase) -> Relation {
+  // No verdict undoes a spelling fix, or makes one.
+  claim (result is :respelling) == phrases.is_spelling_fix(first, second)
+  claim (result is :new_subject) == @changes_subject(first, second)
+
+  by_words = phrases.relation(first, second)
+  if by_words is :respelling { return :respelling }
+  found = @covering(first, second)
+  if found.has(:reject) { :new_subject } else if found.has(:accept) { :rewording } else { by_words }
+}
+
+pub spec fn Rulings.changes_subject(self, first: Phrase, second: Phrase) -> Bool {
+  is_alike = phrases.has_same_subject(first.keywords(), second.keywords())
+  not phrases.is_spelling_fix(first, second)
+    and (@covering(first, second).has(:reject)
+      or not (is_alike or @covering(first, second).has(:accept)))
 }
 
 fn Rulings.covering(self, first: Phrase, second: Phrase) -> Set<Ruling> {

@@ -1,5 +1,5 @@
-import ./scripts { five, reported, times }
-import ./traffic
+import ./scripts { five, reported, times, types }
+import ./traffic { Habits }
 
 fn is_covered(pair: Str, first: Str, second: Str) -> Bool {
   Rulings(scripts.given(["ignore {pair}"])).hide(Phrase(first), Phrase(second))
@@ -79,4 +79,70 @@ test "a synonym is hidden by its own words, and not by the phrase that it's in" 
 test "the next best phrase doesn't stand in for a hidden one" {
   visits = times(6, "bill, invoice, >Invoices") + five("bill, statement, >Invoices")
   expect not reported(visits, ["ignore bill = invoice"]).any(row => row.starts_with("doubtful"))
+}
+
+// ## Following the new quests
+
+test "a rejected pair is no synonym or detour, but a question with no answer" {
+  visits = five("slack integration, teams integration, >Microsoft Teams at /teams")
+    + ["slack alerts, teams alerts, >Microsoft Teams at /teams"]
+  roles = "6 answered, 0 half-typed, 0 unknown, 0 repeated, 0 misspelled, 6 failed"
+  expect reported(visits) == [
+    "12 searches in 6 quests, from 6 visits",
+    roles,
+    "synonyms: 5 | slack | teams | slack integration | /teams",
+    "detours: 5 | slack integration | /teams | teams integration (5)",
+  ]
+
+  lines: List<Text> = ["reject slack = teams", "accept slack integration = teams integration"]
+  expect reported(visits, lines[..each(1, 2)]) == [
+    "12 searches in 12 quests, from 6 visits",
+    roles,
+    "unanswered: 5 | slack | slack integration (5) | /teams (5)",
+  ]
+}
+
+test "an accepted pair shows what a title's readers wanted, and a typo stays a typo" {
+  visits = five("{types("2fa")}, >Text messages at /sms, <, {types("two factor")}, >MFA")
+    + five("2fa, ..., two factor, >MFA")
+    + five("invoce, invoice, >Invoices")
+  roles = "15 answered, 55 half-typed, 0 unknown, 0 repeated, 5 misspelled, 10 failed"
+  expect reported(visits) == [
+    "85 searches in 25 quests, from 15 visits",
+    roles,
+    "doubtful: 5 | 2fa | two factor | /mfa",
+    "titles: 5 of 5 | Text messages | /sms | 2fa (5)",
+    "unanswered: 10 | 2fa | 2fa (10) | /mfa (10)",
+    "spellings: 5 | invoce | invoice",
+  ]
+  expect reported(visits, ["accept 2fa = two factor", "reject invoce = invoice"]) == [
+    "85 searches in 20 quests, from 15 visits",
+    roles,
+    "titles: 5 of 5 | Text messages | /sms | 2fa (5) | /mfa (5)",
+    "detours: 5 | 2fa | /mfa | two factor (5)",
+    "spellings: 5 | invoce | invoice",
+  ]
+}
+
+test "no verdict changes a search's role, or shows a phrase that's rare or half-typed" (
+  habits: Habits,
+  choices: [Ruling; 16],
+) {
+  visits = traffic.visits(habits)
+  sides = ["remove user", "delete user", "delte user", "dark mode"]
+  var lines = List<Text>()
+  for at, ruling in choices {
+    if at / 4 != at % 4 {
+      lines.push("{ruling.name} {sides[at / 4]} = {sides[at % 4]}")
+    }
+  }
+
+  rows = reported(visits, lines)
+  expect rows[1] == reported(visits)[1]
+  for phrase in sides {
+    users = visits.count(script => script.contains(phrase))
+    if users < 5 { expect not rows.any(row => row.contains(phrase)) }
+  }
+
+  expect not rows.any(row => row.contains("how do i") or row.contains("exp invoices"))
 }

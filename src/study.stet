@@ -77,8 +77,11 @@ pub fn Study.new(
 ) -> Study {
   // The evidence is these visits, each of them once.
   claim result.evidence.min_visits == min_visits and result.evidence.visits.size == visit_count
+  claim identical(result.rulings, Rulings(verdicts))
   claim any fragments: Set<Text> {
-    every visit, found in result.evidence.visits { found == quests_in(events_of(visit), fragments) }
+    every visit, found in result.evidence.visits {
+      found == quests_in(events_of(visit), fragments, result.rulings)
+    }
   }
 
   var lexicon = Lexicon()
@@ -99,17 +102,17 @@ pub fn Study.new(
   for visit in 0..visit_count {
     invariant study.evidence.min_visits == min_visits and study.evidence.visits.size == visit
     invariant every earlier, found in study.evidence.visits {
-      found == quests_in(events_of(earlier), half_typed)
+      found == quests_in(events_of(earlier), half_typed, study.rulings)
     }
 
-    study.add_visit(quests_in(events_of(visit), half_typed))
+    study.add_visit(quests_in(events_of(visit), half_typed, study.rulings))
   }
 
   study
 }
 
-fn quests_in(visit: [Event], fragments: Set<Text>) -> List<Quest> {
-  quests.divide(roles.assign(searches.searches_in(visit), fragments))
+fn quests_in(visit: [Event], fragments: Set<Text>, rulings: Rulings) -> List<Quest> {
+  quests.divide(roles.assign(searches.searches_in(visit), fragments), rulings)
 }
 
 fn Study.add_visit(edit self, found: List<Quest>) {
