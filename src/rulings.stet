@@ -27,6 +27,10 @@ pub fn Rulings.hide(self, first: Phrase, second: Phrase) -> Bool {
   not @covering(first, second).is_empty()
 }
 
+pub fn Rulings.reject(self, first: Phrase, second: Phrase) -> Bool {
+  @covering(first, second).has(:reject)
+}
+
 // How one finished search relates to the next, once the writer has had her say.
 pub fn Rulings.relation(self, first: Phrase, second: Phrase) -> Relation {
   // No verdict undoes a spelling fix, or makes one.

@@ -102,6 +102,15 @@ test "a rejected pair is no synonym or detour, but a question with no answer" {
   ]
 }
 
+test "nor is it a synonym if the quest drifts from one to the other" {
+  visits = five("slack app, chat app, teams app, >Teams") + ["slack alerts, teams alerts, >Teams"]
+  expect reported(visits).has("synonyms: 5 | slack | teams | slack app | /teams")
+
+  rows = reported(visits, ["reject slack app = teams app"])
+  expect rows[0] == "17 searches in 6 quests, from 6 visits"
+  expect not rows.any(row => row.starts_with("synonyms"))
+}
+
 test "an accepted pair shows what a title's readers wanted, and a typo stays a typo" {
   visits = five("{types("2fa")}, >Text messages at /sms, <, {types("two factor")}, >MFA")
     + five("2fa, ..., two factor, >MFA")

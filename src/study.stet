@@ -138,7 +138,7 @@ fn Study.add_visit(edit self, found: List<Quest>) {
     @quest_count += 1
     count_roles(edit @searches_by_role, quest)
     @detours.add(quest, visit)
-    @synonyms.add(quest, visit)
+    @synonyms.add(quest, visit, @rulings)
     @doubtful.add(quest, found.get(at + 1), visit)
     @titles.add(quest, visit)
     @unanswered.add(quest, found.get(at + 1), visit)

@@ -68,7 +68,7 @@ pub fn Synonyms.new(min_visits: Size) -> Synonyms {
   Synonyms { candidates: Tally(min_visits), users: Tally(min_visits) }
 }
 
-pub fn Synonyms.add(edit self, quest: Quest, visit: VisitNumber) {
+pub fn Synonyms.add(edit self, quest: Quest, visit: VisitNumber, rulings: Rulings) {
   claim every evidence: Evidence {
     if (old self).rests_on(evidence) and evidence.has(quest, visit) { @rests_on(evidence) }
   }
@@ -90,6 +90,7 @@ pub fn Synonyms.add(edit self, quest: Quest, visit: VisitNumber) {
     }
 
     swap = phrases.swap_between(failed, worked) else continue
+    if rulings.reject(failed, worked) { continue }
     @sightings.add(Sighting(failed, swap))
     prove Candidate { failed, swap, path: page.path }.is_shown_by(quest)
     @candidates.add(Candidate { failed, swap, path: page.path }, visit)
