@@ -62,11 +62,14 @@ pub fn Doubtful.add(edit self, quest: Quest, next: Quest?, visit: VisitNumber) {
 
 pub type Row { route: Finding<Route>, pairing: Finding<Pairing> }
 
-pub spec fn Row.is_borne_out(self, evidence: Evidence) -> Bool {
+spec fn Row.counts_enough(self, evidence: Evidence) -> Bool {
   evidence.bears_out_with_next(@route, Route.is_shown_by)
     and evidence.bears_out_with_next(@pairing, Pairing.is_shown_by)
     and @pairing.key.route == @route.key
-    and not phrases.is_spelling_fix(@route.key.failed, @pairing.key.worked)
+}
+
+pub spec fn Row.is_borne_out(self, evidence: Evidence) -> Bool {
+  @counts_enough(evidence) and not phrases.is_spelling_fix(@route.key.failed, @pairing.key.worked)
 }
 
 pub fn Doubtful.rows(self, synonyms: Synonyms, rulings: Rulings) -> List<Row> {
@@ -76,22 +79,35 @@ pub fn Doubtful.rows(self, synonyms: Synonyms, rulings: Rulings) -> List<Row> {
     }
   }
 
-  pairings = @pairings.common().group_by(pairing => pairing.key.route)
   suggested = synonyms.failed_phrases()
-  var rows = List<Row>()
-  for route in @routes.common() {
-    failed = route.key.failed
-    if suggested.has(failed) or not synonyms.users_agree(failed, route.visits.size) { continue }
-    rivals = pairings.get(route.key) else continue
-    pairing = rivals.min_by(rival => (-rival.visits.size, rival.key.worked.text[..]))
-      else panic("no group is empty")
-    worked = pairing.key.worked
-    if phrases.may_be_synonyms(failed, worked) and not rulings.hide(failed, worked) {
-      rows.push(Row { route, pairing })
+  rows = @candidates().filter(row => {
+    (failed, worked) = (row.route.key.failed, row.pairing.key.worked)
+    synonyms.users_agree(failed, row.route.visits.size)
+      and not suggested.has(failed)
+      and phrases.may_be_synonyms(failed, worked)
+      and not rulings.hide(failed, worked)
+  })
+
+  rows.sorted_by(row => (-row.route.visits.size, row.cells()))
+}
+
+// Each common route, with the phrase that found its page most often, if that's common too.
+fn Doubtful.candidates(self) -> List<Row> {
+  claim every evidence: Evidence {
+    if @rests_on(evidence) {
+      every row in result { row.counts_enough(evidence) }
     }
   }
 
-  rows.sorted_by(row => (-row.route.visits.size, row.cells()))
+  pairings = @pairings.common().sorted_by(it => (-it.visits.size, it.key.worked.text[..]))
+  var best = Map<Route, Finding<Pairing>>()
+  for pairing in pairings {
+    invariant every route, found in best { found.key.route == route and pairings.has(found) }
+
+    if not best.has(pairing.key.route) { best[pairing.key.route] = pairing }
+  }
+
+  @routes.common().filter_map(route => Row { route, pairing: try best.get(route.key) })
 }
 
 pub const columns: List<Text> = ["visits", "readers say", "what works", "answered by"]

@@ -13,6 +13,9 @@ import ./intake { Dropped, Losses }
 import ./state { database }
 import ./talk
 
+// Only a line on the reports port gives or withdraws a verdict.
+claim never uses state.State.judge except [talk.handle_connection]
+
 type Days = Int where 1 <= it <= 36_500
 type VisitCount = Int where 1 <= it <= state.max_events
 

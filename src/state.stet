@@ -58,6 +58,9 @@ pub fn State.record(edit self, event: Event, now: Moment, capacity: Int = max_ev
 
   claim if result is :no_room { @entries.size() >= capacity }
 
+  // Nothing that readers send changes a verdict.
+  claim identical(@decisions, old @decisions)
+
   if @entries.has((event.visit, event.sequence)) { return :duplicate }
   if @entries.size() >= capacity { return :no_room }
   @entries.insert((event.visit, event.sequence), Entry { ms: event.ms, action: event.action })
@@ -84,6 +87,8 @@ pub fn State.events_of(self, visit: VisitId) -> List<Event> {
 // Removes whole visits that have been quiet since `moment`, until at least `batch_size` events have
 // gone. Returns true if none of those visits is left.
 pub fn State.forget_quiet_since(edit self, moment: Moment, batch_size: Size) -> Bool {
+  claim identical(@decisions, old @decisions)
+
   size_before = @entries.size()
   for visit in @visits.all_by(it => it.last_heard).through(moment).limit(batch_size).keys() {
     for key in @entries.all().under(visit).keys() { @entries.remove(key) }
@@ -94,7 +99,31 @@ pub fn State.forget_quiet_since(edit self, moment: Moment, batch_size: Size) -> 
   true
 }
 
+spec fn State.ruling_on(self, pair: Pair) -> Ruling? { @decisions.get(pair)?.ruling }
+
 pub fn State.judge(edit self, request: Request) {
+  // However many events there are, it's refused only for these reasons, and then changes nothing.
+  claim fails == match request {
+    :give(verdict) =>
+      (old self).ruling_on(verdict.pair) is none and (old @decisions).size() >= 10_000
+    :forget(pair) => (old self).ruling_on(pair) is none
+  }
+
+  claim if fails { identical(self, old self) }
+
+  // It settles exactly its own pair, and touches no event.
+  claim if succeeds {
+    every pair: Pair {
+      @ruling_on(pair) == match request {
+        :give(verdict) if verdict.pair == pair => some(verdict.ruling)
+        :forget(forgotten) if forgotten == pair => none
+        else => (old self).ruling_on(pair)
+      }
+    }
+  }
+
+  claim identical(self, State { ..old self, decisions: @decisions })
+
   match request {
     :give(Verdict { ruling, pair }) => {
       if not @decisions.has(pair) and @decisions.size() >= max_verdicts { fail Refusal.too_many }
@@ -109,5 +138,9 @@ pub fn State.judge(edit self, request: Request) {
 
 // Sorted by left side, and then by right.
 pub fn State.verdicts(self) -> List<Verdict> {
+  claim every verdict: Verdict {
+    result.has(verdict) == (@ruling_on(verdict.pair) == verdict.ruling)
+  }
+
   @decisions.all().to_list().map(((pair, decision)) => Verdict { ruling: decision.ruling, pair })
 }

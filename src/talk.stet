@@ -4,6 +4,7 @@ import error
 import net
 import server/listener
 import server/rules
+import server/saved_state
 import ./intake { Dropped }
 import ./state { database, max_events }
 import ./study { Report, Study }
@@ -38,6 +39,9 @@ fn respond(command: Str, settings: Settings) -> Text {
 }
 
 fn judge(request: Request) -> Text {
+  // A change returns only once it's on the disk.
+  claim if result == "ok\n" { saved_state.Database.change returned _ }
+
   database.change(rules.no_caller(), (state, tx) => {
     tx.allow_when_full()  // Verdicts are few, so readers' events mustn't crowd them out.
     state.judge(request)

@@ -59,6 +59,13 @@ pub fn export(verdicts: [Verdict]) -> Text {
 }
 
 fn accepted(verdicts: [Verdict]) -> Map<Text, List<Text>> {
+  claim every pair: Pair {
+    (result.get(pair.left) is some(rights) and rights.has(pair.right))
+      == verdicts.has(Verdict { ruling: :accept, pair })
+  }
+
+  claim every _, rights in result { not rights.is_empty() }
+
   var found = Map<Text, List<Text>>()
   for Verdict { ruling, pair } in verdicts {
     if ruling is :accept { found.get_or_insert(pair.left, []).push(pair.right) }
