@@ -1,5 +1,8 @@
 #!/usr/bin/env python3
-"""Fills the store and times a report and a restart: full_store.py PROGRAM PORT typical|longest"""
+"""Fills the store, and times a report without verdicts, one with them, and a restart.
+
+full_store.py PROGRAM PORT typical|longest
+"""
 import pathlib
 import random
 import string
@@ -65,6 +68,15 @@ with tempfile.TemporaryDirectory() as data:
         assert "# Spelling fixes" in text, text[:200]
         assert "the store is full" in server.ask("status")
         print(f"reported in {seconds:.0f} s, and meanwhile status took up to {slowest:.2f} s")
+
+        # Every typical visit is covered by one of these.
+        for word in WORDS:
+            assert server.ask(f"accept remove {word} = delete {word}") == "ok\n"
+            assert server.ask(f"reject {word} = about {word}") == "ok\n"
+        judged, judged_seconds = timed(lambda: server.ask("all"))
+        assert "# Spelling fixes" in judged, judged[:200]
+        assert judged_seconds <= 2 * seconds, f"verdicts took it to {judged_seconds:.0f} s"
+        print(f"reported in {judged_seconds:.0f} s with 10,000 verdicts")
 
     start = time.monotonic()
     with running(program, int(port), data) as server:
