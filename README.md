@@ -2,7 +2,8 @@
 
 A server that follows the rewordings in a help site's searches. The site sends anonymous searches,
 clicks and quick returns over UDP. The writer gets suggested synonyms, titles that attract the wrong
-readers, and clusters of questions with no answer.
+readers, and clusters of questions with no answer. She can judge pairs of phrases, and export the
+ones that she accepts.
 
 ## Try it
 
@@ -87,7 +88,9 @@ events are kept, how many the server dropped, and why. NOTES.md has the rules be
 The server keeps up to two million events. With that many ordinary ones, it used about 200 MB, and a
 report took 3 seconds. With every text unique and at its longest, that was 9 GB and 105 seconds.
 slow/full_store.py runs both loads. Long phrases of very short words can take five times as long. A
-report that runs out of memory loses its connection, and the server carries on.
+report that runs out of memory loses its connection, and the server carries on. 10,000 verdicts made
+that ordinary report up to a fifth slower. Of that, reading them takes 6 ms however few events there
+are, or 0.3 seconds if each is at its longest.
 
 ## Judging pairs
 
@@ -139,6 +142,8 @@ heading or is in `all`, and either may be empty.
   too, as in "lgo in sso" and then "sso login".
 - A doubtful rewording, such as "bill" and then "invoice", makes no synonym. It's left for the writer
   to judge, in `doubtful`. That also lists changes of subject that many readers make alike.
+- A verdict knows the same endings as the rest of the analysis. So "tag = label" covers "tags", but
+  not "tagging", since only a known verb may double its last letter.
 - The analysis assumes that the manual is in English.
 - A burst of several megabytes can overflow the system's buffer for the socket. `status` can't count
   the datagrams that are lost there, so a site that sends a backlog should pace it.
@@ -166,10 +171,15 @@ Proved:
   visits. Every one of those made the searches that it quotes, and none of those searches was judged
   half-typed. What's shown as a failed phrase or an unanswered question failed in each of them. A
   synonym's words and a cluster's topic come from such searches.
+- **Doubtful pairs (4 and 5).** In each visit behind a row, the phrase failed, and the page answered
+  that quest, or else the very next with no gap or long silence between. In at least the minimum of
+  visits, "what works" found the page in that way. The two aren't judged a spelling fix.
 - **Quests (2).** Each search is in exactly one, and the summary counts it once, in its own role. No
   quest goes on past an answer, a gap, a silence of over five minutes, or a judged change of subject
   between one finished search and the next, except that it may pass a change of subject if a gap
-  ends it before any search is known to be finished.
+  ends it before any search is known to be finished. Two searches change the subject just if
+  they aren't a spelling fix, and either a `reject` is found to cover them, or they're judged to be
+  on different subjects and no `accept` is found to.
 - **Synonyms (3 and 5).** Each visit behind a suggestion went from the failed phrase to the page
   within one quest, by a search that made just that swap. The two phrases share a stem, keep at
   least half of the shorter one, and if both have verbs of their own, each of those can mean one of
@@ -180,6 +190,11 @@ Proved:
 - **Repeats and gaps (6).** Recording an event that's already saved changes nothing, and a new one
   disturbs no other. A search that's followed by a gap has no answer and doesn't fail. Its quest
   gives no synonym, detour, unanswered question or misleading title.
+- **Verdicts (8 to 10).** Giving or forgetting one changes exactly that pair, and no event. It's
+  refused just if there's nothing to forget or it would make more than 10,000, and then nothing
+  changes. Only the reports port can do it, and recording or expiring events changes none. `ok` is
+  the reply only after the store has said that the change is saved. The lists are made from exactly
+  the verdicts that stand, and the export from exactly the accepted ones.
 
 Checked on every write: a saved event is never rewritten.
 
@@ -191,7 +206,12 @@ The proofs stop here, and these are only tested:
 - That a half-typed search with a click ends its quest unless it leads to the next finished one, and
   so that a title's "wanted" page is on its readers' subject.
 - That a finding which should be reported is, and the further conditions on each report, such as
-  that other visits bear a synonym out. Empty reports would satisfy the proofs.
+  that other visits bear a synonym out, or that "what works" is the commonest phrase. Empty reports
+  would satisfy the proofs.
+- Which verdicts cover two phrases, which rows they hide, that `accept` does keep two searches in one
+  quest, and that `reject` stops a synonym between searches that aren't neighbors.
+- Reading a verdict's line, the order and the text of `verdicts` and `export`, and that forgetting
+  every verdict gives the same reports as before (10).
 - That a listed spelling fix pairs the right two phrases, the pages under "went on to", the totals
   of clicks and of a cluster's visits, and laying the rows out as text.
 - Reading each visit from the store once and in order, and so that shuffled and repeated datagrams
@@ -199,6 +219,7 @@ The proofs stop here, and these are only tested:
 - That the unfinished search before a gap doesn't end the quest before it, and leave that one
   looking unanswered (6).
 - That editing a word in place gives the same synonyms as typing afresh (7).
-- Expiry, and recovery from crashes and a full disk.
+- Expiry, and recovery from crashes and a full disk, so that a saved verdict is still there (9).
 
-Rules 1 to 7 are each tried on generated visits too, through to the printed reports.
+Rules 1 to 7 are each tried on generated visits too, through to the printed reports, and rule 8 on
+generated verdicts, through to the export.
