@@ -142,8 +142,8 @@ heading or is in `all`, and either may be empty.
   too, as in "lgo in sso" and then "sso login".
 - A doubtful rewording, such as "bill" and then "invoice", makes no synonym. It's left for the writer
   to judge, in `doubtful`. That also lists changes of subject that many readers make alike.
-- A verdict knows the same endings as the rest of the analysis. So "tag = label" covers "tags", but
-  not "tagging", since only a known verb may double its last letter.
+- A verdict knows only the regular endings "s", "es", "ing" and "ed". So "pay = charge" covers
+  "paying", but not "paid" or "payment".
 - The analysis assumes that the manual is in English.
 - A burst of several megabytes can overflow the system's buffer for the socket. `status` can't count
   the datagrams that are lost there, so a site that sends a backlog should pace it.

@@ -90,5 +90,5 @@ fn words_in(text: Str) -> List<Keyword> { text.words().map(word => Keyword(word)
 
 // Whether only the words' endings differ.
 fn are_alike(first: [Keyword], second: [Keyword]) -> Bool {
-  first.size == second.size and every at, word in first { word.has_stem_of(second[at]) }
+  first.size == second.size and every at, word in first { word.is_same_but_for_ending(second[at]) }
 }

@@ -14,6 +14,9 @@ test is_covered {
   "user = a user", "add a user", "add a a user"             => true
   "key = token", "key key", "key token"                     => true
   "stop = pause", "stopping sync", "pause sync"             => true
+  "tags = label", "tagging issues", "label issue"           => true
+  "pinned = star", "pin message", "starring message"        => true
+  "role = rank", "rolling", "rank"                          => false
   "key = token", "token", "key"                             => false
   "key = token", "monkey", "montoken"                       => false
   "key = token", "key key", "token token"                   => false
@@ -31,7 +34,7 @@ test "verdicts don't chain, or apply in two places at once" {
 }
 
 // "setting" is a form of both "set" and "settings", which aren't forms of each other.
-type Word = key | keys | set | setting | settings | the
+type Word = tag | tagged | set | setting | settings | the
 type Words = List<Word> where it.size <= 2
 type Side = List<Word> where 1 <= it.size <= 2
 

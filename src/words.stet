@@ -84,11 +84,13 @@ pub fn stem(word: Str) -> Text {
   if rest.size > 3 and rest.strip_suffix("y") is some(start) { "{start}i" } else { rest }
 }
 
-// The same for any two words of which one has the stem of the other, so it can be a key. "set",
-// "setting" and "settings" are one family.
+// The same for any two words that differ only by an ending, so it can be a key. Some others share
+// one too, such as "set" and "settings".
 pub fn family(word: Str) -> Text {
-  own = stem(word)
-  doubled_verbs.get("{own}ing") else own
+  var found = stem(word)
+  while found.bytes is [.., a, b] and a == b and b.is_letter() { _ = found.pop() }
+
+  found
 }
 
 fn without(word: Str, ending: Str) -> Str {
@@ -131,6 +133,21 @@ pub fn Keyword.is_topic(self) -> Bool { @verb is none and not general_stems.has(
 // "setting" has the stem of "settings", and as a verb, that of "set".
 pub fn Keyword.has_stem_of(self, other: Keyword) -> Bool {
   @stem == other.stem or (@verb is not none and @verb == other.verb)
+}
+
+// Whether only the endings differ. Here any word may double its last letter, as "tag" does.
+pub fn Keyword.is_same_but_for_ending(self, other: Keyword) -> Bool {
+  @has_stem_of(other) or @doubles(other) or other.doubles(self)
+}
+
+// "rolling" doubles no letter of "role", though its stem is "rol".
+fn Keyword.doubles(self, other: Keyword) -> Bool {
+  (@text.ends_with("ing") or @text.ends_with("ed"))
+    and other.text.strip_prefix(other.stem) is some("" | "s")
+    and @stem.strip_prefix(other.stem) is some(extra)
+    and extra.size == 1
+    and extra[0].is_letter()
+    and other.stem.ends_with(extra)
 }
 
 pub fn Keyword.shares_stem(self, others: [Keyword]) -> Bool {
