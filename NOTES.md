@@ -35,9 +35,9 @@
 - A search with no answer is half-typed if it's the start of any other in its visit (even "sso" and
   "sso okta"), is a mistyped start of the next one or of the next finished one, or trails off, as
   "how do i" does. One that differs from the whole of that search by a typo isn't a start of it.
-- It's also half-typed if all of it is the start of a title, of a title's word, or of a search that's
-  at least a quarter as common, and its last word goes on there and ends in none. The start of a
-  word that nobody finishes can't be recognized.
+- It's also half-typed if all of it is the start of a title, of a title's word, or of a search
+  that's at least a quarter as common, and its last word goes on there and ends in none. The start
+  of a word that nobody finishes can't be recognized.
 - It's also half-typed if it's the start of another search in its visit, followed by that one's last
   word or words, and more than a space is missing: "del user" or "deluser" beside "delete user", and
   "export csv" beside "export invoices csv". If such a search is answered, the answer counts, and
@@ -85,8 +85,8 @@
 
 ### Reports
 - The minimum of visits applies to each row and each example, and not just to its phrase.
-- A synonym replaces up to three words of a failed phrase with up to three of the one that worked. At
-  least a third of the phrase's users must have made that swap and reached the same page.
+- A synonym replaces up to three words of a failed phrase with up to three of the one that worked.
+  At least a third of the phrase's users must have made that swap and reached the same page.
 - Words that were joined or split are no part of a synonym, wherever they stand, even with another
   ending, as in "add on" and "addons". They don't count as words that a rewording kept.
 - A word isn't given a synonym if it names a subject in the title of another page that has satisfied
@@ -122,6 +122,6 @@
 - Where a quest compares one finished search with the next, `accept` makes those it covers a
   rewording, and `reject` a change of subject. If both cover them, `reject` wins. Neither has a say
   in whether a half-typed search with a click leads on.
-- No verdict changes a search's role, undoes a spelling fix, or carries a quest past an answer, a gap
-  or a long silence.
+- No verdict changes a search's role, undoes a spelling fix, or carries a quest past an answer, a
+  gap or a long silence.
 - With 10,000 verdicts, an ordinary report takes at most twice as long.

@@ -81,9 +81,10 @@ A datagram has one or more JSON objects, one on each line. The server never repl
 
 ## Reading reports
 
-Connect, send one line, and read until the connection closes. The line is `all`, or one of `summary`,
-`synonyms`, `doubtful`, `titles`, `unanswered`, `detours` and `spellings`. `status` says how many
-events are kept, how many the server dropped, and why. NOTES.md has the rules behind each report.
+Connect, send one line, and read until the connection closes. The line is `all`, or one of
+`summary`, `synonyms`, `doubtful`, `titles`, `unanswered`, `detours` and `spellings`. `status` says
+how many events are kept, how many the server dropped, and why. NOTES.md has the rules behind each
+report.
 
 The server keeps up to two million events. With that many ordinary ones, it used about 200 MB, and a
 report took 3 seconds. With every text unique and at its longest, that was 9 GB and 105 seconds.
@@ -104,9 +105,9 @@ The reports port takes these too, for any pair, listed or not:
 | `forget bill = invoice` | Withdraw that verdict |
 
 Each side is tidied as a search is, and a line may have 1,024 bytes. The reply is `ok`, once it's
-saved. It starts with `error:`, and nothing changes, if there isn't exactly one `=`, a side is empty,
-the sides are equal, there's nothing to forget, or it would make more than 10,000 verdicts. If the
-disk fails, the error says that the line may not have been saved, so send it again.
+saved. It starts with `error:`, and nothing changes, if there isn't exactly one `=`, a side is
+empty, the sides are equal, there's nothing to forget, or it would make more than 10,000 verdicts.
+If the disk fails, the error says that the line may not have been saved, so send it again.
 
 A verdict covers longer phrases too, whatever the words' endings, so "key = token" covers "api keys"
 and then "api token". Any verdict hides the rows of `synonyms` and `doubtful` that it covers.
@@ -140,8 +141,8 @@ heading or is in `all`, and either may be empty.
 - A typo that takes two tries can yield a synonym. In "dolote user", "delote user", "delete user",
   the first one fails. A typo at the start of words that are also joined and moved can yield one
   too, as in "lgo in sso" and then "sso login".
-- A doubtful rewording, such as "bill" and then "invoice", makes no synonym. It's left for the writer
-  to judge, in `doubtful`. That also lists changes of subject that many readers make alike.
+- A doubtful rewording, such as "bill" and then "invoice", makes no synonym. It's left for the
+  writer to judge, in `doubtful`. That also lists changes of subject that many readers make alike.
 - A verdict knows only the regular endings "s", "es", "ing" and "ed". So "pay = charge" covers
   "paying", but not "paid" or "payment".
 - The analysis assumes that the manual is in English.
@@ -208,8 +209,8 @@ The proofs stop here, and these are only tested:
 - That a finding which should be reported is, and the further conditions on each report, such as
   that other visits bear a synonym out, or that "what works" is the commonest phrase. Empty reports
   would satisfy the proofs.
-- Which verdicts cover two phrases, which rows they hide, that `accept` does keep two searches in one
-  quest, and that `reject` stops a synonym between searches that aren't neighbors.
+- Which verdicts cover two phrases, which rows they hide, that `accept` does keep two searches in
+  one quest, and that `reject` stops a synonym between searches that aren't neighbors.
 - Reading a verdict's line, the order and the text of `verdicts` and `export`, and that forgetting
   every verdict gives the same reports as before (10).
 - That a listed spelling fix pairs the right two phrases, the pages under "went on to", the totals
