@@ -85,6 +85,12 @@ test "a phrase with a suggested synonym is left out, wherever else it leads" {
   expect judged(elsewhere + five("remove user, delete user, >Users")) == []
 }
 
+test "a pair becomes a synonym once another phrase bears it out, even across a gap" {
+  script = "add teammate, add member, >Members"
+  expect judged(five(script)) == ["5 | add teammate | add member | /members"]
+  expect judged(five("teammate roles, member roles, >Roles, tax, ?, {script}")) == []
+}
+
 test "rows go by most visits, and then alphabetically" {
   visits = five("tax, vat, >A")
     + five("bill, statement, >B")

@@ -155,12 +155,14 @@ fn whole_and_lossy(attempts: Attempts) -> (Text, Text) {
 }
 
 // Each row of each report, and each start of one, since a gap may leave a row's last cells empty.
-fn findings_of(script: Str) -> List<Text> {
+// A phrase in `suggested` is left out of the doubtful pairs.
+fn findings_of(script: Str, suggested: [Text] = []) -> List<Text> {
   study = scripts.study_of(scripts.times(3, script))
   var found = List<Text>()
   for report in Report.all.filter(report => report is not :summary) {
     for row in scripts.rows_of(study, report) {
       var cells = row.split_text(" | ").list()
+      if report is :doubtful and suggested.has(cells[1]) { continue }
       if report is :titles { cells.truncate(3) }  // The examples come from the whole quest.
       if report is :unanswered and cells[0] == "3" { cells.remove_range(0, 2) }  // So do clusters.
       for size in 1..=cells.size { found.push("{report.name}: {cells[..size].join(" | ")}") }
@@ -208,8 +210,13 @@ test "a gap takes nothing from the quests that follow it" (attempts: Attempts, l
     .replace("token", "key")
     .replace("dark", "light")
     .replace("pricing", "plans")
-  findings = findings_of("{before}, ?, {after}")
-  for finding in findings_of(after) { expect findings.has(finding) }
+  both = "{before}, ?, {after}"
+  findings = findings_of(both)
+
+  // What came before may bear a swap out, which makes a doubtful pair a synonym.
+  synonym_rows = scripts.rows(:synonyms, scripts.times(3, both))
+  suggested = synonym_rows.map(row => Text(row.split_text(" | ").list()[3]))
+  for finding in findings_of(after, suggested) { expect findings.has(finding) }
 }
 
 test "a gap earlier in the visit doesn't join two subjects" {
