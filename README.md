@@ -90,7 +90,7 @@ The server keeps up to two million events. With that many ordinary ones, it used
 report took 3 seconds. With every text unique and at its longest, that was 9 GB and 105 seconds.
 slow/full_store.py runs both loads. Long phrases of very short words can take five times as long. A
 report that runs out of memory loses its connection, and the server carries on. 10,000 verdicts made
-that ordinary report up to a fifth slower. Of that, reading them takes 6 ms however few events there
+that ordinary report up to a third slower. Of that, reading them takes 6 ms however few events there
 are, or 0.3 seconds if each is at its longest.
 
 ## Judging pairs
