@@ -1,11 +1,9 @@
 # Notes
 
 ## Open questions
-- **Should a `reject` also stop a synonym between two searches that aren't neighbors?** Today it
-  does. After `reject slack integration = teams integration`, readers who search "chat integration"
-  between the two are still in one quest, but rule 3 wins, and they don't suggest slack = teams.
-- **Should a typo stay in `spellings` if a `reject` takes its quest's answer away?** Today it
-  doesn't, since that report has only answered quests. The search still counts as misspelled.
+- **Should a lookup quote a next search that a gap may have left unfinished?** Today it doesn't,
+  since rule 6 wins. If "bill" is followed by "invo" and a lost event, the visit counts as failed,
+  but gives no row. So it is if the gap follows "invo" elsewhere in that visit.
 
 ## Rules that must always hold
 1. A half-typed word never counts as a failed search, wherever in the phrase the reader is typing.
@@ -19,6 +17,9 @@
 8. The export has exactly the pairs that stand accepted, and nothing readers send changes it.
 9. A verdict answered `ok` is never lost.
 10. Forgetting every verdict leaves the reports as if none had been given.
+11. A visit counts once in a lookup's totals, and at most once in each row, however often it repeats
+    the phrase.
+12. A lookup changes no report and no verdict, and no verdict changes a lookup.
 
 ## Other rules
 
@@ -124,4 +125,21 @@
   in whether a half-typed search with a click leads on.
 - No verdict changes a search's role, undoes a spelling fix, or carries a quest past an answer, a
   gap or a long silence.
+- A `reject` also stops a synonym between two searches that it covers and that aren't neighbors.
+  After `reject slack integration = teams integration`, readers who search "chat integration"
+  between the two are still in one quest, but they don't suggest slack = teams.
+- If a `reject` takes a quest's answer away, a typo in that quest leaves `spellings`, which has only
+  answered quests. The search still counts as misspelled.
 - With 10,000 verdicts, an ordinary report takes at most twice as long.
+
+### Lookups
+- A visit counts as answered if a search for the phrase was answered in it, even a half-typed one,
+  and as failed if one failed. Other visits don't count. A phrase that a title completed counts only
+  in that form.
+- The minimum of visits applies to the total, and to each row. With fewer in all, the reply is the
+  same as for a phrase that nobody used. The answered or the failed alone may be fewer.
+- An answered search gives "stayed on" and the path of its answer.
+- A failed search gives "searched" and the next finished search with another phrase, in whichever
+  quest. It skips typos, and half-typed searches even if they were answered. It gives no row if
+  there's none, or if a gap or long silence comes between.
+- Rows go by most visits, and then by their text in the order of Unicode. At most ten are shown.
