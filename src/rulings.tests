@@ -114,6 +114,15 @@ test "nor is it a synonym if the quest drifts from one to the other" {
   expect not rows.any(row => row.starts_with("synonyms"))
 }
 
+test "a typo leaves the spelling fixes if a reject takes its quest's answer away" {
+  visits = five("slakc app, slack app, teams app, >Teams")
+  expect reported(visits).has("spellings: 5 | slakc app | slack app")
+
+  rows = reported(visits, ["reject slack = teams"])
+  expect rows[1].ends_with(" 5 misspelled, 5 failed")
+  expect not rows.any(row => row.starts_with("spellings"))
+}
+
 test "an accepted pair shows what a title's readers wanted, and a typo stays a typo" {
   visits = five("{types("2fa")}, >Text messages at /sms, <, {types("two factor")}, >MFA")
     + five("2fa, ..., two factor, >MFA")
