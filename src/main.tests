@@ -396,3 +396,33 @@ test "of writers who race to forget a verdict while events arrive, just one does
     expect ask("verdicts") == "accept bill = invoice\n"
   })
 }
+
+// ## Lookups
+
+const lookup_heading = "# What readers did with this phrase\n"
+const nothing_found = "# What readers did with this phrase\nNothing yet.\n"
+
+fn send_billing_visits() {
+  visits = scripts.times(7, "bill, invoice, >Your invoices at /invoices")
+    + scripts.times(6, "bill")
+    + scripts.five("bill, >Payment details at /billing")
+    + scripts.five("bill, dark mode")
+  for number, script in visits { send_visit(number.zero_pad(2), script) }
+}
+
+test "a lookup matches a whole phrase, in the visits that have gone quiet" {
+  with_server(() => {
+    send_billing_visits()
+    expect ask("lookup bill") == nothing_found
+
+    scenarios.move_clock(31m)
+    expect ask("lookup dark mode") == "{lookup_heading}5 visits: 0 answered, 5 failed\n"
+    expect ask(" LOOKUP\tDark-Mode? ") == ask("lookup dark mode")
+    for phrase in ["bills", "dark", "mode", "lookup bill", "all"] {
+      expect ask("lookup {phrase}") == nothing_found
+    }
+
+    for line in ["lookup", "lookup ?!", "lookupbill"] { expect ask(line).starts_with("error: ") }
+    expect not ask("all").contains(lookup_heading)
+  })
+}

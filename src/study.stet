@@ -5,8 +5,10 @@ import ./doubtful { Doubtful }
 import ./events { Event }
 import ./evidence { Evidence }
 import ./fragments { Lexicon }
+import ./lookup
+import ./phrases { Phrase }
 import ./quests { Quest }
-import ./roles { Role }
+import ./roles { Role, Step }
 import ./rulings { Rulings }
 import ./searches
 import ./spellings { Spellings }
@@ -15,6 +17,8 @@ import ./tally { VisitNumber }
 import ./titles { Titles }
 import ./unanswered { Unanswered }
 import ./verdicts { Verdict }
+
+const nothing_yet = "Nothing yet.\n"
 
 pub table Report | heading: Str {
   summary        | "Searches"
@@ -84,8 +88,7 @@ pub fn Study.new(
     }
   }
 
-  var lexicon = Lexicon()
-  for visit in 0..visit_count { lexicon.add(searches.searches_in(events_of(visit))) }
+  lexicon = lexicon_of(visit_count, events_of)
   half_typed = lexicon.fragments()
 
   var study = Study {
@@ -111,8 +114,18 @@ pub fn Study.new(
   study
 }
 
+fn lexicon_of(visit_count: Size, events_of: fn(VisitNumber) -> List<Event>) -> Lexicon {
+  var lexicon = Lexicon()
+  for visit in 0..visit_count { lexicon.add(searches.searches_in(events_of(visit))) }
+  lexicon
+}
+
+fn steps_in(visit: [Event], fragments: Set<Text>) -> List<Step> {
+  roles.assign(searches.searches_in(visit), fragments)
+}
+
 fn quests_in(visit: [Event], fragments: Set<Text>, rulings: Rulings) -> List<Quest> {
-  quests.divide(roles.assign(searches.searches_in(visit), fragments), rulings)
+  quests.divide(steps_in(visit, fragments), rulings)
 }
 
 fn Study.add_visit(edit self, found: List<Quest>) {
@@ -178,8 +191,21 @@ fn Study.summary(self) -> Text {
   "{total} in {quest_total}, from {visit_total}\n{parts.join(", ")}\n"
 }
 
+// The report on one phrase.
+pub fn look_up(
+  phrase: Phrase,
+  visit_count: Size,
+  min_visits: Size,
+  events_of: fn(VisitNumber) -> List<Event>,
+) -> Text {
+  half_typed = lexicon_of(visit_count, events_of).fragments()
+  found =
+    lookup.of(phrase, visit_count, min_visits, visit => steps_in(events_of(visit), half_typed))
+  "# What readers did with this phrase\n{found?.totals() else nothing_yet}"
+}
+
 fn lay_out(columns: List<Text>, take rows: List<List<Text>>) -> Text {
-  if rows.is_empty() { return "Nothing yet.\n" }
+  if rows.is_empty() { return nothing_yet }
   rows.insert(0, columns)
   unicode.format_table(rows.map(row => row.map(cell => printable(cell))), [:right])
 }

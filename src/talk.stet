@@ -5,8 +5,10 @@ import net
 import server/listener
 import server/rules
 import server/saved_state
+import ./events { VisitId }
 import ./intake { Dropped }
-import ./state { database, max_events }
+import ./phrases { Phrase }
+import ./state { State, database, max_events }
 import ./study { Report, Study }
 import ./verdicts { Refusal, Request }
 
@@ -27,6 +29,10 @@ fn respond(command: Str, settings: Settings) -> Text {
   if command == "status" { return status() }
   if command == "all" { return render(Report.all, settings) }
   if Report.from_name(command) is some(report) { return render([report], settings) }
+  if command.words().first() == "lookup" {
+    return look_up(Phrase(command.trim_prefix("lookup")), settings)
+  }
+
   if command == "verdicts" { return verdicts.listing(database.state().verdicts()) }
   if command == "export" { return verdicts.export(database.state().verdicts()) }
 
@@ -34,7 +40,7 @@ fn respond(command: Str, settings: Settings) -> Text {
   if request is some(change) { return judge(change) }
 
   reports = Report.all.map(report => report.name).join(", ")
-  others = "all, status, accept, reject, ignore, forget, verdicts and export"
+  others = "all, lookup, status, accept, reject, ignore, forget, verdicts and export"
   "error: the commands are {reports}, {others}\n"
 }
 
@@ -60,14 +66,8 @@ fn judge(request: Request) -> Text {
 
 fn refuse(refusal: Refusal) -> Text { "error: {refusal.message}\n" }
 
-// A visit that's still going on is left out, since its latest search may be half-typed or about to
-// get a click.
 fn render(reports: [Report], settings: Settings) -> Text {
-  kept = database.state()
-  cutoff = Clock.now() - settings.quiet
-  text = cores.compute(() => {
-    // Sorting keeps the order of arrival from deciding the order of tied rows.
-    visits = kept.visits_quiet_since(cutoff).sorted()
+  report_on_visits(settings, (kept, visits) => {
     findings = Study(
       visits.size,
       settings.min_visits,
@@ -76,7 +76,28 @@ fn render(reports: [Report], settings: Settings) -> Text {
     )
     reports.map(report => findings.render(report)).join("\n")
   })
+}
 
+fn look_up(phrase: Phrase, settings: Settings) -> Text {
+  if phrase.text.is_empty() { return "error: lookup needs a word\n" }
+  report_on_visits(settings, (kept, visits) => {
+    study.look_up(
+      phrase,
+      visits.size,
+      settings.min_visits,
+      number => kept.events_of(visits[number]),
+    )
+  })
+}
+
+// A visit that's still going on is left out, since its latest search may be half-typed or about to
+// get a click.
+fn report_on_visits(settings: Settings, report: pure fn(State, [VisitId]) -> Text) -> Text {
+  kept = database.state()
+  cutoff = Clock.now() - settings.quiet
+
+  // Sorting keeps the order of arrival from deciding the order of tied rows.
+  text = cores.compute(() => report(kept, kept.visits_quiet_since(cutoff).sorted()))
   text else "error: the server is busy\n"
 }
 
