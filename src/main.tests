@@ -410,12 +410,30 @@ fn send_billing_visits() {
   for number, script in visits { send_visit(number.zero_pad(2), script) }
 }
 
+const bill_lookup = """
+  # What readers did with this phrase
+  23 visits: 5 answered, 18 failed
+  visits  what they did
+       7  searched invoice
+       5  searched dark mode
+       5  stayed on /billing
+
+  """
+
 test "a lookup matches a whole phrase, in the visits that have gone quiet" {
   with_server(() => {
     send_billing_visits()
     expect ask("lookup bill") == nothing_found
 
     scenarios.move_clock(31m)
+    expect ask("lookup bill") == bill_lookup and ask("Lookup  BILL!") == bill_lookup
+    expect ask("lookup invoice") == """
+      # What readers did with this phrase
+      7 visits: 7 answered, 0 failed
+      visits  what they did
+           7  stayed on /invoices
+
+      """
     expect ask("lookup dark mode") == "{lookup_heading}5 visits: 0 answered, 5 failed\n"
     expect ask(" LOOKUP\tDark-Mode? ") == ask("lookup dark mode")
     for phrase in ["bills", "dark", "mode", "lookup bill", "all"] {

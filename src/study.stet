@@ -5,7 +5,7 @@ import ./doubtful { Doubtful }
 import ./events { Event }
 import ./evidence { Evidence }
 import ./fragments { Lexicon }
-import ./lookup
+import ./lookup { Lookup }
 import ./phrases { Phrase }
 import ./quests { Quest }
 import ./roles { Role, Step }
@@ -201,7 +201,13 @@ pub fn look_up(
   half_typed = lexicon_of(visit_count, events_of).fragments()
   found =
     lookup.of(phrase, visit_count, min_visits, visit => steps_in(events_of(visit), half_typed))
-  "# What readers did with this phrase\n{found?.totals() else nothing_yet}"
+  "# What readers did with this phrase\n{lay_out_lookup(found)}"
+}
+
+fn lay_out_lookup(found: Lookup?) -> Text {
+  shown = found else return nothing_yet
+  if shown.rows.is_empty() { return shown.totals() }
+  shown.totals() + lay_out(lookup.columns, shown.cells())
 }
 
 fn lay_out(columns: List<Text>, take rows: List<List<Text>>) -> Text {
