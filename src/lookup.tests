@@ -1,5 +1,6 @@
 import ./scripts { five, times, types }
 import ./study
+import ./traffic { Habits }
 
 // The reply's lines after its heading.
 fn looked_up(typed: Str, visits: [Text], min_visits: Size = 5) -> List<Text> {
@@ -93,6 +94,10 @@ test "a silence after the next search takes nothing away" {
   expect rows_for("bill", five("bill, invoice, ..., pricing")) == ["5  searched invoice"]
 }
 
+test "nor does a gap in a later search, though it may hide that the next was a typo" {
+  expect rows_for("bill", five("bill, invoce, i, ?, invoice")) == ["5  searched invoce"]
+}
+
 test "the next search is quoted as a title completed it, and skipped if it stays half-typed" {
   expect rows_for("bill", five("bill, invo, {click}")) == ["5  searched invoices"]
   expect rows_for("bill", five("bill, del user, >Users, delete user"))
@@ -127,4 +132,83 @@ test "the ten commonest rows are shown, and ties go alphabetically" {
 
 test "a page's name can't add a line to a lookup, or steer a terminal" {
   expect rows_for("bill", five("bill, >a\nb\u{1b}c")) == ["5  stayed on /a b c"]
+}
+
+// ## Generated visits
+
+// The searches' roles are plain from the script: only those that begin with "how" are half-typed.
+table Move | steps: Str                | phrase: Str? | path: Str? {
+  bill     | "bill"                    | "bill"       | none
+  bill_tax | "bill, >Tax"              | "bill"       | "/tax"
+  bill_vat | "bill, >Vat"              | "bill"       | "/vat"
+  returns  | "bill, >Tax, <"           | "bill"       | none
+  refund   | "refund"                  | "refund"     | none
+  typo     | "pricnig, pricing, >Fees" | "pricing"    | "/fees"
+  trails   | "how do i"                | none         | none
+  pause    | "how, ..."                | none         | none
+  gap      | "how, ?, how"             | none         | none
+}
+
+data Crowd { readers: Int, moves: List<Move> } where 1 <= readers <= 3 and 1 <= moves.size <= 8
+type Crowds = List<Crowd> where it.size <= 8
+type Minimum = Int where 1 <= it <= 6
+
+// The rows that one visit counts in, by the ticket's words.
+fn model_rows(phrase: Str, moves: [Move]) -> Set<Text> {
+  paths = moves.filter_map(move => if move.phrase == phrase { move.path } else { none })
+  if not paths.is_empty() { return Set.of(paths.map(path => "stayed on {path}")) }
+
+  var rows = Set<Text>(), has_failed = false
+  for move in moves {
+    if move is :pause | :gap { has_failed = false }
+    searched = move.phrase else continue
+    if has_failed and searched != phrase { rows.add("searched {searched}") }
+    has_failed = searched == phrase
+  }
+
+  rows
+}
+
+test "a lookup agrees with a plain model" (crowds: Crowds, minimum: Minimum) {
+  visits = crowds.flat_map(crowd => List.filled(crowd.readers, crowd.moves))
+  written = visits.map(moves => moves.map(move => move.steps).join(", "))
+  for phrase in ["bill", "refund", "pricing", "pricnig", "how do i"] {
+    users = visits.filter(moves => moves.any(move => move.phrase == phrase))
+    answered =
+      users.count(moves => moves.any(move => move.phrase == phrase and move.path is not none))
+    var counts = Map<Text, Int>()
+    for moves in users {
+      for row in model_rows(phrase, moves) { counts.increment(row) }
+    }
+
+    rows = counts.entry_list()
+      .filter(row => row.value >= minimum)
+      .sorted_by(row => (-row.value, row.key[..]))
+      .map(row => "{row.value}  {row.key}")
+    totals = "{users.size.with_noun("visit")}: {answered} answered, {users.size - answered} failed"
+    var expected: List<Text> = if users.size < minimum { nothing } else { [totals] }
+    if not rows.is_empty() { expected += [Text(column_names)] + rows }
+    expect looked_up(phrase, written, minimum) == expected
+  }
+}
+
+test "in busier traffic, no row is rare, half-typed or counted past the total" (
+  habits: Habits,
+  minimum: Minimum,
+) {
+  visits = traffic.visits(habits)
+  partial = ["r", "re", "ref", "refu", "how do i", "exp invoices", "down invoices"]
+  expect looked_up("ref", visits, minimum) == nothing
+  for phrase in ["remove user", "api key", "dark mode", "dark theme", "export invoices"] {
+    users = visits.filter(script => script.split_text(", ").has(phrase))
+    lines = looked_up(phrase, visits, minimum)
+    if lines == nothing { continue }
+
+    total = lines[0].cut(' ').0.to_int() else panic("the totals begin with a count")
+    expect minimum <= total <= users.size
+    for row in lines[1..].filter(line => line != column_names) {
+      expect row.cut(' ').0.to_int() is some(count) and minimum <= count <= total
+      if row.cut_text("  searched ").1 is some(next) { expect not partial.has(next) }
+    }
+  }
 }

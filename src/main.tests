@@ -444,3 +444,35 @@ test "a lookup matches a whole phrase, in the visits that have gone quiet" {
     expect not ask("all").contains(lookup_heading)
   })
 }
+
+test "a lookup changes no report and no verdict, and no verdict changes a lookup" {
+  with_server(() => {
+    send_billing_visits()
+    scenarios.move_clock(31m)
+    for line in ["accept bill = invoice", "ignore bill = dark mode", "reject bill = invoice"] {
+      before = ["all", "verdicts", "export", "status"].map(command => ask(command))
+      expect ask("lookup bill") == bill_lookup
+      expect ask("lookup bill = invoice") == nothing_found
+      expect ["all", "verdicts", "export", "status"].map(command => ask(command)) == before
+      give([line])
+    }
+
+    expect ask("lookup bill") == bill_lookup
+  })
+}
+
+test "nor while lookups race with a verdict and with new events" {
+  with_server(() => {
+    send_billing_visits()
+    scenarios.move_clock(31m)
+    (replies, _, _) = simulate(
+      only: [],
+      () => tasks.all(
+        () => tasks.map(["ann", "bo"], client => ask("lookup bill", client)),
+        () => give(["accept bill = invoice"]),
+        () => send_visit("new", "bill, invoice"),
+      ),
+    )
+    expect replies.all(reply => reply == bill_lookup)
+  })
+}
