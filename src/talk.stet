@@ -79,6 +79,10 @@ fn render(reports: [Report], settings: Settings) -> Text {
 }
 
 fn look_up(phrase: Phrase, settings: Settings) -> Text {
+  // It saves nothing, and reads no verdict.
+  claim never uses saved_state.Database.change
+  claim never uses State.verdicts
+
   if phrase.text.is_empty() { return "error: lookup needs a word\n" }
   report_on_visits(settings, (kept, visits) => {
     study.look_up(
