@@ -1,5 +1,5 @@
 #!/usr/bin/env python3
-"""Fills the store, and times a report without verdicts, one with them, and a restart.
+"""Fills the store, and times a report, a lookup, a report with verdicts, and a restart.
 
 full_store.py PROGRAM PORT typical|longest
 """
@@ -68,6 +68,10 @@ with tempfile.TemporaryDirectory() as data:
         assert "# Spelling fixes" in text, text[:200]
         assert "the store is full" in server.ask("status")
         print(f"reported in {seconds:.0f} s, and meanwhile status took up to {slowest:.2f} s")
+
+        found, lookup_seconds = timed(lambda: server.ask(f"lookup remove {WORDS[0]}"))
+        assert found.startswith("# What readers did with this phrase\n"), found[:200]
+        print(f"looked up a phrase in {lookup_seconds:.1f} s")
 
         # Every typical visit is covered by one of these.
         for word in WORDS:
