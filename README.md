@@ -2,8 +2,8 @@
 
 A server that follows the rewordings in a help site's searches. The site sends anonymous searches,
 clicks and quick returns over UDP. The writer gets suggested synonyms, titles that attract the wrong
-readers, and clusters of questions with no answer. She can judge pairs of phrases, and export the
-ones that she accepts.
+readers, and clusters of questions with no answer. She can look up how one phrase fares, judge pairs
+of phrases, and export the ones that she accepts.
 
 ## Try it
 
@@ -93,6 +93,26 @@ report that runs out of memory loses its connection, and the server carries on. 
 that ordinary report up to a third slower. Of that, reading them takes 6 ms however few events there
 are, or 0.3 seconds if each is at its longest.
 
+## Looking up a phrase
+
+`lookup PHRASE` is a report on the same visits as the others, but isn't in `all`. The phrase is
+tidied as a search is, and matched whole, endings and all. So `lookup bill` may give:
+
+    # What readers did with this phrase
+    23 visits: 5 answered, 18 failed
+    visits  what they did
+         7  searched invoice
+         5  searched dark mode
+         5  stayed on /billing
+
+An answered search gives the page that the reader stayed on, and a failed one gives their next
+finished search. The ten commonest rows are shown. Each needs the minimum of visits, and a visit may
+be in several or in none, so they needn't add up to the total. If the total itself is under the
+minimum, the reply is "Nothing yet." With no word to look up, it starts with `error:`.
+
+A lookup reads every visit, since other readers' searches show which are half-typed. With two
+million ordinary events it took 2 seconds, and with the longest it took 42.
+
 ## Judging pairs
 
 The reports port takes these too, for any pair, listed or not:
@@ -143,6 +163,7 @@ heading or is in `all`, and either may be empty.
   too, as in "lgo in sso" and then "sso login".
 - A doubtful rewording, such as "bill" and then "invoice", makes no synonym. It's left for the
   writer to judge, in `doubtful`. That also lists changes of subject that many readers make alike.
+- A lookup can quote a typo as the next search, if a gap hides the search that fixed it.
 - A verdict knows only the regular endings "s", "es", "ing" and "ed". So "pay = charge" covers
   "paying", but not "paid" or "payment".
 - The analysis assumes that the manual is in English.
@@ -196,6 +217,12 @@ Proved:
   changes. Only the reports port can do it, and recording or expiring events changes none. `ok` is
   the reply only after the store has said that the change is saved. The lists are made from exactly
   the verdicts that stand, and the export from exactly the accepted ones.
+- **Lookups (4, 11 and 12).** Given each visit's searches and their roles, the totals count exactly
+  the visits in which the phrase was answered or failed, and none is both. There's nothing to show
+  just if those are fewer than the minimum. There are at most ten rows, and each counts exactly the
+  visits that did what it says, once each, and at least the minimum. A search that it quotes is the
+  next with another phrase that isn't judged half-typed or a typo, with no gap or long silence
+  between. A lookup makes no change to the store, and never asks it for the verdicts.
 
 Checked on every write: a saved event is never rewritten.
 
@@ -213,6 +240,7 @@ The proofs stop here, and these are only tested:
   one quest, and that `reject` stops a synonym between searches that aren't neighbors.
 - Reading a verdict's line, the order and the text of `verdicts` and `export`, and that forgetting
   every verdict gives the same reports as before (10).
+- Reading a lookup's line, handing it the visits, and which ten rows it shows, in what order.
 - That a listed spelling fix pairs the right two phrases, the pages under "went on to", the totals
   of clicks and of a cluster's visits, and laying the rows out as text.
 - Reading each visit from the store once and in order, and so that shuffled and repeated datagrams
@@ -223,4 +251,4 @@ The proofs stop here, and these are only tested:
 - Expiry, and recovery from crashes and a full disk, so that a saved verdict is still there (9).
 
 Rules 1 to 7 are each tried on generated visits too, through to the printed reports, and rule 8 on
-generated verdicts, through to the export.
+generated verdicts, through to the export. Lookups are compared with a plain model.
