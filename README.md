@@ -178,73 +178,76 @@ heading or is in `all`, and either may be empty.
 
 ## What's proved, and what's tested
 
-The numbers are those of the rules in NOTES.md. The proofs run from a visit's events, in order, to
-the rows of the reports. src/evidence.stet and `rows_are_borne_out` in src/study.stet tie them
-together.
+The numbers are those of the rules in NOTES.md. src/evidence.stet and `rows_are_borne_out` in
+src/study.stet tie the proofs to the rows of the reports.
+
+Three things that the proofs rely on are only tested, so read each rule below with them in mind:
+- **Judgments about text.** That's how it's tidied, and what counts as a typo, a stem, a filler, a
+  verb, an opposite, a joined or split word, a mistyped start or an unfinished search. So it isn't
+  proved that two different subjects are seen to differ, or that a finished search is seen to be.
+- **Completing a word from a title.** Below, a search means its completed form. So a report can
+  quote a phrase that nobody typed, such as "audit login" for "audit log" and a click on "Login
+  history".
+- **What came of each search.** That's which pages the reader stayed on or came back from, and so
+  which was the answer. It's proved that no search is dropped, and that each gap or long silence
+  after one is noticed, but not that none is imagined.
 
 Proved:
 - **Half-typed searches (1).** A search doesn't fail if it's the start of a longer one in its visit,
-  or if it's judged to trail off, to be a fragment, or to be in the middle of an edit. Unless a long
-  silence comes between, nor does a typo or a mistyped start of the next finished search, before or
-  after a small slip in that one was fixed, or a mistyped start of the very next that isn't a typo
-  of all of it. Any other search does fail, unless its phrase is answered, or followed by a gap,
-  somewhere in that visit.
+  or is judged unfinished. Nor does a typo of the next finished search, or a mistyped start of that
+  or of the very next, unless a long silence comes between. Any other search does fail, unless its
+  phrase is answered, or followed by a gap, somewhere in that visit.
 - **The reports (1 and 4).** Each row and each example counts at least the minimum of separate
   visits. Every one of those made the searches that it quotes, and none of those searches was judged
   half-typed. What's shown as a failed phrase or an unanswered question failed in each of them. A
   synonym's words and a cluster's topic come from such searches.
-- **Doubtful pairs (4 and 5).** In each visit behind a row, the phrase failed, and the page answered
-  that quest, or else the very next with no gap or long silence between. In at least the minimum of
-  visits, "what works" found the page in that way. The two aren't judged a spelling fix.
+- **Doubtful pairs (4 and 5).** In each visit behind a row, the phrase failed. The page answered
+  that quest, or else the very next, with no gap or long silence between. In at least the minimum of
+  visits, "what works" found the page in that way. The two phrases aren't a spelling fix.
 - **Quests (2).** Each search is in exactly one, and the summary counts it once, in its own role. No
-  quest goes on past an answer, a gap, a silence of over five minutes, or a judged change of subject
-  between one finished search and the next, except that it may pass a change of subject if a gap
-  ends it before any search is known to be finished. Two searches change the subject just if
-  they aren't a spelling fix, and either a `reject` is found to cover them, or they're judged to be
-  on different subjects and no `accept` is found to.
+  quest goes on past an answer, a gap, or a silence of over five minutes. Nor does one go past a
+  change of subject between finished searches, unless a gap comes before the new search is known to
+  be finished.
+- **Changes of subject.** A spelling fix is never one. Otherwise a `reject` that covers two searches
+  makes them one, an `accept` keeps them from being one, and with neither, their words decide.
 - **Synonyms (3 and 5).** Each visit behind a suggestion went from the failed phrase to the page
-  within one quest, by a search that made just that swap. The two phrases share a stem, keep at
-  least half of the shorter one, and if both have verbs of their own, each of those can mean one of
-  the other's. No changed word is judged the opposite of another. The phrases don't differ only by
-  spaces, only by typos, only by a letter in a three-letter word, or by what's judged to be spaces
-  and one typo. No swapped word is a typo of one in the other phrase, or was found to be joined or
-  split.
+  within one quest, by a search that made just that swap. The two phrases share a stem, and keep at
+  least half of the shorter one. Their verbs aren't at odds, and no word became its opposite. They
+  aren't a spelling fix, and no swapped word was just mistyped, joined or split.
 - **Repeats and gaps (6).** Recording an event that's already saved changes nothing, and a new one
   disturbs no other. A search that's followed by a gap has no answer and doesn't fail. Its quest
   gives no synonym, detour, unanswered question or misleading title.
-- **Verdicts (8 to 10).** Giving or forgetting one changes exactly that pair, and no event. It's
-  refused just if there's nothing to forget or it would make more than 10,000, and then nothing
-  changes. Only the reports port can do it, and recording or expiring events changes none. `ok` is
-  the reply only after the store has said that the change is saved. The lists are made from exactly
-  the verdicts that stand, and the export from exactly the accepted ones.
-- **Lookups (4, 11 and 12).** Given each visit's searches and their roles, the totals count exactly
-  the visits in which the phrase was answered or failed, and none is both. There's nothing to show
-  just if those are fewer than the minimum. There are at most ten rows, and each counts exactly the
-  visits that did what it says, once each, and at least the minimum. A search that it quotes is the
-  next with another phrase that isn't judged half-typed or a typo, with no gap or long silence
-  between. A lookup makes no change to the store, and never asks it for the verdicts.
+- **Verdicts (8 to 10).** Giving or forgetting one changes exactly that pair, and no event. The
+  store refuses only if there's nothing to forget or there would be more than 10,000, and then
+  nothing changes. Only the reports port can do it, and recording or expiring events changes no
+  verdict. The reply is `ok` only after the store has reported a save. The lists are made from
+  exactly the verdicts that stand, and the export from exactly the accepted ones.
+- **Lookups (4, 11 and 12).** The totals count exactly the visits in which the phrase was answered
+  or failed, and none is both. They're withheld only if that's fewer than the minimum. There are at
+  most ten rows. Each counts exactly the visits that did what it says, once each, and at least the
+  minimum. A lookup makes no change to the store, and never asks it for the verdicts.
+- **A lookup's next search.** It's the next with another phrase that isn't judged half-typed or a
+  typo, with no gap or long silence between. An answered search can be judged half-typed too, as
+  "invoice" is in a visit that also has "invoice pdf", and then a later one is quoted in its place.
 
 Checked on every write: a saved event is never rewritten.
 
-The proofs stop here, and these are only tested:
-- The judgments about text: how it's normalized and completed from a title, what's a typo, a stem, a
-  filler, a verb or an opposite, which words were joined or split, which phrases differ by spaces
-  and one typo, which are fragments, and which trail off, are mistyped starts or are in the middle
-  of an edit. So it isn't proved that two phrases on different subjects are judged so.
+These are only tested too:
+- That a finding which should be reported is, and that a rewording stays in its quest. Empty reports
+  would satisfy the proofs.
+- The further conditions on each report, such as that other visits bear a synonym out, or that "what
+  works" is the commonest phrase.
 - That a half-typed search with a click ends its quest unless it leads to the next finished one, and
   so that a title's "wanted" page is on its readers' subject.
-- That a finding which should be reported is, and the further conditions on each report, such as
-  that other visits bear a synonym out, or that "what works" is the commonest phrase. Empty reports
-  would satisfy the proofs.
 - Which verdicts cover two phrases, which rows they hide, that `accept` does keep two searches in
   one quest, and that `reject` stops a synonym between searches that aren't neighbors.
-- Reading a verdict's line, the order and the text of `verdicts` and `export`, and that forgetting
-  every verdict gives the same reports as before (10).
-- Reading a lookup's line, handing it the visits, and which ten rows it shows, in what order.
+- Reading a verdict's line and handing it to the store, the order and the text of `verdicts` and
+  `export`, and that forgetting every verdict gives the same reports as before (10).
+- Reading a lookup's line, and which ten rows it shows, in what order.
 - That a listed spelling fix pairs the right two phrases, the pages under "went on to", the totals
   of clicks and of a cluster's visits, and laying the rows out as text.
-- Reading each visit from the store once and in order, and so that shuffled and repeated datagrams
-  give the same reports (6). That no reply to `status` quotes a reader.
+- Handing a report or a lookup its minimum, and each quiet visit once and in order. That shuffled
+  and repeated datagrams give the same reports (6), and that no reply to `status` quotes a reader.
 - That the unfinished search before a gap doesn't end the quest before it, and leave that one
   looking unanswered (6).
 - That editing a word in place gives the same synonyms as typing afresh (7).
