@@ -1,13 +1,5 @@
-import ./scripts { five, times, types }
-import ./study
+import ./scripts { five, looked_up, times, types }
 import ./traffic { Habits }
-
-// The reply's lines after its heading.
-fn looked_up(typed: Str, visits: [Text], min_visits: Size = 5) -> List<Text> {
-  text =
-    study.look_up(Phrase(typed), visits.size, min_visits, number => scripts.visit(visits[number]))
-  text.lines()[1..].map(line => Text(line.trim()))
-}
 
 const nothing: List<Text> = ["Nothing yet."]
 

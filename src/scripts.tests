@@ -1,5 +1,6 @@
 // A short way for tests to write down a visit.
 import ./events { Action, Event, Page, Typed }
+import ./phrases { Phrase }
 import ./study { Report, Study }
 import ./verdicts { Verdict }
 
@@ -87,4 +88,10 @@ pub fn rows_of(findings: Study, report: Report) -> List<Text> {
   text.lines()[2..].map(
     line => line.split_text("  ").map(cell => cell.trim()).filter(cell => cell != "").join(" | ")
   )
+}
+
+// A lookup's lines after its heading.
+pub fn looked_up(typed: Str, visits: [Text], min_visits: Size = 5) -> List<Text> {
+  text = study.look_up(Phrase(typed), visits.size, min_visits, number => visit(visits[number]))
+  text.lines()[1..].map(line => Text(line.trim()))
 }
