@@ -36,3 +36,89 @@ test "unless fewer than a quarter as many did" {
   expect looked_up("add mem", adding_members(9))[0] == "9 visits: 9 answered, 0 failed"
   expect looked_up(each("add member", "add members"), adding_members(9)) == nothing
 }
+
+// ## Generated readers
+
+// `whole` is the word that this is a form of, if it's a word at all.
+table Word | text: Str  | whole: Str? {
+  mem      | "mem"      | none
+  memb     | "memb"     | none
+  member   | "member"   | "member"
+  members  | "members"  | "member"
+  memo     | "memo"     | "memo"
+  memos    | "memos"    | "memo"
+  invoic   | "invoic"   | none
+  invo     | "invo"     | none
+  invoice  | "invoice"  | "invoice"
+  invoices | "invoices" | "invoice"
+  log      | "log"      | "log"
+  logs     | "logs"     | "log"
+  logging  | "logging"  | "log"
+  login    | "login"    | "login"
+}
+
+table Title | words: List<Word> {
+  members   | [:members]
+  both      | [:memo, :member]
+  invoices  | [:invoices]
+  login     | [:login]
+  logging   | [:login, :logging]
+}
+
+type Ending = gives_up | stays(Title) | stays_and_goes_on(Title)
+
+data Crowd { readers: Int, word: Word, ending: Ending } where 1 <= readers <= 9
+type Crowds = List<Crowd> where it.size <= 16
+
+fn Crowd.title(self) -> Title? {
+  match @ending {
+    :gives_up => none
+    :stays(title) | :stays_and_goes_on(title) => title
+  }
+}
+
+fn Crowd.script(self) -> Text {
+  searches = "show team, team {@word.text}"
+  title = @title() else return searches
+  clicked = "{searches}, >About {title.words.map(word => word.text).join(" and ")}"
+  if @ending is :stays(_) { clicked } else { "{clicked}, team {@word.text} list" }
+}
+
+fn stops_at(word: Word, crowds: Crowds) -> Int {
+  stopped = crowds.filter(crowd => crowd.word == word and crowd.ending is not :stays_and_goes_on(_))
+  stopped.sum(crowd => crowd.readers)
+}
+
+// The word that a crowd's answer counts for, by the rule in NOTES.md.
+fn counted_as(crowd: Crowd, crowds: Crowds) -> Word? {
+  (typed, title) = (crowd.word, try crowd.title())
+  if title.words.any(word => word.whole == typed.whole) { return typed }
+  begun = title.words.filter(word => word.text.starts_with(typed.text))
+  choices = Word.all.filter(
+    word => word.text.starts_with(typed.text)
+      and begun.any(other => other.whole == word.whole)
+      and 4 * stops_at(word, crowds) >= max(stops_at(typed, crowds), 1)
+  )
+  choices.min_by(word => (-stops_at(word, crowds), word.text)) else typed
+}
+
+fn visits_of(crowds: Crowds) -> List<Text> {
+  crowds.flat_map(crowd => times(crowd.readers, crowd.script()))
+}
+
+test "an answer counts for the phrase that a plain model gives" (crowds: Crowds) {
+  for word in Word.all {
+    answered = crowds.filter(it => counted_as(it, crowds) == word).sum(crowd => crowd.readers)
+    totals = looked_up("team {word.text}", visits_of(crowds), min_visits: 1)[0]
+    expect totals.contains(": {answered} answered") or (answered == 0 and [totals] == nothing)
+  }
+}
+
+test "no report or lookup has a word that nobody typed" (crowds: Crowds) {
+  visits = visits_of(crowds)
+  lines = reported(visits) + looked_up("show team", visits)
+  shown = Set.of(lines.flat_map(line => line.words().map(word => Text(word))))
+  for word in Word.all {
+    if shown.has(word.text) { expect crowds.any(crowd => crowd.word == word) }
+  }
+}

@@ -75,6 +75,13 @@ pub fn searches_in(visit: [Event]) -> List<Search> {
   found
 }
 
+// Whether one of these events is a search for just this phrase.
+pub spec fn was_typed(phrase: Phrase, visit: [Event]) -> Bool {
+  any event in visit {
+    event.action is :search(typed) and Phrase(typed.text) == phrase
+  }
+}
+
 spec fn search_count(events: [Event]) -> Int { events.count(event => event.action is :search(_)) }
 
 spec fn Search.typed(self) -> Phrase { @as_typed else @phrase }

@@ -88,6 +88,15 @@ pub fn Study.new(
     }
   }
 
+  // Some reader typed each phrase in it, so no report can quote one that nobody did.
+  claim every found in result.evidence.visits {
+    every quest in found {
+      every step in quest.steps {
+        any visit in 0..visit_count { searches.was_typed(step.search.phrase, events_of(visit)) }
+      }
+    }
+  }
+
   lexicon = lexicon_of(visit_count, events_of)
   half_typed = lexicon.fragments()
 
