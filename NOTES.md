@@ -20,6 +20,7 @@
 11. A visit counts once in a lookup's totals, and at most once in each row, however often it repeats
     the phrase.
 12. A lookup changes no report and no verdict, and no verdict changes a lookup.
+13. No report quotes a phrase that no reader typed.
 
 ## Other rules
 
@@ -56,9 +57,14 @@
   word must be a single key.
 - When other visits are judged, a search in the middle of an edit can show that a word goes on, but
   not that one ends.
-- A half-typed last word that led to an answer is completed from that page's title, and counted in
-  that form. If the title doesn't complete it, the answer counts, but the phrase isn't quoted. The
-  answer also counts for the phrase as it was typed, when that's weighed against its failures.
+- An answer's title completes a search's last word only into a phrase that readers typed, and that
+  ends with a word of the title, whatever its ending. At least one visit must have stopped at that
+  phrase, and a quarter as many as at the shorter one. A visit stops at a search if it has no longer
+  one that starts with it, as typed. The commonest such phrase wins, and then the alphabetically
+  first. A filler isn't completed, nor is a word that the title has, whatever its ending.
+- A completed search counts in that form, toward the minimum of visits too. Its answer also counts
+  for the phrase as it was typed, when that's weighed against its failures. Any other search stays
+  as typed. If it's half-typed, its answer counts, but the phrase isn't quoted.
 - A spelling fix changes only the spaces, or makes one edit in each word, or two in a word of eight
   letters or more that keeps its first. In a three-letter word, only swapped neighbors count as
   such a typo. A change of digits never does.

@@ -18,8 +18,8 @@ In another terminal, play some readers, and ask for the reports:
 
 ```
 # Searches
-519 searches in 93 quests, from 79 visits
-60 answered, 389 half-typed, 0 unknown, 0 repeated, 7 misspelled, 63 failed
+522 searches in 93 quests, from 79 visits
+60 answered, 392 half-typed, 0 unknown, 0 repeated, 7 misspelled, 63 failed
 
 # Suggested synonyms
 visits  readers say  what works  as in         answered by
@@ -155,6 +155,9 @@ heading or is in `all`, and either may be empty.
   another word, and "pasw" if the reader stops at "passw". One that fails can split a quest, and
   lose a synonym. "pric" is quoted as it is if it led to "Pricing", as "bill" is beside "Billing".
   So is "zeb" beside "feed zebra", if it led to an answer and no search or title begins with it.
+- A title completes a word only as other readers typed it. If hardly anyone finishes "add mem", it's
+  taken as it stands, so it can be quoted, or fail. And "audit log" is taken for "audit login" if
+  that's a quarter as common, and the reader stays on "Login history".
 - Some finished searches look half-typed, and are hidden. "tax" never fails if a title has "Taxes"
   and nothing shows that "tax" ends there. Nor does "add tag" if the reader erases only the "g" to
   type "add task", where typing afresh could give a synonym.
@@ -185,9 +188,7 @@ Three things that the proofs rely on are only tested, so read each rule below wi
 - **Judgments about text.** That's how it's tidied, and what counts as a typo, a stem, a filler, a
   verb, an opposite, a joined or split word, a mistyped start or an unfinished search. So it isn't
   proved that two different subjects are seen to differ, or that a finished search is seen to be.
-- **Completing a word from a title.** Below, a search means its completed form. So a report can
-  quote a phrase that nobody typed, such as "audit login" for "audit log" and a click on "Login
-  history".
+- **Which phrase a title completes a search into.** Below, a search means its completed form.
 - **What came of each search.** That's which pages the reader stayed on or came back from, and so
   which was the answer. It's proved that no search is dropped, and that each gap or long silence
   after one is noticed, but not that none is imagined.
@@ -201,6 +202,8 @@ Proved:
   visits. Every one of those made the searches that it quotes, and none of those searches was judged
   half-typed. What's shown as a failed phrase or an unanswered question failed in each of them. A
   synonym's words and a cluster's topic come from such searches.
+- **Phrases that were typed (13).** A title completes a search only into a phrase that some reader
+  typed, so every search behind a report or a lookup was typed by somebody.
 - **Doubtful pairs (4 and 5).** In each visit behind a row, the phrase failed. The page answered
   that quest, or else the very next, with no gap or long silence between. In at least the minimum of
   visits, "what works" found the page in that way. The two phrases aren't a spelling fix.

@@ -27,7 +27,8 @@ TOKENS = click("/api/tokens", "Access tokens")
 # How many readers do each thing.
 HABITS = [
     (14, [*typed("remove user"), *typed("deactivate user"), MEMBERS]),
-    (9, [*typed("add teammate"), *typed("add mem"), MEMBERS]),
+    (6, [*typed("add teammate"), *typed("add mem"), MEMBERS]),
+    (3, [*typed("add teammate"), *typed("add members"), MEMBERS]),
     (2, [*typed("teammate roles"), *typed("member roles"), click("/team/roles", "Roles")]),
     (11, [*typed("api key"), CONCEPTS, RETURN, *typed("api token"), TOKENS]),
     (3, [*typed("concepts"), CONCEPTS]),

@@ -1,4 +1,5 @@
 import ./scripts { five, looked_up, reported, times }
+import ./searches
 
 const nothing: List<Text> = ["Nothing yet."]
 
@@ -35,6 +36,75 @@ test "a word is completed as other readers typed it" {
 test "unless fewer than a quarter as many did" {
   expect looked_up("add mem", adding_members(9))[0] == "9 visits: 9 answered, 0 failed"
   expect looked_up(each("add member", "add members"), adding_members(9)) == nothing
+}
+
+// ## Which word
+
+// The first search of `script`, beside these other visits.
+fn completed(script: Str, others: [Text]) -> Text {
+  var stops = Stops(), visit = searches.searches_in(scripts.visit(script))
+  stops.add(visit)
+  for other in others { stops.add(searches.searches_in(scripts.visit(other))) }
+  stops.complete(edit visit)
+  visit[0].phrase.text
+}
+
+test "a half-typed word is completed from the title that was chosen" {
+  others: List<Text> = ["add members", "add memo", "add peoples"]
+  expect completed("add mem, >Adding members in bulk", others) == "add members"
+  expect completed("add member, >Adding members in bulk", others) == "add member"
+  expect completed("add people, >Adding members in bulk", others) == "add people"
+}
+
+test "only a page that satisfied completes a half-typed word" {
+  expect completed("invo, >Invoices", ["invoices"]) == "invoices"
+  expect completed("invo, >Invoices, {each("<", "?, tax")}", ["invoices"]) == "invo"
+}
+
+test "wherever the reader stopped in the title's word, a whole word comes of it" {
+  word = each("invoice", "delete", "template", "license", "member", "key", "webhook")
+  title = each(word, "{word}s")
+  for size in 3..=title.size {
+    expect completed("team {title[..size]}, >About {title}", ["team {title}"])
+      == "team {if size == word.size { word } else { title }}"
+  }
+}
+
+test "even if it stops between the letters of a double" {
+  (typed, word) = each(("bil", "billing"), ("ad", "adding"), ("instal", "installed"))
+  expect completed("{typed}, >{word}", [word]) == word
+}
+
+test "a word that's whole is left as it is" {
+  (word, title) = each(
+    ("tax", "Taxes"),
+    ("address", "Addresses"),
+    ("batch", "Batches"),
+    ("status", "Statuses"),
+    ("policy", "Policies"),
+    ("import", "Importing"),
+    ("tag", "Tagging"),
+    ("cancel", "Cancelling"),
+    ("users", "User"),
+    ("in", "Invoices"),
+  )
+  expect completed("{word}, >{title}", five(title)) == word
+}
+
+test "the commonest phrase wins, and then the alphabetically first" {
+  script = "add mem, >Memos and members"
+  expect completed(script, ["add memos", "add member", "add memos"]) == "add memos"
+  expect completed(script, ["add memos", "add members", "add member"]) == "add member"
+}
+
+test "a visit counts once, and only for a phrase that it stopped at" {
+  expect completed("add mem, >Members", five("add member, add member role")) == "add mem"
+  expect completed("add mem, >Members", five("add mem") + ["add member, add member"]) == "add mem"
+  expect completed("add mem, >Members", five("add mem, add memo") + ["add member"]) == "add member"
+}
+
+test "readers who were completed show that the word goes on, so it doesn't fail" {
+  expect looked_up("add memb", adding_members(8) + times(9, "add memb")) == nothing
 }
 
 // ## Generated readers

@@ -36,7 +36,8 @@ test "nor does one that only other visits show to be half-typed" {
 }
 
 test "a half-typed search that was answered counts, in the form that a title completed" {
-  visits = five("add mem, >Members") + times(6, "add mem, >Help, add memo")
+  visits =
+    times(4, "add mem, >Members") + ["add members, >Members"] + times(6, "add mem, >Help, add memo")
   expect looked_up("add members", visits)[0] == "5 visits: 5 answered, 0 failed"
   expect looked_up("add mem", visits)[0] == "6 visits: 6 answered, 0 failed"
 }
@@ -91,7 +92,9 @@ test "nor does a gap in a later search, though it may hide that the next was a t
 }
 
 test "the next search is quoted as a title completed it, and skipped if it stays half-typed" {
-  expect rows_for("bill", five("bill, invo, {click}")) == ["5  searched invoices"]
+  expect rows_for("bill", five("bill, invo, {click}") + five("invoices"))
+    == ["5  searched invoices"]
+  expect rows_for("bill", five("bill, invo, {click}")) == []
   expect rows_for("bill", five("bill, del user, >Users, delete user"))
     == ["5  searched delete user"]
   expect rows_for("bill", five("bill, how do i, >Help")) == []

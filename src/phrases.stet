@@ -29,6 +29,14 @@ pub fn Phrase.keywords(self) -> List<Keyword> {
   found
 }
 
+// It's empty if the phrase is.
+pub fn Phrase.last_word(self) -> Str { @text.words().last() else "" }
+
+// Whether this has the word, whatever its ending.
+pub fn Phrase.has_form_of(self, word: Str) -> Bool {
+  @text.words().any(own => words.is_form_of(word, own))
+}
+
 // ## Typing
 
 pub fn Phrase.is_prefix_of(self, other: Phrase) -> Bool {
@@ -129,16 +137,9 @@ pub fn Phrase.trails_off(self) -> Bool {
   @text.size == 1 or words.is_dangling(last) or @text.words().all(word => words.is_filler(word))
 }
 
-// A reader may click as soon as the page shows up. If they typed "add mem" and chose "Adding
-// members", they meant "add members".
-pub fn Phrase.completed_from(self, title: Phrase) -> Phrase {
-  last = @text.words().last() else return self
-  if words.is_filler(last) or title.text.words().any(word => words.is_form_of(last, word)) {
-    return self
-  }
-
-  whole = title.text.words().first_where(word => word.starts_with(last)) else return self
-  Phrase { text: @text + whole.trim_prefix(last) }
+// As "add mem" becomes "add member". That takes a word that begins with the last one.
+pub fn Phrase.completed_as(self, word: Str) -> Phrase? {
+  Phrase { text: @text + (try word.strip_prefix(@last_word())) }
 }
 
 // ## One phrase after another

@@ -140,35 +140,6 @@ test "an omission is found in just the phrases that have one, among all the shor
   }
 }
 
-test "a half-typed word is completed from the title that was chosen" {
-  title = Phrase("Adding members in bulk")
-  expect Phrase("add mem").completed_from(title).text == "add members"
-  expect Phrase("add member").completed_from(title).text == "add member"
-  expect Phrase("add people").completed_from(title).text == "add people"
-}
-
-test "wherever the reader stopped in the title's word, a whole word comes of it" {
-  word = each("invoice", "delete", "template", "license", "member", "key", "webhook")
-  title = each(word, "{word}s")
-  for size in 3..=title.size {
-    completed = Phrase("team {title[..size]}").completed_from(Phrase("About {title}"))
-    expect completed.text == "team {if size == word.size { word } else { title }}"
-  }
-}
-
-test "a word that's whole is left as it is" {
-  (word, title) = each(
-    ("tax", "Taxes"),
-    ("address", "Addresses"),
-    ("batch", "Batches"),
-    ("status", "Statuses"),
-    ("policy", "Policies"),
-    ("import", "Importing"),
-    ("users", "User"),
-  )
-  expect Phrase(word).completed_from(Phrase(title)).text == word
-}
-
 table Term | text: Str {
   account  | "account"
   alerts   | "alerts"
@@ -202,6 +173,7 @@ test "any two texts can be compared, and are safe to print" (first: Text, second
   _ = (a.lacks_key_of(b), a.is_slip_toward(b, Phrase(first.common_prefix(second))))
   _ = a.is_step_toward_space(Phrase(second.replace(" ", "")), b)
   _ = (a.may_lead_to(b, a.text.size), a.may_lead_to(b, a.text.common_prefix(b.text).size))
-  expect a.completed_from(b).text.starts_with(a.text)
+  if a.completed_as(b.last_word()) is some(whole) { expect whole.text.starts_with(a.text) }
+  _ = a.has_form_of(b.last_word())
   expect not a.text.char_list().any(c => c.is_unsafe_to_print())
 }

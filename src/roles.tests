@@ -1,8 +1,13 @@
+import ./completions { Stops }
 import ./scripts
 import ./searches
 
-fn roles(script: Str) -> Text {
-  assign(searches.searches_in(scripts.visit(script)), Set()).map(step => step.role.name).join(" ")
+// Another reader stopped at `elsewhere`, so a title may complete a search into that.
+fn roles(script: Str, elsewhere: Str = "") -> Text {
+  var stops = Stops(), visit = searches.searches_in(scripts.visit(script))
+  stops.add(searches.searches_in(scripts.visit(elsewhere)))
+  stops.complete(edit visit)
+  assign(visit, Set()).map(step => step.role.name).join(" ")
 }
 
 test "typing and erasing aren't failures" {
@@ -116,6 +121,8 @@ test "and what led up to it is still a typo or a mistyped start of it" {
 }
 
 test "a title that completes the last word doesn't hide an edit before it" {
-  expect roles("del admin, delete admin, >Administrators") == "half_typed answered"
-  expect roles("kick admin, admin, ban admin, >Administrators") == "failed half_typed answered"
+  others = each("", "delete administrators, ban administrators")
+  expect roles("del admin, delete admin, >Administrators", others) == "half_typed answered"
+  expect roles("kick admin, admin, ban admin, >Administrators", others)
+    == "failed half_typed answered"
 }

@@ -19,8 +19,8 @@ pub fn Search.answer(self) -> Page? {
   if @is_cut_off { none } else { @stayed_on.last() }
 }
 
-// The phrase, and what was typed if that's different. A title may complete a word that was whole,
-// as "Payments" does "pay".
+// The phrase, and what was typed if that's different. A word that was whole can be completed too,
+// as "pay" is if enough readers search "payments".
 pub fn Search.forms(self) -> List<Phrase> {
   if @as_typed is some(typed) { [@phrase, typed] } else { [@phrase] }
 }
@@ -41,9 +41,11 @@ pub fn searches_in(visit: [Event]) -> List<Search> {
   claim result.size == search_count(visit)
   claim every at, event in visit {
     if event.action is :search(typed) {
-      result[search_count(visit[..at])].typed() == Phrase(typed.text)
+      result[search_count(visit[..at])].phrase == Phrase(typed.text)
     }
   }
+
+  claim every search in result { was_typed(search.phrase, visit) }
 
   // A gap cuts off the search before it, and a long silence interrupts it.
   claim every at in 1..visit.size { is_break_noted(result, visit, at) }
@@ -59,17 +61,10 @@ pub fn searches_in(visit: [Event]) -> List<Search> {
       }
     }
 
-    invariant every search in found { search.as_typed is none }
+    invariant every search in found { was_typed(search.phrase, visit) }
 
     if not found.is_empty() { found[found.size - 1].follow(visit[at - 1], event) }
     if event.action is :search(typed) { found.push(Search { phrase: Phrase(typed.text) }) }
-  }
-
-  for edit search in found {
-    if search.answer() is some(page) {
-      completed = search.phrase.completed_from(Phrase(page.title))
-      if completed != search.phrase { search.as_typed = replace(edit search.phrase, completed) }
-    }
   }
 
   found
@@ -83,8 +78,6 @@ pub spec fn was_typed(phrase: Phrase, visit: [Event]) -> Bool {
 }
 
 spec fn search_count(events: [Event]) -> Int { events.count(event => event.action is :search(_)) }
-
-spec fn Search.typed(self) -> Phrase { @as_typed else @phrase }
 
 spec fn is_break_noted(found: [Search], visit: [Event], at: Int) -> Bool {
   require 1 <= at < visit.size

@@ -34,11 +34,6 @@ test "a long silence is one of over five minutes" {
   expect searches_in(events)[0].has_pause == (silence_ms == 300_001)
 }
 
-test "only a page that satisfied completes a half-typed word" {
-  expect read("invo, >Invoices")[0].phrase.text == "invoices"
-  expect read("invo, >Invoices, <")[0].phrase.text == "invo"
-}
-
 table Act      | step: Str {
   search       | "tax"
   click_a      | ">A"

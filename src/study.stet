@@ -1,5 +1,6 @@
 // Takes visits through the whole analysis, and lays out the reports.
 import unicode
+import ./completions { Stops }
 import ./detours { Detours }
 import ./doubtful { Doubtful }
 import ./events { Event }
@@ -10,7 +11,7 @@ import ./phrases { Phrase }
 import ./quests { Quest }
 import ./roles { Role, Step }
 import ./rulings { Rulings }
-import ./searches
+import ./searches { Search }
 import ./spellings { Spellings }
 import ./synonyms { Synonyms }
 import ./tally { VisitNumber }
@@ -82,9 +83,9 @@ pub fn Study.new(
   // The evidence is these visits, each of them once.
   claim result.evidence.min_visits == min_visits and result.evidence.visits.size == visit_count
   claim identical(result.rulings, Rulings(verdicts))
-  claim any fragments: Set<Text> {
+  claim any survey: Survey {
     every visit, found in result.evidence.visits {
-      found == quests_in(events_of(visit), fragments, result.rulings)
+      found == quests_in(events_of(visit), survey, result.rulings)
     }
   }
 
@@ -97,8 +98,7 @@ pub fn Study.new(
     }
   }
 
-  lexicon = lexicon_of(visit_count, events_of)
-  half_typed = lexicon.fragments()
+  (survey, lexicon) = survey_of(visit_count, events_of)
 
   var study = Study {
     evidence: proof_only(Evidence { visits: [], min_visits }),
@@ -114,27 +114,74 @@ pub fn Study.new(
   for visit in 0..visit_count {
     invariant study.evidence.min_visits == min_visits and study.evidence.visits.size == visit
     invariant every earlier, found in study.evidence.visits {
-      found == quests_in(events_of(earlier), half_typed, study.rulings)
+      found == quests_in(events_of(earlier), survey, study.rulings)
     }
 
-    study.add_visit(quests_in(events_of(visit), half_typed, study.rulings))
+    invariant every found in study.evidence.visits {
+      every quest in found {
+        every step in quest.steps {
+          any other in 0..visit_count { searches.was_typed(step.search.phrase, events_of(other)) }
+        }
+      }
+    }
+
+    study.add_visit(quests_in(events_of(visit), survey, study.rulings))
   }
 
   study
 }
 
-fn lexicon_of(visit_count: Size, events_of: fn(VisitNumber) -> List<Event>) -> Lexicon {
-  var lexicon = Lexicon()
-  for visit in 0..visit_count { lexicon.add(searches.searches_in(events_of(visit))) }
-  lexicon
+// What all the visits together show about each one's half-typed searches.
+data Survey { stops: Stops, fragments: Set<Text> }
+
+fn survey_of(visit_count: Size, events_of: fn(VisitNumber) -> List<Event>) -> (Survey, Lexicon) {
+  claim every phrase: Phrase {
+    if result.0.stops.has(phrase) {
+      any visit in 0..visit_count { searches.was_typed(phrase, events_of(visit)) }
+    }
+  }
+
+  // The lexicon counts searches as they're completed, so some visits wait until all stops are
+  // known.
+  var stops = Stops(), lexicon = Lexicon(), waiting = List<VisitNumber>()
+  for visit in 0..visit_count {
+    invariant every phrase: Phrase {
+      if stops.has(phrase) {
+        any earlier in 0..visit { searches.was_typed(phrase, events_of(earlier)) }
+      }
+    }
+
+    typed = searches.searches_in(events_of(visit))
+    stops.add(typed)
+    if completions.are_possible(typed) { waiting.push(visit) } else { lexicon.add(typed) }
+  }
+
+  for visit in waiting { lexicon.add(completed_searches(events_of(visit), stops)) }
+  (Survey { stops, fragments: lexicon.fragments() }, lexicon)
 }
 
-fn steps_in(visit: [Event], fragments: Set<Text>) -> List<Step> {
-  roles.assign(searches.searches_in(visit), fragments)
+fn completed_searches(visit: [Event], stops: Stops) -> List<Search> {
+  var found = searches.searches_in(visit)
+  stops.complete(edit found)
+  found
 }
 
-fn quests_in(visit: [Event], fragments: Set<Text>, rulings: Rulings) -> List<Quest> {
-  quests.divide(steps_in(visit, fragments), rulings)
+fn steps_in(visit: [Event], survey: Survey) -> List<Step> {
+  claim every step in result {
+    searches.was_typed(step.search.phrase, visit) or survey.stops.has(step.search.phrase)
+  }
+
+  roles.assign(completed_searches(visit, survey.stops), survey.fragments)
+}
+
+fn quests_in(visit: [Event], survey: Survey, rulings: Rulings) -> List<Quest> {
+  claim every quest in result {
+    every step in quest.steps {
+      searches.was_typed(step.search.phrase, visit) or survey.stops.has(step.search.phrase)
+    }
+  }
+
+  quests.divide(steps_in(visit, survey), rulings)
 }
 
 fn Study.add_visit(edit self, found: List<Quest>) {
@@ -207,9 +254,8 @@ pub fn look_up(
   min_visits: Size,
   events_of: fn(VisitNumber) -> List<Event>,
 ) -> Text {
-  half_typed = lexicon_of(visit_count, events_of).fragments()
-  found =
-    lookup.of(phrase, visit_count, min_visits, visit => steps_in(events_of(visit), half_typed))
+  (survey, _) = survey_of(visit_count, events_of)
+  found = lookup.of(phrase, visit_count, min_visits, visit => steps_in(events_of(visit), survey))
   "# What readers did with this phrase\n{lay_out_lookup(found)}"
 }
 

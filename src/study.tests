@@ -340,7 +340,8 @@ test "an answer counts, but isn't quoted, if a word was cut short" {
 
 test "even if the title completes its last word" {
   script = each("delete mem, del mem", "delete members, del mem")
-  expect not reported(five("{script}, {click}")).any(row => row.contains("del members"))
+  visits = five("{script}, {click}") + scripts.times(2, "del members")
+  expect not reported(visits).any(row => row.contains("del members"))
 }
 
 test "it's quoted if a whole word was dropped" {
@@ -431,7 +432,13 @@ fn Revision.findings(self, searches: [Text]) -> List<Text> {
   // Other readers give up in the middle of the word, and one bears the swap out.
   abandoned = @before.map(word => "{word.text} ").join("") + starts(@dropped.text)[2]
   elsewhere = "{@dropped.text} quota, {@added.text} quota, >Help"
-  reported(five(script) + five(abandoned) + [elsewhere])[2..]
+
+  // Enough type the longer word for a title to complete it.
+  longer = scripts.times(2, "{@second().trim()}ship, >Help")
+  others = five(abandoned)
+    + [elsewhere]
+    + if @ending is :stays_on_longer_word { longer } else { [] }
+  reported(five(script) + others)[2..]
 }
 
 test "the keystrokes of an edit change no finding, wherever in the phrase it's made" (
@@ -536,10 +543,11 @@ test "nor does a wrong key that's erased again, wherever it falls before the las
 
 type Readers = Int where 0 <= it <= 8
 
-// Any title may satisfy, including one that goes on from the last word.
+// Any title may satisfy, including one that goes on from the last word, or that completes it.
 fn satisfied(count: Readers, phrase: Str) -> List<Text> {
   title = each("Help", "Teams", "Teammates", "Remove teamwork")
-  scripts.times(count, "{phrase}, >{title}") + ["faq, >{phrase} now"]
+  longer = scripts.times(each(0, 4), "{phrase}mates, >Teammates")
+  scripts.times(count, "{phrase}, >{title}") + longer + ["faq, >{phrase} now"]
 }
 
 test "a question has no answer just if more visits gave up than found one, whatever its title" (

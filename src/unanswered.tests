@@ -28,7 +28,10 @@ test "a question that's answered as often as not needs no new page" {
 }
 
 test "even if the answer's title goes on from its last word" {
-  visits = times(3, "pay") + times(9, "pay, >Payments") + ["cards, >Pay by card"]
+  visits = times(3, "pay")
+    + times(9, "pay, >Payments")
+    + ["cards, >Pay by card"]
+    + times(each(0, 3), "payments, >Payments")
   expect rows(:unanswered, visits) == []
 }
 

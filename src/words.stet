@@ -67,13 +67,15 @@ pub fn is_plural(word: Str) -> Bool {
   word.ends_with("s") and not word.ends_with("ss") and not word.ends_with("us")
 }
 
-// Whether this is `word` with another ending or none. "tax" is a form of "taxes", but "invoic" is
-// only the stem of "invoices".
+// Whether this is `word` with another ending or none. "tax" is a form of "taxes", and "tag" of
+// "tagging". But "invoic" is only the stem of "invoices", and "bil" lacks a letter of "bill".
 pub fn is_form_of(typed: Str, word: Str) -> Bool {
   takes_es = ["ss", "us", "x", "sh", "ch"].any(ending => typed.ends_with(ending))
   rest = word.strip_prefix(typed)
   lacks_e = rest == "e" or (rest == "es" and not takes_es)
-  stem(typed) == stem(word) and not lacks_e
+  (own, other) = (Keyword(typed), Keyword(word))
+  takes_double = own.stem.size >= 3 and own.stem.last_bytes(1) is not "f" | "l" | "s" | "z"
+  not lacks_e and (own.has_stem_of(other) or (takes_double and own.is_same_but_for_ending(other)))
 }
 
 // Drops a word's ending, so that "invoice", "invoices" and "invoicing" compare as equal.

@@ -35,7 +35,7 @@ with running(PROGRAM, PORT, "data") as server:
         if seq % 50 == 0:
             server.wait_for_events(sent + seq)
     summary, rest = server.ask("all").split("\n\n", 1)
-    assert "1519 searches" in summary.replace(",", ""), summary
+    assert "1522 searches" in summary.replace(",", ""), summary
     assert rest == EXPECTED.split("\n\n", 1)[1], "one visit changed the findings"
 
     server.process.terminate()

@@ -1,6 +1,6 @@
 # Searches
-519 searches in 93 quests, from 79 visits
-60 answered, 389 half-typed, 0 unknown, 0 repeated, 7 misspelled, 63 failed
+522 searches in 93 quests, from 79 visits
+60 answered, 392 half-typed, 0 unknown, 0 repeated, 7 misspelled, 63 failed
 
 # Suggested synonyms
 visits  readers say  what works  as in         answered by
