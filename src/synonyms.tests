@@ -1,4 +1,4 @@
-import ./scripts { rows, times }
+import ./scripts { five, reported, rows, times }
 
 const removal = "remove user, delete user, >Users"
 const teammate = "add teammate, add member, >Members"
@@ -90,6 +90,44 @@ test "nor a spelling fix, a prefix or a rewording that didn't help" {
     "remove user, delete user, >Users, <",
   )
   expect rows(:synonyms, times(20, script)) == []
+}
+
+// ## Small words
+
+fn with_schedule(dropped: Str, added: Str) -> List<Text> {
+  five("{dropped} schedule, {added} schedule, >Quiet hours")
+    + ["{dropped} status, {added} status, >Quiet hours"]
+}
+
+fn suggested(visits: [Text], verdict_lines: [Text] = []) -> List<Text> {
+  reported(visits, verdict_lines).filter(row => row.starts_with("synonyms"))
+}
+
+test "a synonym keeps its small words, so the right verdict hides it" {
+  (dropped, added) = each(
+    ("dnd", "do not disturb"),
+    ("sso", "single sign on"),
+    ("turn on", "enable"),
+    ("pos", "point of sale"),
+  )
+  visits = with_schedule(dropped, added)
+  expect suggested(visits)
+    == ["synonyms: 5 | {dropped} | {added} | {dropped} schedule | /quiet-hours"]
+  expect suggested(visits, ["accept {dropped} = {added}"]) == []
+}
+
+test "but not the fillers around it" {
+  visits = times(3, "how do I remove a user, delete user, >Delete a user")
+    + times(2, "how do I remove a user, delete a user, >Delete a user")
+  expect suggested(visits)
+    == ["synonyms: 5 | remove | delete | how do i remove a user | /delete-a-user"]
+}
+
+test "changes on both sides of a kept word are left for the writer to judge" {
+  visits = five("remove user, delete user account, >Delete a user")
+    + ["remove admin, delete admin account, >Delete a user"]
+  expect suggested(visits) == []
+  expect reported(visits).has("doubtful: 5 | remove user | delete user account | /delete-a-user")
 }
 
 // ## Generated changes of subject
