@@ -337,6 +337,11 @@ pub fn swap_between(first: Phrase, second: Phrase) -> Swap? {
     }
   }
 
+  // Each side is an unbroken run of words from its search.
+  claim if result is some(swap) {
+    swap.dropped.is_run_of(first) and swap.added.is_run_of(second)
+  }
+
   // Each side has just the words that aren't in the other phrase, even with a typo or an ending, or
   // joined or split.
   claim if result is some(swap) {
@@ -414,6 +419,8 @@ fn join(keywords: [Keyword]) -> Phrase {
   Phrase { text: keywords.map(word => word.text).join(" ") }
 }
 
+fn joined(parts: [Str]) -> Phrase { Phrase { text: parts.join(" ") } }
+
 // ## The terms of the claims, from NOTES.md
 
 spec fn without_spaces(text: [u8]) -> [u8] { text.filter(byte => byte != ' ') }
@@ -428,6 +435,13 @@ pub spec fn is_spelling_fix(first: Phrase, second: Phrase) -> Bool {
       words.differ_by_letter_in_three(a[at], b[at])
         and every other in 0..a.size { other == at or a[other] == b[other] }
     })
+}
+
+spec fn Phrase.is_run_of(self, whole: Phrase) -> Bool {
+  parts = whole.text.words().list()
+  any start in 0..parts.size {
+    any end in start + 1..=parts.size { self == joined(parts[start..end]) }
+  }
 }
 
 spec fn is_new(word: Keyword, others: [Keyword], respaced: Set<Text>) -> Bool {

@@ -89,6 +89,59 @@ test "each side of a swap has up to three words" {
   expect swapped("enable two factor auth codes", "enable mfa") is none
 }
 
+// ## Generated sides of a swap
+
+table Piece | text: Str  | takes_particle: Bool {
+  single    | "single"   | false
+  point     | "point"    | false
+  login     | "login"    | false
+  sign      | "sign"     | true
+  logging   | "logging"  | true
+  turned    | "turned"   | true
+  switches  | "switches" | true
+  opt       | "opt"      | true
+}
+
+// What stands before a side's changed words, and what the side takes in of that.
+table Lead | text: Str    | taken: Str {
+  nothing  | ""           | ""
+  how      | "how do i"   | ""
+  only_do  | "do"         | ""
+  only_not | "not"        | "not"
+  do_not   | "why do not" | "do not"
+  does_not | "does not"   | "not"
+  not_the  | "not the"    | ""
+}
+
+table Link | text: Str {
+  nothing  | ""
+  only_of  | "of"
+  in_the   | "in the"
+  on_to    | "on to"
+  the_on   | "the on"
+  kept     | "quota"
+}
+
+type Pieces = List<(Piece, Link)> where 1 <= it.size <= 4
+
+test "a side has its changed words, the fillers between, and only the small words that belong" (
+  lead: Lead,
+  pieces: Pieces,
+) {
+  (last, tail) = pieces[pieces.size - 1]
+  front = pieces[..pieces.size - 1]
+  changed = front.map(((piece, link)) => "{piece.text} {link.text} ").join("") + last.text
+  particle = if last.takes_particle and tail is :in_the | :on_to { tail.text[..2] } else { "" }
+  side = Phrase("{lead.taken} {changed} {particle}").text
+  is_swap = pieces.size <= 3 and not front.any(((_, link)) => link is :kept)
+
+  (long, short) = ("team {lead.text} {changed} {tail.text} quota", "team frob quota")
+  expect swapped(long, short) == if is_swap { "{side} = frob" } else { none }
+  expect swapped(short, long) == if is_swap { "frob = {side}" } else { none }
+}
+
+// ## Typing
+
 test "phrases that are still being typed" {
   expect Phrase("reset pa").is_prefix_of(Phrase("Reset password"))
   expect Phrase("pasw").is_mistyped_prefix_of(Phrase("password reset"))
