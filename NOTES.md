@@ -20,7 +20,7 @@
 11. A visit counts once in a lookup's totals, and at most once in each row, however often it repeats
     the phrase.
 12. A lookup changes no report and no verdict, and no verdict changes a lookup.
-13. No report quotes a phrase that no reader typed.
+13. No report quotes a phrase that no reader typed, and that includes each side of a synonym.
 
 ## Other rules
 
@@ -94,6 +94,10 @@
 - The minimum of visits applies to each row and each example, and not just to its phrase.
 - A synonym replaces up to three words of a failed phrase with up to three of the one that worked.
   At least a third of the phrase's users must have made that swap and reached the same page.
+- Each side is an unbroken run of words from its search, so there's no synonym if a kept word stands
+  between the changed ones. It takes in the fillers between its changed words, a "not" or "do not"
+  just before them, and an "in" or "on" just after a changed "sign", "log", "turn", "switch" or
+  "opt", whatever that word's ending. Other fillers stay out, and none counts toward the three.
 - Words that were joined or split are no part of a synonym, wherever they stand, even with another
   ending, as in "add on" and "addons". They don't count as words that a rewording kept.
 - A word isn't given a synonym if it names a subject in the title of another page that has satisfied

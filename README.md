@@ -148,6 +148,9 @@ heading or is in `all`, and either may be empty.
 - Readers who go from "slack" to "teams" in two different phrases can't be told from readers who
   reword, so that can be suggested as a synonym. So can opposites such as "pause" and "resume",
   unless src/words.stet lists both, or one is the other with "un", "de" or "dis" in front.
+- A synonym keeps the small words inside it, a "not" or "do not" in front, and an "in" or "on" after
+  "sign", "log", "turn", "switch" or "opt". Other such phrases can lose a word, so "check in" is
+  shown as "check".
 - One letter in a three-letter word looks like a slip, so "sso setup" and then "ssl setup" is taken
   for a spelling fix.
 - Some half-typed searches look finished, and can fail: giving up at "del user" with no "delete
@@ -216,7 +219,9 @@ Proved:
 - **Synonyms (3 and 5).** Each visit behind a suggestion went from the failed phrase to the page
   within one quest, by a search that made just that swap. The two phrases share a stem, and keep at
   least half of the shorter one. Their verbs aren't at odds, and no word became its opposite. They
-  aren't a spelling fix, and no swapped word was just mistyped, joined or split.
+  aren't a spelling fix, and no changed word was just mistyped, joined or split. Each side is an
+  unbroken run of words from its search (13), with all of its changed words and otherwise only
+  fillers. Which fillers it takes in at its ends is only tested.
 - **Repeats and gaps (6).** Recording an event that's already saved changes nothing, and a new one
   disturbs no other. A search that's followed by a gap has no answer and doesn't fail. Its quest
   gives no synonym, detour, unanswered question or misleading title.

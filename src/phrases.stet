@@ -337,18 +337,12 @@ pub fn swap_between(first: Phrase, second: Phrase) -> Swap? {
     }
   }
 
-  // Each side is an unbroken run of words from its search.
+  // Each side is an unbroken run of words from its search. Fillers aside, it has just the words
+  // that aren't in the other phrase, even with a typo or an ending, or joined or split.
   claim if result is some(swap) {
-    swap.dropped.is_run_of(first) and swap.added.is_run_of(second)
-  }
-
-  // Each side has just the words that aren't in the other phrase, even with a typo or an ending, or
-  // joined or split.
-  claim if result is some(swap) {
-    respaced = respaced_words(first, second)
-    swap.dropped == join(first.keywords().filter(word => is_new(word, second.keywords(), respaced)))
-      and swap.added
-        == join(second.keywords().filter(word => is_new(word, first.keywords(), respaced)))
+    (a, b, respaced) = (first.keywords(), second.keywords(), respaced_words(first, second))
+    swap.dropped.is_run_of(first, a.filter(word => is_new(word, b, respaced)))
+      and swap.added.is_run_of(second, b.filter(word => is_new(word, a, respaced)))
   }
 
   if relation(first, second) is not :rewording { return none }
@@ -357,18 +351,45 @@ pub fn swap_between(first: Phrase, second: Phrase) -> Swap? {
   respaced = respaced_words(first, second)
   dropped = a.filter(word => not word.is_among(b) and not respaced.has(word.text))
   added = b.filter(word => not word.is_among(a) and not respaced.has(word.text))
+  prove dropped == a.filter(word => is_new(word, b, respaced))
+  prove added == b.filter(word => is_new(word, a, respaced))
 
   // Looking alike isn't enough here, or "drop role" and "edit rule" would have a word in common.
   kept = a.filter(word => word.shares_stem(b))
   if kept.is_empty() { return none }
-  if not (1 <= dropped.size <= max_swapped_words and 1 <= added.size <= max_swapped_words) {
+  (from, to) = (try side_of(first, dropped), try side_of(second, added))
+  if differ_only_by_slips(from, to) or differ_only_by_slips(join(dropped), join(added)) {
     return none
   }
 
-  (from, to) = (join(dropped), join(added))
-  if from.is_plain_typo_of(to) or differ_by_spaces_and_typo(from, to) { return none }
   Swap { dropped: from, added: to, kept: join(kept) }
 }
+
+fn differ_only_by_slips(first: Phrase, second: Phrase) -> Bool {
+  first.is_plain_typo_of(second) or differ_by_spaces_and_typo(first, second)
+}
+
+// The run from the first changed word to the last, with the fillers that are part of its meaning.
+// There's none if it has too many changed words, or any other word but a filler.
+fn side_of(phrase: Phrase, changed: [Keyword]) -> Phrase? {
+  claim if result is some(side) { side.is_run_of(phrase, changed) }
+
+  parts = phrase.text.words().list()
+  var start = try parts.find_where(word => is_one_of(word, changed))
+  var end = 1 + (try parts.find_last_where(word => is_one_of(word, changed)))
+  run = parts[start..end]
+  if not run.all(word => is_one_of(word, changed) or words.is_filler(word)) { return none }
+  if run.count(word => not words.is_filler(word)) > max_swapped_words { return none }
+
+  if parts.get(start - 1) == "not" {
+    start -= if parts.get(start - 2) == "do" { 2 } else { 1 }
+  }
+
+  if parts.get(end) is some("in" | "on") and words.takes_particle(parts[end - 1]) { end += 1 }
+  joined(parts[start..end])
+}
+
+fn is_one_of(word: Str, keywords: [Keyword]) -> Bool { keywords.any(own => own.text == word) }
 
 // The words of either phrase that were joined or split, wherever they stand: "log", "in" and
 // "login" for "log in sso" and "sso login".
@@ -437,10 +458,21 @@ pub spec fn is_spelling_fix(first: Phrase, second: Phrase) -> Bool {
     })
 }
 
-spec fn Phrase.is_run_of(self, whole: Phrase) -> Bool {
+// It's a run of `whole` that has every changed word, and nothing else but fillers.
+spec fn Phrase.is_run_of(self, whole: Phrase, changed: [Keyword]) -> Bool {
+  opaque
+
   parts = whole.text.words().list()
   any start in 0..parts.size {
-    any end in start + 1..=parts.size { self == joined(parts[start..end]) }
+    any end in start + 1..=parts.size {
+      self == joined(parts[start..end]) and every at, word in parts {
+        if is_one_of(word, changed) {
+          start <= at < end
+        } else {
+          words.is_filler(word) or not (start <= at < end)
+        }
+      }
+    }
   }
 }
 

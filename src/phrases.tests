@@ -82,6 +82,15 @@ test "a swap has just the words that were replaced" {
   expect swapped("drop role", "edit rule") is none
 }
 
+test "a word that comes twice is in the side twice, or breaks it" {
+  expect swapped("setup tutorial", "setup step by step") == "tutorial = step by step"
+  expect swapped("remove user", "delete user delete") is none
+}
+
+test "a side's small word doesn't hide that it's a typo of the other" {
+  expect swapped("sign in sso", "sso singin") is none
+}
+
 test "each side of a swap has up to three words" {
   expect swapped("enable mfa", "enable two factor auth") == "mfa = two factor auth"
   expect swapped("enable two factor auth", "enable mfa") == "two factor auth = mfa"

@@ -9,6 +9,9 @@ const fillers: Set<Text> = word_set("""
 // A finished question doesn't end with one of these.
 const dangling: Set<Text> = word_set("a an and from i into my of or our the to with your")
 
+// With "in" or "on" after it, each of these means something else.
+const phrasal_verbs: List<Text> = ["log", "opt", "sign", "switch", "turn"]
+
 // These turn up in questions on any subject.
 const general_stems: Set<Text> = Set.of(
   """
@@ -62,6 +65,8 @@ fn index_doubled_verbs() -> Map<Text, Text> {
 pub fn is_filler(word: Str) -> Bool { fillers.has(word) }
 
 pub fn is_dangling(word: Str) -> Bool { dangling.has(word) }
+
+pub fn takes_particle(word: Str) -> Bool { phrasal_verbs.any(verb => is_form_of(verb, word)) }
 
 pub fn is_plural(word: Str) -> Bool {
   word.ends_with("s") and not word.ends_with("ss") and not word.ends_with("us")
