@@ -1,5 +1,5 @@
 // The rules in NOTES.md, tried on generated visits from the events through to the printed reports.
-import ./scripts { all_reports, five, reported, starts, types }
+import ./scripts { all_reports, five, looked_up, reported, starts, types }
 import ./traffic { Habits }
 
 // No word is shared between two subjects, and no word of a phrase is in a title or a heading.
@@ -537,6 +537,43 @@ test "nor does a wrong key that's erased again, wherever it falls before the las
       expect reported(five("{first}, {front}{back}, {keyed}, >Help"))[2..] == expected
     }
   }
+}
+
+// ## Searches that were answered
+
+test "an answered search isn't half-typed because a longer one has more words" {
+  visits = five("bill, invoice, >Payment history, dark mode, invoice pdf")
+  expect looked_up("bill", visits)[2..] == ["5  searched invoice"]
+  expect scripts.rows(:doubtful, visits) == ["5 | bill | invoice | /payment-history"]
+}
+
+test "it is if a longer one shows that its word was cut short" {
+  visits = five("bill, invo, >Payment history, dark mode, invoice pdf")
+  expect looked_up("bill", visits)[2..] == ["5  searched dark mode"]
+  expect scripts.rows(:doubtful, visits) == []
+}
+
+test "but not if its answer's title has that word with another ending" {
+  visits = five("download, export, >Exporting your data, dark mode")
+  expect looked_up("download", visits)[2..] == ["5  searched export"]
+  expect scripts.rows(:doubtful, visits) == ["5 | download | export | /exporting-your-data"]
+}
+
+test "so a synonym outlasts a longer search, or an extra letter on the way" {
+  visits = five(
+    each(
+      "remove user, delete user, >Delete a user, ..., delete user group",
+      "remove user, deletee user, delete user, >Delete a user",
+      "remove user, delete userr, delete user, >Delete a user",
+    )
+  )
+  expect scripts.rows(:synonyms, visits) == ["5 | remove | delete | remove user | /delete-a-user"]
+  expect looked_up("remove user", visits)[2..] == ["5  searched delete user"]
+}
+
+test "and that extra letter is a spelling fix" {
+  expect scripts.rows(:spellings, five("remove user, deletee user, delete user, >Delete a user"))
+    == ["5 | deletee user | delete user"]
 }
 
 // ## Weighing a phrase's failures against its answers
