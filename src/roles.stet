@@ -141,11 +141,19 @@ pub fn is_prefix_within(phrase: Phrase, visit: [Search]) -> Bool {
 spec fn is_unfinished(visit: [Search], at: Size, fragments: Set<Text>) -> Bool {
   require at < visit.size
 
-  text = visit[at].phrase.text
-  visit.any(other => other.phrase.text != text and text.bytes.is_prefix_of(other.phrase.text.bytes))
-    or fragments.has(text)
-    or visit[at].phrase.trails_off()
-    or edits.is_mid_edit(visit, at)
+  phrase = visit[at].phrase
+  if phrase.trails_off() or edits.is_mid_edit(visit, at) { return true }
+
+  // With an answer, it takes a last word that's cut short, and that the title doesn't have.
+  text = phrase.text
+  answer = visit[at].answer()
+  if answer is some(page) and Phrase(page.title).has_form_of(phrase.last_word()) { return false }
+  fragments.has(text)
+    or visit.any(
+      other => other.phrase.text != text
+        and text.bytes.is_prefix_of(other.phrase.text.bytes)
+        and (answer is none or other.phrase.text.bytes.get(text.size) != ' ')
+    )
 }
 
 spec fn has_no_answer(visit: [Search], at: Size) -> Bool {

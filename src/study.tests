@@ -576,6 +576,43 @@ test "and that extra letter is a spelling fix" {
     == ["5 | deletee user | delete user"]
 }
 
+// Longer texts than "tag export", and the word of it that each would cut short.
+table Longer  | text: Str            | cuts: Str? | in_own_visit: Bool {
+  next_word   | "tag export csv"     | none       | true
+  middle_word | "tag bulk export"    | none       | true
+  last        | "tag exporter"       | "export"   | true
+  last_ending | "tag exporting csv"  | "export"   | true
+  first       | "tagged export"      | "tag"      | true
+  both        | "tagline csv export" | "tag"      | true
+  by_others   | "tag exportable"     | "export"   | false
+}
+
+table Answer | title: Str             | has_tag: Bool | has_export: Bool {
+  neither    | "Help"                 | false         | false
+  longer     | "Taglines exportation" | false         | false
+  tag        | "Tagging"              | true          | false
+  export     | "Exported"             | false         | true
+  both       | "Exports by tag"       | true          | true
+}
+
+type LongerTexts = List<Longer> where it.size <= 3
+
+test "an answered search is quoted just if its title has each word that a longer text cuts short" (
+  texts: LongerTexts,
+  answer: Answer,
+) {
+  own = texts.filter(it => it.in_own_visit).map(it => ", ..., {it.text}").join("")
+  others = texts.filter(it => not it.in_own_visit).flat_map(it => five(it.text))
+  visits = five("bill, tag export, >{answer.title}, dark mode{own}") + others
+
+  // Other readers show that a word goes on only if no search shows that it ends.
+  is_known_to_end = texts.has(:next_word)
+  cut = texts.filter(it => it.in_own_visit or not is_known_to_end).filter_map(it => it.cuts)
+  is_finished = cut.all(word => if word == "tag" { answer.has_tag } else { answer.has_export })
+  expect looked_up("bill", visits)[2..]
+    == ["5  searched {if is_finished { "tag export" } else { "dark mode" }}"]
+}
+
 // ## Weighing a phrase's failures against its answers
 
 type Readers = Int where 0 <= it <= 8
