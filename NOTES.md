@@ -42,8 +42,7 @@
   of a word that nobody finishes can't be recognized.
 - It's also half-typed if it's the start of another search in its visit, followed by that one's last
   word or words, and more than a space is missing: "del user" or "deluser" beside "delete user", and
-  "export csv" beside "export invoices csv". If such a search is answered, the answer counts, and
-  the phrase is quoted unless one of its words is cut short.
+  "export csv" beside "export invoices csv".
 - It's also half-typed if the searches just before and after it are longer and end with it, as with
   "user" between "r user" and "d user". So is one that only takes a space out of the search before,
   if the next erases more of it. So is one that's between two keys in the same place, as "emove
@@ -55,6 +54,10 @@
 - It's also half-typed if it's one slip from the start of a longer search in its visit, and the
   reader erased just back to the slip, as in "dw", "d", "delete". If that erases all of a word, the
   word must be a single key.
+- An answered search is half-typed only if it trails off, or one of its words is cut short: by a
+  longer search in its visit, as "invo" and "del user" can be, or by titles and other readers'
+  searches, as above. A longer text that goes on with a space there cuts no word short. Nor is a
+  word cut short if the answer's title has it, whatever its ending.
 - When other visits are judged, a search in the middle of an edit can show that a word goes on, but
   not that one ends.
 - An answer's title completes a search's last word only into a phrase that readers typed, and that

@@ -235,8 +235,10 @@ Proved:
   most ten rows. Each counts exactly the visits that did what it says, once each, and at least the
   minimum. A lookup makes no change to the store, and never asks it for the verdicts.
 - **A lookup's next search.** It's the next with another phrase that isn't judged half-typed or a
-  typo, with no gap or long silence between. An answered search can be judged half-typed too, as
-  "invoice" is in a visit that also has "invoice pdf", and then a later one is quoted in its place.
+  typo, with no gap or long silence between.
+- **Answered searches.** One is half-typed just if it trails off, is judged to be in the middle of
+  an edit, or has a last word that goes on elsewhere and isn't in its answer's title. That a word in
+  the title is never taken for the middle of an edit is only tested.
 
 Checked on every write: a saved event is never rewritten.
 

@@ -1,4 +1,5 @@
 // Recognizes the searches that a reader passes through as they edit a phrase, or mend a slip.
+import ./events { Page }
 import ./phrases { Phrase }
 import ./searches { Search }
 
@@ -6,7 +7,7 @@ import ./searches { Search }
 // may well have been meant, as "add user" is after "add new user", unless a word is cut short.
 pub fn is_mid_edit(visit: [Search], at: Size) -> Bool {
   search = visit[at]
-  if search.answer() is not none { return visit.any(other => cuts_word_short(search, other)) }
+  if search.answer() is some(page) { return cuts_word_short(search, page, visit) }
 
   if visit.any(other => abridges(search.phrase, other)) or is_erased_slip(visit, at) { return true }
   if awaits_space(visit, at) { return true }
@@ -21,8 +22,21 @@ fn abridges(phrase: Phrase, other: Search) -> Bool {
   other.any_form(whole => phrase.omission_from(whole) is not none)
 }
 
-fn cuts_word_short(search: Search, other: Search) -> Bool {
-  search.any_form(phrase => other.any_form(whole => phrase.omission_from(whole) == :part_of_word))
+// A word that the answer's title has is whole, as "delete" is beside "deletee user".
+fn cuts_word_short(search: Search, answer: Page, visit: [Search]) -> Bool {
+  var cut = Set<Text>()
+  for phrase in search.forms() {
+    for other in visit {
+      if phrase.word_cut_short_by(other.phrase) is some(word) { cut.add(word) }
+      if other.as_typed is some(typed) and phrase.word_cut_short_by(typed) is some(word) {
+        cut.add(word)
+      }
+    }
+  }
+
+  if cut.is_empty() { return false }
+  title = Phrase(answer.title)
+  cut.any(word => not title.has_form_of(word))
 }
 
 // As "dw" is before "d" and "delete".

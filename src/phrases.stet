@@ -45,6 +45,11 @@ pub fn Phrase.is_prefix_of(self, other: Phrase) -> Bool {
   @text.size < other.text.size and other.text.starts_with(@text)
 }
 
+// As "invo" does of "invoice pdf", and "invoice" doesn't.
+pub fn Phrase.stops_inside_word_of(self, other: Phrase) -> Bool {
+  @is_prefix_of(other) and other.text[@text.size] != ' '
+}
+
 pub fn Phrase.is_suffix_of(self, other: Phrase) -> Bool {
   @text.size < other.text.size and other.text.ends_with(@text)
 }
@@ -101,6 +106,14 @@ pub fn Phrase.omission_from(self, other: Phrase) -> Omission? {
   start = (try @text.strip_suffix(other.text[space + 1..])).trim_end()
   if not (0 < start.size < space) { return none }
   if other.text[start.size] == ' ' { :whole_words } else { :part_of_word }
+}
+
+// The word in which it leaves out part of one, as "del" is in "del user".
+pub fn Phrase.word_cut_short_by(self, other: Phrase) -> Str? {
+  if @omission_from(other) != :part_of_word { return none }
+  front = @text.common_prefix(other.text).trim_end()
+  start = front.find_last(' ').map(space => space + 1) else 0
+  @text[start..].cut(' ').0
 }
 
 // As "pasw" is of "password reset".

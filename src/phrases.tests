@@ -174,6 +174,18 @@ test omission {
   "user", "delete user"               => none
 }
 
+fn cut_short(typed: Str, whole: Str) -> Text? {
+  Text(try Phrase(typed).word_cut_short_by(Phrase(whole)))
+}
+
+test cut_short {
+  "del user", "delete user"                  => "del"
+  "bulk del user", "bulk delete user"        => "del"
+  "bulk deluser now", "bulk delete user now" => "deluser"
+  "rés café", "résumé café"                  => "rés"
+  "export csv", "export contacts csv"        => none
+}
+
 // Tries every start of `whole` with every run of its last words.
 fn is_start_and_last_words(typed: Str, whole: Str) -> Bool {
   for space, byte in whole.bytes {
@@ -236,6 +248,6 @@ test "any two texts can be compared, and are safe to print" (first: Text, second
   _ = a.is_step_toward_space(Phrase(second.replace(" ", "")), b)
   _ = (a.may_lead_to(b, a.text.size), a.may_lead_to(b, a.text.common_prefix(b.text).size))
   if a.completed_as(b.last_word()) is some(whole) { expect whole.text.starts_with(a.text) }
-  _ = a.has_form_of(b.last_word())
+  _ = (a.has_form_of(b.last_word()), a.word_cut_short_by(b), a.stops_inside_word_of(b))
   expect not a.text.char_list().any(c => c.is_unsafe_to_print())
 }

@@ -72,10 +72,8 @@ pub fn assign(visit: [Search], fragments: Set<Text>) -> List<Step> {
   for at, search in reverse visit {
     phrase = search.phrase
     next = next_step(steps, at)
-    is_partial = is_prefix_within(phrase, visit)
-      or fragments.has(phrase.text)
-      or phrase.trails_off()
-      or edits.is_mid_edit(visit, at)
+    is_partial =
+      stops_short(search, visit, fragments) or phrase.trails_off() or edits.is_mid_edit(visit, at)
     role = role_of(search, visit, is_partial, next)
     aim = if role is :half_typed | :misspelled { next?.aim } else { phrase }
     is_passing = role is :half_typed or (role is :misspelled and has_typo(search, next?.draft))
@@ -87,6 +85,16 @@ pub fn assign(visit: [Search], fragments: Set<Text>) -> List<Step> {
   }
 
   steps
+}
+
+// Whether a longer text shows that the reader hadn't got to the end of this search. One that was
+// answered may well have been meant, so its last word has to be cut short.
+fn stops_short(search: Search, visit: [Search], fragments: Set<Text>) -> Bool {
+  phrase = search.phrase
+  is_fragment = fragments.has(phrase.text)
+  page = search.answer() else return is_fragment or is_prefix_within(phrase, visit)
+  (is_fragment or visit.any(other => phrase.stops_inside_word_of(other.phrase)))
+    and not Phrase(page.title).has_form_of(phrase.last_word())
 }
 
 fn next_step(steps: [Step], at: Size) -> read Step? {
