@@ -1,4 +1,4 @@
-import ./scripts { rows, times }
+import ./scripts { five, looked_up, reported, rows, times }
 
 const misled = "api key, >Key concepts, <, api token, >Tokens"
 
@@ -27,6 +27,29 @@ test "rare and half-typed searches count against a title, but aren't shown" {
   visits = times(3, "ta, >Tags, <, tax") + times(1, "tag for ann, >Tags, <")
   expect rows(:titles, visits) == ["4 of 4 | Tags | /tags"]
 }
+
+// ## Whose return it is
+
+test "a return counts after a double click, or after the site repeats the search" {
+  between = each(">Key concepts", "api key", ">Key concepts, api key, API key ")
+  visits = five("api key, >Key concepts, {between}, <")
+  expect rows(:titles, visits) == ["5 of 5 | Key concepts | /key-concepts | api key (5)"]
+  expect rows(:unanswered, visits) == ["5 | api | api key (5)"]
+  expect looked_up("api key", visits) == ["5 visits: 0 answered, 5 failed"]
+}
+
+test "a gap after such a repeat may hide the return" {
+  visits = five("api key, >Key concepts, api key, ?, pricing")
+  expect reported(visits)[1].starts_with("0 answered, 0 half-typed, 10 unknown")
+  expect looked_up("api key", visits) == ["Nothing yet."]
+}
+
+test "a return after another search isn't that click's" {
+  expect looked_up("api key", five("api key, >Key concepts, pricing, <"))[0]
+    == "5 visits: 5 answered, 0 failed"
+}
+
+// ## Generated early clicks
 
 // No word of one subject begins as a word of another does, and a subject's first word is in each of
 // its phrases.
