@@ -66,3 +66,50 @@ test "a search is just as it was, unless an event was lost before the next one t
     }
   }
 }
+
+// ## What a reader did, and how the site may send it
+
+// A click, and what the site sends before anything else happens.
+data Reading { is_page_b: Bool, clicks: Int, repeats: Int, then: Then }
+  where 1 <= clicks <= 3 and 0 <= repeats <= 3
+
+type Then = stays | comes_back | lost_event | silence_and_return
+type Readings = List<Reading> where it.size <= 6
+
+// Each reading follows a search of its own, which may have the phrase of the one before.
+test "however often a click or its search is sent, the reader did the same" (
+  readings: Readings,
+  phrases: [Bool; 6],
+) {
+  var steps = List<Text>(), expected = List<Search>()
+  for at, Reading { is_page_b, clicks, repeats, then } in readings {
+    (phrase, title) = (if phrases[at] { "tax" } else { "vat" }, if is_page_b { "B" } else { "A" })
+    steps += scripts.times(1, phrase)
+      + scripts.times(clicks, ">{title}")
+      + scripts.times(repeats, phrase)
+    var own = List.filled(1 + repeats, Search { phrase: Phrase(phrase) })
+    match then {
+      :stays => own[0].stayed_on.push(page(title))
+      :comes_back => {
+        steps.push("<")
+        own[0].returned_from.push(page(title))
+      }
+      :lost_event => {
+        steps.push("?")
+        own[0].is_cut_off = true
+        own[repeats].is_cut_off = true
+      }
+      :silence_and_return => {
+        steps.push("..., <")
+        own[repeats].has_pause = true
+        edit pages = if repeats == 0 { own[0].returned_from } else { own[0].stayed_on }
+        pages.push(page(title))
+      }
+    }
+
+    expected += own
+  }
+
+  steps.push("faq")
+  expect read(steps.join(", ")) == expected + [Search { phrase: Phrase("faq") }]
+}
