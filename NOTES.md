@@ -1,9 +1,9 @@
 # Notes
 
 ## Open questions
-- **Should a lookup quote a next search that a gap may have left unfinished?** Today it doesn't,
-  since rule 6 wins. If "bill" is followed by "invo" and a lost event, the visit counts as failed,
-  but gives no row. So it is if the gap follows "invo" elsewhere in that visit.
+- **Does a return count if a long silence is all that comes between it and its click?** Today it
+  does, since the site decides what's quick. A silence only parts two clicks, or a click from a
+  return that has repeats of the search before it.
 
 ## Rules that must always hold
 1. A half-typed word never counts as a failed search, wherever in the phrase the reader is typing.
@@ -30,6 +30,9 @@
 - A visit that starts up again leaves the reports until it's quiet again. It's still one visit.
 - After a gap in a visit's numbers, clicks are ignored until the next search. The quest that the gap
   interrupted is neither answered nor unanswered, and its quick returns count against no title.
+- Clicks in a row on one result, with the same path and title, count as one. A return belongs to the
+  last click, even if repeats of that click's search come between. Neither holds across a gap or a
+  long silence. A gap straight after such repeats leaves that click's search unknown too.
 - Old visits are removed hourly, each one whole. Four clients may read reports at once.
 
 ### Searches and quests
@@ -154,5 +157,6 @@
 - An answered search gives "stayed on" and the path of its answer.
 - A failed search gives "searched" and the next finished search with another phrase, in whichever
   quest. It skips typos, and half-typed searches even if they were answered. It gives no row if
-  there's none, or if a gap or long silence comes between.
+  there's none, or if a gap or long silence comes between. Nor does it if a gap may have left the
+  next search unfinished, as when one follows "invo", there or elsewhere in that visit.
 - Rows go by most visits, and then by their text in the order of Unicode. At most ten are shown.

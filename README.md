@@ -77,7 +77,8 @@ A datagram has one or more JSON objects, one on each line. The server never repl
 - `text` may have up to 256 bytes, and `path` and `title` from 1 to 512. It's fine to send a search
   at each keystroke.
 - `return` says that the reader quickly left the page that they had just clicked. The site decides
-  what's quick. A click with no return counts as satisfying the reader.
+  what's quick. A click with no return counts as satisfying the reader. It's fine to send a double
+  click as two clicks, or to repeat the search before the return.
 
 ## Reading reports
 

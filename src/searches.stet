@@ -33,6 +33,8 @@ pub fn Search.any_form(self, holds: fn(Phrase) -> Bool) -> Bool {
 // Whether the next search may not have come straight after this one.
 pub fn Search.is_interrupted(self) -> Bool { @is_cut_off or @has_pause }
 
+fn is_gap(before: Event, after: Event) -> Bool { after.sequence != before.sequence + 1 }
+
 fn is_pause(before: Event, after: Event) -> Bool { after.ms - before.ms > max_pause_ms }
 
 // `visit` has one visit's events, in order.
@@ -63,7 +65,16 @@ pub fn searches_in(visit: [Event]) -> List<Search> {
 
     invariant every search in found { was_typed(search.phrase, visit) }
 
-    if not found.is_empty() { found[found.size - 1].follow(visit[at - 1], event) }
+    if not found.is_empty() {
+      previous = visit[at - 1]
+      may_return = event.action is :quick_return or is_gap(previous, event)
+      if may_return and clicked_before_repeats(visit[..at], found) is some(clicked) {
+        found[clicked].follow_repeats(previous, event)
+      }
+
+      found[found.size - 1].follow(previous, event)
+    }
+
     if event.action is :search(typed) { found.push(Search { phrase: Phrase(typed.text) }) }
   }
 
@@ -99,7 +110,7 @@ fn Search.follow(edit self, previous: Event, event: Event) {
   // The lost event may have been another search, which the later clicks belong to.
   if @is_cut_off { return }
 
-  if event.sequence != previous.sequence + 1 {
+  if is_gap(previous, event) {
     @is_cut_off = true
     if previous.action is :click(_) { _ = @stayed_on.pop() }  // It may have been a return, too.
     return
@@ -108,11 +119,44 @@ fn Search.follow(edit self, previous: Event, event: Event) {
   if is_pause(previous, event) { @has_pause = true }
 
   match event.action {
-    :click(page) => @stayed_on.push(page)
+    :click(page) => {
+      is_double_click = previous.action == event.action and not is_pause(previous, event)
+      if not is_double_click { @stayed_on.push(page) }
+    }
     :quick_return => if previous.action is :click(page) {
       _ = @stayed_on.pop()
       @returned_from.push(page)
     }
     :search(_) => {}
+  }
+}
+
+// Which of `found` had the last click, if `events` end with that click and then repeats of its
+// search, with no gap or long silence among them.
+fn clicked_before_repeats(events: [Event], found: [Search]) -> Size? {
+  click = try events.find_last_where(event => event.action is not :search(_))
+  repeats = events.size - 1 - click
+  if repeats == 0 or events[click].action is not :click(_) { return none }
+  for at in click + 1..events.size {
+    if is_gap(events[at - 1], events[at]) or is_pause(events[at - 1], events[at]) { return none }
+  }
+
+  clicked = try Size.of(found.size - 1 - repeats)
+  if found[clicked..].all(search => search.phrase == found[clicked].phrase) {
+    clicked
+  } else {
+    none
+  }
+}
+
+// Notes what `event` says about this search's last click, which only repeats have followed.
+fn Search.follow_repeats(edit self, repeat: Event, event: Event) {
+  if @is_cut_off { return }  // The click came after a gap, so it was ignored.
+
+  if is_gap(repeat, event) {
+    @is_cut_off = true
+    _ = @stayed_on.pop()  // The lost event may have been its return.
+  } else if event.action is :quick_return and not is_pause(repeat, event) {
+    @returned_from.push(@stayed_on.pop() else panic("the click was noted"))
   }
 }

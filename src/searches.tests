@@ -13,8 +13,28 @@ test "a click with no search, or a return with no click, is ignored" {
   expect read("tax, >A, >B, <, <")[0].answer() == page("A")
 }
 
+test "a return undoes only the last of two clicks that aren't in a row on one result" {
+  between = each("...", ">B", "tax")
+  expect read("tax, >A, {between}, >A, <")[0].stayed_on.first() == page("A")
+}
+
+test "neither a return nor a gap reaches back past a silence, another search or a return" {
+  between = each("..., tax", "tax, ..., tax", "vat, tax", ">B, <, tax", ">B, tax, <, tax")
+  expect read("tax, >A, {between}, {each("<", "?, vat")}")[0].answer() == page("A")
+}
+
+test "a silence before the click doesn't matter" {
+  expect read("tax, ..., >A, >A, tax, <")[0].returned_from == [page("A")]
+}
+
 test "clicks on either side of a lost event aren't taken for answers" {
-  script = each("tax, ?, >A", "tax, >A, ?, vat", "tax, ?, >A, <")
+  script = each(
+    "tax, ?, >A",
+    "tax, >A, ?, vat",
+    "tax, ?, >A, <",
+    "tax, ?, >A, tax, <",
+    "tax, >A, ?, tax, <",
+  )
   expect read(script)[0] == Search { phrase: Phrase("tax"), is_cut_off: true }
 }
 
@@ -42,7 +62,7 @@ table Act      | step: Str {
   pause        | "..."
 }
 
-test "a search is just as it was, unless an event was lost before the next one that arrived" (
+test "a search is just as it was, unless an event was lost before its outcome was known" (
   acts: List<Act>,
   lost: Set<u8>,
 ) {
@@ -55,7 +75,17 @@ test "a search is just as it was, unless an event was lost before the next one t
   arrived_starts = starts.filter(event => arrived.has(event))
   for at, search in found {
     start = arrived_starts[at]
-    end = arrived_starts.get(at + 1) else start
+    var end = arrived_starts.get(at + 1) else start
+
+    // Each search but the last is a repeat, so a click's return may come after it.
+    if end != start and whole[end.sequence - 2].action is :click(_) {
+      while arrived_starts.has(end)
+          and end != last
+          and end.ms - whole[end.sequence - 2].ms < 300_000 {
+        end = whole[end.sequence]
+      }
+    }
+
     original = truth[starts.find(start) else panic("it was sent")]
     if whole[start.sequence..end.sequence].all(event => arrived.has(event)) {
       expect search == original

@@ -212,7 +212,12 @@ table Click    | step: Str {
 test "a title's subject is protected just if some click on it had no return" (clicks: List<Click>) {
   steps = clicks.first_items(12).map(click => click.step).join(", ")
   reader = "faq, {steps}, {each("faq", ">Help, ?, faq")}"
-  has_satisfied = reader.count(">Passwords") > reader.count(">Passwords, <")
+
+  // Double clicks count as one, and repeats of the search don't part a click from its return.
+  var done = clicks.first_items(12).map(click => click.step)
+  done.dedup()
+  plain = done.join(", ").replace("faq, <", "<")
+  has_satisfied = plain.count(">Passwords") > plain.count(">Passwords, <")
 
   visits = times(3, "reset password, reset token, >Tokens")
     + ["password expiry, token expiry, >Tokens", reader]
