@@ -1,4 +1,4 @@
-import ./scripts { rows, times }
+import ./scripts { five, rows, times }
 
 test "questions on one topic make a cluster, in which a visit counts once" {
   visits = times(3, "export pdf")
@@ -51,4 +51,36 @@ test "only the finished phrase is a question" {
 test "the page that readers went on to is given as a lead" {
   expect rows(:unanswered, times(3, "bill, invoice, >Invoices"))
     == ["3 | bill | bill (3) | /invoices (3)"]
+}
+
+// ## Words that are no topic
+
+// The visits and the topic of each cluster, if five visits give up on each question.
+fn clusters(questions: [Text], others: [Text] = []) -> List<Text> {
+  visits = questions.flat_map(question => five(question)) + others
+  cells = rows(:unanswered, visits).map(row => row.split_text(" | ").map(cell => Text(cell)))
+  cells.filter(row => row.size > 1).map(row => "{row[0]} {row[1]}")
+}
+
+test "questions aren't clustered under a particle" {
+  questions: List<Text> = ["set up okta", "set up webhooks", "sign up form", "back up database"]
+  expect clusters(questions, times(6, "okta groups"))
+    == ["11 okta", "5 webhooks", "5 form", "5 database"]
+}
+
+test "nor under a single letter, a form of \"use\" or a contraction" {
+  questions: List<Text> = [
+    "using okta",
+    "using webhooks",
+    "e-mail alias",
+    "e-signature",
+    "invoice isn't loading",
+    "sync isn't working",
+  ]
+  expect clusters(questions)
+    == ["5 okta", "5 webhooks", "5 alias", "5 signature", "5 invoice", "5 sync"]
+}
+
+test "unless they have no other topic word" {
+  expect clusters(["set up", "delete them"]) == ["5 up", "5 them"]
 }
