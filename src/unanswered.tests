@@ -84,3 +84,51 @@ test "nor under a single letter, a form of \"use\" or a contraction" {
 test "unless they have no other topic word" {
   expect clusters(["set up", "delete them"]) == ["5 up", "5 them"]
 }
+
+table Small   | text: Str {
+  letter      | "x"
+  accented    | "é"
+  used        | "used"
+  using       | "using"
+  preposition | "without"
+  via         | "via"
+  particle    | "back"
+  off         | "off"
+  them        | "them"
+  pronoun     | "someone"
+  auxiliary   | "should"
+  has         | "has"
+  contraction | "didnt"
+  joined      | "theyre"
+}
+
+// Some have the stem of a small word, or begin with one.
+table Subject | text: Str {
+  okta        | "okta"
+  theme       | "theme"
+  backing     | "backing"
+  user        | "user"
+  id          | "id"
+  c_sharp     | "c#"
+}
+
+data Question { small: List<Small>, subject: Subject? } where 1 <= small.size <= 3
+type Questions = List<Question> where it.size <= 8
+
+fn Question.text(self) -> Text {
+  "delete {@small.map(word => word.text).join(" ")} {@subject?.text else "settings"}"
+}
+
+test "whatever small words questions share, each is under its own subject" (questions: Questions) {
+  var topic = ""
+  for row in rows(:unanswered, questions.flat_map(question => times(3, question.text()))) {
+    cells = row.split_text(" | ").list()
+    if cells.size > 1 { topic = cells[1] }
+    last = cells[cells.size - 1].cut_text(" (").0.words().last()
+    if last == "settings" {
+      expect Small.all.any(word => word.text == topic)
+    } else {
+      expect topic == last
+    }
+  }
+}
