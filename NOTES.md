@@ -114,7 +114,10 @@
 - A title misleads if over half of the visits that clicked it came straight back, and didn't settle
   on it in that quest. A new title starts afresh.
 - A question has no answer if more visits gave up on it than reached one. It's clustered under
-  whichever of its topic words is asked about most.
+  whichever of its topic words is asked about most. Unless it has no other topic word, that's never
+  a single letter, a form of "use", a preposition, a particle, a pronoun, or an auxiliary verb or
+  its contraction. Known verbs and general words such as "settings" aren't topic words, so "set up"
+  still goes under "up".
 
 ### Doubtful pairs
 - A failed phrase leads to the page that answered its quest. If none did, it leads to the page that

@@ -170,6 +170,8 @@ heading or is in `all`, and either may be empty.
   too, as in "lgo in sso" and then "sso login".
 - A doubtful rewording, such as "bill" and then "invoice", makes no synonym. It's left for the
   writer to judge, in `doubtful`. That also lists changes of subject that many readers make alike.
+- The prepositions, particles, pronouns and auxiliary verbs that don't name a cluster are a fixed
+  list of common ones, in src/words.stet. A rarer one, such as "amid", can still be a topic.
 - A lookup can quote a typo as the next search, if a gap hides the search that fixed it.
 - A verdict knows only the regular endings "s", "es", "ing" and "ed". So "pay = charge" covers
   "paying", but not "paid" or "payment".
@@ -255,6 +257,7 @@ These are only tested too:
 - Reading a verdict's line and handing it to the store, the order and the text of `verdicts` and
   `export`, and that forgetting every verdict gives the same reports as before (10).
 - Reading a lookup's line, and which ten rows it shows, in what order.
+- Which of a question's words is its topic.
 - That a listed spelling fix pairs the right two phrases, the pages under "went on to", the totals
   of clicks and of a cluster's visits, and laying the rows out as text.
 - Handing a report or a lookup its minimum, and each quiet visit once and in order. That shuffled

@@ -66,18 +66,20 @@ spec fn Cluster.is_drawn_from(self, questions: [Finding<Phrase>]) -> Bool {
 fn cluster(questions: [Finding<Phrase>]) -> List<Cluster> {
   claim every group in result { group.is_drawn_from(questions) }
 
-  var demand = Map<Text, Int>()
+  var demand = Map<TopicKey, Int>()
   for question in questions {
-    for word in topics(question.key) { demand.get_or_insert(word.stem, 0) += question.visits.size }
+    for word in topics(question.key) {
+      demand.get_or_insert(key_of(word), 0) += question.visits.size
+    }
   }
 
-  var clusters = Map<Text, Cluster>()
+  var clusters = Map<TopicKey, Cluster>()
   for question in questions {
     invariant every _, group in clusters { group.is_drawn_from(questions) }
 
-    topic = topics(question.key).min_by(word => (-demand[word.stem], word.stem[..]))
+    topic = topics(question.key).min_by(word => (-demand[key_of(word)], word.stem[..]))
       else panic("a phrase with no keywords trails off, so it never fails")
-    edit group = clusters.get_or_insert(topic.stem, Cluster { topic: topic.text })
+    edit group = clusters.get_or_insert(key_of(topic), Cluster { topic: topic.text })
     group.questions.push(question)
     group.visits.extend(question.visits)
   }
@@ -85,15 +87,18 @@ fn cluster(questions: [Finding<Phrase>]) -> List<Cluster> {
   clusters.values().sorted_by(group => -group.visits.size)
 }
 
+// The forms of a word are one topic, but "theme" isn't a form of "them".
+data TopicKey { stem: Text, is_small: Bool }
+
+fn key_of(word: Keyword) -> TopicKey { TopicKey { stem: word.stem, is_small: word.is_small() } }
+
 fn topics(question: Phrase) -> List<Keyword> {
   claim every word in result { question.keywords().has(word) }
 
   keywords = question.keywords()
-  if keywords.any(word => word.is_topic()) {
-    keywords.filter(word => word.is_topic())
-  } else {
-    keywords
-  }
+  named = keywords.filter(word => word.is_topic())
+  if named.any(word => not word.is_small()) { return named.filter(word => not word.is_small()) }
+  if named.is_empty() { keywords } else { named }
 }
 
 data Heading { topic: Text, visits: Size }

@@ -1,4 +1,5 @@
 // What the analysis knows about single words. The lists and the endings are English.
+import unicode
 
 // These say nothing about what a reader wants.
 const fillers: Set<Text> = word_set("""
@@ -20,6 +21,26 @@ const general_stems: Set<Text> = Set.of(
     """.words()
     .map(word => stem(word))
 )
+
+// Beyond the fillers, these are the forms of "use", and the common prepositions, particles,
+// pronouns, auxiliary verbs and contractions. "I'd" and "she'll" are left out, as they're tidied
+// into nouns.
+const small_words: Set<Text> = word_set("""
+  use used uses using
+  above across after against along among around as before behind below beneath beside besides between
+  beyond despite during except inside like near onto outside past per since than through throughout
+  till toward towards under underneath unlike until upon versus via vs within without
+  ahead apart aside away back down off out over together up
+  all another any anybody anyone anything both each either everybody everyone everything he her hers
+  herself him himself his its itself mine myself neither nobody none nothing one other others ours
+  ourselves she some somebody someone something their theirs them themselves there these they those
+  us whatever whichever who whoever whom whose yours yourself yourselves
+  am been being could did doing had has have having may might must ought shall should was were will
+  would
+  aint arent couldnt couldve didnt hadnt hasnt havent hes hows ill im isnt itll ive mightnt mustnt
+  neednt shant shes shouldnt shouldve thats theres theyd theyll theyre theyve wasnt werent weve whats
+  wheres whos wouldnt wouldve youd youll youre youve
+  """)
 
 // What a reader may be trying to do. Two verbs in one row may mean the same, and two in different
 // rows don't.
@@ -136,6 +157,11 @@ pub fn Keyword.tasks(self) -> List<Task> {
 
 // Whether this says what a question is about, as "invoice" does, and "delete" and "error" don't.
 pub fn Keyword.is_topic(self) -> Bool { @verb is none and not general_stems.has(@stem) }
+
+// Whether this is too slight to name a subject, as "up", "isnt" and the "e" of "e-mail" are.
+pub fn Keyword.is_small(self) -> Bool {
+  small_words.has(@text) or (letters(@text) is [only] and unicode.is_letter(only))
+}
 
 // "setting" has the stem of "settings", and as a verb, that of "set".
 pub fn Keyword.has_stem_of(self, other: Keyword) -> Bool {
