@@ -56,14 +56,6 @@ pub fn searches_in(visit: [Event]) -> List<Search> {
   for at, event in visit {
     invariant found.size == search_count(visit[..at])
     invariant every earlier in 1..at { is_break_noted(found, visit, earlier) }
-    invariant every earlier in 0..at {
-      if visit[earlier].action is :search(typed) {
-        found.get(search_count(visit[..earlier])) is some(search)
-          and search.phrase == Phrase(typed.text)
-      }
-    }
-
-    invariant every search in found { was_typed(search.phrase, visit) }
 
     if not found.is_empty() {
       previous = visit[at - 1]

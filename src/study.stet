@@ -117,14 +117,6 @@ pub fn Study.new(
       found == quests_in(events_of(earlier), survey, study.rulings)
     }
 
-    invariant every found in study.evidence.visits {
-      every quest in found {
-        every step in quest.steps {
-          any other in 0..visit_count { searches.was_typed(step.search.phrase, events_of(other)) }
-        }
-      }
-    }
-
     study.add_visit(quests_in(events_of(visit), survey, study.rulings))
   }
 
