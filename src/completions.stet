@@ -61,13 +61,13 @@ pub fn Stops.complete(self, edit visit: [Search]) {
 fn Stops.completion_of(self, search: Search) -> Phrase? {
   claim if result is some(whole) { @has(whole) }
 
-  own = @visits.get(search.phrase) else 0
   var choices = List<(Int, Phrase)>()
   for begun in begun_words(search) {
     for word in @last_words.get(words.family(begun)) else continue {
       if not words.is_form_of(word, begun) { continue }
       whole = search.phrase.completed_as(word) else continue
       visits = @visits.get(whole) else continue
+      own = @visits.get(search.phrase) else 0
       if visits * max_rarity >= own { choices.push((visits, whole)) }
     }
   }
