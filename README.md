@@ -88,7 +88,7 @@ how many events are kept, how many the server dropped, and why. NOTES.md has the
 report.
 
 The server keeps up to two million events. With that many ordinary ones, it used about 200 MB, and a
-report took 3 seconds. With every text unique and at its longest, that was 9 GB and 105 seconds.
+report took 3 seconds. With every text unique and at its longest, that was 10 GB and 105 seconds.
 slow/full_store.py runs both loads. Long phrases of very short words can take five times as long. A
 report that runs out of memory loses its connection, and the server carries on. 10,000 verdicts made
 that ordinary report up to a third slower. Of that, reading them takes 6 ms however few events there
@@ -174,7 +174,8 @@ heading or is in `all`, and either may be empty.
   list of common ones, in src/words.stet. A rarer one, such as "amid", can still be a topic.
 - A lookup can quote a typo as the next search, if a gap hides the search that fixed it.
 - A verdict knows only the regular endings "s", "es", "ing" and "ed". So "pay = charge" covers
-  "paying", but not "paid" or "payment".
+  "paying", but not "paid" or "payment". Nor is "pay" seen to be in the title "Payments", or "menu"
+  in "Menus", so either can be taken as half-typed there.
 - The analysis assumes that the manual is in English.
 - A burst of several megabytes can overflow the system's buffer for the socket. `status` can't count
   the datagrams that are lost there, so a site that sends a backlog should pace it.
@@ -268,4 +269,5 @@ These are only tested too:
 - Expiry, and recovery from crashes and a full disk, so that a saved verdict is still there (9).
 
 Rules 1 to 7 are each tried on generated visits too, through to the printed reports, and rule 8 on
-generated verdicts, through to the export. Lookups are compared with a plain model.
+generated verdicts, through to the export. Lookups, completions, the sides of a synonym, which click
+a return belongs to, and clusters' topics are compared with plain models.
