@@ -27,9 +27,9 @@ const general_stems: Set<Text> = Set.of(
 // into nouns.
 const small_words: Set<Text> = word_set("""
   use used uses using
-  above across after against along among around as before behind below beneath beside besides between
-  beyond despite during except inside like near onto outside past per since than through throughout
-  till toward towards under underneath unlike until upon versus via vs within without
+  above across after against along among around as before behind below beneath beside besides
+  between beyond despite during except inside like near onto outside past per since than through
+  throughout till toward towards under underneath unlike until upon versus via vs within without
   ahead apart aside away back down off out over together up
   all another any anybody anyone anything both each either everybody everyone everything he her hers
   herself him himself his its itself mine myself neither nobody none nothing one other others ours
@@ -38,8 +38,8 @@ const small_words: Set<Text> = word_set("""
   am been being could did doing had has have having may might must ought shall should was were will
   would
   aint arent couldnt couldve didnt hadnt hasnt havent hes hows ill im isnt itll ive mightnt mustnt
-  neednt shant shes shouldnt shouldve thats theres theyd theyll theyre theyve wasnt werent weve whats
-  wheres whos wouldnt wouldve youd youll youre youve
+  neednt shant shes shouldnt shouldve thats theres theyd theyll theyre theyve wasnt werent weve
+  whats wheres whos wouldnt wouldve youd youll youre youve
   """)
 
 // What a reader may be trying to do. Two verbs in one row may mean the same, and two in different
