@@ -125,6 +125,12 @@ test "the ten commonest rows are shown, and ties go alphabetically" {
       + tied[..9].map(word => "5  searched {word}")
 }
 
+test "tied rows go in the order of Unicode" {
+  visits = ["éclair", "zebra", "apple"].flat_map(word => five("fruit, {word}"))
+  expect rows_for("fruit", visits)
+    == ["5  searched apple", "5  searched zebra", "5  searched éclair"]
+}
+
 test "a page's name can't add a line to a lookup, or steer a terminal" {
   expect rows_for("bill", five("bill, >a\nb\u{1b}c")) == ["5  stayed on /a b c"]
 }

@@ -204,6 +204,36 @@ test "shuffled and repeated events give the reports of the same visits in order"
   })
 }
 
+test "if two events have the same visit and number, the first to arrive stands" {
+  with_server(() => {
+    for phrase in ["payroll", "gdpr"] {
+      for visit in ["a", "b", "c", "d", "e"] { send_visit(visit, phrase) }
+    }
+
+    scenarios.move_clock(31m)
+    expect ask("status").starts_with("events kept: 5 ")
+    expect ask("status").contains("malformed since start: 0\n")
+    expect ask("lookup payroll") == "{lookup_heading}5 visits: 0 answered, 5 failed\n"
+    expect ask("lookup gdpr") == nothing_found
+  })
+}
+
+test "a visit that starts up again leaves the reports until it's quiet again" {
+  with_server(() => {
+    for visit in ["a", "b", "c", "d", "e"] { send_visit(visit, "gdpr") }
+    scenarios.move_clock(31m)
+    expect ask("unanswered").contains("gdpr (5)")
+
+    send(lines_of("a", "gdpr, pricing")[1])
+    expect ask("unanswered") == "# Questions with no answer\nNothing yet.\n"
+    expect ask("summary").contains("\n4 searches in 4 quests, from 4 visits\n")
+
+    scenarios.move_clock(31m)
+    expect ask("unanswered").contains("gdpr (5)")
+    expect ask("summary").contains("\n6 searches in 6 quests, from 5 visits\n")
+  })
+}
+
 // Four visits aren't enough, however often they repeat a phrase, and wherever it turns up.
 test "no reply gives away what too few readers typed" {
   broken = each(
@@ -275,6 +305,21 @@ test "each pair's latest verdict is listed, and exported if it's accepted" {
     give_samples()
     expect ask("export") == sample_export
     expect ask("verdicts") == sample_verdicts
+  })
+}
+
+test "verdicts are listed and exported in the order of Unicode" {
+  with_server(() => {
+    give(["accept été = summer", "accept zip = archive"])
+    expect ask("verdicts") == "accept zip = archive\naccept été = summer\n"
+    expect ask("export") == "zip => zip, archive\nété => été, summer\n"
+  })
+}
+
+test "only a connection's first line is read" {
+  with_server(() => {
+    expect ask("accept bill = invoice\naccept cat = dog") == "ok\n"
+    expect ask("verdicts") == "accept bill = invoice\n"
   })
 }
 

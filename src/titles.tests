@@ -28,6 +28,14 @@ test "rare and half-typed searches count against a title, but aren't shown" {
   expect rows(:titles, visits) == ["4 of 4 | Tags | /tags"]
 }
 
+test "two titles at one path are counted apart" {
+  came_back = five("api key, >Key concepts at /concepts, <")
+  expect rows(:titles, came_back + times(10, "overview, >Key concepts at /concepts")) == []
+  expect reported(came_back + times(10, "overview, >Core ideas at /concepts"))
+      .filter(row => row.starts_with("titles"))
+    == ["titles: 5 of 5 | Key concepts | /concepts | api key (5)"]
+}
+
 // ## Whose return it is
 
 test "a return counts after a double click, or after the site repeats the search" {
@@ -38,9 +46,16 @@ test "a return counts after a double click, or after the site repeats the search
   expect looked_up("api key", visits) == ["5 visits: 0 answered, 5 failed"]
 }
 
+test "clicks on two titles at one path are no double click" {
+  visits = five("api key, >Key concepts at /concepts, >Core ideas at /concepts, <")
+  expect rows(:titles, visits) == ["5 of 5 | Core ideas | /concepts | api key (5) | /concepts (5)"]
+  expect looked_up("api key", visits)[0] == "5 visits: 5 answered, 0 failed"
+}
+
 test "a gap after such a repeat may hide the return" {
-  visits = five("api key, >Key concepts, api key, ?, pricing")
-  expect reported(visits)[1].starts_with("0 answered, 0 half-typed, 10 unknown")
+  visits = five("api key, >Key concepts, api key, {each("?", "?, ...")}, pricing")
+  expect reported(visits)[1]
+    == "0 answered, 0 half-typed, 10 unknown, 0 repeated, 0 misspelled, 5 failed"
   expect looked_up("api key", visits) == ["Nothing yet."]
 }
 
