@@ -2,7 +2,6 @@
 import unicode
 import ./words { Keyword, Task }
 
-const max_swapped_words = 3
 const min_mistyped_prefix = 4
 
 // In lower case, with one space between words and no punctuation.
@@ -18,6 +17,13 @@ pub fn Phrase.new(typed: Str) -> Phrase {
 fn is_separator(c: Char) -> Bool {
   if c is '+' | '#' { return false }
   c == ' ' or unicode.is_punctuation_or_symbol(c) or not unicode.is_printable(c)
+}
+
+// The words have to come from a phrase, since they aren't tidied again.
+pub fn Phrase.of_words(parts: [Str]) -> Phrase { Phrase { text: parts.join(" ") } }
+
+pub fn Phrase.of_keywords(keywords: [Keyword]) -> Phrase {
+  Phrase { text: keywords.map(word => word.text).join(" ") }
 }
 
 pub fn Phrase.keywords(self) -> List<Keyword> {
@@ -201,7 +207,7 @@ fn differ_in_short_word(first: Phrase, second: Phrase) -> Bool {
 
 // As "web hok url" and "webhook url" do. The edit has to be a typo in the words around it, which
 // rules out "delete a user" and "delete user", and "plan a" and "plan b".
-fn differ_by_spaces_and_typo(first: Phrase, second: Phrase) -> Bool {
+pub fn differ_by_spaces_and_typo(first: Phrase, second: Phrase) -> Bool {
   if not words.may_be_within_two_edits(first.text, second.text) { return false }
   (a, b) = without_common_words(words.letters(first.text), words.letters(second.text))
   (a_middle, b_middle) = without_common_words(a.reversed(), b.reversed())
@@ -329,132 +335,6 @@ fn tasks_only_in(keywords: [Keyword], others: [Keyword]) -> List<Task> {
   keywords.flat_map(word => word.tasks().filter(_ => not word.shares_stem(others)))
 }
 
-// The words that a rewording replaced, those that took their place, and those that it left alone.
-// Only `swap_between` makes one.
-pub type Swap {
-  pub readonly dropped: Phrase,
-  pub readonly added: Phrase,
-  pub readonly kept: Phrase,
-}
-
-pub fn swap_between(first: Phrase, second: Phrase) -> Swap? {
-  // Neither a spelling fix nor a change of subject yields words for a synonym.
-  claim if result is not none {
-    not is_spelling_fix(first, second) and has_same_subject(first.keywords(), second.keywords())
-  }
-
-  // Nor do phrases with no word in common, however alike their words look.
-  claim if result is not none {
-    any a in first.keywords() {
-      any b in second.keywords() { a.has_stem_of(b) }
-    }
-  }
-
-  // Each side is an unbroken run of words from its search. Fillers aside, it has just the words
-  // that aren't in the other phrase, even with a typo or an ending, or joined or split.
-  claim if result is some(swap) {
-    (a, b, respaced) = (first.keywords(), second.keywords(), respaced_words(first, second))
-    swap.dropped.is_run_of(first, a.filter(word => is_new(word, b, respaced)))
-      and swap.added.is_run_of(second, b.filter(word => is_new(word, a, respaced)))
-  }
-
-  if relation(first, second) is not :rewording { return none }
-  a = first.keywords()
-  b = second.keywords()
-  respaced = respaced_words(first, second)
-  dropped = a.filter(word => not word.is_among(b) and not respaced.has(word.text))
-  added = b.filter(word => not word.is_among(a) and not respaced.has(word.text))
-  prove dropped == a.filter(word => is_new(word, b, respaced))
-  prove added == b.filter(word => is_new(word, a, respaced))
-
-  // Looking alike isn't enough here, or "drop role" and "edit rule" would have a word in common.
-  kept = a.filter(word => word.shares_stem(b))
-  if kept.is_empty() { return none }
-  (from, to) = (try side_of(first, dropped), try side_of(second, added))
-  if differ_only_by_slips(from, to) or differ_only_by_slips(join(dropped), join(added)) {
-    return none
-  }
-
-  Swap { dropped: from, added: to, kept: join(kept) }
-}
-
-fn differ_only_by_slips(first: Phrase, second: Phrase) -> Bool {
-  first.is_plain_typo_of(second) or differ_by_spaces_and_typo(first, second)
-}
-
-// The run from the first changed word to the last, with the fillers that are part of its meaning.
-// There's none if it has too many changed words, or any other word but a filler.
-fn side_of(phrase: Phrase, changed: [Keyword]) -> Phrase? {
-  claim if result is some(side) { side.is_run_of(phrase, changed) }
-
-  parts = phrase.text.words().list()
-  var start = try parts.find_where(word => is_one_of(word, changed))
-  var end = 1 + (try parts.find_last_where(word => is_one_of(word, changed)))
-  run = parts[start..end]
-  if not run.all(word => is_one_of(word, changed) or words.is_filler(word)) { return none }
-  if run.count(word => not words.is_filler(word)) > max_swapped_words { return none }
-
-  if parts.get(start - 1) == "not" {
-    start -= if parts.get(start - 2) == "do" { 2 } else { 1 }
-  }
-
-  if parts.get(end) is some("in" | "on") and words.takes_particle(parts[end - 1]) { end += 1 }
-  joined(parts[start..end])
-}
-
-fn is_one_of(word: Str, keywords: [Keyword]) -> Bool { keywords.any(own => own.text == word) }
-
-// The words of either phrase that were joined or split, wherever they stand: "log", "in" and
-// "login" for "log in sso" and "sso login".
-fn respaced_words(first: Phrase, second: Phrase) -> Set<Text> {
-  (a, b) = (first.text.words().list(), second.text.words().list())
-  var found = Set<Text>()
-  for i, word in a {
-    for j, other in b {
-      if not one_begins_other(word, other) { continue }
-      (a_count, b_count) = matching_runs(a[i..], b[j..]) else continue
-      for part in a[i..i + a_count] + b[j..j + b_count] { found.add(part) }
-    }
-  }
-
-  found
-}
-
-// How many first words of each list spell the same. Failing that, an ending or a typo may differ,
-// as in "add on" and "addons".
-fn matching_runs(first: [Str], second: [Str]) -> (Size, Size)? {
-  claim if result is some((i, j)) { i <= first.size and j <= second.size }
-
-  var a = Text(first[0]), b = Text(second[0]), i = 1, j = 1
-  var nearest: (Size, Size)? = none
-  while one_begins_other(a, b) {
-    decreases first.size + second.size - i - j
-
-    if a.size < b.size {
-      a.add(first.get(i) else break)
-      i += 1
-    } else {
-      b.add(second.get(j) else break)
-      j += 1
-    }
-
-    if a == b { return (i, j) }
-    if nearest is none and Keyword(a).is_among([Keyword(b)]) { nearest = (i, j) }
-  }
-
-  nearest
-}
-
-fn one_begins_other(first: Str, second: Str) -> Bool {
-  first.size != second.size and (first.starts_with(second) or second.starts_with(first))
-}
-
-fn join(keywords: [Keyword]) -> Phrase {
-  Phrase { text: keywords.map(word => word.text).join(" ") }
-}
-
-fn joined(parts: [Str]) -> Phrase { Phrase { text: parts.join(" ") } }
-
 // ## The terms of the claims, from NOTES.md
 
 spec fn without_spaces(text: [u8]) -> [u8] { text.filter(byte => byte != ' ') }
@@ -469,28 +349,6 @@ pub spec fn is_spelling_fix(first: Phrase, second: Phrase) -> Bool {
       words.differ_by_letter_in_three(a[at], b[at])
         and every other in 0..a.size { other == at or a[other] == b[other] }
     })
-}
-
-// It's a run of `whole` that has every changed word, and nothing else but fillers.
-spec fn Phrase.is_run_of(self, whole: Phrase, changed: [Keyword]) -> Bool {
-  opaque
-
-  parts = whole.text.words().list()
-  any start in 0..parts.size {
-    any end in start + 1..=parts.size {
-      self == joined(parts[start..end]) and every at, word in parts {
-        if is_one_of(word, changed) {
-          start <= at < end
-        } else {
-          words.is_filler(word) or not (start <= at < end)
-        }
-      }
-    }
-  }
-}
-
-spec fn is_new(word: Keyword, others: [Keyword], respaced: Set<Text>) -> Bool {
-  not word.is_among(others) and not respaced.has(word.text)
 }
 
 pub spec fn has_same_subject(first: [Keyword], second: [Keyword]) -> Bool {

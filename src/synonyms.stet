@@ -3,9 +3,10 @@
 // if the other visits bear it out.
 import ./events { Page }
 import ./evidence { Evidence }
-import ./phrases { Phrase, Swap }
+import ./phrases { Phrase }
 import ./quests { Quest }
 import ./rulings { Rulings }
+import ./swaps { Swap }
 import ./tally { Finding, Tally, VisitNumber }
 import ./words { Keyword }
 
@@ -27,7 +28,7 @@ spec fn Candidate.is_shown_by(self, quest: Quest) -> Bool {
     and quest.answer()?.path == @path
     and phrases.has_same_subject(@failed.keywords(), worked.keywords())
     and not phrases.is_spelling_fix(@failed, worked)
-    and phrases.swap_between(@failed, worked) == @swap
+    and swaps.between(@failed, worked) == @swap
 }
 
 // The stems that a swap dropped, and those that it added.
@@ -89,7 +90,7 @@ pub fn Synonyms.add(edit self, quest: Quest, visit: VisitNumber, rulings: Ruling
       if (old self).rests_on(evidence) and evidence.has(quest, visit) { @rests_on(evidence) }
     }
 
-    swap = phrases.swap_between(failed, worked) else continue
+    swap = swaps.between(failed, worked) else continue
     if rulings.reject(failed, worked) { continue }
     @sightings.add(Sighting(failed, swap))
     prove Candidate { failed, swap, path: page.path }.is_shown_by(quest)
