@@ -3,6 +3,7 @@
 import ./evidence { Evidence }
 import ./phrases { Phrase }
 import ./quests { Quest }
+import ./relations
 import ./rulings { Rulings }
 import ./synonyms { Synonyms }
 import ./tally { Finding, Tally, VisitNumber }
@@ -84,7 +85,7 @@ pub fn Doubtful.rows(self, synonyms: Synonyms, rulings: Rulings) -> List<Row> {
     (failed, worked) = (row.route.key.failed, row.pairing.key.worked)
     synonyms.users_agree(failed, row.route.visits.size)
       and not suggested.has(failed)
-      and phrases.may_be_synonyms(failed, worked)
+      and relations.may_be_synonyms(failed, worked)
       and not rulings.hide(failed, worked)
   })
 

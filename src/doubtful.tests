@@ -140,7 +140,7 @@ fn model(visits: [Text]) -> List<Text> {
       )
     )
     if best != worked or votes.count(vote => vote == worked) < 3 or 3 * count < users { continue }
-    if suggested.has(failed.text) or not phrases.may_be_synonyms(failed, worked) { continue }
+    if suggested.has(failed.text) or not relations.may_be_synonyms(failed, worked) { continue }
     rows.push((-count, "{count} | {failed.text} | {worked.text} | {path}"))
   }
 

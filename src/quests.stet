@@ -1,6 +1,7 @@
 // Divides a visit into quests. A quest is a run of searches for one need.
 import ./events { Page }
 import ./phrases { Phrase }
+import ./relations
 import ./roles { Step }
 import ./rulings { Rulings }
 import ./searches { Search }
@@ -119,8 +120,10 @@ fn leads_on(step: Step, rest: [Step], visit: [Step]) -> Bool {
   finished = rest.first_where(later => later.role is not :half_typed) else return false
   phrase = step.search.phrase
   cursor = end_of_unfinished_word(phrase, visit)
-  phrase.may_lead_to(aim, cursor)
-    or finished.search.any_form(typed => typed != aim and phrase.may_lead_to(typed, cursor))
+  relations.may_lead_to(phrase, aim, cursor)
+    or finished.search.any_form(
+      typed => typed != aim and relations.may_lead_to(phrase, typed, cursor)
+    )
 }
 
 // That's the last word, unless another search shows one to be cut short, as in "del user".

@@ -2,6 +2,7 @@
 // manual.
 import ./edits
 import ./phrases { Phrase }
+import ./relations
 import ./searches { Search }
 
 pub type Role =
@@ -123,7 +124,7 @@ fn role_of(search: Search, visit: [Search], is_partial: Bool, next: read Step?) 
 
   // A search that may be half-typed is never taken for a small slip, so this comes last.
   if following.aim is some(aim) and aim != phrase {
-    if phrases.relation(phrase, aim) is :respelling { return :misspelled }
+    if relations.between(phrase, aim) is :respelling { return :misspelled }
     if phrase.is_mistyped_prefix_of(aim) { return :half_typed }
   }
 
@@ -184,7 +185,7 @@ spec fn is_slip(steps: [Step], at: Size) -> Bool {
   phrase = steps[at].search.phrase
   next = step_after(steps, at) else return false
   if next.aim is some(aim) and aim != phrase {
-    if phrases.relation(phrase, aim) is :respelling or phrase.is_mistyped_prefix_of(aim) {
+    if relations.between(phrase, aim) is :respelling or phrase.is_mistyped_prefix_of(aim) {
       return true
     }
   }

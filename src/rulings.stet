@@ -1,5 +1,6 @@
 // Finds the verdicts that cover two phrases, without going through them all.
-import ./phrases { Phrase, Relation }
+import ./phrases { Phrase }
+import ./relations { Relation }
 import ./verdicts { Pair, Ruling, Verdict }
 import ./words { Keyword }
 
@@ -37,14 +38,14 @@ pub fn Rulings.relation(self, first: Phrase, second: Phrase) -> Relation {
   claim (result is :respelling) == phrases.is_spelling_fix(first, second)
   claim (result is :new_subject) == @changes_subject(first, second)
 
-  by_words = phrases.relation(first, second)
+  by_words = relations.between(first, second)
   if by_words is :respelling { return :respelling }
   found = @covering(first, second)
   if found.has(:reject) { :new_subject } else if found.has(:accept) { :rewording } else { by_words }
 }
 
 pub spec fn Rulings.changes_subject(self, first: Phrase, second: Phrase) -> Bool {
-  is_alike = phrases.has_same_subject(first.keywords(), second.keywords())
+  is_alike = relations.has_same_subject(first.keywords(), second.keywords())
   not phrases.is_spelling_fix(first, second)
     and (@covering(first, second).has(:reject)
       or not (is_alike or @covering(first, second).has(:accept)))

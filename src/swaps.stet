@@ -1,5 +1,6 @@
 // Finds the words that a rewording replaced, which are what a synonym is made of.
 import ./phrases { Phrase }
+import ./relations
 import ./words { Keyword }
 
 const max_swapped_words = 3
@@ -16,7 +17,7 @@ pub fn between(first: Phrase, second: Phrase) -> Swap? {
   // Neither a spelling fix nor a change of subject yields words for a synonym.
   claim if result is not none {
     not phrases.is_spelling_fix(first, second)
-      and phrases.has_same_subject(first.keywords(), second.keywords())
+      and relations.has_same_subject(first.keywords(), second.keywords())
   }
 
   // Nor do phrases with no word in common, however alike their words look.
@@ -34,7 +35,7 @@ pub fn between(first: Phrase, second: Phrase) -> Swap? {
       and is_run_of(swap.added, second, b.filter(word => is_new(word, a, respaced)))
   }
 
-  if phrases.relation(first, second) is not :rewording { return none }
+  if relations.between(first, second) is not :rewording { return none }
   a = first.keywords()
   b = second.keywords()
   respaced = respaced_words(first, second)

@@ -5,6 +5,7 @@ import ./events { Page }
 import ./evidence { Evidence }
 import ./phrases { Phrase }
 import ./quests { Quest }
+import ./relations
 import ./rulings { Rulings }
 import ./swaps { Swap }
 import ./tally { Finding, Tally, VisitNumber }
@@ -26,7 +27,7 @@ spec fn Candidate.is_shown_by(self, quest: Quest) -> Bool {
   quest.failed_with(@failed)
     and quest.may_quote(worked)
     and quest.answer()?.path == @path
-    and phrases.has_same_subject(@failed.keywords(), worked.keywords())
+    and relations.has_same_subject(@failed.keywords(), worked.keywords())
     and not phrases.is_spelling_fix(@failed, worked)
     and swaps.between(@failed, worked) == @swap
 }
