@@ -1,5 +1,6 @@
 // Recognizes the searches that a reader passes through as they edit a phrase, or mend a slip.
 import ./events { Page }
+import ./keystrokes
 import ./phrases { Phrase }
 import ./searches { Search }
 
@@ -19,7 +20,7 @@ pub fn is_mid_edit(visit: [Search], at: Size) -> Bool {
 }
 
 fn abridges(phrase: Phrase, other: Search) -> Bool {
-  other.any_form(whole => phrase.omission_from(whole) is not none)
+  other.any_form(whole => keystrokes.omission(phrase, whole) is not none)
 }
 
 // A word that the answer's title has is whole, as "delete" is beside "deletee user".
@@ -27,8 +28,8 @@ fn cuts_word_short(search: Search, answer: Page, visit: [Search]) -> Bool {
   var cut = Set<Text>()
   for phrase in search.forms() {
     for other in visit {
-      if phrase.word_cut_short_by(other.phrase) is some(word) { cut.add(word) }
-      if other.as_typed is some(typed) and phrase.word_cut_short_by(typed) is some(word) {
+      if keystrokes.word_cut_short(phrase, other.phrase) is some(word) { cut.add(word) }
+      if other.as_typed is some(typed) and keystrokes.word_cut_short(phrase, typed) is some(word) {
         cut.add(word)
       }
     }
@@ -43,7 +44,9 @@ fn cuts_word_short(search: Search, answer: Page, visit: [Search]) -> Bool {
 fn is_erased_slip(visit: [Search], at: Size) -> Bool {
   (phrase, erased_to) = (visit[at].phrase, end_of_erasing(visit, at).phrase)
   erased_to != phrase
-    and visit.any(other => other.any_form(whole => phrase.is_slip_toward(whole, erased_to)))
+    and visit.any(
+      other => other.any_form(whole => keystrokes.is_slip_toward(phrase, whole, erased_to))
+    )
 }
 
 // Where the reader stopped erasing the search at `at`, key by key. That's itself if they never
@@ -52,7 +55,7 @@ fn end_of_erasing(visit: [Search], at: Size) -> read Search {
   var end = at
   while visit.get(end + 1) is some(next) and not visit[end].is_interrupted() {
     latest = visit[end].phrase
-    if next.phrase != latest and not next.phrase.lacks_key_of(latest) { break }
+    if next.phrase != latest and not keystrokes.lacks_key(next.phrase, latest) { break }
     end += 1
   }
 
@@ -65,7 +68,7 @@ fn awaits_space(visit: [Search], at: Size) -> Bool {
   before = visit[previous(visit, at) else return false]
   visit[at..].any(
     later => later.any_form(
-      whole => before.any_form(step => step.is_step_toward_space(phrase, whole))
+      whole => before.any_form(step => keystrokes.is_step_toward_space(step, phrase, whole))
     )
   )
 }
@@ -81,20 +84,22 @@ fn is_between_words(before: Search, phrase: Phrase, after: Search) -> Bool {
 fn begins_erasing(before: Search, phrase: Phrase, after: Search) -> Bool {
   after.phrase.text.size < phrase.text.size
     and abridges(after.phrase, before)
-    and before.any_form(whole => phrase.lacks_space_of(whole))
+    and before.any_form(whole => keystrokes.lacks_space(phrase, whole))
 }
 
 // One key led to the phrase and the next led on from it, both in the same place. If the first typed
 // and the second erased, the reader may have finished it and thought again.
 fn is_between_keys(before: Phrase, phrase: Phrase, after: Phrase) -> Bool {
-  if phrase.lacks_space_of(after) { return false }  // That's a spelling fix.
+  if keystrokes.lacks_space(phrase, after) { return false }  // That's a spelling fix.
 
-  both_keys = before.edit_to(after)
-  if phrase.lacks_key_of(before) {
-    (after.lacks_key_of(phrase) and both_keys.typed == "")
-      or (phrase.lacks_key_of(after) and both_keys.is_within_a_key())
+  both_keys = keystrokes.edit_between(before, after)
+  if keystrokes.lacks_key(phrase, before) {
+    (keystrokes.lacks_key(after, phrase) and both_keys.typed == "")
+      or (keystrokes.lacks_key(phrase, after) and both_keys.is_within_a_key())
   } else {
-    before.lacks_key_of(phrase) and phrase.lacks_key_of(after) and both_keys.erased == ""
+    keystrokes.lacks_key(before, phrase)
+      and keystrokes.lacks_key(phrase, after)
+      and both_keys.erased == ""
   }
 }
 

@@ -2,8 +2,6 @@
 import unicode
 import ./words { Keyword }
 
-const min_mistyped_prefix = 4
-
 // In lower case, with one space between words and no punctuation.
 pub type Phrase { pub readonly text: Text }
 
@@ -43,117 +41,14 @@ pub fn Phrase.has_form_of(self, word: Str) -> Bool {
   @text.words().any(own => words.is_form_of(word, own))
 }
 
-// ## Typing
-
 pub fn Phrase.is_prefix_of(self, other: Phrase) -> Bool {
   claim result == (@text.size < other.text.size and other.text.bytes[..@text.size] == @text.bytes)
 
   @text.size < other.text.size and other.text.starts_with(@text)
 }
 
-// As "invo" does of "invoice pdf", and "invoice" doesn't.
-pub fn Phrase.stops_inside_word_of(self, other: Phrase) -> Bool {
-  @is_prefix_of(other) and other.text[@text.size] != ' '
-}
-
 pub fn Phrase.is_suffix_of(self, other: Phrase) -> Bool {
   @text.size < other.text.size and other.text.ends_with(@text)
-}
-
-// As "deleteuser" lacks the one in "delete user", and nothing else.
-pub fn Phrase.lacks_space_of(self, other: Phrase) -> Bool {
-  common = @text.common_prefix(other.text).size
-  other.text[common..].strip_prefix(" ") == @text[common..]
-}
-
-// Whether `other` lacks only the space after a word of `whole`, and this has just a start of that
-// word. So "deletuser" comes before "deleteuser" on the way to "delete user".
-pub fn Phrase.is_step_toward_space(self, other: Phrase, whole: Phrase) -> Bool {
-  if not other.lacks_space_of(whole) { return false }
-  front = other.text.common_prefix(whole.text)
-  typed = (@text.strip_suffix(other.text[front.size..]) else return false).trim_end()
-  rest = front.strip_prefix(typed) else return false
-  typed != "" and rest != "" and not rest.has(' ')
-}
-
-// What was erased and what was typed, if `other` came of editing this in one place.
-pub data Edit { erased: Str, typed: Str }
-
-pub fn Phrase.edit_to(self, other: Phrase) -> Edit {
-  start = @text.common_prefix(other.text).size
-  (a, b) = (@text[start..], other.text[start..])
-  end = a.common_suffix(b).size
-  Edit { erased: a[..a.size - end], typed: b[..b.size - end] }
-}
-
-// Whether at most one key was erased, and at most one typed. A space doesn't count, since one may
-// be tidied away along with the letter beside it.
-pub fn Edit.is_within_a_key(self) -> Bool {
-  @erased.trim().char_count() <= 1 and @typed.trim().char_count() <= 1
-}
-
-// As "emove user" lacks one key of "remove user".
-pub fn Phrase.lacks_key_of(self, other: Phrase) -> Bool {
-  change = @edit_to(other)
-  change.erased == "" and change.typed != "" and change.is_within_a_key()
-}
-
-pub type Omission = whole_words | part_of_word
-
-// What this leaves out, if it's the start of `other` followed by its last word or words, and more
-// than a space is missing. "del user" and "deluser" leave part of a word out of "delete user".
-pub fn Phrase.omission_from(self, other: Phrase) -> Omission? {
-  // Every pair of a visit's searches is compared, and this rules out most of them cheaply.
-  if @text.bytes.last() != other.text.bytes.last() or @text.size >= other.text.size { return none }
-
-  // Take the fewest last words that cover everything after the phrases' common start.
-  differing = @text[@text.common_prefix(other.text).size..].trim_start()
-  space = try (try other.text.strip_suffix(differing)).find_last(' ')
-  start = (try @text.strip_suffix(other.text[space + 1..])).trim_end()
-  if not (0 < start.size < space) { return none }
-  if other.text[start.size] == ' ' { :whole_words } else { :part_of_word }
-}
-
-// The word in which it leaves out part of one, as "del" is in "del user".
-pub fn Phrase.word_cut_short_by(self, other: Phrase) -> Str? {
-  if @omission_from(other) != :part_of_word { return none }
-  front = @text.common_prefix(other.text).trim_end()
-  start = front.find_last(' ').map(space => space + 1) else 0
-  @text[start..].cut(' ').0
-}
-
-// As "pasw" is of "password reset".
-pub fn Phrase.is_mistyped_prefix_of(self, other: Phrase) -> Bool {
-  if @text.char_count() < min_mistyped_prefix { return false }
-  for size in @text.size..min(@text.size + 2, other.text.size) {
-    if are_respellings(@text, other.text.first_bytes(size)) { return true }
-  }
-
-  false
-}
-
-// Whether the reader made a slip on their way to `whole`, and erased just back to it, which left
-// `erased_to`. So "dw" and "d" come before "delete", and "delw user" and "del user" before "delete
-// user". If all of a word went, it may have been meant, unless it was a single key.
-pub fn Phrase.is_slip_toward(self, whole: Phrase, erased_to: Phrase) -> Bool {
-  if @text.size >= whole.text.size or erased_to.edit_to(whole).erased != "" { return false }
-  right = @text.common_prefix(whole.text)
-  if not erased_to.text.starts_with(right.trim_end()) { return false }
-  begins_word = right == "" or right.ends_with(" ")
-  if begins_word and not erased_to.lacks_key_of(self) { return false }
-
-  // In an edit in place, the last words were there already.
-  (typed, meant) = (@text[right.size..], whole.text[right.size..])
-  ending = typed.common_suffix(meant)
-  kept = ending.size - ending.bytes.find_or_end(' ')
-  words.is_slipped_start(typed[..typed.size - kept], meant[..meant.size - kept])
-    and not are_respellings(@text, whole.text)
-}
-
-// Whether this plainly stops short of a question, as "h", "how do i" and "export to" do.
-pub fn Phrase.trails_off(self) -> Bool {
-  last = @text.words().last() else return true
-  @text.size == 1 or words.is_dangling(last) or @text.words().all(word => words.is_filler(word))
 }
 
 // As "add mem" becomes "add member". That takes a word that begins with the last one.
@@ -214,7 +109,7 @@ fn without_common_words(first: [Char], second: [Char]) -> (List<Char>, List<Char
   }
 }
 
-fn are_respellings(first: Str, second: Str) -> Bool {
+pub fn are_respellings(first: Str, second: Str) -> Bool {
   if are_same_without_spaces(first, second) { return true }
   a = first.words().list()
   b = second.words().list()

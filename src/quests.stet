@@ -1,5 +1,6 @@
 // Divides a visit into quests. A quest is a run of searches for one need.
 import ./events { Page }
+import ./keystrokes
 import ./phrases { Phrase }
 import ./relations
 import ./roles { Step }
@@ -128,8 +129,9 @@ fn leads_on(step: Step, rest: [Step], visit: [Step]) -> Bool {
 
 // That's the last word, unless another search shows one to be cut short, as in "del user".
 fn end_of_unfinished_word(phrase: Phrase, visit: [Step]) -> Size {
-  whole = visit.first_where(other => phrase.omission_from(other.search.phrase) == :part_of_word)
-    else return phrase.text.size
+  whole = visit.first_where(
+    other => keystrokes.omission(phrase, other.search.phrase) == :part_of_word
+  ) else return phrase.text.size
   phrase.text.common_prefix(whole.search.phrase.text).size
 }
 
@@ -148,5 +150,5 @@ fn runs_into_gap(steps: [Step]) -> Bool {
 
 // Whether erasing some of `whole` can leave this.
 fn is_remnant(phrase: Phrase, whole: Phrase) -> Bool {
-  phrase.is_prefix_of(whole) or phrase.omission_from(whole) is not none
+  phrase.is_prefix_of(whole) or keystrokes.omission(phrase, whole) is not none
 }

@@ -1,4 +1,5 @@
 // How one search relates to the next: as a spelling fix, a rewording or a change of subject.
+import ./keystrokes
 import ./phrases { Phrase }
 import ./words { Keyword, Task }
 
@@ -29,8 +30,8 @@ pub fn may_be_synonyms(first: Phrase, second: Phrase) -> Bool {
 // rewording of it. Its unfinished word ends at `cursor`, and matches any word that it begins.
 pub fn may_lead_to(phrase: Phrase, next: Phrase, cursor: Size) -> Bool {
   is_on_the_way = next.text.replace(" ", "").starts_with(phrase.text.replace(" ", ""))
-    or phrase.is_mistyped_prefix_of(next)
-    or phrase.omission_from(next) is not none
+    or keystrokes.resembles_start(phrase, next)
+    or keystrokes.omission(phrase, next) is not none
   if is_on_the_way or between(phrase, next) is not :new_subject { return true }
 
   (front, back) = (phrase.text[..cursor], phrase.text[cursor..])

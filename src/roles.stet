@@ -1,6 +1,7 @@
 // Decides what part each of a visit's searches played. Only a `failed` one counts against the
 // manual.
 import ./edits
+import ./keystrokes
 import ./phrases { Phrase }
 import ./relations
 import ./searches { Search }
@@ -73,8 +74,9 @@ pub fn assign(visit: [Search], fragments: Set<Text>) -> List<Step> {
   for at, search in reverse visit {
     phrase = search.phrase
     next = next_step(steps, at)
-    is_partial =
-      stops_short(search, visit, fragments) or phrase.trails_off() or edits.is_mid_edit(visit, at)
+    is_partial = stops_short(search, visit, fragments)
+      or keystrokes.trails_off(phrase)
+      or edits.is_mid_edit(visit, at)
     role = role_of(search, visit, is_partial, next)
     aim = if role is :half_typed | :misspelled { next?.aim } else { phrase }
     is_passing = role is :half_typed or (role is :misspelled and has_typo(search, next?.draft))
@@ -94,7 +96,7 @@ fn stops_short(search: Search, visit: [Search], fragments: Set<Text>) -> Bool {
   phrase = search.phrase
   is_fragment = fragments.has(phrase.text)
   page = search.answer() else return is_fragment or is_prefix_within(phrase, visit)
-  (is_fragment or visit.any(other => phrase.stops_inside_word_of(other.phrase)))
+  (is_fragment or visit.any(other => keystrokes.stops_inside_word(phrase, other.phrase)))
     and not Phrase(page.title).has_form_of(phrase.last_word())
 }
 
@@ -113,7 +115,7 @@ fn role_of(search: Search, visit: [Search], is_partial: Bool, next: read Step?) 
   following = next else return :failed
   if following.draft is some(draft) and draft != phrase {
     if phrase.is_plain_typo_of(draft) { return :misspelled }
-    if phrase.is_mistyped_prefix_of(draft) { return :half_typed }
+    if keystrokes.resembles_start(phrase, draft) { return :half_typed }
   }
 
   // The reader may never have finished that one either, as with "pasw" and then "passwo".
@@ -125,7 +127,7 @@ fn role_of(search: Search, visit: [Search], is_partial: Bool, next: read Step?) 
   // A search that may be half-typed is never taken for a small slip, so this comes last.
   if following.aim is some(aim) and aim != phrase {
     if relations.between(phrase, aim) is :respelling { return :misspelled }
-    if phrase.is_mistyped_prefix_of(aim) { return :half_typed }
+    if keystrokes.resembles_start(phrase, aim) { return :half_typed }
   }
 
   :failed
@@ -137,7 +139,7 @@ fn has_typo(search: Search, draft: Phrase?) -> Bool {
 
 // "user roles" isn't a mistyped start of "duser roles", which is the first key of an edit.
 fn is_false_start(phrase: Phrase, next: Phrase) -> Bool {
-  phrase.is_mistyped_prefix_of(next) and not phrase.is_plain_typo_of(next)
+  keystrokes.resembles_start(phrase, next) and not phrase.is_plain_typo_of(next)
 }
 
 // Earlier searches count too, since a reader who erases a phrase passes through its prefixes.
@@ -151,7 +153,7 @@ spec fn is_unfinished(visit: [Search], at: Size, fragments: Set<Text>) -> Bool {
   require at < visit.size
 
   phrase = visit[at].phrase
-  if phrase.trails_off() or edits.is_mid_edit(visit, at) { return true }
+  if keystrokes.trails_off(phrase) or edits.is_mid_edit(visit, at) { return true }
 
   // With an answer, it takes a last word that's cut short, and that the title doesn't have.
   text = phrase.text
@@ -185,16 +187,16 @@ spec fn is_slip(steps: [Step], at: Size) -> Bool {
   phrase = steps[at].search.phrase
   next = step_after(steps, at) else return false
   if next.aim is some(aim) and aim != phrase {
-    if relations.between(phrase, aim) is :respelling or phrase.is_mistyped_prefix_of(aim) {
+    if relations.between(phrase, aim) is :respelling or keystrokes.resembles_start(phrase, aim) {
       return true
     }
   }
 
   if next.draft is some(draft) and draft != phrase {
-    if phrase.is_plain_typo_of(draft) or phrase.is_mistyped_prefix_of(draft) { return true }
+    if phrase.is_plain_typo_of(draft) or keystrokes.resembles_start(phrase, draft) { return true }
   }
 
   next.role is :half_typed | :misspelled
-    and phrase.is_mistyped_prefix_of(next.search.phrase)
+    and keystrokes.resembles_start(phrase, next.search.phrase)
     and not phrase.is_plain_typo_of(next.search.phrase)
 }

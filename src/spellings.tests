@@ -1,3 +1,4 @@
+import ./keystrokes
 import ./scripts { rows, times }
 
 test "a typo that enough readers fixed is listed" {
@@ -67,7 +68,8 @@ fn expect_spelling_fix(typed: Str, meant: Str) {
 
   // If either phrase only lacks the last letters of a word, it's half-typed, and isn't quoted.
   (first, second) = (Phrase("{typed} quota"), Phrase("{meant} quota"))
-  is_cut_short = first.omission_from(second) is not none or second.omission_from(first) is not none
+  is_cut_short =
+    keystrokes.omission(first, second) is not none or keystrokes.omission(second, first) is not none
   fix = "3 | {typed} quota | {meant} quota"
   expect scripts.rows_of(study, :spellings) == if is_cut_short { List<Text>() } else { [fix] }
 }
