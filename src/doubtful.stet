@@ -7,6 +7,7 @@ import ./relations
 import ./rulings { Rulings }
 import ./synonyms { Synonyms }
 import ./tally { Finding, Tally, VisitNumber }
+import ./typos
 
 data Route { failed: Phrase, path: Text }
 data Pairing { route: Route, worked: Phrase }
@@ -70,7 +71,7 @@ spec fn Row.counts_enough(self, evidence: Evidence) -> Bool {
 }
 
 pub spec fn Row.is_borne_out(self, evidence: Evidence) -> Bool {
-  @counts_enough(evidence) and not phrases.is_spelling_fix(@route.key.failed, @pairing.key.worked)
+  @counts_enough(evidence) and not typos.is_spelling_fix(@route.key.failed, @pairing.key.worked)
 }
 
 pub fn Doubtful.rows(self, synonyms: Synonyms, rulings: Rulings) -> List<Row> {

@@ -1,6 +1,7 @@
 // The shapes that a phrase passes through as it's typed, erased or edited. These look at the texts
 // alone, and not at the visit around them.
 import ./phrases { Phrase }
+import ./typos
 import ./words
 
 const min_mistyped_start = 4
@@ -24,7 +25,7 @@ pub fn stops_inside_word(phrase: Phrase, whole: Phrase) -> Bool {
 pub fn resembles_start(phrase: Phrase, whole: Phrase) -> Bool {
   if phrase.text.char_count() < min_mistyped_start { return false }
   for size in phrase.text.size..min(phrase.text.size + 2, whole.text.size) {
-    if phrases.are_respellings(phrase.text, whole.text.first_bytes(size)) { return true }
+    if typos.is_plain_typo(phrase.text, whole.text.first_bytes(size)) { return true }
   }
 
   false
@@ -115,5 +116,5 @@ pub fn is_slip_toward(phrase: Phrase, whole: Phrase, erased_to: Phrase) -> Bool 
   ending = typed.common_suffix(meant)
   kept = ending.size - ending.bytes.find_or_end(' ')
   words.is_slipped_start(typed[..typed.size - kept], meant[..meant.size - kept])
-    and not phrase.is_plain_typo_of(whole)
+    and not typos.is_plain_typo(phrase.text, whole.text)
 }

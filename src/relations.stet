@@ -1,26 +1,25 @@
 // How one search relates to the next: as a spelling fix, a rewording or a change of subject.
 import ./keystrokes
 import ./phrases { Phrase }
+import ./typos
 import ./words { Keyword, Task }
 
 pub type Relation = respelling | rewording | new_subject
 
 pub fn between(first: Phrase, second: Phrase) -> Relation {
-  claim (result is :respelling) == phrases.is_spelling_fix(first, second)
+  claim (result is :respelling) == typos.is_spelling_fix(first, second)
   claim (result is :rewording)
-    == (not phrases.is_spelling_fix(first, second)
+    == (not typos.is_spelling_fix(first, second)
       and has_same_subject(first.keywords(), second.keywords()))
 
-  if first.is_plain_typo_of(second) or phrases.differ_by_small_slip(first, second) {
-    return :respelling
-  }
+  if typos.is_any_typo(first, second) { return :respelling }
 
   if share_subject(first.keywords(), second.keywords()) { :rewording } else { :new_subject }
 }
 
 // Whether nothing rules out that two phrases mean the same, though they may have no word in common.
 pub fn may_be_synonyms(first: Phrase, second: Phrase) -> Bool {
-  claim if result { not phrases.is_spelling_fix(first, second) }
+  claim if result { not typos.is_spelling_fix(first, second) }
 
   (a, b) = (first.keywords(), second.keywords())
   between(first, second) is not :respelling and not tasks_differ(a, b) and not reverses_word(a, b)

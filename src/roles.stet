@@ -5,6 +5,7 @@ import ./keystrokes
 import ./phrases { Phrase }
 import ./relations
 import ./searches { Search }
+import ./typos
 
 pub type Role =
   | answered
@@ -114,7 +115,7 @@ fn role_of(search: Search, visit: [Search], is_partial: Bool, next: read Step?) 
 
   following = next else return :failed
   if following.draft is some(draft) and draft != phrase {
-    if phrase.is_plain_typo_of(draft) { return :misspelled }
+    if typos.is_plain_typo(phrase.text, draft.text) { return :misspelled }
     if keystrokes.resembles_start(phrase, draft) { return :half_typed }
   }
 
@@ -134,12 +135,12 @@ fn role_of(search: Search, visit: [Search], is_partial: Bool, next: read Step?) 
 }
 
 fn has_typo(search: Search, draft: Phrase?) -> Bool {
-  draft is some(meant) and search.phrase.is_plain_typo_of(meant)
+  draft is some(meant) and typos.is_plain_typo(search.phrase.text, meant.text)
 }
 
 // "user roles" isn't a mistyped start of "duser roles", which is the first key of an edit.
 fn is_false_start(phrase: Phrase, next: Phrase) -> Bool {
-  keystrokes.resembles_start(phrase, next) and not phrase.is_plain_typo_of(next)
+  keystrokes.resembles_start(phrase, next) and not typos.is_plain_typo(phrase.text, next.text)
 }
 
 // Earlier searches count too, since a reader who erases a phrase passes through its prefixes.
@@ -193,10 +194,12 @@ spec fn is_slip(steps: [Step], at: Size) -> Bool {
   }
 
   if next.draft is some(draft) and draft != phrase {
-    if phrase.is_plain_typo_of(draft) or keystrokes.resembles_start(phrase, draft) { return true }
+    if typos.is_plain_typo(phrase.text, draft.text) or keystrokes.resembles_start(phrase, draft) {
+      return true
+    }
   }
 
   next.role is :half_typed | :misspelled
     and keystrokes.resembles_start(phrase, next.search.phrase)
-    and not phrase.is_plain_typo_of(next.search.phrase)
+    and not typos.is_plain_typo(phrase.text, next.search.phrase.text)
 }

@@ -1,6 +1,7 @@
 // Finds the verdicts that cover two phrases, without going through them all.
 import ./phrases { Phrase }
 import ./relations { Relation }
+import ./typos
 import ./verdicts { Pair, Ruling, Verdict }
 import ./words { Keyword }
 
@@ -35,7 +36,7 @@ pub fn Rulings.reject(self, first: Phrase, second: Phrase) -> Bool {
 // How one finished search relates to the next, once the writer has had her say.
 pub fn Rulings.relation(self, first: Phrase, second: Phrase) -> Relation {
   // No verdict undoes a spelling fix, or makes one.
-  claim (result is :respelling) == phrases.is_spelling_fix(first, second)
+  claim (result is :respelling) == typos.is_spelling_fix(first, second)
   claim (result is :new_subject) == @changes_subject(first, second)
 
   by_words = relations.between(first, second)
@@ -46,7 +47,7 @@ pub fn Rulings.relation(self, first: Phrase, second: Phrase) -> Relation {
 
 pub spec fn Rulings.changes_subject(self, first: Phrase, second: Phrase) -> Bool {
   is_alike = relations.has_same_subject(first.keywords(), second.keywords())
-  not phrases.is_spelling_fix(first, second)
+  not typos.is_spelling_fix(first, second)
     and (@covering(first, second).has(:reject)
       or not (is_alike or @covering(first, second).has(:accept)))
 }

@@ -1,6 +1,7 @@
 // Finds the words that a rewording replaced, which are what a synonym is made of.
 import ./phrases { Phrase }
 import ./relations
+import ./typos
 import ./words { Keyword }
 
 const max_swapped_words = 3
@@ -16,7 +17,7 @@ pub type Swap {
 pub fn between(first: Phrase, second: Phrase) -> Swap? {
   // Neither a spelling fix nor a change of subject yields words for a synonym.
   claim if result is not none {
-    not phrases.is_spelling_fix(first, second)
+    not typos.is_spelling_fix(first, second)
       and relations.has_same_subject(first.keywords(), second.keywords())
   }
 
@@ -53,9 +54,9 @@ pub fn between(first: Phrase, second: Phrase) -> Swap? {
   Swap { dropped: from, added: to, kept: Phrase.of_keywords(kept) }
 }
 
-// One letter in a three-letter word isn't enough here. That's a slip only between whole searches.
+// A typo in a short word doesn't count here, since the sides aren't whole searches.
 fn was_only_mistyped(dropped: Phrase, added: Phrase) -> Bool {
-  dropped.is_plain_typo_of(added) or phrases.differ_by_spaces_and_typo(dropped, added)
+  typos.is_plain_typo(dropped.text, added.text) or typos.is_respaced_typo(dropped.text, added.text)
 }
 
 // The run from the first changed word to the last, with the fillers that are part of its meaning.

@@ -9,6 +9,7 @@ import ./relations
 import ./rulings { Rulings }
 import ./swaps { Swap }
 import ./tally { Finding, Tally, VisitNumber }
+import ./typos
 import ./words { Keyword }
 
 // Readers who reword a phrase agree with each other, and readers who change the subject scatter. So
@@ -28,7 +29,7 @@ spec fn Candidate.is_shown_by(self, quest: Quest) -> Bool {
     and quest.may_quote(worked)
     and quest.answer()?.path == @path
     and relations.has_same_subject(@failed.keywords(), worked.keywords())
-    and not phrases.is_spelling_fix(@failed, worked)
+    and not typos.is_spelling_fix(@failed, worked)
     and swaps.between(@failed, worked) == @swap
 }
 
