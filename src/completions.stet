@@ -64,7 +64,7 @@ fn Stops.completion_of(self, search: Search) -> Phrase? {
   var choices = List<(Int, Phrase)>()
   for begun in begun_words(search) {
     for word in @last_words.get(words.family(begun)) else continue {
-      if not words.is_form_of(word, begun) { continue }
+      if not words.is_whole_form_of(word, begun) { continue }
       whole = search.phrase.completed_as(word) else continue
       visits = @visits.get(whole) else continue
       own = @visits.get(search.phrase) else 0

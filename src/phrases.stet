@@ -38,7 +38,7 @@ pub fn Phrase.last_word(self) -> Str { @text.words().last() else "" }
 
 // Whether this has the word, whatever its ending.
 pub fn Phrase.has_form_of(self, word: Str) -> Bool {
-  @text.words().any(own => words.is_form_of(word, own))
+  @text.words().any(own => words.is_whole_form_of(word, own))
 }
 
 pub fn Phrase.is_prefix_of(self, other: Phrase) -> Bool {

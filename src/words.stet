@@ -57,9 +57,6 @@ pub table Task | verbs: Str {
 
 const tasks_by_stem: Map<Text, List<Task>> = index_tasks()
 
-// The stem of "stop" for "stopping", and so on. These are whole words, as "settings" is no verb.
-const doubled_verbs: Map<Text, Text> = index_doubled_verbs()
-
 // Any of these at its front turns a word into its opposite.
 const negations: List<Text> = ["un", "de", "dis"]
 
@@ -74,79 +71,20 @@ fn index_tasks() -> Map<Text, List<Task>> {
   index
 }
 
-fn index_doubled_verbs() -> Map<Text, Text> {
-  var index = Map<Text, Text>()
-  for verb, _ in tasks_by_stem {
-    for ending in ["ing", "ed"] { index["{verb}{verb.last_bytes(1)}{ending}"] = verb }
-  }
-
-  index
-}
+// ## Kinds of word
 
 pub fn is_filler(word: Str) -> Bool { fillers.has(word) }
 
 pub fn is_dangling(word: Str) -> Bool { dangling.has(word) }
 
-pub fn takes_particle(word: Str) -> Bool { phrasal_verbs.any(verb => is_form_of(verb, word)) }
-
-pub fn is_plural(word: Str) -> Bool {
-  word.ends_with("s") and not word.ends_with("ss") and not word.ends_with("us")
-}
-
-// Whether this is `word` with another ending or none. "tax" is a form of "taxes", and "tag" of
-// "tagging". But "invoic" is only the stem of "invoices", and "bil" lacks a letter of "bill".
-pub fn is_form_of(typed: Str, word: Str) -> Bool {
-  takes_es = ["ss", "us", "x", "sh", "ch"].any(ending => typed.ends_with(ending))
-  rest = word.strip_prefix(typed)
-  lacks_e = rest == "e" or (rest == "es" and not takes_es)
-  (own, other) = (Keyword(typed), Keyword(word))
-  takes_double = own.stem.size >= 3 and own.stem.last_bytes(1) is not "f" | "l" | "s" | "z"
-  not lacks_e and (own.has_stem_of(other) or (takes_double and own.is_same_but_for_ending(other)))
-}
-
-// Drops a word's ending, so that "invoice", "invoices" and "invoicing" compare as equal.
-pub fn stem(word: Str) -> Text {
-  var rest = word
-  if is_plural(rest) { rest = without(rest, "s") }
-  rest = without(without(without(rest, "ing"), "ed"), "e")
-  if rest.size > 3 and rest.strip_suffix("y") is some(start) { "{start}i" } else { rest }
-}
-
-// The same for any two words that differ only by an ending, so it can be a key. Some others share
-// one too, such as "set" and "settings".
-pub fn family(word: Str) -> Text {
-  var found = stem(word)
-  while found.bytes is [.., a, b] and a == b and b.is_letter() { _ = found.pop() }
-
-  found
-}
-
-fn without(word: Str, ending: Str) -> Str {
-  if word.strip_suffix(ending) is some(start) and start.size >= 3 { start } else { word }
-}
-
-// Whether one is the other with "un", "de" or "dis" in front, whatever their endings.
-pub fn are_opposites(first: Str, second: Str) -> Bool {
-  negates(first, second) or negates(second, first)
-}
-
-fn negates(word: Str, other: Str) -> Bool {
-  negations.any(front => word.strip_prefix(front) is some(rest) and root(rest) == root(other))
-}
-
-// The stem with no letter doubled at its end, so that "pinned" is the opposite of "unpin".
-fn root(word: Str) -> List<Char> {
-  var found = letters(stem(word))
-  if found.size > 1 and found[found.size - 2] == found[found.size - 1] { _ = found.pop() }
-  found
-}
+pub fn takes_particle(word: Str) -> Bool { phrasal_verbs.any(verb => is_whole_form_of(verb, word)) }
 
 // A word that isn't a filler. `verb` is the stem of the known verb that it's a form of.
 pub data Keyword { text: Text, stem: Text, verb: Text? }
 
 pub fn Keyword.new(word: Str) -> Keyword {
   own = stem(word)
-  verb: Text? = if tasks_by_stem.has(own) { own } else { doubled_verbs.get(word) }
+  verb: Text? = if tasks_by_stem.has(own) { own } else { verbs_by_doubled_form.get(word) }
   Keyword { text: word, stem: own, verb }
 }
 
@@ -161,26 +99,6 @@ pub fn Keyword.is_topic(self) -> Bool { @verb is none and not general_stems.has(
 // Whether this is too slight to name a subject, as "up", "isnt" and the "e" of "e-mail" are.
 pub fn Keyword.is_small(self) -> Bool {
   small_words.has(@text) or (letters(@text) is [only] and unicode.is_letter(only))
-}
-
-// "setting" has the stem of "settings", and as a verb, that of "set".
-pub fn Keyword.has_stem_of(self, other: Keyword) -> Bool {
-  @stem == other.stem or (@verb is not none and @verb == other.verb)
-}
-
-// Whether only the endings differ. Here any word may double its last letter, as "tag" does.
-pub fn Keyword.is_same_but_for_ending(self, other: Keyword) -> Bool {
-  @has_stem_of(other) or @doubles(other) or other.doubles(self)
-}
-
-// "rolling" doubles no letter of "role", though its stem is "rol".
-fn Keyword.doubles(self, other: Keyword) -> Bool {
-  (@text.ends_with("ing") or @text.ends_with("ed"))
-    and other.text.strip_prefix(other.stem) is some("" | "s")
-    and @stem.strip_prefix(other.stem) is some(extra)
-    and extra.size == 1
-    and extra[0].is_letter()
-    and other.stem.ends_with(extra)
 }
 
 pub fn Keyword.shares_stem(self, others: [Keyword]) -> Bool {
@@ -204,6 +122,118 @@ pub fn Keyword.resembles(self, other: Keyword) -> Bool {
     or is_within_edits(letters(@stem), letters(other.stem), 1)
     or differ_by_typo(@text, other.text)
 }
+
+// ## Endings
+//
+// A word may double its last letter for an ending, as "tag" does for "tagging". Spelling can't tell
+// that from "set" and "settings", so there's a test for each job. From the strictest:
+//
+//   has_stem_of             Did a rewording keep this word? Only a known verb may double.
+//   is_whole_form_of        Had the reader finished this word? Any may double, unless it could be
+//                           stopping between the two letters.
+//   is_same_but_for_ending  Does a verdict cover this word? Any may double for "ing" or "ed".
+//   family                  A key for finding the words that the last two might accept.
+//
+// `are_opposites` has a loose test of its own, since a false match there makes no false synonym.
+
+pub fn is_plural(word: Str) -> Bool {
+  word.ends_with("s") and not word.ends_with("ss") and not word.ends_with("us")
+}
+
+// Drops a word's ending, so that "invoice", "invoices" and "invoicing" compare as equal.
+pub fn stem(word: Str) -> Text {
+  var rest = word
+  if is_plural(rest) { rest = without(rest, "s") }
+  rest = without(without(without(rest, "ing"), "ed"), "e")
+  if rest.size > 3 and rest.strip_suffix("y") is some(start) { "{start}i" } else { rest }
+}
+
+fn without(word: Str, ending: Str) -> Str {
+  if word.strip_suffix(ending) is some(start) and start.size >= 3 { start } else { word }
+}
+
+// "setting" has the stem of "settings", and as a verb, that of "set".
+pub fn Keyword.has_stem_of(self, other: Keyword) -> Bool {
+  @stem == other.stem or (@verb is not none and @verb == other.verb)
+}
+
+// The stem of "stop" for "stopping", and so on. These are whole words, as "settings" is no verb.
+const verbs_by_doubled_form: Map<Text, Text> = index_doubled_verbs()
+
+fn index_doubled_verbs() -> Map<Text, Text> {
+  var index = Map<Text, Text>()
+  for verb, _ in tasks_by_stem {
+    for ending in ["ing", "ed"] { index["{verb}{verb.last_bytes(1)}{ending}"] = verb }
+  }
+
+  index
+}
+
+// Whether `typed` is all of `word`, with another ending or none. "tax" is a whole form of "taxes",
+// and "tag" of "tagging". But "invoic" is only the stem of "invoices".
+pub fn is_whole_form_of(typed: Str, word: Str) -> Bool {
+  takes_es = ["ss", "us", "x", "sh", "ch"].any(ending => typed.ends_with(ending))
+  rest = word.strip_prefix(typed)
+  if rest == "e" or (rest == "es" and not takes_es) { return false }
+
+  (own, other) = (Keyword(typed), Keyword(word))
+  own.has_stem_of(other) or (not may_lack_double(own.stem) and own.is_same_but_for_ending(other))
+}
+
+// English words often end in "ff", "ll", "ss" or "zz" with no ending at all. So "bil" is more
+// likely to be most of "bill" than the word that "billing" comes from. So it is with a stem of two
+// letters, such as "ad" beside "adding".
+fn may_lack_double(word_stem: Str) -> Bool {
+  word_stem.size < 3 or word_stem.last_bytes(1) is "f" | "l" | "s" | "z"
+}
+
+pub fn Keyword.is_same_but_for_ending(self, other: Keyword) -> Bool {
+  @has_stem_of(other) or @doubles_last_letter_of(other) or other.doubles_last_letter_of(self)
+}
+
+// As "tagging" does that of "tags". "rolling" doubles no letter of "role", though its stem is
+// "rol".
+fn Keyword.doubles_last_letter_of(self, other: Keyword) -> Bool {
+  (@text.ends_with("ing") or @text.ends_with("ed"))
+    and other.text.strip_prefix(other.stem) is some("" | "s")
+    and @stem.strip_prefix(other.stem) is some(extra)
+    and extra.size == 1
+    and extra[0].is_letter()
+    and other.stem.ends_with(extra)
+}
+
+// The same for any two words that differ only by an ending. Others share one too, such as "set" and
+// "settings", so check each word that it finds.
+pub fn family(word: Str) -> Text {
+  var found = stem(word)
+  while found.bytes is [.., a, b] and a == b and b.is_letter() { _ = found.pop() }
+
+  found
+}
+
+// ## Opposites
+
+// Whether one is the other with "un", "de" or "dis" in front, whatever their endings.
+pub fn are_opposites(first: Str, second: Str) -> Bool {
+  negates(first, second) or negates(second, first)
+}
+
+fn negates(word: Str, other: Str) -> Bool {
+  negations.any(
+    front => word.strip_prefix(front) is some(rest)
+      and undoubled_stem(rest) == undoubled_stem(other)
+  )
+}
+
+// "pinned" has that of "pin", so it's the opposite of "unpin". Unlike `family`, this drops one
+// character at most, and that may be a digit or have an accent.
+fn undoubled_stem(word: Str) -> List<Char> {
+  var found = letters(stem(word))
+  if found.size > 1 and found[found.size - 2] == found[found.size - 1] { _ = found.pop() }
+  found
+}
+
+// ## Typos in one word
 
 // Whether two texts are equal but for a slip of the fingers. One letter is all that tells "sso"
 // from "ssl", and a long word's first letters are all that tell "encrypt" from "decrypt".

@@ -11,6 +11,35 @@ test "the forms of a word share a stem" {
   expect stem(a) == stem(b)
 }
 
+// The tests of endings that take two words for one.
+fn accepted_by(first: Str, second: Str) -> Text {
+  (a, b) = (Keyword(first), Keyword(second))
+  answers = [
+    ("stem", a.has_stem_of(b)),
+    ("whole", is_whole_form_of(first, second)),
+    ("ending", a.is_same_but_for_ending(b)),
+    ("family", family(first) == family(second)),
+    ("opposite", are_opposites("un{first}", second)),
+  ]
+  answers.filter(((_, accepts)) => accepts).map(((name, _)) => name).join(" ")
+}
+
+test accepted_by {
+  "stop", "stopping"    => "stem whole ending family opposite"
+  "cancel", "cancelled" => "stem whole ending family opposite"
+  "invoic", "invoices"  => "stem ending family opposite"
+  "tag", "tagging"      => "whole ending family opposite"
+  "staf", "staffing"    => "ending family opposite"
+  "bil", "billing"      => "ending family opposite"
+  "pas", "passed"       => "ending family opposite"
+  "buz", "buzzing"      => "ending family opposite"
+  "ad", "adding"        => "ending family opposite"
+  "set", "settings"     => "family opposite"
+  "role", "rolling"     => "family opposite"
+  "buzz", "buzzzing"    => "ending family"
+  "v1", "v11"           => "opposite"
+}
+
 test "a slip of the fingers is a typo" {
   (a, b) = each(
     ("pasword", "password"),
