@@ -2,25 +2,21 @@
 // members", they meant "add member". But "audit log" doesn't mean "audit login", whatever they
 // chose, and only what other readers typed can tell the two apart.
 import ./phrases { Phrase }
-import ./roles
 import ./searches { Search }
+import ./stops
 import ./words
 
-// A completion has to be at least a quarter as common as what it completes.
-const max_rarity = 4
-
-// How many visits stopped at each phrase. That is, they had no longer search that starts with it.
-pub type Stops {
-  visits: Map<Phrase, Size> = Map(),
+pub type Completions {
+  typed_stops: Map<Phrase, Size> = Map(),    // how many visits stopped at each phrase, as typed
   last_words: Map<Text, Set<Text>> = Map(),  // of those phrases, by family
 }
 
-pub spec fn Stops.has(self, phrase: Phrase) -> Bool { @visits.has(phrase) }
+pub spec fn Completions.has(self, phrase: Phrase) -> Bool { @typed_stops.has(phrase) }
 
-pub fn Stops.new() -> Stops { Stops {} }
+pub fn Completions.new() -> Completions { Completions {} }
 
 // `visit` has its searches as they were typed.
-pub fn Stops.add(edit self, visit: [Search]) {
+pub fn Completions.add(edit self, visit: [Search]) {
   claim every phrase: Phrase {
     if @has(phrase) {
       (old self).has(phrase) or any search in visit { search.phrase == phrase }
@@ -30,8 +26,8 @@ pub fn Stops.add(edit self, visit: [Search]) {
   var counted = Set<Phrase>()
   for search in visit {
     phrase = search.phrase
-    if roles.is_prefix_within(phrase, visit) or not counted.add(phrase) { continue }
-    @visits.get_or_insert(phrase, 0) += 1
+    if not stops.is_stop(phrase, visit) or not counted.add(phrase) { continue }
+    @typed_stops.get_or_insert(phrase, 0) += 1
     last = phrase.last_word()
     @last_words.get_or_insert(words.family(last), Set()).add(last)
   }
@@ -42,7 +38,7 @@ pub fn are_possible(visit: [Search]) -> Bool {
   visit.any(search => not begun_words(search).is_empty())
 }
 
-pub fn Stops.complete(self, edit visit: [Search]) {
+pub fn Completions.complete(self, edit visit: [Search]) {
   // Nothing changes but the phrase, and that only into one that a reader stopped at.
   claim every at, search in visit {
     before = (old visit)[at]
@@ -58,7 +54,7 @@ pub fn Stops.complete(self, edit visit: [Search]) {
   }
 }
 
-fn Stops.completion_of(self, search: Search) -> Phrase? {
+fn Completions.completion_of(self, search: Search) -> Phrase? {
   claim if result is some(whole) { @has(whole) }
 
   var choices = List<(Int, Phrase)>()
@@ -66,9 +62,9 @@ fn Stops.completion_of(self, search: Search) -> Phrase? {
     for word in @last_words.get(words.family(begun)) else continue {
       if not words.is_whole_form_of(word, begun) { continue }
       whole = search.phrase.completed_as(word) else continue
-      visits = @visits.get(whole) else continue
-      own = @visits.get(search.phrase) else 0
-      if visits * max_rarity >= own { choices.push((visits, whole)) }
+      visits = @typed_stops.get(whole) else continue
+      own = @typed_stops.get(search.phrase) else 0
+      if stops.is_common_enough(visits, own) { choices.push((visits, whole)) }
     }
   }
 

@@ -42,10 +42,10 @@ test "unless fewer than a quarter as many did" {
 
 // The first search of `script`, beside these other visits.
 fn completed(script: Str, others: [Text]) -> Text {
-  var stops = Stops(), visit = searches.searches_in(scripts.visit(script))
-  stops.add(visit)
-  for other in others { stops.add(searches.searches_in(scripts.visit(other))) }
-  stops.complete(edit visit)
+  var known = Completions(), visit = searches.searches_in(scripts.visit(script))
+  known.add(visit)
+  for other in others { known.add(searches.searches_in(scripts.visit(other))) }
+  known.complete(edit visit)
   visit[0].phrase.text
 }
 

@@ -2,14 +2,11 @@
 // that "invo" was half-typed, but the manual's titles and other readers' searches can.
 import ./edits
 import ./phrases { Phrase }
-import ./roles
 import ./searches { Search }
+import ./stops
 import ./words
 
-// A longer search is evidence only if it's at least a quarter as common as the shorter one.
-// Otherwise one reader's "dark modee" would hide everyone else's "dark mode".
-const max_rarity = 4
-
+// How many visits stopped at a text, and whether a title has it.
 data Usage {
   visits: Int = 0,
   passing_visits: Int = 0,  // These only passed through it, in the middle of an edit.
@@ -20,10 +17,11 @@ pub type Lexicon { usages: Map<Text, Usage> = Map(), titles: Set<Text> = Set() }
 
 pub fn Lexicon.new() -> Lexicon { Lexicon {} }
 
+// `visit` has its searches as they were completed.
 pub fn Lexicon.add(edit self, visit: [Search]) {
   var finished = Set<Text>(), passing = Set<Text>()
   for at, search in visit {
-    if not roles.is_prefix_within(search.phrase, visit) {
+    if stops.is_stop(search.phrase, visit) {
       edit texts = if edits.is_mid_edit(visit, at) { passing } else { finished }
       texts.add(search.phrase.text)
     }
@@ -60,7 +58,8 @@ pub fn Lexicon.fragments(self) -> Set<Text> {
     for longer in entries[at + 1..] {
       rest = longer.key.strip_prefix(entry.key) else break
       Usage { visits, passing_visits, is_in_title } = longer.value
-      if not is_in_title and (visits + passing_visits) * max_rarity < entry.value.visits {
+      if not is_in_title
+          and not stops.is_common_enough(visits + passing_visits, entry.value.visits) {
         continue
       }
 
@@ -68,7 +67,7 @@ pub fn Lexicon.fragments(self) -> Set<Text> {
       is_false_plural = rest == "s" and found.has(longer.key)
       if is_word_end(entry.key, rest) and not is_false_plural {
         // In the middle of an edit, "remov user" doesn't show that "remov" is a word.
-        if is_in_title or visits * max_rarity >= entry.value.visits { ends = true }
+        if is_in_title or stops.is_common_enough(visits, entry.value.visits) { ends = true }
       } else {
         goes_on = true
       }

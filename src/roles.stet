@@ -5,6 +5,7 @@ import ./keystrokes
 import ./phrases { Phrase }
 import ./relations
 import ./searches { Search }
+import ./stops
 import ./typos
 
 pub type Role =
@@ -96,7 +97,7 @@ pub fn assign(visit: [Search], fragments: Set<Text>) -> List<Step> {
 fn stops_short(search: Search, visit: [Search], fragments: Set<Text>) -> Bool {
   phrase = search.phrase
   is_fragment = fragments.has(phrase.text)
-  page = search.answer() else return is_fragment or is_prefix_within(phrase, visit)
+  page = search.answer() else return is_fragment or not stops.is_stop(phrase, visit)
   (is_fragment or visit.any(other => keystrokes.stops_inside_word(phrase, other.phrase)))
     and not Phrase(page.title).has_form_of(phrase.last_word())
 }
@@ -141,11 +142,6 @@ fn has_typo(search: Search, draft: Phrase?) -> Bool {
 // "user roles" isn't a mistyped start of "duser roles", which is the first key of an edit.
 fn is_false_start(phrase: Phrase, next: Phrase) -> Bool {
   keystrokes.resembles_start(phrase, next) and not typos.is_plain_typo(phrase.text, next.text)
-}
-
-// Earlier searches count too, since a reader who erases a phrase passes through its prefixes.
-pub fn is_prefix_within(phrase: Phrase, visit: [Search]) -> Bool {
-  visit.any(other => phrase.is_prefix_of(other.phrase))
 }
 
 // ## The terms of the claims

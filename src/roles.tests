@@ -1,12 +1,12 @@
-import ./completions { Stops }
+import ./completions { Completions }
 import ./scripts
 import ./searches
 
 // Another reader stopped at `elsewhere`, so a title may complete a search into that.
 fn roles(script: Str, elsewhere: Str = "") -> Text {
-  var stops = Stops(), visit = searches.searches_in(scripts.visit(script))
-  stops.add(searches.searches_in(scripts.visit(elsewhere)))
-  stops.complete(edit visit)
+  var known = Completions(), visit = searches.searches_in(scripts.visit(script))
+  known.add(searches.searches_in(scripts.visit(elsewhere)))
+  known.complete(edit visit)
   assign(visit, Set()).map(step => step.role.name).join(" ")
 }
 

@@ -1,6 +1,6 @@
 // Takes visits through the whole analysis, and lays out the reports.
 import unicode
-import ./completions { Stops }
+import ./completions { Completions }
 import ./detours { Detours }
 import ./doubtful { Doubtful }
 import ./events { Event }
@@ -124,52 +124,52 @@ pub fn Study.new(
 }
 
 // What all the visits together show about each one's half-typed searches.
-data Survey { stops: Stops, fragments: Set<Text> }
+data Survey { completions: Completions, fragments: Set<Text> }
 
 fn survey_of(visit_count: Size, events_of: fn(VisitNumber) -> List<Event>) -> (Survey, Lexicon) {
   claim every phrase: Phrase {
-    if result.0.stops.has(phrase) {
+    if result.0.completions.has(phrase) {
       any visit in 0..visit_count { searches.was_typed(phrase, events_of(visit)) }
     }
   }
 
   // The lexicon counts searches as they're completed, so some visits wait until all stops are
   // known.
-  var stops = Stops(), lexicon = Lexicon(), waiting = List<VisitNumber>()
+  var known = Completions(), lexicon = Lexicon(), waiting = List<VisitNumber>()
   for visit in 0..visit_count {
     invariant every phrase: Phrase {
-      if stops.has(phrase) {
+      if known.has(phrase) {
         any earlier in 0..visit { searches.was_typed(phrase, events_of(earlier)) }
       }
     }
 
     typed = searches.searches_in(events_of(visit))
-    stops.add(typed)
+    known.add(typed)
     if completions.are_possible(typed) { waiting.push(visit) } else { lexicon.add(typed) }
   }
 
-  for visit in waiting { lexicon.add(completed_searches(events_of(visit), stops)) }
-  (Survey { stops, fragments: lexicon.fragments() }, lexicon)
+  for visit in waiting { lexicon.add(completed_searches(events_of(visit), known)) }
+  (Survey { completions: known, fragments: lexicon.fragments() }, lexicon)
 }
 
-fn completed_searches(visit: [Event], stops: Stops) -> List<Search> {
+fn completed_searches(visit: [Event], known: Completions) -> List<Search> {
   var found = searches.searches_in(visit)
-  stops.complete(edit found)
+  known.complete(edit found)
   found
 }
 
 fn steps_in(visit: [Event], survey: Survey) -> List<Step> {
   claim every step in result {
-    searches.was_typed(step.search.phrase, visit) or survey.stops.has(step.search.phrase)
+    searches.was_typed(step.search.phrase, visit) or survey.completions.has(step.search.phrase)
   }
 
-  roles.assign(completed_searches(visit, survey.stops), survey.fragments)
+  roles.assign(completed_searches(visit, survey.completions), survey.fragments)
 }
 
 fn quests_in(visit: [Event], survey: Survey, rulings: Rulings) -> List<Quest> {
   claim every quest in result {
     every step in quest.steps {
-      searches.was_typed(step.search.phrase, visit) or survey.stops.has(step.search.phrase)
+      searches.was_typed(step.search.phrase, visit) or survey.completions.has(step.search.phrase)
     }
   }
 

@@ -126,7 +126,7 @@ pub fn Keyword.resembles(self, other: Keyword) -> Bool {
 // ## Endings
 //
 // A word may double its last letter for an ending, as "tag" does for "tagging". Spelling can't tell
-// that from "set" and "settings", so there's a test for each job. From the strictest:
+// that from "set" and "settings", so each job has a test that allows it as far as is safe there:
 //
 //   has_stem_of             Did a rewording keep this word? Only a known verb may double.
 //   is_whole_form_of        Had the reader finished this word? Any may double, unless it could be
@@ -134,7 +134,7 @@ pub fn Keyword.resembles(self, other: Keyword) -> Bool {
 //   is_same_but_for_ending  Does a verdict cover this word? Any may double for "ing" or "ed".
 //   family                  A key for finding the words that the last two might accept.
 //
-// `are_opposites` has a loose test of its own, since a false match there makes no false synonym.
+// `are_opposites` has a loose test of its own, since a false match can only lose a synonym.
 
 pub fn is_plural(word: Str) -> Bool {
   word.ends_with("s") and not word.ends_with("ss") and not word.ends_with("us")
