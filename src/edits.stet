@@ -1,15 +1,11 @@
 // Recognizes the searches that a reader passes through as they edit a phrase, or mend a slip.
-import ./events { Page }
 import ./keystrokes
 import ./phrases { Phrase }
 import ./searches { Search }
 
-// Whether a visit shows that its reader hadn't finished the search at `at`. One that was answered
-// may well have been meant, as "add user" is after "add new user", unless a word is cut short.
+// Whether a visit's other searches show the one at `at` to be a step in an edit.
 pub fn is_mid_edit(visit: [Search], at: Size) -> Bool {
   search = visit[at]
-  if search.answer() is some(page) { return cuts_word_short(search, page, visit) }
-
   if visit.any(other => abridges(search.phrase, other)) or is_erased_slip(visit, at) { return true }
   if awaits_space(visit, at) { return true }
 
@@ -19,12 +15,9 @@ pub fn is_mid_edit(visit: [Search], at: Size) -> Bool {
     or before.any_form(from => after.any_form(to => is_between_keys(from, search.phrase, to)))
 }
 
-fn abridges(phrase: Phrase, other: Search) -> Bool {
-  other.any_form(whole => keystrokes.omission(phrase, whole) is not none)
-}
-
-// A word that the answer's title has is whole, as "delete" is beside "deletee user".
-fn cuts_word_short(search: Search, answer: Page, visit: [Search]) -> Bool {
+// The words of a search that another one goes on with, as "delete user" does with the "del" of "del
+// user".
+pub fn words_being_edited(search: Search, visit: [Search]) -> Set<Text> {
   var cut = Set<Text>()
   for phrase in search.forms() {
     for other in visit {
@@ -35,9 +28,11 @@ fn cuts_word_short(search: Search, answer: Page, visit: [Search]) -> Bool {
     }
   }
 
-  if cut.is_empty() { return false }
-  title = Phrase(answer.title)
-  cut.any(word => not title.has_form_of(word))
+  cut
+}
+
+fn abridges(phrase: Phrase, other: Search) -> Bool {
+  other.any_form(whole => keystrokes.omission(phrase, whole) is not none)
 }
 
 // As "dw" is before "d" and "delete".

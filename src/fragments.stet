@@ -1,6 +1,6 @@
 // Recognizes a phrase that its reader abandoned in the middle of a word. Their own visit can't show
 // that "invo" was half-typed, but the manual's titles and other readers' searches can.
-import ./edits
+import ./half_typed
 import ./phrases { Phrase }
 import ./searches { Search }
 import ./stops
@@ -22,7 +22,7 @@ pub fn Lexicon.add(edit self, visit: [Search]) {
   var finished = Set<Text>(), passing = Set<Text>()
   for at, search in visit {
     if stops.is_stop(search.phrase, visit) {
-      edit texts = if edits.is_mid_edit(visit, at) { passing } else { finished }
+      edit texts = if half_typed.is_shown_by_edit(visit, at) { passing } else { finished }
       texts.add(search.phrase.text)
     }
 

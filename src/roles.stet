@@ -1,11 +1,9 @@
 // Decides what part each of a visit's searches played. Only a `failed` one counts against the
 // manual.
-import ./edits
+import ./half_typed
 import ./keystrokes
 import ./phrases { Phrase }
-import ./relations
 import ./searches { Search }
-import ./stops
 import ./typos
 
 pub type Role =
@@ -39,14 +37,14 @@ pub fn assign(visit: [Search], fragments: Set<Text>) -> List<Step> {
 
   // Every unfinished search is partial, so it never counts as failed or misspelled.
   claim every at, step in result {
-    step.is_partial == (is_unfinished(visit, at, fragments) or step.role is :half_typed)
+    step.is_partial == (half_typed.is_unfinished(visit, at, fragments) or step.role is :half_typed)
   }
 
   // A search fails just when it's finished, is known to have had no answer in its visit, and isn't
   // a typo or a mistyped start of what came next.
   claim every at, step in result {
     (step.role is :failed)
-      == (not is_unfinished(visit, at, fragments)
+      == (not half_typed.is_unfinished(visit, at, fragments)
         and has_no_answer(visit, at)
         and not is_slip(result, at))
   }
@@ -64,7 +62,8 @@ pub fn assign(visit: [Search], fragments: Set<Text>) -> List<Step> {
   // So with the draft, except that a search with a small slip is its own.
   claim every at, step in result {
     later = step_after(result, at)?.draft
-    if step.role is :half_typed or (step.role is :misspelled and has_typo(step.search, later)) {
+    if step.role is :half_typed
+        or (step.role is :misspelled and is_plain_typo_of(step.search, later)) {
       step.draft == later
     } else {
       step.draft == step.search.phrase
@@ -76,12 +75,11 @@ pub fn assign(visit: [Search], fragments: Set<Text>) -> List<Step> {
   for at, search in reverse visit {
     phrase = search.phrase
     next = next_step(steps, at)
-    is_partial = stops_short(search, visit, fragments)
-      or keystrokes.trails_off(phrase)
-      or edits.is_mid_edit(visit, at)
+    is_partial = half_typed.is_evident(visit, at, fragments)
     role = role_of(search, visit, is_partial, next)
     aim = if role is :half_typed | :misspelled { next?.aim } else { phrase }
-    is_passing = role is :half_typed or (role is :misspelled and has_typo(search, next?.draft))
+    is_passing =
+      role is :half_typed or (role is :misspelled and is_plain_typo_of(search, next?.draft))
     draft = if is_passing { next?.draft } else { phrase }
     steps[at].role = role
     steps[at].aim = aim
@@ -90,16 +88,6 @@ pub fn assign(visit: [Search], fragments: Set<Text>) -> List<Step> {
   }
 
   steps
-}
-
-// Whether a longer text shows that the reader hadn't got to the end of this search. One that was
-// answered may well have been meant, so its last word has to be cut short.
-fn stops_short(search: Search, visit: [Search], fragments: Set<Text>) -> Bool {
-  phrase = search.phrase
-  is_fragment = fragments.has(phrase.text)
-  page = search.answer() else return is_fragment or not stops.is_stop(phrase, visit)
-  (is_fragment or visit.any(other => keystrokes.stops_inside_word(phrase, other.phrase)))
-    and not Phrase(page.title).has_form_of(phrase.last_word())
 }
 
 fn next_step(steps: [Step], at: Size) -> read Step? {
@@ -115,54 +103,21 @@ fn role_of(search: Search, visit: [Search], is_partial: Bool, next: read Step?) 
   if visit.any(other => other.phrase == phrase and other.is_cut_off) { return :unknown }
 
   following = next else return :failed
-  if following.draft is some(draft) and draft != phrase {
-    if typos.is_plain_typo(phrase.text, draft.text) { return :misspelled }
-    if keystrokes.resembles_start(phrase, draft) { return :half_typed }
-  }
-
-  // The reader may never have finished that one either, as with "pasw" and then "passwo".
-  if following.role is :half_typed | :misspelled
-      and is_false_start(phrase, following.search.phrase) {
+  if following.draft != phrase and is_plain_typo_of(search, following.draft) { return :misspelled }
+  if half_typed.is_mistyped_start(phrase, following.search.phrase, following.draft, following.aim) {
     return :half_typed
   }
 
   // A search that may be half-typed is never taken for a small slip, so this comes last.
-  if following.aim is some(aim) and aim != phrase {
-    if relations.between(phrase, aim) is :respelling { return :misspelled }
-    if keystrokes.resembles_start(phrase, aim) { return :half_typed }
-  }
-
-  :failed
+  is_fixed = following.aim is some(aim) and aim != phrase and typos.is_any_typo(phrase, aim)
+  if is_fixed { :misspelled } else { :failed }
 }
 
-fn has_typo(search: Search, draft: Phrase?) -> Bool {
+fn is_plain_typo_of(search: Search, draft: Phrase?) -> Bool {
   draft is some(meant) and typos.is_plain_typo(search.phrase.text, meant.text)
 }
 
-// "user roles" isn't a mistyped start of "duser roles", which is the first key of an edit.
-fn is_false_start(phrase: Phrase, next: Phrase) -> Bool {
-  keystrokes.resembles_start(phrase, next) and not typos.is_plain_typo(phrase.text, next.text)
-}
-
 // ## The terms of the claims
-
-spec fn is_unfinished(visit: [Search], at: Size, fragments: Set<Text>) -> Bool {
-  require at < visit.size
-
-  phrase = visit[at].phrase
-  if keystrokes.trails_off(phrase) or edits.is_mid_edit(visit, at) { return true }
-
-  // With an answer, it takes a last word that's cut short, and that the title doesn't have.
-  text = phrase.text
-  answer = visit[at].answer()
-  if answer is some(page) and Phrase(page.title).has_form_of(phrase.last_word()) { return false }
-  fragments.has(text)
-    or visit.any(
-      other => other.phrase.text != text
-        and text.bytes.is_prefix_of(other.phrase.text.bytes)
-        and (answer is none or other.phrase.text.bytes.get(text.size) != ' ')
-    )
-}
 
 spec fn has_no_answer(visit: [Search], at: Size) -> Bool {
   require at < visit.size
@@ -184,9 +139,7 @@ spec fn is_slip(steps: [Step], at: Size) -> Bool {
   phrase = steps[at].search.phrase
   next = step_after(steps, at) else return false
   if next.aim is some(aim) and aim != phrase {
-    if relations.between(phrase, aim) is :respelling or keystrokes.resembles_start(phrase, aim) {
-      return true
-    }
+    if typos.is_spelling_fix(phrase, aim) or keystrokes.resembles_start(phrase, aim) { return true }
   }
 
   if next.draft is some(draft) and draft != phrase {
