@@ -122,7 +122,7 @@ fn next_finished(steps: [Step], at: Size) -> Phrase? {
     step = steps[later]
     if steps[later - 1].search.is_interrupted() { return none }
     if step.role is :unknown { return none }  // A lost event may have finished it, or fixed it.
-    if step.is_partial or step.role is :misspelled { continue }
+    if not step.is_quotable or step.role is :misspelled { continue }
     if step.search.phrase != steps[at].search.phrase { return step.search.phrase }
   }
 
@@ -181,14 +181,14 @@ spec fn comes_next(steps: [Step], at: Size, later: Size, next: Phrase) -> Bool {
   phrase = steps[at].search.phrase
   steps[later].search.phrase == next
     and next != phrase
-    and not steps[later].is_partial
+    and steps[later].is_quotable
     and steps[later].role is :answered | :repeated | :failed
     and (every i in at..later {
       not steps[i].search.is_cut_off and not steps[i].search.has_pause
     })
     and every i in at + 1..later {
       steps[i].role is not :unknown
-        and (steps[i].is_partial
+        and (not steps[i].is_quotable
           or steps[i].role is :misspelled
           or steps[i].search.phrase == phrase)
     }

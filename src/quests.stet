@@ -54,7 +54,7 @@ pub fn Quest.winning_phrase(self) -> Phrase? {
   claim if result is some(phrase) { @last_search().phrase == phrase and @may_quote(phrase) }
 
   last = @steps[@steps.size - 1]
-  if last.role is :answered and not last.is_partial { last.search.phrase } else { none }
+  if last.role is :answered and last.is_quotable { last.search.phrase } else { none }
 }
 
 pub fn Quest.failed_phrases(self) -> List<Phrase> {
@@ -65,7 +65,7 @@ pub fn Quest.failed_phrases(self) -> List<Phrase> {
 
 // Whether the reader made this search, and had finished typing it.
 pub spec fn Quest.may_quote(self, phrase: Phrase) -> Bool {
-  any step in @steps { step.search.phrase == phrase and not step.is_partial }
+  any step in @steps { step.search.phrase == phrase and step.is_quotable }
 }
 
 pub spec fn Quest.failed_with(self, phrase: Phrase) -> Bool {

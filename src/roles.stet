@@ -8,25 +8,25 @@ import ./typos
 
 pub type Role =
   | answered
-  | half_typed
-  | unknown   // An event was lost after it, or after the same phrase elsewhere in the visit.
-  | repeated  // The same phrase was answered elsewhere in the visit.
+  | half_typed  // It had no answer, either.
+  | unknown     // An event was lost after it, or after the same phrase elsewhere in the visit.
+  | repeated    // The same phrase was answered elsewhere in the visit.
   | misspelled
   | failed
 
 // `aim` is the phrase that the reader was heading for. That's the search's own, unless it's
 // half-typed or misspelled, and none if they never got there. `draft` is the aim before any small
 // slip in it was fixed, which is what the keys led to: "ket rotation" on the way to "key rotation".
-// `is_partial` marks a half-typed phrase even if it was answered, so that no report quotes it.
 pub type Step {
   pub readonly search: Search,
   pub readonly role: Role,
   pub readonly aim: Phrase?,
   pub readonly draft: Phrase? = none,
-  pub readonly is_partial: Bool = false,
+  // No half-typed search is, even if its role is `answered`.
+  pub readonly is_quotable: Bool = true,
 }
-  claim if @role is :failed | :misspelled { not @is_partial }
-  claim if @role is :half_typed { @is_partial }
+  claim if @role is :failed | :misspelled { @is_quotable }
+  claim if @role is :half_typed { not @is_quotable }
 
 // `fragments` has the phrases that other visits show to be half-typed.
 pub fn assign(visit: [Search], fragments: Set<Text>) -> List<Step> {
@@ -35,9 +35,10 @@ pub fn assign(visit: [Search], fragments: Set<Text>) -> List<Step> {
     (step.role is :answered) == (step.search.answer() is not none)
   }
 
-  // Every unfinished search is partial, so it never counts as failed or misspelled.
+  // No unfinished search is quotable, so it never counts as failed or misspelled.
   claim every at, step in result {
-    step.is_partial == (half_typed.is_unfinished(visit, at, fragments) or step.role is :half_typed)
+    step.is_quotable
+      == (not half_typed.is_unfinished(visit, at, fragments) and step.role is not :half_typed)
   }
 
   // A search fails just when it's finished, is known to have had no answer in its visit, and isn't
@@ -75,8 +76,8 @@ pub fn assign(visit: [Search], fragments: Set<Text>) -> List<Step> {
   for at, search in reverse visit {
     phrase = search.phrase
     next = next_step(steps, at)
-    is_partial = half_typed.is_evident(visit, at, fragments)
-    role = role_of(search, visit, is_partial, next)
+    is_half_typed = half_typed.is_evident(visit, at, fragments)
+    role = role_of(search, visit, is_half_typed, next)
     aim = if role is :half_typed | :misspelled { next?.aim } else { phrase }
     is_passing =
       role is :half_typed or (role is :misspelled and is_plain_typo_of(search, next?.draft))
@@ -84,7 +85,7 @@ pub fn assign(visit: [Search], fragments: Set<Text>) -> List<Step> {
     steps[at].role = role
     steps[at].aim = aim
     steps[at].draft = draft
-    steps[at].is_partial = is_partial or role is :half_typed
+    steps[at].is_quotable = not is_half_typed and role is not :half_typed
   }
 
   steps
@@ -94,10 +95,10 @@ fn next_step(steps: [Step], at: Size) -> read Step? {
   if steps[at].search.is_interrupted() { none } else { steps.get(at + 1) }
 }
 
-fn role_of(search: Search, visit: [Search], is_partial: Bool, next: read Step?) -> Role {
+fn role_of(search: Search, visit: [Search], is_half_typed: Bool, next: read Step?) -> Role {
   phrase = search.phrase
   if search.answer() is not none { return :answered }
-  if is_partial { return :half_typed }
+  if is_half_typed { return :half_typed }
   if search.is_cut_off { return :unknown }
   if visit.any(other => other.phrase == phrase and other.answer() is not none) { return :repeated }
   if visit.any(other => other.phrase == phrase and other.is_cut_off) { return :unknown }

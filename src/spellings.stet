@@ -29,7 +29,7 @@ pub fn Spellings.add(edit self, quest: Quest, visit: VisitNumber) {
   for at, step in quest.steps {
     if step.role is not :misspelled { continue }
     fixed = quest.steps[at..].first_where(
-      later => later.role is not :misspelled and not later.is_partial
+      later => later.role is not :misspelled and later.is_quotable
     ) else panic("the winning phrase is finished")
     @fixes.add(Fix { typed: step.search.phrase, meant: fixed.search.phrase }, visit)
   }

@@ -17,7 +17,7 @@ spec fn misled(page: Page, quest: Quest) -> Bool {
 
 spec fn Lure.is_shown_by(self, quest: Quest) -> Bool {
   any step in quest.steps {
-    step.search.phrase == @phrase and not step.is_partial and step.search.returned_from.has(@page)
+    step.search.phrase == @phrase and step.is_quotable and step.search.returned_from.has(@page)
   }
 }
 
@@ -69,7 +69,7 @@ pub fn Titles.add(edit self, quest: Quest, visit: VisitNumber) {
       @clicks.add(page, visit)
       prove misled(page, quest)
       @returns.add(page, visit)
-      if not step.is_partial { @lures.add(Lure { page, phrase: step.search.phrase }, visit) }
+      if step.is_quotable { @lures.add(Lure { page, phrase: step.search.phrase }, visit) }
 
       if quest.answer() is some(wanted) {
         @destinations.add(Destination { page, wanted_path: wanted.path }, visit)
