@@ -20,7 +20,8 @@ pub type Label = Text where 1 <= it.size <= 512
 pub data Typed { text: Query }
 pub data Page { path: Label, title: Label }
 
-// A quick return is from the page that was clicked just before it.
+// A quick return is from the last page that was clicked. Repeats of that click's search may come
+// between the two.
 pub type Action = search(Typed) | click(Page) | quick_return
 
 pub Action is Json {

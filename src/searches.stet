@@ -33,10 +33,6 @@ pub fn Search.any_form(self, holds: fn(Phrase) -> Bool) -> Bool {
 // Whether the next search may not have come straight after this one.
 pub fn Search.is_interrupted(self) -> Bool { @is_cut_off or @has_pause }
 
-fn is_gap(before: Event, after: Event) -> Bool { after.sequence != before.sequence + 1 }
-
-fn is_pause(before: Event, after: Event) -> Bool { after.ms - before.ms > max_pause_ms }
-
 // `visit` has one visit's events, in order.
 pub fn searches_in(visit: [Event]) -> List<Search> {
   // No search is dropped or made up, whatever else was lost.
@@ -52,26 +48,92 @@ pub fn searches_in(visit: [Event]) -> List<Search> {
   // A gap cuts off the search before it, and a long silence interrupts it.
   claim every at in 1..visit.size { is_break_noted(result, visit, at) }
 
-  var found = List<Search>()
+  var trail = Trail {}
   for at, event in visit {
-    invariant found.size == search_count(visit[..at])
-    invariant every earlier in 1..at { is_break_noted(found, visit, earlier) }
+    invariant trail.searches.size == search_count(visit[..at])
+    invariant every earlier in 1..at { is_break_noted(trail.searches, visit, earlier) }
 
-    if not found.is_empty() {
-      previous = visit[at - 1]
-      may_return = event.action is :quick_return or is_gap(previous, event)
-      if may_return and clicked_before_repeats(visit[..at], found) is some(clicked) {
-        found[clicked].follow_repeats(previous, event)
-      }
-
-      found[found.size - 1].follow(previous, event)
-    }
-
-    if event.action is :search(typed) { found.push(Search { phrase: Phrase(typed.text) }) }
+    if not trail.searches.is_empty() { trail.follow(visit[at - 1], event) }
+    if event.action is :search(typed) { trail.add_search(Phrase(typed.text)) }
   }
 
-  found
+  trail.settle_click()
+  take trail.searches
 }
+
+// A click, and the position of the search that it was made from.
+data Click { page: Page, search: Size }
+
+// A visit's searches so far. The latest click is held open for as long as its return may still
+// come.
+type Trail { searches: List<Search> = [], open_click: Click? = none }
+  claim if @open_click is some(click) {
+    click.search < @searches.size and not @searches[click.search].is_cut_off
+  }
+
+// Notes what `event`, the next one that arrived after `previous`, says about the searches so far.
+fn Trail.follow(edit self, previous: Event, event: Event) {
+  require not @searches.is_empty()
+
+  // No click or return after a gap is put down to a search before it.
+  claim every at, before in old @searches {
+    if before.is_cut_off or (at == @searches.size - 1 and event.sequence != previous.sequence + 1) {
+      @searches[at].is_cut_off
+        and @searches[at].stayed_on == before.stayed_on
+        and @searches[at].returned_from == before.returned_from
+    }
+  }
+
+  latest = @searches.size - 1
+  if is_gap(previous, event) {
+    // The lost event may have been the open click's return.
+    if @open_click.take() is some(click) { @searches[click.search].is_cut_off = true }
+    @searches[latest].is_cut_off = true
+  }
+
+  // Or it may have been another search, which the later clicks belong to.
+  if @searches[latest].is_cut_off { return }
+
+  if is_pause(previous, event) {
+    @searches[latest].has_pause = true
+
+    // The site decides what's quick, so a return straight after its click counts however late it
+    // is.
+    if not (previous.action is :click(_) and event.action is :quick_return) { @settle_click() }
+  }
+
+  match event.action {
+    :click(page) => {
+      is_double_click = previous.action == event.action and @open_click is not none
+      if not is_double_click {
+        @settle_click()
+        @open_click = Click { page, search: latest }
+      }
+    }
+    :quick_return => if @open_click.take() is some(click) {
+      @searches[click.search].returned_from.push(click.page)
+    }
+    :search(_) => {}
+  }
+}
+
+// The site may repeat a click's search before it sends the return, so a repeat leaves the click
+// open.
+fn Trail.add_search(edit self, take phrase: Phrase) {
+  if @open_click is some(click) and @searches[click.search].phrase != phrase { @settle_click() }
+  @searches.push(Search { phrase })
+}
+
+// No return can come for the open click now, so the reader stayed on its page.
+fn Trail.settle_click(edit self) {
+  if @open_click.take() is some(click) { @searches[click.search].stayed_on.push(click.page) }
+}
+
+fn is_gap(before: Event, after: Event) -> Bool { after.sequence != before.sequence + 1 }
+
+fn is_pause(before: Event, after: Event) -> Bool { after.ms - before.ms > max_pause_ms }
+
+// ## The terms of the claims
 
 // Whether one of these events is a search for just this phrase.
 pub spec fn was_typed(phrase: Phrase, visit: [Event]) -> Bool {
@@ -90,65 +152,4 @@ spec fn is_break_noted(found: [Search], visit: [Event], at: Int) -> Bool {
   latest = found.get(earlier - 1) else return false
   if visit[at].sequence != visit[at - 1].sequence + 1 { return latest.is_cut_off }
   visit[at].ms - visit[at - 1].ms <= 300_000 or latest.is_cut_off or latest.has_pause
-}
-
-// Notes what `event`, the next one that arrived after `previous`, says about this search.
-fn Search.follow(edit self, previous: Event, event: Event) {
-  // No click or return after a gap is put down to this search.
-  claim if (old @is_cut_off) or event.sequence != previous.sequence + 1 {
-    @is_cut_off and @stayed_on.is_prefix_of(old @stayed_on) and @returned_from == old @returned_from
-  }
-
-  // The lost event may have been another search, which the later clicks belong to.
-  if @is_cut_off { return }
-
-  if is_gap(previous, event) {
-    @is_cut_off = true
-    if previous.action is :click(_) { _ = @stayed_on.pop() }  // It may have been a return, too.
-    return
-  }
-
-  if is_pause(previous, event) { @has_pause = true }
-
-  match event.action {
-    :click(page) => {
-      is_double_click = previous.action == event.action and not is_pause(previous, event)
-      if not is_double_click { @stayed_on.push(page) }
-    }
-    :quick_return => if previous.action is :click(page) {
-      _ = @stayed_on.pop()
-      @returned_from.push(page)
-    }
-    :search(_) => {}
-  }
-}
-
-// Which of `found` had the last click, if `events` end with that click and then repeats of its
-// search, with no gap or long silence among them.
-fn clicked_before_repeats(events: [Event], found: [Search]) -> Size? {
-  click = try events.find_last_where(event => event.action is not :search(_))
-  repeats = events.size - 1 - click
-  if repeats == 0 or events[click].action is not :click(_) { return none }
-  for at in click + 1..events.size {
-    if is_gap(events[at - 1], events[at]) or is_pause(events[at - 1], events[at]) { return none }
-  }
-
-  clicked = try Size.of(found.size - 1 - repeats)
-  if found[clicked..].all(search => search.phrase == found[clicked].phrase) {
-    clicked
-  } else {
-    none
-  }
-}
-
-// Notes what `event` says about this search's last click, which only repeats have followed.
-fn Search.follow_repeats(edit self, repeat: Event, event: Event) {
-  if @is_cut_off { return }  // The click came after a gap, so it was ignored.
-
-  if is_gap(repeat, event) {
-    @is_cut_off = true
-    _ = @stayed_on.pop()  // The lost event may have been its return.
-  } else if event.action is :quick_return and not is_pause(repeat, event) {
-    @returned_from.push(@stayed_on.pop() else panic("the click was noted"))
-  }
 }
