@@ -1,18 +1,17 @@
 // Takes visits through the whole analysis, and lays out the reports.
 import unicode
-import ./completions { Completions }
 import ./detours { Detours }
 import ./doubtful { Doubtful }
 import ./events { Event }
 import ./evidence { Evidence }
-import ./fragments { Lexicon }
 import ./lookup { Lookup }
 import ./phrases { Phrase }
 import ./quests { Quest }
-import ./roles { Role, Step }
+import ./roles { Role }
 import ./rulings { Rulings }
-import ./searches { Search }
+import ./searches
 import ./spellings { Spellings }
+import ./survey { Survey }
 import ./synonyms { Synonyms }
 import ./tally { VisitNumber }
 import ./titles { Titles }
@@ -98,14 +97,14 @@ pub fn Study.new(
     }
   }
 
-  (survey, lexicon) = survey_of(visit_count, events_of)
+  survey = Survey(visit_count, events_of)
 
   var study = Study {
     evidence: proof_only(Evidence { visits: [], min_visits }),
     rulings: Rulings(verdicts),
     detours: Detours(min_visits),
     synonyms: Synonyms(min_visits),
-    doubtful: Doubtful(min_visits, lexicon.common_phrases(min_visits)),
+    doubtful: Doubtful(min_visits, survey.lexicon.common_phrases(min_visits)),
     titles: Titles(min_visits),
     unanswered: Unanswered(min_visits),
     spellings: Spellings(min_visits),
@@ -123,49 +122,6 @@ pub fn Study.new(
   study
 }
 
-// What all the visits together show about each one's half-typed searches.
-data Survey { completions: Completions, fragments: Set<Text> }
-
-fn survey_of(visit_count: Size, events_of: fn(VisitNumber) -> List<Event>) -> (Survey, Lexicon) {
-  claim every phrase: Phrase {
-    if result.0.completions.has(phrase) {
-      any visit in 0..visit_count { searches.was_typed(phrase, events_of(visit)) }
-    }
-  }
-
-  // The lexicon counts searches as they're completed, so some visits wait until all stops are
-  // known.
-  var known = Completions(), lexicon = Lexicon(), waiting = List<VisitNumber>()
-  for visit in 0..visit_count {
-    invariant every phrase: Phrase {
-      if known.has(phrase) {
-        any earlier in 0..visit { searches.was_typed(phrase, events_of(earlier)) }
-      }
-    }
-
-    typed = searches.searches_in(events_of(visit))
-    known.add(typed)
-    if completions.are_possible(typed) { waiting.push(visit) } else { lexicon.add(typed) }
-  }
-
-  for visit in waiting { lexicon.add(completed_searches(events_of(visit), known)) }
-  (Survey { completions: known, fragments: lexicon.fragments() }, lexicon)
-}
-
-fn completed_searches(visit: [Event], known: Completions) -> List<Search> {
-  var found = searches.searches_in(visit)
-  known.complete(edit found)
-  found
-}
-
-fn steps_in(visit: [Event], survey: Survey) -> List<Step> {
-  claim every step in result {
-    searches.was_typed(step.search.phrase, visit) or survey.completions.has(step.search.phrase)
-  }
-
-  roles.assign(completed_searches(visit, survey.completions), survey.fragments)
-}
-
 fn quests_in(visit: [Event], survey: Survey, rulings: Rulings) -> List<Quest> {
   claim every quest in result {
     every step in quest.steps {
@@ -173,7 +129,7 @@ fn quests_in(visit: [Event], survey: Survey, rulings: Rulings) -> List<Quest> {
     }
   }
 
-  quests.divide(steps_in(visit, survey), rulings)
+  quests.divide(survey.steps_in(visit), rulings)
 }
 
 fn Study.add_visit(edit self, found: List<Quest>) {
@@ -246,8 +202,8 @@ pub fn look_up(
   min_visits: Size,
   events_of: fn(VisitNumber) -> List<Event>,
 ) -> Text {
-  (survey, _) = survey_of(visit_count, events_of)
-  found = lookup.of(phrase, visit_count, min_visits, visit => steps_in(events_of(visit), survey))
+  survey = Survey(visit_count, events_of)
+  found = lookup.of(phrase, visit_count, min_visits, visit => survey.steps_in(events_of(visit)))
   "# What readers did with this phrase\n{lay_out_lookup(found)}"
 }
 
