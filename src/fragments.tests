@@ -1,3 +1,4 @@
+import ./reports
 import ./scripts { times }
 
 fn fragments_of(visits: [Text]) -> List<Text> {
@@ -40,6 +41,7 @@ test "it still shows that one goes on" {
 }
 
 test "an abandoned fragment isn't counted as failed" {
-  summary = scripts.study_of(times(3, "in, invo") + times(1, "tax, >Invoices")).render(:summary)
+  summary =
+    reports.render(scripts.study_of(times(3, "in, invo") + times(1, "tax, >Invoices")), :summary)
   expect summary.contains("6 half-typed") and summary.contains(" 0 failed")
 }

@@ -1,7 +1,8 @@
 // A short way for tests to write down a visit.
 import ./events { Action, Event, Page, Typed }
 import ./phrases { Phrase }
-import ./study { Report, Study }
+import ./reports { Report }
+import ./study { Study }
 import ./verdicts { Verdict }
 
 // A page's path comes from its title, unless it's given, as in "Your invoices at /invoices".
@@ -59,7 +60,7 @@ pub fn study_of(scripts: [Text]) -> Study {
 
 pub fn all_reports(scripts: [Text]) -> Text {
   findings = study_of(scripts)
-  Report.all.map(report => findings.render(report)).join("\n")
+  Report.all.map(report => reports.render(findings, report)).join("\n")
 }
 
 // The verdicts that these lines give.
@@ -74,7 +75,7 @@ pub fn given(lines: [Text]) -> List<Verdict> {
 pub fn reported(scripts: [Text], verdict_lines: [Text] = []) -> List<Text> {
   findings = Study(scripts.size, 5, number => visit(scripts[number]), given(verdict_lines))
   Report.all.flat_map(report => if report is :summary {
-    findings.render(report).lines()[1..].map(line => Text(line))
+    reports.render(findings, report).lines()[1..].map(line => Text(line))
   } else {
     rows_of(findings, report).map(row => "{report.name}: {row}")
   })
@@ -84,7 +85,7 @@ pub fn rows(report: Report, scripts: [Text]) -> List<Text> { rows_of(study_of(sc
 
 // A report's rows, with a bar between the cells that aren't empty.
 pub fn rows_of(findings: Study, report: Report) -> List<Text> {
-  text = findings.render(report)
+  text = reports.render(findings, report)
   text.lines()[2..].map(
     line => line.split_text("  ").map(cell => cell.trim()).filter(cell => cell != "").join(" | ")
   )
@@ -92,6 +93,6 @@ pub fn rows_of(findings: Study, report: Report) -> List<Text> {
 
 // A lookup's lines after its heading.
 pub fn looked_up(typed: Str, visits: [Text], min_visits: Size = 5) -> List<Text> {
-  text = study.look_up(Phrase(typed), visits.size, min_visits, number => visit(visits[number]))
-  text.lines()[1..].map(line => Text(line.trim()))
+  found = study.look_up(Phrase(typed), visits.size, min_visits, number => visit(visits[number]))
+  reports.render_lookup(found).lines()[1..].map(line => Text(line.trim()))
 }

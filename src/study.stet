@@ -1,5 +1,4 @@
-// Takes visits through the whole analysis, and lays out the reports.
-import unicode
+// Takes each visit through the whole analysis, and tallies what it shows.
 import ./detours { Detours }
 import ./doubtful { Doubtful }
 import ./events { Event }
@@ -18,30 +17,18 @@ import ./titles { Titles }
 import ./unanswered { Unanswered }
 import ./verdicts { Verdict }
 
-const nothing_yet = "Nothing yet.\n"
-
-pub table Report | heading: Str {
-  summary        | "Searches"
-  synonyms       | "Suggested synonyms"
-  doubtful       | "Pairs for you to judge"
-  titles         | "Titles that attract the wrong readers"
-  unanswered     | "Questions with no answer"
-  detours        | "Failed phrases, and the pages that answered them"
-  spellings      | "Spelling fixes"
-}
-
 pub type Study {
   evidence: ProofOnly<Evidence>,
-  rulings: Rulings,
-  visit_count: Size = 0,
-  quest_count: Int = 0,
-  searches_by_role: Map<Role, Int> = Map(),
-  detours: Detours,
-  synonyms: Synonyms,
-  doubtful: Doubtful,
-  titles: Titles,
-  unanswered: Unanswered,
-  spellings: Spellings,
+  pub readonly rulings: Rulings,
+  pub readonly visit_count: Size = 0,
+  pub readonly quest_count: Int = 0,
+  pub readonly searches_by_role: Map<Role, Int> = Map(),
+  pub readonly detours: Detours,
+  pub readonly synonyms: Synonyms,
+  pub readonly doubtful: Doubtful,
+  pub readonly titles: Titles,
+  pub readonly unanswered: Unanswered,
+  pub readonly spellings: Spellings,
 }
   claim @evidence.visits.size == @visit_count
   // The summary counts each search once, in the role that it was given.
@@ -172,54 +159,13 @@ fn count_roles(edit counts: Map<Role, Int>, quest: Quest) {
   for step in quest.steps { counts.get_or_insert(step.role, 0) += 1 }
 }
 
-pub fn Study.render(self, report: Report) -> Text {
-  body = match report {
-    :summary => @summary()
-    :detours => lay_out(detours.columns, @detours.rows().map(row => row.cells()))
-    :synonyms => lay_out(synonyms.columns, @synonyms.rows(@rulings).map(row => row.cells()))
-    :doubtful =>
-      lay_out(doubtful.columns, @doubtful.rows(@synonyms, @rulings).map(row => row.cells()))
-    :titles => lay_out(titles.columns, @titles.rows().map(row => row.cells()))
-    :unanswered => lay_out(unanswered.columns, @unanswered.rows().map(row => row.cells()))
-    :spellings => lay_out(spellings.columns, @spellings.rows().map(row => row.cells()))
-  }
-
-  "# {report.heading}\n{body}"
-}
-
-fn Study.summary(self) -> Text {
-  total = @searches_by_role.values().sum().with_noun("search", "searches")
-  quest_total = @quest_count.with_noun("quest", "quests")
-  visit_total = @visit_count.with_noun("visit", "visits")
-  parts = Role.all.map(role => "{@searches_by_role.get(role) else 0} {role.name.replace("_", "-")}")
-  "{total} in {quest_total}, from {visit_total}\n{parts.join(", ")}\n"
-}
-
-// The report on one phrase.
+// How one phrase fared. It's none if too few visits count.
 pub fn look_up(
   phrase: Phrase,
   visit_count: Size,
   min_visits: Size,
   events_of: fn(VisitNumber) -> List<Event>,
-) -> Text {
+) -> Lookup? {
   survey = Survey(visit_count, events_of)
-  found = lookup.of(phrase, visit_count, min_visits, visit => survey.steps_in(events_of(visit)))
-  "# What readers did with this phrase\n{lay_out_lookup(found)}"
-}
-
-fn lay_out_lookup(found: Lookup?) -> Text {
-  shown = found else return nothing_yet
-  if shown.rows.is_empty() { return shown.totals() }
-  shown.totals() + lay_out(lookup.columns, shown.cells())
-}
-
-fn lay_out(columns: List<Text>, take rows: List<List<Text>>) -> Text {
-  if rows.is_empty() { return nothing_yet }
-  rows.insert(0, columns)
-  unicode.format_table(rows.map(row => row.map(cell => printable(cell))), [:right])
-}
-
-// Titles and paths are kept as the site sent them, and the writer reads them in a terminal.
-fn printable(text: Str) -> Text {
-  unicode.split_where(text, c => c.is_space() or c.is_unsafe_to_print()).join(" ")
+  lookup.of(phrase, visit_count, min_visits, visit => survey.steps_in(events_of(visit)))
 }

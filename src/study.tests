@@ -1,4 +1,5 @@
 // The rules in NOTES.md, tried on generated visits from the events through to the printed reports.
+import ./reports { Report }
 import ./scripts { all_reports, five, looked_up, reported, starts, types }
 import ./traffic { Habits }
 
@@ -72,7 +73,9 @@ test "nor, in busier traffic and at any minimum, one that's rare or half-typed" 
 test "every report shows a finding from just the minimum of visits on" (minimum: Minimum) {
   script = "remove usre, remove user, >Roles, <, delete user, >Users, dark mode, pricing, >Pricing"
   too_few = Study(minimum - 1, minimum, _ => scripts.visit(script))
-  expect Report.all[1..].all(report => too_few.render(report).ends_with("\nNothing yet.\n"))
+  expect Report.all[1..].all(
+    report => reports.render(too_few, report).ends_with("\nNothing yet.\n")
+  )
 
   enough = Study(minimum, minimum, _ => scripts.visit(script))
   n = minimum
@@ -103,7 +106,7 @@ test "every synonym is within one subject, and isn't a spelling fix" (visits: Vi
 test "the summary counts each search once" (visits: Visits) {
   sent =
     visits.sum(moves => scripts.visit(script(moves)).count(event => event.action is :search(_)))
-  summary = scripts.study_of(visits.map(moves => script(moves))).render(:summary)
+  summary = reports.render(scripts.study_of(visits.map(moves => script(moves))), :summary)
   expect summary.starts_with("# Searches\n{sent.with_noun("search", "searches")} in ")
 }
 
@@ -174,7 +177,8 @@ fn findings_of(script: Str, suggested: [Text] = []) -> List<Text> {
 
 fn lookup_rows_of(script: Str) -> List<Text> {
   Act.all.filter(act => act.is_search).flat_map(act => {
-    lines = look_up(Phrase(act.step), 1, 1, _ => scripts.visit(script)).lines().map(it => Text(it))
+    found = look_up(Phrase(act.step), 1, 1, _ => scripts.visit(script))
+    lines = reports.render_lookup(found).lines().map(it => Text(it))
     lines.filter(line => line.starts_with(" ")).map(row => "lookup {act.step}: {row}")
   })
 }

@@ -1,3 +1,4 @@
+import ./reports
 import ./scripts { five, reported, rows, times }
 
 const removal = "remove user, delete user, >Users"
@@ -271,7 +272,7 @@ fn changing(dropped: Str, added: Str) -> List<Text> {
 fn expect_change_of_subject(first: Str, second: Str) {
   for visits in [changing(first, second), changing(second, first)] {
     study = scripts.study_of(visits)
-    expect study.render(:summary).contains("8 searches in 8 quests")
+    expect reports.render(study, :summary).contains("8 searches in 8 quests")
     expect scripts.rows_of(study, :synonyms) == []
   }
 }

@@ -8,8 +8,9 @@ import server/saved_state
 import ./events { VisitId }
 import ./intake { Dropped }
 import ./phrases { Phrase }
+import ./reports { Report }
 import ./state { State, database, max_events }
-import ./study { Report, Study }
+import ./study { Study }
 import ./verdicts { Refusal, Request }
 
 const max_line_size = 1_024
@@ -39,9 +40,9 @@ fn respond(command: Str, settings: Settings) -> Text {
   request = verdicts.parse(command) catch refusal { return refuse(refusal) }
   if request is some(change) { return judge(change) }
 
-  reports = Report.all.map(report => report.name).join(", ")
+  names = Report.all.map(report => report.name).join(", ")
   others = "all, lookup, status, accept, reject, ignore, forget, verdicts and export"
-  "error: the commands are {reports}, {others}\n"
+  "error: the commands are {names}, {others}\n"
 }
 
 fn judge(request: Request) -> Text {
@@ -66,7 +67,7 @@ fn judge(request: Request) -> Text {
 
 fn refuse(refusal: Refusal) -> Text { "error: {refusal.message}\n" }
 
-fn render(reports: [Report], settings: Settings) -> Text {
+fn render(wanted: [Report], settings: Settings) -> Text {
   report_on_visits(settings, (kept, visits) => {
     findings = Study(
       visits.size,
@@ -74,7 +75,7 @@ fn render(reports: [Report], settings: Settings) -> Text {
       number => kept.events_of(visits[number]),
       kept.verdicts(),
     )
-    reports.map(report => findings.render(report)).join("\n")
+    wanted.map(report => reports.render(findings, report)).join("\n")
   })
 }
 
@@ -85,12 +86,13 @@ fn look_up(phrase: Phrase, settings: Settings) -> Text {
 
   if phrase.text.is_empty() { return "error: lookup needs a word\n" }
   report_on_visits(settings, (kept, visits) => {
-    study.look_up(
+    found = study.look_up(
       phrase,
       visits.size,
       settings.min_visits,
       number => kept.events_of(visits[number]),
     )
+    reports.render_lookup(found)
   })
 }
 
