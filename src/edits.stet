@@ -17,7 +17,7 @@ pub fn is_mid_edit(visit: [Search], at: Size) -> Bool {
 
 // The words of a search that another one goes on with, as "delete user" does with the "del" of "del
 // user".
-pub fn words_being_edited(search: Search, visit: [Search]) -> Set<Text> {
+pub fn words_being_edited(search: Search, visit: [Search]) -> List<Text> {
   var cut = Set<Text>()
   for phrase in search.forms() {
     for other in visit {
@@ -28,7 +28,7 @@ pub fn words_being_edited(search: Search, visit: [Search]) -> Set<Text> {
     }
   }
 
-  cut
+  cut.keys()
 }
 
 fn abridges(phrase: Phrase, other: Search) -> Bool {

@@ -20,8 +20,11 @@ pub fn is_evident(visit: [Search], at: Size, fragments: Set<Text>) -> Bool {
   // One that was answered may well have been meant, as "add user" is after "add new user". So a
   // longer text has to cut one of its words short.
   if search.answer() is some(page) {
-    return keystrokes.trails_off(phrase)
-      or title_lacks_any(page, words_cut_short(search, visit, fragments))
+    is_last_word_cut = fragments.has(phrase.text)
+      or visit.any(other => keystrokes.stops_inside_word(phrase, other.phrase))
+    return (is_last_word_cut and title_lacks_any(page, [phrase.last_word()]))
+      or keystrokes.trails_off(phrase)
+      or title_lacks_any(page, edits.words_being_edited(search, visit))
   }
 
   fragments.has(phrase.text)
@@ -37,21 +40,10 @@ pub fn is_shown_by_edit(visit: [Search], at: Size) -> Bool {
 }
 
 // A word that the answer's title has is whole, as "delete" is beside "deletee user".
-fn title_lacks_any(answer: Page, cut_words: Set<Text>) -> Bool {
+fn title_lacks_any(answer: Page, cut_words: [Text]) -> Bool {
   if cut_words.is_empty() { return false }
   title = Phrase(answer.title)
   cut_words.any(word => not title.has_form_of(word))
-}
-
-fn words_cut_short(search: Search, visit: [Search], fragments: Set<Text>) -> Set<Text> {
-  phrase = search.phrase
-  var cut = edits.words_being_edited(search, visit)
-  if fragments.has(phrase.text)
-      or visit.any(other => keystrokes.stops_inside_word(phrase, other.phrase)) {
-    cut.add(phrase.last_word())
-  }
-
-  cut
 }
 
 // As "pasw" is of "password". `next` is the very next search, which the reader may never have
@@ -74,6 +66,8 @@ fn is_only_start(phrase: Phrase, whole: Phrase) -> Bool {
 // ## The terms of the claims
 
 pub spec fn is_unfinished(visit: [Search], at: Size, fragments: Set<Text>) -> Bool {
+  opaque
+
   require at < visit.size
 
   phrase = visit[at].phrase

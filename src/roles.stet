@@ -64,7 +64,7 @@ pub fn assign(visit: [Search], fragments: Set<Text>) -> List<Step> {
   claim every at, step in result {
     later = step_after(result, at)?.draft
     if step.role is :half_typed
-        or (step.role is :misspelled and is_plain_typo_of(step.search, later)) {
+        or (step.role is :misspelled and is_plain_typo_of(step.search.phrase, later)) {
       step.draft == later
     } else {
       step.draft == step.search.phrase
@@ -80,7 +80,7 @@ pub fn assign(visit: [Search], fragments: Set<Text>) -> List<Step> {
     role = role_of(search, visit, is_half_typed, next)
     aim = if role is :half_typed | :misspelled { next?.aim } else { phrase }
     is_passing =
-      role is :half_typed or (role is :misspelled and is_plain_typo_of(search, next?.draft))
+      role is :half_typed or (role is :misspelled and is_plain_typo_of(phrase, next?.draft))
     draft = if is_passing { next?.draft } else { phrase }
     steps[at].role = role
     steps[at].aim = aim
@@ -102,20 +102,29 @@ fn role_of(search: Search, visit: [Search], is_half_typed: Bool, next: read Step
   if search.is_cut_off { return :unknown }
   if visit.any(other => other.phrase == phrase and other.answer() is not none) { return :repeated }
   if visit.any(other => other.phrase == phrase and other.is_cut_off) { return :unknown }
+  role_before(phrase, next else return :failed)
+}
 
-  following = next else return :failed
-  if following.draft != phrase and is_plain_typo_of(search, following.draft) { return :misspelled }
-  if half_typed.is_mistyped_start(phrase, following.search.phrase, following.draft, following.aim) {
+// The role of a phrase that fails unless the next step shows it to be a slip.
+fn role_before(phrase: Phrase, next: Step) -> Role {
+  claim if is_slip_before(phrase, next) {
+    result is :half_typed | :misspelled
+  } else {
+    result is :failed
+  }
+
+  if next.draft != phrase and is_plain_typo_of(phrase, next.draft) { return :misspelled }
+  if half_typed.is_mistyped_start(phrase, next.search.phrase, next.draft, next.aim) {
     return :half_typed
   }
 
   // A search that may be half-typed is never taken for a small slip, so this comes last.
-  is_fixed = following.aim is some(aim) and aim != phrase and typos.is_any_typo(phrase, aim)
+  is_fixed = next.aim is some(aim) and aim != phrase and typos.is_any_typo(phrase, aim)
   if is_fixed { :misspelled } else { :failed }
 }
 
-fn is_plain_typo_of(search: Search, draft: Phrase?) -> Bool {
-  draft is some(meant) and typos.is_plain_typo(search.phrase.text, meant.text)
+fn is_plain_typo_of(phrase: Phrase, draft: Phrase?) -> Bool {
+  draft is some(meant) and typos.is_plain_typo(phrase.text, meant.text)
 }
 
 // ## The terms of the claims
@@ -137,8 +146,12 @@ spec fn step_after(steps: [Step], at: Size) -> Step? {
 spec fn is_slip(steps: [Step], at: Size) -> Bool {
   require at < steps.size
 
-  phrase = steps[at].search.phrase
-  next = step_after(steps, at) else return false
+  step_after(steps, at) is some(next) and is_slip_before(steps[at].search.phrase, next)
+}
+
+spec fn is_slip_before(phrase: Phrase, next: Step) -> Bool {
+  opaque
+
   if next.aim is some(aim) and aim != phrase {
     if typos.is_spelling_fix(phrase, aim) or keystrokes.resembles_start(phrase, aim) { return true }
   }
@@ -149,7 +162,6 @@ spec fn is_slip(steps: [Step], at: Size) -> Bool {
     }
   }
 
-  next.role is :half_typed | :misspelled
-    and keystrokes.resembles_start(phrase, next.search.phrase)
+  keystrokes.resembles_start(phrase, next.search.phrase)
     and not typos.is_plain_typo(phrase.text, next.search.phrase.text)
 }
