@@ -1,10 +1,10 @@
-import ./scripts { five, looked_up, reported, times }
+import ./scripts {
+  five, looked_up, lookup_totals, nothing_yet, reported_at_five, rows_at_three, times,
+}
 import ./searches
 
-const nothing: List<Text> = ["Nothing yet."]
-
 test "a title doesn't turn a rewording into a change of subject" {
-  expect reported(five("remove app, delete app, >Deleting applications")) == [
+  expect reported_at_five(five("remove app, delete app, >Deleting applications")) == [
     "10 searches in 5 quests, from 5 visits",
     "5 answered, 0 half-typed, 0 unknown, 0 repeated, 0 misspelled, 5 failed",
     "synonyms: 5 | remove | delete | remove app | /deleting-applications",
@@ -15,13 +15,13 @@ test "a title doesn't turn a rewording into a change of subject" {
 test "nor make a synonym of a word that was only moved" {
   visits = five("app permissions, permissions for app, >Approving access")
     + ["app limits, limits for app, >Approving access"]
-  expect scripts.rows(:synonyms, visits) == []
+  expect rows_at_three(:synonyms, visits) == []
 }
 
 test "nor hide the readers who gave up on a phrase" {
   visits = times(10, "audit log, >Login history") + five("audit log")
-  expect looked_up("audit log", visits)[0] == "15 visits: 10 answered, 5 failed"
-  expect looked_up("audit login", visits) == nothing
+  expect lookup_totals("audit log", visits) == "15 visits: 10 answered, 5 failed"
+  expect looked_up("audit login", visits) == nothing_yet
 }
 
 fn adding_members(unfinished: Size) -> List<Text> {
@@ -29,13 +29,13 @@ fn adding_members(unfinished: Size) -> List<Text> {
 }
 
 test "a word is completed as other readers typed it" {
-  expect looked_up("add member", adding_members(8))[0] == "10 visits: 10 answered, 0 failed"
-  expect looked_up(each("add mem", "add members"), adding_members(8)) == nothing
+  expect lookup_totals("add member", adding_members(8)) == "10 visits: 10 answered, 0 failed"
+  expect looked_up(each("add mem", "add members"), adding_members(8)) == nothing_yet
 }
 
 test "unless fewer than a quarter as many did" {
-  expect looked_up("add mem", adding_members(9))[0] == "9 visits: 9 answered, 0 failed"
-  expect looked_up(each("add member", "add members"), adding_members(9)) == nothing
+  expect lookup_totals("add mem", adding_members(9)) == "9 visits: 9 answered, 0 failed"
+  expect looked_up(each("add member", "add members"), adding_members(9)) == nothing_yet
 }
 
 // ## Which word
@@ -104,7 +104,7 @@ test "a visit counts once, and only for a phrase that it stopped at" {
 }
 
 test "readers who were completed show that the word goes on, so it doesn't fail" {
-  expect looked_up("add memb", adding_members(8) + times(9, "add memb")) == nothing
+  expect looked_up("add memb", adding_members(8) + times(9, "add memb")) == nothing_yet
 }
 
 // ## Generated readers
@@ -179,14 +179,14 @@ fn visits_of(crowds: Crowds) -> List<Text> {
 test "an answer counts for the phrase that a plain model gives" (crowds: Crowds) {
   for word in Word.all {
     answered = crowds.filter(it => counted_as(it, crowds) == word).sum(crowd => crowd.readers)
-    totals = looked_up("team {word.text}", visits_of(crowds), min_visits: 1)[0]
-    expect totals.contains(": {answered} answered") or (answered == 0 and [totals] == nothing)
+    totals = lookup_totals("team {word.text}", visits_of(crowds), min_visits: 1)
+    expect totals.contains(": {answered} answered") or (answered == 0 and [totals] == nothing_yet)
   }
 }
 
 test "no report or lookup has a word that nobody typed" (crowds: Crowds) {
   visits = visits_of(crowds)
-  lines = reported(visits) + looked_up("show team", visits)
+  lines = reported_at_five(visits) + looked_up("show team", visits)
   shown = Set.of(lines.flat_map(line => line.words().map(word => Text(word))))
   for word in Word.all {
     if shown.has(word.text) { expect crowds.any(crowd => crowd.word == word) }

@@ -1,20 +1,18 @@
 import ./fragments
 import ./quests
 import ./roles
-import ./scripts { five, reported, times, types }
+import ./scripts {
+  cells_at_three, five, reported_at_five, rows_at_five, rows_at_three, times, types,
+}
 import ./searches
 import ./traffic { Habits }
-
-fn judged(visits: [Text]) -> List<Text> {
-  reported(visits).filter_map(row => row.strip_prefix("doubtful: ").map(rest => Text(rest)))
-}
 
 const to_invoice = "bill, invoice, >Invoices"
 const to_statement = "bill, statement, >Invoices"
 const bill_row = "5 | bill | invoice | /invoices"
 
 test "a phrase leads to its own quest's answer, or else to the next one's" {
-  expect reported(traffic.trial_month()) == [
+  expect reported_at_five(traffic.trial_month()) == [
     "42 searches in 32 quests, from 21 visits",
     "21 answered, 0 half-typed, 0 unknown, 0 repeated, 0 misspelled, 21 failed",
     "synonyms: 5 | remove | deactivate | remove user | /members",
@@ -35,33 +33,38 @@ test "but to no later one, and not past a gap or a long silence" {
     "bill, bill due, ?, invoice",
     "bill, i, in, ..., invoice",
   )
-  expect judged(five("{script}, >Invoices")) == []
-  expect judged(five("bill, tax, invoice, >Invoices")) == ["5 | tax | invoice | /invoices"]
-  expect judged(five("api key, api token, >Tokens, tax, >Tax"))
+  expect rows_at_five(:doubtful, five("{script}, >Invoices")) == []
+  expect rows_at_five(:doubtful, five("bill, tax, invoice, >Invoices"))
+    == ["5 | tax | invoice | /invoices"]
+  expect rows_at_five(:doubtful, five("api key, api token, >Tokens, tax, >Tax"))
     == ["5 | api key | api token | /tokens"]
 }
 
 test "keystrokes and typos on the way make no difference" {
-  expect judged(five("{types("bill")}, {types("invoce")}, invoice, >Invoices")) == [bill_row]
+  expect rows_at_five(:doubtful, five("{types("bill")}, {types("invoce")}, invoice, >Invoices"))
+    == [bill_row]
 }
 
 test "a third of the phrase's users must go that way" {
   other = each("bill", "bill, >Payments")
-  expect judged(five(to_invoice) + times(10, other)) == [bill_row]
-  expect judged(five(to_invoice) + times(11, other)) == []
+  expect rows_at_five(:doubtful, five(to_invoice) + times(10, other)) == [bill_row]
+  expect rows_at_five(:doubtful, five(to_invoice) + times(11, other)) == []
 }
 
 test "what works is the commonest finished phrase, and needs the minimum too" {
-  expect judged(times(3, to_invoice) + times(2, to_statement)) == []
-  expect judged(five(to_statement) + five(to_invoice)) == ["10 | bill | invoice | /invoices"]
-  expect judged(five(to_invoice) + times(6, to_statement)) == ["11 | bill | statement | /invoices"]
+  expect rows_at_five(:doubtful, times(3, to_invoice) + times(2, to_statement)) == []
+  expect rows_at_five(:doubtful, five(to_statement) + five(to_invoice))
+    == ["10 | bill | invoice | /invoices"]
+  expect rows_at_five(:doubtful, five(to_invoice) + times(6, to_statement))
+    == ["11 | bill | statement | /invoices"]
 
   unfinished = "bill, stat, >Invoices, statement"
-  expect judged(five(to_invoice) + times(6, unfinished)) == ["11 | bill | invoice | /invoices"]
+  expect rows_at_five(:doubtful, five(to_invoice) + times(6, unfinished))
+    == ["11 | bill | invoice | /invoices"]
 }
 
 test "a visit counts once, however often it goes that way" {
-  expect judged(times(4, "{to_invoice}, {to_invoice}")) == []
+  expect rows_at_five(:doubtful, times(4, "{to_invoice}, {to_invoice}")) == []
 }
 
 test "spelling fixes, opposites and verbs at odds are left out" {
@@ -70,25 +73,27 @@ test "spelling fixes, opposites and verbs at odds are left out" {
     "locked account, unlock profile",
     "import contacts, export people",
   )
-  expect judged(five("{script}, >Help")) == []
-  expect judged(five("pasword reset, password help, password reset, >Help"))
+  expect rows_at_five(:doubtful, five("{script}, >Help")) == []
+  expect rows_at_five(:doubtful, five("pasword reset, password help, password reset, >Help"))
     == ["5 | password help | password reset | /help"]
 }
 
 test "the next best phrase doesn't stand in for one that's left out" {
-  expect judged(times(6, "lock, unlock, >Help") + five("lock, freeze, >Help")) == []
+  expect rows_at_five(:doubtful, times(6, "lock, unlock, >Help") + five("lock, freeze, >Help"))
+    == []
 }
 
 test "a phrase with a suggested synonym is left out, wherever else it leads" {
   elsewhere = five("remove user, offboarding, >Leaving")
-  expect judged(elsewhere) == ["5 | remove user | offboarding | /leaving"]
-  expect judged(elsewhere + five("remove user, delete user, >Users")) == []
+  expect rows_at_five(:doubtful, elsewhere) == ["5 | remove user | offboarding | /leaving"]
+  expect rows_at_five(:doubtful, elsewhere + five("remove user, delete user, >Users")) == []
 }
 
 test "a pair becomes a synonym once another phrase bears it out, even across a gap" {
   script = "add teammate, add member, >Members"
-  expect judged(five(script)) == ["5 | add teammate | add member | /members"]
-  expect judged(five("teammate roles, member roles, >Roles, tax, ?, {script}")) == []
+  expect rows_at_five(:doubtful, five(script)) == ["5 | add teammate | add member | /members"]
+  expect rows_at_five(:doubtful, five("teammate roles, member roles, >Roles, tax, ?, {script}"))
+    == []
 }
 
 test "rows go by most visits, and then alphabetically" {
@@ -96,7 +101,7 @@ test "rows go by most visits, and then alphabetically" {
     + five("bill, statement, >B")
     + five("bill, invoice, >C")
     + times(10, "sso, okta, >D")
-  expect judged(visits) == [
+  expect rows_at_five(:doubtful, visits) == [
     "10 | sso | okta | /d",
     "5 | bill | invoice | /c",
     "5 | bill | statement | /b",
@@ -125,7 +130,7 @@ fn model(visits: [Text]) -> List<Text> {
   for visit in searched { lexicon.add(visit) }
   steps = searched.map(visit => roles.assign(visit, lexicon.fragments()))
   went = steps.map(visit => ways(quests.divide(visit, Rulings([]))))
-  suggested = scripts.rows(:synonyms, visits).map(row => Text(row.split_text(" | ").list()[3]))
+  suggested = cells_at_three(:synonyms, visits).map(cells => cells[3])
 
   var rows = List<(Int, Text)>()
   for (failed, path, finder) in Set.of(went.flat_map(visit => visit)) {
@@ -149,5 +154,5 @@ fn model(visits: [Text]) -> List<Text> {
 
 test "the report matches a plain model" (habits: Habits) {
   visits = traffic.visits(habits)
-  expect scripts.rows(:doubtful, visits) == model(visits)
+  expect rows_at_three(:doubtful, visits) == model(visits)
 }

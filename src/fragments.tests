@@ -1,4 +1,3 @@
-import ./reports
 import ./scripts { times }
 
 fn fragments_of(visits: [Text]) -> List<Text> {
@@ -41,7 +40,7 @@ test "it still shows that one goes on" {
 }
 
 test "an abandoned fragment isn't counted as failed" {
-  summary =
-    reports.render(scripts.study_of(times(3, "in, invo") + times(1, "tax, >Invoices")), :summary)
-  expect summary.contains("6 half-typed") and summary.contains(" 0 failed")
+  visits = times(3, "in, invo") + times(1, "tax, >Invoices")
+  counts = scripts.summary_of(scripts.study_at(3, visits)).roles
+  expect counts.contains("6 half-typed") and counts.contains(" 0 failed")
 }

@@ -1,21 +1,21 @@
-import ./scripts { five, looked_up, times, types }
+import ./scripts {
+  Minimum, five, looked_up, lookup_columns, lookup_rows, lookup_totals, nothing_yet, times, types,
+}
 import ./traffic { Habits }
-
-const nothing: List<Text> = ["Nothing yet."]
 
 // ## The totals
 
 test "a visit counts once, however often it repeats the phrase" {
   visits = five("bill, pricing, bill, ..., bill") + times(2, "bill, vat, bill, >Help, bill, >Tax")
-  expect looked_up("bill", visits)[0] == "7 visits: 2 answered, 5 failed"
+  expect lookup_totals("bill", visits) == "7 visits: 2 answered, 5 failed"
 }
 
 test "a phrase is shown from just the minimum of visits on, whether answered or failed" {
   visits = times(2, "bill, bill, bill") + times(2, "bill, >Help") + five("bill, ?, pricing")
-  expect looked_up("bill", visits) == nothing
+  expect looked_up("bill", visits) == nothing_yet
   expect looked_up("bill", visits + ["bill"]) == ["5 visits: 2 answered, 3 failed"]
   expect looked_up("bill", ["bill"], min_visits: 1) == ["1 visit: 0 answered, 1 failed"]
-  expect looked_up("bill", [], min_visits: 1) == nothing
+  expect looked_up("bill", [], min_visits: 1) == nothing_yet
 }
 
 test "a search that's half-typed, misspelled or followed by a gap doesn't count" {
@@ -27,37 +27,32 @@ test "a search that's half-typed, misspelled or followed by a gap doesn't count"
     ("invoice", "invoice, >Help, ?, pricing"),
     ("invoice", "invoice, pricing, invoice, ?, vat"),
   )
-  expect looked_up(phrase, five(script)) == nothing
+  expect looked_up(phrase, five(script)) == nothing_yet
 }
 
 test "nor does one that only other visits show to be half-typed" {
   expect looked_up("invo", five("invo")) == ["5 visits: 0 answered, 5 failed"]
-  expect looked_up("invo", five("invo") + five("invoice")) == nothing
+  expect looked_up("invo", five("invo") + five("invoice")) == nothing_yet
 }
 
 test "a half-typed search that was answered counts, in the form that a title completed" {
   visits =
     times(4, "add mem, >Members") + ["add members, >Members"] + times(6, "add mem, >Help, add memo")
-  expect looked_up("add members", visits)[0] == "5 visits: 5 answered, 0 failed"
-  expect looked_up("add mem", visits)[0] == "6 visits: 6 answered, 0 failed"
+  expect lookup_totals("add members", visits) == "5 visits: 5 answered, 0 failed"
+  expect lookup_totals("add mem", visits) == "6 visits: 6 answered, 0 failed"
 }
 
 // ## The rows
 
-const column_names = "visits  what they did"
 const click = ">Your invoices at /invoices"
-
-fn rows_for(typed: Str, visits: [Text]) -> List<Text> {
-  looked_up(typed, visits)[1..].filter(line => line != column_names)
-}
 
 test "typing, typos and repeats don't hide what was searched next" {
   visits = five("{types("receipt")}, {types("invoice")}, {click}")
     + five("receipt, invoce, invoice, {click}")
     + five("receipt, receipt, invoice, {click}")
   expect looked_up("receipt", visits)
-    == ["15 visits: 0 answered, 15 failed", column_names, "15  searched invoice"]
-  expect looked_up("invoce", visits) == nothing
+    == ["15 visits: 0 answered, 15 failed", lookup_columns, "15  searched invoice"]
+  expect looked_up("invoce", visits) == nothing_yet
 }
 
 test "each failure gives a row, unless a gap or a long silence follows it" {
@@ -66,7 +61,7 @@ test "each failure gives a row, unless a gap or a long silence follows it" {
     + five("bill, >Key concepts at /concepts, <, statement, bill, invoice, {click}")
   expect looked_up("bill", visits) == [
     "10 visits: 0 answered, 10 failed",
-    column_names,
+    lookup_columns,
     "5  searched invoice",
     "5  searched statement",
   ]
@@ -84,36 +79,36 @@ test "a search that a gap may have left unfinished is neither quoted nor skipped
 }
 
 test "a silence after the next search takes nothing away" {
-  expect rows_for("bill", five("bill, invoice, ..., pricing")) == ["5  searched invoice"]
+  expect lookup_rows("bill", five("bill, invoice, ..., pricing")) == ["5  searched invoice"]
 }
 
 test "nor does a gap in a later search, though it may hide that the next was a typo" {
-  expect rows_for("bill", five("bill, invoce, i, ?, invoice")) == ["5  searched invoce"]
+  expect lookup_rows("bill", five("bill, invoce, i, ?, invoice")) == ["5  searched invoce"]
 }
 
 test "the next search is quoted as a title completed it, and skipped if it stays half-typed" {
-  expect rows_for("bill", five("bill, invo, {click}") + five("invoices"))
+  expect lookup_rows("bill", five("bill, invo, {click}") + five("invoices"))
     == ["5  searched invoices"]
-  expect rows_for("bill", five("bill, invo, {click}")) == []
-  expect rows_for("bill", five("bill, del user, >Users, delete user"))
+  expect lookup_rows("bill", five("bill, invo, {click}")) == []
+  expect lookup_rows("bill", five("bill, del user, >Users, delete user"))
     == ["5  searched delete user"]
-  expect rows_for("bill", five("bill, how do i, >Help")) == []
+  expect lookup_rows("bill", five("bill, how do i, >Help")) == []
 }
 
 test "it may be one that's answered later in the visit" {
-  expect rows_for("bill", five("bill, invoice, pricing, invoice, {click}"))
+  expect lookup_rows("bill", five("bill, invoice, pricing, invoice, {click}"))
     == ["5  searched invoice"]
 }
 
 test "an answered search gives the last page that was stayed on, and its repeats give nothing" {
   visits = five("bill, pricing, bill, >Help, >Tax, >Fees, <, bill, >Plans, bill, vat")
-  expect rows_for("bill", visits) == ["5  stayed on /plans", "5  stayed on /tax"]
+  expect lookup_rows("bill", visits) == ["5  stayed on /plans", "5  stayed on /tax"]
 }
 
 test "a row needs the minimum of visits, however often each repeats it" {
   rare = times(4, "bill, secret, bill, secret") + times(4, "bill, >Secret, bill, >Secret")
   expect looked_up("bill", rare + five("secret")) == ["8 visits: 4 answered, 4 failed"]
-  expect rows_for("bill", rare + ["bill, secret", "bill, >Secret"])
+  expect lookup_rows("bill", rare + ["bill, secret", "bill, >Secret"])
     == ["5  searched secret", "5  stayed on /secret"]
 }
 
@@ -121,18 +116,18 @@ test "the ten commonest rows are shown, and ties go alphabetically" {
   tied = "apple banana cherry damson elder fig grape honeydew jujube lemon".words().list()
   visits = tied.reversed().flat_map(word => five("fruit, {word}")) + times(6, "fruit, kiwi")
   expect looked_up("fruit", visits)
-    == ["56 visits: 0 answered, 56 failed", column_names, "6  searched kiwi"]
+    == ["56 visits: 0 answered, 56 failed", lookup_columns, "6  searched kiwi"]
       + tied[..9].map(word => "5  searched {word}")
 }
 
 test "tied rows go in the order of Unicode" {
   visits = ["éclair", "zebra", "apple"].flat_map(word => five("fruit, {word}"))
-  expect rows_for("fruit", visits)
+  expect lookup_rows("fruit", visits)
     == ["5  searched apple", "5  searched zebra", "5  searched éclair"]
 }
 
 test "a page's name can't add a line to a lookup, or steer a terminal" {
-  expect rows_for("bill", five("bill, >a\nb\u{1b}c")) == ["5  stayed on /a b c"]
+  expect lookup_rows("bill", five("bill, >a\nb\u{1b}c")) == ["5  stayed on /a b c"]
 }
 
 // ## Generated visits
@@ -152,9 +147,8 @@ table Move | steps: Str                | phrase: Str? | path: Str? {
 
 data Crowd { readers: Int, moves: List<Move> } where 1 <= readers <= 3 and 1 <= moves.size <= 8
 type Crowds = List<Crowd> where it.size <= 8
-type Minimum = Int where 1 <= it <= 6
 
-// The rows that one visit counts in, by the ticket's words.
+// The rows that one visit counts in, by the rules in README.md and NOTES.md.
 fn model_rows(phrase: Str, moves: [Move]) -> Set<Text> {
   paths = moves.filter_map(move => if move.phrase == phrase { move.path } else { none })
   if not paths.is_empty() { return Set.of(paths.map(path => "stayed on {path}")) }
@@ -187,8 +181,8 @@ test "a lookup agrees with a plain model" (crowds: Crowds, minimum: Minimum) {
       .sorted_by(row => (-row.value, row.key[..]))
       .map(row => "{row.value}  {row.key}")
     totals = "{users.size.with_noun("visit")}: {answered} answered, {users.size - answered} failed"
-    var expected: List<Text> = if users.size < minimum { nothing } else { [totals] }
-    if not rows.is_empty() { expected += [Text(column_names)] + rows }
+    var expected: List<Text> = if users.size < minimum { nothing_yet } else { [totals] }
+    if not rows.is_empty() { expected += [Text(lookup_columns)] + rows }
     expect looked_up(phrase, written, minimum) == expected
   }
 }
@@ -198,18 +192,19 @@ test "in busier traffic, no row is rare, half-typed or counted past the total" (
   minimum: Minimum,
 ) {
   visits = traffic.visits(habits)
-  partial = ["r", "re", "ref", "refu", "how do i", "exp invoices", "down invoices"]
-  expect looked_up("ref", visits, minimum) == nothing
+  expect looked_up("ref", visits, minimum) == nothing_yet
   for phrase in ["remove user", "api key", "dark mode", "dark theme", "export invoices"] {
     users = visits.filter(script => script.split_text(", ").has(phrase))
     lines = looked_up(phrase, visits, minimum)
-    if lines == nothing { continue }
+    if lines == nothing_yet { continue }
 
     total = lines[0].cut(' ').0.to_int() else panic("the totals begin with a count")
     expect minimum <= total <= users.size
-    for row in lines[1..].filter(line => line != column_names) {
+    for row in lookup_rows(phrase, visits, minimum) {
       expect row.cut(' ').0.to_int() is some(count) and minimum <= count <= total
-      if row.cut_text("  searched ").1 is some(next) { expect not partial.has(next) }
+      if row.cut_text("  searched ").1 is some(next) {
+        expect not traffic.half_typed_phrases.has(next)
+      }
     }
   }
 }

@@ -196,11 +196,11 @@ test "shuffled and repeated events give the reports of the same visits in order"
   scenarios.run(main, settings: addresses + ["--min-visits", "3"], () => {
     send_jumbled(lines, edit rng)
     scenarios.move_clock(31m)
-    expect ask("all") == scripts.all_reports(visits)
+    expect ask("all") == scripts.all_reports_at_three(visits)
 
     // A late repeat doesn't start its visit up again.
     send_jumbled(lines, edit rng)
-    expect ask("all") == scripts.all_reports(visits)
+    expect ask("all") == scripts.all_reports_at_three(visits)
   })
 }
 

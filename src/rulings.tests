@@ -1,4 +1,6 @@
-import ./scripts { five, reported, times, types }
+import ./scripts {
+  all_rows_at_five, five, reported_at_five, rows_at_five, summary_at_five, times, types,
+}
 import ./traffic { Habits }
 
 fn is_covered(pair: Str, first: Str, second: Str) -> Bool {
@@ -63,25 +65,26 @@ test "the index finds just what trying every verdict would" (
 test "any verdict hides the rows that it covers, and a hidden synonym makes no doubtful pair" {
   ruling = each(Ruling.all).name
   lines = ["{ruling} key = token", "{ruling} remove = deactivate"]
-  expect reported(traffic.trial_month(), lines)
+  expect reported_at_five(traffic.trial_month(), lines)
       .filter(row => row.starts_with("synonyms") or row.starts_with("doubtful"))
     == ["doubtful: 6 | bill | invoice | /invoices"]
 }
 
 test "ignoring a pair changes nothing else" {
   visits = traffic.trial_month()
-  expect reported(visits, ["ignore bill = invoice"])
-    == reported(visits).filter(row => not row.starts_with("doubtful: 6 | bill"))
+  expect reported_at_five(visits, ["ignore bill = invoice"])
+    == reported_at_five(visits).filter(row => not row.starts_with("doubtful: 6 | bill"))
 }
 
 test "a synonym is hidden by its own words, and not by the phrase that it's in" {
   visits = traffic.trial_month()
-  expect reported(visits, ["ignore remove user = deactivate user"]) == reported(visits)
+  expect reported_at_five(visits, ["ignore remove user = deactivate user"])
+    == reported_at_five(visits)
 }
 
 test "the next best phrase doesn't stand in for a hidden one" {
   visits = times(6, "bill, invoice, >Invoices") + five("bill, statement, >Invoices")
-  expect not reported(visits, ["ignore bill = invoice"]).any(row => row.starts_with("doubtful"))
+  expect rows_at_five(:doubtful, visits, ["ignore bill = invoice"]) == []
 }
 
 // ## Following the new quests
@@ -90,7 +93,7 @@ test "a rejected pair is no synonym or detour, but a question with no answer" {
   visits = five("slack integration, teams integration, >Microsoft Teams at /teams")
     + ["slack alerts, teams alerts, >Microsoft Teams at /teams"]
   roles = "6 answered, 0 half-typed, 0 unknown, 0 repeated, 0 misspelled, 6 failed"
-  expect reported(visits) == [
+  expect reported_at_five(visits) == [
     "12 searches in 6 quests, from 6 visits",
     roles,
     "synonyms: 5 | slack | teams | slack integration | /teams",
@@ -98,7 +101,7 @@ test "a rejected pair is no synonym or detour, but a question with no answer" {
   ]
 
   lines: List<Text> = ["reject slack = teams", "accept slack integration = teams integration"]
-  expect reported(visits, lines[..each(1, 2)]) == [
+  expect reported_at_five(visits, lines[..each(1, 2)]) == [
     "12 searches in 12 quests, from 6 visits",
     roles,
     "unanswered: 5 | slack | slack integration (5) | /teams (5)",
@@ -107,20 +110,20 @@ test "a rejected pair is no synonym or detour, but a question with no answer" {
 
 test "nor is it a synonym if the quest drifts from one to the other" {
   visits = five("slack app, chat app, teams app, >Teams") + ["slack alerts, teams alerts, >Teams"]
-  expect reported(visits).has("synonyms: 5 | slack | teams | slack app | /teams")
+  expect reported_at_five(visits).has("synonyms: 5 | slack | teams | slack app | /teams")
 
-  rows = reported(visits, ["reject slack app = teams app"])
-  expect rows[0] == "17 searches in 6 quests, from 6 visits"
-  expect not rows.any(row => row.starts_with("synonyms"))
+  lines: List<Text> = ["reject slack app = teams app"]
+  expect summary_at_five(visits, lines).totals == "17 searches in 6 quests, from 6 visits"
+  expect rows_at_five(:synonyms, visits, lines) == []
 }
 
 test "a typo leaves the spelling fixes if a reject takes its quest's answer away" {
   visits = five("slakc app, slack app, teams app, >Teams")
-  expect reported(visits).has("spellings: 5 | slakc app | slack app")
+  expect reported_at_five(visits).has("spellings: 5 | slakc app | slack app")
 
-  rows = reported(visits, ["reject slack = teams"])
-  expect rows[1].ends_with(" 5 misspelled, 5 failed")
-  expect not rows.any(row => row.starts_with("spellings"))
+  lines: List<Text> = ["reject slack = teams"]
+  expect summary_at_five(visits, lines).roles.ends_with(" 5 misspelled, 5 failed")
+  expect rows_at_five(:spellings, visits, lines) == []
 }
 
 test "an accepted pair shows what a title's readers wanted, and a typo stays a typo" {
@@ -128,7 +131,7 @@ test "an accepted pair shows what a title's readers wanted, and a typo stays a t
     + five("2fa, ..., two factor, >MFA")
     + five("invoce, invoice, >Invoices")
   roles = "15 answered, 55 half-typed, 0 unknown, 0 repeated, 5 misspelled, 10 failed"
-  expect reported(visits) == [
+  expect reported_at_five(visits) == [
     "85 searches in 25 quests, from 15 visits",
     roles,
     "doubtful: 5 | 2fa | two factor | /mfa",
@@ -136,7 +139,7 @@ test "an accepted pair shows what a title's readers wanted, and a typo stays a t
     "unanswered: 10 | 2fa | 2fa (10) | /mfa (10)",
     "spellings: 5 | invoce | invoice",
   ]
-  expect reported(visits, ["accept 2fa = two factor", "reject invoce = invoice"]) == [
+  expect reported_at_five(visits, ["accept 2fa = two factor", "reject invoce = invoice"]) == [
     "85 searches in 20 quests, from 15 visits",
     roles,
     "titles: 5 of 5 | Text messages | /sms | 2fa (5) | /mfa (5)",
@@ -158,8 +161,9 @@ test "no verdict changes a search's role, or shows a phrase that's rare or half-
     }
   }
 
-  rows = reported(visits, lines)
-  expect rows[1] == reported(visits)[1]
+  expect summary_at_five(visits, lines).roles == summary_at_five(visits).roles
+
+  rows = all_rows_at_five(visits, lines)
   for phrase in sides {
     users = visits.count(script => script.contains(phrase))
     if users < 5 { expect not rows.any(row => row.contains(phrase)) }

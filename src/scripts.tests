@@ -1,4 +1,4 @@
-// A short way for tests to write down a visit.
+// A short way for tests to write down a visit, and to read what the reports say of it.
 import ./events { Action, Event, Page, Typed }
 import ./phrases { Phrase }
 import ./reports { Report }
@@ -53,16 +53,6 @@ pub fn starts(text: Str) -> List<Text> {
   found
 }
 
-// Studies one visit for each script. Three visits are enough for a phrase to be shown.
-pub fn study_of(scripts: [Text]) -> Study {
-  Study(scripts.size, 3, number => visit(scripts[number]))
-}
-
-pub fn all_reports(scripts: [Text]) -> Text {
-  findings = study_of(scripts)
-  Report.all.map(report => reports.render(findings, report)).join("\n")
-}
-
 // The verdicts that these lines give.
 pub fn given(lines: [Text]) -> List<Verdict> {
   lines.map(line => {
@@ -71,28 +61,94 @@ pub fn given(lines: [Text]) -> List<Verdict> {
   })
 }
 
-// The summary, and then every report's rows, at the default minimum of five visits.
-pub fn reported(scripts: [Text], verdict_lines: [Text] = []) -> List<Text> {
-  findings = Study(scripts.size, 5, number => visit(scripts[number]), given(verdict_lines))
-  Report.all.flat_map(report => if report is :summary {
-    reports.render(findings, report).lines()[1..].map(line => Text(line))
-  } else {
-    rows_of(findings, report).map(row => "{report.name}: {row}")
-  })
+// ## Reports
+//
+// Each script is one visit. A name ends with the minimum of visits that it uses. Five is the
+// server's default, and three keeps generated tests small.
+
+pub type Minimum = Int where 1 <= it <= 6
+
+pub fn study_at(min_visits: Size, scripts: [Text], verdict_lines: [Text] = []) -> Study {
+  Study(scripts.size, min_visits, number => visit(scripts[number]), given(verdict_lines))
 }
 
-pub fn rows(report: Report, scripts: [Text]) -> List<Text> { rows_of(study_of(scripts), report) }
+// The reply to `all`.
+pub fn all_reports_at_three(scripts: [Text]) -> Text {
+  findings = study_at(3, scripts)
+  Report.all.map(report => reports.render(findings, report)).join("\n")
+}
 
-// A report's rows, with a bar between the cells that aren't empty.
-pub fn rows_of(findings: Study, report: Report) -> List<Text> {
+// The two lines under the summary's heading.
+pub data Summary { totals: Text, roles: Text }
+
+pub fn summary_of(findings: Study) -> Summary {
+  ["# Searches", totals, roles] =
+    reports.render(findings, :summary).lines() else panic("no summary")
+  Summary { totals, roles }
+}
+
+pub fn summary_at_five(scripts: [Text], verdict_lines: [Text] = []) -> Summary {
+  summary_of(study_at(5, scripts, verdict_lines))
+}
+
+// The reports that have rows.
+pub fn tables() -> List<Report> { Report.all.filter(report => report is not :summary) }
+
+// The cells that aren't empty, in each row under a report's heading and the names of its columns.
+pub fn cells_of(findings: Study, report: Report) -> List<List<Text>> {
   text = reports.render(findings, report)
-  text.lines()[2..].map(
-    line => line.split_text("  ").map(cell => cell.trim()).filter(cell => cell != "").join(" | ")
-  )
+  rows = text.lines()[2..]
+  rows.map(row => row.split_text("  ").map(cell => Text(cell.trim())).filter(cell => cell != ""))
 }
+
+pub fn cells_at_three(report: Report, scripts: [Text]) -> List<List<Text>> {
+  cells_of(study_at(3, scripts), report)
+}
+
+// The same with a bar between the cells, which is easier to write in a test.
+pub fn rows_of(findings: Study, report: Report) -> List<Text> {
+  cells_of(findings, report).map(cells => cells.join(" | "))
+}
+
+pub fn rows_at_three(report: Report, scripts: [Text]) -> List<Text> {
+  rows_of(study_at(3, scripts), report)
+}
+
+pub fn rows_at_five(report: Report, scripts: [Text], verdict_lines: [Text] = []) -> List<Text> {
+  rows_of(study_at(5, scripts, verdict_lines), report)
+}
+
+// Every report's rows, each after its report's name.
+fn all_rows_of(findings: Study) -> List<Text> {
+  tables().flat_map(report => rows_of(findings, report).map(row => "{report.name}: {row}"))
+}
+
+pub fn all_rows_at_five(scripts: [Text], verdict_lines: [Text] = []) -> List<Text> {
+  all_rows_of(study_at(5, scripts, verdict_lines))
+}
+
+// The summary's lines, and then all the rows.
+pub fn reported_at_five(scripts: [Text], verdict_lines: [Text] = []) -> List<Text> {
+  findings = study_at(5, scripts, verdict_lines)
+  Summary { totals, roles } = summary_of(findings)
+  [totals, roles] + all_rows_of(findings)
+}
+
+// ## Lookups
+
+pub const nothing_yet: List<Text> = ["Nothing yet."]
+pub const lookup_columns = "visits  what they did"
 
 // A lookup's lines after its heading.
 pub fn looked_up(typed: Str, visits: [Text], min_visits: Size = 5) -> List<Text> {
   found = study.look_up(Phrase(typed), visits.size, min_visits, number => visit(visits[number]))
   reports.render_lookup(found).lines()[1..].map(line => Text(line.trim()))
+}
+
+pub fn lookup_totals(typed: Str, visits: [Text], min_visits: Size = 5) -> Text {
+  looked_up(typed, visits, min_visits)[0]
+}
+
+pub fn lookup_rows(typed: Str, visits: [Text], min_visits: Size = 5) -> List<Text> {
+  looked_up(typed, visits, min_visits)[1..].filter(line => line != lookup_columns)
 }

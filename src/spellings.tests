@@ -1,13 +1,15 @@
 import ./keystrokes
-import ./scripts { rows, times }
+import ./scripts { rows_at_three, times }
 
 test "a typo that enough readers fixed is listed" {
   script = "pasword, password, >Passwords"
-  expect rows(:spellings, times(2, script)) == []
-  expect rows(:spellings, times(3, script)) == ["3 | pasword | password"]
+  expect rows_at_three(:spellings, times(2, script)) == []
+  expect rows_at_three(:spellings, times(3, script)) == ["3 | pasword | password"]
 }
 
-test "a fix that led nowhere isn't" { expect rows(:spellings, times(3, "colour, color")) == [] }
+test "a fix that led nowhere isn't" {
+  expect rows_at_three(:spellings, times(3, "colour, color")) == []
+}
 
 // ## Generated spelling fixes
 
@@ -59,8 +61,9 @@ fn Slip.made_in(self, letters: [Char]) -> Text {
 // Three readers make the fix and one makes it among other words, which is enough for a synonym.
 fn expect_spelling_fix(typed: Str, meant: Str) {
   if typed == meant { return }
-  study = scripts.study_of(
-    times(3, "{typed} quota, {meant} quota, >Help") + ["{typed} billing, {meant} billing, >Help"]
+  study = scripts.study_at(
+    3,
+    times(3, "{typed} quota, {meant} quota, >Help") + ["{typed} billing, {meant} billing, >Help"],
   )
   expect scripts.rows_of(study, :synonyms) == []
   expect scripts.rows_of(study, :detours) == []
@@ -105,7 +108,7 @@ test "the search before such a slip is followed to the answer, as before any oth
   letter: Letter,
 ) {
   typed = Slip.wrong(at, letter).made_in("key".char_list())
-  expect rows(:synonyms, times(3, "remove key, delete {typed}, delete key, >Help"))
+  expect rows_at_three(:synonyms, times(3, "remove key, delete {typed}, delete key, >Help"))
     == ["3 | remove | delete | remove key | /help"]
 }
 
@@ -155,10 +158,12 @@ test "words that are joined or split are no part of a synonym, wherever they sta
       "{first} {subject}, {subject} {second}",
       "{first} tax rate plan, tax rate plan {second}",
     ]
-    expect rows(:synonyms, moved.flat_map(script => times(3, "{script}, >Help"))) == []
+    expect rows_at_three(:synonyms, moved.flat_map(script => times(3, "{script}, >Help"))) == []
     if meant == "add on" { continue }  // "add" is at odds with "remove", which changes the subject.
-    expect rows(:synonyms, times(3, "remove {first} {subject}, erase {subject} {second}, >Help"))
-      == ["3 | remove | erase | remove {first} {subject} | /help"]
+    expect rows_at_three(
+      :synonyms,
+      times(3, "remove {first} {subject}, erase {subject} {second}, >Help"),
+    ) == ["3 | remove | erase | remove {first} {subject} | /help"]
   }
 }
 
@@ -168,7 +173,7 @@ test "a slip that's fixed in the course of a rewording is no part of its synonym
 ) {
   if word is :add | :delete | :from { return }  // These would change what the phrase asks.
   typed = "remove {misspell(word.text, slips)} quota"
-  expect rows(:synonyms, times(3, "{typed}, erase {word.text} quota, >Help"))
+  expect rows_at_three(:synonyms, times(3, "{typed}, erase {word.text} quota, >Help"))
     == ["3 | remove | erase | {typed} | /help"]
 }
 
@@ -176,10 +181,10 @@ test "a slip that's fixed in the course of a rewording is no part of its synonym
 fn expect_no_second_phrase(typed: Str, meant: Str) {
   common = times(3, "slack {meant}, github {meant}, >Help")
   for rare in ["slack {typed}, github {typed}", "slack {typed} quota, github {meant} quota"] {
-    expect rows(:synonyms, common + ["{rare}, >Help"]) == []
+    expect rows_at_three(:synonyms, common + ["{rare}, >Help"]) == []
   }
 
-  expect rows(:synonyms, common + ["slack quota, github quota, >Help"]).size == 1
+  expect rows_at_three(:synonyms, common + ["slack quota, github quota, >Help"]).size == 1
 }
 
 test "no slips make a word pass for a different one that bears a synonym out" (

@@ -1,6 +1,9 @@
 // The rules in NOTES.md, tried on generated visits from the events through to the printed reports.
-import ./reports { Report }
-import ./scripts { all_reports, five, looked_up, reported, starts, types }
+import ./reports
+import ./scripts {
+  Minimum, all_reports_at_three, all_rows_at_five, cells_at_three, five, lookup_rows,
+  reported_at_five, rows_at_three, starts, summary_at_five, types,
+}
 import ./traffic { Habits }
 
 // No word is shared between two subjects, and no word of a phrase is in a title or a heading.
@@ -38,26 +41,23 @@ test "no report has a phrase that fewer than three visits used" (
     crowd.map(moves => moves.filter(move => move != rare)).filter_map(moves => Moves.of(moves))
   users = visits.first_items(2).map(moves => "{rare.step}, {script(moves)}, {rare.step}")
   phrase = if rare is :keystrokes { "zebra" } else { rare.step }
-  expect not all_reports(thrice(others) + users).contains(phrase)
+  expect not all_reports_at_three(thrice(others) + users).contains(phrase)
 }
 
 // Each cell of the printed reports, and each example in one, without its count.
 fn printed(study: Study) -> List<Text> {
-  Report.all
-    .flat_map(report => scripts.rows_of(study, report))
-    .flat_map(
-      row => row.replace(", ", " | ").split_text(" | ").map(cell => Text(cell.cut_text(" (").0))
-    )
+  rows = scripts.tables().flat_map(report => scripts.cells_of(study, report))
+  rows
+    .flat_map(cells => cells)
+    .flat_map(cell => cell.split_text(", ").map(example => Text(example.cut_text(" (").0)))
 }
-
-type Minimum = Int where 1 <= it <= 6
 
 test "nor, in busier traffic and at any minimum, one that's rare or half-typed" (
   habits: Habits,
   minimum: Minimum,
 ) {
   visits = traffic.visits(habits)
-  shown = printed(Study(visits.size, minimum, number => scripts.visit(visits[number])))
+  shown = printed(scripts.study_at(minimum, visits))
   for phrase in traffic.Move.all.flat_map(move => move.steps.split_text(", ").list()) {
     users = visits.count(script => script.split_text(", ").has(phrase))
 
@@ -65,21 +65,18 @@ test "nor, in busier traffic and at any minimum, one that's rare or half-typed" 
     if users < minimum and phrase.contains(" ") { expect not shown.has(phrase) }
   }
 
-  for partial in ["r", "re", "ref", "refu", "how do i", "exp invoices", "down invoices"] {
-    expect not shown.has(partial)
-  }
+  for partial in traffic.half_typed_phrases { expect not shown.has(partial) }
 }
 
 test "every report shows a finding from just the minimum of visits on" (minimum: Minimum) {
   script = "remove usre, remove user, >Roles, <, delete user, >Users, dark mode, pricing, >Pricing"
   too_few = Study(minimum - 1, minimum, _ => scripts.visit(script))
-  expect Report.all[1..].all(
-    report => reports.render(too_few, report).ends_with("\nNothing yet.\n")
-  )
+  expect scripts.tables()
+    .all(report => reports.render(too_few, report).ends_with("\nNothing yet.\n"))
 
   enough = Study(minimum, minimum, _ => scripts.visit(script))
   n = minimum
-  expect Report.all[1..].flat_map(report => scripts.rows_of(enough, report)) == [
+  expect scripts.tables().flat_map(report => scripts.rows_of(enough, report)) == [
     "{n} | remove | delete | remove user | /users",
     "{n} | dark mode | pricing | /pricing",
     "{n} of {n} | Roles | /roles | remove user ({n}) | /users ({n})",
@@ -90,12 +87,11 @@ test "every report shows a finding from just the minimum of visits on" (minimum:
 }
 
 test "no report has a half-typed prefix" (visits: Visits) {
-  expect not all_reports(thrice(visits)).replace("zebra", "").contains("z")
+  expect not all_reports_at_three(thrice(visits)).replace("zebra", "").contains("z")
 }
 
 test "every synonym is within one subject, and isn't a spelling fix" (visits: Visits) {
-  for row in scripts.rows(:synonyms, thrice(visits)) {
-    cells = row.split_text(" | ").list()
+  for cells in cells_at_three(:synonyms, thrice(visits)) {
     expect (cells[1], cells[2]) is ("remove", "delete")
       | ("delete", "remove")
       | ("edit", "update")
@@ -106,8 +102,8 @@ test "every synonym is within one subject, and isn't a spelling fix" (visits: Vi
 test "the summary counts each search once" (visits: Visits) {
   sent =
     visits.sum(moves => scripts.visit(script(moves)).count(event => event.action is :search(_)))
-  summary = reports.render(scripts.study_of(visits.map(moves => script(moves))), :summary)
-  expect summary.starts_with("# Searches\n{sent.with_noun("search", "searches")} in ")
+  summary = scripts.summary_of(scripts.study_at(3, visits.map(moves => script(moves))))
+  expect summary.totals.starts_with("{sent.with_noun("search", "searches")} in ")
 }
 
 test "a prefix isn't quoted even if it found an answer" {
@@ -116,12 +112,12 @@ test "a prefix isn't quoted even if it found an answer" {
     "feed horse, feed zeb, >One, horse care, zeb, >Two, zebra, feed zebra",
     "feed zbe, feed zeb, >One, feed zebra",
   )
-  expect not all_reports(scripts.times(3, visit)).replace("zebra", "").contains("z")
+  expect not all_reports_at_three(scripts.times(3, visit)).replace("zebra", "").contains("z")
 }
 
 // "zeb" is the start of no search and no title, so it looks finished.
 test "one that can't be recognized is quoted only for the writer to judge" {
-  rows = reported(five("feed horse, feed zeb, >One, horse care, zeb, >Two, feed zebra"))
+  rows = reported_at_five(five("feed horse, feed zeb, >One, horse care, zeb, >Two, feed zebra"))
   expect rows.filter(row => row.replace("zebra", "").contains("z"))
     == ["doubtful: 5 | horse care | zeb | /two"]
 }
@@ -160,11 +156,11 @@ fn whole_and_lossy(attempts: Attempts) -> (Text, Text) {
 // Each row of each report, and each start of one, since a gap may leave a row's last cells empty.
 // A phrase in `suggested` is left out of the doubtful pairs.
 fn findings_of(script: Str, suggested: [Text] = []) -> List<Text> {
-  study = scripts.study_of(scripts.times(3, script))
+  study = scripts.study_at(3, scripts.times(3, script))
   var found = List<Text>()
-  for report in Report.all.filter(report => report is not :summary) {
-    for row in scripts.rows_of(study, report) {
-      var cells = row.split_text(" | ").list()
+  for report in scripts.tables() {
+    for row in scripts.cells_of(study, report) {
+      var cells = copy row
       if report is :doubtful and suggested.has(cells[1]) { continue }
       if report is :titles { cells.truncate(3) }  // The examples come from the whole quest.
       if report is :unanswered and cells[0] == "3" { cells.remove_range(0, 2) }  // So do clusters.
@@ -176,11 +172,11 @@ fn findings_of(script: Str, suggested: [Text] = []) -> List<Text> {
 }
 
 fn lookup_rows_of(script: Str) -> List<Text> {
-  Act.all.filter(act => act.is_search).flat_map(act => {
-    found = look_up(Phrase(act.step), 1, 1, _ => scripts.visit(script))
-    lines = reports.render_lookup(found).lines().map(it => Text(it))
-    lines.filter(line => line.starts_with(" ")).map(row => "lookup {act.step}: {row}")
-  })
+  Act.all
+    .filter(act => act.is_search)
+    .flat_map(
+      act => lookup_rows(act.step, [script], min_visits: 1).map(row => "lookup {act.step}: {row}")
+    )
 }
 
 test "whatever was lost, the reports say nothing that the whole visit wouldn't" (
@@ -222,7 +218,9 @@ test "nor if the site searches at each key, and any run of a search's keys is lo
   }
 }
 
-fn has_typo(script: Str) -> Bool { not reported([script])[1].contains(" 0 misspelled") }
+fn has_typo(script: Str) -> Bool {
+  not summary_at_five([script]).roles.contains(" 0 misspelled")
+}
 
 test "a gap takes nothing from the quests that follow it" (attempts: Attempts, later: Attempts) {
   (_, lossy) = whole_and_lossy(attempts)
@@ -236,13 +234,12 @@ test "a gap takes nothing from the quests that follow it" (attempts: Attempts, l
   findings = findings_of(both)
 
   // What came before may bear a swap out, which makes a doubtful pair a synonym.
-  synonym_rows = scripts.rows(:synonyms, scripts.times(3, both))
-  suggested = synonym_rows.map(row => Text(row.split_text(" | ").list()[3]))
+  suggested = cells_at_three(:synonyms, scripts.times(3, both)).map(cells => cells[3])
   for finding in findings_of(after, suggested) { expect findings.has(finding) }
 }
 
 test "a gap earlier in the visit doesn't join two subjects" {
-  expect reported(five("tax id, ?, dark mode, tax id, tax rate, >Tax")) == [
+  expect reported_at_five(five("tax id, ?, dark mode, tax id, tax rate, >Tax")) == [
     "20 searches in 15 quests, from 5 visits",
     "5 answered, 0 half-typed, 10 unknown, 0 repeated, 0 misspelled, 5 failed",
     "doubtful: 5 | dark mode | tax rate | /tax",
@@ -259,7 +256,7 @@ const remove_to_delete: Text =
     + "d user, de user, del user, dele user, delet user, delete user, {click}"
 
 test "backspacing over a word and typing another is one rewording" {
-  expect reported(five(remove_to_delete)) == [
+  expect reported_at_five(five(remove_to_delete)) == [
     "65 searches in 5 quests, from 5 visits",
     "5 answered, 55 half-typed, 0 unknown, 0 repeated, 0 misspelled, 5 failed",
     "synonyms: 5 | remove | delete | remove user | /managing-members",
@@ -273,28 +270,28 @@ test "so is erasing it from its front, or erasing the space after it too" {
     "remov user, remo user, rem user, re user, r user,  user, user",
   )
   script = "remove user, {erasing}, d user, de user, del user, dele user, delet user, delete user"
-  expect reported(five("{script}, {click}"))[2..] == [
+  expect all_rows_at_five(five("{script}, {click}")) == [
     "synonyms: 5 | remove | delete | remove user | /managing-members",
     "detours: 5 | remove user | /managing-members | delete user (5)",
   ]
 }
 
 test "what's left between erasing a wrong letter and typing the right one is no typo" {
-  expect reported(five("passwird, passwrd, password, {click}"))[2..]
+  expect all_rows_at_five(five("passwird, passwrd, password, {click}"))
     == ["spellings: 5 | passwird | password"]
 }
 
 test "a wrong key that's erased before its word is finished is no failure" {
   typing =
     each("d, dw, d, de", "delete, delete u, delete uw, delete u", "del user, delw user, del user")
-  expect reported(five("remove user, {typing}, delete user, {click}"))[2..] == [
+  expect all_rows_at_five(five("remove user, {typing}, delete user, {click}")) == [
     "synonyms: 5 | remove | delete | remove user | /managing-members",
     "detours: 5 | remove user | /managing-members | delete user (5)",
   ]
 }
 
 test "a word that's being edited isn't known to end there" {
-  expect reported(five(remove_to_delete) + five("remov")) == [
+  expect reported_at_five(five(remove_to_delete) + five("remov")) == [
     "70 searches in 10 quests, from 10 visits",
     "5 answered, 60 half-typed, 0 unknown, 0 repeated, 0 misspelled, 5 failed",
     "synonyms: 5 | remove | delete | remove user | /managing-members",
@@ -303,7 +300,9 @@ test "a word that's being edited isn't known to end there" {
 }
 
 test "a word that's typed in front, with no space yet, is half-typed" {
-  expect reported(five("user, duser, deuser, deluser, deleuser, deletuser, delete user, {click}"))
+  expect reported_at_five(
+    five("user, duser, deuser, deluser, deleuser, deletuser, delete user, {click}")
+  )
     == [
       "35 searches in 5 quests, from 5 visits",
       "5 answered, 25 half-typed, 0 unknown, 0 repeated, 0 misspelled, 5 failed",
@@ -314,19 +313,19 @@ test "a word that's typed in front, with no space yet, is half-typed" {
 
 test "even if only the space is missing, unless it was left out on the way from left to right" {
   in_front = "duser, deuser, deluser, deleuser, deletuser, deleteuser"
-  expect reported(five("{types("user")}, {in_front}, delete user, >Members")) == [
+  expect reported_at_five(five("{types("user")}, {in_front}, delete user, >Members")) == [
     "55 searches in 5 quests, from 5 visits",
     "5 answered, 45 half-typed, 0 unknown, 0 repeated, 0 misspelled, 5 failed",
     "doubtful: 5 | user | delete user | /members",
     "detours: 5 | user | /members | delete user (5)",
   ]
-  expect reported(five("{types("deleteuser")}, delete user, >Members"))[2..]
+  expect all_rows_at_five(five("{types("deleteuser")}, delete user, >Members"))
     == ["spellings: 5 | deleteuser | delete user"]
 }
 
 test "so is a middle word that's being replaced" {
   script = "export invoices csv, export inv csv, export csv, export con csv, export contacts csv"
-  expect reported(five(script)) == [
+  expect reported_at_five(five(script)) == [
     "25 searches in 5 quests, from 5 visits",
     "0 answered, 15 half-typed, 0 unknown, 0 repeated, 0 misspelled, 10 failed",
     "unanswered: 5 | csv | export invoices csv (5)",
@@ -335,7 +334,7 @@ test "so is a middle word that's being replaced" {
 }
 
 test "an answer counts, but isn't quoted, if a word was cut short" {
-  expect reported(five("delete user, del user, {click}")) == [
+  expect reported_at_five(five("delete user, del user, {click}")) == [
     "10 searches in 5 quests, from 5 visits",
     "5 answered, 0 half-typed, 0 unknown, 0 repeated, 0 misspelled, 5 failed",
     "detours: 5 | delete user | /managing-members",
@@ -345,11 +344,11 @@ test "an answer counts, but isn't quoted, if a word was cut short" {
 test "even if the title completes its last word" {
   script = each("delete mem, del mem", "delete members, del mem")
   visits = five("{script}, {click}") + scripts.times(2, "del members")
-  expect not reported(visits).any(row => row.contains("del members"))
+  expect not reported_at_five(visits).any(row => row.contains("del members"))
 }
 
 test "it's quoted if a whole word was dropped" {
-  expect reported(five("add new user, add user, {click}")) == [
+  expect reported_at_five(five("add new user, add user, {click}")) == [
     "10 searches in 5 quests, from 5 visits",
     "5 answered, 0 half-typed, 0 unknown, 0 repeated, 0 misspelled, 5 failed",
     "doubtful: 5 | add new user | add user | /managing-members",
@@ -359,7 +358,7 @@ test "it's quoted if a whole word was dropped" {
 
 test "a typo inside a word, or a missing space alone, is a spelling fix" {
   typed = each("delte user", "deleteuser")
-  expect reported(five("{typed}, delete user, {click}")) == [
+  expect reported_at_five(five("{typed}, delete user, {click}")) == [
     "10 searches in 5 quests, from 5 visits",
     "5 answered, 0 half-typed, 0 unknown, 0 repeated, 5 misspelled, 0 failed",
     "spellings: 5 | {typed} | delete user",
@@ -367,7 +366,7 @@ test "a typo inside a word, or a missing space alone, is a spelling fix" {
 }
 
 test "dropping the first word makes a new search" {
-  expect reported(five("slack alerts, alerts")) == [
+  expect reported_at_five(five("slack alerts, alerts")) == [
     "10 searches in 5 quests, from 5 visits",
     "0 answered, 0 half-typed, 0 unknown, 0 repeated, 0 misspelled, 10 failed",
     "unanswered: 5 | alerts | slack alerts (5)",
@@ -442,7 +441,7 @@ fn Revision.findings(self, searches: [Text]) -> List<Text> {
   others = five(abandoned)
     + [elsewhere]
     + if @ending is :stays_on_longer_word { longer } else { [] }
-  reported(five(script) + others)[2..]
+  all_rows_at_five(five(script) + others)
 }
 
 test "the keystrokes of an edit change no finding, wherever in the phrase it's made" (
@@ -472,8 +471,8 @@ test "a missing space is a typo just if the phrase was typed from left to right"
   front = before.map(word => "{word.text} ").join("")
   (joined, meant) = ("{front}{added.text}{after.text}", "{front}{added.text} {after.text}")
   in_front = starts(added.text).map(start => "{front}{start}{after.text}")
-  expect reported(five("{sampled(in_front, stride)}, {meant}, >Help"))[2..] == []
-  expect reported(five("{sampled(starts(joined), stride)}, {meant}, >Help"))[2..]
+  expect all_rows_at_five(five("{sampled(in_front, stride)}, {meant}, >Help")) == []
+  expect all_rows_at_five(five("{sampled(starts(joined), stride)}, {meant}, >Help"))
     == ["spellings: 5 | {joined} | {meant}"]
 }
 
@@ -514,7 +513,8 @@ test "nor with either key for erasing, inside a word, or if every search is sent
   boxes = change.keystrokes(is_backspace)
   (first, second) = (boxes[0], boxes[boxes.size - 1])
   keyed = boxes.flat_map(text => List.filled(copies, text)).join(", ")
-  expect reported(five("{keyed}, >Help"))[2..] == reported(five("{first}, {second}, >Help"))[2..]
+  expect all_rows_at_five(five("{keyed}, >Help"))
+    == all_rows_at_five(five("{first}, {second}, >Help"))
 }
 
 // What's in the box as `text` is typed with a wrong key at `at`. The reader sees it `late` keys on,
@@ -532,13 +532,13 @@ test "nor does a wrong key that's erased again, wherever it falls before the las
     ("remove user", "", "delete", " user"),
     ("bulk remove user", "bulk ", "revoke", " user"),
   )
-  expected = reported(five("{first}, {front}{text}{back}, >Help"))[2..]
+  expected = all_rows_at_five(five("{first}, {front}{text}{back}, >Help"))
   for at in 0..text.size - 1 {
     // If all of a word is erased, what was there may have been meant.
     latest = if at == 0 or text[at - 1] == ' ' { 0 } else { min(3, text.size - 2 - at) }
     for late in 0..=latest {
       keyed = fumbled(text, at, late).map(middle => "{front}{middle}{back}").join(", ")
-      expect reported(five("{first}, {front}{back}, {keyed}, >Help"))[2..] == expected
+      expect all_rows_at_five(five("{first}, {front}{back}, {keyed}, >Help")) == expected
     }
   }
 }
@@ -547,20 +547,20 @@ test "nor does a wrong key that's erased again, wherever it falls before the las
 
 test "an answered search isn't half-typed because a longer one has more words" {
   visits = five("bill, invoice, >Payment history, dark mode, invoice pdf")
-  expect looked_up("bill", visits)[2..] == ["5  searched invoice"]
-  expect scripts.rows(:doubtful, visits) == ["5 | bill | invoice | /payment-history"]
+  expect lookup_rows("bill", visits) == ["5  searched invoice"]
+  expect rows_at_three(:doubtful, visits) == ["5 | bill | invoice | /payment-history"]
 }
 
 test "it is if a longer one shows that its word was cut short" {
   visits = five("bill, invo, >Payment history, dark mode, invoice pdf")
-  expect looked_up("bill", visits)[2..] == ["5  searched dark mode"]
-  expect scripts.rows(:doubtful, visits) == []
+  expect lookup_rows("bill", visits) == ["5  searched dark mode"]
+  expect rows_at_three(:doubtful, visits) == []
 }
 
 test "but not if its answer's title has that word with another ending" {
   visits = five("download, export, >Exporting your data, dark mode")
-  expect looked_up("download", visits)[2..] == ["5  searched export"]
-  expect scripts.rows(:doubtful, visits) == ["5 | download | export | /exporting-your-data"]
+  expect lookup_rows("download", visits) == ["5  searched export"]
+  expect rows_at_three(:doubtful, visits) == ["5 | download | export | /exporting-your-data"]
 }
 
 test "so a synonym outlasts a longer search, or an extra letter on the way" {
@@ -571,12 +571,12 @@ test "so a synonym outlasts a longer search, or an extra letter on the way" {
       "remove user, delete userr, delete user, >Delete a user",
     )
   )
-  expect scripts.rows(:synonyms, visits) == ["5 | remove | delete | remove user | /delete-a-user"]
-  expect looked_up("remove user", visits)[2..] == ["5  searched delete user"]
+  expect rows_at_three(:synonyms, visits) == ["5 | remove | delete | remove user | /delete-a-user"]
+  expect lookup_rows("remove user", visits) == ["5  searched delete user"]
 }
 
 test "and that extra letter is a spelling fix" {
-  expect scripts.rows(:spellings, five("remove user, deletee user, delete user, >Delete a user"))
+  expect rows_at_three(:spellings, five("remove user, deletee user, delete user, >Delete a user"))
     == ["5 | deletee user | delete user"]
 }
 
@@ -613,7 +613,7 @@ test "an answered search is quoted just if its title has each word that a longer
   is_known_to_end = texts.has(:next_word)
   cut = texts.filter(it => it.in_own_visit or not is_known_to_end).filter_map(it => it.cuts)
   is_finished = cut.all(word => if word == "tag" { answer.has_tag } else { answer.has_export })
-  expect looked_up("bill", visits)[2..]
+  expect lookup_rows("bill", visits)
     == ["5  searched {if is_finished { "tag export" } else { "dark mode" }}"]
 }
 
@@ -634,7 +634,7 @@ test "a question has no answer just if more visits gave up than found one, whate
 ) {
   phrase = each("team", "remove team")
   visits = scripts.times(gave_up, phrase) + satisfied(found_one, phrase)
-  expect scripts.rows(:unanswered, visits).size
+  expect rows_at_three(:unanswered, visits).size
     == if gave_up >= 3 and gave_up > found_one { 1 } else { 0 }
 }
 
@@ -644,7 +644,7 @@ test "and a swap is suggested just if a third of all the phrase's users made it"
 ) {
   visits =
     scripts.times(swapped, "remove team, delete team, >Help") + satisfied(found_one, "remove team")
-  expect scripts.rows(:synonyms, visits).size
+  expect rows_at_three(:synonyms, visits).size
     == if swapped >= 3 and 3 * swapped >= swapped + found_one { 1 } else { 0 }
 }
 
@@ -658,7 +658,7 @@ test "going on to the opposite is a change of subject" {
   )
   visits = five("{first} {thing}, {second} {thing}, >Email")
     + ["{first} {other}, {second} {other}, >Email"]
-  expect reported(visits) == [
+  expect reported_at_five(visits) == [
     "12 searches in 12 quests, from 6 visits",
     "6 answered, 0 half-typed, 0 unknown, 0 repeated, 0 misspelled, 6 failed",
     "unanswered: 5 | {thing} | {first} {thing} (5) | /email (5)",
@@ -666,7 +666,7 @@ test "going on to the opposite is a change of subject" {
 }
 
 test "a word that merely begins like an opposite can still be a synonym" {
-  expect reported(five("remove user, deactivate user, >Members"))
+  expect reported_at_five(five("remove user, deactivate user, >Members"))
     .has("synonyms: 5 | remove | deactivate | remove user | /members")
 }
 
@@ -674,7 +674,7 @@ test "a word that merely begins like an opposite can still be a synonym" {
 
 test "a wrong letter in a three-letter word is a spelling fix" {
   visits = five("{types("api ket")}, api ke, api key, >Keys") + ["rotate ket, rotate key, >Keys"]
-  expect reported(visits) == [
+  expect reported_at_five(visits) == [
     "47 searches in 6 quests, from 6 visits",
     "6 answered, 35 half-typed, 0 unknown, 0 repeated, 6 misspelled, 0 failed",
     "spellings: 5 | api ket | api key",
@@ -682,18 +682,19 @@ test "a wrong letter in a three-letter word is a spelling fix" {
 }
 
 test "so is a missing letter" {
-  expect reported(five("api ky, api key, >Keys"))[2..] == ["spellings: 5 | api ky | api key"]
+  expect all_rows_at_five(five("api ky, api key, >Keys")) == ["spellings: 5 | api ky | api key"]
 }
 
 test "but such words aren't the same in phrases that differ in more, nor if a digit changed" {
-  expect reported(five("sso error, ssl setup, >SSL"))[0]
+  expect summary_at_five(five("sso error, ssl setup, >SSL")).totals
     == "10 searches in 10 quests, from 5 visits"
-  expect reported(five("ec2 setup, ec3 setup, >Cloud"))[1].ends_with(" 0 misspelled, 5 failed")
+  expect summary_at_five(five("ec2 setup, ec3 setup, >Cloud")).roles
+    .ends_with(" 0 misspelled, 5 failed")
 }
 
 test "a stray space and a typo are a spelling fix" {
   visits = five("web hok url, webhook url, >Webhooks") + ["test web hok, test webhook, >Webhooks"]
-  expect reported(visits) == [
+  expect reported_at_five(visits) == [
     "12 searches in 6 quests, from 6 visits",
     "6 answered, 0 half-typed, 0 unknown, 0 repeated, 6 misspelled, 0 failed",
     "spellings: 5 | web hok url | webhook url",
@@ -702,7 +703,7 @@ test "a stray space and a typo are a spelling fix" {
 
 test "words that were only joined make no synonym, though they moved" {
   visits = five("log in sso, sso login, >SSO") + ["log in error, error login, >SSO"]
-  expect reported(visits)[2..] == [
+  expect all_rows_at_five(visits) == [
     "doubtful: 5 | log in sso | sso login | /sso",
     "detours: 5 | log in sso | /sso | sso login (5)",
   ]
@@ -711,15 +712,13 @@ test "words that were only joined make no synonym, though they moved" {
 // ## Clicking before the search is finished
 
 // Nine visits show that the phrase goes on. Five come back from a click at its start, and move on.
-fn after_early_click(whole: Str, start: Str, title: Str, next: Str, page: Str) -> List<Text> {
-  reported(
-    scripts.times(9, "{types(whole)}, >{whole}")
-      + five("{types(start)}, >{title}, <, {types(next)}, >{page}")
-  )
+fn early_clicks(whole: Str, start: Str, title: Str, next: Str, page: Str) -> List<Text> {
+  scripts.times(9, "{types(whole)}, >{whole}")
+    + five("{types(start)}, >{title}, <, {types(next)}, >{page}")
 }
 
 test "a title isn't said to have hidden the answer to the reader's next subject" {
-  expect after_early_click("webhooks", "webh", "Web basics", "pricing", "Pricing") == [
+  expect reported_at_five(early_clicks("webhooks", "webh", "Web basics", "pricing", "Pricing")) == [
     "127 searches in 19 quests, from 14 visits",
     "14 answered, 113 half-typed, 0 unknown, 0 repeated, 0 misspelled, 0 failed",
     "titles: 5 of 5 | Web basics | /web-basics",
@@ -727,11 +726,14 @@ test "a title isn't said to have hidden the answer to the reader's next subject"
 }
 
 test "it is if they went on to a rewording of what they had begun" {
-  expect after_early_click("webhooks", "webh", "Web basics", "create webhook", "Webhooks") == [
-    "162 searches in 14 quests, from 14 visits",
-    "14 answered, 148 half-typed, 0 unknown, 0 repeated, 0 misspelled, 0 failed",
-    "titles: 5 of 5 | Web basics | /web-basics | /webhooks (5)",
-  ]
-  expect after_early_click("api key", "api k", "Key concepts", "api token", "Tokens")[2..]
+  expect reported_at_five(
+    early_clicks("webhooks", "webh", "Web basics", "create webhook", "Webhooks")
+  )
+    == [
+      "162 searches in 14 quests, from 14 visits",
+      "14 answered, 148 half-typed, 0 unknown, 0 repeated, 0 misspelled, 0 failed",
+      "titles: 5 of 5 | Web basics | /web-basics | /webhooks (5)",
+    ]
+  expect all_rows_at_five(early_clicks("api key", "api k", "Key concepts", "api token", "Tokens"))
     == ["titles: 5 of 5 | Key concepts | /key-concepts | /tokens (5)"]
 }

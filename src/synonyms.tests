@@ -1,23 +1,26 @@
-import ./reports
-import ./scripts { five, reported, rows, times }
+import ./scripts { cells_at_three, five, reported_at_five, rows_at_five, rows_at_three, times }
 
 const removal = "remove user, delete user, >Users"
 const teammate = "add teammate, add member, >Members"
 
 test "another verb for the same thing is a synonym" {
-  expect rows(:synonyms, times(2, removal)) == []
-  expect rows(:synonyms, times(2, removal) + times(1, "remove user, delete a user, >Users"))
-    == ["3 | remove | delete | remove user | /users"]
+  expect rows_at_three(:synonyms, times(2, removal)) == []
+  expect rows_at_three(
+    :synonyms,
+    times(2, removal) + times(1, "remove user, delete a user, >Users"),
+  ) == ["3 | remove | delete | remove user | /users"]
 }
 
 test "another name for a thing has to turn up in a second phrase, which isn't shown" {
-  expect rows(:synonyms, times(3, teammate)) == []
-  expect rows(
+  expect rows_at_three(:synonyms, times(3, teammate)) == []
+  expect rows_at_three(
     :synonyms,
     times(3, teammate) + times(1, "add new teammate, add new member, >Members"),
   ) == []
-  expect rows(:synonyms, times(3, teammate) + times(1, "teammates roles, member roles, >Roles"))
-    == ["3 | teammate | member | add teammate | /members"]
+  expect rows_at_three(
+    :synonyms,
+    times(3, teammate) + times(1, "teammates roles, member roles, >Roles"),
+  ) == ["3 | teammate | member | add teammate | /members"]
 }
 
 test "the same phrase with a slip in it isn't a second one" {
@@ -26,7 +29,10 @@ test "the same phrase with a slip in it isn't a second one" {
     "dark mo de, offline mo de",
     "dark mdoe setup, offline mode setup",
   )
-  expect rows(:synonyms, times(20, "dark mode, offline mode, >Help") + ["{slipped}, >Help"]) == []
+  expect rows_at_three(
+    :synonyms,
+    times(20, "dark mode, offline mode, >Help") + ["{slipped}, >Help"],
+  ) == []
 }
 
 test "a change of subject makes no synonym, however many readers make it" {
@@ -43,45 +49,49 @@ test "a change of subject makes no synonym, however many readers make it" {
     "remove user, >Leaving, delete user, >Users",
     "remove user, delete user, ?, >Pricing",
   )
-  expect rows(:synonyms, times(20, script)) == []
+  expect rows_at_three(:synonyms, times(20, script)) == []
 }
 
 test "nor does undoing what the first phrase asked for, in other words" {
   script = each("add user, revoke user invite", "upload csv, cancel csv import")
-  expect rows(:synonyms, times(20, "{script}, >Help")) == []
+  expect rows_at_three(:synonyms, times(20, "{script}, >Help")) == []
 }
 
 test "nor does a word that's the subject of another page" {
   visits = times(3, "reset password, reset token, >Tokens")
     + times(1, "password expiry, token expiry, >Tokens")
-  expect rows(:synonyms, visits + times(1, "sign in, >Passwords")) == []
+  expect rows_at_three(:synonyms, visits + times(1, "sign in, >Passwords")) == []
 }
 
 test "even if that page's reader went on to read another" {
   visits = times(3, "reset password, reset token, >Tokens")
     + times(1, "password expiry, token expiry, >Tokens")
-  expect rows(:synonyms, visits + times(1, "sign in, >Passwords, >Help")) == []
+  expect rows_at_three(:synonyms, visits + times(1, "sign in, >Passwords, >Help")) == []
 }
 
 test "even if the answer's title has it too, though that alone is no bar" {
   visits = times(3, "reset password, reset token, >Password tokens")
     + times(1, "password expiry, token expiry, >Password tokens")
-  expect rows(:synonyms, visits + times(1, "sign in, >Passwords")) == []
-  expect rows(:synonyms, visits) == ["3 | password | token | reset password | /password-tokens"]
+  expect rows_at_three(:synonyms, visits + times(1, "sign in, >Passwords")) == []
+  expect rows_at_three(:synonyms, visits)
+    == ["3 | password | token | reset password | /password-tokens"]
 }
 
 test "a verb isn't the subject of a page" {
-  expect rows(:synonyms, times(3, removal) + times(1, "hooks, >Remove a webhook")).size == 1
+  expect rows_at_three(:synonyms, times(3, removal) + times(1, "hooks, >Remove a webhook")).size
+    == 1
 }
 
 test "a change of verbs that keeps no subject has to turn up in a second phrase too" {
-  expect rows(:synonyms, times(20, "remove settings, delete settings, >Help")) == []
+  expect rows_at_three(:synonyms, times(20, "remove settings, delete settings, >Help")) == []
 }
 
 test "no synonym comes from a swap that few of a phrase's users make" {
-  expect rows(:synonyms, times(3, removal) + times(6, "remove user")).size == 1
-  expect rows(:synonyms, times(3, removal) + times(7, each("remove user", "remove user, >Leaving")))
-    == []
+  expect rows_at_three(:synonyms, times(3, removal) + times(6, "remove user")).size == 1
+  expect rows_at_three(
+    :synonyms,
+    times(3, removal) + times(7, each("remove user", "remove user, >Leaving")),
+  ) == []
 }
 
 test "nor a spelling fix, a prefix or a rewording that didn't help" {
@@ -90,7 +100,7 @@ test "nor a spelling fix, a prefix or a rewording that didn't help" {
     "user del, user delete, >Users",
     "remove user, delete user, >Users, <",
   )
-  expect rows(:synonyms, times(20, script)) == []
+  expect rows_at_three(:synonyms, times(20, script)) == []
 }
 
 // ## Small words
@@ -98,10 +108,6 @@ test "nor a spelling fix, a prefix or a rewording that didn't help" {
 fn with_schedule(dropped: Str, added: Str) -> List<Text> {
   five("{dropped} schedule, {added} schedule, >Quiet hours")
     + ["{dropped} status, {added} status, >Quiet hours"]
-}
-
-fn suggested(visits: [Text], verdict_lines: [Text] = []) -> List<Text> {
-  reported(visits, verdict_lines).filter(row => row.starts_with("synonyms"))
 }
 
 test "a synonym keeps its small words, so the right verdict hides it" {
@@ -112,23 +118,24 @@ test "a synonym keeps its small words, so the right verdict hides it" {
     ("pos", "point of sale"),
   )
   visits = with_schedule(dropped, added)
-  expect suggested(visits)
-    == ["synonyms: 5 | {dropped} | {added} | {dropped} schedule | /quiet-hours"]
-  expect suggested(visits, ["accept {dropped} = {added}"]) == []
+  expect rows_at_five(:synonyms, visits)
+    == ["5 | {dropped} | {added} | {dropped} schedule | /quiet-hours"]
+  expect rows_at_five(:synonyms, visits, ["accept {dropped} = {added}"]) == []
 }
 
 test "but not the fillers around it" {
   visits = times(3, "how do I remove a user, delete user, >Delete a user")
     + times(2, "how do I remove a user, delete a user, >Delete a user")
-  expect suggested(visits)
-    == ["synonyms: 5 | remove | delete | how do i remove a user | /delete-a-user"]
+  expect rows_at_five(:synonyms, visits)
+    == ["5 | remove | delete | how do i remove a user | /delete-a-user"]
 }
 
 test "changes on both sides of a kept word are left for the writer to judge" {
   visits = five("remove user, delete user account, >Delete a user")
     + ["remove admin, delete admin account, >Delete a user"]
-  expect suggested(visits) == []
-  expect reported(visits).has("doubtful: 5 | remove user | delete user account | /delete-a-user")
+  expect rows_at_five(:synonyms, visits) == []
+  expect reported_at_five(visits)
+    .has("doubtful: 5 | remove user | delete user account | /delete-a-user")
 }
 
 // ## Generated changes of subject
@@ -183,10 +190,7 @@ fn words_in(cell: Str) -> List<Word> {
 
 // What readers say, and what works.
 fn suggestions(visits: [Text]) -> List<(List<Word>, List<Word>)> {
-  rows(:synonyms, visits).map(row => {
-    cells = row.split_text(" | ").list()
-    (words_in(cells[1]), words_in(cells[2]))
-  })
+  cells_at_three(:synonyms, visits).map(cells => (words_in(cells[1]), words_in(cells[2])))
 }
 
 fn thrice(drifts: Drifts) -> List<Text> { drifts.flat_map(drift => times(3, drift.script())) }
@@ -222,7 +226,7 @@ test "a title's subject is protected just if some click on it had no return" (cl
 
   visits = times(3, "reset password, reset token, >Tokens")
     + ["password expiry, token expiry, >Tokens", reader]
-  expect rows(:synonyms, visits).is_empty() == has_satisfied
+  expect rows_at_three(:synonyms, visits).is_empty() == has_satisfied
 }
 
 // README.md gives the exception: readers who make the same change among wholly different words.
@@ -258,7 +262,7 @@ test "amid all that drifting, a true synonym is still suggested" (drifts: Drifts
 test "a swap never reaches across the end of a quest" (drift: Drift) {
   ending = each("...", "?", ">Leaving", "dark mode", "..., >Roles, <", ">Roles, ..., <")
   script = drift.phrases().map(phrase => text_of(phrase)).join(", {ending}, ")
-  expect rows(:synonyms, times(3, "{script}, >Help")) == []
+  expect rows_at_three(:synonyms, times(3, "{script}, >Help")) == []
 }
 
 // ## Generated opposites
@@ -271,8 +275,8 @@ fn changing(dropped: Str, added: Str) -> List<Text> {
 
 fn expect_change_of_subject(first: Str, second: Str) {
   for visits in [changing(first, second), changing(second, first)] {
-    study = scripts.study_of(visits)
-    expect reports.render(study, :summary).contains("8 searches in 8 quests")
+    study = scripts.study_at(3, visits)
+    expect scripts.summary_of(study).totals.starts_with("8 searches in 8 quests")
     expect scripts.rows_of(study, :synonyms) == []
   }
 }
@@ -314,9 +318,10 @@ table Verb | plain: Str | doubled: Str {
 test "two verbs make a synonym with an ending just if they do without one" {
   (first, second) = (each(Verb.all), each(Verb.all))
   ending = each("ing", "ed")
-  expected = rows(:synonyms, times(3, "{first.plain} quota, quota {second.plain}, >Help")).size
+  expected =
+    rows_at_three(:synonyms, times(3, "{first.plain} quota, quota {second.plain}, >Help")).size
   for added in ["{second.doubled}{ending}", Text(second.plain)] {
     script = "{first.doubled}{ending} quota, quota {added}, >Help"
-    expect rows(:synonyms, times(3, script)).size == expected
+    expect rows_at_three(:synonyms, times(3, script)).size == expected
   }
 }

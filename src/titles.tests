@@ -1,39 +1,41 @@
-import ./scripts { five, looked_up, reported, rows, times }
+import ./scripts {
+  five, looked_up, lookup_totals, nothing_yet, rows_at_five, rows_at_three, starts, summary_at_five,
+  times, types,
+}
 
 const misled = "api key, >Key concepts, <, api token, >Tokens"
 
 test "a title is listed with the searches that led to it and the page that was wanted" {
-  expect rows(:titles, times(3, misled) + times(2, "concepts, >Key concepts"))
+  expect rows_at_three(:titles, times(3, misled) + times(2, "concepts, >Key concepts"))
     == ["3 of 5 | Key concepts | /key-concepts | api key (3) | /tokens (3)"]
 }
 
 test "a title that suits half of its readers isn't" {
-  expect rows(:titles, times(3, misled) + times(3, "concepts, >Key concepts")) == []
+  expect rows_at_three(:titles, times(3, misled) + times(3, "concepts, >Key concepts")) == []
 }
 
 test "nor is a page that the reader went back to and stayed on" {
-  expect rows(:titles, times(3, "tax, >Tax, <, >Tax")) == []
+  expect rows_at_three(:titles, times(3, "tax, >Tax, <, >Tax")) == []
 }
 
 test "or may have stayed on, since an event was lost" {
-  expect rows(:titles, times(3, "tax, >Tax, <, {each("?", ">Tax, ?")}, vat")) == []
+  expect rows_at_three(:titles, times(3, "tax, >Tax, <, {each("?", ">Tax, ?")}, vat")) == []
 }
 
 test "one reader's returns count once" {
-  expect rows(:titles, times(2, "tax, >Tax, <, >Tax, <, vat, >Tax, <")) == []
+  expect rows_at_three(:titles, times(2, "tax, >Tax, <, >Tax, <, vat, >Tax, <")) == []
 }
 
 test "rare and half-typed searches count against a title, but aren't shown" {
   visits = times(3, "ta, >Tags, <, tax") + times(1, "tag for ann, >Tags, <")
-  expect rows(:titles, visits) == ["4 of 4 | Tags | /tags"]
+  expect rows_at_three(:titles, visits) == ["4 of 4 | Tags | /tags"]
 }
 
 test "two titles at one path are counted apart" {
   came_back = five("api key, >Key concepts at /concepts, <")
-  expect rows(:titles, came_back + times(10, "overview, >Key concepts at /concepts")) == []
-  expect reported(came_back + times(10, "overview, >Core ideas at /concepts"))
-      .filter(row => row.starts_with("titles"))
-    == ["titles: 5 of 5 | Key concepts | /concepts | api key (5)"]
+  expect rows_at_five(:titles, came_back + times(10, "overview, >Core ideas at /concepts"))
+    == ["5 of 5 | Key concepts | /concepts | api key (5)"]
+  expect rows_at_five(:titles, came_back + times(10, "overview, >Key concepts at /concepts")) == []
 }
 
 // ## Whose return it is
@@ -41,26 +43,27 @@ test "two titles at one path are counted apart" {
 test "a return counts after a double click, or after the site repeats the search" {
   between = each(">Key concepts", "api key", ">Key concepts, api key, API key ")
   visits = five("api key, >Key concepts, {between}, <")
-  expect rows(:titles, visits) == ["5 of 5 | Key concepts | /key-concepts | api key (5)"]
-  expect rows(:unanswered, visits) == ["5 | api | api key (5)"]
+  expect rows_at_three(:titles, visits) == ["5 of 5 | Key concepts | /key-concepts | api key (5)"]
+  expect rows_at_three(:unanswered, visits) == ["5 | api | api key (5)"]
   expect looked_up("api key", visits) == ["5 visits: 0 answered, 5 failed"]
 }
 
 test "clicks on two titles at one path are no double click" {
   visits = five("api key, >Key concepts at /concepts, >Core ideas at /concepts, <")
-  expect rows(:titles, visits) == ["5 of 5 | Core ideas | /concepts | api key (5) | /concepts (5)"]
-  expect looked_up("api key", visits)[0] == "5 visits: 5 answered, 0 failed"
+  expect rows_at_three(:titles, visits)
+    == ["5 of 5 | Core ideas | /concepts | api key (5) | /concepts (5)"]
+  expect lookup_totals("api key", visits) == "5 visits: 5 answered, 0 failed"
 }
 
 test "a gap after such a repeat may hide the return" {
   visits = five("api key, >Key concepts, api key, {each("?", "?, ...")}, pricing")
-  expect reported(visits)[1]
+  expect summary_at_five(visits).roles
     == "0 answered, 0 half-typed, 10 unknown, 0 repeated, 0 misspelled, 5 failed"
-  expect looked_up("api key", visits) == ["Nothing yet."]
+  expect looked_up("api key", visits) == nothing_yet
 }
 
 test "a return after another search isn't that click's" {
-  expect looked_up("api key", five("api key, >Key concepts, pricing, <"))[0]
+  expect lookup_totals("api key", five("api key, >Key concepts, pricing, <"))
     == "5 visits: 5 answered, 0 failed"
 }
 
@@ -79,21 +82,14 @@ table Need  | text: Str         | subject: Str {
 
 type Keys = Int where 1 <= it <= 15
 
-fn typing(text: Str, keys: Int) -> Text {
-  letters = text.char_list()
-  List
-    .filled_by(min(keys, letters.size), last => letters[..=last].map(c => "{c}").join(""))
-    .join(", ")
-}
-
 test "wherever a reader clicks and comes back, they wanted the next page just if it's on that subject" (
   first: Need,
   keys: Keys,
   second: Need,
 ) {
   // The search after the silence shows that the first one was half-typed.
-  script =
-    "{typing(first.text, keys)}, >Lure, <, {typing(second.text, 99)}, >Goal, ..., {first.text}x"
+  begun = starts(first.text).first_items(keys).join(", ")
+  script = "{begun}, >Lure, <, {types(second.text)}, >Goal, ..., {first.text}x"
   wanted = if first.subject == second.subject { " | /goal (3)" } else { "" }
-  expect rows(:titles, times(3, script)) == ["3 of 3 | Lure | /lure{wanted}"]
+  expect rows_at_three(:titles, times(3, script)) == ["3 of 3 | Lure | /lure{wanted}"]
 }

@@ -25,6 +25,11 @@ pub table Move  | steps: Str {
   pause         | "..."
 }
 
+// Those of the moves' searches that no report may quote.
+pub const half_typed_phrases: List<Text> = [
+  "r", "re", "ref", "refu", "how do i", "exp invoices", "down invoices",
+]
+
 // Two doubtful pairs, a synonym and a pair of opposites.
 pub fn trial_month() -> List<Text> {
   scripts.times(6, "bill, invoice, >Your invoices at /invoices")

@@ -1,11 +1,11 @@
-import ./scripts { five, rows, times }
+import ./scripts { cells_at_three, five, rows_at_three, times }
 
 test "questions on one topic make a cluster, in which a visit counts once" {
   visits = times(3, "export pdf")
     + times(3, "dark mode, dark theme")
     + times(1, "dark mode")
     + times(3, "offline mode")
-  expect rows(:unanswered, visits) == [
+  expect rows_at_three(:unanswered, visits) == [
     "4 | dark | dark mode (4)",
     "dark theme (3)",
     "3 | pdf | export pdf (3)",
@@ -14,17 +14,17 @@ test "questions on one topic make a cluster, in which a visit counts once" {
 }
 
 test "a rare question isn't shown or counted, even in a common cluster" {
-  expect rows(:unanswered, times(3, "dark mode") + times(2, "dark mode for ann"))
+  expect rows_at_three(:unanswered, times(3, "dark mode") + times(2, "dark mode for ann"))
     == ["3 | dark | dark mode (3)"]
 }
 
 test "a quick return is no answer" {
-  expect rows(:unanswered, times(3, "refund, >Pricing, <")) == ["3 | refund | refund (3)"]
+  expect rows_at_three(:unanswered, times(3, "refund, >Pricing, <")) == ["3 | refund | refund (3)"]
 }
 
 test "a question that's answered as often as not needs no new page" {
   answered = each("tax rate, >Tax", "tax rate, vat rate, >Vat")
-  expect rows(:unanswered, times(3, "tax rate") + times(3, answered)) == []
+  expect rows_at_three(:unanswered, times(3, "tax rate") + times(3, answered)) == []
 }
 
 test "even if the answer's title goes on from its last word" {
@@ -32,24 +32,24 @@ test "even if the answer's title goes on from its last word" {
     + times(9, "pay, >Payments")
     + ["cards, >Pay by card"]
     + times(each(0, 3), "payments, >Payments")
-  expect rows(:unanswered, visits) == []
+  expect rows_at_three(:unanswered, visits) == []
 }
 
 test "a quest whose answer may have been lost doesn't count" {
-  expect rows(:unanswered, times(3, "tax rate, vat rate, ?, api, >Api")) == []
+  expect rows_at_three(:unanswered, times(3, "tax rate, vat rate, ?, api, >Api")) == []
 }
 
 test "nor does one whose rewording may have been lost as it was being typed" {
-  expect rows(:unanswered, times(3, "remove user, d, del, delete, ?, >Users")) == []
+  expect rows_at_three(:unanswered, times(3, "remove user, d, del, delete, ?, >Users")) == []
 }
 
 test "only the finished phrase is a question" {
-  expect rows(:unanswered, times(3, "r, ref, refund, refu") + times(3, "refu"))
+  expect rows_at_three(:unanswered, times(3, "r, ref, refund, refu") + times(3, "refu"))
     == ["3 | refund | refund (3)"]
 }
 
 test "the page that readers went on to is given as a lead" {
-  expect rows(:unanswered, times(3, "bill, invoice, >Invoices"))
+  expect rows_at_three(:unanswered, times(3, "bill, invoice, >Invoices"))
     == ["3 | bill | bill (3) | /invoices (3)"]
 }
 
@@ -58,8 +58,8 @@ test "the page that readers went on to is given as a lead" {
 // The visits and the topic of each cluster, if five visits give up on each question.
 fn clusters(questions: [Text], others: [Text] = []) -> List<Text> {
   visits = questions.flat_map(question => five(question)) + others
-  cells = rows(:unanswered, visits).map(row => row.split_text(" | ").map(cell => Text(cell)))
-  cells.filter(row => row.size > 1).map(row => "{row[0]} {row[1]}")
+  first_rows = cells_at_three(:unanswered, visits).filter(cells => cells.size > 1)
+  first_rows.map(cells => "{cells[0]} {cells[1]}")
 }
 
 test "questions aren't clustered under a particle" {
@@ -121,8 +121,8 @@ fn Question.text(self) -> Text {
 
 test "whatever small words questions share, each is under its own subject" (questions: Questions) {
   var topic = ""
-  for row in rows(:unanswered, questions.flat_map(question => times(3, question.text()))) {
-    cells = row.split_text(" | ").list()
+  visits = questions.flat_map(question => times(3, question.text()))
+  for cells in cells_at_three(:unanswered, visits) {
     if cells.size > 1 { topic = cells[1] }
     last = cells[cells.size - 1].cut_text(" (").0.words().last()
     if last == "settings" {
