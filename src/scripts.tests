@@ -1,7 +1,10 @@
 // A short way for tests to write down a visit, and to read what the reports say of it.
+import ./completions { Completions }
 import ./events { Action, Event, Page, Typed }
 import ./phrases { Phrase }
 import ./reports { Report }
+import ./roles
+import ./searches
 import ./study { Study }
 import ./verdicts { Verdict }
 
@@ -59,6 +62,15 @@ pub fn given(lines: [Text]) -> List<Verdict> {
     some(:give(verdict)) = verdicts.parse(line) else panic("that line gives no verdict")
     verdict
   })
+}
+
+// The role of each of a visit's searches. Another reader stopped at `elsewhere`, so a title may
+// complete a search into that.
+pub fn roles_in(script: Str, elsewhere: Str = "") -> Text {
+  var known = Completions(), found = searches.searches_in(visit(script))
+  known.add(searches.searches_in(visit(elsewhere)))
+  known.complete(edit found)
+  roles.assign(found, Set()).map(step => step.role.name).join(" ")
 }
 
 // ## Reports
