@@ -1,3 +1,5 @@
+import ./scripts { five, reported_at_five }
+
 fn relate(first: Str, second: Str) -> Relation { between(Phrase(first), Phrase(second)) }
 
 test "spelling fixes" {
@@ -74,4 +76,26 @@ test "an unfinished word leads to a rewording if any word that it begins would" 
       expect may_lead_to(typed, next, typed.text.size)
     }
   }
+}
+
+// ## Opposites in the reports
+
+test "going on to the opposite is a change of subject" {
+  (first, second, thing, other) = each(
+    ("subscribe", "unsubscribe", "newsletter", "alerts"),
+    ("unlock", "lock", "account", "project"),
+    ("stopping", "starting", "sync", "trial"),
+  )
+  visits = five("{first} {thing}, {second} {thing}, >Email")
+    + ["{first} {other}, {second} {other}, >Email"]
+  expect reported_at_five(visits) == [
+    "12 searches in 12 quests, from 6 visits",
+    "6 answered, 0 half-typed, 0 unknown, 0 repeated, 0 misspelled, 6 failed",
+    "unanswered: 5 | {thing} | {first} {thing} (5) | /email (5)",
+  ]
+}
+
+test "a word that merely begins like an opposite can still be a synonym" {
+  expect reported_at_five(five("remove user, deactivate user, >Members"))
+    .has("synonyms: 5 | remove | deactivate | remove user | /members")
 }

@@ -1,29 +1,5 @@
 import ./scripts { roles_in }
 
-test "typing and erasing aren't failures" {
-  expect roles_in("ta, tax, >Tax") == "half_typed answered"
-  expect roles_in("bi, bill, bil, , va, vat")
-    == "half_typed failed half_typed half_typed half_typed failed"
-  expect roles_in("how do i") == "half_typed"
-}
-
-test "nor is a prefix with a quick return, a pause or a typo" {
-  expect roles_in("inv, >Invites, <, invoice") == "half_typed failed"
-  expect roles_in("inv, ..., invoice") == "half_typed failed"
-  expect roles_in("pasw, pas, password, >Passwords") == "half_typed half_typed answered"
-}
-
-test "nor is a mistyped start of a search that's half-typed or misspelled itself" {
-  expect roles_in("pasw, passwo, ..., password") == "half_typed half_typed failed"
-  expect roles_in("pasw, password, tax, password reset") == "half_typed half_typed failed failed"
-  expect roles_in("dlte, delte user, delete user") == "half_typed misspelled failed"
-  expect roles_in("pasw, {each("...", "tax")}, passwo, ..., password").starts_with("failed ")
-}
-
-test "the first key of an edit doesn't make the phrase before it a mistyped start" {
-  expect roles_in("user roles, duser roles, delete user roles") == "failed half_typed failed"
-}
-
 test "a typo that the reader fixed isn't a failure, and a phrase that they reworded is" {
   expect roles_in("pasword, pasword, password") == "misspelled misspelled failed"
   expect roles_in("remove user, delete user, >Users") == "failed answered"

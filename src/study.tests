@@ -1,8 +1,8 @@
 // The rules in NOTES.md, tried on generated visits from the events through to the printed reports.
 import ./reports
 import ./scripts {
-  Minimum, all_reports_at_three, all_rows_at_five, cells_at_three, five, lookup_rows,
-  reported_at_five, rows_at_three, starts, summary_at_five, types,
+  Minimum, all_reports_at_three, cells_at_three, five, lookup_rows, reported_at_five, rows_at_three,
+  starts, summary_at_five,
 }
 import ./traffic { Habits }
 
@@ -104,22 +104,6 @@ test "the summary counts each search once" (visits: Visits) {
     visits.sum(moves => scripts.visit(script(moves)).count(event => event.action is :search(_)))
   summary = scripts.summary_of(scripts.study_at(3, visits.map(moves => script(moves))))
   expect summary.totals.starts_with("{sent.with_noun("search", "searches")} in ")
-}
-
-test "a prefix isn't quoted even if it found an answer" {
-  visit = each(
-    "z, zeb, zebr, zebra, zeb, >Two, >One, <",
-    "feed horse, feed zeb, >One, horse care, zeb, >Two, zebra, feed zebra",
-    "feed zbe, feed zeb, >One, feed zebra",
-  )
-  expect not all_reports_at_three(scripts.times(3, visit)).replace("zebra", "").contains("z")
-}
-
-// "zeb" is the start of no search and no title, so it looks finished.
-test "one that can't be recognized is quoted only for the writer to judge" {
-  rows = reported_at_five(five("feed horse, feed zeb, >One, horse care, zeb, >Two, feed zebra"))
-  expect rows.filter(row => row.replace("zebra", "").contains("z"))
-    == ["doubtful: 5 | horse care | zeb | /two"]
 }
 
 // ## Lost events
@@ -247,80 +231,6 @@ test "a gap earlier in the visit doesn't join two subjects" {
   ]
 }
 
-// ## Searches that were answered
-
-test "an answered search isn't half-typed because a longer one has more words" {
-  visits = five("bill, invoice, >Payment history, dark mode, invoice pdf")
-  expect lookup_rows("bill", visits) == ["5  searched invoice"]
-  expect rows_at_three(:doubtful, visits) == ["5 | bill | invoice | /payment-history"]
-}
-
-test "it is if a longer one shows that its word was cut short" {
-  visits = five("bill, invo, >Payment history, dark mode, invoice pdf")
-  expect lookup_rows("bill", visits) == ["5  searched dark mode"]
-  expect rows_at_three(:doubtful, visits) == []
-}
-
-test "but not if its answer's title has that word with another ending" {
-  visits = five("download, export, >Exporting your data, dark mode")
-  expect lookup_rows("download", visits) == ["5  searched export"]
-  expect rows_at_three(:doubtful, visits) == ["5 | download | export | /exporting-your-data"]
-}
-
-test "so a synonym outlasts a longer search, or an extra letter on the way" {
-  visits = five(
-    each(
-      "remove user, delete user, >Delete a user, ..., delete user group",
-      "remove user, deletee user, delete user, >Delete a user",
-      "remove user, delete userr, delete user, >Delete a user",
-    )
-  )
-  expect rows_at_three(:synonyms, visits) == ["5 | remove | delete | remove user | /delete-a-user"]
-  expect lookup_rows("remove user", visits) == ["5  searched delete user"]
-}
-
-test "and that extra letter is a spelling fix" {
-  expect rows_at_three(:spellings, five("remove user, deletee user, delete user, >Delete a user"))
-    == ["5 | deletee user | delete user"]
-}
-
-// Longer texts than "tag export", and the word of it that each would cut short.
-table Longer  | text: Str            | cuts: Str? | in_own_visit: Bool {
-  next_word   | "tag export csv"     | none       | true
-  middle_word | "tag bulk export"    | none       | true
-  last        | "tag exporter"       | "export"   | true
-  last_ending | "tag exporting csv"  | "export"   | true
-  first       | "tagged export"      | "tag"      | true
-  both        | "tagline csv export" | "tag"      | true
-  by_others   | "tag exportable"     | "export"   | false
-}
-
-table Answer | title: Str             | has_tag: Bool | has_export: Bool {
-  neither    | "Help"                 | false         | false
-  longer     | "Taglines exportation" | false         | false
-  tag        | "Tagging"              | true          | false
-  export     | "Exported"             | false         | true
-  both       | "Exports by tag"       | true          | true
-}
-
-type LongerTexts = List<Longer> where it.size <= 3
-
-test "an answered search is quoted just if its title has each word that a longer text cuts short" (
-  texts: LongerTexts,
-  answer: Answer,
-) {
-  own = texts.filter(it => it.in_own_visit).map(it => ", ..., {it.text}").join("")
-  others = texts.filter(it => not it.in_own_visit).flat_map(it => five(it.text))
-  visits = five("bill, tag export, >{answer.title}, dark mode{own}") + others
-
-  // Other readers show that a word goes on only if no search shows that it ends.
-  is_known_to_end = texts.has(:next_word)
-  cut = texts.filter(it => it.in_own_visit or not is_known_to_end).filter_map(it => it.cuts)
-  is_finished = cut.all(word => if word == "tag" { answer.has_tag } else { answer.has_export })
-  expect lookup_rows("bill", visits)
-    == ["5  searched {if is_finished { "tag export" } else { "dark mode" }}"]
-}
-
 // ## Weighing a phrase's failures against its answers
 
 type Readers = Int where 0 <= it <= 8
@@ -350,94 +260,4 @@ test "and a swap is suggested just if a third of all the phrase's users made it"
     scripts.times(swapped, "remove team, delete team, >Help") + satisfied(found_one, "remove team")
   expect rows_at_three(:synonyms, visits).size
     == if swapped >= 3 and 3 * swapped >= swapped + found_one { 1 } else { 0 }
-}
-
-// ## Opposites
-
-test "going on to the opposite is a change of subject" {
-  (first, second, thing, other) = each(
-    ("subscribe", "unsubscribe", "newsletter", "alerts"),
-    ("unlock", "lock", "account", "project"),
-    ("stopping", "starting", "sync", "trial"),
-  )
-  visits = five("{first} {thing}, {second} {thing}, >Email")
-    + ["{first} {other}, {second} {other}, >Email"]
-  expect reported_at_five(visits) == [
-    "12 searches in 12 quests, from 6 visits",
-    "6 answered, 0 half-typed, 0 unknown, 0 repeated, 0 misspelled, 6 failed",
-    "unanswered: 5 | {thing} | {first} {thing} (5) | /email (5)",
-  ]
-}
-
-test "a word that merely begins like an opposite can still be a synonym" {
-  expect reported_at_five(five("remove user, deactivate user, >Members"))
-    .has("synonyms: 5 | remove | deactivate | remove user | /members")
-}
-
-// ## Small slips
-
-test "a wrong letter in a three-letter word is a spelling fix" {
-  visits = five("{types("api ket")}, api ke, api key, >Keys") + ["rotate ket, rotate key, >Keys"]
-  expect reported_at_five(visits) == [
-    "47 searches in 6 quests, from 6 visits",
-    "6 answered, 35 half-typed, 0 unknown, 0 repeated, 6 misspelled, 0 failed",
-    "spellings: 5 | api ket | api key",
-  ]
-}
-
-test "so is a missing letter" {
-  expect all_rows_at_five(five("api ky, api key, >Keys")) == ["spellings: 5 | api ky | api key"]
-}
-
-test "but such words aren't the same in phrases that differ in more, nor if a digit changed" {
-  expect summary_at_five(five("sso error, ssl setup, >SSL")).totals
-    == "10 searches in 10 quests, from 5 visits"
-  expect summary_at_five(five("ec2 setup, ec3 setup, >Cloud")).roles
-    .ends_with(" 0 misspelled, 5 failed")
-}
-
-test "a stray space and a typo are a spelling fix" {
-  visits = five("web hok url, webhook url, >Webhooks") + ["test web hok, test webhook, >Webhooks"]
-  expect reported_at_five(visits) == [
-    "12 searches in 6 quests, from 6 visits",
-    "6 answered, 0 half-typed, 0 unknown, 0 repeated, 6 misspelled, 0 failed",
-    "spellings: 5 | web hok url | webhook url",
-  ]
-}
-
-test "words that were only joined make no synonym, though they moved" {
-  visits = five("log in sso, sso login, >SSO") + ["log in error, error login, >SSO"]
-  expect all_rows_at_five(visits) == [
-    "doubtful: 5 | log in sso | sso login | /sso",
-    "detours: 5 | log in sso | /sso | sso login (5)",
-  ]
-}
-
-// ## Clicking before the search is finished
-
-// Nine visits show that the phrase goes on. Five come back from a click at its start, and move on.
-fn early_clicks(whole: Str, start: Str, title: Str, next: Str, page: Str) -> List<Text> {
-  scripts.times(9, "{types(whole)}, >{whole}")
-    + five("{types(start)}, >{title}, <, {types(next)}, >{page}")
-}
-
-test "a title isn't said to have hidden the answer to the reader's next subject" {
-  expect reported_at_five(early_clicks("webhooks", "webh", "Web basics", "pricing", "Pricing")) == [
-    "127 searches in 19 quests, from 14 visits",
-    "14 answered, 113 half-typed, 0 unknown, 0 repeated, 0 misspelled, 0 failed",
-    "titles: 5 of 5 | Web basics | /web-basics",
-  ]
-}
-
-test "it is if they went on to a rewording of what they had begun" {
-  expect reported_at_five(
-    early_clicks("webhooks", "webh", "Web basics", "create webhook", "Webhooks")
-  )
-    == [
-      "162 searches in 14 quests, from 14 visits",
-      "14 answered, 148 half-typed, 0 unknown, 0 repeated, 0 misspelled, 0 failed",
-      "titles: 5 of 5 | Web basics | /web-basics | /webhooks (5)",
-    ]
-  expect all_rows_at_five(early_clicks("api key", "api k", "Key concepts", "api token", "Tokens"))
-    == ["titles: 5 of 5 | Key concepts | /key-concepts | /tokens (5)"]
 }

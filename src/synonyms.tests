@@ -1,4 +1,6 @@
-import ./scripts { cells_at_three, five, reported_at_five, rows_at_five, rows_at_three, times }
+import ./scripts {
+  all_rows_at_five, cells_at_three, five, reported_at_five, rows_at_five, rows_at_three, times,
+}
 
 const removal = "remove user, delete user, >Users"
 const teammate = "add teammate, add member, >Members"
@@ -101,6 +103,14 @@ test "nor a spelling fix, a prefix or a rewording that didn't help" {
     "remove user, delete user, >Users, <",
   )
   expect rows_at_three(:synonyms, times(20, script)) == []
+}
+
+test "words that were only joined make no synonym, though they moved" {
+  visits = five("log in sso, sso login, >SSO") + ["log in error, error login, >SSO"]
+  expect all_rows_at_five(visits) == [
+    "doubtful: 5 | log in sso | sso login | /sso",
+    "detours: 5 | log in sso | /sso | sso login (5)",
+  ]
 }
 
 // ## Small words

@@ -1,6 +1,6 @@
 import ./scripts {
-  five, looked_up, lookup_totals, nothing_yet, rows_at_five, rows_at_three, starts, summary_at_five,
-  times, types,
+  all_rows_at_five, five, looked_up, lookup_totals, nothing_yet, reported_at_five, rows_at_five,
+  rows_at_three, starts, summary_at_five, times, types,
 }
 
 const misled = "api key, >Key concepts, <, api token, >Tokens"
@@ -65,6 +65,33 @@ test "a gap after such a repeat may hide the return" {
 test "a return after another search isn't that click's" {
   expect lookup_totals("api key", five("api key, >Key concepts, pricing, <"))
     == "5 visits: 5 answered, 0 failed"
+}
+
+// ## Clicking before the search is finished
+
+// Nine visits show that the phrase goes on. Five come back from a click at its start, and move on.
+fn early_clicks(whole: Str, start: Str, title: Str, next: Str, page: Str) -> List<Text> {
+  scripts.times(9, "{types(whole)}, >{whole}")
+    + five("{types(start)}, >{title}, <, {types(next)}, >{page}")
+}
+
+test "a title isn't said to have hidden the answer to the reader's next subject" {
+  expect reported_at_five(early_clicks("webhooks", "webh", "Web basics", "pricing", "Pricing")) == [
+    "127 searches in 19 quests, from 14 visits",
+    "14 answered, 113 half-typed, 0 unknown, 0 repeated, 0 misspelled, 0 failed",
+    "titles: 5 of 5 | Web basics | /web-basics",
+  ]
+}
+
+test "it is if they went on to a rewording of what they had begun" {
+  visits = early_clicks("webhooks", "webh", "Web basics", "create webhook", "Webhooks")
+  expect reported_at_five(visits) == [
+    "162 searches in 14 quests, from 14 visits",
+    "14 answered, 148 half-typed, 0 unknown, 0 repeated, 0 misspelled, 0 failed",
+    "titles: 5 of 5 | Web basics | /web-basics | /webhooks (5)",
+  ]
+  expect all_rows_at_five(early_clicks("api key", "api k", "Key concepts", "api token", "Tokens"))
+    == ["titles: 5 of 5 | Key concepts | /key-concepts | /tokens (5)"]
 }
 
 // ## Generated early clicks
