@@ -1,4 +1,4 @@
-import ./scripts { all_rows_at_five, five, reported_at_five, roles_in, starts, types }
+import ./scripts { all_rows_at_five, five, reported_at_five, roles_in, starts, times, types }
 
 // ## Which searches are steps in an edit
 
@@ -159,7 +159,7 @@ test "an answer counts, but isn't quoted, if a word was cut short" {
 
 test "even if the title completes its last word" {
   script = each("delete mem, del mem", "delete members, del mem")
-  visits = five("{script}, {click}") + scripts.times(2, "del members")
+  visits = five("{script}, {click}") + times(2, "del members")
   expect not reported_at_five(visits).any(row => row.contains("del members"))
 }
 
@@ -255,7 +255,7 @@ fn Revision.findings(self, searches: [Text]) -> List<Text> {
   elsewhere = "{@dropped.text} quota, {@added.text} quota, >Help"
 
   // Enough type the longer word for a title to complete it.
-  longer = scripts.times(2, "{@second().trim()}ship, >Help")
+  longer = times(2, "{@second().trim()}ship, >Help")
   others = five(abandoned)
     + [elsewhere]
     + if @ending is :stays_on_longer_word { longer } else { [] }

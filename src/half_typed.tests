@@ -1,5 +1,5 @@
 import ./scripts {
-  all_reports_at_three, five, lookup_rows, reported_at_five, roles_in, rows_at_three,
+  all_reports_at_three, five, lookup_rows, reported_at_five, roles_in, rows_at_three, times,
 }
 
 // ## Searches with no answer
@@ -36,7 +36,7 @@ test "a prefix isn't quoted even if it found an answer" {
     "feed horse, feed zeb, >One, horse care, zeb, >Two, zebra, feed zebra",
     "feed zbe, feed zeb, >One, feed zebra",
   )
-  expect not all_reports_at_three(scripts.times(3, visit)).replace("zebra", "").contains("z")
+  expect not all_reports_at_three(times(3, visit)).replace("zebra", "").contains("z")
 }
 
 // "zeb" is the start of no search and no title, so it looks finished.

@@ -1,4 +1,4 @@
-import ./scripts
+import ./scripts { five, reported_at_five }
 
 fn quests(script: Str, verdict_lines: [Text] = []) -> Text {
   steps = roles.assign(searches.searches_in(scripts.visit(script)), Set())
@@ -28,6 +28,15 @@ test "a search that a gap cut off isn't known to change the subject" {
 
 test "a gap after a long silence doesn't carry a quest past a change of subject" {
   expect quests("dark mode, tax, ..., tax, ?, vat") == "dark mode | tax | tax | vat"
+}
+
+test "a gap earlier in the visit doesn't join two subjects" {
+  expect reported_at_five(five("tax id, ?, dark mode, tax id, tax rate, >Tax")) == [
+    "20 searches in 15 quests, from 5 visits",
+    "5 answered, 0 half-typed, 10 unknown, 0 repeated, 0 misspelled, 5 failed",
+    "doubtful: 5 | dark mode | tax rate | /tax",
+    "unanswered: 5 | dark | dark mode (5) | /tax (5)",
+  ]
 }
 
 test "keystrokes go with the phrase that they type or erase" {

@@ -1,4 +1,6 @@
-import ./scripts { page }
+import ./scripts {
+  five, looked_up, lookup_totals, nothing_yet, page, rows_at_three, summary_at_five, times,
+}
 
 fn read(script: Str) -> List<Search> { searches_in(scripts.visit(script)) }
 
@@ -97,6 +99,35 @@ test "a search is just as it was, unless an event was lost before its outcome wa
   }
 }
 
+// ## Whose return it is, in the reports
+
+test "a return counts after a double click, or after the site repeats the search" {
+  between = each(">Key concepts", "api key", ">Key concepts, api key, API key ")
+  visits = five("api key, >Key concepts, {between}, <")
+  expect rows_at_three(:titles, visits) == ["5 of 5 | Key concepts | /key-concepts | api key (5)"]
+  expect rows_at_three(:unanswered, visits) == ["5 | api | api key (5)"]
+  expect looked_up("api key", visits) == ["5 visits: 0 answered, 5 failed"]
+}
+
+test "clicks on two titles at one path are no double click" {
+  visits = five("api key, >Key concepts at /concepts, >Core ideas at /concepts, <")
+  expect rows_at_three(:titles, visits)
+    == ["5 of 5 | Core ideas | /concepts | api key (5) | /concepts (5)"]
+  expect lookup_totals("api key", visits) == "5 visits: 5 answered, 0 failed"
+}
+
+test "a gap after such a repeat may hide the return" {
+  visits = five("api key, >Key concepts, api key, {each("?", "?, ...")}, pricing")
+  expect summary_at_five(visits).roles
+    == "0 answered, 0 half-typed, 10 unknown, 0 repeated, 0 misspelled, 5 failed"
+  expect looked_up("api key", visits) == nothing_yet
+}
+
+test "a return after another search isn't that click's" {
+  expect lookup_totals("api key", five("api key, >Key concepts, pricing, <"))
+    == "5 visits: 5 answered, 0 failed"
+}
+
 // ## What a reader did, and how the site may send it
 
 // A click, and what the site sends before anything else happens.
@@ -114,9 +145,7 @@ test "however often a click or its search is sent, the reader did the same" (
   var steps = List<Text>(), expected = List<Search>()
   for at, Reading { is_page_b, clicks, repeats, then } in readings {
     (phrase, title) = (if phrases[at] { "tax" } else { "vat" }, if is_page_b { "B" } else { "A" })
-    steps += scripts.times(1, phrase)
-      + scripts.times(clicks, ">{title}")
-      + scripts.times(repeats, phrase)
+    steps += times(1, phrase) + times(clicks, ">{title}") + times(repeats, phrase)
     var own = List.filled(1 + repeats, Search { phrase: Phrase(phrase) })
     match then {
       :stays => own[0].stayed_on.push(page(title))

@@ -1,6 +1,7 @@
 import ./scripts {
   all_rows_at_five, cells_at_three, five, reported_at_five, rows_at_five, rows_at_three, times,
 }
+import ./traffic { Readers }
 
 const removal = "remove user, delete user, >Users"
 const teammate = "add teammate, add member, >Members"
@@ -94,6 +95,16 @@ test "no synonym comes from a swap that few of a phrase's users make" {
     :synonyms,
     times(3, removal) + times(7, each("remove user", "remove user, >Leaving")),
   ) == []
+}
+
+test "and a swap is suggested just if a third of all the phrase's users made it" (
+  swapped: Readers,
+  found_one: Readers,
+) {
+  visits =
+    times(swapped, "remove team, delete team, >Help") + traffic.satisfied(found_one, "remove team")
+  expect rows_at_three(:synonyms, visits).size
+    == if swapped >= 3 and 3 * swapped >= swapped + found_one { 1 } else { 0 }
 }
 
 test "nor a spelling fix, a prefix or a rewording that didn't help" {

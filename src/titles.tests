@@ -1,6 +1,5 @@
 import ./scripts {
-  all_rows_at_five, five, looked_up, lookup_totals, nothing_yet, reported_at_five, rows_at_five,
-  rows_at_three, starts, summary_at_five, times, types,
+  all_rows_at_five, five, reported_at_five, rows_at_five, rows_at_three, starts, times, types,
 }
 
 const misled = "api key, >Key concepts, <, api token, >Tokens"
@@ -38,41 +37,11 @@ test "two titles at one path are counted apart" {
   expect rows_at_five(:titles, came_back + times(10, "overview, >Key concepts at /concepts")) == []
 }
 
-// ## Whose return it is
-
-test "a return counts after a double click, or after the site repeats the search" {
-  between = each(">Key concepts", "api key", ">Key concepts, api key, API key ")
-  visits = five("api key, >Key concepts, {between}, <")
-  expect rows_at_three(:titles, visits) == ["5 of 5 | Key concepts | /key-concepts | api key (5)"]
-  expect rows_at_three(:unanswered, visits) == ["5 | api | api key (5)"]
-  expect looked_up("api key", visits) == ["5 visits: 0 answered, 5 failed"]
-}
-
-test "clicks on two titles at one path are no double click" {
-  visits = five("api key, >Key concepts at /concepts, >Core ideas at /concepts, <")
-  expect rows_at_three(:titles, visits)
-    == ["5 of 5 | Core ideas | /concepts | api key (5) | /concepts (5)"]
-  expect lookup_totals("api key", visits) == "5 visits: 5 answered, 0 failed"
-}
-
-test "a gap after such a repeat may hide the return" {
-  visits = five("api key, >Key concepts, api key, {each("?", "?, ...")}, pricing")
-  expect summary_at_five(visits).roles
-    == "0 answered, 0 half-typed, 10 unknown, 0 repeated, 0 misspelled, 5 failed"
-  expect looked_up("api key", visits) == nothing_yet
-}
-
-test "a return after another search isn't that click's" {
-  expect lookup_totals("api key", five("api key, >Key concepts, pricing, <"))
-    == "5 visits: 5 answered, 0 failed"
-}
-
 // ## Clicking before the search is finished
 
 // Nine visits show that the phrase goes on. Five come back from a click at its start, and move on.
 fn early_clicks(whole: Str, start: Str, title: Str, next: Str, page: Str) -> List<Text> {
-  scripts.times(9, "{types(whole)}, >{whole}")
-    + five("{types(start)}, >{title}, <, {types(next)}, >{page}")
+  times(9, "{types(whole)}, >{whole}") + five("{types(start)}, >{title}, <, {types(next)}, >{page}")
 }
 
 test "a title isn't said to have hidden the answer to the reader's next subject" {

@@ -49,3 +49,13 @@ pub fn visits(habits: Habits) -> List<Text> {
     .flat_map(habit => scripts.times(habit.readers, habit.moves.map(move => move.steps).join(", ")))
     .filter(script => not scripts.visit(script).is_empty())
 }
+
+pub type Readers = Int where 0 <= it <= 8
+
+// Visits that find an answer with this phrase. Any title may satisfy, including one that goes on
+// from the last word, or that completes it.
+pub fn satisfied(count: Readers, phrase: Str) -> List<Text> {
+  title = each("Help", "Teams", "Teammates", "Remove teamwork")
+  longer = scripts.times(each(0, 4), "{phrase}mates, >Teammates")
+  scripts.times(count, "{phrase}, >{title}") + longer + ["faq, >{phrase} now"]
+}

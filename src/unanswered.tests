@@ -1,4 +1,5 @@
 import ./scripts { cells_at_three, five, rows_at_three, times }
+import ./traffic { Readers }
 
 test "questions on one topic make a cluster, in which a visit counts once" {
   visits = times(3, "export pdf")
@@ -51,6 +52,16 @@ test "only the finished phrase is a question" {
 test "the page that readers went on to is given as a lead" {
   expect rows_at_three(:unanswered, times(3, "bill, invoice, >Invoices"))
     == ["3 | bill | bill (3) | /invoices (3)"]
+}
+
+test "a question has no answer just if more visits gave up than found one, whatever its title" (
+  gave_up: Readers,
+  found_one: Readers,
+) {
+  phrase = each("team", "remove team")
+  visits = times(gave_up, phrase) + traffic.satisfied(found_one, phrase)
+  expect rows_at_three(:unanswered, visits).size
+    == if gave_up >= 3 and gave_up > found_one { 1 } else { 0 }
 }
 
 // ## Words that are no topic
