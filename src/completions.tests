@@ -12,13 +12,13 @@ test "a title doesn't turn a rewording into a change of subject" {
   ]
 }
 
-test "nor make a synonym of a word that was only moved" {
+test "a title makes no synonym of a word that was only moved" {
   visits = five("app permissions, permissions for app, >Approving access")
     + ["app limits, limits for app, >Approving access"]
   expect rows_at_three(:synonyms, visits) == []
 }
 
-test "nor hide the readers who gave up on a phrase" {
+test "a title doesn't hide the readers who gave up on a phrase" {
   visits = times(10, "audit log, >Login history") + five("audit log")
   expect lookup_totals("audit log", visits) == "15 visits: 10 answered, 5 failed"
   expect looked_up("audit login", visits) == nothing_yet
@@ -33,7 +33,7 @@ test "a word is completed as other readers typed it" {
   expect looked_up(each("add mem", "add members"), adding_members(8)) == nothing_yet
 }
 
-test "unless fewer than a quarter as many did" {
+test "a word isn't completed into a phrase that's under a quarter as common" {
   expect lookup_totals("add mem", adding_members(9)) == "9 visits: 9 answered, 0 failed"
   expect looked_up(each("add member", "add members"), adding_members(9)) == nothing_yet
 }
@@ -70,7 +70,7 @@ test "wherever the reader stopped in the title's word, a whole word comes of it"
   }
 }
 
-test "even if it stops between the letters of a double" {
+test "a word that stops between the letters of a double is completed" {
   (typed, word) = each(("bil", "billing"), ("ad", "adding"), ("instal", "installed"))
   expect completed("{typed}, >{word}", [word]) == word
 }
@@ -91,13 +91,13 @@ test "a word that's whole is left as it is" {
   expect completed("{word}, >{title}", five(title)) == word
 }
 
-test "the commonest phrase wins, and then the alphabetically first" {
+test "the commonest completion wins, and then the alphabetically first" {
   script = "add mem, >Memos and members"
   expect completed(script, ["add memos", "add member", "add memos"]) == "add memos"
   expect completed(script, ["add memos", "add members", "add member"]) == "add member"
 }
 
-test "a visit counts once, and only for a phrase that it stopped at" {
+test "a visit counts once toward a completion, and only for a phrase that it stopped at" {
   expect completed("add mem, >Members", five("add member, add member role")) == "add mem"
   expect completed("add mem, >Members", five("add mem") + ["add member, add member"]) == "add mem"
   expect completed("add mem, >Members", five("add mem, add memo") + ["add member"]) == "add member"

@@ -25,7 +25,7 @@ test "a phrase leads to its own quest's answer, or else to the next one's" {
   ]
 }
 
-test "but to no later one, and not past a gap or a long silence" {
+test "a phrase leads to no answer beyond the next quest, a gap or a long silence" {
   script = each(
     "bill, ..., invoice",
     "bill, ?, invoice",
@@ -40,12 +40,12 @@ test "but to no later one, and not past a gap or a long silence" {
     == ["5 | api key | api token | /tokens"]
 }
 
-test "keystrokes and typos on the way make no difference" {
+test "keystrokes and typos on the way change no doubtful pair" {
   expect rows_at_five(:doubtful, five("{types("bill")}, {types("invoce")}, invoice, >Invoices"))
     == [bill_row]
 }
 
-test "a third of the phrase's users must go that way" {
+test "a doubtful pair needs a third of the phrase's users" {
   other = each("bill", "bill, >Payments")
   expect rows_at_five(:doubtful, five(to_invoice) + times(10, other)) == [bill_row]
   expect rows_at_five(:doubtful, five(to_invoice) + times(11, other)) == []
@@ -63,7 +63,7 @@ test "what works is the commonest finished phrase, and needs the minimum too" {
     == ["11 | bill | invoice | /invoices"]
 }
 
-test "a visit counts once, however often it goes that way" {
+test "a visit counts once toward a doubtful pair, however often it repeats it" {
   expect rows_at_five(:doubtful, times(4, "{to_invoice}, {to_invoice}")) == []
 }
 

@@ -14,7 +14,7 @@ test "what's left between erasing a first word and typing another is half-typed"
   expect roles_in("kick user, user, ban member") == "failed failed failed"
 }
 
-test "unless a silence or a lost event comes on either side" {
+test "a search isn't between two words of an edit if a silence or a gap is on either side" {
   silence = each("...", "..., >Roles, <")
   expect roles_in("kick user, {silence}, user, ban user") == "failed failed failed"
   expect roles_in("kick user, user, {silence}, ban user") == "failed failed failed"
@@ -52,7 +52,7 @@ test "a search that's erased by keys was a slip only if the reader kept what was
   expect roles_in("remove id, remov id, remo id, rem id, re id, resolve id").starts_with("failed ")
 }
 
-test "and a typo in a finished phrase is still one if it's mended by keys" {
+test "a typo in a finished phrase is still one if it's mended by keys" {
   expect roles_in("invoie, invoi, invoic, invoice") == "misspelled half_typed half_typed failed"
 }
 
@@ -80,7 +80,7 @@ test "backspacing over a word and typing another is one rewording" {
   ]
 }
 
-test "so is erasing it from its front, or erasing the space after it too" {
+test "erasing a word from its front, or the space after it too, is part of one rewording" {
   erasing = each(
     "emove user, move user, ove user, ve user, e user, user",
     "remov user, remo user, rem user, re user, r user,  user, user",
@@ -127,7 +127,7 @@ test "a word that's typed in front, with no space yet, is half-typed" {
     ]
 }
 
-test "even if only the space is missing, unless it was left out on the way from left to right" {
+test "a word typed in front is half-typed until its space, but not if typed left to right" {
   in_front = "duser, deuser, deluser, deleuser, deletuser, deleteuser"
   expect reported_at_five(five("{types("user")}, {in_front}, delete user, >Members")) == [
     "55 searches in 5 quests, from 5 visits",
@@ -139,7 +139,7 @@ test "even if only the space is missing, unless it was left out on the way from 
     == ["spellings: 5 | deleteuser | delete user"]
 }
 
-test "so is a middle word that's being replaced" {
+test "a middle word that's being replaced is half-typed" {
   script = "export invoices csv, export inv csv, export csv, export con csv, export contacts csv"
   expect reported_at_five(five(script)) == [
     "25 searches in 5 quests, from 5 visits",
@@ -157,13 +157,13 @@ test "an answer counts, but isn't quoted, if a word was cut short" {
   ]
 }
 
-test "even if the title completes its last word" {
+test "a search with a word cut short isn't quoted, even if a title completes its last word" {
   script = each("delete mem, del mem", "delete members, del mem")
   visits = five("{script}, {click}") + times(2, "del members")
   expect not reported_at_five(visits).any(row => row.contains("del members"))
 }
 
-test "it's quoted if a whole word was dropped" {
+test "an answered search is quoted if a whole word was dropped" {
   expect reported_at_five(five("add new user, add user, {click}")) == [
     "10 searches in 5 quests, from 5 visits",
     "5 answered, 0 half-typed, 0 unknown, 0 repeated, 0 misspelled, 5 failed",
@@ -323,7 +323,7 @@ fn Change.keystrokes(self, is_backspace: [Bool]) -> List<Text> {
   (middles + starts(@added)).map(middle => "{@front}{middle}{@back}")
 }
 
-test "nor with either key for erasing, inside a word, or if every search is sent twice" (
+test "an edit changes no finding with either key for erasing, inside a word, or sent twice" (
   is_backspace: [Bool; 8],
 ) {
   change = each(Change.all)
@@ -343,7 +343,7 @@ fn fumbled(text: Str, at: Size, late: Size) -> List<Text> {
   right[..at] + wrong + wrong[..late].reversed() + [Text(text[..at])] + right[at..]
 }
 
-test "nor does a wrong key that's erased again, wherever it falls before the last" {
+test "a wrong key that's erased again changes no finding, wherever it falls before the last" {
   (first, front, text, back) = each(
     ("remove user", "", "delete user", ""),
     ("remove api key", "", "erase api key", ""),

@@ -35,7 +35,7 @@ test "a search in the middle of an edit doesn't show that a word ends" {
   expect fragments_of(times(9, "kick user, user, ban user") + ["user", "username"]) == ["user"]
 }
 
-test "it still shows that one goes on" {
+test "a search in the middle of an edit still shows that a word goes on" {
   expect fragments_of(["export invoices csv, export csv", "export cs"]) == ["export cs"]
 }
 

@@ -67,7 +67,7 @@ test "whatever was lost, the reports say nothing that the whole visit wouldn't" 
 
 type KeyCount = Int where 0 <= it <= 12
 
-test "nor if the site searches at each key, and any run of a search's keys is lost" (
+test "losing any run of a search's keys adds nothing to the reports" (
   attempts: Attempts,
   first_lost: KeyCount,
   lost_count: KeyCount,

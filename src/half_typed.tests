@@ -11,13 +11,13 @@ test "typing and erasing aren't failures" {
   expect roles_in("how do i") == "half_typed"
 }
 
-test "nor is a prefix with a quick return, a pause or a typo" {
+test "a prefix with a quick return, a pause or a typo isn't a failure" {
   expect roles_in("inv, >Invites, <, invoice") == "half_typed failed"
   expect roles_in("inv, ..., invoice") == "half_typed failed"
   expect roles_in("pasw, pas, password, >Passwords") == "half_typed half_typed answered"
 }
 
-test "nor is a mistyped start of a search that's half-typed or misspelled itself" {
+test "a mistyped start of a search that's half-typed or misspelled itself isn't a failure" {
   expect roles_in("pasw, passwo, ..., password") == "half_typed half_typed failed"
   expect roles_in("pasw, password, tax, password reset") == "half_typed half_typed failed failed"
   expect roles_in("dlte, delte user, delete user") == "half_typed misspelled failed"
@@ -40,7 +40,7 @@ test "a prefix isn't quoted even if it found an answer" {
 }
 
 // "zeb" is the start of no search and no title, so it looks finished.
-test "one that can't be recognized is quoted only for the writer to judge" {
+test "a prefix that can't be recognized is quoted only for the writer to judge" {
   rows = reported_at_five(five("feed horse, feed zeb, >One, horse care, zeb, >Two, feed zebra"))
   expect rows.filter(row => row.replace("zebra", "").contains("z"))
     == ["doubtful: 5 | horse care | zeb | /two"]
@@ -52,19 +52,19 @@ test "an answered search isn't half-typed because a longer one has more words" {
   expect rows_at_three(:doubtful, visits) == ["5 | bill | invoice | /payment-history"]
 }
 
-test "it is if a longer one shows that its word was cut short" {
+test "an answered search is half-typed if a longer one shows that its word was cut short" {
   visits = five("bill, invo, >Payment history, dark mode, invoice pdf")
   expect lookup_rows("bill", visits) == ["5  searched dark mode"]
   expect rows_at_three(:doubtful, visits) == []
 }
 
-test "but not if its answer's title has that word with another ending" {
+test "an answered search is finished if its answer's title has the word with another ending" {
   visits = five("download, export, >Exporting your data, dark mode")
   expect lookup_rows("download", visits) == ["5  searched export"]
   expect rows_at_three(:doubtful, visits) == ["5 | download | export | /exporting-your-data"]
 }
 
-test "so a synonym outlasts a longer search, or an extra letter on the way" {
+test "a synonym outlasts a longer search, or an extra letter on the way" {
   visits = five(
     each(
       "remove user, delete user, >Delete a user, ..., delete user group",
@@ -76,7 +76,7 @@ test "so a synonym outlasts a longer search, or an extra letter on the way" {
   expect lookup_rows("remove user", visits) == ["5  searched delete user"]
 }
 
-test "and that extra letter is a spelling fix" {
+test "an extra letter at the end of a word is a spelling fix, if the title has the word" {
   expect rows_at_three(:spellings, five("remove user, deletee user, delete user, >Delete a user"))
     == ["5 | deletee user | delete user"]
 }

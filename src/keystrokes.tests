@@ -1,4 +1,4 @@
-test "phrases that are still being typed" {
+test "prefixes, mistyped starts and phrases that trail off are recognized" {
   expect Phrase("reset pa").is_prefix_of(Phrase("Reset password"))
   expect resembles_start(Phrase("pasw"), Phrase("password reset"))
   expect not resembles_start(Phrase("bill"), Phrase("build logs"))

@@ -30,7 +30,7 @@ test "a search that's half-typed, misspelled or followed by a gap doesn't count"
   expect looked_up(phrase, five(script)) == nothing_yet
 }
 
-test "nor does one that only other visits show to be half-typed" {
+test "a search that only other visits show to be half-typed doesn't count in a lookup" {
   expect looked_up("invo", five("invo")) == ["5 visits: 0 answered, 5 failed"]
   expect looked_up("invo", five("invo") + five("invoice")) == nothing_yet
 }
@@ -67,7 +67,7 @@ test "each failure gives a row, unless a gap or a long silence follows it" {
   ]
 }
 
-test "nor is there one if either comes after a search that's skipped" {
+test "a failure gives no row if a gap or a long silence follows a search that's skipped" {
   between = each("inv, ?", "inv, ...", "bill, ...", "inv, >Help, <, ...", "inv, >Help, ...")
   expect looked_up("bill", five("bill, {between}, inventory, {click}"))
     == ["5 visits: 0 answered, 5 failed"]
@@ -82,7 +82,7 @@ test "a silence after the next search takes nothing away" {
   expect lookup_rows("bill", five("bill, invoice, ..., pricing")) == ["5  searched invoice"]
 }
 
-test "nor does a gap in a later search, though it may hide that the next was a typo" {
+test "a gap in a later search takes no row away, though it may hide that the next was a typo" {
   expect lookup_rows("bill", five("bill, invoce, i, ?, invoice")) == ["5  searched invoce"]
 }
 
@@ -95,7 +95,7 @@ test "the next search is quoted as a title completed it, and skipped if it stays
   expect lookup_rows("bill", five("bill, how do i, >Help")) == []
 }
 
-test "it may be one that's answered later in the visit" {
+test "the next search may be one that's answered later in the visit" {
   expect lookup_rows("bill", five("bill, invoice, pricing, invoice, {click}"))
     == ["5  searched invoice"]
 }

@@ -506,7 +506,7 @@ test "a lookup changes no report and no verdict, and no verdict changes a lookup
   })
 }
 
-test "nor while lookups race with a verdict and with new events" {
+test "lookups that race with a verdict and with new events give the same reply" {
   with_server(() => {
     send_billing_visits()
     scenarios.move_clock(31m)

@@ -15,7 +15,7 @@ test "a change of subject begins a quest" {
   expect quests("dark mode, dark theme, pricing") == "dark mode, dark theme | pricing"
 }
 
-test "so does an answer, a long pause or a lost event" {
+test "an answer, a long pause or a lost event ends a quest" {
   expect quests("tax rate, {each(">Tax", "...", "?", "..., >Tax, <", ">Tax, ..., <")}, tax id")
     == "tax rate | tax id"
 }
@@ -44,7 +44,7 @@ test "keystrokes go with the phrase that they type or erase" {
   expect quests("remove user, , d, del, delete user") == "remove user, , d, del, delete user"
 }
 
-test "and so do those in the middle of a phrase" {
+test "keystrokes in the middle of a phrase go with the phrase that they type or erase" {
   expect quests("import csv, imp csv, i csv, csv, e csv, export csv")
     == "import csv, imp csv, i csv | csv, e csv, export csv"
 }
@@ -76,7 +76,7 @@ test "a click on a half-typed search ends no quest if what came next was lost" {
   expect quests("webh, >Lure, <, p, ?, webhooks") == "webh, p | webhooks"
 }
 
-test "the quest before such a click ends where it would have anyway" {
+test "the quest before a click on a half-typed search ends where it would have anyway" {
   expect quests("dark mode, dark th, >Lure, <, tax, ..., dark theme")
     == "dark mode | dark th | tax | dark theme"
   expect quests("dark mode, dark mo, >Lure, <, tax") == "dark mode, dark mo | tax"
@@ -94,7 +94,7 @@ test "an accepted pair is a rewording, in its own direction and between neighbor
   expect quests("bill, tax, invoice", lines) == "bill | tax | invoice"
 }
 
-test "but it carries no quest past an answer, a long pause or a lost event" {
+test "an accepted pair carries no quest past an answer, a long pause or a lost event" {
   expect quests("bill, {each(">Bill", "...", "?")}, invoice", ["accept bill = invoice"])
     == "bill | invoice"
 }

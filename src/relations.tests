@@ -2,13 +2,13 @@ import ./scripts { five, reported_at_five }
 
 fn relate(first: Str, second: Str) -> Relation { between(Phrase(first), Phrase(second)) }
 
-test "spelling fixes" {
+test "a typo, a stray space or a slip in a short word is a spelling fix" {
   expect relate("pasword reset", "password reset") == :respelling
   expect relate("web hook", "webhook") == :respelling
   expect relate("sso", "ssl") == :respelling
 }
 
-test "rewordings" {
+test "a phrase that keeps enough of the words before is a rewording" {
   expect relate("remove user", "how do I delete users") == :rewording
   expect relate("pasword", "reset password") == :rewording
   expect relate("download bill", "download invoice") == :rewording
@@ -16,7 +16,7 @@ test "rewordings" {
     == :rewording
 }
 
-test "changes of subject" {
+test "too few words in common, or verbs at odds, make a change of subject" {
   expect relate("dark mode", "pricing") == :new_subject
   expect relate("how do I pay", "how do I deploy") == :new_subject
   expect relate("import contacts", "export contacts") == :new_subject

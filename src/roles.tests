@@ -15,7 +15,7 @@ test "a search whose click may have been lost isn't a failure" {
   expect roles_in("tax, ?, vat") == "unknown failed"
 }
 
-test "nor is the same phrase when it's sent again, after a space or on the way back" {
+test "a phrase whose click may have been lost doesn't fail when it's sent again" {
   expect roles_in("tax, tax , ?, vat") == "unknown unknown failed"
   expect roles_in("tax, ?, tax") == "unknown unknown"
 }
@@ -27,7 +27,7 @@ test "a small slip makes nothing misspelled that's half-typed" {
   expect roles_in("sso set, ssl setup") == "failed failed"
 }
 
-test "and what led up to it is still a typo or a mistyped start of it" {
+test "what led up to a small slip is still a typo or a mistyped start of it" {
   expect roles_in("rotete ket, rotate ket, rotate key") == "misspelled misspelled failed"
   expect roles_in("ket rotai, ket rot, ket rotation, key rotation")
     == "half_typed half_typed misspelled failed"

@@ -108,7 +108,7 @@ test "a rejected pair is no synonym or detour, but a question with no answer" {
   ]
 }
 
-test "nor is it a synonym if the quest drifts from one to the other" {
+test "a rejected pair is no synonym even if the quest drifts from one to the other" {
   visits = five("slack app, chat app, teams app, >Teams") + ["slack alerts, teams alerts, >Teams"]
   expect reported_at_five(visits).has("synonyms: 5 | slack | teams | slack app | /teams")
 

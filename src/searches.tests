@@ -116,14 +116,14 @@ test "clicks on two titles at one path are no double click" {
   expect lookup_totals("api key", visits) == "5 visits: 5 answered, 0 failed"
 }
 
-test "a gap after such a repeat may hide the return" {
+test "a gap after a repeat of a click's search may hide the return" {
   visits = five("api key, >Key concepts, api key, {each("?", "?, ...")}, pricing")
   expect summary_at_five(visits).roles
     == "0 answered, 0 half-typed, 10 unknown, 0 repeated, 0 misspelled, 5 failed"
   expect looked_up("api key", visits) == nothing_yet
 }
 
-test "a return after another search isn't that click's" {
+test "a return after a different search doesn't undo the click before it" {
   expect lookup_totals("api key", five("api key, >Key concepts, pricing, <"))
     == "5 visits: 5 answered, 0 failed"
 }

@@ -7,7 +7,7 @@ test "a typo that enough readers fixed is listed" {
   expect rows_at_three(:spellings, times(3, script)) == ["3 | pasword | password"]
 }
 
-test "a fix that led nowhere isn't" {
+test "a fix that led nowhere isn't listed" {
   expect rows_at_three(:spellings, times(3, "colour, color")) == []
 }
 
@@ -84,7 +84,7 @@ test "fixing slips in any of a phrase's words is no rewording" (attempts: Attemp
   )
 }
 
-test "nor is fixing any one slip" {
+test "fixing any one slip is no rewording" {
   word = each(Word.all).text
   for at in 0..word.size {
     for slip in [Slip.extra(at, 'e'), :wrong(at, 'x'), :missing(at), :swapped(at)] {
@@ -93,7 +93,7 @@ test "nor is fixing any one slip" {
   }
 }
 
-test "nor is a wrong or missing letter in a three-letter word, if nothing else differs" (
+test "fixing one letter in a three-letter word is no rewording, if nothing else differs" (
   at: Place,
   letter: Letter,
 ) {
@@ -103,7 +103,7 @@ test "nor is a wrong or missing letter in a three-letter word, if nothing else d
   expect_spelling_fix("{front}{word}", "{front}{typed}")
 }
 
-test "the search before such a slip is followed to the answer, as before any other" (
+test "the search before a slip in a three-letter word is followed to the answer" (
   at: Place,
   letter: Letter,
 ) {
@@ -112,7 +112,7 @@ test "the search before such a slip is followed to the answer, as before any oth
     == ["3 | remove | delete | remove key | /help"]
 }
 
-test "nor is adding, dropping or moving spaces" {
+test "adding, dropping or moving spaces is no rewording" {
   meant = each("add user", "webhook", "api key id")
   letters = meant.replace(" ", "")
   for first in 1..=letters.size {
@@ -123,7 +123,9 @@ test "nor is adding, dropping or moving spaces" {
   }
 }
 
-test "even if both phrases have as many words" { expect_spelling_fix("ad duser", "add user") }
+test "moving a space is a spelling fix, even if both phrases have as many words" {
+  expect_spelling_fix("ad duser", "add user")
+}
 
 // The same letters, with spaces at up to two places.
 fn respace(text: Str, cuts: [Place; 2]) -> Text {
@@ -137,7 +139,10 @@ fn respace(text: Str, cuts: [Place; 2]) -> Text {
   typed.trim()
 }
 
-test "nor is that together with any one slip" (slip: Slip, cuts: [Place; 2]) {
+test "changing the spaces and fixing any one slip together is no rewording" (
+  slip: Slip,
+  cuts: [Place; 2],
+) {
   (front, word, back) = each(("", "webhook", ""), ("team ", "member", ""), ("", "résumé", " list"))
   meant = "{front}{word}{back}"
   typed = respace(front + slip.made_in(word.char_list()) + back, cuts)
@@ -196,7 +201,7 @@ test "no slips make a word pass for a different one that bears a synonym out" (
   }
 }
 
-test "nor does any one slip, even in a short word, or a space, or stopping short" {
+test "a word with one slip, a stray space or its end missing doesn't bear a synonym out" {
   word = each("key", "mode", "alerts", "webhook")
   for at in 1..word.size {
     for slip in [Slip.extra(at, 'e'), :extra(0, 'e'), :wrong(at, 'x'), :missing(at), :swapped(at)] {

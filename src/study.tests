@@ -47,7 +47,7 @@ fn printed(study: Study) -> List<Text> {
     .flat_map(cell => cell.split_text(", ").map(example => Text(example.cut_text(" (").0)))
 }
 
-test "nor, in busier traffic and at any minimum, one that's rare or half-typed" (
+test "in busier traffic and at any minimum, no report has a rare or half-typed phrase" (
   habits: Habits,
   minimum: Minimum,
 ) {

@@ -23,12 +23,12 @@ test "a word that comes twice is in the side twice, or breaks it" {
   expect swapped("remove user", "delete user delete") is none
 }
 
-test "joined words make no swap with an ending or a typo either" {
+test "joined words make no swap, even with an ending or a typo" {
   expect swapped("add on pricing", "pricing for addons") is none
   expect swapped(each("web hok url", "wbe hook url"), "url webhook") is none
 }
 
-test "but a word that merely begins another does" {
+test "a word that merely begins another makes a swap" {
   expect swapped("delete repo", "delete repository") == "repo = repository"
   expect swapped("team roles", "teammate roles") == "team = teammate"
 }

@@ -26,7 +26,7 @@ test "another name for a thing has to turn up in a second phrase, which isn't sh
   ) == ["3 | teammate | member | add teammate | /members"]
 }
 
-test "the same phrase with a slip in it isn't a second one" {
+test "the same phrase with a slip in it doesn't bear a synonym out" {
   slipped = each(
     "dark mdoe, offline mdoe",
     "dark mo de, offline mo de",
@@ -55,24 +55,24 @@ test "a change of subject makes no synonym, however many readers make it" {
   expect rows_at_three(:synonyms, times(20, script)) == []
 }
 
-test "nor does undoing what the first phrase asked for, in other words" {
+test "undoing what the first phrase asked for, in other words, makes no synonym" {
   script = each("add user, revoke user invite", "upload csv, cancel csv import")
   expect rows_at_three(:synonyms, times(20, "{script}, >Help")) == []
 }
 
-test "nor does a word that's the subject of another page" {
+test "a word that's the subject of another page gets no synonym" {
   visits = times(3, "reset password, reset token, >Tokens")
     + times(1, "password expiry, token expiry, >Tokens")
   expect rows_at_three(:synonyms, visits + times(1, "sign in, >Passwords")) == []
 }
 
-test "even if that page's reader went on to read another" {
+test "a page's subject gets no synonym, even if its reader went on to read another" {
   visits = times(3, "reset password, reset token, >Tokens")
     + times(1, "password expiry, token expiry, >Tokens")
   expect rows_at_three(:synonyms, visits + times(1, "sign in, >Passwords, >Help")) == []
 }
 
-test "even if the answer's title has it too, though that alone is no bar" {
+test "a word in the answer's title gets a synonym, unless another page's title has it too" {
   visits = times(3, "reset password, reset token, >Password tokens")
     + times(1, "password expiry, token expiry, >Password tokens")
   expect rows_at_three(:synonyms, visits + times(1, "sign in, >Passwords")) == []
@@ -85,7 +85,7 @@ test "a verb isn't the subject of a page" {
     == 1
 }
 
-test "a change of verbs that keeps no subject has to turn up in a second phrase too" {
+test "a change of verbs that keeps no subject has to turn up in a second phrase" {
   expect rows_at_three(:synonyms, times(20, "remove settings, delete settings, >Help")) == []
 }
 
@@ -97,7 +97,7 @@ test "no synonym comes from a swap that few of a phrase's users make" {
   ) == []
 }
 
-test "and a swap is suggested just if a third of all the phrase's users made it" (
+test "a swap is suggested just if a third of all the phrase's users made it" (
   swapped: Readers,
   found_one: Readers,
 ) {
@@ -107,7 +107,7 @@ test "and a swap is suggested just if a third of all the phrase's users made it"
     == if swapped >= 3 and 3 * swapped >= swapped + found_one { 1 } else { 0 }
 }
 
-test "nor a spelling fix, a prefix or a rewording that didn't help" {
+test "no synonym comes from a spelling fix, a prefix or a rewording that didn't help" {
   script = each(
     "delte user, delete user, >Users",
     "user del, user delete, >Users",
@@ -144,7 +144,7 @@ test "a synonym keeps its small words, so the right verdict hides it" {
   expect rows_at_five(:synonyms, visits, ["accept {dropped} = {added}"]) == []
 }
 
-test "but not the fillers around it" {
+test "a synonym leaves out the fillers around it" {
   visits = times(3, "how do I remove a user, delete user, >Delete a user")
     + times(2, "how do I remove a user, delete a user, >Delete a user")
   expect rows_at_five(:synonyms, visits)
@@ -251,7 +251,9 @@ test "a title's subject is protected just if some click on it had no return" (cl
 }
 
 // README.md gives the exception: readers who make the same change among wholly different words.
-test "nor if none has, so long as every phrase has a word in common" (drifts: Drifts) {
+test "no drift among subjects makes a synonym of one, if every phrase has a word in common" (
+  drifts: Drifts,
+) {
   visits = thrice(drifts).map(script => script.replace(", ", " quota, "))
   for (dropped, added) in suggestions(visits) {
     expect (dropped + added).all(word => verbs.has(word)) and mean_the_same(dropped, added)
@@ -273,7 +275,7 @@ test "however many verbs change, they make a synonym just if they mean the same"
   expect found.size == if mean_the_same(dropped, added) { 1 } else { 0 }
 }
 
-test "amid all that drifting, a true synonym is still suggested" (drifts: Drifts) {
+test "amid readers who drift among subjects, a true synonym is still suggested" (drifts: Drifts) {
   (dropped, added) = each((Word.remove, Word.delete), (:download, :take_out), (:bill, :invoice))
   visits = times(3, "{dropped.text} quota, {added.text} quota, >Help")
     + ["{dropped.text} policy, {added.text} policy, >Help"]
@@ -311,7 +313,7 @@ test "no word is on the subject of itself with un, de or dis in front" (middle: 
   expect_change_of_subject(word, each("un", "de", "dis") + word)
 }
 
-test "whatever ending either has" {
+test "a word and its opposite are different subjects, whatever ending either has" {
   forms = each(
     ["lock", "locks", "locked", "locking"],
     ["like", "likes", "liked", "liking"],

@@ -9,15 +9,15 @@ test "a title is listed with the searches that led to it and the page that was w
     == ["3 of 5 | Key concepts | /key-concepts | api key (3) | /tokens (3)"]
 }
 
-test "a title that suits half of its readers isn't" {
+test "a title that suits half of its readers isn't listed" {
   expect rows_at_three(:titles, times(3, misled) + times(3, "concepts, >Key concepts")) == []
 }
 
-test "nor is a page that the reader went back to and stayed on" {
+test "a page that the reader went back to and stayed on isn't listed" {
   expect rows_at_three(:titles, times(3, "tax, >Tax, <, >Tax")) == []
 }
 
-test "or may have stayed on, since an event was lost" {
+test "a page isn't listed if a gap hides whether the reader went back and stayed" {
   expect rows_at_three(:titles, times(3, "tax, >Tax, <, {each("?", ">Tax, ?")}, vat")) == []
 }
 
@@ -52,7 +52,7 @@ test "a title isn't said to have hidden the answer to the reader's next subject"
   ]
 }
 
-test "it is if they went on to a rewording of what they had begun" {
+test "a title's readers wanted the next page if they reworded what they had begun" {
   visits = early_clicks("webhooks", "webh", "Web basics", "create webhook", "Webhooks")
   expect reported_at_five(visits) == [
     "162 searches in 14 quests, from 14 visits",

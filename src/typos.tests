@@ -10,11 +10,11 @@ test "a wrong letter in a three-letter word is a spelling fix" {
   ]
 }
 
-test "so is a missing letter" {
+test "a missing letter in a three-letter word is a spelling fix" {
   expect all_rows_at_five(five("api ky, api key, >Keys")) == ["spellings: 5 | api ky | api key"]
 }
 
-test "but such words aren't the same in phrases that differ in more, nor if a digit changed" {
+test "three-letter words are different words if more of the phrase differs, or a digit does" {
   expect summary_at_five(five("sso error, ssl setup, >SSL")).totals
     == "10 searches in 10 quests, from 5 visits"
   expect summary_at_five(five("ec2 setup, ec3 setup, >Cloud")).roles

@@ -28,7 +28,7 @@ test "a question that's answered as often as not needs no new page" {
   expect rows_at_three(:unanswered, times(3, "tax rate") + times(3, answered)) == []
 }
 
-test "even if the answer's title goes on from its last word" {
+test "an answer counts for a question even if its title goes on from the last word" {
   visits = times(3, "pay")
     + times(9, "pay, >Payments")
     + ["cards, >Pay by card"]
@@ -40,7 +40,7 @@ test "a quest whose answer may have been lost doesn't count" {
   expect rows_at_three(:unanswered, times(3, "tax rate, vat rate, ?, api, >Api")) == []
 }
 
-test "nor does one whose rewording may have been lost as it was being typed" {
+test "a quest doesn't count if its rewording may have been lost as it was being typed" {
   expect rows_at_three(:unanswered, times(3, "remove user, d, del, delete, ?, >Users")) == []
 }
 
@@ -79,7 +79,7 @@ test "questions aren't clustered under a particle" {
     == ["11 okta", "5 webhooks", "5 form", "5 database"]
 }
 
-test "nor under a single letter, a form of \"use\" or a contraction" {
+test "questions aren't clustered under a single letter, a form of \"use\" or a contraction" {
   questions: List<Text> = [
     "using okta",
     "using webhooks",
@@ -92,7 +92,7 @@ test "nor under a single letter, a form of \"use\" or a contraction" {
     == ["5 okta", "5 webhooks", "5 alias", "5 signature", "5 invoice", "5 sync"]
 }
 
-test "unless they have no other topic word" {
+test "a question with no other topic word goes under a small word" {
   expect clusters(["set up", "delete them"]) == ["5 up", "5 them"]
 }
 

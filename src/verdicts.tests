@@ -27,6 +27,6 @@ test "a listed verdict is the line that would give it" (ruling: Ruling, left: Te
   expect parse(line) == :give(given)
 }
 
-test "even if an apostrophe stood between a letter and its accent" {
+test "an apostrophe between a letter and its accent is tidied out of a verdict" {
   expect parse("accept cafe{each("'", "’")}\u{301} = bar") == :give(verdict(:accept, "café", "bar"))
 }

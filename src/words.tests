@@ -51,7 +51,7 @@ test "a slip of the fingers is a typo" {
   expect differ_by_typo(a, b) and differ_by_typo(b, a)
 }
 
-test "a different word that looks similar isn't" {
+test "a different word that looks similar isn't a typo" {
   (a, b) = each(
     ("sso", "ssl"),
     ("import", "export"),
@@ -104,6 +104,6 @@ test "the cheap check lets any two edits through" (word: Text, edits: [(Size, Bo
   expect may_be_within_two_edits(word, edited.map(c => "{c}").join(""))
 }
 
-test "even if each brings in a new letter for one that's gone" {
+test "two edits are a typo even if each brings in a new letter for one that's gone" {
   expect differ_by_typo("keyboard", "kxybozrd")
 }
