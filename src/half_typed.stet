@@ -1,6 +1,6 @@
 // Says when a search is half-typed. That's in one of two ways:
-// - `is_evident`: the texts show it, whatever came of the other searches.
-// - `is_mistyped_start`: it would have failed, but the reader went on to what it's a bad start of.
+// - `is_evident`: it's plainly unfinished, by its own words or beside a longer text.
+// - `is_mistyped_start`: it looks finished, but for a typo it's the start of what came next.
 import ./edits
 import ./events { Page }
 import ./keystrokes

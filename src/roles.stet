@@ -76,8 +76,8 @@ pub fn assign(visit: [Search], fragments: Set<Text>) -> List<Step> {
   for at, search in reverse visit {
     phrase = search.phrase
     next = next_step(steps, at)
-    is_half_typed = half_typed.is_evident(visit, at, fragments)
-    role = role_of(search, visit, is_half_typed, next)
+    is_unfinished = half_typed.is_evident(visit, at, fragments)
+    role = role_of(search, visit, is_unfinished, next)
     aim = if role is :half_typed | :misspelled { next?.aim } else { phrase }
     is_passing =
       role is :half_typed or (role is :misspelled and is_plain_typo_of(phrase, next?.draft))
@@ -85,7 +85,7 @@ pub fn assign(visit: [Search], fragments: Set<Text>) -> List<Step> {
     steps[at].role = role
     steps[at].aim = aim
     steps[at].draft = draft
-    steps[at].is_quotable = not is_half_typed and role is not :half_typed
+    steps[at].is_quotable = not is_unfinished and role is not :half_typed
   }
 
   steps
@@ -95,10 +95,10 @@ fn next_step(steps: [Step], at: Size) -> read Step? {
   if steps[at].search.is_interrupted() { none } else { steps.get(at + 1) }
 }
 
-fn role_of(search: Search, visit: [Search], is_half_typed: Bool, next: read Step?) -> Role {
+fn role_of(search: Search, visit: [Search], is_unfinished: Bool, next: read Step?) -> Role {
   phrase = search.phrase
   if search.answer() is not none { return :answered }
-  if is_half_typed { return :half_typed }
+  if is_unfinished { return :half_typed }
   if search.is_cut_off { return :unknown }
   if visit.any(other => other.phrase == phrase and other.answer() is not none) { return :repeated }
   if visit.any(other => other.phrase == phrase and other.is_cut_off) { return :unknown }
