@@ -10,7 +10,7 @@ import ./roles { Role }
 import ./rulings { Rulings }
 import ./searches
 import ./spellings { Spellings }
-import ./survey { Survey }
+import ./survey { Census, Survey }
 import ./synonyms { Synonyms }
 import ./tally { VisitNumber }
 import ./titles { Titles }
@@ -84,14 +84,16 @@ pub fn Study.new(
     }
   }
 
-  survey = Survey(visit_count, events_of)
+  census = Census(visit_count, events_of)
+  common_phrases = census.lexicon.common_phrases(min_visits)
+  survey = Survey(census)
 
   var study = Study {
     evidence: proof_only(Evidence { visits: [], min_visits }),
     rulings: Rulings(verdicts),
     detours: Detours(min_visits),
     synonyms: Synonyms(min_visits),
-    doubtful: Doubtful(min_visits, survey.lexicon.common_phrases(min_visits)),
+    doubtful: Doubtful(min_visits, common_phrases),
     titles: Titles(min_visits),
     unanswered: Unanswered(min_visits),
     spellings: Spellings(min_visits),
@@ -166,6 +168,6 @@ pub fn look_up(
   min_visits: Size,
   events_of: fn(VisitNumber) -> List<Event>,
 ) -> Lookup? {
-  survey = Survey(visit_count, events_of)
+  survey = Survey(Census(visit_count, events_of))
   lookup.of(phrase, visit_count, min_visits, visit => survey.steps_in(events_of(visit)))
 }

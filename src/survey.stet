@@ -8,14 +8,11 @@ import ./roles { Step }
 import ./searches { Search }
 import ./tally { VisitNumber }
 
-pub type Survey {
-  pub readonly completions: Completions,
-  pub readonly lexicon: Lexicon,
-  fragments: Set<Text>,  // The lexicon's, which are slow to work out.
-}
+// The two counts of where visits stopped, which src/stops.stet explains.
+pub type Census { pub readonly completions: Completions, pub readonly lexicon: Lexicon }
 
 // `events_of` returns a visit's events, in order. Only one visit's are held at a time.
-pub fn Survey.new(visit_count: Size, events_of: fn(VisitNumber) -> List<Event>) -> Survey {
+pub fn Census.new(visit_count: Size, events_of: fn(VisitNumber) -> List<Event>) -> Census {
   claim every phrase: Phrase {
     if result.completions.has(phrase) {
       any visit in 0..visit_count { searches.was_typed(phrase, events_of(visit)) }
@@ -38,8 +35,15 @@ pub fn Survey.new(visit_count: Size, events_of: fn(VisitNumber) -> List<Event>) 
   }
 
   for visit in waiting { lexicon.add(completed_searches(events_of(visit), known)) }
-  fragments = lexicon.fragments()
-  Survey { completions: known, lexicon, fragments }
+  Census { completions: known, lexicon }
+}
+
+// All that's needed of a census to judge a visit. It leaves out the lexicon, which can be large.
+pub type Survey { pub readonly completions: Completions, fragments: Set<Text> }
+
+pub fn Survey.new(take census: Census) -> Survey {
+  Census { completions: known, lexicon } = take census
+  Survey { completions: known, fragments: lexicon.fragments() }
 }
 
 // A visit's searches, each completed if it can be, and with its role.
