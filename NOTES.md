@@ -33,10 +33,9 @@ These are the rules that must always hold, and the others that neither SPEC.md n
 - Clicks in a row on one page count as one, unless a gap or a long silence parts them.
 - A return straight after its click counts, even across a long silence. If repeats of the click's
   search come between, it counts only if there's no gap or long silence on the way.
-- A gap leaves the search before it unknown, and clicks are ignored until the next search. If it
-  comes straight after such repeats, the click's search is unknown too. The quest that a gap
-  interrupts is neither answered nor unanswered, and its quick returns count against no title.
-- A phrase doesn't fail in a visit if it's answered, or followed by a gap, anywhere in that visit.
+- After a gap, clicks are ignored until the next search. A gap straight after such repeats leaves
+  the click's search unknown too. The quest that a gap interrupts is neither answered nor
+  unanswered, and its quick returns count against no title.
 
 ### Half-typed searches
 Case, spacing and punctuation are ignored, apart from `+` and `#`. Any search is half-typed if it

@@ -1,11 +1,14 @@
 # searchwords
 
-A server that follows the rewordings in a help site's searches. The site sends anonymous searches,
-clicks and quick returns over UDP. The writer gets suggested synonyms, titles that attract the wrong
-readers, and clusters of questions with no answer. She can look up how one phrase fares, judge pairs
-of phrases, and export the ones that she accepts.
+searchwords is a server that shows a manual's writer which words its readers search for. The help
+site sends it anonymous searches, clicks and quick returns over UDP, and it follows how readers
+reword the searches that fail. The writer gets suggested synonyms, titles that attract the wrong
+readers, and clusters of questions with no answer. She can also look up how one phrase fares, judge
+pairs of phrases, and export the ones that she accepts.
 
 ## Try it
+
+Build the server, and start it:
 
     stet build
     tmp/main --events 127.0.0.1:7700 --reports 7701 --quiet 1s
@@ -53,6 +56,25 @@ visits  typed   meant
      7  invoce  invoice
 ```
 
+## What the reports mean
+
+- A **visit** is one reader's time on the site. It counts once it has gone quiet.
+- A search is **answered** if the reader clicked a page and stayed on it.
+- A search is **half-typed** if the reader hadn't finished it, as with "invo" on the way to
+  "invoice". It never counts as a failure, and no report quotes it.
+- A **gap** is a hole in the numbers of a visit's events, so an event was lost there. Nobody knows
+  how the search before a gap ended, so the summary calls it **unknown**, along with any search for
+  the same phrase in that visit that would otherwise fail.
+- A **long silence** is more than five minutes between two events of a visit.
+- A search with no answer is **misspelled** if the reader went on to fix a typo in it, and
+  **repeated** if the same phrase was answered elsewhere in the visit. Any other has **failed**.
+- A **quest** is a run of searches for one need, such as "remove user" and then "delete user". It
+  ends at an answer, a change of subject, a gap or a long silence.
+
+NOTES.md has the exact rules behind each of these, and behind each report.
+
+## Running the server
+
 | Option | Meaning | Default |
 |-|-|-|
 | `--events HOST:PORT` | Where events arrive. Senders aren't checked, so use a private network | required |
@@ -61,6 +83,9 @@ visits  typed   meant
 | `--min-visits N` | How many separate visits must use a phrase before it's shown | 5 |
 | `--quiet TIME` | How long a visit must be silent before it counts | `30m` |
 | `--keep-days N` | How long a visit is kept | 90 |
+
+The exit code is 2 for a bad option, 3 if another server is using the data, 4 if the data is
+damaged, and 1 for any other failure.
 
 ## Sending events
 
@@ -84,20 +109,13 @@ A datagram has one or more JSON objects, one on each line. The server never repl
 
 Connect, send one line, and read until the connection closes. The line is `all`, or one of
 `summary`, `synonyms`, `doubtful`, `titles`, `unanswered`, `detours` and `spellings`. `status` says
-how many events are kept, how many the server dropped, and why. NOTES.md has the rules behind each
-report.
-
-The server keeps up to two million events. With that many ordinary ones, it used about 200 MB, and a
-report took 3 seconds. With every text unique and at its longest, that was 10 GB and 105 seconds.
-slow/full_store.py runs both loads. Long phrases of very short words can take five times as long. A
-report that runs out of memory loses its connection, and the server carries on. 10,000 verdicts made
-that ordinary report up to a third slower. Of that, reading them takes 6 ms however few events there
-are, or 0.3 seconds if each is at its longest.
+how many events are kept, how many the server dropped, and why.
 
 ## Looking up a phrase
 
 `lookup PHRASE` is a report on the same visits as the others, but isn't in `all`. The phrase is
-tidied as a search is, and matched whole, endings and all. So `lookup bill` may give:
+tidied as a search is, which ignores case and punctuation. It's matched whole, endings and all. So
+`lookup bill` may give:
 
     # What readers did with this phrase
     23 visits: 5 answered, 18 failed
@@ -111,12 +129,10 @@ finished search. The ten commonest rows are shown. Each needs the minimum of vis
 be in several or in none, so they needn't add up to the total. If the total itself is under the
 minimum, the reply is "Nothing yet." With no word to look up, it starts with `error:`.
 
-A lookup reads every visit, since other readers' searches show which are half-typed. With two
-million ordinary events it took 2 seconds, and with the longest it took 42.
-
 ## Judging pairs
 
-The reports port takes these too, for any pair, listed or not:
+The writer can give a verdict on any pair of phrases, whether or not a report lists it. She sends
+one of these lines to the reports port:
 
 | Line | Meaning |
 |-|-|
@@ -144,130 +160,128 @@ gives the accepted pairs for a search engine, in the same order, with a line for
 A line that starts with `#` gets a backslash, or the engine would skip it. Neither reply has a
 heading or is in `all`, and either may be empty.
 
+## Speed and memory
+
+The server keeps up to two million events. slow/full_store.py fills it in two ways, and on a noisy
+machine with four cores it measured these:
+
+| Two million events | A report | A lookup | Memory |
+|-|-|-|-|
+| Ordinary searches | 5 to 6 seconds | 3 seconds | 230 MB |
+| Every text unique, and at its longest | 2 to 3 minutes | 45 seconds | 10 GB |
+
+Long phrases of very short words took three to four times as long again, in a smaller sample. A
+lookup reads every visit, since other readers' searches show which are half-typed. 10,000 verdicts
+made the ordinary report up to a fifth slower. Reading them takes about 10 ms however few events
+there are, or 0.3 seconds if each is at its longest. A report that runs out of memory loses its
+connection, and the server carries on.
+
 ## Limits
 
-- Readers who go from "slack" to "teams" in two different phrases can't be told from readers who
-  reword, so that can be suggested as a synonym. So can opposites such as "pause" and "resume",
-  unless src/words.stet lists both, or one is the other with "un", "de" or "dis" in front.
-- A synonym keeps the small words inside it, a "not" or "do not" in front, and an "in" or "on" after
-  "sign", "log", "turn", "switch" or "opt". Other such phrases can lose a word, so "check in" is
-  shown as "check".
-- One letter in a three-letter word looks like a slip, so "sso setup" and then "ssl setup" is taken
-  for a spelling fix.
-- Some half-typed searches look finished, and can fail: giving up at "del user" with no "delete
-  user" in the visit, "download invo" if nobody finishes that phrase, "kic" if it's erased for
-  another word, and "pasw" if the reader stops at "passw". One that fails can split a quest, and
-  lose a synonym. "pric" is quoted as it is if it led to "Pricing", as "bill" is beside "Billing".
-  So is "zeb" beside "feed zebra", if it led to an answer and no search or title begins with it.
+The analysis assumes that the manual is in English.
+
+**A half-typed search can be listed as a failure or a typo.** One that fails can also split a quest,
+and lose a synonym.
+- It fails if nothing shows that it goes on. So it is with "del user" if the visit has no "delete
+  user", "download invo" if nobody finishes that phrase, and "kic" if it's erased for another word.
+- "dn" can fail beside "dns", which looks like its plural. So can a mistyped start, such as "vpi"
+  when it's erased for "api key", or "pasw" if the reader stops at "passw".
+- Typing a new word before erasing the old one can make a failure, such as "deleteremove user", or
+  lose the synonym.
+- "add auser", between "add user" and "add a user", is listed as a typo. A one-letter word that's
+  typed in front has no start to show that it's half-typed.
+
+**A report can quote an unfinished or garbled phrase.**
+- "pric" is quoted as it is if it led to "Pricing", as "bill" is beside "Billing". So is "zeb"
+  beside "feed zebra", if it led to an answer and no search or title begins with it.
 - A title completes a word only as other readers typed it. If hardly anyone finishes "add mem", it's
   taken as it stands, so it can be quoted, or fail. And "audit log" is taken for "audit login" if
   that's a quarter as common, and the reader stays on "Login history".
-- Some finished searches look half-typed, and are hidden. "tax" never fails if a title has "Taxes"
-  and nothing shows that "tax" ends there. Nor does "add tag" if the reader erases only the "g" to
-  type "add task", where typing afresh could give a synonym.
-- A typo that takes two tries can yield a synonym. In "dolote user", "delote user", "delete user",
-  the first one fails. A typo at the start of words that are also joined and moved can yield one
-  too, as in "lgo in sso" and then "sso login".
+- The warning emoji (U+26A0 U+FE0F) leaves an invisible word in a phrase. A lookup without it misses
+  that phrase, and it can be a cluster's blank topic.
+
+**A real failure can be missing from the reports.**
+- Some finished searches look half-typed. "reply to" never fails, since it seems to trail off, and
+  nor does "cost" just before "custom domain". "tax" doesn't if a title has "Taxes" and nothing
+  shows that "tax" ends there. Nor does "add tag" if the reader erases only the "g" to type "add
+  task", where typing afresh could give a synonym.
+- "pay" isn't seen to be in the title "Payments", or "menu" in "Menus", so either can be taken as
+  half-typed there.
+- Some different searches look like a spelling fix, as "sso setup" and then "ssl setup" do. Only the
+  last spelling can fail, so "dark mode" and then "darkmode" lists only the second.
+- One shared word can hide a missing page. If readers go from "export invoices" to "export
+  contacts", that page is taken to answer both, until the writer rejects the pair.
+
+**A synonym can be wrong, or missing.**
+- Readers who go from "slack" to "teams" in two different phrases can't be told from readers who
+  reword, so that can be suggested. So can opposites such as "pause" and "resume", unless
+  src/words.stet lists both, or one is the other with "un", "de" or "dis" in front.
+- A typo that takes two tries can yield one. In "dolote user", "delote user", "delete user", the
+  first search fails. So can a typo at the start of words that are also joined and moved, as in "lgo
+  in sso" and then "sso login".
+- Only a few verbs, such as "sign", keep the "in" or "on" after them. So "check in" is shown as
+  "check".
 - A doubtful rewording, such as "bill" and then "invoice", makes no synonym. It's left for the
   writer to judge, in `doubtful`. That also lists changes of subject that many readers make alike.
-- The prepositions, particles, pronouns and auxiliary verbs that don't name a cluster are a fixed
-  list of common ones, in src/words.stet. A rarer one, such as "amid", can still be a topic.
-- A lookup can quote a typo as the next search, if a gap hides the search that fixed it.
-- A verdict knows only the regular endings "s", "es", "ing" and "ed". So "pay = charge" covers
-  "paying", but not "paid" or "payment". Nor is "pay" seen to be in the title "Payments", or "menu"
-  in "Menus", so either can be taken as half-typed there.
-- The analysis assumes that the manual is in English.
+
+**A cluster can have an odd topic, or an unrelated page.**
+- The small words that don't name a cluster are a fixed list of common ones, in src/words.stet. A
+  rarer one, such as "amid", can still be a topic.
+- "Went on to" crosses a long silence, so its page may have answered a new need.
+
+**A verdict can cover less than the writer meant.**
+- It knows only the endings "s", "es", "ing" and "ed". So "pay = charge" covers "paying", but not
+  "paid" or "payment". It misses even those on some words, as in "menus", "ids" and "aliases".
+- Only a connection's first line is read, and the reply can still be `ok`. So send each verdict on a
+  connection of its own.
+
+**Lost events can mislead.**
+- No event ends a visit, so one whose last events are lost looks as if the reader stopped there. A
+  last click that the server drops, because it's malformed or the store is full, makes a failure.
 - A burst of several megabytes can overflow the system's buffer for the socket. `status` can't count
   the datagrams that are lost there, so a site that sends a backlog should pace it.
-- No event ends a visit, so one whose last events are lost looks as if the reader stopped there.
-- **Should a gap after a half-typed search with a click end its quest at the click?** Today it
-  doesn't, if no search is finished before the gap. The lost events may have led back to that page,
-  so rule 6 wins, and the return counts against no title.
-- **Is a one-letter word that's typed in front half-typed?** "add auser", between "add user" and
-  "add a user", is listed as a typo, since no search had a start of "a".
+- A quick return from a half-typed search counts against no title if a gap comes before any search
+  is finished. The lost events may have led back to that page.
+- A lookup can quote a typo as the next search, if a gap hides the search that fixed it.
 
 ## What's proved, and what's tested
 
-The numbers are those of the rules in NOTES.md. src/evidence.stet and `rows_are_borne_out` in
-src/study.stet tie the proofs to the rows of the reports.
+`stet prove` proves the claims, and `stet test --scripts` runs the tests.
 
-Three things that the proofs rely on are only tested, so read each rule below with them in mind:
-- **Judgments about text.** That's how it's tidied, and what counts as a typo, a stem, a filler, a
-  verb, an opposite, a joined or split word, a mistyped start or an unfinished search. So it isn't
-  proved that two different subjects are seen to differ, or that a finished search is seen to be.
-- **Which phrase a title completes a search into.** Below, a search means its completed form.
-- **What came of each search.** That's which pages the reader stayed on or came back from, and so
-  which was the answer. It's proved that no search is dropped, and that each gap or long silence
-  after one is noticed, but not that none is imagined.
+The proofs are about what the program does with its judgments, and **the judgments are only
+tested.** Those are how text is tidied, what counts as a typo, a stem, a filler, a verb, an opposite
+or an unfinished search, which phrase a title completes a search into, and which pages a reader
+stayed on or came back from. So it isn't proved that two different subjects are seen to differ, or
+that a half-typed search is seen to be one. Given the judgments, these are proved:
 
-Proved:
-- **Half-typed searches (1).** A search doesn't fail if it's the start of a longer one in its visit,
-  or is judged unfinished. Nor does a typo of the next finished search, or a mistyped start of that
-  or of the very next, unless a long silence comes between. Any other search does fail, unless its
-  phrase is answered, or followed by a gap, somewhere in that visit.
-- **The reports (1 and 4).** Each row and each example counts at least the minimum of separate
-  visits. Every one of those made the searches that it quotes, and none of those searches was judged
-  half-typed. What's shown as a failed phrase or an unanswered question failed in each of them. A
-  synonym's words and a cluster's topic come from such searches.
-- **Phrases that were typed (13).** A title completes a search only into a phrase that some reader
-  typed, so every search behind a report or a lookup was typed by somebody.
-- **Doubtful pairs (4 and 5).** In each visit behind a row, the phrase failed. The page answered
-  that quest, or else the very next, with no gap or long silence between. In at least the minimum of
-  visits, "what works" found the page in that way. The two phrases aren't a spelling fix.
-- **Quests (2).** Each search is in exactly one, and the summary counts it once, in its own role. No
-  quest goes on past an answer, a gap, or a silence of over five minutes. Nor does one go past a
-  change of subject between finished searches, unless a gap comes before the new search is known to
-  be finished.
-- **Changes of subject.** A spelling fix is never one. Otherwise a `reject` that covers two searches
-  makes them one, an `accept` keeps them from being one, and with neither, their words decide.
-- **Synonyms (3 and 5).** Each visit behind a suggestion went from the failed phrase to the page
-  within one quest, by a search that made just that swap. The two phrases share a stem, and keep at
-  least half of the shorter one. Their verbs aren't at odds, and no word became its opposite. They
-  aren't a spelling fix, and no changed word was just mistyped, joined or split. Each side is an
-  unbroken run of words from its search (13), with all of its changed words and otherwise only
-  fillers. Which fillers it takes in at its ends is only tested.
-- **Repeats and gaps (6).** Recording an event that's already saved changes nothing, and a new one
-  disturbs no other. A search that's followed by a gap has no answer and doesn't fail. Its quest
-  gives no synonym, detour, unanswered question or misleading title.
-- **Verdicts (8 to 10).** Giving or forgetting one changes exactly that pair, and no event. The
-  store refuses only if there's nothing to forget or there would be more than 10,000, and then
-  nothing changes. Only the reports port can do it, and recording or expiring events changes no
-  verdict. The reply is `ok` only after the store has reported a save. The lists are made from
-  exactly the verdicts that stand, and the export from exactly the accepted ones.
-- **Lookups (4, 11 and 12).** The totals count exactly the visits in which the phrase was answered
-  or failed, and none is both. They're withheld only if that's fewer than the minimum. There are at
-  most ten rows. Each counts exactly the visits that did what it says, once each, and at least the
-  minimum. A lookup makes no change to the store, and never asks it for the verdicts.
-- **A lookup's next search.** It's the next with another phrase that isn't judged half-typed or a
-  typo, with no gap or long silence between.
-- **Answered searches.** One is half-typed just if it trails off, is judged to be in the middle of
-  an edit, or has a last word that goes on elsewhere and isn't in its answer's title. That a word in
-  the title is never taken for the middle of an edit is only tested.
+- **A half-typed search never fails,** and nor does a typo that the reader went straight on to fix.
+  Any other search does, unless its phrase is answered, or followed by a gap, in that visit.
+- **Each search is in exactly one quest,** and the summary counts it once. No quest goes past an
+  answer, a gap or a long silence. Nor does one go past a change of subject between finished
+  searches, unless a gap leaves the new search in doubt.
+- **Each row and example of a report counts at least the minimum of separate visits.** Each of those
+  made the searches that it quotes, as typed or as completed into what another reader typed. None of
+  those is half-typed, and any that's shown as a failure did fail.
+- **A synonym is a swap that readers made within one quest,** on their way to its page. It's never a
+  change of subject or a spelling fix, and each side is an unbroken run of words from its search.
+  No doubtful pair is a spelling fix either.
+- **An event that comes twice changes nothing.** A search that a gap follows has no answer and
+  doesn't fail, and its quest gives no synonym, unanswered question or misleading title.
+- **Giving or forgetting a verdict changes exactly that pair,** and only the reports port can do it.
+  The reply is `ok` only after the store reports a save. The export is made from exactly the
+  accepted pairs.
+- **A lookup counts exactly the visits that it describes,** once each, and shows no row or total
+  under the minimum. It changes nothing, and reads no verdict.
 
-Checked on every write: a saved event is never rewritten.
+That a saved event is never rewritten is checked on every write.
 
-These are only tested too:
-- That a finding which should be reported is, and that a rewording stays in its quest. Empty reports
-  would satisfy the proofs.
-- The further conditions on each report, such as that other visits bear a synonym out, or that "what
-  works" is the commonest phrase.
-- That a half-typed search with a click ends its quest unless it leads to the next finished one, and
-  so that a title's "wanted" page is on its readers' subject.
-- Which verdicts cover two phrases, which rows they hide, that `accept` does keep two searches in
-  one quest, and that `reject` stops a synonym between searches that aren't neighbors.
-- Reading a verdict's line and handing it to the store, the order and the text of `verdicts` and
-  `export`, and that forgetting every verdict gives the same reports as before (10).
-- Reading a lookup's line, and which ten rows it shows, in what order.
-- Which of a question's words is its topic.
-- That a listed spelling fix pairs the right two phrases, the pages under "went on to", the totals
-  of clicks and of a cluster's visits, and laying the rows out as text.
-- Handing a report or a lookup its minimum, and each quiet visit once and in order. That shuffled
-  and repeated datagrams give the same reports (6), and that no reply to `status` quotes a reader.
-- That the unfinished search before a gap doesn't end the quest before it, and leave that one
-  looking unanswered (6).
-- That editing a word in place gives the same synonyms as typing afresh (7).
-- Expiry, and recovery from crashes and a full disk, so that a saved verdict is still there (9).
-
-Rules 1 to 7 are each tried on generated visits too, through to the printed reports, and rule 8 on
-generated verdicts, through to the export. Lookups, completions, the sides of a synonym, which click
-a return belongs to, and clusters' topics are compared with plain models.
+Everything else is only tested, much of it on generated visits or against a plain model. That
+includes:
+- That a finding which should be reported is, since empty reports would satisfy the proofs.
+- Each report's further conditions, such as that other visits bear a synonym out, and its order,
+  topics, "went on to" pages, totals of clicks and clusters, and layout.
+- Which phrases a verdict covers, which rows it hides, and that forgetting it leaves no trace.
+- That editing a word in place gives the same synonyms as typing afresh.
+- Reading commands, and handing each report its minimum and every quiet visit, in order however its
+  datagrams arrived.
+- Expiry, and recovery from crashes and a full disk, so that a saved verdict is still there.
